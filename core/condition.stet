@@ -1,0 +1,38 @@
+// What the controller knows about one member, and how reports change that.
+
+pub type Health = healthy | unhealthy
+
+// A member is `uncertain` when a step has left it unclear whether it's in service.
+pub type Service = serving | drained | uncertain | retired
+
+pub data Condition {
+  service: Service = :serving,
+  // The step that's in flight for this member.
+  step: Size? = none,
+  // The latest report, if there's one that still applies.
+  health: Health? = none,
+  // Reports from before this time are out of date.
+  as_of: Moment? = none,
+}
+
+// Whether the member counts toward its groups' required healthy counts.
+pub fn Condition.is_available(self) -> Bool {
+  claim result == (@service == :serving and @step is none and @health == :healthy)
+
+  @service is :serving and @step is none and @health is some(:healthy)
+}
+
+// Returns the condition after a report, which may have been delayed or repeated on its way.
+pub fn Condition.after_report(self, health: Health, seen_at: Moment, now: Moment) -> Condition {
+  claim result.service == @service and result.step == @step
+
+  // A date in the future would outrank every true report until that day came.
+  date = min(seen_at, now)
+
+  // If the clock has been set back, dates can't be compared, and the last to arrive wins.
+  if @as_of is some(as_of) and as_of <= now {
+    if date < as_of or (date == as_of and @health is some(:unhealthy)) { return self }
+  }
+
+  Condition { ..self, health, as_of: date }
+}
