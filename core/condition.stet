@@ -1,6 +1,8 @@
-// What the controller knows about one member, and how reports change that.
+// What the controller knows about one member, and how reports and results change that.
 
 pub type Health = healthy | unhealthy
+pub type Outcome = succeeded | failed
+pub type Kind = drain | update | verify
 
 // A member is `uncertain` when a step has left it unclear whether it's in service.
 pub type Service = serving | drained | uncertain | retired
@@ -35,4 +37,17 @@ pub fn Condition.after_report(self, health: Health, seen_at: Moment, now: Moment
   }
 
   Condition { ..self, health, as_of: date }
+}
+
+// Returns the condition after the result of the step that was in flight. Earlier reports were about
+// the member as it was before, so they no longer apply.
+pub fn Condition.after_result(kind: Kind, outcome: Outcome, now: Moment) -> Condition {
+  Condition { service: service_after(kind, outcome), as_of: now }
+}
+
+table service_after(kind: Kind, outcome: Outcome) -> Service {
+  :drain            | :succeeded => :drained
+  :update           | _          => :drained
+  :verify           | :succeeded => :serving
+  :drain or :verify | :failed    => :uncertain
 }

@@ -1,12 +1,16 @@
-// The members, and how many of each group are available. Members and groups are known here only by
-// their positions.
+// The members, and how many of each group are available. Every step is started here, and is refused
+// if it isn't safe, so the code that picks the steps can't break a limit. Members, groups and steps
+// are known only by their positions.
 
-import ./condition { Condition, Health }
+import ./condition { Condition, Health, Kind, Outcome }
 
 pub data Node { groups: Set<Size>, condition: Condition = Condition {} }
+pub data Issued { node: Size, kind: Kind, deadline: Moment }
 
 pub type Fleet {
   pub readonly nodes: List<Node>,
+  // Every step so far, in order.
+  pub readonly steps: List<Issued> = [],
   // These two have an entry for each group.
   pub readonly required: List<Size>,
   pub readonly available: List<Int>,
@@ -27,6 +31,48 @@ pub fn Fleet.new(take required: List<Size>, memberships: [Set<Size>]) -> Fleet {
 
 pub fn Fleet.report(edit self, node: Size, health: Health, seen_at: Moment, now: Moment) {
   @set_condition(node, @nodes[node].condition.after_report(health, seen_at, now))
+}
+
+// How many more of a group have to be available before this member can leave it. Taking out one
+// that's reported unhealthy costs nothing, but one that hasn't reported may well be serving.
+pub fn Fleet.shortfall(self, node: Size, group: Size) -> Int {
+  condition = @nodes[node].condition
+  if condition.health is some(:unhealthy) { return 0 }
+  max(0, @required[group] + Int(condition.is_available()) - @available[group])
+}
+
+pub fn Fleet.can_start(self, node: Size, kind: Kind) -> Bool {
+  condition = @nodes[node].condition
+  condition.step is none and match kind {
+    :drain => @nodes[node].groups.all(group => @shortfall(node, group) == 0)
+    :update | :verify => condition.service is :drained
+  }
+}
+
+// Starts a step if it's safe, and says whether it was.
+pub fn Fleet.start(edit self, step: Issued) -> Bool {
+  claim every group in 0..@required.size {
+    @available[group] >= min(@required[group], (old @available)[group])
+  }
+
+  if not @can_start(step.node, step.kind) { return false }
+  @set_condition(step.node, Condition { ..@nodes[step.node].condition, step: @steps.size })
+  @steps.push(step)
+  true
+}
+
+pub fn Fleet.is_in_flight(self, step: Size) -> Bool {
+  @nodes[@steps[step].node].condition.step == step
+}
+
+// Records a step's result, and returns false if it already had one.
+pub fn Fleet.finish(edit self, step: Size, outcome: Outcome, now: Moment) -> Bool {
+  claim result == (old self).is_in_flight(step) and not @is_in_flight(step)
+  claim result or identical(self, old self)
+
+  if not @is_in_flight(step) { return false }
+  @set_condition(@steps[step].node, Condition.after_result(@steps[step].kind, outcome, now))
+  true
 }
 
 // Every change to a member goes through here, which keeps the groups' counts up to date.
