@@ -1,0 +1,74 @@
+// What the user asks for, and how that becomes a Rollout.
+
+part of rollout
+
+pub data Plan<M: Owned, V: Owned> {
+  // Domains are changed in the order that they first appear here.
+  members: List<Member<M, V>>,
+  groups: List<Group<M>>,
+  target: V,
+}
+
+// `version` is what the member runs now, and what a rollback returns it to.
+pub data Member<M: Owned, V: Owned> { id: M, domain: Text, version: V }
+
+// At least `required` of these members have to stay healthy. A member may be in many groups.
+pub data Group<M: Owned> { name: Text, members: List<M>, required: Size }
+
+// Each `at` is a position in the list of members that has the mistake.
+pub type PlanError =
+  | repeated_member(at: Size)
+  | repeated_group(group: Text)
+  | unknown_member(group: Text, at: Size)
+  | too_few_members(group: Text)
+
+PlanError is Shown {
+  fn text(self) -> Text {
+    match self {
+      :repeated_member(at) => "members[{at}] has the same id as an earlier member"
+      :repeated_group(group) => "there are two groups named {group}"
+      :unknown_member(group, at) => "members[{at}] of group {group} isn't in the fleet"
+      :too_few_members(group) => "group {group} requires more members than it has"
+    }
+  }
+}
+
+pub fn Rollout.new(plan: Plan<M, V>) -> Rollout<M, V> fails PlanError {
+  var members = List<Tracked<M, V>>(), positions = Map<M, Size>()
+  var domains = List<Domain>(), domain_positions = Map<Text, Size>()
+  for at, member in plan.members {
+    if positions.has(member.id) { fail PlanError.repeated_member(at) }
+    positions[member.id] = at
+
+    domain = domain_positions.get_or_insert(member.domain, domains.size)
+    if domain == domains.size { domains.push(Domain { name: member.domain, members: [] }) }
+    domains[domain].members.push(at)
+    members.push(Tracked { id: member.id, domain, original: member.version })
+  }
+
+  required = plan.groups.map(group => group.required)
+  fleet = Fleet.new(required, memberships(plan.groups, positions))
+  group_names = plan.groups.map(group => group.name)
+  Rollout { target: plan.target, members, positions, domains, group_names, fleet }
+}
+
+// Returns each member's groups. A member that a group lists twice is in it once.
+fn memberships<M: Key + Owned>(groups: [Group<M>], positions: Map<M, Size>) -> List<Set<Size>> {
+  var groups_of = List.filled(positions.size, Set<Size>()), names = Set<Text>()
+  for number, group in groups {
+    if names.has(group.name) { fail PlanError.repeated_group(group.name) }
+    names.add(group.name)
+
+    var size = 0
+    for at, member in group.members {
+      position = positions.get(member) else fail PlanError.unknown_member(group.name, at)
+      if not groups_of[position].has(number) { size += 1 }
+      groups_of[position].add(number)
+    }
+
+    // Such a group could never be satisfied without keeping temporary members for good.
+    if size < group.required { fail PlanError.too_few_members(group.name) }
+  }
+
+  groups_of
+}
