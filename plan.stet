@@ -7,6 +7,7 @@ pub data Plan<M: Owned, V: Owned> {
   members: List<Member<M, V>>,
   groups: List<Group<M>>,
   target: V,
+  policy: Policy = Policy {},
 }
 
 // `version` is what the member runs now, and what a rollback returns it to.
@@ -43,13 +44,27 @@ pub fn Rollout.new(plan: Plan<M, V>) -> Rollout<M, V> fails PlanError {
     domain = domain_positions.get_or_insert(member.domain, domains.size)
     if domain == domains.size { domains.push(Domain { name: member.domain, members: [] }) }
     domains[domain].members.push(at)
-    members.push(Tracked { id: member.id, domain, original: member.version })
+    members.push(Tracked {
+      id: member.id,
+      domain,
+      original: member.version,
+      version: member.version,
+    })
   }
 
   required = plan.groups.map(group => group.required)
   fleet = Fleet.new(required, memberships(plan.groups, positions))
-  group_names = plan.groups.map(group => group.name)
-  Rollout { target: plan.target, members, positions, domains, group_names, fleet }
+  upcoming = List.filled_by(domains.size, n => Size(domains.size - 1 - n))
+  Rollout {
+    target: plan.target,
+    policy: plan.policy,
+    members,
+    positions,
+    domains,
+    group_names: plan.groups.map(group => group.name),
+    fleet,
+    upcoming,
+  }
 }
 
 // Returns each member's groups. A member that a group lists twice is in it once.

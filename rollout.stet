@@ -4,32 +4,73 @@
 
 pub module
 
-part plan
+part plan, policy, steps, members, domains
 
-import ./core/condition
-import ./core/fleet { Fleet }
+import ./core/condition { Condition, Kind }
+import ./core/fleet { Fleet, Issued }
 
 pub type Health = condition.Health
+pub type Outcome = condition.Outcome
 
 // M identifies a member, and V is a version. Both are the user's own types.
 pub type Rollout<M: Key + Copy + Owned, V: Equal + Copy + Owned> {
   target: V,
+  policy: Policy,
   // A member has the same position here as its node has in the fleet.
   members: List<Tracked<M, V>>,
   positions: Map<M, Size>,
   domains: List<Domain>,
   group_names: List<Text>,
   fleet: Fleet,
+  visit: Visit? = none,
+  // The domains that are still to be visited, with the next one last.
+  upcoming: List<Size>,
 }
 
-type Tracked<M: Owned, V: Owned> { id: M, domain: Size, original: V }
-type Domain { name: Text, members: List<Size> }
+pub data Decision<M: Owned, V: Owned> {
+  // Start all of these. They may run at the same time, and each is returned only once.
+  steps: List<Step<M, V>>,
+  progress: Progress<M>,
+}
+
+pub type Progress<M: Owned> =
+  | under_way
+  // Every member is on the target version.
+  | updated
+  // There's nothing left to do, but these members failed and were left as they were.
+  | incomplete(List<M>)
 
 // A call named something that this rollout doesn't have. Nothing was changed.
-pub type NotFound = member
+pub type NotFound = member | step
 
 NotFound is Shown {
   fn text(self) -> Text { "the rollout has no such {@name}" }
+}
+
+// Decides what to do now. Call it after giving reports or results, and as time passes.
+pub fn Rollout.next(edit self, now: Moment) -> Decision<M, V> {
+  first = @fleet.steps.size
+  @advance()
+  if @visit is some(visit) {
+    @continue_drained(visit.domain, now)
+    @drain_waiting(visit.domain, now)
+  }
+
+  steps = List.filled_by(@fleet.steps.size - first, n => @describe(first + n))
+  Decision { steps, progress: @progress() }
+}
+
+fn Rollout.progress(self) -> Progress<M> {
+  if @visit is not none or not @upcoming.is_empty() { return :under_way }
+  failed = @members.filter(member => member.has_failed).map(member => member.id)
+  if failed.is_empty() { :updated } else { :incomplete(failed) }
+}
+
+// Gives the result of a step that has stopped running. Only a step's first result counts.
+pub fn Rollout.record(edit self, id: StepId, outcome: Outcome, now: Moment) fails NotFound {
+  step = Int(id)
+  if not 0 <= step < @fleet.steps.size { fail :step }
+  if @fleet.finish(step, outcome, now) { @apply_result(step, outcome) }
 }
 
 // Gives a member's health as it was at `seen_at`. Reports may be repeated, or arrive out of order.

@@ -1,7 +1,7 @@
 // Small fleets for the tests. A member's domain is the first letter of its name, and every rollout
 // is from version 1 to version 2.
 
-import rollout { Group, Member, Plan }
+import rollout { Action, Decision, Group, Health, Member, Outcome, Plan, Policy, Rollout }
 
 pub fn at(seconds: Int) -> Moment { Moment.epoch() + seconds * 1s }
 
@@ -12,10 +12,74 @@ pub fn group(members: Str, required: Size) -> Group<Text> {
   Group { name: members, members: names(members), required }
 }
 
-pub fn plan(members: Str, take groups: List<Group<Text>> = []) -> Plan<Text, Int> {
+pub fn plan(
+  members: Str,
+  take groups: List<Group<Text>> = [],
+  policy: Policy = Policy {},
+) -> Plan<Text, Int> {
   Plan {
     members: names(members).map(id => Member { id, domain: id.first_bytes(1), version: 1 }),
     groups,
     target: 2,
+    policy,
+  }
+}
+
+// A rollout, with the time and its latest decision. Every member starts healthy.
+pub type Bench {
+  pub change: Rollout<Text, Int>,
+  pub now: Moment = at(0),
+  pub decision: Decision<Text, Int> = Decision { steps: [], progress: :under_way },
+}
+
+pub fn Bench.new(plan: Plan<Text, Int>) -> Bench {
+  var bench = Bench { change: Rollout.new(plan) }
+  for member in plan.members { bench.report(member.id, :healthy) }
+  bench
+}
+
+// Each report is a microsecond later than the last.
+pub fn Bench.report(edit self, member: Str, health: Health) {
+  @now += 1us
+  @change.report("{member}", health, @now, @now)
+}
+
+// Returns the new steps, as in "drain a1, update a2 2".
+pub fn Bench.next(edit self) -> Text {
+  @decision = @change.next(@now)
+  @decision.steps.map(step => in_words(step.action)).join(", ")
+}
+
+// Records the result of the step that's in flight and reads like this.
+pub fn Bench.finish(edit self, words: Str, outcome: Outcome = :succeeded) {
+  steps = @change.in_flight()
+  step = steps.first_where(step => in_words(step.action) == words) else panic("isn't in flight")
+  @change.record(step.id, outcome, @now)
+}
+
+// Has every step in flight succeed, and each member that's back in service report itself healthy.
+pub fn Bench.finish_all(edit self) {
+  for step in @change.in_flight() {
+    @change.record(step.id, :succeeded, @now)
+    if step.action is :verify(member, _) { @report(member, :healthy) }
+  }
+}
+
+// Has every step succeed until there are no more, and returns each decision's steps.
+pub fn Bench.run(edit self) -> List<Text> {
+  var rounds = List<Text>()
+  loop {
+    @finish_all()
+    round = @next()
+    if round.is_empty() { return rounds }
+    rounds.push(round)
+  }
+}
+
+fn in_words(action: Action<Text, Int>) -> Text {
+  match action {
+    :drain(member) => "drain {member}"
+    :update(member, version) => "update {member} {version}"
+    :verify(member, version) => "verify {member} {version}"
   }
 }

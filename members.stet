@@ -1,0 +1,78 @@
+// Takes the members of one domain through their drain, update and verification.
+
+part of rollout
+
+type Tracked<M: Owned, V: Owned> {
+  id: M,
+  domain: Size,
+  original: V,
+  // This is none if a failure has left the version in doubt.
+  version: V?,
+  // Whether it has been given a step during the current visit to its domain.
+  is_watched: Bool = false,
+  has_failed: Bool = false,
+}
+
+// A member is `settling` when it has been verified, but isn't yet known to be healthy.
+type Stage = waiting | changing | settling | done | failed
+
+fn Rollout.stage(self, member: Size) -> Stage {
+  state = @condition(member)
+  if state.step is not none { return :changing }
+  if @members[member].has_failed { return :failed }
+  if state.service is :drained { return :changing }
+  if state.service is not :serving or not @runs_goal(member) { return :waiting }
+  if @members[member].is_watched and not state.is_available() { :settling } else { :done }
+}
+
+fn Rollout.condition(self, node: Size) -> Condition { @fleet.nodes[node].condition }
+
+fn Rollout.runs_goal(self, member: Size) -> Bool {
+  @members[member].version is some(version) and version == @target
+}
+
+// Gives each drained member its next step. They're already out of service, so no group loses by it.
+fn Rollout.continue_drained(edit self, domain: Size, now: Moment) {
+  for member in copy @domains[domain].members {
+    if @stage(member) is not :changing { continue }
+    kind: Kind = if @runs_goal(member) { :verify } else { :update }
+    if @start(member, kind, now) { @members[member].is_watched = true }
+  }
+}
+
+fn Rollout.drain_waiting(edit self, domain: Size, now: Moment) {
+  var openings = @openings(domain)
+  for member in @waiting(domain) {
+    if openings <= 0 { return }
+    if @start(member, :drain, now) {
+      @members[member].is_watched = true
+      openings -= 1
+    }
+  }
+}
+
+// Returns the domain's waiting members in the order to try them. Unhealthy ones go first, since
+// that costs their groups nothing, and the change may be what repairs them.
+fn Rollout.waiting(self, domain: Size) -> List<Size> {
+  waiting = @domains[domain].members.filter(member => @stage(member) is :waiting)
+  waiting.sorted_by(member => @condition(member).health != :unhealthy)
+}
+
+// How many more of the domain's members the policy allows to be started now.
+fn Rollout.openings(self, domain: Size) -> Int {
+  members = @domains[domain].members
+  limit = @policy.max_at_once else members.size
+  limit - members.count(member => @stage(member) is :changing | :settling)
+}
+
+fn Rollout.apply_result(edit self, step: Size, outcome: Outcome) {
+  issued = @fleet.steps[step]
+  edit member = @members[issued.node]
+  match (issued.kind, outcome) {
+    (:update, :succeeded) => member.version = @target
+    (:update | :verify, :failed) => member.version = none
+    (:drain, _) | (:verify, :succeeded) => {}
+  }
+
+  if outcome is :failed { member.has_failed = true }
+}

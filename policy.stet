@@ -1,0 +1,23 @@
+// The user's choices about how a rollout proceeds.
+
+part of rollout
+
+pub type Positive = Int where it >= 1
+pub type Period = Duration where it >= 0s
+
+pub data Policy {
+  // The most members to change at the same time. With none, only the groups limit that.
+  max_at_once: Positive? = none,
+  timeouts: Timeouts = Timeouts {},
+}
+
+// How long each kind of step may take.
+pub data Timeouts { drain: Period = 1h, update: Period = 1h, verify: Period = 1h }
+
+fn Timeouts.of(self, kind: Kind) -> Duration {
+  match kind {
+    :drain => @drain
+    :update => @update
+    :verify => @verify
+  }
+}
