@@ -1,16 +1,26 @@
-// Moves from one domain to the next.
+// Moves from one domain to the next, with a soak in between.
 
 part of rollout
 
 type Domain { name: Text, members: List<Size> }
 
 // The rollout's stay in a domain. Only that domain's members are given steps.
-type Visit { domain: Size }
+type Visit { domain: Size, soak_ends: Moment? = none }
 
-// Leaves the current domain if it's finished, and enters the next that has something to change.
-fn Rollout.advance(edit self) {
+// Leaves the current domain if it has soaked, and enters the next that has something to change.
+fn Rollout.advance(edit self, now: Moment) {
   if @visit is some(visit) {
-    if not @is_finished(visit.domain) { return }
+    if not @is_finished(visit.domain) {
+      @restart_soak()
+      return
+    }
+
+    soak_ends = visit.soak_ends else (now + @policy.soak)
+    if now < soak_ends {
+      @visit = Visit { ..visit, soak_ends }
+      return
+    }
+
     for member in @domains[visit.domain].members { @members[member].is_watched = false }
     @visit = none
   }
@@ -21,6 +31,10 @@ fn Rollout.advance(edit self) {
       return
     }
   }
+}
+
+fn Rollout.restart_soak(edit self) {
+  if edit @visit is some(visit) { visit.soak_ends = none }
 }
 
 fn Rollout.is_finished(self, domain: Size) -> Bool {

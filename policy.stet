@@ -6,8 +6,12 @@ pub type Positive = Int where it >= 1
 pub type Period = Duration where it >= 0s
 
 pub data Policy {
+  // How long a domain's changed members have to stay healthy before the rollout moves on.
+  soak: Period = 5m,
   // The most members to change at the same time. With none, only the groups limit that.
   max_at_once: Positive? = none,
+  // A report older than this counts as no report. With none, a report stands until it's replaced.
+  max_report_age: Period? = none,
   timeouts: Timeouts = Timeouts {},
 }
 

@@ -31,6 +31,8 @@ pub data Decision<M: Owned, V: Owned> {
   // Start all of these. They may run at the same time, and each is returned only once.
   steps: List<Step<M, V>>,
   progress: Progress<M>,
+  // When to call `next` again, if no report or result comes first.
+  wake_at: Moment? = none,
 }
 
 pub type Progress<M: Owned> =
@@ -50,14 +52,15 @@ NotFound is Shown {
 // Decides what to do now. Call it after giving reports or results, and as time passes.
 pub fn Rollout.next(edit self, now: Moment) -> Decision<M, V> {
   first = @fleet.steps.size
-  @advance()
+  if @policy.max_report_age is some(age) { @fleet.forget_reports_before(now - age) }
+  @advance(now)
   if @visit is some(visit) {
     @continue_drained(visit.domain, now)
     @drain_waiting(visit.domain, now)
   }
 
   steps = List.filled_by(@fleet.steps.size - first, n => @describe(first + n))
-  Decision { steps, progress: @progress() }
+  Decision { steps, progress: @progress(), wake_at: @visit?.soak_ends }
 }
 
 fn Rollout.progress(self) -> Progress<M> {
@@ -76,7 +79,11 @@ pub fn Rollout.record(edit self, id: StepId, outcome: Outcome, now: Moment) fail
 // Gives a member's health as it was at `seen_at`. Reports may be repeated, or arrive out of order.
 pub fn Rollout.report(edit self, member: M, health: Health, seen_at: Moment, now: Moment)
     fails NotFound {
-  @fleet.report(@position_of(member), health, seen_at, now)
+  position = @position_of(member)
+  @fleet.report(position, health, seen_at, now)
+
+  // A lapse counts even if the member recovers before the next decision.
+  if @stage(position) is :settling { @restart_soak() }
 }
 
 fn Rollout.position_of(self, member: M) -> Size { @positions.get(member) else fail NotFound.member }

@@ -33,6 +33,15 @@ pub fn Fleet.report(edit self, node: Size, health: Health, seen_at: Moment, now:
   @set_condition(node, @nodes[node].condition.after_report(health, seen_at, now))
 }
 
+pub fn Fleet.forget_reports_before(edit self, cutoff: Moment) {
+  for node in 0..@nodes.size {
+    condition = @nodes[node].condition
+    if condition.as_of is some(date) and date < cutoff {
+      @set_condition(node, Condition { ..condition, health: none })
+    }
+  }
+}
+
 // How many more of a group have to be available before this member can leave it. Taking out one
 // that's reported unhealthy costs nothing, but one that hasn't reported may well be serving.
 pub fn Fleet.shortfall(self, node: Size, group: Size) -> Int {

@@ -65,15 +65,20 @@ pub fn Bench.finish_all(edit self) {
   }
 }
 
-// Has every step succeed until there are no more, and returns each decision's steps.
+// Has every step succeed and every soak pass, and returns each decision's steps.
 pub fn Bench.run(edit self) -> List<Text> {
   var rounds = List<Text>()
   loop {
     @finish_all()
     round = @next()
-    if round.is_empty() { return rounds }
-    rounds.push(round)
+    if round.is_empty() { @now = @decision.wake_at else return rounds } else { rounds.push(round) }
   }
+}
+
+// Has every step succeed, and stops as soon as there are none.
+pub fn Bench.run_until_quiet(edit self) {
+  @finish_all()
+  while not @next().is_empty() { @finish_all() }
 }
 
 fn in_words(action: Action<Text, Int>) -> Text {

@@ -48,7 +48,7 @@ test "unhealthy members go first" {
 }
 
 test "a member holds its place until it has been seen healthy on the new version" {
-  var bench = Bench.new(plan(each("a1 a2", "a1 b1"), policy: Policy { max_at_once: 1 }))
+  var bench = Bench.new(plan(each("a1 a2", "a1 b1"), policy: Policy { soak: 0s, max_at_once: 1 }))
   for words in ["drain a1", "update a1 2", "verify a1 2"] {
     expect bench.next() == words and bench.next() == ""
     bench.finish(words)
