@@ -10,17 +10,8 @@ type Visit { domain: Size, soak_ends: Moment? = none }
 // Leaves the current domain if it has soaked, and enters the next that has something to change.
 fn Rollout.advance(edit self, now: Moment) {
   if @visit is some(visit) {
-    if not @is_finished(visit.domain) {
-      @restart_soak()
-      return
-    }
-
-    soak_ends = visit.soak_ends else (now + @policy.soak)
-    if now < soak_ends {
-      @visit = Visit { ..visit, soak_ends }
-      return
-    }
-
+    soak_ends = visit.soak_ends else return
+    if now < soak_ends { return }
     for member in @domains[visit.domain].members { @members[member].is_watched = false }
     @visit = none
   }
@@ -30,6 +21,16 @@ fn Rollout.advance(edit self, now: Moment) {
       @visit = Visit { domain }
       return
     }
+  }
+}
+
+// The soak runs only while the domain is finished, with its changed members healthy.
+fn Rollout.update_soak(edit self, now: Moment) {
+  visit = @visit else return
+  if not @is_finished(visit.domain) {
+    @restart_soak()
+  } else if visit.soak_ends is none {
+    @visit = Visit { ..visit, soak_ends: now + @policy.soak }
   }
 }
 

@@ -10,6 +10,7 @@ type Tracked<M: Owned, V: Owned> {
   version: V?,
   // Whether it has been given a step during the current visit to its domain.
   is_watched: Bool = false,
+  // A member that has failed is left alone, and nothing waits for it.
   has_failed: Bool = false,
 }
 
@@ -65,7 +66,7 @@ fn Rollout.openings(self, domain: Size) -> Int {
   limit - members.count(member => @stage(member) is :changing | :settling)
 }
 
-fn Rollout.apply_result(edit self, step: Size, outcome: Outcome) {
+fn Rollout.update_version(edit self, step: Size, outcome: Outcome) {
   issued = @fleet.steps[step]
   edit member = @members[issued.node]
   match (issued.kind, outcome) {
@@ -73,6 +74,4 @@ fn Rollout.apply_result(edit self, step: Size, outcome: Outcome) {
     (:update | :verify, :failed) => member.version = none
     (:drain, _) | (:verify, :succeeded) => {}
   }
-
-  if outcome is :failed { member.has_failed = true }
 }

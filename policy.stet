@@ -4,6 +4,7 @@ part of rollout
 
 pub type Positive = Int where it >= 1
 pub type Period = Duration where it >= 0s
+pub type Timeout = Duration where it > 0s
 
 pub data Policy {
   // How long a domain's changed members have to stay healthy before the rollout moves on.
@@ -13,10 +14,12 @@ pub data Policy {
   // A report older than this counts as no report. With none, a report stands until it's replaced.
   max_report_age: Period? = none,
   timeouts: Timeouts = Timeouts {},
+  // How many failures to carry on past. Any more pause the rollout.
+  tolerated_failures: Size = 0,
 }
 
-// How long each kind of step may take.
-pub data Timeouts { drain: Period = 1h, update: Period = 1h, verify: Period = 1h }
+// How long each kind of step may take before it counts as a failure.
+pub data Timeouts { drain: Timeout = 1h, update: Timeout = 1h, verify: Timeout = 1h }
 
 fn Timeouts.of(self, kind: Kind) -> Duration {
   match kind {

@@ -4,7 +4,7 @@
 
 pub module
 
-part plan, policy, steps, members, domains
+part plan, policy, steps, members, domains, failures
 
 import ./core/condition { Condition, Kind }
 import ./core/fleet { Fleet, Issued }
@@ -25,6 +25,11 @@ pub type Rollout<M: Key + Copy + Owned, V: Equal + Copy + Owned> {
   visit: Visit? = none,
   // The domains that are still to be visited, with the next one last.
   upcoming: List<Size>,
+  pub readonly is_paused: Bool = false,
+  // Every failure so far, in order.
+  pub readonly failures: List<Failure<M, V>> = [],
+  // The steps that have timed out.
+  overdue: Set<Size> = Set(),
 }
 
 pub data Decision<M: Owned, V: Owned> {
@@ -53,19 +58,30 @@ NotFound is Shown {
 pub fn Rollout.next(edit self, now: Moment) -> Decision<M, V> {
   first = @fleet.steps.size
   if @policy.max_report_age is some(age) { @fleet.forget_reports_before(now - age) }
-  @advance(now)
-  if @visit is some(visit) {
-    @continue_drained(visit.domain, now)
-    @drain_waiting(visit.domain, now)
-  }
+  @note_timeouts(now)
+  @update_soak(now)
+  if not @is_paused { @start_steps(now) }
 
   steps = List.filled_by(@fleet.steps.size - first, n => @describe(first + n))
-  Decision { steps, progress: @progress(), wake_at: @visit?.soak_ends }
+  Decision { steps, progress: @progress(), wake_at: @wake_at(now) }
+}
+
+fn Rollout.start_steps(edit self, now: Moment) {
+  @advance(now)
+  visit = @visit else return
+  @continue_drained(visit.domain, now)
+  @drain_waiting(visit.domain, now)
+}
+
+fn Rollout.wake_at(self, now: Moment) -> Moment? {
+  var times = @steps_in_flight().map(step => @fleet.steps[step].deadline)
+  if @visit?.soak_ends is some(end) { times.push(end) }
+  times.filter(time => time > now).min()
 }
 
 fn Rollout.progress(self) -> Progress<M> {
   if @visit is not none or not @upcoming.is_empty() { return :under_way }
-  failed = @members.filter(member => member.has_failed).map(member => member.id)
+  failed = @left_behind()
   if failed.is_empty() { :updated } else { :incomplete(failed) }
 }
 
@@ -73,7 +89,9 @@ fn Rollout.progress(self) -> Progress<M> {
 pub fn Rollout.record(edit self, id: StepId, outcome: Outcome, now: Moment) fails NotFound {
   step = Int(id)
   if not 0 <= step < @fleet.steps.size { fail :step }
-  if @fleet.finish(step, outcome, now) { @apply_result(step, outcome) }
+  if not @fleet.finish(step, outcome, now) { return }
+  @update_version(step, outcome)
+  if outcome is :failed { @note_failed_step(step) }
 }
 
 // Gives a member's health as it was at `seen_at`. Reports may be repeated, or arrive out of order.
@@ -81,9 +99,7 @@ pub fn Rollout.report(edit self, member: M, health: Health, seen_at: Moment, now
     fails NotFound {
   position = @position_of(member)
   @fleet.report(position, health, seen_at, now)
-
-  // A lapse counts even if the member recovers before the next decision.
-  if @stage(position) is :settling { @restart_soak() }
+  @note_lapse(position)
 }
 
 fn Rollout.position_of(self, member: M) -> Size { @positions.get(member) else fail NotFound.member }

@@ -1,0 +1,67 @@
+// What counts as a failure, and what a rollout does when there are too many.
+
+part of rollout
+
+pub type Failure<M: Owned, V: Owned> =
+  | step_failed(Action<M, V>)
+  | timed_out(Action<M, V>)
+  // A changed member was reported unhealthy before its domain had finished soaking.
+  | turned_unhealthy(M)
+
+// Issues nothing new until `resume`. Results and reports are still recorded.
+pub fn Rollout.pause(edit self) { @is_paused = true }
+
+// The failures so far still count, so if they caused the pause, one more causes another.
+pub fn Rollout.resume(edit self) { @is_paused = false }
+
+// Gives a member that failed another try, and does nothing to one that didn't. If the rollout has
+// left its domain, it goes back there after the current one.
+pub fn Rollout.retry(edit self, member: M) fails NotFound {
+  position = @position_of(member)
+  if not @members[position].has_failed { return }
+  @members[position].has_failed = false
+  @upcoming.push(@members[position].domain)
+  if @members[position].is_watched { @restart_soak() }
+}
+
+fn Rollout.note_failure(edit self, take failure: Failure<M, V>) {
+  @failures.push(failure)
+  if @failures.size > @policy.tolerated_failures { @is_paused = true }
+}
+
+fn Rollout.note_failed_step(edit self, step: Size) {
+  @members[@fleet.steps[step].node].has_failed = true
+
+  // If it timed out first, it has been counted already.
+  if not @overdue.has(step) { @note_failure(:step_failed(@describe(step).action)) }
+}
+
+// A step that times out stays in flight. It may still be running, and would collide with another.
+fn Rollout.note_timeouts(edit self, now: Moment) {
+  for step in @steps_in_flight() {
+    if now < @fleet.steps[step].deadline or @overdue.has(step) { continue }
+    @overdue.add(step)
+    @note_failure(:timed_out(@describe(step).action))
+  }
+}
+
+// This runs on each report, so that a lapse counts even if it's over before the next decision.
+fn Rollout.note_lapse(edit self, member: Size) {
+  if @stage(member) is not :settling { return }
+  @restart_soak()
+  if @condition(member).health is some(:unhealthy) {
+    @members[member].has_failed = true
+    @note_failure(:turned_unhealthy(@members[member].id))
+  }
+}
+
+// Returns the members that failed, other than those that have recovered on the right version.
+fn Rollout.left_behind(self) -> List<M> {
+  var failed = List<M>()
+  for at, member in @members {
+    has_recovered = @runs_goal(at) and @condition(at).is_available()
+    if member.has_failed and not has_recovered { failed.push(member.id) }
+  }
+
+  failed
+}

@@ -1,0 +1,97 @@
+import rollout { Outcome, Policy, StepId, Timeouts }
+import ./helpers { Bench, group, plan }
+
+test "a pause issues nothing, and results that arrive during it count" {
+  var bench = Bench.new(plan("a1"))
+  expect bench.next() == "drain a1"
+  bench.change.pause()
+  bench.finish("drain a1")
+  expect bench.next() == "" and bench.change.in_flight().is_empty()
+  bench.change.resume()
+  expect bench.next() == "update a1 2"
+}
+
+test "a soak that ends during a pause doesn't start the next domain, or ask to be woken" {
+  var bench = Bench.new(plan("a1 b1"))
+  bench.run_until_quiet()
+  bench.change.pause()
+  bench.now += 1h
+  expect bench.next() == "" and bench.decision.wake_at is none
+  bench.change.resume()
+  expect bench.next() == "drain b1"
+}
+
+test "a tolerated failure leaves that member behind, until it's retried" {
+  var bench = Bench.new(plan("a1 b1", policy: Policy { tolerated_failures: 1 }))
+  expect bench.next() == "drain a1"
+  bench.finish("drain a1", :failed)
+  bench.change.record(StepId(0), :failed, bench.now)
+  expect bench.change.failures == [:step_failed(:drain("a1"))]
+  expect bench.run() == ["drain b1", "update b1 2", "verify b1 2"]
+  expect bench.decision.progress == :incomplete(["a1"])
+
+  bench.change.retry("a1")
+  expect bench.run() == ["drain a1", "update a1 2", "verify a1 2"]
+  expect bench.decision.progress == :updated
+}
+
+test "a member whose step failed doesn't count for its group, whatever it reports" {
+  var bench = Bench.new(plan("a1 b1", [group("a1 b1", 1)], Policy { tolerated_failures: 1 }))
+  expect bench.next() == "drain a1"
+  bench.finish("drain a1", :failed)
+  bench.report("a1", :healthy)
+  expect bench.run().is_empty() and bench.decision.progress == :under_way
+}
+
+test "each failure past the tolerated ones pauses the rollout" {
+  var bench = Bench.new(plan("a1 a2 a3", policy: Policy { tolerated_failures: 1 }))
+  _ = bench.next()
+  for (member, is_paused) in [("a1", false), ("a2", true), ("a3", true)] {
+    bench.finish("drain {member}", :failed)
+    expect bench.change.is_paused == is_paused
+    bench.change.resume()
+  }
+}
+
+test "a step that times out is one failure, and stays in flight until its result" {
+  policy = Policy { timeouts: Timeouts { drain: 1m }, tolerated_failures: 1 }
+  var bench = Bench.new(plan("a1 a2", [group("a1 a2", 1)], policy))
+  expect bench.next() == "drain a1" and bench.decision.wake_at == bench.now + 1m
+  bench.now += 1m - 1us
+  expect bench.next() == "" and bench.change.failures.is_empty()
+  bench.now += 1us
+  expect bench.next() == "" and bench.next() == ""
+
+  outcome = each(Outcome.all)
+  bench.finish("drain a1", outcome)
+  expect bench.change.failures == [:timed_out(:drain("a1"))]
+  expect bench.next() == if outcome is :succeeded { "update a1 2" } else { "" }
+}
+
+test "a lapse during the soak is one failure, and starts the soak again" {
+  var bench = Bench.new(plan("a1 b1", policy: Policy { soak: 10m, tolerated_failures: 1 }))
+  bench.run_until_quiet()
+  bench.now += 9m
+  for _ in 0..2 {
+    bench.report("a1", :unhealthy)
+    bench.report("a1", :healthy)
+  }
+
+  expect bench.change.failures == [:turned_unhealthy("a1")]
+  expect bench.next() == "" and bench.decision.wake_at == bench.now + 10m
+  expect bench.run().size == 3 and bench.decision.progress == :updated
+}
+
+test "ill health isn't the rollout's failure before a change, during it or after its soak" {
+  var bench = Bench.new(plan("a1 b1", policy: Policy { soak: 0s }))
+  bench.report("b1", :unhealthy)
+  for _ in 0..3 {
+    _ = bench.next()
+    bench.report("a1", :unhealthy)
+    bench.finish_all()
+  }
+
+  expect bench.next() == "drain b1"
+  bench.report("a1", :unhealthy)
+  expect bench.change.failures.is_empty()
+}
