@@ -30,7 +30,9 @@ fn Rollout.update_soak(edit self, now: Moment) {
   if not @is_finished(visit.domain) {
     @restart_soak()
   } else if visit.soak_ends is none {
-    @visit = Visit { ..visit, soak_ends: now + @policy.soak }
+    // A rollback can find that nothing in the domain has been touched.
+    was_changed = @domains[visit.domain].members.any(member => @members[member].is_watched)
+    @visit = Visit { ..visit, soak_ends: if was_changed { now + @policy.soak } else { now } }
   }
 }
 

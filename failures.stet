@@ -26,14 +26,21 @@ pub fn Rollout.retry(edit self, member: M) fails NotFound {
 
 fn Rollout.note_failure(edit self, take failure: Failure<M, V>) {
   @failures.push(failure)
-  if @failures.size > @policy.tolerated_failures { @is_paused = true }
+  @counted_failures += 1
+  if @counted_failures <= @policy.tolerated_failures { return }
+  if @policy.on_failure is :roll_back and not @is_rolling_back() { @roll_back() } else { @pause() }
+}
+
+// The steps that were in flight when a rollback began may well fail too, and mustn't stop it.
+fn Rollout.note_failure_of(edit self, step: Size, take failure: Failure<M, V>) {
+  if @is_superseded(step) { @failures.push(failure) } else { @note_failure(failure) }
 }
 
 fn Rollout.note_failed_step(edit self, step: Size) {
-  @members[@fleet.steps[step].node].has_failed = true
+  if not @is_superseded(step) { @members[@fleet.steps[step].node].has_failed = true }
 
   // If it timed out first, it has been counted already.
-  if not @overdue.has(step) { @note_failure(:step_failed(@describe(step).action)) }
+  if not @overdue.has(step) { @note_failure_of(step, :step_failed(@describe(step).action)) }
 }
 
 // A step that times out stays in flight. It may still be running, and would collide with another.
@@ -41,7 +48,7 @@ fn Rollout.note_timeouts(edit self, now: Moment) {
   for step in @steps_in_flight() {
     if now < @fleet.steps[step].deadline or @overdue.has(step) { continue }
     @overdue.add(step)
-    @note_failure(:timed_out(@describe(step).action))
+    @note_failure_of(step, :timed_out(@describe(step).action))
   }
 }
 

@@ -28,10 +28,6 @@ fn Rollout.stage(self, member: Size) -> Stage {
 
 fn Rollout.condition(self, node: Size) -> Condition { @fleet.nodes[node].condition }
 
-fn Rollout.runs_goal(self, member: Size) -> Bool {
-  @members[member].version is some(version) and version == @target
-}
-
 // Gives each drained member its next step. They're already out of service, so no group loses by it.
 fn Rollout.continue_drained(edit self, domain: Size, now: Moment) {
   for member in copy @domains[domain].members {
@@ -68,10 +64,9 @@ fn Rollout.openings(self, domain: Size) -> Int {
 
 fn Rollout.update_version(edit self, step: Size, outcome: Outcome) {
   issued = @fleet.steps[step]
-  edit member = @members[issued.node]
   match (issued.kind, outcome) {
-    (:update, :succeeded) => member.version = @target
-    (:update | :verify, :failed) => member.version = none
+    (:update, :succeeded) => @members[issued.node].version = @version_for(step)
+    (:update | :verify, :failed) => @members[issued.node].version = none
     (:drain, _) | (:verify, :succeeded) => {}
   }
 }

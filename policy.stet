@@ -5,6 +5,7 @@ part of rollout
 pub type Positive = Int where it >= 1
 pub type Period = Duration where it >= 0s
 pub type Timeout = Duration where it > 0s
+pub type Response = roll_back | pause
 
 pub data Policy {
   // How long a domain's changed members have to stay healthy before the rollout moves on.
@@ -14,8 +15,10 @@ pub data Policy {
   // A report older than this counts as no report. With none, a report stands until it's replaced.
   max_report_age: Period? = none,
   timeouts: Timeouts = Timeouts {},
-  // How many failures to carry on past. Any more pause the rollout.
+  // How many failures to carry on past, and what to do about any more. A rollback is allowed as
+  // many again, and then pauses.
   tolerated_failures: Size = 0,
+  on_failure: Response = :roll_back,
 }
 
 // How long each kind of step may take before it counts as a failure.

@@ -4,7 +4,7 @@
 
 pub module
 
-part plan, policy, steps, members, domains, failures
+part plan, policy, steps, members, domains, failures, rollback
 
 import ./core/condition { Condition, Kind }
 import ./core/fleet { Fleet, Issued }
@@ -28,8 +28,11 @@ pub type Rollout<M: Key + Copy + Owned, V: Equal + Copy + Owned> {
   pub readonly is_paused: Bool = false,
   // Every failure so far, in order.
   pub readonly failures: List<Failure<M, V>> = [],
+  // The failures that count against the policy. A rollback starts again from 0.
+  counted_failures: Size = 0,
   // The steps that have timed out.
   overdue: Set<Size> = Set(),
+  first_rollback_step: Size? = none,
 }
 
 pub data Decision<M: Owned, V: Owned> {
@@ -44,6 +47,8 @@ pub type Progress<M: Owned> =
   | under_way
   // Every member is on the target version.
   | updated
+  // Every member is on the version that it started with.
+  | rolled_back
   // There's nothing left to do, but these members failed and were left as they were.
   | incomplete(List<M>)
 
@@ -82,7 +87,8 @@ fn Rollout.wake_at(self, now: Moment) -> Moment? {
 fn Rollout.progress(self) -> Progress<M> {
   if @visit is not none or not @upcoming.is_empty() { return :under_way }
   failed = @left_behind()
-  if failed.is_empty() { :updated } else { :incomplete(failed) }
+  if not failed.is_empty() { return :incomplete(failed) }
+  if @is_rolling_back() { :rolled_back } else { :updated }
 }
 
 // Gives the result of a step that has stopped running. Only a step's first result counts.

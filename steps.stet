@@ -30,8 +30,8 @@ fn Rollout.describe(self, step: Size) -> Step<M, V> {
   id = @members[issued.node].id
   action: Action<M, V> = match issued.kind {
     :drain => :drain(id)
-    :update => :update(id, @target)
-    :verify => :verify(id, @target)
+    :update => :update(id, @version_for(step))
+    :verify => :verify(id, @version_for(step))
   }
 
   Step { id: StepId(step), action, deadline: issued.deadline }

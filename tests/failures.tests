@@ -44,7 +44,8 @@ test "a member whose step failed doesn't count for its group, whatever it report
 }
 
 test "each failure past the tolerated ones pauses the rollout" {
-  var bench = Bench.new(plan("a1 a2 a3", policy: Policy { tolerated_failures: 1 }))
+  var bench =
+    Bench.new(plan("a1 a2 a3", policy: Policy { tolerated_failures: 1, on_failure: :pause }))
   _ = bench.next()
   for (member, is_paused) in [("a1", false), ("a2", true), ("a3", true)] {
     bench.finish("drain {member}", :failed)
