@@ -14,14 +14,14 @@ pub fn Rollout.pause(edit self) { @is_paused = true }
 // The failures so far still count, so if they caused the pause, one more causes another.
 pub fn Rollout.resume(edit self) { @is_paused = false }
 
-// Gives a member that failed another try, and does nothing to one that didn't. If the rollout has
-// left its domain, it goes back there after the current one.
+// Changes a member that failed once more, and does nothing to one that didn't. If the rollout has
+// left its domain, it goes back there when the current one is finished or stuck.
 pub fn Rollout.retry(edit self, member: M) fails NotFound {
   position = @position_of(member)
   if not @members[position].has_failed { return }
   @members[position].has_failed = false
+  @members[position].version = none
   @upcoming.push(@members[position].domain)
-  if @members[position].is_watched { @restart_soak() }
 }
 
 fn Rollout.note_failure(edit self, take failure: Failure<M, V>) {

@@ -1,0 +1,44 @@
+import rollout { Policy }
+import ./helpers { Bench, group, plan }
+
+test "a rollback that's stuck first repairs the member that's using up the room" {
+  var bench = Bench.new(plan("a1 b1 c1", [group("a1 b1 c1", 2)]))
+  bench.run_until_quiet()
+  bench.now += 5m
+  bench.run_until_quiet()
+
+  // The new version kills a1 while b1 is soaking. That soak still has to run out.
+  soak_ends = bench.now + 5m
+  bench.report("a1", :unhealthy)
+  bench.change.roll_back()
+  expect bench.next() == "" and bench.decision.wake_at == soak_ends
+  expect bench.run()
+    == ["drain a1", "update a1 1", "verify a1 1", "drain b1", "update b1 1", "verify b1 1"]
+
+  expect bench.decision.progress == :rolled_back
+}
+
+test "retrying a member frees the later domain that it was holding up" {
+  var bench = Bench.new(plan("a1 b1", [group("a1 b1", 1)], Policy { tolerated_failures: 1 }))
+  _ = bench.next()
+  bench.finish("drain a1", :failed)
+  expect bench.run().is_empty()
+  bench.change.retry("a1")
+  expect bench.next() == "drain a1"
+  expect bench.run().size == 5 and bench.decision.progress == :updated
+}
+
+test "retrying a member that turned unhealthy changes it again" {
+  var bench = Bench.new(plan("a1", policy: Policy { tolerated_failures: 1 }))
+  bench.run_until_quiet()
+  bench.report("a1", :unhealthy)
+  expect bench.run().is_empty() and bench.decision.progress == :incomplete(["a1"])
+  bench.change.retry("a1")
+  expect bench.run() == ["drain a1", "update a1 2", "verify a1 2"]
+}
+
+test "a later domain doesn't get the target early, even to repair it" {
+  var bench = Bench.new(plan("a1 b1", [group("a1 b1", 1)]))
+  bench.report("b1", :unhealthy)
+  expect bench.run().is_empty() and bench.decision.progress == :under_way
+}
