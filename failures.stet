@@ -7,6 +7,7 @@ pub type Failure<M: Owned, V: Owned> =
   | timed_out(Action<M, V>)
   // A changed member was reported unhealthy before its domain had finished soaking.
   | turned_unhealthy(M)
+  | temporary_unhealthy(Temporary)
 
 // Issues nothing new until `resume`. Results and reports are still recorded.
 pub fn Rollout.pause(edit self) { @is_paused = true }
@@ -24,23 +25,35 @@ pub fn Rollout.retry(edit self, member: M) fails NotFound {
   @upcoming.push(@members[position].domain)
 }
 
-fn Rollout.note_failure(edit self, take failure: Failure<M, V>) {
+fn Rollout.note_failure(edit self, take failure: Failure<M, V>, response: Response) {
   @failures.push(failure)
   @counted_failures += 1
   if @counted_failures <= @policy.tolerated_failures { return }
-  if @policy.on_failure is :roll_back and not @is_rolling_back() { @roll_back() } else { @pause() }
+  if response is :roll_back and not @is_rolling_back() { @roll_back() } else { @pause() }
 }
 
-// The steps that were in flight when a rollback began may well fail too, and mustn't stop it.
 fn Rollout.note_failure_of(edit self, step: Size, take failure: Failure<M, V>) {
-  if @is_superseded(step) { @failures.push(failure) } else { @note_failure(failure) }
+  if @is_temporary(@fleet.steps[step].node) {
+    // This says nothing about the target version, so a rollback wouldn't help.
+    @note_failure(failure, :pause)
+  } else if @is_superseded(step) {
+    // The steps that were in flight when a rollback began may well fail too, and mustn't stop it.
+    @failures.push(failure)
+  } else {
+    @note_failure(failure, @policy.on_failure)
+  }
 }
 
 fn Rollout.note_failed_step(edit self, step: Size) {
-  if not @is_superseded(step) { @members[@fleet.steps[step].node].has_failed = true }
+  node = @fleet.steps[step].node
+  if @is_temporary(node) {
+    @substitute(node).has_failed = true
+  } else if not @is_superseded(step) {
+    @members[node].has_failed = true
+  }
 
   // If it timed out first, it has been counted already.
-  if not @overdue.has(step) { @note_failure_of(step, :step_failed(@describe(step).action)) }
+  if not @overdue.has(step) { @note_failure_of(step, :step_failed(@action(step))) }
 }
 
 // A step that times out stays in flight. It may still be running, and would collide with another.
@@ -48,7 +61,7 @@ fn Rollout.note_timeouts(edit self, now: Moment) {
   for step in @steps_in_flight() {
     if now < @fleet.steps[step].deadline or @overdue.has(step) { continue }
     @overdue.add(step)
-    @note_failure_of(step, :timed_out(@describe(step).action))
+    @note_failure_of(step, :timed_out(@action(step)))
   }
 }
 
@@ -58,7 +71,7 @@ fn Rollout.note_lapse(edit self, member: Size) {
   @restart_soak()
   if @condition(member).health is some(:unhealthy) {
     @members[member].has_failed = true
-    @note_failure(:turned_unhealthy(@members[member].id))
+    @note_failure(:turned_unhealthy(@members[member].id), @policy.on_failure)
   }
 }
 

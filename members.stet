@@ -67,6 +67,6 @@ fn Rollout.update_version(edit self, step: Size, outcome: Outcome) {
   match (issued.kind, outcome) {
     (:update, :succeeded) => @members[issued.node].version = @version_for(step)
     (:update | :verify, :failed) => @members[issued.node].version = none
-    (:drain, _) | (:verify, :succeeded) => {}
+    (:drain | :add | :retire, _) | (:verify, :succeeded) => {}
   }
 }

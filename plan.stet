@@ -53,7 +53,7 @@ pub fn Rollout.new(plan: Plan<M, V>) -> Rollout<M, V> fails PlanError {
   }
 
   required = plan.groups.map(group => group.required)
-  fleet = Fleet.new(required, memberships(plan.groups, positions))
+  fleet = Fleet.new(required, memberships(plan.groups, positions), plan.policy.surge)
   upcoming = List.filled_by(domains.size, n => Size(domains.size - 1 - n))
   Rollout {
     target: plan.target,

@@ -8,6 +8,8 @@ pub type Timeout = Duration where it > 0s
 pub type Response = roll_back | pause
 
 pub data Policy {
+  // The most temporary members that may exist at once.
+  surge: Size = 0,
   // How long a domain's changed members have to stay healthy before the rollout moves on.
   soak: Period = 5m,
   // The most members to change at the same time. With none, only the groups limit that.
@@ -22,12 +24,20 @@ pub data Policy {
 }
 
 // How long each kind of step may take before it counts as a failure.
-pub data Timeouts { drain: Timeout = 1h, update: Timeout = 1h, verify: Timeout = 1h }
+pub data Timeouts {
+  drain: Timeout = 1h,
+  update: Timeout = 1h,
+  verify: Timeout = 1h,
+  add: Timeout = 1h,
+  retire: Timeout = 1h,
+}
 
 fn Timeouts.of(self, kind: Kind) -> Duration {
   match kind {
     :drain => @drain
     :update => @update
     :verify => @verify
+    :add => @add
+    :retire => @retire
   }
 }

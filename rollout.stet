@@ -4,7 +4,7 @@
 
 pub module
 
-part plan, policy, steps, members, domains, failures, rollback
+part plan, policy, steps, members, domains, failures, rollback, surge
 
 import ./core/condition { Condition, Kind }
 import ./core/fleet { Fleet, Issued }
@@ -19,6 +19,8 @@ pub type Rollout<M: Key + Copy + Owned, V: Equal + Copy + Owned> {
   // A member has the same position here as its node has in the fleet.
   members: List<Tracked<M, V>>,
   positions: Map<M, Size>,
+  // This has an entry for every temporary member so far.
+  substitutes: List<Substitute> = [],
   domains: List<Domain>,
   group_names: List<Text>,
   fleet: Fleet,
@@ -53,7 +55,7 @@ pub type Progress<M: Owned> =
   | incomplete(List<M>)
 
 // A call named something that this rollout doesn't have. Nothing was changed.
-pub type NotFound = member | step
+pub type NotFound = member | temporary | step
 
 NotFound is Shown {
   fn text(self) -> Text { "the rollout has no such {@name}" }
@@ -73,9 +75,13 @@ pub fn Rollout.next(edit self, now: Moment) -> Decision<M, V> {
 
 fn Rollout.start_steps(edit self, now: Moment) {
   @advance(now)
-  visit = @visit else return
-  @continue_drained(visit.domain, now)
-  @drain_waiting(visit.domain, now)
+  if @visit is some(visit) {
+    @continue_drained(visit.domain, now)
+    @drain_waiting(visit.domain, now)
+  }
+
+  @retire_temporaries(now)
+  if @visit is some(visit) { @add_temporaries(visit.domain, now) }
 }
 
 fn Rollout.wake_at(self, now: Moment) -> Moment? {
@@ -85,7 +91,8 @@ fn Rollout.wake_at(self, now: Moment) -> Moment? {
 }
 
 fn Rollout.progress(self) -> Progress<M> {
-  if @visit is not none or not @upcoming.is_empty() { return :under_way }
+  has_domains_left = @visit is not none or not @upcoming.is_empty()
+  if has_domains_left or not @fleet.temporaries.is_empty() { return :under_way }
   failed = @left_behind()
   if not failed.is_empty() { return :incomplete(failed) }
   if @is_rolling_back() { :rolled_back } else { :updated }

@@ -14,6 +14,10 @@ pub type Action<M: Owned, V: Owned> =
   | update(M, V)
   // Check that the member works on the version, and if so, put it back in service.
   | verify(M, V)
+  // Create a member on the version, in the same groups as the one it's like, and put it in service.
+  | add(temporary: Temporary, like: M, version: V)
+  // Take the temporary member out of service and destroy it, or whatever a failed `add` left of it.
+  | retire(Temporary)
 
 // Returns the steps that are waiting for their results, oldest first.
 pub fn Rollout.in_flight(self) -> List<Step<M, V>> {
@@ -21,20 +25,28 @@ pub fn Rollout.in_flight(self) -> List<Step<M, V>> {
 }
 
 fn Rollout.steps_in_flight(self) -> List<Size> {
-  visit = @visit else return []
-  @domains[visit.domain].members.filter_map(member => @condition(member).step).sorted()
+  var nodes = @fleet.temporaries.keys()
+  if @visit is some(visit) { nodes.extend(@domains[visit.domain].members) }
+  nodes.filter_map(node => @condition(node).step).sorted()
 }
 
 fn Rollout.describe(self, step: Size) -> Step<M, V> {
-  issued = @fleet.steps[step]
-  id = @members[issued.node].id
-  action: Action<M, V> = match issued.kind {
-    :drain => :drain(id)
-    :update => :update(id, @version_for(step))
-    :verify => :verify(id, @version_for(step))
-  }
+  Step { id: StepId(step), action: @action(step), deadline: @fleet.steps[step].deadline }
+}
 
-  Step { id: StepId(step), action, deadline: issued.deadline }
+fn Rollout.action(self, step: Size) -> Action<M, V> {
+  node = @fleet.steps[step].node
+  match @fleet.steps[step].kind {
+    :drain => :drain(@members[node].id)
+    :update => :update(@members[node].id, @version_for(step))
+    :verify => :verify(@members[node].id, @version_for(step))
+    // It gets the version that's known to work, so a rollback never has to change it.
+    :add => {
+      like = @members[@substitute(node).member]
+      :add(@temporary(node), like.id, like.original)
+    }
+    :retire => :retire(@temporary(node))
+  }
 }
 
 // Starts a step if the fleet finds it safe, and says whether it did.

@@ -2,7 +2,7 @@
 
 pub type Health = healthy | unhealthy
 pub type Outcome = succeeded | failed
-pub type Kind = drain | update | verify
+pub type Kind = drain | update | verify | add | retire
 
 // A member is `uncertain` when a step has left it unclear whether it's in service.
 pub type Service = serving | drained | uncertain | retired
@@ -46,8 +46,9 @@ pub fn Condition.after_result(kind: Kind, outcome: Outcome, now: Moment) -> Cond
 }
 
 table service_after(kind: Kind, outcome: Outcome) -> Service {
-  :drain            | :succeeded => :drained
-  :update           | _          => :drained
-  :verify           | :succeeded => :serving
-  :drain or :verify | :failed    => :uncertain
+  :drain          | :succeeded => :drained
+  :update         | _          => :drained
+  :verify or :add | :succeeded => :serving
+  :retire         | :succeeded => :retired
+  _               | :failed    => :uncertain
 }

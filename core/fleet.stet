@@ -8,13 +8,19 @@ pub data Node { groups: Set<Size>, condition: Condition = Condition {} }
 pub data Issued { node: Size, kind: Kind, deadline: Moment }
 
 pub type Fleet {
+  // The permanent members come first. A temporary one keeps its place after it's retired.
   pub readonly nodes: List<Node>,
+  pub readonly permanent_count: Size,
+  // The temporary members that haven't been retired.
+  pub readonly temporaries: Set<Size> = Set(),
+  pub readonly surge: Size,
   // Every step so far, in order.
   pub readonly steps: List<Issued> = [],
   // These two have an entry for each group.
   pub readonly required: List<Size>,
   pub readonly available: List<Int>,
 }
+  claim @temporaries.size <= @surge
   claim @available.size == @required.size
   claim every group in 0..@available.size { @available[group] == available_in(@nodes, group) }
 
@@ -24,9 +30,10 @@ pub spec fn available_in(nodes: [Node], group: Int) -> Int {
 }
 
 // `memberships` has each member's groups.
-pub fn Fleet.new(take required: List<Size>, memberships: [Set<Size>]) -> Fleet {
+pub fn Fleet.new(take required: List<Size>, memberships: [Set<Size>], surge: Size = 0) -> Fleet {
   nodes = memberships.map(groups => Node { groups })
-  Fleet { nodes, available: List.filled(required.size, 0), required }
+  available = List.filled(required.size, 0)
+  Fleet { nodes, permanent_count: memberships.size, surge, required, available }
 }
 
 pub fn Fleet.report(edit self, node: Size, health: Health, seen_at: Moment, now: Moment) {
@@ -42,20 +49,27 @@ pub fn Fleet.forget_reports_before(edit self, cutoff: Moment) {
   }
 }
 
-// How many more of a group have to be available before this member can leave it. Taking out one
-// that's reported unhealthy costs nothing, but one that hasn't reported may well be serving.
+// How many more of a group have to be available before this member can leave it, which is negative
+// if there are some to spare. Taking out a member that's reported unhealthy costs nothing, but one
+// that hasn't reported may well be serving.
 pub fn Fleet.shortfall(self, node: Size, group: Size) -> Int {
   condition = @nodes[node].condition
   if condition.health is some(:unhealthy) { return 0 }
-  max(0, @required[group] + Int(condition.is_available()) - @available[group])
+  @required[group] + Int(condition.is_available()) - @available[group]
 }
 
 pub fn Fleet.can_start(self, node: Size, kind: Kind) -> Bool {
   condition = @nodes[node].condition
   condition.step is none and match kind {
-    :drain => @nodes[node].groups.all(group => @shortfall(node, group) == 0)
+    :drain => node < @permanent_count and @can_spare(node)
     :update | :verify => condition.service is :drained
+    :retire => @temporaries.has(node) and @can_spare(node)
+    :add => false  // Only `add_temporary` starts one.
   }
+}
+
+fn Fleet.can_spare(self, node: Size) -> Bool {
+  @nodes[node].groups.all(group => @shortfall(node, group) <= 0)
 }
 
 // Starts a step if it's safe, and says whether it was.
@@ -68,6 +82,19 @@ pub fn Fleet.start(edit self, step: Issued) -> Bool {
   @set_condition(step.node, Condition { ..@nodes[step.node].condition, step: @steps.size })
   @steps.push(step)
   true
+}
+
+pub fn Fleet.surge_room(self) -> Int { @surge - @temporaries.size }
+
+// Starts adding a temporary member, in the same groups as the member that it's like.
+pub fn Fleet.add_temporary(edit self, like: Size, deadline: Moment) {
+  require @surge_room() > 0
+
+  node = @nodes.size
+  condition = Condition { service: :uncertain, step: @steps.size }
+  @nodes.push(Node { groups: @nodes[like].groups, condition })
+  @temporaries.add(node)
+  @steps.push(Issued { node, kind: :add, deadline })
 }
 
 pub fn Fleet.is_in_flight(self, step: Size) -> Bool {
@@ -89,6 +116,7 @@ fn Fleet.set_condition(edit self, node: Size, condition: Condition) {
   change = Int(condition.is_available()) - Int(@nodes[node].condition.is_available())
   if change != 0 { add_to_each(edit @available, @nodes[node].groups, change) }
   @nodes[node].condition = condition
+  if condition.service is :retired { _ = @temporaries.swap_remove(node) }
 }
 
 fn add_to_each(edit counts: List<Int>, groups: Set<Size>, change: Int) {

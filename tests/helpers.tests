@@ -1,7 +1,9 @@
 // Small fleets for the tests. A member's domain is the first letter of its name, and every rollout
 // is from version 1 to version 2.
 
-import rollout { Action, Decision, Group, Health, Member, Outcome, Plan, Policy, Rollout }
+import rollout {
+  Action, Decision, Group, Health, Member, Outcome, Plan, Policy, Rollout, Temporary,
+}
 
 pub fn at(seconds: Int) -> Moment { Moment.epoch() + seconds * 1s }
 
@@ -44,6 +46,11 @@ pub fn Bench.report(edit self, member: Str, health: Health) {
   @change.report("{member}", health, @now, @now)
 }
 
+pub fn Bench.report_temporary(edit self, number: Int, health: Health) {
+  @now += 1us
+  @change.report_temporary(Temporary(number), health, @now, @now)
+}
+
 // Returns the new steps, as in "drain a1, update a2 2".
 pub fn Bench.next(edit self) -> Text {
   @decision = @change.next(@now)
@@ -62,6 +69,7 @@ pub fn Bench.finish_all(edit self) {
   for step in @change.in_flight() {
     @change.record(step.id, :succeeded, @now)
     if step.action is :verify(member, _) { @report(member, :healthy) }
+    if step.action is :add(temporary, _, _) { @report_temporary(Int(temporary), :healthy) }
   }
 }
 
@@ -86,5 +94,7 @@ fn in_words(action: Action<Text, Int>) -> Text {
     :drain(member) => "drain {member}"
     :update(member, version) => "update {member} {version}"
     :verify(member, version) => "verify {member} {version}"
+    :add(temporary, like, version) => "add {Int(temporary)} like {like} {version}"
+    :retire(temporary) => "retire {Int(temporary)}"
   }
 }

@@ -1,0 +1,102 @@
+// Adds temporary members when a group has no room for a drain, and retires them afterward.
+
+part of rollout
+
+// A rollout numbers its temporary members from 0, and never uses a number twice.
+pub type Temporary = distinct Int
+
+// Why a temporary member was added, and whether it has let the rollout down.
+type Substitute { member: Size, has_failed: Bool = false }
+
+// Does what `report` does, for a temporary member.
+pub fn Rollout.report_temporary(
+  edit self,
+  temporary: Temporary,
+  health: Health,
+  seen_at: Moment,
+  now: Moment,
+) fails NotFound {
+  number = Int(temporary)
+  if not 0 <= number < @substitutes.size { fail :temporary }
+  node = @members.size + number
+  @fleet.report(node, health, seen_at, now)
+
+  state = @condition(node)
+  is_down = state.service is :serving and state.step is none and state.health == :unhealthy
+  if is_down and not @substitutes[number].has_failed {
+    @substitutes[number].has_failed = true
+    @note_failure(:temporary_unhealthy(temporary), :pause)
+  }
+}
+
+// Returns the temporary members that may exist now, including any being added or retired.
+pub fn Rollout.temporaries(self) -> List<Temporary> {
+  @fleet.temporaries.map(node => @temporary(node)).sorted()
+}
+
+// The fleet keeps the temporary members' nodes after the others.
+fn Rollout.is_temporary(self, node: Size) -> Bool { node >= @members.size }
+fn Rollout.temporary(self, node: Size) -> Temporary { Temporary(node - @members.size) }
+fn Rollout.substitute(self, node: Size) -> edit Substitute { @substitutes[node - @members.size] }
+
+// Gives each waiting member the temporaries that it needs, if the surge limit allows all of them.
+// Fewer would be no use to it, and might be just what another member needs.
+fn Rollout.add_temporaries(edit self, domain: Size, now: Moment) {
+  if @fleet.surge_room() == 0 { return }
+  var openings = @openings(domain), expected = @arriving()
+  for member in @waiting(domain) {
+    if openings <= 0 { return }
+    needed = @temporaries_needed(member, expected)
+    if needed > @fleet.surge_room() { continue }
+    for _ in 0..needed {
+      @fleet.add_temporary(member, now + @policy.timeouts.of(:add))
+      @substitutes.push(Substitute { member })
+    }
+
+    // Set this member's room aside, so that the next doesn't count on it too.
+    change = needed - Int(@condition(member).is_available())
+    for group in @fleet.nodes[member].groups { expected.get_or_insert(group, 0) += change }
+    openings -= 1
+  }
+}
+
+// Counts the temporary members that are on their way into each group.
+fn Rollout.arriving(self) -> Map<Size, Int> {
+  var counts = Map<Size, Int>()
+  for node in @fleet.temporaries {
+    state = @condition(node)
+    is_arriving = match state.step {
+      some(step) => @fleet.steps[step].kind is :add
+      none => not @substitute(node).has_failed and not state.is_available()
+    }
+
+    if is_arriving {
+      for group in @fleet.nodes[node].groups { counts.increment(group) }
+    }
+  }
+
+  counts
+}
+
+// `expected` has the changes to the groups' counts that are already arranged.
+fn Rollout.temporaries_needed(self, member: Size, expected: Map<Size, Int>) -> Int {
+  var needed = 0
+  for group in @fleet.nodes[member].groups {
+    needed = max(needed, @fleet.shortfall(member, group) - (expected.get(group) else 0))
+  }
+
+  needed
+}
+
+// This runs after the drains, so a temporary member stays for as long as they can use its room.
+fn Rollout.retire_temporaries(edit self, now: Moment) {
+  for node in @fleet.temporaries.keys() {
+    if not @is_reserved(node) { _ = @start(node, :retire, now) }
+  }
+}
+
+// Whether the member that this temporary one was added for has yet to use it.
+fn Rollout.is_reserved(self, node: Size) -> Bool {
+  Substitute { member, has_failed } = @substitute(node)
+  not has_failed and @visit?.domain == @members[member].domain and @stage(member) is :waiting
+}
