@@ -2,8 +2,6 @@
 
 part of rollout
 
-type Domain { name: Text, members: List<Size> }
-
 // The rollout's stay in a domain. Only that domain's members are given steps.
 type Visit { domain: Size, soak_ends: Moment? = none }
 

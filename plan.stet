@@ -36,13 +36,13 @@ PlanError is Shown {
 
 pub fn Rollout.new(plan: Plan<M, V>) -> Rollout<M, V> fails PlanError {
   var members = List<Tracked<M, V>>(), positions = Map<M, Size>()
-  var domains = List<Domain>(), domain_positions = Map<Text, Size>()
+  var domains = List<Roster>(), domain_positions = Map<Text, Size>()
   for at, member in plan.members {
     if positions.has(member.id) { fail PlanError.repeated_member(at) }
     positions[member.id] = at
 
     domain = domain_positions.get_or_insert(member.domain, domains.size)
-    if domain == domains.size { domains.push(Domain { name: member.domain, members: [] }) }
+    if domain == domains.size { domains.push(Roster { name: member.domain, members: [] }) }
     domains[domain].members.push(at)
     members.push(Tracked {
       id: member.id,
@@ -53,7 +53,8 @@ pub fn Rollout.new(plan: Plan<M, V>) -> Rollout<M, V> fails PlanError {
   }
 
   required = plan.groups.map(group => group.required)
-  fleet = Fleet.new(required, memberships(plan.groups, positions), plan.policy.surge)
+  groups = rosters(plan.groups, positions)
+  fleet = Fleet.new(required, memberships(groups, members.size), plan.policy.surge)
   upcoming = List.filled_by(domains.size, n => Size(domains.size - 1 - n))
   Rollout {
     target: plan.target,
@@ -61,28 +62,37 @@ pub fn Rollout.new(plan: Plan<M, V>) -> Rollout<M, V> fails PlanError {
     members,
     positions,
     domains,
-    group_names: plan.groups.map(group => group.name),
+    groups,
     fleet,
     upcoming,
   }
 }
 
-// Returns each member's groups. A member that a group lists twice is in it once.
-fn memberships<M: Key + Owned>(groups: [Group<M>], positions: Map<M, Size>) -> List<Set<Size>> {
-  var groups_of = List.filled(positions.size, Set<Size>()), names = Set<Text>()
-  for number, group in groups {
+// Checks the groups, and finds their members. A member that a group lists twice is in it once.
+fn rosters<M: Key + Owned>(groups: [Group<M>], positions: Map<M, Size>) -> List<Roster> {
+  var found = List<Roster>(), names = Set<Text>()
+  for group in groups {
     if names.has(group.name) { fail PlanError.repeated_group(group.name) }
     names.add(group.name)
 
-    var size = 0
+    var members = Set<Size>()
     for at, member in group.members {
-      position = positions.get(member) else fail PlanError.unknown_member(group.name, at)
-      if not groups_of[position].has(number) { size += 1 }
-      groups_of[position].add(number)
+      members.add(positions.get(member) else fail PlanError.unknown_member(group.name, at))
     }
 
     // Such a group could never be satisfied without keeping temporary members for good.
-    if size < group.required { fail PlanError.too_few_members(group.name) }
+    if members.size < group.required { fail PlanError.too_few_members(group.name) }
+    found.push(Roster { name: group.name, members: members.keys() })
+  }
+
+  found
+}
+
+// Returns each member's groups.
+fn memberships(groups: [Roster], member_count: Size) -> List<Set<Size>> {
+  var groups_of = List.filled(member_count, Set<Size>())
+  for number, group in groups {
+    for member in group.members { groups_of[member].add(number) }
   }
 
   groups_of

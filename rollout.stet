@@ -4,7 +4,7 @@
 
 pub module
 
-part plan, policy, steps, members, domains, failures, rollback, surge
+part plan, policy, steps, members, domains, failures, rollback, surge, blockers
 
 import ./core/condition { Condition, Kind }
 import ./core/fleet { Fleet, Issued }
@@ -21,8 +21,8 @@ pub type Rollout<M: Key + Copy + Owned, V: Equal + Copy + Owned> {
   positions: Map<M, Size>,
   // This has an entry for every temporary member so far.
   substitutes: List<Substitute> = [],
-  domains: List<Domain>,
-  group_names: List<Text>,
+  domains: List<Roster>,
+  groups: List<Roster>,
   fleet: Fleet,
   visit: Visit? = none,
   // The domains that are still to be visited, with the next one last.
@@ -37,10 +37,15 @@ pub type Rollout<M: Key + Copy + Owned, V: Equal + Copy + Owned> {
   first_rollback_step: Size? = none,
 }
 
+// A domain's or a group's permanent members.
+type Roster { name: Text, members: List<Size> }
+
 pub data Decision<M: Owned, V: Owned> {
   // Start all of these. They may run at the same time, and each is returned only once.
   steps: List<Step<M, V>>,
   progress: Progress<M>,
+  // What it's waiting for, now that those steps are in flight.
+  blockers: List<Blocker<M>> = [],
   // When to call `next` again, if no report or result comes first.
   wake_at: Moment? = none,
 }
@@ -70,7 +75,7 @@ pub fn Rollout.next(edit self, now: Moment) -> Decision<M, V> {
   if not @is_paused { @start_steps(now) }
 
   steps = List.filled_by(@fleet.steps.size - first, n => @describe(first + n))
-  Decision { steps, progress: @progress(), wake_at: @wake_at(now) }
+  Decision { steps, progress: @progress(), blockers: @blockers(), wake_at: @wake_at(now) }
 }
 
 fn Rollout.start_steps(edit self, now: Moment) {
