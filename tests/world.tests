@@ -1,0 +1,235 @@
+// Runs rollouts against a fleet in which anything may fail, and checks each step against the rules
+// in NOTES.md. The world keeps its own books, from what it says and hears through the public calls.
+
+import random
+import rollout { Action, Decision, Group, Health, Member, Outcome, Plan, Policy }
+import rollout { Response, Rollout, Step, StepId, Temporary }
+
+const target = 9
+const soak = 10m
+
+// The temporary members follow the permanent ones, so a machine's position is its id.
+data Machine {
+  groups: List<Int>,
+  version: Int,
+  is_serving: Bool = true,
+  is_busy: Bool = false,
+  is_gone: Bool = false,
+  health: Health? = none,
+  seen_at: Moment = Moment.epoch(),
+}
+
+type World {
+  rng: random.Rng,
+  plan: Plan<Int, Int>,
+  change: Rollout<Int, Int>,
+  machines: List<Machine>,
+  now: Moment = Moment.epoch() + 1h,
+  running: List<Step<Int, Int>> = [],
+  finished: List<StepId> = [],
+  // The domain of the latest step for a permanent member, and when the latest of those ended.
+  domain: Text? = none,
+  changed_at: Moment = Moment.epoch(),
+}
+
+// Every group has a member to spare, unless there's a surge, so the rollout can always finish.
+fn random_plan(edit rng: random.Rng) -> Plan<Int, Int> {
+  size = 1 + rng.below(8)
+  surge = rng.below(3)
+  var members = List<Member<Int, Int>>(), groups = List<Group<Int>>()
+  for id in 0..size {
+    members.push(Member { id, domain: "{rng.below(3)}", version: [1, 1, 2, target][rng.below(4)] })
+  }
+
+  for number in 0..rng.below(4) {
+    var ids = List<Int>()
+    for id in 0..size {
+      if rng.below(3) > 0 { ids.push(id) }
+    }
+
+    spare = rng.below(2) + Int(surge == 0)
+    groups.push(Group { name: "{number}", required: max(0, ids.size - spare), members: ids })
+  }
+
+  var policy = Policy { surge, soak, tolerated_failures: rng.below(4) }
+  policy.on_failure = Response.all[rng.below(2)]
+  if rng.below(2) == 0 { policy.max_at_once = 1 + rng.below(2) }
+  if rng.below(4) == 0 { policy.max_report_age = 30m }
+  Plan { members, groups, target, policy }
+}
+
+fn World.new(seed: u64) -> World {
+  var rng = random.new(seed)
+  plan = random_plan(edit rng)
+  machines = plan.members.map(member => Machine {
+    groups: List
+      .filled_by(plan.groups.size, n => Int(n))
+      .filter(n => plan.groups[n].members.has(member.id)),
+    version: member.version,
+  })
+
+  World { rng, change: Rollout.new(plan), plan, machines }
+}
+
+fn World.machine_of(self, action: Action<Int, Int>) -> Int {
+  match action {
+    :drain(id) | :update(id, _) | :verify(id, _) => id
+    :add(temporary, _, _) | :retire(temporary) => @plan.members.size + Int(temporary)
+  }
+}
+
+fn World.healthy_in(self, group: Int) -> Int {
+  @machines.count(
+    it => it.groups.has(group) and it.health == :healthy and it.is_serving and not it.is_busy
+  )
+}
+
+fn World.decide(edit self) -> Decision<Int, Int> {
+  was_paused = @change.is_paused
+  decision = @change.next(@now)
+  expect decision.steps.is_empty() or not (was_paused or @change.is_paused)
+  for step in decision.steps { @begin(step) }
+  expect @change.in_flight() == @running
+  expect decision.progress is not :under_way or not decision.blockers.is_empty()
+  expect decision.progress is :under_way or @running.is_empty()
+  decision
+}
+
+fn World.begin(edit self, step: Step<Int, Int>) {
+  before = List.filled_by(@plan.groups.size, group => @healthy_in(group))
+  id = @machine_of(step.action)
+  match step.action {
+    :add(_, like, version) => {
+      expect id == @machines.size and version == @plan.members[like].version
+      @machines.push(Machine { groups: @machines[like].groups, version, is_serving: false })
+    }
+    :update(_, version) | :verify(_, version) => {
+      expect not @machines[id].is_serving and version == @goal(id)
+      expect step.action is :update(_, _) or @machines[id].version == version
+    }
+    :drain(_) | :retire(_) => {}
+  }
+
+  expect not @machines[id].is_busy and not @machines[id].is_gone
+  if id < @plan.members.size { @enter(@plan.members[id].domain) }
+  @machines[id].is_busy = true
+  @running.push(step)
+
+  for number, group in @plan.groups {
+    expect @healthy_in(number) >= min(group.required, before[number])
+  }
+
+  expect @machines[@plan.members.size..].count(it => not it.is_gone) <= @plan.policy.surge
+}
+
+fn World.goal(self, id: Int) -> Int {
+  if @change.is_rolling_back() { @plan.members[id].version } else { target }
+}
+
+fn World.enter(edit self, domain: Str) {
+  if @domain is some(previous) and previous != domain {
+    expect @machines[..@plan.members.size].all(it => not it.is_busy)
+    expect @now - @changed_at >= soak
+  }
+
+  @domain = "{domain}"
+}
+
+fn World.finish(edit self, at: Int, outcome: Outcome) {
+  @now += 1ms
+  step = @running.remove(at)
+  id = @machine_of(step.action)
+  if id < @plan.members.size { @changed_at = @now }
+
+  edit machine = @machines[id]
+  worked = outcome is :succeeded
+  machine.is_busy = false
+  machine.is_serving = worked and step.action is :verify(_, _) | :add(_, _, _)
+  machine.is_gone = worked and step.action is :retire(_)
+  if step.action is :update(_, version) {
+    machine.version = if worked { version } else { -1 }
+  }
+
+  @change.record(step.id, outcome, @now)
+  @finished.push(step.id)
+}
+
+fn World.report(edit self, id: Int, health: Health, delay: Duration = 0s) {
+  @now += 1ms
+  seen_at = @now - delay
+  edit machine = @machines[id]
+  if seen_at > machine.seen_at or (seen_at == machine.seen_at and health is :unhealthy) {
+    machine.health = health
+    machine.seen_at = seen_at
+  }
+
+  if id < @plan.members.size {
+    @change.report(id, health, seen_at, @now)
+  } else {
+    @change.report_temporary(Temporary(id - @plan.members.size), health, seen_at, @now)
+  }
+}
+
+fn World.repeat_result(edit self) {
+  id = @rng.choice(@finished) else return
+  before = @change
+  @change.record(id, Outcome.all[@rng.below(2)], @now)
+  expect @change == before
+}
+
+// One in `odds` of the results and reports is bad.
+fn World.random_event(edit self, odds: Int) {
+  is_bad = @rng.below(odds) == 0
+  health: Health = if is_bad { :unhealthy } else { :healthy }
+  id = @rng.below(@machines.size)
+  match @rng.below(100) {
+    0..=24 => _ = @decide()
+    25..=49 => if not @running.is_empty() {
+      @finish(@rng.below(@running.size), if is_bad { :failed } else { :succeeded })
+    }
+    50..=77 => @report(id, health)
+    78..=82 => @report(id, health, @rng.below(50) * 1ms)
+    83..=86 => @repeat_result()
+    87..=91 => @now += if is_bad { 2h } else { 6m }
+    92 => @change.pause()
+    93..=96 => @change.resume()
+    97..=98 => @change.retry(id % @plan.members.size)
+    else => if is_bad { @change.roll_back() }
+  }
+}
+
+// Stops all the failures, and has the operator resume and retry until the rollout ends.
+fn World.recover(edit self) {
+  for _ in 0..200 {
+    while not @running.is_empty() { @finish(0, :succeeded) }
+    @now += soak
+    for id in 0..@machines.size {
+      @report(id, if @machines[id].is_serving { :healthy } else { :unhealthy })
+    }
+
+    for id in 0..@plan.members.size { @change.retry(id) }
+    @change.resume()
+    progress = @decide().progress
+    if progress is :under_way { continue }
+    expect progress == if @change.is_rolling_back() { :rolled_back } else { :updated }
+    return
+  }
+
+  // It's stuck, and this shows why.
+  expect @decide().blockers == []
+}
+
+test "the rules hold whatever fails, and the rollout ends once the failures do" (seed: u64) {
+  var world = World.new(seed)
+  odds = [3, 15, 100][world.rng.below(3)]
+  for _ in 0..world.rng.below(600) { world.random_event(odds) }
+  world.recover()
+
+  for id, machine in world.machines {
+    if id < world.plan.members.size {
+      expect machine.is_serving and machine.version == world.goal(id)
+    } else {
+      expect machine.is_gone
+    }
+  }
+}
