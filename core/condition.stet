@@ -24,6 +24,8 @@ pub fn Condition.is_available(self) -> Bool {
   @service is :serving and @step is none and @health is some(:healthy)
 }
 
+pub spec fn Condition.is_gone(self) -> Bool { @service is :retired and @step is none }
+
 // Returns the condition after a report, which may have been delayed or repeated on its way.
 pub fn Condition.after_report(self, health: Health, seen_at: Moment, now: Moment) -> Condition {
   claim result.service == @service and result.step == @step

@@ -20,13 +20,46 @@ pub type Fleet {
   pub readonly required: List<Size>,
   pub readonly available: List<Int>,
 }
+  claim @permanent_count <= @nodes.size
   claim @temporaries.size <= @surge
+  claim every node in @permanent_count..@nodes.size {
+    @temporaries.has(node) or @nodes[node].condition.is_gone()
+  }
   claim @available.size == @required.size
   claim every group in 0..@available.size { @available[group] == available_in(@nodes, group) }
 
 // The count that the required one is compared with.
 pub spec fn available_in(nodes: [Node], group: Int) -> Int {
   nodes.count(node => node.groups.has(group) and node.condition.is_available())
+}
+
+// Whether the only news since `before` is some steps that were started, and were safe.
+pub spec fn Fleet.safely_follows(self, before: Fleet) -> Bool {
+  @required == before.required
+    and @surge == before.surge
+    and @permanent_count == before.permanent_count
+    and (every group in 0..@required.size {
+      @available[group] >= min(@required[group], before.available[group])
+    })
+    and @nodes.size >= before.nodes.size
+    and (every node in 0..before.nodes.size {
+      before.nodes[node].condition.step is none or identical(@nodes[node], before.nodes[node])
+    })
+    and before.steps.is_prefix_of(@steps)
+    and every step in before.steps.size..@steps.size { @is_safely_in_flight(step) }
+}
+
+pub spec fn Fleet.is_safely_in_flight(self, step: Int) -> Bool {
+  issued = @steps.get(step) else return false
+  node = @nodes.get(issued.node) else return false
+  node.condition.step == step and match issued.kind {
+    // A member that may be serving is only taken from groups that have enough without it.
+    :drain | :retire => node.condition.health == :unhealthy or every group in 0..@required.size {
+      if node.groups.has(group) { @available[group] >= @required[group] }
+    }
+    :update | :verify => node.condition.service == :drained
+    :add => issued.node >= @permanent_count and node.condition.service == :uncertain
+  }
 }
 
 // `memberships` has each member's groups.
@@ -60,7 +93,8 @@ pub fn Fleet.shortfall(self, node: Size, group: Size) -> Int {
 
 pub fn Fleet.can_start(self, node: Size, kind: Kind) -> Bool {
   condition = @nodes[node].condition
-  condition.step is none and match kind {
+  if condition.step is not none or condition.service is :retired { return false }
+  match kind {
     :drain => node < @permanent_count and @can_spare(node)
     :update | :verify => condition.service is :drained
     :retire => @temporaries.has(node) and @can_spare(node)
@@ -74,9 +108,7 @@ fn Fleet.can_spare(self, node: Size) -> Bool {
 
 // Starts a step if it's safe, and says whether it was.
 pub fn Fleet.start(edit self, step: Issued) -> Bool {
-  claim every group in 0..@required.size {
-    @available[group] >= min(@required[group], (old @available)[group])
-  }
+  claim @safely_follows(old self)
 
   if not @can_start(step.node, step.kind) { return false }
   @set_condition(step.node, Condition { ..@nodes[step.node].condition, step: @steps.size })
@@ -89,6 +121,7 @@ pub fn Fleet.surge_room(self) -> Int { @surge - @temporaries.size }
 // Starts adding a temporary member, in the same groups as the member that it's like.
 pub fn Fleet.add_temporary(edit self, like: Size, deadline: Moment) {
   require @surge_room() > 0
+  claim @safely_follows(old self)
 
   node = @nodes.size
   condition = Condition { service: :uncertain, step: @steps.size }
@@ -107,16 +140,20 @@ pub fn Fleet.finish(edit self, step: Size, outcome: Outcome, now: Moment) -> Boo
   claim result or identical(self, old self)
 
   if not @is_in_flight(step) { return false }
-  @set_condition(@steps[step].node, Condition.after_result(@steps[step].kind, outcome, now))
+  node = @steps[step].node
+  condition = Condition.after_result(@steps[step].kind, outcome, now)
+  @set_condition(node, condition)
+  if condition.service is :retired { _ = @temporaries.swap_remove(node) }
   true
 }
 
 // Every change to a member goes through here, which keeps the groups' counts up to date.
 fn Fleet.set_condition(edit self, node: Size, condition: Condition) {
+  proved require if node < @nodes.size and @nodes[node].condition.is_gone() { condition.is_gone() }
+
   change = Int(condition.is_available()) - Int(@nodes[node].condition.is_available())
   if change != 0 { add_to_each(edit @available, @nodes[node].groups, change) }
   @nodes[node].condition = condition
-  if condition.service is :retired { _ = @temporaries.swap_remove(node) }
 }
 
 fn add_to_each(edit counts: List<Int>, groups: Set<Size>, change: Int) {
