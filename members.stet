@@ -30,7 +30,11 @@ fn Rollout.condition(self, node: Size) -> Condition { @fleet.nodes[node].conditi
 
 // Gives each drained member its next step. They're already out of service, so no group loses by it.
 fn Rollout.continue_drained(edit self, domain: Size, now: Moment) {
+  claim @fleet.safely_follows(old @fleet)
+
   for member in copy @domains[domain].members {
+    invariant @fleet.safely_follows(old @fleet)
+
     if @stage(member) is not :changing { continue }
     kind: Kind = if @runs_goal(member) { :verify } else { :update }
     if @start(member, kind, now) { @members[member].is_watched = true }
@@ -38,8 +42,12 @@ fn Rollout.continue_drained(edit self, domain: Size, now: Moment) {
 }
 
 fn Rollout.drain_waiting(edit self, domain: Size, now: Moment) {
+  claim @fleet.safely_follows(old @fleet)
+
   var openings = @openings(domain)
   for member in @waiting(domain) {
+    invariant @fleet.safely_follows(old @fleet)
+
     if openings <= 0 { return }
     if @start(member, :drain, now) {
       @members[member].is_watched = true

@@ -4,10 +4,10 @@
 
 pub module
 
-part plan, policy, steps, members, domains, failures, rollback, surge, blockers
+part plan, policy, steps, members, domains, failures, rollback, surge, blockers, rules
 
 import ./core/condition { Condition, Kind }
-import ./core/fleet { Fleet, Issued }
+import ./core/fleet { Fleet, Issued, available_in }
 
 pub type Health = condition.Health
 pub type Outcome = condition.Outcome
@@ -68,6 +68,23 @@ NotFound is Shown {
 
 // Decides what to do now. Call it after giving reports or results, and as time passes.
 pub fn Rollout.next(edit self, now: Moment) -> Decision<M, V> {
+  // The caller is given exactly the steps that were started, and each of them is safe.
+  claim @fleet.steps.size == old @fleet.steps.size + result.steps.size
+  claim every n, step in result.steps {
+    Int(step.id) == old @fleet.steps.size + n
+      and @fleet.is_safely_in_flight(Int(step.id))
+      and @is_faithful(step, @fleet.steps[Int(step.id)])
+  }
+
+  // No group falls below its required count, or any further below it, unless reports expire.
+  claim @fleet.required == old @fleet.required and @fleet.surge == old @fleet.surge
+  claim @policy.max_report_age is not none or every group, required in @fleet.required {
+    available_in(@fleet.nodes, group) >= min(required, available_in(old @fleet.nodes, group))
+  }
+
+  claim if old @is_paused { @is_paused }
+  claim if @is_paused { result.steps.is_empty() }
+
   first = @fleet.steps.size
   if @policy.max_report_age is some(age) { @fleet.forget_reports_before(now - age) }
   @note_timeouts(now)
@@ -79,6 +96,8 @@ pub fn Rollout.next(edit self, now: Moment) -> Decision<M, V> {
 }
 
 fn Rollout.start_steps(edit self, now: Moment) {
+  claim @fleet.safely_follows(old @fleet)
+
   @advance(now)
   if @visit is some(visit) {
     @continue_drained(visit.domain, now)
@@ -105,6 +124,12 @@ fn Rollout.progress(self) -> Progress<M> {
 
 // Gives the result of a step that has stopped running. Only a step's first result counts.
 pub fn Rollout.record(edit self, id: StepId, outcome: Outcome, now: Moment) fails NotFound {
+  // The result is taken whether or not the rollout is paused, and a second one changes nothing.
+  claim fails == not 0 <= Int(id) < old @fleet.steps.size
+  claim @fleet.steps == old @fleet.steps
+  claim if succeeds { not @fleet.is_in_flight(Int(id)) }
+  claim if fails or not (old @fleet).is_in_flight(Int(id)) { identical(self, old self) }
+
   step = Int(id)
   if not 0 <= step < @fleet.steps.size { fail :step }
   if not @fleet.finish(step, outcome, now) { return }

@@ -42,13 +42,19 @@ fn Rollout.substitute(self, node: Size) -> edit Substitute { @substitutes[node -
 // Gives each waiting member the temporaries that it needs, if the surge limit allows all of them.
 // Fewer would be no use to it, and might be just what another member needs.
 fn Rollout.add_temporaries(edit self, domain: Size, now: Moment) {
+  claim @fleet.safely_follows(old @fleet)
+
   if @fleet.surge_room() == 0 { return }
   var openings = @openings(domain), expected = @arriving()
   for member in @waiting(domain) {
+    invariant @fleet.safely_follows(old @fleet)
+
     if openings <= 0 { return }
     needed = @temporaries_needed(member, expected)
     if needed > @fleet.surge_room() { continue }
     for _ in 0..needed {
+      invariant @fleet.safely_follows(old @fleet)
+
       @fleet.add_temporary(member, now + @policy.timeouts.of(:add))
       @substitutes.push(Substitute { member })
     }
@@ -90,7 +96,11 @@ fn Rollout.temporaries_needed(self, member: Size, expected: Map<Size, Int>) -> I
 
 // This runs after the drains, so a temporary member stays for as long as they can use its room.
 fn Rollout.retire_temporaries(edit self, now: Moment) {
+  claim @fleet.safely_follows(old @fleet)
+
   for node in @fleet.temporaries.keys() {
+    invariant @fleet.safely_follows(old @fleet)
+
     if not @is_reserved(node) { _ = @start(node, :retire, now) }
   }
 }
