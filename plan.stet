@@ -35,6 +35,12 @@ PlanError is Shown {
 }
 
 pub fn Rollout.new(plan: Plan<M, V>) -> Rollout<M, V> fails PlanError {
+  // The limits that the fleet keeps to are the user's.
+  claim if succeeds {
+    result.fleet.surge == plan.policy.surge
+      and result.fleet.required == plan.groups.map(group => group.required)
+  }
+
   var members = List<Tracked<M, V>>(), positions = Map<M, Size>()
   var domains = List<Roster>(), domain_positions = Map<Text, Size>()
   for at, member in plan.members {

@@ -52,8 +52,8 @@ fn Rollout.add_temporaries(edit self, domain: Size, now: Moment) {
     if openings <= 0 { return }
     needed = @temporaries_needed(member, expected)
     if needed > @fleet.surge_room() { continue }
-    for _ in 0..needed {
-      invariant @fleet.safely_follows(old @fleet)
+    for added in 0..needed {
+      invariant @fleet.safely_follows(old @fleet) and @fleet.surge_room() >= needed - added
 
       @fleet.add_temporary(member, now + @policy.timeouts.of(:add))
       @substitutes.push(Substitute { member })

@@ -30,6 +30,14 @@ pub spec fn Condition.is_gone(self) -> Bool { @service is :retired and @step is 
 pub fn Condition.after_report(self, health: Health, seen_at: Moment, now: Moment) -> Condition {
   claim result.service == @service and result.step == @step
 
+  // The later report wins, and ill health that's seen now is never ignored.
+  claim if @as_of is some(as_of) and as_of <= now {
+    (if seen_at < as_of { result == self })
+      and (if as_of < seen_at <= now { result.health == health })
+  }
+
+  claim if health is :unhealthy and seen_at >= now { not result.is_available() }
+
   // A date in the future would outrank every true report until that day came.
   date = min(seen_at, now)
 

@@ -64,6 +64,10 @@ pub spec fn Fleet.is_safely_in_flight(self, step: Int) -> Bool {
 
 // `memberships` has each member's groups.
 pub fn Fleet.new(take required: List<Size>, memberships: [Set<Size>], surge: Size = 0) -> Fleet {
+  claim result.required == old required and result.surge == surge
+  claim result.nodes.size == memberships.size and result.permanent_count == memberships.size
+  claim every at, node in result.nodes { identical(node.groups, memberships[at]) }
+
   nodes = memberships.map(groups => Node { groups })
   available = List.filled(required.size, 0)
   Fleet { nodes, permanent_count: memberships.size, surge, required, available }
@@ -109,6 +113,8 @@ fn Fleet.can_spare(self, node: Size) -> Bool {
 // Starts a step if it's safe, and says whether it was.
 pub fn Fleet.start(edit self, step: Issued) -> Bool {
   claim @safely_follows(old self)
+  claim result == (old self).can_start(step.node, step.kind)
+  claim @steps == if result { old @steps + [step] } else { old @steps }
 
   if not @can_start(step.node, step.kind) { return false }
   @set_condition(step.node, Condition { ..@nodes[step.node].condition, step: @steps.size })
@@ -120,8 +126,8 @@ pub fn Fleet.surge_room(self) -> Int { @surge - @temporaries.size }
 
 // Starts adding a temporary member, in the same groups as the member that it's like.
 pub fn Fleet.add_temporary(edit self, like: Size, deadline: Moment) {
-  require @surge_room() > 0
-  claim @safely_follows(old self)
+  proved require @surge_room() > 0
+  claim @safely_follows(old self) and @surge_room() >= (old self).surge_room() - 1
 
   node = @nodes.size
   condition = Condition { service: :uncertain, step: @steps.size }
@@ -138,6 +144,10 @@ pub fn Fleet.is_in_flight(self, step: Size) -> Bool {
 pub fn Fleet.finish(edit self, step: Size, outcome: Outcome, now: Moment) -> Bool {
   claim result == (old self).is_in_flight(step) and not @is_in_flight(step)
   claim result or identical(self, old self)
+
+  // A temporary member counts against the surge limit until it's known to be gone.
+  claim identical(@temporaries, old @temporaries)
+    or (@steps[step].kind is :retire and outcome is :succeeded)
 
   if not @is_in_flight(step) { return false }
   node = @steps[step].node
