@@ -12,3 +12,34 @@
 4. While I've paused it, nothing new is issued, and the results that I give it still count.
 5. Giving it a result a second time changes nothing.
 6. If it isn't finished and gives me nothing to do, it tells me why.
+
+## Other rules
+**Order**
+- Within a domain, members that are reported unhealthy go first, and then the rest in the plan's order. One that its groups can't spare is passed over for now.
+- A member that's already on the target is never touched.
+- A verified member takes up a place under `max_at_once` until it's reported healthy. The rollout waits for that report with no time limit.
+- A rollback finishes the current domain, and then takes the others in reverse order.
+- If nothing can be done in the current domain, the rollout soaks it and leaves to repair a member that's out of service or not healthy, and comes back later. Going forward, that's only for a member that was retried.
+
+**Soaks**
+- The last domain soaks too, and so does each domain in a rollback. One in which nothing was touched doesn't.
+- A soak starts again if a changed member turns unhealthy, or `next` finds that its report has expired. It keeps running during a pause.
+
+**Reports**
+- The latest report is the one with the latest `seen_at`, and in a tie the unhealthy one. A date in the future is taken as `now`. If `now` is earlier than the date of the report on file, the clock has been set back, and the new report replaces it.
+- A step's result discards the member's earlier reports.
+
+**Failures**
+- A member that fails is left alone until it's retried or a rollback begins, and its domain doesn't wait for it. One that only turned unhealthy counts for its groups again if it recovers.
+- After a failed drain, verification or add, or a failed retirement, the member may or may not be serving. It doesn't count for its groups, and yet it's taken out again only if they have enough without it, or it's reported unhealthy.
+- A step that times out is one failure, whatever its result. If it then succeeds, the member carries on.
+- A rollback is allowed `tolerated_failures` of its own, and then pauses. Forward steps that fail after it began don't count.
+- A temporary member's failure counts toward the limit, but pauses and never starts a rollback.
+- Resuming doesn't reset the count. A rollback that begins during a pause stays paused.
+
+**Temporary members**
+- One runs the original version of the member that it's like.
+- One is retired as soon as it's safe and no drain is using its room, even if the rollout has moved to another domain. A rollout doesn't end while any remains.
+
+**Plans**
+- A plan is refused if it repeats a member's id or a group's name, or if a group lists a stranger or requires more members than it has. The fleet can't change during a rollout.
