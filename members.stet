@@ -33,8 +33,6 @@ fn Rollout.continue_drained(edit self, domain: Size, now: Moment) {
   claim @fleet.safely_follows(old @fleet)
 
   for member in copy @domains[domain].members {
-    invariant @fleet.safely_follows(old @fleet)
-
     if @stage(member) is not :changing { continue }
     kind: Kind = if @runs_goal(member) { :verify } else { :update }
     if @start(member, kind, now) { @members[member].is_watched = true }
@@ -46,8 +44,6 @@ fn Rollout.drain_waiting(edit self, domain: Size, now: Moment) {
 
   var openings = @openings(domain)
   for member in @waiting(domain) {
-    invariant @fleet.safely_follows(old @fleet)
-
     if openings <= 0 { return }
     if @start(member, :drain, now) {
       @members[member].is_watched = true

@@ -47,8 +47,6 @@ fn Rollout.add_temporaries(edit self, domain: Size, now: Moment) {
   if @fleet.surge_room() == 0 { return }
   var openings = @openings(domain), expected = @arriving()
   for member in @waiting(domain) {
-    invariant @fleet.safely_follows(old @fleet)
-
     if openings <= 0 { return }
     needed = @temporaries_needed(member, expected)
     if needed > @fleet.surge_room() { continue }
@@ -99,8 +97,6 @@ fn Rollout.retire_temporaries(edit self, now: Moment) {
   claim @fleet.safely_follows(old @fleet)
 
   for node in @fleet.temporaries.keys() {
-    invariant @fleet.safely_follows(old @fleet)
-
     if not @is_reserved(node) { _ = @start(node, :retire, now) }
   }
 }

@@ -174,7 +174,6 @@ fn add_to_each(edit counts: List<Int>, groups: Set<Size>, change: Int) {
 
   spec before = counts
   for group in groups {
-    invariant counts.size == before.size
     invariant every other in 0..counts.size {
       counts[other]
         == before[other] + if groups.has(other) and not _rest.has(other) { change } else { 0 }
