@@ -21,31 +21,6 @@ pub type Blocker<M: Owned> =
 // `available` includes temporary members. `unavailable` lists the permanent ones that don't count.
 pub data Shortage<M: Owned> { group: Text, required: Size, available: Int, unavailable: List<M> }
 
-pub Blocker<M: Owned + Shown> is Shown {
-  fn text(self) -> Text {
-    match self {
-      :paused => "paused"
-      :awaiting_result(id) => "waiting for the result of step {Int(id)}"
-      :overdue(id) => "step {Int(id)} has timed out, and needs a result"
-      :awaiting_report(member) => "waiting for a report on {member}"
-      :awaiting_temporary_report(id) => "waiting for a report on temporary {Int(id)}"
-      :cannot_drain(member, shortage) => "can't drain {member}: {shortage}"
-      :cannot_retire(id, shortage) => "can't retire temporary {Int(id)}: {shortage}"
-      :surge_limit(member) => "{member} needs more temporary members than the surge limit has left"
-      :at_once_limit => "as many members are changing as the policy allows"
-      :soaking(domain, until) => "soaking {domain} until {until}"
-    }
-  }
-}
-
-pub Shortage<M: Owned + Shown> is Shown {
-  fn text(self) -> Text {
-    counts = "{@group} needs {@required} and has {@available}"
-    if @unavailable.is_empty() { return counts }
-    "{counts}, without {@unavailable.map(member => "{member}").join(", ")}"
-  }
-}
-
 fn Rollout.blockers(self) -> List<Blocker<M>> {
   var blockers = List<Blocker<M>>()
   if @is_paused { blockers.push(:paused) }

@@ -4,7 +4,7 @@
 
 pub module
 
-part plan, policy, steps, members, domains, failures, rollback, surge, blockers, rules
+part plan, policy, steps, members, domains, failures, rollback, surge, blockers, words, rules
 
 import ./core/condition { Condition, Kind }
 import ./core/fleet { Fleet, Issued, available_in }

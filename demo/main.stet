@@ -24,16 +24,6 @@ fn carry_out(action: Action<Text, Int>) -> Outcome {
   if action == :verify("db3", 16) { :failed } else { :succeeded }
 }
 
-fn in_words(action: Action<Text, Int>) -> Text {
-  match action {
-    :drain(member) => "drain {member}"
-    :update(member, version) => "update {member} to {version}"
-    :verify(member, version) => "verify {member} on {version}"
-    :add(temporary, like, _) => "add temporary {Int(temporary)}, like {like}"
-    :retire(temporary) => "retire temporary {Int(temporary)}"
-  }
-}
-
 fn main() {
   fleet = plan()
   var change = Rollout.new(fleet), now = Moment.epoch()
@@ -57,7 +47,7 @@ fn main() {
 
     for step in decision.steps {
       outcome = carry_out(step.action)
-      Console.print("{in_words(step.action)}: {outcome}")
+      Console.print("{step.action}: {outcome}")
       now += 1m
       change.record(step.id, outcome, now)
     }

@@ -6,5 +6,5 @@ test "the demo rolls back after db3 fails its verification" {
   expect code == 0
   text = stdout.out.utf8_lossy()
   expect text.contains("verify db3 on 16: failed\ndrain db3: succeeded\nupdate db3 to 15")
-  expect text.ends_with("The end: rolled_back\n")
+  expect text.ends_with("The end: rolled back\n")
 }
