@@ -1,0 +1,47 @@
+import rollout { Outcome, Policy, StepId }
+import ./helpers { Bench, group, plan }
+
+// The first step has just been issued, and has an hour.
+fn started(policy: Policy = Policy { soak: 10m }) -> Bench {
+  var bench = Bench.new(plan("a b", [group("a b", 1)], policy))
+  expect bench.next() == "drain a" and bench.decision.steps[0].deadline == bench.now + 60m
+  bench
+}
+
+test "a result at or after the deadline is a timeout, even if nobody asked in between" {
+  var bench = started()
+  bench.now += each(60m, 150m)
+  bench.finish("drain a")
+  expect bench.change.failures == [:timed_out(:drain("a"))] and bench.change.is_rolling_back()
+  expect bench.next() == "verify a 1"
+}
+
+test "a result before the deadline is on time, however late it's repeated" {
+  var bench = started()
+  start = bench.now
+  bench.now = start + each(59m, 60m - 1us)
+  bench.finish("drain a")
+  bench.now = start + 150m
+  bench.change.record(StepId(0), :succeeded, bench.now)
+  expect bench.next() == "update a 2" and bench.change.failures.is_empty()
+}
+
+test "a late result is one failure, whether or not it's a success" {
+  var bench = started(Policy { soak: 10m, tolerated_failures: 1 })
+  bench.now += 150m
+  outcome = each(Outcome.all)
+  bench.finish("drain a", outcome)
+  expect bench.change.failures == [:timed_out(:drain("a"))]
+  expect bench.next() == if outcome is :succeeded { "update a 2" } else { "" }
+  expect bench.change.failures.size == 1 and not bench.change.is_rolling_back()
+}
+
+test "a late add pauses, and doesn't roll back" {
+  var bench = Bench.new(plan("a b", [group("a b", 2)], Policy { soak: 10m, surge: 1 }))
+  expect bench.next() == "add 0 like a 1"
+  step = bench.decision.steps[0]
+  bench.now += 150m
+  bench.finish("add 0 like a 1")
+  expect bench.change.failures == [:timed_out(step.action)]
+  expect bench.change.is_paused and not bench.change.is_rolling_back()
+}
