@@ -130,6 +130,21 @@ pub fn Rollout.record(edit self, id: StepId, outcome: Outcome, now: Moment) fail
   claim if succeeds { not @fleet.is_in_flight(Int(id)) }
   claim if fails or not (old @fleet).is_in_flight(Int(id)) { identical(self, old self) }
 
+  // A first result at or after the deadline adds one timeout, unless `next` has listed it already.
+  // An earlier one is a failure only if the step failed.
+  claim if succeeds and (old @fleet).is_in_flight(Int(id)) {
+    added = @failures[old @failures.size..]
+    if (old @overdue).has(Int(id)) {
+      added is []
+    } else if now >= @fleet.steps[Int(id)].deadline {
+      added is [:timed_out(_)]
+    } else if outcome is :failed {
+      added is [:step_failed(_)]
+    } else {
+      added is []
+    }
+  }
+
   step = Int(id)
   if not 0 <= step < @fleet.steps.size { fail :step }
   if not @fleet.finish(step, outcome, now) { return }

@@ -1,4 +1,4 @@
-import rollout { Outcome, Policy, StepId }
+import rollout { Outcome, Policy, Response, StepId }
 import ./helpers { Bench, group, plan }
 
 // The first step has just been issued, and has an hour.
@@ -44,4 +44,27 @@ test "a late add pauses, and doesn't roll back" {
   bench.finish("add 0 like a 1")
   expect bench.change.failures == [:timed_out(step.action)]
   expect bench.change.is_paused and not bench.change.is_rolling_back()
+}
+
+test "a late result of any step has the same effects as asking just before it" {
+  policy = Policy { surge: 1, tolerated_failures: each(0, 1), on_failure: each(Response.all) }
+  var silent = Bench.new(plan("a", [group("a", 1)], policy))
+  if each(false, true) {
+    _ = silent.run()
+    silent.change.roll_back()
+  }
+
+  kind = each("add", "drain", "update", "verify", "retire")
+  while not silent.next().starts_with(kind) { silent.finish_all() }
+  step = silent.decision.steps[0]
+  if each(false, true) { silent.change.pause() }
+  silent.now = step.deadline + each(0s, 90m)
+
+  var asking = copy silent
+  expect asking.next() == ""
+  outcome = each(Outcome.all)
+  silent.change.record(step.id, outcome, silent.now)
+  asking.change.record(step.id, outcome, asking.now)
+  expect silent.change.failures == [:timed_out(step.action)]
+  expect silent.next() == asking.next() and silent.change == asking.change
 }

@@ -2,7 +2,7 @@
 // in NOTES.md. The world keeps its own books, from what it says and hears through the public calls.
 
 import random
-import rollout { Action, Decision, Group, Health, Member, Outcome, Plan, Policy }
+import rollout { Action, Decision, Failure, Group, Health, Member, Outcome, Plan, Policy }
 import rollout { Response, Rollout, Step, StepId, Temporary }
 
 const target = 9
@@ -27,6 +27,7 @@ type World {
   now: Moment = Moment.epoch() + 1h,
   running: List<Step<Int, Int>> = [],
   finished: List<StepId> = [],
+  timed_out: List<StepId> = [],
   // The domain of the latest step for a permanent member, and when the latest of those ended.
   domain: Text? = none,
   changed_at: Moment = Moment.epoch(),
@@ -86,13 +87,23 @@ fn World.healthy_in(self, group: Int) -> Int {
 
 fn World.decide(edit self) -> Decision<Int, Int> {
   was_paused = @change.is_paused
+  var failures = copy @change.failures
+  for step in copy @running { failures.append(@time_out(step)) }
   decision = @change.next(@now)
+  expect @change.failures == failures
   expect decision.steps.is_empty() or not (was_paused or @change.is_paused)
   for step in decision.steps { @begin(step) }
   expect @change.in_flight() == @running
   expect decision.progress is not :under_way or not decision.blockers.is_empty()
   expect decision.progress is :under_way or @running.is_empty()
   decision
+}
+
+// Returns the step's timeout, the first time that it's seen at or after its deadline.
+fn World.time_out(edit self, step: Step<Int, Int>) -> List<Failure<Int, Int>> {
+  if @now < step.deadline or @timed_out.has(step.id) { return [] }
+  @timed_out.push(step.id)
+  [:timed_out(step.action)]
 }
 
 fn World.begin(edit self, step: Step<Int, Int>) {
@@ -150,7 +161,11 @@ fn World.finish(edit self, at: Int, outcome: Outcome) {
     machine.version = if worked { version } else { -1 }
   }
 
+  var failures = copy @change.failures
+  failures.append(@time_out(step))
+  if not worked and not @timed_out.has(step.id) { failures.push(:step_failed(step.action)) }
   @change.record(step.id, outcome, @now)
+  expect @change.failures == failures
   @finished.push(step.id)
 }
 
