@@ -12,6 +12,7 @@
 4. While I've paused it, nothing new is issued, and the results that I give it still count.
 5. Giving it a result a second time changes nothing.
 6. If it isn't finished and gives me nothing to do, it tells me why.
+7. A step's timeout counts exactly once, however often or seldom I ask.
 
 ## Other rules
 **Order**
@@ -33,6 +34,7 @@
 - A member that fails is left alone until it's retried or a rollback begins, and its domain doesn't wait for it. One that only turned unhealthy counts for its groups again if it recovers.
 - After a failed drain, verification or add, or a failed retirement, the member may or may not be serving. It doesn't count for its groups, and yet it's taken out again only if they have enough without it, or it's reported unhealthy.
 - A step that times out is one failure, whatever its result. If it then succeeds, the member carries on.
+- A late result lists its own step's timeout, which takes effect before the result does. Other late steps wait for `next`, or for their own results.
 - A rollback is allowed `tolerated_failures` of its own, and then pauses. Forward steps that fail after it began don't count.
 - A temporary member's failure counts toward the limit, but pauses and never starts a rollback.
 - Resuming doesn't reset the count. A rollback that begins during a pause stays paused.

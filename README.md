@@ -50,7 +50,7 @@ demo/main.stet adds overlapping groups, temporary members and a rollback. Run it
 | `Rollout.new(plan)` | Checks the plan. Domains are changed in the order that they first appear in it. |
 | `report(member, health, seen_at, now)` | Gives a member's health. `report_temporary` does the same for those in `temporaries()`. |
 | `next(now)` | Returns the `steps` to start, the `progress`, the `blockers` that it's waiting on, and `wake_at`, the next deadline or end of a soak. |
-| `record(step.id, outcome, now)` | Gives the result of a step that has stopped running. Only the first counts. |
+| `record(step.id, outcome, now)` | Gives the result of a step that has stopped running. Only the first counts, and at or after the step's `deadline` it's a timeout, whether or not you called `next` in between. |
 | `pause()`, `resume()` | Stop and restart the issuing of steps. |
 | `roll_back()` | Returns each changed member to the version that it had, even after the rollout has ended. |
 | `retry(member)` | Changes a member that failed once more. |
@@ -85,11 +85,13 @@ These hold for every call of `next` and `record`, in a rollback as well. They're
 - A drain or a retirement is issued only if each of the member's groups has its required count without it and without any member whose step is in flight, or else the member is reported unhealthy and wasn't being counted. An update or a verification is issued only for a drained member.
 - The temporary members never number more than the surge limit. Each counts from when its `add` is issued until its `retire` succeeds.
 - While it's paused, no step is issued, and `record` still takes a step out of flight.
+- A step's first result adds one failure, a timeout, if it's recorded at or after the deadline, and none if the step was already marked as timed out. Otherwise it adds one only if the step failed.
 - Recording a result for a step that's no longer in flight changes nothing at all.
 
 ## What's only tested
 - The bookkeeping behind the first rule: which groups a member is in, which report is its latest, and what each result says about whether it's in service.
-- One domain at a time, soaks, the versions in the steps, timeouts, and what starts a rollback.
+- One domain at a time, soaks, the versions in the steps, and what starts a rollback.
+- The deadlines themselves, that `next` lists and marks each timeout once, and what follows from one.
 - That every wait is explained, and that a rollout ends once the failures do.
 
 tests/world.tests runs random fleets through failures, late and repeated messages, pauses and rollbacks, and checks each step against its own books. test/large_fleets.stet updates and rolls back fleets of up to 100,000 members, in a few seconds or less each.

@@ -57,12 +57,10 @@ fn Rollout.note_failed_step(edit self, step: Size) {
 }
 
 // A step that times out stays in flight. It may still be running, and would collide with another.
-fn Rollout.note_timeouts(edit self, now: Moment) {
-  for step in @steps_in_flight() {
-    if now < @fleet.steps[step].deadline or @overdue.has(step) { continue }
-    @overdue.add(step)
-    @note_failure_of(step, :timed_out(@action(step)))
-  }
+fn Rollout.note_timeout(edit self, step: Size, now: Moment) {
+  if now < @fleet.steps[step].deadline or @overdue.has(step) { return }
+  @overdue.add(step)
+  @note_failure_of(step, :timed_out(@action(step)))
 }
 
 // This runs on each report, so that a lapse counts even if it's over before the next decision.

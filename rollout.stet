@@ -87,7 +87,7 @@ pub fn Rollout.next(edit self, now: Moment) -> Decision<M, V> {
 
   first = @fleet.steps.size
   if @policy.max_report_age is some(age) { @fleet.forget_reports_before(now - age) }
-  @note_timeouts(now)
+  for step in @steps_in_flight() { @note_timeout(step, now) }
   @update_soak(now)
   if not @is_paused { @start_steps(now) }
 
@@ -122,7 +122,8 @@ fn Rollout.progress(self) -> Progress<M> {
   if @is_rolling_back() { :rolled_back } else { :updated }
 }
 
-// Gives the result of a step that has stopped running. Only a step's first result counts.
+// Gives the result of a step that has stopped running. Only a step's first result counts. If
+// that comes at or after the step's deadline, the step has timed out.
 pub fn Rollout.record(edit self, id: StepId, outcome: Outcome, now: Moment) fails NotFound {
   // The result is taken whether or not the rollout is paused, and a second one changes nothing.
   claim fails == not 0 <= Int(id) < old @fleet.steps.size
@@ -148,6 +149,9 @@ pub fn Rollout.record(edit self, id: StepId, outcome: Outcome, now: Moment) fail
   step = Int(id)
   if not 0 <= step < @fleet.steps.size { fail :step }
   if not @fleet.finish(step, outcome, now) { return }
+
+  // The timeout came first, so a rollback that it starts supersedes the result.
+  @note_timeout(step, now)
   @update_version(step, outcome)
   if outcome is :failed { @note_failed_step(step) }
 }
