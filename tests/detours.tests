@@ -42,3 +42,24 @@ test "a later domain doesn't get the target early, even to repair it" {
   bench.report("b1", :unhealthy)
   expect bench.run().is_empty() and bench.decision.progress == :under_way
 }
+
+test "a stuck domain's soak ends during a pause too, and the repair follows the resume" {
+  var bench = Bench.new(plan("a1 b1 b2", [group("a1 b2", 1)], Policy { tolerated_failures: 1 }))
+  _ = bench.next()
+  bench.finish("drain a1", :failed)
+  bench.run_until_quiet()
+  bench.now += 5m
+  bench.run_until_quiet()
+
+  // b1 has been changed, and b2 has to wait for a1.
+  bench.change.retry("a1")
+  bench.change.pause()
+  expect bench.next() == "" and bench.decision.wake_at == bench.now + 5m
+  bench.now += 5m
+  _ = bench.next()
+  bench.report("b1", :unhealthy)
+  expect bench.change.failures == [:step_failed(:drain("a1"))]
+  bench.change.resume()
+  expect bench.next() == "drain a1"
+  expect bench.run().has("drain b2") and bench.decision.progress == :updated
+}
