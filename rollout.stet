@@ -85,6 +85,11 @@ pub fn Rollout.next(edit self, now: Moment) -> Decision<M, V> {
   claim if old @is_paused { @is_paused }
   claim if @is_paused { result.steps.is_empty() }
 
+  // It never waits for a soak whose end has come, paused or not.
+  claim every blocker in result.blockers {
+    if blocker is :soaking(_, until) { now < until }
+  }
+
   first = @fleet.steps.size
   if @policy.max_report_age is some(age) { @fleet.forget_reports_before(now - age) }
   for step in @steps_in_flight() { @note_timeout(step, now) }

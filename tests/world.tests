@@ -2,7 +2,7 @@
 // in NOTES.md. The world keeps its own books, from what it says and hears through the public calls.
 
 import random
-import rollout { Action, Decision, Failure, Group, Health, Member, Outcome, Plan, Policy }
+import rollout { Action, Blocker, Decision, Failure, Group, Health, Member, Outcome, Plan, Policy }
 import rollout { Response, Rollout, Step, StepId, Temporary }
 
 const target = 9
@@ -15,6 +15,8 @@ data Machine {
   is_serving: Bool = true,
   is_busy: Bool = false,
   is_gone: Bool = false,
+  // Whether it has had a step since a soak was last known to be over.
+  is_unsoaked: Bool = false,
   health: Health? = none,
   seen_at: Moment = Moment.epoch(),
 }
@@ -31,6 +33,8 @@ type World {
   // The domain of the latest step for a permanent member, and when the latest of those ended.
   domain: Text? = none,
   changed_at: Moment = Moment.epoch(),
+  // The end of the soak that the last decision gave, unless it may have to start again.
+  soak_ends: Moment? = none,
 }
 
 // Every group has a member to spare, unless there's a surge, so the rollout can always finish.
@@ -89,14 +93,59 @@ fn World.decide(edit self) -> Decision<Int, Int> {
   was_paused = @change.is_paused
   var failures = copy @change.failures
   for step in copy @running { failures.append(@time_out(step)) }
+  if was_paused { @compare_soak_with_resumed() }
   decision = @change.next(@now)
   expect @change.failures == failures
+  @follow_soak(decision.blockers)
   expect decision.steps.is_empty() or not (was_paused or @change.is_paused)
   for step in decision.steps { @begin(step) }
   expect @change.in_flight() == @running
   expect decision.progress is not :under_way or not decision.blockers.is_empty()
   expect decision.progress is :under_way or @running.is_empty()
   decision
+}
+
+// A pause makes no difference to when the soak ends, or to whose ill health would be a failure.
+fn World.compare_soak_with_resumed(self) {
+  var paused = copy @change, resumed = copy @change
+  resumed.resume()
+  expect soak_end(paused.next(@now).blockers) == soak_end(resumed.next(@now).blockers)
+  for member in @plan.members {
+    expect @would_fail(paused, member.id) == @would_fail(resumed, member.id)
+  }
+}
+
+fn World.would_fail(self, change: Rollout<Int, Int>, id: Int) -> Bool {
+  var trial = copy change
+  trial.report(id, :unhealthy, @now, @now)
+  trial.failures.size > change.failures.size
+}
+
+fn soak_end(blockers: [Blocker<Int>]) -> Moment? {
+  for blocker in blockers {
+    if blocker is :soaking(_, until) { return until }
+  }
+
+  none
+}
+
+// Once a soak is over, nothing waits for its members until they're changed again.
+fn World.follow_soak(edit self, blockers: [Blocker<Int>]) {
+  has_expired = @plan.policy.max_report_age is some(age)
+    and @machines.any(it => it.is_unsoaked and it.seen_at < @now - age)
+
+  if @soak_ends is some(end) and end <= @now and not has_expired {
+    for edit machine in @machines { machine.is_unsoaked = false }
+  }
+
+  for blocker in blockers {
+    if blocker is :soaking(_, until) { expect @now < until and @machines.any(it => it.is_unsoaked) }
+    if blocker is :awaiting_report(id) { expect @machines[id].is_unsoaked }
+  }
+
+  // A stuck domain gives up its soak if a report makes room.
+  is_stuck = blockers.any(blocker => blocker is :cannot_drain(_, _))
+  @soak_ends = if is_stuck { none } else { soak_end(blockers) }
 }
 
 // Returns the step's timeout, the first time that it's seen at or after its deadline.
@@ -122,7 +171,11 @@ fn World.begin(edit self, step: Step<Int, Int>) {
   }
 
   expect not @machines[id].is_busy and not @machines[id].is_gone
-  if id < @plan.members.size { @enter(@plan.members[id].domain) }
+  if id < @plan.members.size {
+    @enter(@plan.members[id].domain)
+    @machines[id].is_unsoaked = true
+  }
+
   @machines[id].is_busy = true
   @running.push(step)
 
@@ -179,7 +232,12 @@ fn World.report(edit self, id: Int, health: Health, delay: Duration = 0s) {
   }
 
   if id < @plan.members.size {
+    failure_count = @change.failures.size
     @change.report(id, health, seen_at, @now)
+    if @change.failures.size > failure_count {
+      expect @machines[id].is_unsoaked
+      @soak_ends = none
+    }
   } else {
     @change.report_temporary(Temporary(id - @plan.members.size), health, seen_at, @now)
   }
@@ -190,6 +248,17 @@ fn World.repeat_result(edit self) {
   before = @change
   @change.record(id, Outcome.all[@rng.below(2)], @now)
   expect @change == before
+}
+
+fn World.retry(edit self, id: Int) {
+  before = @change
+  @change.retry(id)
+  if @change != before { @soak_ends = none }
+}
+
+fn World.roll_back(edit self) {
+  if not @change.is_rolling_back() { @soak_ends = none }
+  @change.roll_back()
 }
 
 // One in `odds` of the results and reports is bad.
@@ -208,8 +277,8 @@ fn World.random_event(edit self, odds: Int) {
     87..=91 => @now += if is_bad { 2h } else { 6m }
     92 => @change.pause()
     93..=96 => @change.resume()
-    97..=98 => @change.retry(id % @plan.members.size)
-    else => if is_bad { @change.roll_back() }
+    97..=98 => @retry(id % @plan.members.size)
+    else => if is_bad { @roll_back() }
   }
 }
 
@@ -222,7 +291,7 @@ fn World.recover(edit self) {
       @report(id, if @machines[id].is_serving { :healthy } else { :unhealthy })
     }
 
-    for id in 0..@plan.members.size { @change.retry(id) }
+    for id in 0..@plan.members.size { @retry(id) }
     @change.resume()
     progress = @decide().progress
     if progress is :under_way { continue }
