@@ -13,6 +13,7 @@
 5. Giving it a result a second time changes nothing.
 6. If it isn't finished and gives me nothing to do, it tells me why.
 7. A step's timeout counts exactly once, however often or seldom I ask.
+8. A pause doesn't make a soak longer.
 
 ## Other rules
 **Order**
@@ -24,7 +25,8 @@
 
 **Soaks**
 - The last domain soaks too, and so does each domain in a rollback. One in which nothing was touched doesn't.
-- A soak starts again if a changed member turns unhealthy, or `next` finds that its report has expired. It keeps running during a pause.
+- Until it's over, a soak starts again if a changed member turns unhealthy, or `next` finds that its report has expired. It can start, run and end during a pause.
+- A domain whose soak ends during a pause is still the current one until the resume. If a retry or a rollback changes its members again, there's a new soak, for just those members.
 
 **Reports**
 - The latest report is the one with the latest `seen_at`, and in a tie the unhealthy one. A date in the future is taken as `now`. If `now` is earlier than the date of the report on file, the clock has been set back, and the new report replaces it.

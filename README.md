@@ -78,6 +78,8 @@ A member counts toward its groups when it's in service, has no step in flight, a
 
 A failure is a step that fails or times out, a changed member that's reported unhealthy before its domain has soaked, or a temporary member that's reported unhealthy. **A step that times out stays in flight** until you stop it and record its result. A rollout that leaves failed members behind ends as `:incomplete`, and names them. NOTES.md has the finer rules.
 
+**A soak is over** as soon as you call `next` at or after its end, paused or not, unless it has had to start again. Ill health that you report before that call is still a failure. After it, the domain's reports count only for their groups, and can't start that soak again. A paused rollout whose last soak is over stays `:under_way` until you resume it.
+
 `next` looks at every member of the current domain, so in a large fleet, record a batch of results before you call it. A rollout is a value in memory, and has no saved form. It's deterministic, so to survive a restart, log your calls and make them again.
 
 ## What's proved
@@ -86,11 +88,13 @@ These hold for every call of `next` and `record`, in a rollback as well. They're
 - The temporary members never number more than the surge limit. Each counts from when its `add` is issued until its `retire` succeeds.
 - While it's paused, no step is issued, and `record` still takes a step out of flight.
 - A step's first result adds one failure, a timeout, if it's recorded at or after the deadline, and none if the step was already marked as timed out. Otherwise it adds one only if the step failed.
+- A soak whose end has come is never given as a reason for waiting, paused or not.
 - Recording a result for a step that's no longer in flight changes nothing at all.
 
 ## What's only tested
 - The bookkeeping behind the first rule: which groups a member is in, which report is its latest, and what each result says about whether it's in service.
-- One domain at a time, soaks, the versions in the steps, and what starts a rollback.
+- One domain at a time, the versions in the steps, and what starts a rollback.
+- When a soak starts or starts again, that a pause doesn't lengthen it, and that ill health after it isn't a failure.
 - The deadlines themselves, that `next` lists and marks each timeout once, and what follows from one.
 - That every wait is explained, and that a rollout ends once the failures do.
 

@@ -22,6 +22,10 @@ pub type Blocker<M: Owned> =
 pub data Shortage<M: Owned> { group: Text, required: Size, available: Int, unavailable: List<M> }
 
 fn Rollout.blockers(self) -> List<Blocker<M>> {
+  claim every blocker in result {
+    if blocker is :soaking(_, end) { @visit?.soak == :until(end) }
+  }
+
   var blockers = List<Blocker<M>>()
   if @is_paused { blockers.push(:paused) }
   for step in @steps_in_flight() {
@@ -36,13 +40,15 @@ fn Rollout.blockers(self) -> List<Blocker<M>> {
     }
 
     blockers.append(@drain_blockers(visit.domain))
-    if visit.soak_ends is some(end) { blockers.push(:soaking(domain.name, end)) }
+    if visit.soak is :until(end) { blockers.push(:soaking(domain.name, end)) }
   }
 
   blockers + @temporary_blockers()
 }
 
 fn Rollout.drain_blockers(self, domain: Size) -> List<Blocker<M>> {
+  claim every blocker in result { blocker is not :soaking(_, _) }
+
   waiting = @waiting(domain)
   if waiting.is_empty() { return [] }
   if @openings(domain) <= 0 { return [:at_once_limit] }
@@ -68,6 +74,8 @@ fn Rollout.drain_blockers(self, domain: Size) -> List<Blocker<M>> {
 }
 
 fn Rollout.temporary_blockers(self) -> List<Blocker<M>> {
+  claim every blocker in result { blocker is not :soaking(_, _) }
+
   var blockers = List<Blocker<M>>(), named = Set<Size>()
   for node in @fleet.temporaries {
     state = @condition(node)

@@ -3,14 +3,15 @@
 part of rollout
 
 // The rollout's stay in a domain. Only that domain's members are given steps.
-type Visit { domain: Size, soak_ends: Moment? = none }
+type Visit { domain: Size, soak: Soak = :not_started }
+
+// A soak that's over stays so until the domain is left, or has more members to change.
+type Soak = not_started | until(Moment) | over
 
 // Leaves the current domain if it has soaked, and enters the next that has something to change.
-fn Rollout.advance(edit self, now: Moment) {
+fn Rollout.advance(edit self) {
   if @visit is some(visit) {
-    soak_ends = visit.soak_ends else return
-    if now < soak_ends { return }
-    for member in @domains[visit.domain].members { @members[member].is_watched = false }
+    if visit.soak is not :over { return }
     if not @is_finished(visit.domain) { @upcoming.push(visit.domain) }
     @visit = none
   }
@@ -24,20 +25,28 @@ fn Rollout.advance(edit self, now: Moment) {
   }
 }
 
-// The soak runs only while the domain is ready to be left, with its changed members healthy.
+// The soak runs only while the domain is ready to be left, with its changed members healthy. It
+// starts and ends here, so a pause makes no difference to it.
 fn Rollout.update_soak(edit self, now: Moment) {
+  claim @is_soak_current(now)
+
   visit = @visit else return
   if not @is_finished(visit.domain) and @detour_from(visit.domain) is none {
-    @restart_soak()
-  } else if visit.soak_ends is none {
+    @set_soak(:not_started)
+  } else if visit.soak is :not_started {
     // A rollback or a detour can find that nothing in the domain has been touched.
     was_changed = @domains[visit.domain].members.any(member => @members[member].is_watched)
-    @visit = Visit { ..visit, soak_ends: if was_changed { now + @policy.soak } else { now } }
+    @set_soak(:until(if was_changed { now + @policy.soak } else { now }))
+  }
+
+  if @visit?.soak is some(:until(end)) and end <= now {
+    for member in @domains[visit.domain].members { @members[member].is_watched = false }
+    @set_soak(:over)
   }
 }
 
-fn Rollout.restart_soak(edit self) {
-  if edit @visit is some(visit) { visit.soak_ends = none }
+fn Rollout.set_soak(edit self, soak: Soak) {
+  if edit @visit is some(visit) { visit.soak = soak }
 }
 
 fn Rollout.is_finished(self, domain: Size) -> Bool {

@@ -66,7 +66,7 @@ fn Rollout.note_timeout(edit self, step: Size, now: Moment) {
 // This runs on each report, so that a lapse counts even if it's over before the next decision.
 fn Rollout.note_lapse(edit self, member: Size) {
   if @stage(member) is not :settling { return }
-  @restart_soak()
+  @set_soak(:not_started)
   if @condition(member).health is some(:unhealthy) {
     @members[member].has_failed = true
     @note_failure(:turned_unhealthy(@members[member].id), @policy.on_failure)

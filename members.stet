@@ -8,7 +8,7 @@ type Tracked<M: Owned, V: Owned> {
   original: V,
   // This is none if a failure has left the version in doubt.
   version: V?,
-  // Whether it has been given a step during the current visit to its domain.
+  // Whether it has been given a step, and its domain hasn't soaked since.
   is_watched: Bool = false,
   // A member that has failed is left alone, and nothing waits for it.
   has_failed: Bool = false,

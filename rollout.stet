@@ -102,8 +102,9 @@ pub fn Rollout.next(edit self, now: Moment) -> Decision<M, V> {
 
 fn Rollout.start_steps(edit self, now: Moment) {
   claim @fleet.safely_follows(old @fleet)
+  claim if (old self).is_soak_current(now) { @is_soak_current(now) }
 
-  @advance(now)
+  @advance()
   if @visit is some(visit) {
     @continue_drained(visit.domain, now)
     @drain_waiting(visit.domain, now)
@@ -115,7 +116,7 @@ fn Rollout.start_steps(edit self, now: Moment) {
 
 fn Rollout.wake_at(self, now: Moment) -> Moment? {
   var times = @steps_in_flight().map(step => @fleet.steps[step].deadline)
-  if @visit?.soak_ends is some(end) { times.push(end) }
+  if @visit?.soak is some(:until(end)) { times.push(end) }
   times.filter(time => time > now).min()
 }
 

@@ -16,3 +16,8 @@ spec fn Rollout.is_faithful(self, step: Step<M, V>, issued: Issued) -> Bool {
 spec fn Rollout.is_member_at(self, node: Int, member: M) -> Bool {
   0 <= node < @members.size and identical(@members[node].id, member)
 }
+
+// Whether the soak, if one is running, has yet to reach its end.
+spec fn Rollout.is_soak_current(self, now: Moment) -> Bool {
+  if @visit?.soak is some(:until(end)) { now < end } else { true }
+}
