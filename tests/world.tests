@@ -59,7 +59,7 @@ fn random_plan(edit rng: random.Rng) -> Plan<Int, Int> {
   var policy = Policy { surge, soak, tolerated_failures: rng.below(4) }
   policy.on_failure = Response.all[rng.below(2)]
   if rng.below(2) == 0 { policy.max_at_once = 1 + rng.below(2) }
-  if rng.below(4) == 0 { policy.max_report_age = 30m }
+  if rng.below(2) == 0 { policy.max_report_age = [8m, 30m][rng.below(2)] }
   Plan { members, groups, target, policy }
 }
 
@@ -83,10 +83,18 @@ fn World.machine_of(self, action: Action<Int, Int>) -> Int {
   }
 }
 
+// A report that's too old counts as no report.
+fn World.health_of(self, machine: Machine) -> Health? {
+  if @plan.policy.max_report_age is some(age) and @now - machine.seen_at > age { return none }
+  machine.health
+}
+
+fn World.is_available(self, machine: Machine) -> Bool {
+  @health_of(machine) == :healthy and machine.is_serving and not machine.is_busy
+}
+
 fn World.healthy_in(self, group: Int) -> Int {
-  @machines.count(
-    it => it.groups.has(group) and it.health == :healthy and it.is_serving and not it.is_busy
-  )
+  @machines.count(it => it.groups.has(group) and @is_available(it))
 }
 
 fn World.decide(edit self) -> Decision<Int, Int> {
@@ -183,6 +191,11 @@ fn World.begin(edit self, step: Step<Int, Int>) {
     expect @healthy_in(number) >= min(group.required, before[number])
   }
 
+  // A member without a current report may be serving, so its groups need enough without it.
+  if step.action is :drain(_) | :retire(_) and @health_of(@machines[id]) != :unhealthy {
+    for group in @machines[id].groups { expect @healthy_in(group) >= @plan.groups[group].required }
+  }
+
   expect @machines[@plan.members.size..].count(it => not it.is_gone) <= @plan.policy.surge
 }
 
@@ -208,6 +221,8 @@ fn World.finish(edit self, at: Int, outcome: Outcome) {
   edit machine = @machines[id]
   worked = outcome is :succeeded
   machine.is_busy = false
+  machine.health = none
+  machine.seen_at = @now
   machine.is_serving = worked and step.action is :verify(_, _) | :add(_, _, _)
   machine.is_gone = worked and step.action is :retire(_)
   if step.action is :update(_, version) {
