@@ -1,4 +1,4 @@
-import rollout { Outcome, Policy, Response, StepId }
+import rollout { Outcome, Policy, Response, StepId, Timeouts }
 import ./helpers { Bench, group, plan }
 
 // The first step has just been issued, and has an hour.
@@ -67,4 +67,32 @@ test "a late result of any step has the same effects as asking just before it" {
   asking.change.record(step.id, outcome, asking.now)
   expect silent.change.failures == [:timed_out(step.action)]
   expect silent.next() == asking.next() and silent.change == asking.change
+}
+
+test "each kind of step has its own timeout, and asks to be woken for it" {
+  timeouts = Timeouts { add: 1m, drain: 2m, update: 3m, verify: 4m, retire: 5m }
+  var bench = Bench.new(plan("a", [group("a", 1)], Policy { surge: 1, soak: 1h, timeouts }))
+  if each(false, true) {
+    _ = bench.run()
+    bench.change.roll_back()
+  }
+
+  for number, kind in ["add", "drain", "update", "verify", "retire"] {
+    deadline = bench.now + (number + 1) * 1m
+    expect bench.next().starts_with(kind)
+    expect bench.decision.steps[0].deadline == deadline and bench.decision.wake_at == deadline
+    bench.finish_all()
+  }
+}
+
+test "a retirement is still timed after the last domain has soaked" {
+  var bench = Bench.new(plan("a", [group("a", 1)], Policy { surge: 1, soak: 10m }))
+  while bench.next() != "retire 0" { bench.finish_all() }
+  step = bench.decision.steps[0]
+  expect bench.decision.wake_at == bench.now + 10m
+  bench.now += 10m
+  expect bench.next() == "" and bench.decision.wake_at == step.deadline
+  bench.now = step.deadline
+  expect bench.next() == "" and bench.decision.wake_at is none
+  expect bench.change.failures == [:timed_out(step.action)]
 }

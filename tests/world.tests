@@ -3,10 +3,13 @@
 
 import random
 import rollout { Action, Blocker, Decision, Failure, Group, Health, Member, Outcome, Plan, Policy }
-import rollout { Response, Rollout, Step, StepId, Temporary }
+import rollout { Response, Rollout, Step, StepId, Temporary, Timeouts }
 
 const target = 9
 const soak = 10m
+
+// No two kinds of step have the same timeout, so a mix-up shows.
+const timeouts = Timeouts { drain: 50m, update: 70m, verify: 40m, add: 60m, retire: 30m }
 
 // The temporary members follow the permanent ones, so a machine's position is its id.
 data Machine {
@@ -56,7 +59,7 @@ fn random_plan(edit rng: random.Rng) -> Plan<Int, Int> {
     groups.push(Group { name: "{number}", required: max(0, ids.size - spare), members: ids })
   }
 
-  var policy = Policy { surge, soak, tolerated_failures: rng.below(4) }
+  var policy = Policy { surge, soak, timeouts, tolerated_failures: rng.below(4) }
   policy.on_failure = Response.all[rng.below(2)]
   if rng.below(2) == 0 { policy.max_at_once = 1 + rng.below(2) }
   if rng.below(2) == 0 { policy.max_report_age = [8m, 30m][rng.below(2)] }
@@ -108,9 +111,17 @@ fn World.decide(edit self) -> Decision<Int, Int> {
   expect decision.steps.is_empty() or not (was_paused or @change.is_paused)
   for step in decision.steps { @begin(step) }
   expect @change.in_flight() == @running
+  expect decision.wake_at == @next_alarm(decision.blockers)
   expect decision.progress is not :under_way or not decision.blockers.is_empty()
   expect decision.progress is :under_way or @running.is_empty()
   decision
+}
+
+// Returns the first deadline or end of a soak that's still to come.
+fn World.next_alarm(self, blockers: [Blocker<Int>]) -> Moment? {
+  var times = @running.map(step => step.deadline)
+  if soak_end(blockers) is some(end) { times.push(end) }
+  times.sorted().first_where(time => time > @now)
 }
 
 // A pause makes no difference to when the soak ends, or to whose ill health would be a failure.
@@ -163,7 +174,19 @@ fn World.time_out(edit self, step: Step<Int, Int>) -> List<Failure<Int, Int>> {
   [:timed_out(step.action)]
 }
 
+fn time_allowed(action: Action<Int, Int>) -> Duration {
+  match action {
+    :drain(_) => timeouts.drain
+    :update(_, _) => timeouts.update
+    :verify(_, _) => timeouts.verify
+    :add(_, _, _) => timeouts.add
+    :retire(_) => timeouts.retire
+  }
+}
+
 fn World.begin(edit self, step: Step<Int, Int>) {
+  expect step.deadline == @now + time_allowed(step.action)
+
   before = List.filled_by(@plan.groups.size, group => @healthy_in(group))
   id = @machine_of(step.action)
   match step.action {
@@ -241,7 +264,7 @@ fn World.report(edit self, id: Int, health: Health, delay: Duration = 0s) {
   @now += 1ms
   seen_at = @now - delay
   edit machine = @machines[id]
-  if seen_at > machine.seen_at or (seen_at == machine.seen_at and health is :unhealthy) {
+  if seen_at > machine.seen_at or (seen_at == machine.seen_at and machine.health != :unhealthy) {
     machine.health = health
     machine.seen_at = seen_at
   }
