@@ -11,6 +11,16 @@ test "a pause issues nothing, and results that arrive during it count" {
   expect bench.next() == "update a1 2"
 }
 
+test "neither a retry nor a rollback ends a pause" {
+  var bench = Bench.new(plan("a1", policy: Policy { on_failure: :pause }))
+  _ = bench.next()
+  bench.finish("drain a1", :failed)
+  if each(false, true) { bench.change.retry("a1") } else { bench.change.roll_back() }
+  expect bench.next() == "" and bench.change.is_paused
+  bench.change.resume()
+  expect bench.next() == "drain a1"
+}
+
 test "a soak that ends during a pause doesn't start the next domain, or ask to be woken" {
   var bench = Bench.new(plan("a1 b1"))
   bench.run_until_quiet()

@@ -14,12 +14,15 @@ const timeouts = Timeouts { drain: 50m, update: 70m, verify: 40m, add: 60m, reti
 // The temporary members follow the permanent ones, so a machine's position is its id.
 data Machine {
   groups: List<Int>,
-  version: Int,
+  // This is none if a failure has left the version in doubt.
+  version: Int?,
   is_serving: Bool = true,
+  is_drained: Bool = false,
   is_busy: Bool = false,
   is_gone: Bool = false,
-  // Whether it has had a step since a soak was last known to be over.
+  // Whether it has had a step since the last soak ended.
   is_unsoaked: Bool = false,
+  has_failed: Bool = false,
   health: Health? = none,
   seen_at: Moment = Moment.epoch(),
 }
@@ -36,8 +39,14 @@ type World {
   // The domain of the latest step for a permanent member, and when the latest of those ended.
   domain: Text? = none,
   changed_at: Moment = Moment.epoch(),
-  // The end of the soak that the last decision gave, unless it may have to start again.
   soak_ends: Moment? = none,
+  is_paused: Bool = false,
+  is_rolling_back: Bool = false,
+  // The steps that were running when the rollback began.
+  superseded: List<StepId> = [],
+  failures: List<Failure<Int, Int>> = [],
+  // How many of those count against the policy.
+  strikes: Int = 0,
 }
 
 // Every group has a member to spare, unless there's a surge, so the rollout can always finish.
@@ -101,26 +110,34 @@ fn World.healthy_in(self, group: Int) -> Int {
 }
 
 fn World.decide(edit self) -> Decision<Int, Int> {
-  was_paused = @change.is_paused
-  var failures = copy @change.failures
-  for step in copy @running { failures.append(@time_out(step)) }
-  if was_paused { @compare_soak_with_resumed() }
+  if @is_paused { @compare_soak_with_resumed() }
+  for step in copy @running { @time_out(step) }
+  @follow_soak()
   decision = @change.next(@now)
-  expect @change.failures == failures
-  @follow_soak(decision.blockers)
-  expect decision.steps.is_empty() or not (was_paused or @change.is_paused)
+  @check_status()
+  expect soak_end(decision.blockers) == @soak_ends
+  expect decision.steps.is_empty() or not @is_paused
   for step in decision.steps { @begin(step) }
   expect @change.in_flight() == @running
-  expect decision.wake_at == @next_alarm(decision.blockers)
+  expect decision.wake_at == @next_alarm()
+  for blocker in decision.blockers {
+    if blocker is :awaiting_report(id) { expect @machines[id].is_unsoaked }
+  }
+
   expect decision.progress is not :under_way or not decision.blockers.is_empty()
   expect decision.progress is :under_way or @running.is_empty()
   decision
 }
 
+fn World.check_status(self) {
+  expect @change.failures == @failures
+  expect @change.is_paused == @is_paused and @change.is_rolling_back() == @is_rolling_back
+}
+
 // Returns the first deadline or end of a soak that's still to come.
-fn World.next_alarm(self, blockers: [Blocker<Int>]) -> Moment? {
+fn World.next_alarm(self) -> Moment? {
   var times = @running.map(step => step.deadline)
-  if soak_end(blockers) is some(end) { times.push(end) }
+  if @soak_ends is some(end) { times.push(end) }
   times.sorted().first_where(time => time > @now)
 }
 
@@ -148,30 +165,92 @@ fn soak_end(blockers: [Blocker<Int>]) -> Moment? {
   none
 }
 
-// Once a soak is over, nothing waits for its members until they're changed again.
-fn World.follow_soak(edit self, blockers: [Blocker<Int>]) {
-  has_expired = @plan.policy.max_report_age is some(age)
-    and @machines.any(it => it.is_unsoaked and it.seen_at < @now - age)
+// A soak runs while its domain is ready to be left. Once it's over, nothing waits for its members
+// until they're changed again.
+fn World.follow_soak(edit self) {
+  if not @machines.any(it => it.is_unsoaked) { return }
+  if not @is_ready_to_leave() {
+    @soak_ends = none
+    return
+  }
 
-  if @soak_ends is some(end) and end <= @now and not has_expired {
+  end = @soak_ends else (@now + soak)
+  @soak_ends = if end > @now { end } else { none }
+  if end <= @now {
     for edit machine in @machines { machine.is_unsoaked = false }
   }
-
-  for blocker in blockers {
-    if blocker is :soaking(_, until) { expect @now < until and @machines.any(it => it.is_unsoaked) }
-    if blocker is :awaiting_report(id) { expect @machines[id].is_unsoaked }
-  }
-
-  // A stuck domain gives up its soak if a report makes room.
-  is_stuck = blockers.any(blocker => blocker is :cannot_drain(_, _))
-  @soak_ends = if is_stuck { none } else { soak_end(blockers) }
 }
 
-// Returns the step's timeout, the first time that it's seen at or after its deadline.
-fn World.time_out(edit self, step: Step<Int, Int>) -> List<Failure<Int, Int>> {
-  if @now < step.deadline or @timed_out.has(step.id) { return [] }
+// Whether the domain is finished, or is stuck while there's a member to repair in another.
+fn World.is_ready_to_leave(self) -> Bool {
+  left = @plan.members.filter(member => @domain == member.domain and not @is_settled(member.id))
+  if left.is_empty() { return true }
+  left.all(member => @is_waiting(member.id) and not @can_spare(member.id))
+    and @plan.members.any(member => @can_repair(member.id))
+}
+
+fn World.is_settled(self, id: Int) -> Bool {
+  machine = @machines[id]
+  machine.has_failed or (@serves_goal(id) and (@is_available(machine) or not machine.is_unsoaked))
+}
+
+fn World.serves_goal(self, id: Int) -> Bool {
+  machine = @machines[id]
+  machine.is_serving and not machine.is_busy and machine.version == @goal(id)
+}
+
+fn World.is_waiting(self, id: Int) -> Bool {
+  machine = @machines[id]
+  not (machine.is_busy or machine.is_drained or machine.has_failed or @serves_goal(id))
+}
+
+fn World.can_spare(self, id: Int) -> Bool {
+  machine = @machines[id]
+  @health_of(machine) == :unhealthy
+    or machine.groups.all(
+      group => @healthy_in(group) - Int(@is_available(machine)) >= @plan.groups[group].required
+    )
+}
+
+fn World.can_repair(self, id: Int) -> Bool {
+  machine = @machines[id]
+  if machine.has_failed or @is_available(machine) { return false }
+  was_reached = @is_rolling_back or machine.version is none
+  machine.is_drained or (was_reached and @is_waiting(id) and @can_spare(id))
+}
+
+// A step times out the first time that it's seen at or after its deadline.
+fn World.time_out(edit self, step: Step<Int, Int>) {
+  if @now < step.deadline or @timed_out.has(step.id) { return }
   @timed_out.push(step.id)
-  [:timed_out(step.action)]
+  @fail_step(step, :timed_out(step.action))
+}
+
+fn World.fail_step(edit self, step: Step<Int, Int>, failure: Failure<Int, Int>) {
+  @failures.push(failure)
+  if not @is_superseded(step) { @strike(@machine_of(step.action)) }
+}
+
+fn World.is_superseded(self, step: Step<Int, Int>) -> Bool {
+  @superseded.has(step.id) and @machine_of(step.action) < @plan.members.size
+}
+
+// Counts a machine's failure against the policy.
+fn World.strike(edit self, id: Int) {
+  @strikes += 1
+  if @strikes <= @plan.policy.tolerated_failures { return }
+  if @is_rolling_back or id >= @plan.members.size or @plan.policy.on_failure is :pause {
+    @is_paused = true
+  } else {
+    @turn_around()
+  }
+}
+
+fn World.turn_around(edit self) {
+  @is_rolling_back = true
+  @superseded = @running.map(step => step.id)
+  @strikes = 0
+  for id in 0..@plan.members.size { @machines[id].has_failed = false }
 }
 
 fn time_allowed(action: Action<Int, Int>) -> Duration {
@@ -195,7 +274,7 @@ fn World.begin(edit self, step: Step<Int, Int>) {
       @machines.push(Machine { groups: @machines[like].groups, version, is_serving: false })
     }
     :update(_, version) | :verify(_, version) => {
-      expect not @machines[id].is_serving and version == @goal(id)
+      expect @machines[id].is_drained and version == @goal(id)
       expect step.action is :update(_, _) or @machines[id].version == version
     }
     :drain(_) | :retire(_) => {}
@@ -204,6 +283,7 @@ fn World.begin(edit self, step: Step<Int, Int>) {
   expect not @machines[id].is_busy and not @machines[id].is_gone
   if id < @plan.members.size {
     @enter(@plan.members[id].domain)
+    expect not @machines[id].has_failed
     @machines[id].is_unsoaked = true
   }
 
@@ -223,13 +303,14 @@ fn World.begin(edit self, step: Step<Int, Int>) {
 }
 
 fn World.goal(self, id: Int) -> Int {
-  if @change.is_rolling_back() { @plan.members[id].version } else { target }
+  if @is_rolling_back { @plan.members[id].version } else { target }
 }
 
 fn World.enter(edit self, domain: Str) {
   if @domain is some(previous) and previous != domain {
     expect @machines[..@plan.members.size].all(it => not it.is_busy)
     expect @now - @changed_at >= soak
+    expect not @machines.any(it => it.is_unsoaked)
   }
 
   @domain = "{domain}"
@@ -237,7 +318,9 @@ fn World.enter(edit self, domain: Str) {
 
 fn World.finish(edit self, at: Int, outcome: Outcome) {
   @now += 1ms
-  step = @running.remove(at)
+  step = @running[at]
+  @time_out(step)
+  _ = @running.remove(at)
   id = @machine_of(step.action)
   if id < @plan.members.size { @changed_at = @now }
 
@@ -247,16 +330,19 @@ fn World.finish(edit self, at: Int, outcome: Outcome) {
   machine.health = none
   machine.seen_at = @now
   machine.is_serving = worked and step.action is :verify(_, _) | :add(_, _, _)
+  machine.is_drained = step.action is :update(_, _) or (worked and step.action is :drain(_))
   machine.is_gone = worked and step.action is :retire(_)
-  if step.action is :update(_, version) {
-    machine.version = if worked { version } else { -1 }
+  if step.action is :update(_, version) | :verify(_, version) {
+    machine.version = if worked { version } else { none }
   }
 
-  var failures = copy @change.failures
-  failures.append(@time_out(step))
-  if not worked and not @timed_out.has(step.id) { failures.push(:step_failed(step.action)) }
+  if not worked {
+    if not @is_superseded(step) { @machines[id].has_failed = true }
+    if not @timed_out.has(step.id) { @fail_step(step, :step_failed(step.action)) }
+  }
+
   @change.record(step.id, outcome, @now)
-  expect @change.failures == failures
+  @check_status()
   @finished.push(step.id)
 }
 
@@ -269,16 +355,28 @@ fn World.report(edit self, id: Int, health: Health, delay: Duration = 0s) {
     machine.seen_at = seen_at
   }
 
+  is_down = machine.health == :unhealthy and machine.is_serving and not machine.is_busy
+  is_news = is_down and not machine.has_failed
   if id < @plan.members.size {
-    failure_count = @change.failures.size
-    @change.report(id, health, seen_at, @now)
-    if @change.failures.size > failure_count {
-      expect @machines[id].is_unsoaked
+    if is_news and machine.is_unsoaked and @serves_goal(id) {
       @soak_ends = none
+      @fail_machine(id, :turned_unhealthy(id))
     }
+
+    @change.report(id, health, seen_at, @now)
   } else {
-    @change.report_temporary(Temporary(id - @plan.members.size), health, seen_at, @now)
+    temporary = Temporary(id - @plan.members.size)
+    if is_news { @fail_machine(id, :temporary_unhealthy(temporary)) }
+    @change.report_temporary(temporary, health, seen_at, @now)
   }
+
+  @check_status()
+}
+
+fn World.fail_machine(edit self, id: Int, failure: Failure<Int, Int>) {
+  @machines[id].has_failed = true
+  @failures.push(failure)
+  @strike(id)
 }
 
 fn World.repeat_result(edit self) {
@@ -291,12 +389,23 @@ fn World.repeat_result(edit self) {
 fn World.retry(edit self, id: Int) {
   before = @change
   @change.retry(id)
-  if @change != before { @soak_ends = none }
+  if not @machines[id].has_failed {
+    expect @change == before
+    return
+  }
+
+  @machines[id].has_failed = false
+  @machines[id].version = none
 }
 
 fn World.roll_back(edit self) {
-  if not @change.is_rolling_back() { @soak_ends = none }
+  if not @is_rolling_back { @turn_around() }
   @change.roll_back()
+}
+
+fn World.set_paused(edit self, is_paused: Bool) {
+  @is_paused = is_paused
+  if is_paused { @change.pause() } else { @change.resume() }
 }
 
 // One in `odds` of the results and reports is bad.
@@ -313,11 +422,13 @@ fn World.random_event(edit self, odds: Int) {
     78..=82 => @report(id, health, @rng.below(50) * 1ms)
     83..=86 => @repeat_result()
     87..=91 => @now += if is_bad { 2h } else { 6m }
-    92 => @change.pause()
-    93..=96 => @change.resume()
+    92 => @set_paused(true)
+    93..=96 => @set_paused(false)
     97..=98 => @retry(id % @plan.members.size)
     else => if is_bad { @roll_back() }
   }
+
+  @check_status()
 }
 
 // Stops all the failures, and has the operator resume and retry until the rollout ends.
@@ -330,10 +441,10 @@ fn World.recover(edit self) {
     }
 
     for id in 0..@plan.members.size { @retry(id) }
-    @change.resume()
+    @set_paused(false)
     progress = @decide().progress
     if progress is :under_way { continue }
-    expect progress == if @change.is_rolling_back() { :rolled_back } else { :updated }
+    expect progress == if @is_rolling_back { :rolled_back } else { :updated }
     return
   }
 
