@@ -19,7 +19,8 @@
 **Order**
 - Within a domain, members that are reported unhealthy go first, and then the rest in the plan's order. One that its groups can't spare is passed over for now.
 - A member that's already on the target is never touched.
-- A verified member takes up a place under `max_at_once` until it's reported healthy. The rollout waits for that report with no time limit.
+- A verified member takes up a place under `max_at_once` until it's reported healthy, or a rollback has to change it again. The rollout waits for that report with no time limit.
+- A member that fails gives up its place. After a retry or a rollback it waits for another, and if it's still drained, it gets one before any new drain does.
 - A rollback finishes the current domain, and then takes the others in reverse order.
 - If nothing can be done in the current domain, the rollout soaks it and leaves to repair a member that's out of service or not healthy, and comes back later. Going forward, that's only for a member that was retried.
 

@@ -49,10 +49,10 @@ fn Rollout.blockers(self) -> List<Blocker<M>> {
 fn Rollout.drain_blockers(self, domain: Size) -> List<Blocker<M>> {
   claim every blocker in result { blocker is not :soaking(_, _) }
 
-  waiting = @waiting(domain)
-  if waiting.is_empty() { return [] }
+  if not @domains[domain].members.any(member => @stage(member) is :waiting | :queued) { return [] }
   if @openings(domain) <= 0 { return [:at_once_limit] }
 
+  waiting = @waiting(domain)
   var blockers = List<Blocker<M>>(), named = Set<Size>()
   for member in waiting {
     for group in @fleet.nodes[member].groups {

@@ -59,7 +59,7 @@ fn Rollout.detour_from(self, domain: Size) -> Size? {
   is_stuck = @domains[domain].members.all(member => match @stage(member) {
     :done | :failed => true
     :waiting => not @fleet.can_start(member, :drain)
-    :changing | :settling => false
+    :queued | :changing | :settling => false
   })
 
   if not is_stuck { return none }
@@ -75,7 +75,7 @@ fn Rollout.can_repair(self, member: Size) -> Bool {
   state = @condition(member)
   if state.is_available() { return false }
   match @stage(member) {
-    :changing => true
+    :queued | :changing => true
     :waiting =>
       (@is_rolling_back() or @members[member].version is none) and @fleet.can_start(member, :drain)
     :settling | :done | :failed => false

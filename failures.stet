@@ -50,6 +50,7 @@ fn Rollout.note_failed_step(edit self, step: Size) {
     @substitute(node).has_failed = true
   } else if not @is_superseded(step) {
     @members[node].has_failed = true
+    @members[node].has_lost_place = true
   }
 
   // If it timed out first, it has been counted already.

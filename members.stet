@@ -12,16 +12,22 @@ type Tracked<M: Owned, V: Owned> {
   is_watched: Bool = false,
   // A member that has failed is left alone, and nothing waits for it.
   has_failed: Bool = false,
+  // Whether it gave up its place under `max_at_once` when a step failed, and has had no step since.
+  has_lost_place: Bool = false,
 }
 
-// A member is `settling` when it has been verified, but isn't yet known to be healthy.
-type Stage = waiting | changing | settling | done | failed
+// A member is `queued` when a failure has left it drained, and it needs a place to carry on. It's
+// `settling` when it has been verified, but isn't yet known to be healthy.
+type Stage = waiting | queued | changing | settling | done | failed
 
 fn Rollout.stage(self, member: Size) -> Stage {
   state = @condition(member)
   if state.step is not none { return :changing }
   if @members[member].has_failed { return :failed }
-  if state.service is :drained { return :changing }
+  if state.service is :drained {
+    return if @members[member].has_lost_place { :queued } else { :changing }
+  }
+
   if state.service is not :serving or not @runs_goal(member) { return :waiting }
   if @members[member].is_watched and not state.is_available() { :settling } else { :done }
 }
@@ -32,10 +38,19 @@ fn Rollout.condition(self, node: Size) -> Condition { @fleet.nodes[node].conditi
 fn Rollout.continue_drained(edit self, domain: Size, now: Moment) {
   claim @fleet.safely_follows(old @fleet)
 
+  // Counting these takes a pass over the domain, and is seldom needed.
+  var openings: Int? = none
   for member in copy @domains[domain].members {
-    if @stage(member) is not :changing { continue }
-    kind: Kind = if @runs_goal(member) { :verify } else { :update }
-    if @start(member, kind, now) { @members[member].is_watched = true }
+    stage = @stage(member)
+    if stage is :queued {
+      left = openings else @openings(domain)
+      openings = left - 1
+      if left <= 0 { continue }
+    } else if stage is not :changing {
+      continue
+    }
+
+    _ = @start_member(member, if @runs_goal(member) { :verify } else { :update }, now)
   }
 }
 
@@ -45,11 +60,16 @@ fn Rollout.drain_waiting(edit self, domain: Size, now: Moment) {
   var openings = @openings(domain)
   for member in @waiting(domain) {
     if openings <= 0 { return }
-    if @start(member, :drain, now) {
-      @members[member].is_watched = true
-      openings -= 1
-    }
+    if @start_member(member, :drain, now) { openings -= 1 }
   }
+}
+
+// Starts a permanent member's step if the fleet finds it safe, and says whether it did.
+fn Rollout.start_member(edit self, member: Size, kind: Kind, now: Moment) -> Bool {
+  if not @start(member, kind, now) { return false }
+  @members[member].is_watched = true
+  @members[member].has_lost_place = false
+  true
 }
 
 // Returns the domain's waiting members in the order to try them. Unhealthy ones go first, since

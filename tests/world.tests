@@ -23,6 +23,8 @@ data Machine {
   // Whether it has had a step since the last soak ended.
   is_unsoaked: Bool = false,
   has_failed: Bool = false,
+  // Whether it has had a step, and hasn't failed since.
+  is_under_way: Bool = false,
   health: Health? = none,
   seen_at: Moment = Moment.epoch(),
 }
@@ -284,6 +286,12 @@ fn World.begin(edit self, step: Step<Int, Int>) {
   if id < @plan.members.size {
     @enter(@plan.members[id].domain)
     expect not @machines[id].has_failed
+    if @plan.policy.max_at_once is some(limit) {
+      expect @machines[..@plan.members.size].count(it => it.is_busy) < limit
+      expect @has_place(id) or @plan.members.count(member => @has_place(member.id)) < limit
+    }
+
+    @machines[id].is_under_way = true
     @machines[id].is_unsoaked = true
   }
 
@@ -300,6 +308,14 @@ fn World.begin(edit self, step: Step<Int, Int>) {
   }
 
   expect @machines[@plan.members.size..].count(it => not it.is_gone) <= @plan.policy.surge
+}
+
+// Whether the member counts against `max_at_once`.
+fn World.has_place(self, id: Int) -> Bool {
+  machine = @machines[id]
+  machine.is_busy
+    or (machine.is_drained and machine.is_under_way)
+    or (@serves_goal(id) and not @is_settled(id))
 }
 
 fn World.goal(self, id: Int) -> Int {
@@ -337,7 +353,11 @@ fn World.finish(edit self, at: Int, outcome: Outcome) {
   }
 
   if not worked {
-    if not @is_superseded(step) { @machines[id].has_failed = true }
+    if not @is_superseded(step) {
+      @machines[id].has_failed = true
+      @machines[id].is_under_way = false
+    }
+
     if not @timed_out.has(step.id) { @fail_step(step, :step_failed(step.action)) }
   }
 
