@@ -55,3 +55,11 @@ test "a temporary member that's silent, or still needed, is explained" {
   bench.report_temporary(0, :healthy)
   expect why(edit bench)[1] == "can't retire temporary 0: a1 needs 1 and has 1, without a1"
 }
+
+test "a group that holds back several temporary members is named once" {
+  var bench = Bench.new(plan("a1 a2", [group("a1 a2", 2)], Policy { surge: 2 }))
+  _ = bench.next()
+  bench.finish_all()
+  expect bench.next() == "drain a1, drain a2"
+  expect bench.decision.blockers.count(blocker => blocker is :cannot_retire(_, _)) == 1
+}

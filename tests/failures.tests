@@ -45,6 +45,15 @@ test "a tolerated failure leaves that member behind, until it's retried" {
   expect bench.decision.progress == :updated
 }
 
+test "a member that fails is left behind unless it's healthy on the right version" {
+  var bench = Bench.new(plan("a1", policy: Policy { tolerated_failures: 1 }))
+  bench.run_until_quiet()
+  bench.report("a1", :unhealthy)
+  expect bench.run().is_empty() and bench.decision.progress == :incomplete(["a1"])
+  bench.report("a1", :healthy)
+  expect bench.next() == "" and bench.decision.progress == :updated
+}
+
 test "a member whose step failed doesn't count for its group, whatever it reports" {
   var bench = Bench.new(plan("a1 b1", [group("a1 b1", 1)], Policy { tolerated_failures: 1 }))
   expect bench.next() == "drain a1"

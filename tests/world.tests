@@ -3,7 +3,7 @@
 
 import random
 import rollout { Action, Blocker, Decision, Failure, Group, Health, Member, Outcome, Plan, Policy }
-import rollout { Response, Rollout, Step, StepId, Temporary, Timeouts }
+import rollout { Progress, Response, Rollout, Shortage, Step, StepId, Temporary, Timeouts }
 
 const target = 9
 const soak = 10m
@@ -116,23 +116,90 @@ fn World.decide(edit self) -> Decision<Int, Int> {
   for step in copy @running { @time_out(step) }
   @follow_soak()
   decision = @change.next(@now)
-  @check_status()
   expect soak_end(decision.blockers) == @soak_ends
   expect decision.steps.is_empty() or not @is_paused
   for step in decision.steps { @begin(step) }
+  @check_status()
   expect @change.in_flight() == @running
   expect decision.wake_at == @next_alarm()
-  for blocker in decision.blockers {
-    if blocker is :awaiting_report(id) { expect @machines[id].is_unsoaked }
-  }
-
+  @check_blockers(decision.blockers)
   expect decision.progress is not :under_way or not decision.blockers.is_empty()
-  expect decision.progress is :under_way or @running.is_empty()
+  if decision.progress is not :under_way { @check_ending(decision.progress) }
+
+  // Asking again changes nothing, so it doesn't matter how often the caller asks.
+  var again = copy @change
+  expect again.next(@now) == Decision { ..decision, steps: [] } and again == @change
   decision
 }
 
+// Each reason that's given is true, and no step or report that's awaited is left out.
+fn World.check_blockers(self, blockers: [Blocker<Int>]) {
+  var awaited: List<Blocker<Int>> = if @is_paused { [:paused] } else { [] }
+  for step in @running {
+    awaited.push(if @now >= step.deadline { :overdue(step.id) } else { :awaiting_result(step.id) })
+  }
+
+  for id, machine in @machines {
+    if id < @plan.members.size {
+      if @serves_goal(id) and not @is_settled(id) { awaited.push(:awaiting_report(id)) }
+    } else if not machine.is_gone and not machine.is_busy and @health_of(machine) is none {
+      awaited.push(:awaiting_temporary_report(Temporary(id - @plan.members.size)))
+    }
+  }
+
+  expect awaited.all(blocker => blockers.has(blocker))
+  for blocker in blockers {
+    match blocker {
+      :cannot_drain(id, shortage) => {
+        expect @is_waiting(id)
+        @check_shortage(id, shortage)
+      }
+      :cannot_retire(temporary, shortage) =>
+        @check_shortage(@machine_of(:retire(temporary)), shortage)
+      :surge_limit(id) => expect @is_waiting(id) and not @can_spare(id)
+      :at_once_limit => expect not @has_free_place()
+      :soaking(domain, _) => expect @domain == domain
+      else => expect awaited.has(blocker)
+    }
+  }
+}
+
+fn World.check_shortage(self, id: Int, shortage: Shortage<Int>) {
+  number = shortage.group.to_int() else panic("a group is named by its number")
+  group = @plan.groups[number]
+  machine = @machines[id]
+  expect machine.groups.has(number) and not machine.is_busy and not @can_spare(id)
+  expect shortage.available - Int(@is_available(machine)) < group.required
+  expect shortage.required == group.required and shortage.available == @healthy_in(number)
+  expect shortage.unavailable == group.members.filter(it => not @is_available(@machines[it]))
+}
+
+// A rollout ends only when nothing is left to do, and names each member that it has left behind.
+fn World.check_ending(self, progress: Progress<Int>) {
+  expect @running.is_empty() and @temporaries().is_empty()
+  expect not @machines.any(it => it.is_unsoaked)
+  var left_behind = List<Int>()
+  for id, machine in @machines[..@plan.members.size] {
+    expect @is_settled(id)
+    has_recovered = @serves_goal(id) and @is_available(machine)
+    if machine.has_failed and not has_recovered { left_behind.push(id) }
+  }
+
+  complete: Progress<Int> = if @is_rolling_back { :rolled_back } else { :updated }
+  expect progress == if left_behind.is_empty() { complete } else { :incomplete(left_behind) }
+}
+
+fn World.temporaries(self) -> List<Temporary> {
+  var temporaries = List<Temporary>()
+  for number, machine in @machines[@plan.members.size..] {
+    if not machine.is_gone { temporaries.push(Temporary(number)) }
+  }
+
+  temporaries
+}
+
 fn World.check_status(self) {
-  expect @change.failures == @failures
+  expect @change.failures == @failures and @change.temporaries() == @temporaries()
   expect @change.is_paused == @is_paused and @change.is_rolling_back() == @is_rolling_back
 }
 
@@ -288,9 +355,9 @@ fn World.begin(edit self, step: Step<Int, Int>) {
     expect not @machines[id].has_failed
     if @plan.policy.max_at_once is some(limit) {
       expect @machines[..@plan.members.size].count(it => it.is_busy) < limit
-      expect @has_place(id) or @plan.members.count(member => @has_place(member.id)) < limit
     }
 
+    expect @has_place(id) or @has_free_place()
     @machines[id].is_under_way = true
     @machines[id].is_unsoaked = true
   }
@@ -316,6 +383,11 @@ fn World.has_place(self, id: Int) -> Bool {
   machine.is_busy
     or (machine.is_drained and machine.is_under_way)
     or (@serves_goal(id) and not @is_settled(id))
+}
+
+fn World.has_free_place(self) -> Bool {
+  limit = @plan.policy.max_at_once else return true
+  @plan.members.count(member => @has_place(member.id)) < limit
 }
 
 fn World.goal(self, id: Int) -> Int {
