@@ -1,5 +1,5 @@
 import rollout { Policy }
-import ./helpers { Bench, plan }
+import ./helpers { Bench, group, plan }
 
 test "a rollback changes no more members at once than the policy allows" {
   var bench = Bench.new(plan("a1 a2 a3", policy: Policy { max_at_once: 2 }))
@@ -39,4 +39,9 @@ test "a rollback repairs the members that failed no more at once than the policy
   expect bench.next() == "update a1 1" and bench.decision.blockers.has(:at_once_limit)
   expect bench.run() == ["verify a1 1", "update a2 1", "verify a2 1"]
   expect bench.decision.progress == :rolled_back
+}
+
+test "a member that its group holds back doesn't use up a place" {
+  var bench = Bench.new(plan("a1 a2", [group("a1", 1)], Policy { max_at_once: 1 }))
+  expect bench.next() == "drain a2"
 }

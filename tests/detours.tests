@@ -28,6 +28,17 @@ test "retrying a member frees the later domain that it was holding up" {
   expect bench.run().size == 5 and bench.decision.progress == :updated
 }
 
+test "a rollback that's stuck first repairs a member that a failed update left drained" {
+  var bench = Bench.new(plan("a1 b1 b2", [group("a1 b2", 1)], Policy { tolerated_failures: 1 }))
+  while bench.next() != "update a1 2" { bench.finish_all() }
+  bench.finish("update a1 2", :failed)
+  bench.report("b2", :unhealthy)
+  expect bench.run().size == 3 and bench.decision.progress == :incomplete(["a1"])
+  bench.change.roll_back()
+  expect bench.run()[3..6] == ["update a1 1", "verify a1 1", "drain b2"]
+  expect bench.decision.progress == :rolled_back
+}
+
 test "retrying a member that turned unhealthy changes it again" {
   var bench = Bench.new(plan("a1", policy: Policy { tolerated_failures: 1 }))
   bench.run_until_quiet()
@@ -62,4 +73,16 @@ test "a stuck domain's soak ends during a pause too, and the repair follows the 
   bench.change.resume()
   expect bench.next() == "drain a1"
   expect bench.run().has("drain b2") and bench.decision.progress == :updated
+}
+
+test "a temporary member that's still unused is retired when the rollout leaves to repair" {
+  var bench = Bench.new(plan("a1 b1", [group("b1", 1)], Policy { surge: 1, tolerated_failures: 1 }))
+  _ = bench.next()
+  bench.finish("drain a1", :failed)
+  expect bench.next() == ""
+  bench.now += 5m
+  expect bench.next() == "add 0 like b1 1"
+  bench.finish("add 0 like b1 1")
+  bench.change.retry("a1")
+  expect bench.next() == "drain a1, retire 0"
 }

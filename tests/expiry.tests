@@ -44,3 +44,10 @@ test "reports expire during a rollback too" {
   bench.report("a1", :healthy)
   expect bench.next() == "drain b1"
 }
+
+test "a report that's dated in the future expires as one dated now would" {
+  var bench = Bench.new(plan("a1 b1", [group("a1 b1", 1)], Policy { max_report_age: 1m }))
+  bench.change.report("b1", :healthy, seen_at: bench.now + 24h, now: bench.now)
+  bench.now += 2m
+  expect bench.next() == ""
+}

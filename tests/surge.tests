@@ -36,7 +36,7 @@ test "a temporary member counts only once it's reported healthy" {
   bench.report_temporary(0, :healthy)
   expect bench.next() == "drain a1"
   expect bench.change.report_temporary(
-    Temporary(1),
+    Temporary(each(-1, 1)),
     :healthy,
     bench.now,
     bench.now,
@@ -88,6 +88,23 @@ test "one that turns unhealthy is a failure, and is replaced" {
   for _ in 0..2 { bench.report_temporary(0, :unhealthy) }
   expect bench.change.failures == [:temporary_unhealthy(Temporary(0))]
   expect bench.run().first_items(2) == ["retire 0", "add 1 like a1 1"]
+}
+
+test "one that has failed isn't waited for, if the surge limit has room for another" {
+  policy = Policy { surge: 3, tolerated_failures: 1 }
+  var bench = Bench.new(plan("a1 b1", [group("a1 b1", 2)], policy))
+  bench.report("b1", :unhealthy)
+  _ = bench.next()
+  bench.finish("add 0 like a1 1", :failed)
+  expect bench.next() == "add 2 like a1 1"
+}
+
+test "one is retired as soon as its group can do without it" {
+  var bench = Bench.new(plan("a1 b1", [group("a1 b1", 1)], Policy { surge: 1 }))
+  bench.report("b1", :unhealthy)
+  while bench.next() != "drain a1" { bench.finish_all() }
+  bench.report("b1", :healthy)
+  expect bench.next() == "retire 0"
 }
 
 test "a rollback adds and retires them too" {

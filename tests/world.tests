@@ -123,6 +123,7 @@ fn World.decide(edit self) -> Decision<Int, Int> {
   expect @change.in_flight() == @running
   expect decision.wake_at == @next_alarm()
   @check_blockers(decision.blockers)
+  if not @is_paused { @check_nothing_is_held_back() }
   expect decision.progress is not :under_way or not decision.blockers.is_empty()
   if decision.progress is not :under_way { @check_ending(decision.progress) }
 
@@ -172,6 +173,18 @@ fn World.check_shortage(self, id: Int, shortage: Shortage<Int>) {
   expect shortage.available - Int(@is_available(machine)) < group.required
   expect shortage.required == group.required and shortage.available == @healthy_in(number)
   expect shortage.unavailable == group.members.filter(it => not @is_available(@machines[it]))
+}
+
+// A rollout that did nothing would be safe. So while a domain is being changed, each of its members
+// goes ahead as soon as it may.
+fn World.check_nothing_is_held_back(self) {
+  if not @machines.any(it => it.is_unsoaked) { return }
+  for member in @plan.members.filter(member => @domain == member.domain) {
+    machine = @machines[member.id]
+    if machine.is_busy or machine.has_failed { continue }
+    if machine.is_drained { expect not @has_place(member.id) and not @has_free_place() }
+    if @is_waiting(member.id) { expect not (@can_spare(member.id) and @has_free_place()) }
+  }
 }
 
 // A rollout ends only when nothing is left to do, and names each member that it has left behind.
@@ -352,7 +365,7 @@ fn World.begin(edit self, step: Step<Int, Int>) {
   expect not @machines[id].is_busy and not @machines[id].is_gone
   if id < @plan.members.size {
     @enter(@plan.members[id].domain)
-    expect not @machines[id].has_failed
+    expect not @machines[id].has_failed and @plan.members[id].version != target
     if @plan.policy.max_at_once is some(limit) {
       expect @machines[..@plan.members.size].count(it => it.is_busy) < limit
     }
@@ -440,7 +453,8 @@ fn World.finish(edit self, at: Int, outcome: Outcome) {
 
 fn World.report(edit self, id: Int, health: Health, delay: Duration = 0s) {
   @now += 1ms
-  seen_at = @now - delay
+  dated = @now - delay
+  seen_at = min(dated, @now)
   edit machine = @machines[id]
   if seen_at > machine.seen_at or (seen_at == machine.seen_at and machine.health != :unhealthy) {
     machine.health = health
@@ -455,11 +469,11 @@ fn World.report(edit self, id: Int, health: Health, delay: Duration = 0s) {
       @fail_machine(id, :turned_unhealthy(id))
     }
 
-    @change.report(id, health, seen_at, @now)
+    @change.report(id, health, dated, @now)
   } else {
     temporary = Temporary(id - @plan.members.size)
     if is_news { @fail_machine(id, :temporary_unhealthy(temporary)) }
-    @change.report_temporary(temporary, health, seen_at, @now)
+    @change.report_temporary(temporary, health, dated, @now)
   }
 
   @check_status()
@@ -510,7 +524,8 @@ fn World.random_event(edit self, odds: Int) {
     25..=49 => if not @running.is_empty() {
       @finish(@rng.below(@running.size), if is_bad { :failed } else { :succeeded })
     }
-    50..=77 => @report(id, health)
+    50..=75 => @report(id, health)
+    76..=77 => @report(id, health, (@rng.below(120) - 60) * 1m)  // The prober's clock is wrong.
     78..=82 => @report(id, health, @rng.below(50) * 1ms)
     83..=86 => @repeat_result()
     87..=91 => @now += if is_bad { 2h } else { 6m }
@@ -544,7 +559,7 @@ fn World.recover(edit self) {
   expect @decide().blockers == []
 }
 
-test "the rules hold whatever fails, and the rollout ends once the failures do" (seed: u64) {
+fn run_fleet(seed: u64) {
   var world = World.new(seed)
   odds = [3, 15, 100][world.rng.below(3)]
   for _ in 0..world.rng.below(600) { world.random_event(odds) }
@@ -557,4 +572,14 @@ test "the rules hold whatever fails, and the rollout ends once the failures do" 
       expect machine.is_gone
     }
   }
+}
+
+test "the rules hold whatever fails, and the rollout ends once the failures do" (seed: u64) {
+  run_fleet(seed)
+}
+
+// Some slips show in only one fleet in a thousand, and the test above tries fewer than that.
+test "the same, for many fleets on every run" {
+  set_time_limit(120s)
+  run_fleet(u64(each(0..10_000)))
 }
