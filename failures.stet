@@ -47,7 +47,7 @@ fn Rollout.note_failure_of(edit self, step: Size, take failure: Failure<M, V>) {
 fn Rollout.note_failed_step(edit self, step: Size) {
   node = @fleet.steps[step].node
   if @is_temporary(node) {
-    @substitute(node).has_failed = true
+    @substitutes[node - @members.size].has_failed = true
   } else if not @is_superseded(step) {
     @members[node].has_failed = true
     @members[node].has_lost_place = true

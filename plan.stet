@@ -35,15 +35,22 @@ PlanError is Shown {
 }
 
 pub fn Rollout.new(plan: Plan<M, V>) -> Rollout<M, V> fails PlanError {
-  // The limits that the fleet keeps to are the user's.
-  claim if succeeds {
-    result.fleet.surge == plan.policy.surge
-      and result.fleet.required == plan.groups.map(group => group.required)
-  }
+  claim if succeeds { result.follows(plan) }
 
   var members = List<Tracked<M, V>>(), positions = Map<M, Size>()
   var domains = List<Roster>(), domain_positions = Map<Text, Size>()
   for at, member in plan.members {
+    invariant members.size == at
+    invariant are_sorted_into(members, domains)
+    invariant every id, position in positions { position < at and plan.members[position].id == id }
+    invariant every name, position in domain_positions { domains.get(position)?.name == name }
+    invariant every earlier, tracked in members {
+      identical(tracked.id, plan.members[earlier].id)
+        and identical(tracked.original, plan.members[earlier].version)
+        and positions.get(tracked.id) == earlier
+        and domains.get(tracked.domain)?.name == plan.members[earlier].domain
+    }
+
     if positions.has(member.id) { fail PlanError.repeated_member(at) }
     positions[member.id] = at
 
@@ -76,6 +83,15 @@ pub fn Rollout.new(plan: Plan<M, V>) -> Rollout<M, V> fails PlanError {
 
 // Checks the groups, and finds their members. A member that a group lists twice is in it once.
 fn rosters<M: Key + Owned>(groups: [Group<M>], positions: Map<M, Size>) -> List<Roster> {
+  claim if succeeds {
+    result.size == groups.size and every number, group in groups {
+      every position: Size {
+        result[number].members.has(position)
+          == group.members.any(id => positions.get(id) == position)
+      }
+    }
+  }
+
   var found = List<Roster>(), names = Set<Text>()
   for group in groups {
     if names.has(group.name) { fail PlanError.repeated_group(group.name) }
@@ -96,9 +112,30 @@ fn rosters<M: Key + Owned>(groups: [Group<M>], positions: Map<M, Size>) -> List<
 
 // Returns each member's groups.
 fn memberships(groups: [Roster], member_count: Size) -> List<Set<Size>> {
+  claim result.size == member_count
+  claim every member in 0..member_count {
+    every number, group in groups { result[member].has(number) == group.members.has(member) }
+  }
+
   var groups_of = List.filled(member_count, Set<Size>())
   for number, group in groups {
-    for member in group.members { groups_of[member].add(number) }
+    invariant groups_of.size == member_count and every member, found in groups_of {
+      every other: Size {
+        found.has(other) == (other < number and groups[other].members.has(member))
+      }
+    }
+
+    spec before = groups_of
+    for at, member in group.members {
+      invariant groups_of.size == member_count and every each, found in groups_of {
+        every other: Size {
+          found.has(other)
+            == (before[each].has(other) or (other == number and group.members[..at].has(each)))
+        }
+      }
+
+      groups_of[member].add(number)
+    }
   }
 
   groups_of

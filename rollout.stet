@@ -36,6 +36,21 @@ pub type Rollout<M: Key + Copy + Owned, V: Equal + Copy + Owned> {
   overdue: Set<Size> = Set(),
   first_rollback_step: Size? = none,
 }
+  claim @members.size == @fleet.permanent_count
+  claim are_sorted_into(@members, @domains)
+
+  // A temporary member is counted for the same groups as the member that it's like.
+  claim @fleet.nodes.size == @members.size + @substitutes.size
+  claim every number, substitute in @substitutes {
+    substitute.member < @members.size
+      and identical(
+        @fleet.nodes[@members.size + number].groups,
+        @fleet.nodes[substitute.member].groups,
+      )
+  }
+
+  // No call changes what `new` took from the plan.
+  claim every method { @keeps_plan(old self) }
 
 // A domain's or a group's permanent members.
 type Roster { name: Text, members: List<Size> }
@@ -165,6 +180,17 @@ pub fn Rollout.record(edit self, id: StepId, outcome: Outcome, now: Moment) fail
 // Gives a member's health as it was at `seen_at`. Reports may be repeated, or arrive out of order.
 pub fn Rollout.report(edit self, member: M, health: Health, seen_at: Moment, now: Moment)
     fails NotFound {
+  // The report is about that member, and no other.
+  claim fails == not (old @positions).has(member)
+  claim every node, before in old @fleet.nodes {
+    @fleet.nodes[node].condition
+      == if @positions.get(member) == node {
+        before.condition.after_report(health, seen_at, now)
+      } else {
+        before.condition
+      }
+  }
+
   position = @position_of(member)
   @fleet.report(position, health, seen_at, now)
   @note_lapse(position)

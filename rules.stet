@@ -2,13 +2,61 @@
 
 part of rollout
 
+// Whether the members, groups and limits that the rollout works with are those in the plan.
+spec fn Rollout.follows(self, plan: Plan<M, V>) -> Bool {
+  @policy == plan.policy
+    and identical(@target, plan.target)
+    and @fleet.surge == plan.policy.surge
+    and @fleet.required == plan.groups.map(group => group.required)
+    and @members.size == plan.members.size
+    and (every at, member in plan.members {
+      identical(@members[at].id, member.id)
+        and identical(@members[at].original, member.version)
+        and @positions.get(member.id) == at
+        and @domains.get(@members[at].domain)?.name == member.domain
+    })
+    and every at, member in plan.members {
+      every number, group in plan.groups {
+        @fleet.nodes[at].groups.has(number) == group.members.has(member.id)
+      }
+    }
+}
+
+// Whether all that `follows` reads is as it was.
+spec fn Rollout.keeps_plan(self, before: Rollout<M, V>) -> Bool {
+  @policy == before.policy
+    and identical(@target, before.target)
+    and identical(@positions, before.positions)
+    and @domains == before.domains
+    and @fleet.keeps_groups(before.fleet)
+    and @members.size == before.members.size
+    and every at, member in @members {
+      identical(member.id, before.members[at].id)
+        and identical(member.original, before.members[at].original)
+        and member.domain == before.members[at].domain
+    }
+}
+
+// Whether each domain lists just the members that are in it.
+spec fn are_sorted_into<M: Owned, V: Owned>(members: [Tracked<M, V>], domains: [Roster]) -> Bool {
+  (every at, member in members {
+    member.domain < domains.size and domains[member.domain].members.has(at)
+  })
+    and every number, domain in domains {
+      every member in domain.members { member < members.size and members[member].domain == number }
+    }
+}
+
 // Whether a step that the caller is given is the one that the fleet found safe.
 spec fn Rollout.is_faithful(self, step: Step<M, V>, issued: Issued) -> Bool {
   match step.action {
     :drain(member) => issued.kind is :drain and @is_member_at(issued.node, member)
     :update(member, _) => issued.kind is :update and @is_member_at(issued.node, member)
     :verify(member, _) => issued.kind is :verify and @is_member_at(issued.node, member)
-    :add(id, _, _) => issued.kind is :add and issued.node == @members.size + Int(id)
+    :add(id, like, _) => issued.kind is :add
+      and issued.node == @members.size + Int(id)
+      and @substitutes.get(Int(id)) is some(substitute)
+      and @is_member_at(substitute.member, like)
     :retire(id) => issued.kind is :retire and issued.node == @members.size + Int(id)
   }
 }

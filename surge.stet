@@ -16,6 +16,16 @@ pub fn Rollout.report_temporary(
   seen_at: Moment,
   now: Moment,
 ) fails NotFound {
+  claim fails == not 0 <= Int(temporary) < old @substitutes.size
+  claim every node, before in old @fleet.nodes {
+    @fleet.nodes[node].condition
+      == if succeeds and node == @members.size + Int(temporary) {
+        before.condition.after_report(health, seen_at, now)
+      } else {
+        before.condition
+      }
+  }
+
   number = Int(temporary)
   if not 0 <= number < @substitutes.size { fail :temporary }
   node = @members.size + number
@@ -37,7 +47,7 @@ pub fn Rollout.temporaries(self) -> List<Temporary> {
 // The fleet keeps the temporary members' nodes after the others.
 fn Rollout.is_temporary(self, node: Size) -> Bool { node >= @members.size }
 fn Rollout.temporary(self, node: Size) -> Temporary { Temporary(node - @members.size) }
-fn Rollout.substitute(self, node: Size) -> edit Substitute { @substitutes[node - @members.size] }
+fn Rollout.substitute(self, node: Size) -> Substitute { @substitutes[node - @members.size] }
 
 // Gives each waiting member the temporaries that it needs, if the surge limit allows all of them.
 // Fewer would be no use to it, and might be just what another member needs.

@@ -27,21 +27,28 @@ pub type Fleet {
   }
   claim @available.size == @required.size
   claim every group in 0..@available.size { @available[group] == available_in(@nodes, group) }
+  claim every method { @keeps_groups(old self) }
 
 // The count that the required one is compared with.
 pub spec fn available_in(nodes: [Node], group: Int) -> Int {
   nodes.count(node => node.groups.has(group) and node.condition.is_available())
 }
 
-// Whether the only news since `before` is some steps that were started, and were safe.
-pub spec fn Fleet.safely_follows(self, before: Fleet) -> Bool {
+// Whether the limits are the same as before, and each member is in the same groups.
+pub spec fn Fleet.keeps_groups(self, before: Fleet) -> Bool {
   @required == before.required
     and @surge == before.surge
     and @permanent_count == before.permanent_count
+    and @nodes.size >= before.nodes.size
+    and every at, node in before.nodes { identical(@nodes[at].groups, node.groups) }
+}
+
+// Whether the only news since `before` is some steps that were started, and were safe.
+pub spec fn Fleet.safely_follows(self, before: Fleet) -> Bool {
+  @keeps_groups(before)
     and (every group in 0..@required.size {
       @available[group] >= min(@required[group], before.available[group])
     })
-    and @nodes.size >= before.nodes.size
     and (every node in 0..before.nodes.size {
       before.nodes[node].condition.step is none or identical(@nodes[node], before.nodes[node])
     })
