@@ -46,6 +46,10 @@ fn Rollout.update_soak(edit self, now: Moment) {
 }
 
 fn Rollout.set_soak(edit self, soak: Soak) {
+  proved require soak is :not_started or every at, member in @members {
+    @fleet.nodes[at].condition.step is none and not (member.is_watched and soak is :over)
+  }
+
   if edit @visit is some(visit) { visit.soak = soak }
 }
 

@@ -36,6 +36,7 @@ fn Rollout.condition(self, node: Size) -> Condition { @fleet.nodes[node].conditi
 
 // Gives each drained member its next step. They're already out of service, so no group loses by it.
 fn Rollout.continue_drained(edit self, domain: Size, now: Moment) {
+  proved require @is_changing(domain)
   claim @fleet.safely_follows(old @fleet)
 
   // Counting these takes a pass over the domain, and is seldom needed.
@@ -55,6 +56,7 @@ fn Rollout.continue_drained(edit self, domain: Size, now: Moment) {
 }
 
 fn Rollout.drain_waiting(edit self, domain: Size, now: Moment) {
+  proved require @is_changing(domain)
   claim @fleet.safely_follows(old @fleet)
 
   var openings = @openings(domain)
@@ -66,7 +68,9 @@ fn Rollout.drain_waiting(edit self, domain: Size, now: Moment) {
 
 // Starts a permanent member's step if the fleet finds it safe, and says whether it did.
 fn Rollout.start_member(edit self, member: Size, kind: Kind, now: Moment) -> Bool {
-  if not @start(member, kind, now) { return false }
+  proved require member < @members.size and @is_changing(@members[member].domain)
+
+  if not @fleet.start(@to_issue(member, kind, now)) { return false }
   @members[member].is_watched = true
   @members[member].has_lost_place = false
   true

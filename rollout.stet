@@ -49,6 +49,18 @@ pub type Rollout<M: Key + Copy + Owned, V: Equal + Copy + Owned> {
       )
   }
 
+  // Only one domain is changed at a time. A member is watched from its first step until its domain
+  // has soaked, and no soak runs while a step is in flight.
+  claim every at, member in @members {
+    if @fleet.nodes[at].condition.step is not none {
+      member.is_watched and @visit?.soak == :not_started
+    }
+  }
+
+  claim every member in @members {
+    if member.is_watched { @visit?.domain == member.domain and @visit?.soak != :over }
+  }
+
   // No call changes what `new` took from the plan.
   claim every method { @keeps_plan(old self) }
 
@@ -120,7 +132,7 @@ fn Rollout.start_steps(edit self, now: Moment) {
   claim if (old self).is_soak_current(now) { @is_soak_current(now) }
 
   @advance()
-  if @visit is some(visit) {
+  if @visit is some(visit) and visit.soak is :not_started {
     @continue_drained(visit.domain, now)
     @drain_waiting(visit.domain, now)
   }

@@ -65,6 +65,11 @@ spec fn Rollout.is_member_at(self, node: Int, member: M) -> Bool {
   0 <= node < @members.size and identical(@members[node].id, member)
 }
 
+// Whether this is the current domain, and it hasn't begun to soak.
+spec fn Rollout.is_changing(self, domain: Int) -> Bool {
+  @visit is some(visit) and visit.domain == domain and visit.soak is :not_started
+}
+
 // Whether the soak, if one is running, has yet to reach its end.
 spec fn Rollout.is_soak_current(self, now: Moment) -> Bool {
   if @visit?.soak is some(:until(end)) { now < end } else { true }

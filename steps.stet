@@ -49,7 +49,6 @@ fn Rollout.action(self, step: Size) -> Action<M, V> {
   }
 }
 
-// Starts a step if the fleet finds it safe, and says whether it did.
-fn Rollout.start(edit self, node: Size, kind: Kind, now: Moment) -> Bool {
-  @fleet.start(Issued { node, kind, deadline: now + @policy.timeouts.of(kind) })
+fn Rollout.to_issue(self, node: Size, kind: Kind, now: Moment) -> Issued {
+  Issued { node, kind, deadline: now + @policy.timeouts.of(kind) }
 }

@@ -107,7 +107,7 @@ fn Rollout.retire_temporaries(edit self, now: Moment) {
   claim @fleet.safely_follows(old @fleet)
 
   for node in @fleet.temporaries.keys() {
-    if not @is_reserved(node) { _ = @start(node, :retire, now) }
+    if not @is_reserved(node) { _ = @fleet.start(@to_issue(node, :retire, now)) }
   }
 }
 

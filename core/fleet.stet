@@ -22,6 +22,7 @@ pub type Fleet {
 }
   claim @permanent_count <= @nodes.size
   claim @temporaries.size <= @surge
+  claim every node in @temporaries { @permanent_count <= node < @nodes.size }
   claim every node in @permanent_count..@nodes.size {
     @temporaries.has(node) or @nodes[node].condition.is_gone()
   }
