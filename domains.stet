@@ -28,7 +28,16 @@ fn Rollout.advance(edit self) {
 // The soak runs only while the domain is ready to be left, with its changed members healthy. It
 // starts and ends here, so a pause makes no difference to it.
 fn Rollout.update_soak(edit self, now: Moment) {
-  claim @is_soak_current(now)
+  claim if @visit?.soak is some(:until(end)) { now < end and end == (old self).soak_end(now) }
+  claim every at, member in old @members {
+    if member.is_watched and not @members[at].is_watched { (old self).soak_end(now) <= now }
+  }
+
+  claim every at, member in old @members {
+    if member.is_watched and @is_unconfirmed(at) {
+      @members[at].is_watched and @visit?.soak == :not_started
+    }
+  }
 
   visit = @visit else return
   if not @is_finished(visit.domain) and @detour_from(visit.domain) is none {

@@ -57,6 +57,12 @@ fn Rollout.note_failed_step(edit self, step: Size) {
   if not @overdue.has(step) { @note_failure_of(step, :step_failed(@action(step))) }
 }
 
+fn Rollout.note_timeouts(edit self, now: Moment) {
+  claim identical(@fleet, old @fleet) and @visit == old @visit and @keeps_watch(old self)
+
+  for step in @steps_in_flight() { @note_timeout(step, now) }
+}
+
 // A step that times out stays in flight. It may still be running, and would collide with another.
 fn Rollout.note_timeout(edit self, step: Size, now: Moment) {
   if now < @fleet.steps[step].deadline or @overdue.has(step) { return }

@@ -61,6 +61,14 @@ pub type Rollout<M: Key + Copy + Owned, V: Equal + Copy + Owned> {
     if member.is_watched { @visit?.domain == member.domain and @visit?.soak != :over }
   }
 
+  // Only `next` starts or ends a soak. Other calls can at most make it start again.
+  claim every pub method except [next] { @keeps_watch(old self) }
+
+  // Only `resume` ends a pause.
+  claim every method except [resume] {
+    if old @is_paused { @is_paused }
+  }
+
   // No call changes what `new` took from the plan.
   claim every method { @keeps_plan(old self) }
 
@@ -109,8 +117,20 @@ pub fn Rollout.next(edit self, now: Moment) -> Decision<M, V> {
     available_in(@fleet.nodes, group) >= min(required, available_in(old @fleet.nodes, group))
   }
 
-  claim if old @is_paused { @is_paused }
   claim if @is_paused { result.steps.is_empty() }
+
+  // A soak is as long as the policy says, and a member is watched until the end of one.
+  claim if @visit?.soak is some(:until(end)) { end == (old self).soak_end(now) }
+  claim every at, member in old @members {
+    if member.is_watched and not @members[at].is_watched { (old self).soak_end(now) <= now }
+  }
+
+  // No soak runs or ends while a verified member has no current healthy report.
+  claim every at, member in old @members {
+    if member.is_watched and @is_unconfirmed(at) {
+      @members[at].is_watched and @visit?.soak == :not_started
+    }
+  }
 
   // It never waits for a soak whose end has come, paused or not.
   claim every blocker in result.blockers {
@@ -119,7 +139,7 @@ pub fn Rollout.next(edit self, now: Moment) -> Decision<M, V> {
 
   first = @fleet.steps.size
   if @policy.max_report_age is some(age) { @fleet.forget_reports_before(now - age) }
-  for step in @steps_in_flight() { @note_timeout(step, now) }
+  @note_timeouts(now)
   @update_soak(now)
   if not @is_paused { @start_steps(now) }
 
@@ -128,8 +148,9 @@ pub fn Rollout.next(edit self, now: Moment) -> Decision<M, V> {
 }
 
 fn Rollout.start_steps(edit self, now: Moment) {
-  claim @fleet.safely_follows(old @fleet)
-  claim if (old self).is_soak_current(now) { @is_soak_current(now) }
+  claim @only_starts_steps(old self)
+  claim @visit == old @visit
+    or (old @visit?.soak != :not_started and @visit?.soak is none | some(:not_started))
 
   @advance()
   if @visit is some(visit) and visit.soak is :not_started {
@@ -201,6 +222,14 @@ pub fn Rollout.report(edit self, member: M, health: Health, seen_at: Moment, now
       } else {
         before.condition
       }
+  }
+
+  // A verified member that's unhealthy before its soak is over is a failure, and the soak restarts.
+  claim if @positions.get(member) is some(at) and @members.get(at)?.is_watched == true {
+    state = @fleet.nodes[at].condition
+    if (old self).serves_goal(at) and state.health == :unhealthy {
+      @visit?.soak == :not_started and @failures[old @failures.size..] is [:turned_unhealthy(_)]
+    }
   }
 
   position = @position_of(member)

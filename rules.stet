@@ -70,7 +70,46 @@ spec fn Rollout.is_changing(self, domain: Int) -> Bool {
   @visit is some(visit) and visit.domain == domain and visit.soak is :not_started
 }
 
-// Whether the soak, if one is running, has yet to reach its end.
-spec fn Rollout.is_soak_current(self, now: Moment) -> Bool {
-  if @visit?.soak is some(:until(end)) { now < end } else { true }
+// The end of the soak that's running, or else of one that starts now.
+spec fn Rollout.soak_end(self, now: Moment) -> Moment {
+  if @visit?.soak is some(:until(end)) { end } else { now + @policy.soak }
+}
+
+// Whether the same members are watched as before, and no soak has begun or ended.
+spec fn Rollout.keeps_watch(self, before: Rollout<M, V>) -> Bool {
+  @visit?.domain == before.visit?.domain
+    and (@visit == before.visit or @visit?.soak == :not_started)
+    and @members.size == before.members.size
+    and every at, member in @members { member.is_watched == before.members[at].is_watched }
+}
+
+// Whether the only news since `before` is some steps that were started, and were safe.
+spec fn Rollout.only_starts_steps(self, before: Rollout<M, V>) -> Bool {
+  @fleet.safely_follows(before.fleet)
+    and @is_paused == before.is_paused
+    and @first_rollback_step == before.first_rollback_step
+    and @members.size == before.members.size
+    and every at, member in before.members {
+      @members[at].has_failed == member.has_failed
+        and identical(@members[at].version, member.version)
+        and (@members[at].is_watched or not member.is_watched)
+    }
+}
+
+// Whether the member is in service on the version that it should have, and hasn't failed.
+spec fn Rollout.serves_goal(self, at: Int) -> Bool {
+  member = @members.get(at) else return false
+  state = @fleet.nodes[at].condition
+  state.service is :serving
+    and state.step is none
+    and not member.has_failed
+    and member.version == @goal(at)
+}
+
+spec fn Rollout.goal(self, at: Int) -> V {
+  if @first_rollback_step is none { @target } else { @members[at].original }
+}
+
+spec fn Rollout.is_unconfirmed(self, at: Int) -> Bool {
+  @serves_goal(at) and @fleet.nodes[at].condition.health != :healthy
 }

@@ -50,8 +50,9 @@ pub spec fn Fleet.safely_follows(self, before: Fleet) -> Bool {
     and (every group in 0..@required.size {
       @available[group] >= min(@required[group], before.available[group])
     })
-    and (every node in 0..before.nodes.size {
-      before.nodes[node].condition.step is none or identical(@nodes[node], before.nodes[node])
+    and (every at, node in before.nodes {
+      step = @nodes[at].condition.step
+      @nodes[at].condition == Condition { ..node.condition, step: node.condition.step else step }
     })
     and before.steps.is_prefix_of(@steps)
     and every step in before.steps.size..@steps.size { @is_safely_in_flight(step) }
