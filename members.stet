@@ -37,7 +37,7 @@ fn Rollout.condition(self, node: Size) -> Condition { @fleet.nodes[node].conditi
 // Gives each drained member its next step. They're already out of service, so no group loses by it.
 fn Rollout.continue_drained(edit self, domain: Size, now: Moment) {
   proved require @is_changing(domain)
-  claim @only_starts_steps(old self) and @visit == old @visit
+  claim @only_starts_steps(old self, now) and @visit == old @visit
 
   // Counting these takes a pass over the domain, and is seldom needed.
   var openings: Int? = none
@@ -57,7 +57,7 @@ fn Rollout.continue_drained(edit self, domain: Size, now: Moment) {
 
 fn Rollout.drain_waiting(edit self, domain: Size, now: Moment) {
   proved require @is_changing(domain)
-  claim @only_starts_steps(old self) and @visit == old @visit
+  claim @only_starts_steps(old self, now) and @visit == old @visit
 
   var openings = @openings(domain)
   for member in @waiting(domain) {

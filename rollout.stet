@@ -64,6 +64,8 @@ pub type Rollout<M: Key + Copy + Owned, V: Equal + Copy + Owned> {
   // Only `next` starts or ends a soak. Other calls can at most make it start again.
   claim every pub method except [next] { @keeps_watch(old self) }
 
+  claim if @first_rollback_step is some(first) { first <= @fleet.steps.size }
+
   // Only `resume` ends a pause.
   claim every method except [resume] {
     if old @is_paused { @is_paused }
@@ -111,10 +113,28 @@ pub fn Rollout.next(edit self, now: Moment) -> Decision<M, V> {
       and @is_faithful(step, @fleet.steps[Int(step.id)])
   }
 
+  // Each has the time that the policy gives its kind, and the right version.
+  claim every step in result.steps {
+    issued = @fleet.steps[Int(step.id)]
+    step.deadline == now + @time_allowed(issued.kind) and match step.action {
+      :update(_, version) | :verify(_, version) => identical(version, @goal(issued.node))
+      :add(_, like, version) => any member in @members {
+        identical(member.id, like) and identical(member.original, version)
+      }
+      :drain(_) | :retire(_) => true
+    }
+  }
+
   // No group falls below its required count, or any further below it, unless reports expire.
   claim @fleet.required == old @fleet.required and @fleet.surge == old @fleet.surge
   claim @policy.max_report_age is not none or every group, required in @fleet.required {
     available_in(@fleet.nodes, group) >= min(required, available_in(old @fleet.nodes, group))
+  }
+
+  // Those counts rest on no report that's too old, and no other report is forgotten.
+  claim every at, node in old @fleet.nodes {
+    @fleet.nodes[at].condition.health
+      == if @is_too_old(node.condition, now) { none } else { node.condition.health }
   }
 
   claim if @is_paused { result.steps.is_empty() }
@@ -148,7 +168,7 @@ pub fn Rollout.next(edit self, now: Moment) -> Decision<M, V> {
 }
 
 fn Rollout.start_steps(edit self, now: Moment) {
-  claim @only_starts_steps(old self)
+  claim @only_starts_steps(old self, now)
   claim @visit == old @visit
     or (old @visit?.soak != :not_started and @visit?.soak is none | some(:not_started))
 

@@ -65,6 +65,21 @@ spec fn Rollout.is_member_at(self, node: Int, member: M) -> Bool {
   0 <= node < @members.size and identical(@members[node].id, member)
 }
 
+spec fn Rollout.time_allowed(self, kind: Kind) -> Duration {
+  Timeouts { drain, update, verify, add, retire } = @policy.timeouts
+  match kind {
+    :drain => drain
+    :update => update
+    :verify => verify
+    :add => add
+    :retire => retire
+  }
+}
+
+spec fn Rollout.is_too_old(self, state: Condition, now: Moment) -> Bool {
+  @policy.max_report_age is some(age) and state.as_of is some(date) and date < now - age
+}
+
 // Whether this is the current domain, and it hasn't begun to soak.
 spec fn Rollout.is_changing(self, domain: Int) -> Bool {
   @visit is some(visit) and visit.domain == domain and visit.soak is :not_started
@@ -84,8 +99,11 @@ spec fn Rollout.keeps_watch(self, before: Rollout<M, V>) -> Bool {
 }
 
 // Whether the only news since `before` is some steps that were started, and were safe.
-spec fn Rollout.only_starts_steps(self, before: Rollout<M, V>) -> Bool {
+spec fn Rollout.only_starts_steps(self, before: Rollout<M, V>, now: Moment) -> Bool {
   @fleet.safely_follows(before.fleet)
+    and (every step in before.fleet.steps.size..@fleet.steps.size {
+      @fleet.steps[step].deadline == now + before.time_allowed(@fleet.steps[step].kind)
+    })
     and @is_paused == before.is_paused
     and @first_rollback_step == before.first_rollback_step
     and @members.size == before.members.size

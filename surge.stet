@@ -52,7 +52,7 @@ fn Rollout.substitute(self, node: Size) -> Substitute { @substitutes[node - @mem
 // Gives each waiting member the temporaries that it needs, if the surge limit allows all of them.
 // Fewer would be no use to it, and might be just what another member needs.
 fn Rollout.add_temporaries(edit self, domain: Size, now: Moment) {
-  claim @only_starts_steps(old self) and @visit == old @visit
+  claim @only_starts_steps(old self, now) and @visit == old @visit
 
   if @fleet.surge_room() == 0 { return }
   var openings = @openings(domain), expected = @arriving()
@@ -61,7 +61,7 @@ fn Rollout.add_temporaries(edit self, domain: Size, now: Moment) {
     needed = @temporaries_needed(member, expected)
     if needed > @fleet.surge_room() { continue }
     for added in 0..needed {
-      invariant @only_starts_steps(old self) and @fleet.surge_room() >= needed - added
+      invariant @only_starts_steps(old self, now) and @fleet.surge_room() >= needed - added
 
       @fleet.add_temporary(member, now + @policy.timeouts.of(:add))
       @substitutes.push(Substitute { member })
@@ -104,7 +104,7 @@ fn Rollout.temporaries_needed(self, member: Size, expected: Map<Size, Int>) -> I
 
 // This runs after the drains, so a temporary member stays for as long as they can use its room.
 fn Rollout.retire_temporaries(edit self, now: Moment) {
-  claim @only_starts_steps(old self) and @visit == old @visit
+  claim @only_starts_steps(old self, now) and @visit == old @visit
 
   for node in @fleet.temporaries.keys() {
     if not @is_reserved(node) { _ = @fleet.start(@to_issue(node, :retire, now)) }

@@ -26,9 +26,16 @@ pub fn Condition.is_available(self) -> Bool {
 
 pub spec fn Condition.is_gone(self) -> Bool { @service is :retired and @step is none }
 
+pub spec fn Condition.forgetting(self, cutoff: Moment) -> Condition {
+  if @as_of is some(date) and date < cutoff { Condition { ..self, health: none } } else { self }
+}
+
 // Returns the condition after a report, which may have been delayed or repeated on its way.
 pub fn Condition.after_report(self, health: Health, seen_at: Moment, now: Moment) -> Condition {
   claim result.service == @service and result.step == @step
+
+  // A report keeps its date, or gets `now` if that's earlier, so it can't outlive its age limit.
+  claim result == self or (result.health == health and result.as_of == min(seen_at, now))
 
   // The later report wins, and ill health that's seen now is never ignored.
   claim if @as_of is some(as_of) and as_of <= now {

@@ -87,7 +87,15 @@ pub fn Fleet.report(edit self, node: Size, health: Health, seen_at: Moment, now:
 }
 
 pub fn Fleet.forget_reports_before(edit self, cutoff: Moment) {
+  claim @nodes.size == old @nodes.size
+    and every at, node in old @nodes { @nodes[at].condition == node.condition.forgetting(cutoff) }
+
   for node in 0..@nodes.size {
+    invariant @nodes.size == old @nodes.size and every at, before in old @nodes {
+      @nodes[at].condition
+        == if at < node { before.condition.forgetting(cutoff) } else { before.condition }
+    }
+
     condition = @nodes[node].condition
     if condition.as_of is some(date) and date < cutoff {
       @set_condition(node, Condition { ..condition, health: none })
