@@ -33,6 +33,8 @@ fn Rollout.note_failure(edit self, take failure: Failure<M, V>, response: Respon
 }
 
 fn Rollout.note_failure_of(edit self, step: Size, take failure: Failure<M, V>) {
+  claim identical(@failures, old @failures + [old failure]) and identical(@overdue, old @overdue)
+
   if @is_temporary(@fleet.steps[step].node) {
     // This says nothing about the target version, so a rollback wouldn't help.
     @note_failure(failure, :pause)
@@ -59,8 +61,22 @@ fn Rollout.note_failed_step(edit self, step: Size) {
 
 fn Rollout.note_timeouts(edit self, now: Moment) {
   claim identical(@fleet, old @fleet) and @visit == old @visit and @keeps_watch(old self)
+  claim @has_noted_timeouts(old self, now)
 
-  for step in @steps_in_flight() { @note_timeout(step, now) }
+  steps = @steps_in_flight()
+  for at, step in steps {
+    invariant identical(@fleet, old @fleet)
+    invariant every other: Size {
+      @overdue.has(other)
+        == ((old @overdue).has(other)
+          or (steps[..at].has(other) and @fleet.steps[other].deadline <= now))
+    }
+
+    invariant @failures.size - old @failures.size == @overdue.size - old @overdue.size
+    invariant every n in old @failures.size..@failures.size { @failures[n] is :timed_out(_) }
+
+    @note_timeout(step, now)
+  }
 }
 
 // A step that times out stays in flight. It may still be running, and would collide with another.

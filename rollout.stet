@@ -66,6 +66,11 @@ pub type Rollout<M: Key + Copy + Owned, V: Equal + Copy + Owned> {
 
   claim if @first_rollback_step is some(first) { first <= @fleet.steps.size }
 
+  // No failure is forgotten, and a step that has timed out stays marked.
+  claim every method {
+    (old @failures).is_prefix_of(@failures) and every step in old @overdue { @overdue.has(step) }
+  }
+
   // Only `resume` ends a pause.
   claim every method except [resume] {
     if old @is_paused { @is_paused }
@@ -157,6 +162,12 @@ pub fn Rollout.next(edit self, now: Moment) -> Decision<M, V> {
     if blocker is :soaking(_, until) { now < until }
   }
 
+  // Each step that's late is marked as timed out, and adds one failure when it's first marked.
+  claim @has_noted_timeouts(old self, now)
+
+  // The caller is woken in time for every deadline, and for the end of a soak.
+  claim @is_timely(result.wake_at, now)
+
   first = @fleet.steps.size
   if @policy.max_report_age is some(age) { @fleet.forget_reports_before(now - age) }
   @note_timeouts(now)
@@ -183,6 +194,8 @@ fn Rollout.start_steps(edit self, now: Moment) {
 }
 
 fn Rollout.wake_at(self, now: Moment) -> Moment? {
+  claim @is_timely(result, now)
+
   var times = @steps_in_flight().map(step => @fleet.steps[step].deadline)
   if @visit?.soak is some(:until(end)) { times.push(end) }
   times.filter(time => time > now).min()

@@ -80,6 +80,29 @@ spec fn Rollout.is_too_old(self, state: Condition, now: Moment) -> Bool {
   @policy.max_report_age is some(age) and state.as_of is some(date) and date < now - age
 }
 
+// Whether just the steps that were late have been marked, each with one new failure.
+spec fn Rollout.has_noted_timeouts(self, before: Rollout<M, V>, now: Moment) -> Bool {
+  (every step: Size {
+    is_late = before.fleet.is_running(step) and before.fleet.steps[step].deadline <= now
+    @overdue.has(step) == (before.overdue.has(step) or is_late)
+  })
+    and @failures.size - before.failures.size == @overdue.size - before.overdue.size
+    and every n in before.failures.size..@failures.size { @failures[n] is :timed_out(_) }
+}
+
+// Whether the time to wake is still to come, and no deadline or end of a soak falls before it.
+spec fn Rollout.is_timely(self, wake_at: Moment?, now: Moment) -> Bool {
+  (if wake_at is some(time) { now < time })
+    and (if @visit?.soak is some(:until(end)) { is_in_time(wake_at, end, now) })
+    and every id, step in @fleet.steps {
+      if @fleet.is_running(id) { is_in_time(wake_at, step.deadline, now) }
+    }
+}
+
+spec fn is_in_time(wake_at: Moment?, due: Moment, now: Moment) -> Bool {
+  due <= now or (wake_at is some(time) and time <= due)
+}
+
 // Whether this is the current domain, and it hasn't begun to soak.
 spec fn Rollout.is_changing(self, domain: Int) -> Bool {
   @visit is some(visit) and visit.domain == domain and visit.soak is :not_started
@@ -105,6 +128,8 @@ spec fn Rollout.only_starts_steps(self, before: Rollout<M, V>, now: Moment) -> B
       @fleet.steps[step].deadline == now + before.time_allowed(@fleet.steps[step].kind)
     })
     and @is_paused == before.is_paused
+    and identical(@failures, before.failures)
+    and identical(@overdue, before.overdue)
     and @first_rollback_step == before.first_rollback_step
     and @members.size == before.members.size
     and every at, member in before.members {

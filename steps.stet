@@ -21,10 +21,19 @@ pub type Action<M: Owned, V: Owned> =
 
 // Returns the steps that are waiting for their results, oldest first.
 pub fn Rollout.in_flight(self) -> List<Step<M, V>> {
+  claim every step in result { @fleet.is_running(Int(step.id)) }
+  claim every id in 0..@fleet.steps.size {
+    if @fleet.is_running(id) {
+      any step in result { Int(step.id) == id }
+    }
+  }
+
   @steps_in_flight().map(step => @describe(step))
 }
 
 fn Rollout.steps_in_flight(self) -> List<Size> {
+  claim every step: Size { result.has(step) == @fleet.is_running(step) }
+
   var nodes = @fleet.temporaries.keys()
   if @visit is some(visit) { nodes.extend(@domains[visit.domain].members) }
   nodes.filter_map(node => @condition(node).step).sorted()

@@ -26,6 +26,9 @@ pub type Fleet {
   claim every node in @permanent_count..@nodes.size {
     @temporaries.has(node) or @nodes[node].condition.is_gone()
   }
+  claim every at, node in @nodes {
+    if node.condition.step is some(step) { @steps.get(step)?.node == at }
+  }
   claim @available.size == @required.size
   claim every group in 0..@available.size { @available[group] == available_in(@nodes, group) }
   claim every method { @keeps_groups(old self) }
@@ -56,6 +59,12 @@ pub spec fn Fleet.safely_follows(self, before: Fleet) -> Bool {
     })
     and before.steps.is_prefix_of(@steps)
     and every step in before.steps.size..@steps.size { @is_safely_in_flight(step) }
+}
+
+// This is `is_in_flight` for any number, whether or not it's a step's.
+pub spec fn Fleet.is_running(self, step: Int) -> Bool {
+  issued = @steps.get(step) else return false
+  @nodes.get(issued.node) is some(node) and node.condition.step == step
 }
 
 pub spec fn Fleet.is_safely_in_flight(self, step: Int) -> Bool {
@@ -134,8 +143,9 @@ pub fn Fleet.start(edit self, step: Issued) -> Bool {
   claim @steps == if result { old @steps + [step] } else { old @steps }
 
   if not @can_start(step.node, step.kind) { return false }
-  @set_condition(step.node, Condition { ..@nodes[step.node].condition, step: @steps.size })
+  number = @steps.size
   @steps.push(step)
+  @set_condition(step.node, Condition { ..@nodes[step.node].condition, step: number })
   true
 }
 
@@ -177,6 +187,7 @@ pub fn Fleet.finish(edit self, step: Size, outcome: Outcome, now: Moment) -> Boo
 // Every change to a member goes through here, which keeps the groups' counts up to date.
 fn Fleet.set_condition(edit self, node: Size, condition: Condition) {
   proved require if node < @nodes.size and @nodes[node].condition.is_gone() { condition.is_gone() }
+  proved require if condition.step is some(step) { @steps.get(step)?.node == node }
 
   change = Int(condition.is_available()) - Int(@nodes[node].condition.is_available())
   if change != 0 { add_to_each(edit @available, @nodes[node].groups, change) }
