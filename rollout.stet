@@ -118,6 +118,12 @@ pub fn Rollout.next(edit self, now: Moment) -> Decision<M, V> {
       and @is_faithful(step, @fleet.steps[Int(step.id)])
   }
 
+  // The steps that were issued before are as they were.
+  claim (old @fleet.steps).is_prefix_of(@fleet.steps)
+  claim every step in 0..old @fleet.steps.size {
+    @fleet.is_running(step) == (old @fleet).is_running(step)
+  }
+
   // Each has the time that the policy gives its kind, and the right version.
   claim every step in result.steps {
     issued = @fleet.steps[Int(step.id)]
@@ -216,6 +222,10 @@ pub fn Rollout.record(edit self, id: StepId, outcome: Outcome, now: Moment) fail
   claim fails == not 0 <= Int(id) < old @fleet.steps.size
   claim @fleet.steps == old @fleet.steps
   claim if succeeds { not @fleet.is_in_flight(Int(id)) }
+  claim every step in 0..@fleet.steps.size {
+    step == Int(id) or @fleet.is_running(step) == (old @fleet).is_running(step)
+  }
+
   claim if fails or not (old @fleet).is_in_flight(Int(id)) { identical(self, old self) }
 
   // A first result at or after the deadline adds one timeout, unless `next` has listed it already.

@@ -3,7 +3,7 @@
 part of rollout
 
 // Whether the members, groups and limits that the rollout works with are those in the plan.
-spec fn Rollout.follows(self, plan: Plan<M, V>) -> Bool {
+internal spec fn Rollout.follows(self, plan: Plan<M, V>) -> Bool {
   @policy == plan.policy
     and identical(@target, plan.target)
     and @fleet.surge == plan.policy.surge
@@ -155,4 +155,18 @@ spec fn Rollout.goal(self, at: Int) -> V {
 
 spec fn Rollout.is_unconfirmed(self, at: Int) -> Bool {
   @serves_goal(at) and @fleet.nodes[at].condition.health != :healthy
+}
+
+internal spec fn Rollout.step_count(self) -> Int { @fleet.steps.size }
+internal spec fn Rollout.is_running(self, step: Int) -> Bool { @fleet.is_running(step) }
+
+// The position in the plan of the member that a step is for, or none if that's a temporary one.
+internal spec fn Rollout.member_for(self, step: Int) -> Size? {
+  issued = try @fleet.steps.get(step)
+  if issued.node < @members.size { issued.node } else { none }
+}
+
+// Whether the member's domain has yet to soak, and no soak that's running ends before `time`.
+internal spec fn Rollout.is_held_until(self, at: Int, time: Moment) -> Bool {
+  @members.get(at)?.is_watched == true and if @visit?.soak is some(:until(end)) { time <= end }
 }

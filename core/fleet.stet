@@ -29,6 +29,7 @@ pub type Fleet {
   claim every at, node in @nodes {
     if node.condition.step is some(step) { @steps.get(step)?.node == at }
   }
+  claim every step in @steps { step.node < @nodes.size }
   claim @available.size == @required.size
   claim every group in 0..@available.size { @available[group] == available_in(@nodes, group) }
   claim every method { @keeps_groups(old self) }
@@ -58,6 +59,7 @@ pub spec fn Fleet.safely_follows(self, before: Fleet) -> Bool {
       @nodes[at].condition == Condition { ..node.condition, step: node.condition.step else step }
     })
     and before.steps.is_prefix_of(@steps)
+    and (every step in 0..before.steps.size { @is_running(step) == before.is_running(step) })
     and every step in before.steps.size..@steps.size { @is_safely_in_flight(step) }
 }
 
@@ -70,6 +72,7 @@ pub spec fn Fleet.is_running(self, step: Int) -> Bool {
 pub spec fn Fleet.is_safely_in_flight(self, step: Int) -> Bool {
   issued = @steps.get(step) else return false
   node = @nodes.get(issued.node) else return false
+  if issued.kind is :retire and issued.node < @permanent_count { return false }
   node.condition.step == step and match issued.kind {
     // A member that may be serving is only taken from groups that have enough without it.
     :drain | :retire => node.condition.health == :unhealthy or every group in 0..@required.size {
