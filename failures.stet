@@ -10,7 +10,11 @@ pub type Failure<M: Owned, V: Owned> =
   | temporary_unhealthy(Temporary)
 
 // Issues nothing new until `resume`. Results and reports are still recorded.
-pub fn Rollout.pause(edit self) { @is_paused = true }
+pub fn Rollout.pause(edit self) {
+  claim @is_paused
+
+  @is_paused = true
+}
 
 // The failures so far still count, so if they caused the pause, one more causes another.
 pub fn Rollout.resume(edit self) { @is_paused = false }

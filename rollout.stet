@@ -71,6 +71,11 @@ pub type Rollout<M: Key + Copy + Owned, V: Equal + Copy + Owned> {
     (old @failures).is_prefix_of(@failures) and every step in old @overdue { @overdue.has(step) }
   }
 
+  // No other call issues a step, or changes what's known of a member.
+  claim every pub method except [next, record, report, report_temporary] {
+    identical(@fleet, old @fleet)
+  }
+
   // Only `resume` ends a pause.
   claim every method except [resume] {
     if old @is_paused { @is_paused }
@@ -227,6 +232,15 @@ pub fn Rollout.record(edit self, id: StepId, outcome: Outcome, now: Moment) fail
   }
 
   claim if fails or not (old @fleet).is_in_flight(Int(id)) { identical(self, old self) }
+
+  // A first result changes what's known of the step's own member, and of no other.
+  claim if succeeds and (old @fleet).is_running(Int(id)) {
+    issued = @fleet.steps[Int(id)]
+    after = Condition.after_result(issued.kind, outcome, now)
+    every at, node in old @fleet.nodes {
+      @fleet.nodes[at].condition == if at == issued.node { after } else { node.condition }
+    }
+  }
 
   // A first result at or after the deadline adds one timeout, unless `next` has listed it already.
   // An earlier one is a failure only if the step failed.

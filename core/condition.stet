@@ -59,6 +59,15 @@ pub fn Condition.after_report(self, health: Health, seen_at: Moment, now: Moment
 // Returns the condition after the result of the step that was in flight. Earlier reports were about
 // the member as it was before, so they no longer apply.
 pub fn Condition.after_result(kind: Kind, outcome: Outcome, now: Moment) -> Condition {
+  claim result.step is none and result.health is none and result.as_of == now
+
+  // Nothing is taken to be in service, out of it or gone on the strength of a step that failed. An
+  // update is only ever given to a member that's drained already.
+  claim (result.service is :serving) == (outcome is :succeeded and kind is :verify | :add)
+  claim (result.service is :retired) == (outcome is :succeeded and kind is :retire)
+  claim (result.service is :drained)
+    == (kind is :update or (outcome is :succeeded and kind is :drain))
+
   Condition { service: service_after(kind, outcome), as_of: now }
 }
 
