@@ -26,6 +26,11 @@ fn Rollout.blockers(self) -> List<Blocker<M>> {
     if blocker is :soaking(_, end) { @visit?.soak == :until(end) }
   }
 
+  claim if @is_paused or (any step: Size { @fleet.is_running(step) }) { not result.is_empty() }
+  claim if @is_blocked() and (@visit is not none or not @fleet.temporaries.is_empty()) {
+    not result.is_empty()
+  }
+
   var blockers = List<Blocker<M>>()
   if @is_paused { blockers.push(:paused) }
   for step in @steps_in_flight() {
@@ -35,7 +40,13 @@ fn Rollout.blockers(self) -> List<Blocker<M>> {
 
   if @visit is some(visit) {
     domain = @domains[visit.domain]
-    for member in domain.members {
+    for at, member in domain.members {
+      invariant if blockers.is_empty() {
+        not @is_paused
+          and (every step: Size { not @fleet.is_running(step) })
+          and every seen in domain.members[..at] { @stage(seen) is not :settling }
+      }
+
       if @stage(member) is :settling { blockers.push(:awaiting_report(@members[member].id)) }
     }
 
@@ -47,18 +58,27 @@ fn Rollout.blockers(self) -> List<Blocker<M>> {
 }
 
 fn Rollout.drain_blockers(self, domain: Size) -> List<Blocker<M>> {
+  proved require domain < @domains.size
   claim every blocker in result { blocker is not :soaking(_, _) }
+  claim every member in @domains[domain].members {
+    is_at_limit = @stage(member) is :waiting | :queued and @openings(domain) <= 0
+    is_needed = @stage(member) is :waiting and @fleet.is_needed(member)
+    if is_at_limit or is_needed { not result.is_empty() }
+  }
 
   if not @domains[domain].members.any(member => @stage(member) is :waiting | :queued) { return [] }
   if @openings(domain) <= 0 { return [:at_once_limit] }
 
   waiting = @waiting(domain)
   var blockers = List<Blocker<M>>(), named = Set<Size>()
-  for member in waiting {
-    for group in @fleet.nodes[member].groups {
-      if @fleet.shortfall(member, group) <= 0 or named.has(group) { continue }
-      named.add(group)
-      blockers.push(:cannot_drain(@members[member].id, @shortage(group)))
+  for at, member in waiting {
+    invariant every blocker in blockers { blocker is not :soaking(_, _) }
+    invariant if blockers.is_empty() {
+      named.is_empty() and every seen in waiting[..at] { not @fleet.is_needed(seen) }
+    }
+
+    for shortage in @new_shortages(member, edit named) {
+      blockers.push(:cannot_drain(@members[member].id, shortage))
     }
   }
 
@@ -75,20 +95,53 @@ fn Rollout.drain_blockers(self, domain: Size) -> List<Blocker<M>> {
 
 fn Rollout.temporary_blockers(self) -> List<Blocker<M>> {
   claim every blocker in result { blocker is not :soaking(_, _) }
+  claim every node in @fleet.temporaries {
+    if @fleet.nodes[node].condition.step is none and @fleet.is_needed(node) {
+      not result.is_empty()
+    }
+  }
 
   var blockers = List<Blocker<M>>(), named = Set<Size>()
   for node in @fleet.temporaries {
+    invariant if blockers.is_empty() {
+      named.is_empty() and every seen in @fleet.temporaries {
+        _rest.has(seen)
+          or @fleet.nodes[seen].condition.step is not none
+          or not @fleet.is_needed(seen)
+      }
+    }
+
     state = @condition(node)
     if state.step is not none { continue }
     if state.health is none { blockers.push(:awaiting_temporary_report(@temporary(node))) }
-    for group in @fleet.nodes[node].groups {
-      if @fleet.shortfall(node, group) <= 0 or named.has(group) { continue }
-      named.add(group)
-      blockers.push(:cannot_retire(@temporary(node), @shortage(group)))
+    for shortage in @new_shortages(node, edit named) {
+      blockers.push(:cannot_retire(@temporary(node), shortage))
     }
   }
 
   blockers
+}
+
+// Describes the groups that can't spare the member and aren't in `named`, and adds them to it.
+fn Rollout.new_shortages(self, node: Size, edit named: Set<Size>) -> List<Shortage<M>> {
+  claim if result.is_empty() and (old named).is_empty() {
+    named.is_empty() and not @fleet.is_needed(node)
+  }
+
+  var shortages = List<Shortage<M>>()
+  groups = @fleet.nodes[node].groups
+  for group in groups {
+    invariant if shortages.is_empty() and (old named).is_empty() {
+      named.is_empty()
+        and every seen in groups { _rest.has(seen) or not @fleet.is_needed_by(node, seen) }
+    }
+
+    if @fleet.shortfall(node, group) <= 0 or named.has(group) { continue }
+    named.add(group)
+    shortages.push(@shortage(group))
+  }
+
+  shortages
 }
 
 fn Rollout.shortage(self, group: Size) -> Shortage<M> {

@@ -10,6 +10,9 @@ type Soak = not_started | until(Moment) | over
 
 // Leaves the current domain if it has soaked, and enters the next that has something to change.
 fn Rollout.advance(edit self) {
+  claim if (old self).has_work_or_soak() { @has_work_or_soak() }
+  claim if @visit is some(visit) { visit.soak is not :over } else { @upcoming.is_empty() }
+
   if @visit is some(visit) {
     if visit.soak is not :over { return }
     if not @is_finished(visit.domain) { @upcoming.push(visit.domain) }
@@ -28,6 +31,7 @@ fn Rollout.advance(edit self) {
 // The soak runs only while the domain is ready to be left, with its changed members healthy. It
 // starts and ends here, so a pause makes no difference to it.
 fn Rollout.update_soak(edit self, now: Moment) {
+  claim @has_work_or_soak()
   claim if @visit?.soak is some(:until(end)) { now < end and end == (old self).soak_end(now) }
   claim every at, member in old @members {
     if member.is_watched and not @members[at].is_watched { (old self).soak_end(now) <= now }

@@ -38,10 +38,20 @@ fn Rollout.condition(self, node: Size) -> Condition { @fleet.nodes[node].conditi
 fn Rollout.continue_drained(edit self, domain: Size, now: Moment) {
   proved require @is_changing(domain)
   claim @only_starts_steps(old self, now) and @visit == old @visit
+  claim @fleet.steps.size > old @fleet.steps.size
+    or (identical(self, old self)
+      and every member in @domains[domain].members { not @could_continue(member, domain) })
 
   // Counting these takes a pass over the domain, and is seldom needed.
   var openings: Int? = none
-  for member in copy @domains[domain].members {
+  members = copy @domains[domain].members
+  for at, member in members {
+    invariant @only_starts_steps(old self, now) and @visit == old @visit
+    invariant @fleet.steps.size > old @fleet.steps.size
+      or (identical(self, old self)
+        and (openings is none or (openings is some(n) and n < @openings(domain) <= 0))
+        and every tried in members[..at] { not @could_continue(tried, domain) })
+
     stage = @stage(member)
     if stage is :queued {
       left = openings else @openings(domain)
@@ -58,9 +68,19 @@ fn Rollout.continue_drained(edit self, domain: Size, now: Moment) {
 fn Rollout.drain_waiting(edit self, domain: Size, now: Moment) {
   proved require @is_changing(domain)
   claim @only_starts_steps(old self, now) and @visit == old @visit
+  claim @fleet.steps.size > old @fleet.steps.size
+    or (identical(self, old self)
+      and every member in @domains[domain].members { not @could_drain(member, domain) })
 
   var openings = @openings(domain)
-  for member in @waiting(domain) {
+  waiting = @waiting(domain)
+  for at, member in waiting {
+    invariant @only_starts_steps(old self, now) and @visit == old @visit
+    invariant @fleet.steps.size > old @fleet.steps.size
+      or (identical(self, old self)
+        and openings == @openings(domain)
+        and every tried in waiting[..at] { @fleet.is_needed(tried) })
+
     if openings <= 0 { return }
     if @start_member(member, :drain, now) { openings -= 1 }
   }
@@ -69,6 +89,9 @@ fn Rollout.drain_waiting(edit self, domain: Size, now: Moment) {
 // Starts a permanent member's step if the fleet finds it safe, and says whether it did.
 fn Rollout.start_member(edit self, member: Size, kind: Kind, now: Moment) -> Bool {
   proved require member < @members.size and @is_changing(@members[member].domain)
+  claim @only_starts_steps(old self, now) and @visit == old @visit
+  claim result == (old @fleet).can_start(member, kind)
+  claim if result { @fleet.steps.size > old @fleet.steps.size } else { identical(self, old self) }
 
   if not @fleet.start(@to_issue(member, kind, now)) { return false }
   @members[member].is_watched = true
@@ -79,6 +102,11 @@ fn Rollout.start_member(edit self, member: Size, kind: Kind, now: Moment) -> Boo
 // Returns the domain's waiting members in the order to try them. Unhealthy ones go first, since
 // that costs their groups nothing, and the change may be what repairs them.
 fn Rollout.waiting(self, domain: Size) -> List<Size> {
+  proved require domain < @domains.size
+  claim every member: Size {
+    result.has(member) == (@domains[domain].members.has(member) and @stage(member) is :waiting)
+  }
+
   waiting = @domains[domain].members.filter(member => @stage(member) is :waiting)
   waiting.sorted_by(member => @condition(member).health != :unhealthy)
 }

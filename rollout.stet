@@ -38,6 +38,8 @@ pub type Rollout<M: Key + Copy + Owned, V: Equal + Copy + Owned> {
 }
   claim @members.size == @fleet.permanent_count
   claim are_sorted_into(@members, @domains)
+  claim if @visit is some(visit) { visit.domain < @domains.size }
+  claim every domain in @upcoming { domain < @domains.size }
 
   // A temporary member is counted for the same groups as the member that it's like.
   claim @fleet.nodes.size == @members.size + @substitutes.size
@@ -168,6 +170,9 @@ pub fn Rollout.next(edit self, now: Moment) -> Decision<M, V> {
     }
   }
 
+  // Until it has ended, it always says what it's waiting for.
+  claim if result.progress is :under_way { not result.blockers.is_empty() }
+
   // It never waits for a soak whose end has come, paused or not.
   claim every blocker in result.blockers {
     if blocker is :soaking(_, until) { now < until }
@@ -190,9 +195,11 @@ pub fn Rollout.next(edit self, now: Moment) -> Decision<M, V> {
 }
 
 fn Rollout.start_steps(edit self, now: Moment) {
+  proved require @has_work_or_soak()
   claim @only_starts_steps(old self, now)
   claim @visit == old @visit
     or (old @visit?.soak != :not_started and @visit?.soak is none | some(:not_started))
+  claim @fleet.steps.size > old @fleet.steps.size or @is_blocked()
 
   @advance()
   if @visit is some(visit) and visit.soak is :not_started {

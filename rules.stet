@@ -103,6 +103,42 @@ spec fn is_in_time(wake_at: Moment?, due: Moment, now: Moment) -> Bool {
   due <= now or (wake_at is some(time) and time <= due)
 }
 
+// Whether the current domain is soaking or has soaked, or else has a member that isn't finished.
+spec fn Rollout.has_work_or_soak(self) -> Bool {
+  visit = @visit else return true
+  visit.soak is not :not_started
+    or any member in @domains[visit.domain].members { @stage(member) is not :done | :failed }
+}
+
+// Whether the rollout has ended, or there's something that stops it from going on.
+spec fn Rollout.is_blocked(self) -> Bool {
+  visit = @visit
+    else return @upcoming.is_empty()
+      and every node in @fleet.temporaries { not @could_retire(node) }
+
+  visit.soak is :until(_) or any member in @domains[visit.domain].members {
+    @stage(member) is not :done | :failed
+      and not @could_continue(member, visit.domain)
+      and not @could_drain(member, visit.domain)
+  }
+}
+
+spec fn Rollout.could_continue(self, member: Size, domain: Size) -> Bool {
+  match @stage(member) {
+    :changing => @fleet.nodes[member].condition.step is none
+    :queued => @openings(domain) > 0
+    else => false
+  }
+}
+
+spec fn Rollout.could_drain(self, member: Size, domain: Size) -> Bool {
+  @stage(member) is :waiting and @openings(domain) > 0 and not @fleet.is_needed(member)
+}
+
+spec fn Rollout.could_retire(self, node: Size) -> Bool {
+  @visit is none and @fleet.nodes[node].condition.step is none and not @fleet.is_needed(node)
+}
+
 // Whether this is the current domain, and it hasn't begun to soak.
 spec fn Rollout.is_changing(self, domain: Int) -> Bool {
   @visit is some(visit) and visit.domain == domain and visit.soak is :not_started

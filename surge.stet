@@ -52,7 +52,9 @@ fn Rollout.substitute(self, node: Size) -> Substitute { @substitutes[node - @mem
 // Gives each waiting member the temporaries that it needs, if the surge limit allows all of them.
 // Fewer would be no use to it, and might be just what another member needs.
 fn Rollout.add_temporaries(edit self, domain: Size, now: Moment) {
+  proved require domain < @domains.size
   claim @only_starts_steps(old self, now) and @visit == old @visit
+  claim @fleet.steps.size > old @fleet.steps.size or identical(self, old self)
 
   if @fleet.surge_room() == 0 { return }
   var openings = @openings(domain), expected = @arriving()
@@ -105,8 +107,15 @@ fn Rollout.temporaries_needed(self, member: Size, expected: Map<Size, Int>) -> I
 // This runs after the drains, so a temporary member stays for as long as they can use its room.
 fn Rollout.retire_temporaries(edit self, now: Moment) {
   claim @only_starts_steps(old self, now) and @visit == old @visit
+  claim @fleet.steps.size > old @fleet.steps.size
+    or (identical(self, old self) and every node in @fleet.temporaries { not @could_retire(node) })
 
-  for node in @fleet.temporaries.keys() {
+  nodes = @fleet.temporaries.keys()
+  for at, node in nodes {
+    invariant @only_starts_steps(old self, now) and @visit == old @visit
+    invariant @fleet.steps.size > old @fleet.steps.size
+      or (identical(self, old self) and every tried in nodes[..at] { not @could_retire(tried) })
+
     if not @is_reserved(node) { _ = @fleet.start(@to_issue(node, :retire, now)) }
   }
 }

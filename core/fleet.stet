@@ -29,7 +29,12 @@ pub type Fleet {
   claim every at, node in @nodes {
     if node.condition.step is some(step) { @steps.get(step)?.node == at }
   }
-  claim every step in @steps { step.node < @nodes.size }
+  claim every step in @steps {
+    step.node < @nodes.size and (step.kind is not :retire or step.node >= @permanent_count)
+  }
+  claim every at, node in @nodes {
+    if at < @permanent_count or @temporaries.has(at) { node.condition.service is not :retired }
+  }
   claim @available.size == @required.size
   claim every group in 0..@available.size { @available[group] == available_in(@nodes, group) }
   claim every method { @keeps_groups(old self) }
@@ -63,6 +68,19 @@ pub spec fn Fleet.safely_follows(self, before: Fleet) -> Bool {
     and every step in before.steps.size..@steps.size { @is_safely_in_flight(step) }
 }
 
+// Whether the member may be serving, and one of its groups would be short without it.
+pub spec fn Fleet.is_needed(self, at: Int) -> Bool {
+  any group in 0..@required.size { @is_needed_by(at, group) }
+}
+
+pub spec fn Fleet.is_needed_by(self, at: Int, group: Int) -> Bool {
+  node = @nodes.get(at) else return false
+  0 <= group < @required.size
+    and node.groups.has(group)
+    and node.condition.health != :unhealthy
+    and @available[group] - Int(node.condition.is_available()) < @required[group]
+}
+
 // This is `is_in_flight` for any number, whether or not it's a step's.
 pub spec fn Fleet.is_running(self, step: Int) -> Bool {
   issued = @steps.get(step) else return false
@@ -72,7 +90,6 @@ pub spec fn Fleet.is_running(self, step: Int) -> Bool {
 pub spec fn Fleet.is_safely_in_flight(self, step: Int) -> Bool {
   issued = @steps.get(step) else return false
   node = @nodes.get(issued.node) else return false
-  if issued.kind is :retire and issued.node < @permanent_count { return false }
   node.condition.step == step and match issued.kind {
     // A member that may be serving is only taken from groups that have enough without it.
     :drain | :retire => node.condition.health == :unhealthy or every group in 0..@required.size {
@@ -136,6 +153,8 @@ pub fn Fleet.can_start(self, node: Size, kind: Kind) -> Bool {
 }
 
 fn Fleet.can_spare(self, node: Size) -> Bool {
+  claim result == not @is_needed(node)
+
   @nodes[node].groups.all(group => @shortfall(node, group) <= 0)
 }
 
@@ -144,6 +163,7 @@ pub fn Fleet.start(edit self, step: Issued) -> Bool {
   claim @safely_follows(old self)
   claim result == (old self).can_start(step.node, step.kind)
   claim @steps == if result { old @steps + [step] } else { old @steps }
+  claim result or identical(self, old self)
 
   if not @can_start(step.node, step.kind) { return false }
   number = @steps.size
@@ -183,18 +203,22 @@ pub fn Fleet.finish(edit self, step: Size, outcome: Outcome, now: Moment) -> Boo
   node = @steps[step].node
   condition = Condition.after_result(@steps[step].kind, outcome, now)
   @set_condition(node, condition)
-  if condition.service is :retired { _ = @temporaries.swap_remove(node) }
   true
 }
 
 // Every change to a member goes through here, which keeps the groups' counts up to date.
 fn Fleet.set_condition(edit self, node: Size, condition: Condition) {
   proved require if node < @nodes.size and @nodes[node].condition.is_gone() { condition.is_gone() }
+  proved require if condition.service is :retired {
+    node >= @permanent_count and condition.is_gone()
+  }
+
   proved require if condition.step is some(step) { @steps.get(step)?.node == node }
 
   change = Int(condition.is_available()) - Int(@nodes[node].condition.is_available())
   if change != 0 { add_to_each(edit @available, @nodes[node].groups, change) }
   @nodes[node].condition = condition
+  if condition.service is :retired { _ = @temporaries.swap_remove(node) }
 }
 
 fn add_to_each(edit counts: List<Int>, groups: Set<Size>, change: Int) {
