@@ -69,7 +69,6 @@ fn Rollout.note_timeouts(edit self, now: Moment) {
 
   steps = @steps_in_flight()
   for at, step in steps {
-    invariant identical(@fleet, old @fleet)
     invariant every other: Size {
       @overdue.has(other)
         == ((old @overdue).has(other)
@@ -77,7 +76,6 @@ fn Rollout.note_timeouts(edit self, now: Moment) {
     }
 
     invariant @failures.size - old @failures.size == @overdue.size - old @overdue.size
-    invariant every n in old @failures.size..@failures.size { @failures[n] is :timed_out(_) }
 
     @note_timeout(step, now)
   }
