@@ -35,7 +35,12 @@ PlanError is Shown {
 }
 
 pub fn Rollout.new(plan: Plan<M, V>) -> Rollout<M, V> fails PlanError {
+  // It keeps to the user's plan, and knows nothing that it hasn't been told.
   claim if succeeds { result.follows(plan) }
+  claim if succeeds {
+    result.overdue.is_empty()
+      and every node in result.fleet.nodes { node.condition == Condition {} }
+  }
 
   var members = List<Tracked<M, V>>(), positions = Map<M, Size>()
   var domains = List<Roster>(), domain_positions = Map<Text, Size>()

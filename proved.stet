@@ -31,8 +31,7 @@ pub type Call =
 pub data Entry { domain: Text?, issued_at: Moment, ended_at: Moment? = none }
 
 // Makes any calls at all, each after a wait, and logs the steps. The log is kept from the plan and
-// the public calls alone, so this claim doesn't depend on what the rollout calls a domain or a
-// soak.
+// the public calls alone, so the claim doesn't use the rollout's own idea of a domain or a soak.
 pub fn make_calls(plan: Plan<Int, Int>, start: Moment, calls: [(Period, Call)]) -> List<Entry> {
   claim if succeeds { takes_turns(result, plan.policy.soak) }
 

@@ -40,6 +40,7 @@ pub type Rollout<M: Key + Copy + Owned, V: Equal + Copy + Owned> {
   claim are_sorted_into(@members, @domains)
   claim if @visit is some(visit) { visit.domain < @domains.size }
   claim every domain in @upcoming { domain < @domains.size }
+  claim if @first_rollback_step is some(first) { first <= @fleet.steps.size }
 
   // A temporary member is counted for the same groups as the member that it's like.
   claim @fleet.nodes.size == @members.size + @substitutes.size
@@ -66,12 +67,12 @@ pub type Rollout<M: Key + Copy + Owned, V: Equal + Copy + Owned> {
   // Only `next` starts or ends a soak. Other calls can at most make it start again.
   claim every pub method except [next] { @keeps_watch(old self) }
 
-  claim if @first_rollback_step is some(first) { first <= @fleet.steps.size }
-
   // No failure is forgotten, and a step that has timed out stays marked.
   claim every method {
     (old @failures).is_prefix_of(@failures) and every step in old @overdue { @overdue.has(step) }
   }
+
+  claim every pub method except [next, record] { identical(@overdue, old @overdue) }
 
   // No other call issues a step, or changes what's known of a member.
   claim every pub method except [next, record, report, report_temporary] {
@@ -125,12 +126,6 @@ pub fn Rollout.next(edit self, now: Moment) -> Decision<M, V> {
       and @is_faithful(step, @fleet.steps[Int(step.id)])
   }
 
-  // The steps that were issued before are as they were.
-  claim (old @fleet.steps).is_prefix_of(@fleet.steps)
-  claim every step in 0..old @fleet.steps.size {
-    @fleet.is_running(step) == (old @fleet).is_running(step)
-  }
-
   // Each has the time that the policy gives its kind, and the right version.
   claim every step in result.steps {
     issued = @fleet.steps[Int(step.id)]
@@ -143,16 +138,24 @@ pub fn Rollout.next(edit self, now: Moment) -> Decision<M, V> {
     }
   }
 
+  // The steps that were issued before are as they were.
+  claim (old @fleet.steps).is_prefix_of(@fleet.steps)
+  claim every step in 0..old @fleet.steps.size {
+    @fleet.is_running(step) == (old @fleet).is_running(step)
+  }
+
   // No group falls below its required count, or any further below it, unless reports expire.
   claim @fleet.required == old @fleet.required and @fleet.surge == old @fleet.surge
   claim @policy.max_report_age is not none or every group, required in @fleet.required {
     available_in(@fleet.nodes, group) >= min(required, available_in(old @fleet.nodes, group))
   }
 
-  // Those counts rest on no report that's too old, and no other report is forgotten.
+  // Those counts rest on no report that's too old, and all else that's known of a member stands.
   claim every at, node in old @fleet.nodes {
-    @fleet.nodes[at].condition.health
-      == if @is_too_old(node.condition, now) { none } else { node.condition.health }
+    before = node.condition
+    after = @fleet.nodes[at].condition
+    health = if @is_too_old(before, now) { none } else { before.health }
+    after == Condition { ..before, health, step: after.step }
   }
 
   claim if @is_paused { result.steps.is_empty() }
@@ -237,6 +240,8 @@ pub fn Rollout.record(edit self, id: StepId, outcome: Outcome, now: Moment) fail
   claim every step in 0..@fleet.steps.size {
     step == Int(id) or @fleet.is_running(step) == (old @fleet).is_running(step)
   }
+
+  claim every step in @overdue { (old @overdue).has(step) or (succeeds and step == Int(id)) }
 
   claim if fails or not (old @fleet).is_in_flight(Int(id)) { identical(self, old self) }
 

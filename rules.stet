@@ -103,6 +103,8 @@ spec fn is_in_time(wake_at: Moment?, due: Moment, now: Moment) -> Bool {
   due <= now or (wake_at is some(time) and time <= due)
 }
 
+// The next five show that a rollout which starts nothing has a reason to give.
+
 // Whether the current domain is soaking or has soaked, or else has a member that isn't finished.
 spec fn Rollout.has_work_or_soak(self) -> Bool {
   visit = @visit else return true
@@ -192,6 +194,8 @@ spec fn Rollout.goal(self, at: Int) -> V {
 spec fn Rollout.is_unconfirmed(self, at: Int) -> Bool {
   @serves_goal(at) and @fleet.nodes[at].condition.health != :healthy
 }
+
+// The rest are for proved.stet, which can't read the rollout's fields.
 
 internal spec fn Rollout.step_count(self) -> Int { @fleet.steps.size }
 internal spec fn Rollout.is_running(self, step: Int) -> Bool { @fleet.is_running(step) }

@@ -105,6 +105,7 @@ pub fn Fleet.new(take required: List<Size>, memberships: [Set<Size>], surge: Siz
   claim result.required == old required and result.surge == surge
   claim result.nodes.size == memberships.size and result.permanent_count == memberships.size
   claim every at, node in result.nodes { identical(node.groups, memberships[at]) }
+  claim every node in result.nodes { node.condition == Condition {} }
 
   nodes = memberships.map(groups => Node { groups })
   available = List.filled(required.size, 0)
