@@ -4,6 +4,8 @@
 - **May a member that's already down be changed while its group is short?** Taken as yes. It doesn't lower the count, and a rollback couldn't repair anything otherwise. A member with no report isn't assumed to be down.
 - **Does a drained member count as healthy if its reports say so?** Taken as no, until it has been verified and has reported again. So its update and verification go ahead even if the group has since fallen short, as they're what brings it back.
 - **Does a step that times out stop being in flight?** Taken as no, since it may still be running. It's in flight until its result is recorded.
+- **Does a member that failed while drained need a place under `max_at_once` again?** Taken as yes, so the limit holds after a retry and in a rollback. It may stay out of service longer as a result.
+- **Should setting the clock back expire the reports on file?** Taken as no. A report's age is measured from its date, so each counts for that much longer, unless it's replaced.
 
 ## Rules that must always hold
 1. No step takes any of my groups below its required healthy count, going forward or rolling back.
@@ -31,7 +33,8 @@
 
 **Reports**
 - The latest report is the one with the latest `seen_at`, and in a tie the unhealthy one. A date in the future is taken as `now`. If `now` is earlier than the date of the report on file, the clock has been set back, and the new report replaces it.
-- A step's result discards the member's earlier reports.
+- A step's result discards the member's earlier reports. One that's dated at the very time of the result counts.
+- A report expires once it's older than `max_report_age`, and only `next` finds that. So a late report of ill health can be a failure, however old it is.
 
 **Failures**
 - A member that fails is left alone until it's retried or a rollback begins, and its domain doesn't wait for it. One that only turned unhealthy counts for its groups again if it recovers.

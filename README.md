@@ -83,19 +83,40 @@ A failure is a step that fails or times out, a changed member that's reported un
 `next` looks at every member of the current domain, so in a large fleet, record a batch of results before you call it. A rollout is a value in memory, and has no saved form. It's deterministic, so to survive a restart, log your calls and make them again.
 
 ## What's proved
-These hold for every call of `next` and `record`, in a rollback as well. They're checked for members that are Ints or Texts, and versions that are Ints. They say which steps are never issued, and not that any ever is.
+These hold whatever calls you make, in a rollback as well. They're checked for members that are Ints or Texts, and versions that are Ints. They're about calls that return, so none of them rules out a panic.
+
+**Groups**
+- The groups that are counted are the ones in your plan, with its members and its required counts, and no call changes them. A temporary member is counted for the groups of the member that its `add` says it's like.
 - A drain or a retirement is issued only if each of the member's groups has its required count without it and without any member whose step is in flight, or else the member is reported unhealthy and wasn't being counted. An update or a verification is issued only for a drained member.
+- Those counts use no report that's older than `max_report_age`, even a temporary member's.
+- A report or a result changes what's known of its own member, and of no other. An older report doesn't replace a later one, unless the clock has been set back. A result discards the member's report, and only a verification or an add that succeeds puts a member in service.
 - The temporary members never number more than the surge limit. Each counts from when its `add` is issued until its `retire` succeeds.
-- While it's paused, no step is issued, and `record` still takes a step out of flight.
-- A step's first result adds one failure, a timeout, if it's recorded at or after the deadline, and none if the step was already marked as timed out. Otherwise it adds one only if the step failed.
+
+**Domains**
+- The members that have steps in flight are all in one of your plan's domains. Temporary members are in none.
+- A member gets a step only once every earlier step in another domain has had its result for a whole `soak`. This is proved for members that are Ints, and a clock that never goes back.
+- No soak runs or ends while a member that was verified on the right version, and hasn't failed, lacks a current healthy report. If that member is reported unhealthy before its soak is over, that's a failure, and the soak starts again.
 - A soak whose end has come is never given as a reason for waiting, paused or not.
+
+**Steps and timeouts**
+- An update or a verification names the target, or in a rollback the version that your plan gave the member. An add names the plan's version of the member that it's like.
+- A step's deadline is the time that it was issued, plus the timeout for its kind.
+- `next` marks each step that's in flight at or after its deadline as timed out, and adds one timeout to `failures` for each that wasn't marked before.
+- A step's first result adds one failure, a timeout, if it's recorded at or after the deadline, and none if the step was already marked as timed out. Otherwise it adds one only if the step failed.
 - Recording a result for a step that's no longer in flight changes nothing at all.
+- `in_flight()` has the id of each step that's in flight, and no others. If a deadline or the end of a soak is still to come, `wake_at` is in the future and no later than that.
+
+**Pauses and waits**
+- While it's paused, no step is issued, and `record` still takes a step out of flight. Only `resume` ends a pause.
+- A decision that's `:under_way` always has a blocker.
 
 ## What's only tested
-- The bookkeeping behind the first rule: which groups a member is in, which report is its latest, and what each result says about whether it's in service.
-- One domain at a time, the versions in the steps, and what starts a rollback.
-- When a soak starts or starts again, that a pause doesn't lengthen it, and that ill health after it isn't a failure.
-- The deadlines themselves, that `next` lists and marks each timeout once, and what follows from one.
-- That every wait is explained, and that a rollout ends once the failures do.
+- That it gets anywhere: a member goes ahead as soon as it may, a rollout ends once the failures do, and `progress` says truly how it ended.
+- `max_at_once`, the order of members and domains, and when temporary members are added and retired.
+- Which version a member is on after each result, and so whether it still has to be changed.
+- What starts a rollback or a pause, and which step or member a failure names.
+- That a soak starts as soon as it can, that a pause doesn't lengthen it, and that ill health after it isn't a failure.
+- That each blocker is true, and that `wake_at` isn't needlessly early.
+- Which of two reports with the same date wins, and which plans are refused.
 
-tests/world.tests runs random fleets through failures, late and repeated messages, pauses and rollbacks, and checks each step against its own books. test/large_fleets.stet updates and rolls back fleets of up to 100,000 members, in a few seconds or less each.
+tests/world.tests runs over 10,000 random fleets through failures, late, stale and repeated messages, pauses and rollbacks. It keeps its own books, and checks each step, failure, soak, blocker and ending against them. Its clock never goes back. test/large_fleets.stet updates and rolls back fleets of up to 100,000 members, in a few seconds or less each.
