@@ -95,7 +95,7 @@ These hold whatever calls you make, in a rollback as well. They're checked for m
 **Domains**
 - The members that have steps in flight are all in one of your plan's domains. Temporary members are in none.
 - A member gets a step only once every earlier step in another domain has had its result for a whole `soak`. This is proved for members that are Ints, and a clock that never goes back.
-- No soak runs or ends while a member that was verified on the right version, and hasn't failed, lacks a current healthy report. If that member is reported unhealthy before its soak is over, that's a failure, and the soak starts again.
+- No soak runs or ends while one of its members that was verified on the right version, and hasn't failed, lacks a current healthy report. If that member is reported unhealthy before its soak is over, that's a failure, and the soak starts again.
 - A soak whose end has come is never given as a reason for waiting, paused or not.
 
 **Steps and timeouts**

@@ -37,8 +37,10 @@ pub fn make_calls(plan: Plan<Int, Int>, start: Moment, calls: [(Period, Call)]) 
 
   var change = Rollout.new(plan), log = List<Entry>(), now = start
   for (wait, call) in calls {
-    invariant change.follows(plan) and agrees(change, plan, log, now)
-    invariant takes_turns(log, plan.policy.soak)
+    // Each call keeps the rollout in step with the log, and that's why the rule goes on holding.
+    invariant change.follows(plan)
+      and agrees(change, plan, log, now)
+      and takes_turns(log, plan.policy.soak)
 
     now += wait
     make_call(edit change, plan, edit log, call, now)
