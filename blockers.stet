@@ -66,10 +66,14 @@ fn Rollout.drain_blockers(self, domain: Size) -> List<Blocker<M>> {
     if is_at_limit or is_needed { not result.is_empty() }
   }
 
-  if not @domains[domain].members.any(member => @stage(member) is :waiting | :queued) { return [] }
-  if @openings(domain) <= 0 { return [:at_once_limit] }
+  if @openings(domain) <= 0 {
+    needs_place = @domains[domain].members.any(member => @stage(member) is :waiting | :queued)
+    return if needs_place { [:at_once_limit] } else { [] }
+  }
 
   waiting = @waiting(domain)
+  if waiting.is_empty() { return [] }
+
   var blockers = List<Blocker<M>>(), named = Set<Size>()
   for at, member in waiting {
     invariant every blocker in blockers { blocker is not :soaking(_, _) }
