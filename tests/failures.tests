@@ -102,6 +102,18 @@ test "a lapse during the soak is one failure, and starts the soak again" {
   expect bench.run().size == 3 and bench.decision.progress == :updated
 }
 
+test "a lapse during the soak is a failure even if the report of the recovery overtakes it" {
+  var bench = Bench.new(plan("a1 b1"))
+  bench.run_until_quiet()
+  fell_ill = bench.now + 60s
+  bench.now += 70s
+  bench.report("a1", :healthy)
+  bench.change.report("a1", :unhealthy, fell_ill, bench.now)
+  expect bench.change.failures == [:turned_unhealthy("a1")]
+  bench.now += 5m
+  expect bench.next() == "drain a1" and bench.change.is_rolling_back()
+}
+
 test "ill health isn't the rollout's failure before a change, during it or after its soak" {
   var bench = Bench.new(plan("a1 b1", policy: Policy { soak: 0s }))
   bench.report("b1", :unhealthy)

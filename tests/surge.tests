@@ -90,6 +90,18 @@ test "one that turns unhealthy is a failure, and is replaced" {
   expect bench.run().first_items(2) == ["retire 0", "add 1 like a1 1"]
 }
 
+test "its ill health is a failure even if the report of its recovery overtakes it" {
+  var bench = Bench.new(plan("a1", [group("a1", 1)], Policy { surge: 1 }))
+  expect bench.next() == "add 0 like a1 1"
+  bench.finish_all()
+  fell_ill = bench.now + 60s
+  bench.now += 70s
+  bench.report_temporary(0, :healthy)
+  bench.change.report_temporary(Temporary(0), :unhealthy, fell_ill, bench.now)
+  expect bench.change.failures == [:temporary_unhealthy(Temporary(0))]
+  expect bench.next() == "" and bench.change.is_paused
+}
+
 test "one that has failed isn't waited for, if the surge limit has room for another" {
   policy = Policy { surge: 3, tolerated_failures: 1 }
   var bench = Bench.new(plan("a1 b1", [group("a1 b1", 2)], policy))
