@@ -27,6 +27,8 @@ data Machine {
   is_under_way: Bool = false,
   health: Health? = none,
   seen_at: Moment = Moment.epoch(),
+  // When its latest step ended.
+  ended_at: Moment = Moment.epoch(),
 }
 
 type World {
@@ -430,6 +432,7 @@ fn World.finish(edit self, at: Int, outcome: Outcome) {
   machine.is_busy = false
   machine.health = none
   machine.seen_at = @now
+  machine.ended_at = @now
   machine.is_serving = worked and step.action is :verify(_, _) | :add(_, _, _)
   machine.is_drained = step.action is :update(_, _) or (worked and step.action is :drain(_))
   machine.is_gone = worked and step.action is :retire(_)
@@ -461,8 +464,9 @@ fn World.report(edit self, id: Int, health: Health, delay: Duration = 0s) {
     machine.seen_at = seen_at
   }
 
-  is_down = machine.health == :unhealthy and machine.is_serving and not machine.is_busy
-  is_news = is_down and not machine.has_failed
+  // Any ill health since it went into service is a failure, whatever else has been reported.
+  was_down = health is :unhealthy and seen_at >= machine.ended_at
+  is_news = was_down and machine.is_serving and not machine.is_busy and not machine.has_failed
   if id < @plan.members.size {
     if is_news and machine.is_unsoaked and @serves_goal(id) {
       @soak_ends = none
