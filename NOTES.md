@@ -33,7 +33,8 @@
 
 **Reports**
 - The latest report is the one with the latest `seen_at`, and in a tie the unhealthy one. A date in the future is taken as `now`. If `now` is earlier than the date of the report on file, the clock has been set back, and the new report replaces it.
-- A step's result discards the member's earlier reports. One that's dated at the very time of the result counts.
+- A step's result discards the member's earlier reports. One that arrives afterward counts if it's dated at the very time of the result, or later.
+- Ill health since a verification or an add is a failure even if a later, healthy report arrived first. The groups still go by the later one.
 - A report expires once it's older than `max_report_age`, and only `next` finds that. So a late report of ill health can be a failure, however old it is.
 
 **Failures**

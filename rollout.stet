@@ -294,16 +294,19 @@ pub fn Rollout.report(edit self, member: M, health: Health, seen_at: Moment, now
   }
 
   // A verified member that's unhealthy before its soak is over is a failure, and the soak restarts.
+  // That's so even if a later report of its health came first.
   claim if @positions.get(member) is some(at) and @members.get(at)?.is_watched == true {
-    state = @fleet.nodes[at].condition
-    if (old self).serves_goal(at) and state.health == :unhealthy {
+    was_ill = @fleet.nodes[at].condition.health == :unhealthy
+      or (health is :unhealthy and (old self).is_since_last_step(at, seen_at, now))
+
+    if (old self).serves_goal(at) and was_ill {
       @visit?.soak == :not_started and @failures[old @failures.size..] is [:turned_unhealthy(_)]
     }
   }
 
   position = @position_of(member)
   @fleet.report(position, health, seen_at, now)
-  @note_lapse(position)
+  @note_lapse(position, @condition(position).has_lapsed(health, seen_at, now))
 }
 
 fn Rollout.position_of(self, member: M) -> Size { @positions.get(member) else fail NotFound.member }

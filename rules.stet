@@ -187,6 +187,11 @@ spec fn Rollout.serves_goal(self, at: Int) -> Bool {
     and member.version == @goal(at)
 }
 
+// Whether a report was seen no earlier than the result of the member's latest step.
+spec fn Rollout.is_since_last_step(self, at: Int, seen_at: Moment, now: Moment) -> Bool {
+  @fleet.nodes[at].condition.changed_at is some(ended) and ended <= seen_at and ended <= now
+}
+
 spec fn Rollout.goal(self, at: Int) -> V {
   if @first_rollback_step is none { @target } else { @members[at].original }
 }

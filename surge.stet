@@ -32,8 +32,8 @@ pub fn Rollout.report_temporary(
   @fleet.report(node, health, seen_at, now)
 
   state = @condition(node)
-  is_down = state.service is :serving and state.step is none and state.health == :unhealthy
-  if is_down and not @substitutes[number].has_failed {
+  is_in_service = state.service is :serving and state.step is none
+  if is_in_service and state.has_lapsed(health, seen_at, now) and not @substitute(node).has_failed {
     @substitutes[number].has_failed = true
     @note_failure(:temporary_unhealthy(temporary), :pause)
   }

@@ -15,6 +15,8 @@ pub data Condition {
   health: Health? = none,
   // Reports from before this time are out of date.
   as_of: Moment? = none,
+  // When its latest step ended. Reports from before then are about the member as it used to be.
+  changed_at: Moment? = none,
 }
 
 // Whether the member counts toward its groups' required healthy counts.
@@ -22,6 +24,13 @@ pub fn Condition.is_available(self) -> Bool {
   claim result == (@service == :serving and @step is none and @health == :healthy)
 
   @service is :serving and @step is none and @health is some(:healthy)
+}
+
+// Whether the member has been unhealthy since its latest step, going by the report that it has just
+// been given. That one may have been overtaken by news of its recovery.
+pub fn Condition.has_lapsed(self, health: Health, seen_at: Moment, now: Moment) -> Bool {
+  if @health is some(:unhealthy) { return true }
+  health is :unhealthy and @changed_at is some(start) and min(seen_at, now) >= start
 }
 
 pub spec fn Condition.is_gone(self) -> Bool { @service is :retired and @step is none }
@@ -59,7 +68,8 @@ pub fn Condition.after_report(self, health: Health, seen_at: Moment, now: Moment
 // Returns the condition after the result of the step that was in flight. Earlier reports were about
 // the member as it was before, so they no longer apply.
 pub fn Condition.after_result(kind: Kind, outcome: Outcome, now: Moment) -> Condition {
-  claim result.step is none and result.health is none and result.as_of == now
+  claim result.step is none and result.health is none
+  claim result.as_of == now and result.changed_at == now
 
   // Nothing is taken to be in service, out of it or gone on the strength of a step that failed. An
   // update is only ever given to a member that's drained already.
@@ -68,7 +78,7 @@ pub fn Condition.after_result(kind: Kind, outcome: Outcome, now: Moment) -> Cond
   claim (result.service is :drained)
     == (kind is :update or (outcome is :succeeded and kind is :drain))
 
-  Condition { service: service_after(kind, outcome), as_of: now }
+  Condition { service: service_after(kind, outcome), as_of: now, changed_at: now }
 }
 
 table service_after(kind: Kind, outcome: Outcome) -> Service {

@@ -114,6 +114,17 @@ test "a lapse during the soak is a failure even if the report of the recovery ov
   expect bench.next() == "drain a1" and bench.change.is_rolling_back()
 }
 
+test "a late report of ill health is a failure only if it's from since the verification" {
+  var bench = Bench.new(plan("a1"))
+  while bench.next() != "verify a1 2" { bench.finish_all() }
+  verified_at = bench.now
+  bench.finish_all()
+  is_from_before = each(false, true)
+  seen_at = if is_from_before { verified_at - 1us } else { verified_at }
+  bench.change.report("a1", :unhealthy, seen_at, bench.now)
+  expect bench.change.failures.is_empty() == is_from_before
+}
+
 test "ill health isn't the rollout's failure before a change, during it or after its soak" {
   var bench = Bench.new(plan("a1 b1", policy: Policy { soak: 0s }))
   bench.report("b1", :unhealthy)
