@@ -52,6 +52,11 @@ pub fn Condition.after_report(self, health: Health, seen_at: Moment, now: Moment
       and (if as_of < seen_at <= now { result.health == health })
   }
 
+  // Whatever the clock does, a delayed report is never believed over what's dated later.
+  claim if @as_of is some(as_of) and seen_at < as_of and seen_at < now {
+    result.health is none or result.health == @health
+  }
+
   claim if health is :unhealthy and seen_at >= now { not result.is_available() }
 
   // A date in the future would outrank every true report until that day came.
