@@ -32,7 +32,8 @@
 - A domain whose soak ends during a pause is still the current one until the resume. If a retry or a rollback changes its members again, there's a new soak, for just those members.
 
 **Reports**
-- The latest report is the one with the latest `seen_at`, and in a tie the unhealthy one. A date in the future is taken as `now`. If `now` is earlier than the date of the report on file, the clock has been set back, and the new report replaces it.
+- The latest report is the one with the latest `seen_at`, and in a tie the unhealthy one. A date in the future is taken as `now`.
+- If `now` is earlier than the date of the member's latest report or result, the clock has been set back, and that date becomes `now`. A new report that's dated before `now` can't be placed, so if it disagrees, the member has no report until the next. That restarts its soak, and is a failure only if it's ill health dated since its verification or add.
 - A step's result discards the member's earlier reports. One that arrives afterward counts if it's dated at the very time of the result, or later.
 - Ill health since a verification or an add is a failure even if a later, healthy report arrived first. The groups still go by the later one.
 - A report expires once it's older than `max_report_age`, and only `next` finds that. So a late report of ill health can be a failure, however old it is.

@@ -44,7 +44,14 @@ pub fn Condition.after_report(self, health: Health, seen_at: Moment, now: Moment
   claim result.service == @service and result.step == @step
 
   // A report keeps its date, or gets `now` if that's earlier, so it can't outlive its age limit.
-  claim result == self or (result.health == health and result.as_of == min(seen_at, now))
+  // What's on file is only ever given an earlier date.
+  claim result == self
+    or (result.health == health and result.as_of == min(seen_at, now))
+    or (@as_of is some(as_of) and seen_at < now < as_of and result.as_of == now)
+
+  // Only a clock that has been set back moves the end of the latest step, and only to `now`.
+  claim result.changed_at == @changed_at
+    or (@changed_at is some(end) and now < end and result.changed_at == now)
 
   // The later report wins, and ill health that's seen now is never ignored.
   claim if @as_of is some(as_of) and as_of <= now {
@@ -59,11 +66,20 @@ pub fn Condition.after_report(self, health: Health, seen_at: Moment, now: Moment
 
   claim if health is :unhealthy and seen_at >= now { not result.is_available() }
 
+  // If the clock has been set back, a report that wasn't seen just now may be older or newer than
+  // the one on file. Either health is unsafe to assume, so if they disagree, neither counts.
+  if @as_of is some(as_of) and now < as_of {
+    return Condition {
+      ..self,
+      health: if seen_at >= now or @health == health { health } else { none },
+      as_of: now,
+      changed_at: @changed_at.map(end => min(end, now)),
+    }
+  }
+
   // A date in the future would outrank every true report until that day came.
   date = min(seen_at, now)
-
-  // If the clock has been set back, dates can't be compared, and the last to arrive wins.
-  if @as_of is some(as_of) and as_of <= now {
+  if @as_of is some(as_of) {
     if date < as_of or (date == as_of and @health is some(:unhealthy)) { return self }
   }
 

@@ -24,5 +24,12 @@ test "a report dated far in the future doesn't hide the ones that follow" {
 
 test "reports are still heard after the clock is set back" {
   condition = Condition {}.after_report(:healthy, at(3600), at(3600))
-  expect condition.after_report(:unhealthy, at(6), at(7)).health == :unhealthy
+  expect condition.after_report(:unhealthy, at(7), at(7)).health == :unhealthy
+  expect condition.after_report(:healthy, at(6), at(7)).health == :healthy
+
+  // A delayed one that disagrees leaves the health in doubt, until the next.
+  in_doubt = condition.after_report(:unhealthy, at(6), at(7))
+  expect in_doubt.health is none
+  health = each(Health.all)
+  expect in_doubt.after_report(health, at(8), at(9)).health == health
 }

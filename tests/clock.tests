@@ -31,3 +31,15 @@ test "ill health from during an update doesn't start a rollback when the clock s
   bench.change.report("a1", :unhealthy, at(60), bench.now - 1ms)
   expect bench.change.failures.is_empty()
 }
+
+test "after the clock is set back, a report in doubt restarts the soak, and the next is believed" {
+  var bench = Bench.new(plan("a1"))
+  bench.now = at(3600)
+  bench.run_until_quiet()
+  bench.change.report("a1", :unhealthy, at(6), at(7))
+  expect bench.change.next(at(7)).blockers == [:awaiting_report("a1")]
+  bench.change.report("a1", :healthy, at(9), at(10))
+  expect bench.change.next(at(10)).blockers == [:soaking("a", at(10) + 5m)]
+  bench.change.report("a1", :unhealthy, at(8), at(11))
+  expect bench.change.failures == [:turned_unhealthy("a1")]
+}
