@@ -36,11 +36,13 @@ type World {
   plan: Plan<Int, Int>,
   change: Rollout<Int, Int>,
   machines: List<Machine>,
-  now: Moment = Moment.epoch() + 1h,
+  now: Moment = Moment.epoch() + 1000h,
+  // How far the clock has been set back, in all.
+  time_lost: Duration = 0s,
   running: List<Step<Int, Int>> = [],
   finished: List<StepId> = [],
   timed_out: List<StepId> = [],
-  // The domain of the latest step for a permanent member, and when the latest of those ended.
+  // The domain of the latest step for a permanent member, and when the latest of those truly ended.
   domain: Text? = none,
   changed_at: Moment = Moment.epoch(),
   soak_ends: Moment? = none,
@@ -116,6 +118,9 @@ fn World.healthy_in(self, group: Int) -> Int {
 fn World.decide(edit self) -> Decision<Int, Int> {
   if @is_paused { @compare_soak_with_resumed() }
   for step in copy @running { @time_out(step) }
+
+  // A report that has expired stays so, even if the clock is then set back.
+  for id in 0..@machines.size { @machines[id].health = @health_of(@machines[id]) }
   @follow_soak()
   decision = @change.next(@now)
   expect soak_end(decision.blockers) == @soak_ends
@@ -139,7 +144,8 @@ fn World.decide(edit self) -> Decision<Int, Int> {
 fn World.check_blockers(self, blockers: [Blocker<Int>]) {
   var awaited: List<Blocker<Int>> = if @is_paused { [:paused] } else { [] }
   for step in @running {
-    awaited.push(if @now >= step.deadline { :overdue(step.id) } else { :awaiting_result(step.id) })
+    is_overdue = @timed_out.has(step.id)
+    awaited.push(if is_overdue { :overdue(step.id) } else { :awaiting_result(step.id) })
   }
 
   for id, machine in @machines {
@@ -412,7 +418,7 @@ fn World.goal(self, id: Int) -> Int {
 fn World.enter(edit self, domain: Str) {
   if @domain is some(previous) and previous != domain {
     expect @machines[..@plan.members.size].all(it => not it.is_busy)
-    expect @now - @changed_at >= soak
+    expect @now + @time_lost - @changed_at >= soak
     expect not @machines.any(it => it.is_unsoaked)
   }
 
@@ -425,7 +431,7 @@ fn World.finish(edit self, at: Int, outcome: Outcome) {
   @time_out(step)
   _ = @running.remove(at)
   id = @machine_of(step.action)
-  if id < @plan.members.size { @changed_at = @now }
+  if id < @plan.members.size { @changed_at = @now + @time_lost }
 
   edit machine = @machines[id]
   worked = outcome is :succeeded
@@ -459,7 +465,14 @@ fn World.report(edit self, id: Int, health: Health, delay: Duration = 0s) {
   dated = @now - delay
   seen_at = min(dated, @now)
   edit machine = @machines[id]
-  if seen_at > machine.seen_at or (seen_at == machine.seen_at and machine.health != :unhealthy) {
+  is_latest =
+    seen_at > machine.seen_at or (seen_at == machine.seen_at and machine.health != :unhealthy)
+
+  if @now < machine.seen_at {
+    machine.health = if delay > 0s and machine.health != health { none } else { health }
+    machine.seen_at = @now
+    machine.ended_at = min(machine.ended_at, @now)
+  } else if is_latest {
     machine.health = health
     machine.seen_at = seen_at
   }
@@ -468,9 +481,9 @@ fn World.report(edit self, id: Int, health: Health, delay: Duration = 0s) {
   was_down = health is :unhealthy and seen_at >= machine.ended_at
   is_news = was_down and machine.is_serving and not machine.is_busy and not machine.has_failed
   if id < @plan.members.size {
-    if is_news and machine.is_unsoaked and @serves_goal(id) {
-      @soak_ends = none
-      @fail_machine(id, :turned_unhealthy(id))
+    if machine.is_unsoaked and not machine.has_failed and @serves_goal(id) {
+      if is_news or @machines[id].health is none { @soak_ends = none }
+      if is_news { @fail_machine(id, :turned_unhealthy(id)) }
     }
 
     @change.report(id, health, dated, @now)
@@ -518,12 +531,17 @@ fn World.set_paused(edit self, is_paused: Bool) {
   if is_paused { @change.pause() } else { @change.resume() }
 }
 
+fn World.set_clock_back(edit self, amount: Duration) {
+  @now -= amount
+  @time_lost += amount
+}
+
 // One in `odds` of the results and reports is bad.
 fn World.random_event(edit self, odds: Int) {
   is_bad = @rng.below(odds) == 0
   health: Health = if is_bad { :unhealthy } else { :healthy }
   id = @rng.below(@machines.size)
-  match @rng.below(100) {
+  match @rng.below(101) {
     0..=24 => _ = @decide()
     25..=49 => if not @running.is_empty() {
       @finish(@rng.below(@running.size), if is_bad { :failed } else { :succeeded })
@@ -536,6 +554,7 @@ fn World.random_event(edit self, odds: Int) {
     92 => @set_paused(true)
     93..=96 => @set_paused(false)
     97..=98 => @retry(id % @plan.members.size)
+    99 => @set_clock_back([5ms, 3m, 1h][@rng.below(3)])
     else => if is_bad { @roll_back() }
   }
 
