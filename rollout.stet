@@ -42,6 +42,11 @@ pub type Rollout<M: Key + Copy + Owned, V: Equal + Copy + Owned> {
   claim every domain in @upcoming { domain < @domains.size }
   claim if @first_rollback_step is some(first) { first <= @fleet.steps.size }
 
+  // Each of these costs a pass over its domain, so no calls may pile them up.
+  claim every later, domain in @upcoming {
+    every earlier in 0..later { @upcoming[earlier] != domain }
+  }
+
   // A temporary member is counted for the same groups as the member that it's like.
   claim @fleet.nodes.size == @members.size + @substitutes.size
   claim every number, substitute in @substitutes {
