@@ -15,17 +15,25 @@ fn Rollout.advance(edit self) {
 
   if @visit is some(visit) {
     if visit.soak is not :over { return }
-    if not @is_finished(visit.domain) { @upcoming.push(visit.domain) }
+    if not @is_finished(visit.domain) { @visit_next(visit.domain) }
     @visit = none
   }
 
   while @upcoming.pop() is some(domain) {
     if @is_finished(domain) { continue }
     detour = @detour_from(domain)
-    if detour is not none { @upcoming.push(domain) }
+    if detour is not none { @visit_next(domain) }
     @visit = Visit { domain: detour else domain }
     return
   }
+}
+
+// Puts the domain ahead of the others that are still to be visited.
+fn Rollout.visit_next(edit self, domain: Size) {
+  proved require domain < @domains.size
+
+  if @upcoming.find(domain) is some(at) { @upcoming.remove(at) }
+  @upcoming.push(domain)
 }
 
 // The soak runs only while the domain is ready to be left, with its changed members healthy. It

@@ -26,7 +26,7 @@ pub fn Rollout.retry(edit self, member: M) fails NotFound {
   if not @members[position].has_failed { return }
   @members[position].has_failed = false
   @members[position].version = none
-  @upcoming.push(@members[position].domain)
+  @visit_next(@members[position].domain)
 }
 
 fn Rollout.note_failure(edit self, take failure: Failure<M, V>, response: Response) {

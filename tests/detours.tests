@@ -86,3 +86,18 @@ test "a temporary member that's still unused is retired when the rollout leaves 
   bench.change.retry("a1")
   expect bench.next() == "drain a1, retire 0"
 }
+
+test "the domain that was retried last is visited first, and each only once" {
+  var bench = Bench.new(plan("a1 a2 b1", policy: Policy { tolerated_failures: 3 }))
+  _ = bench.next()
+  for member in ["a1", "a2"] { bench.finish("drain {member}", :failed) }
+  _ = bench.next()
+  bench.now += 5m
+  _ = bench.next()
+  bench.finish("drain b1", :failed)
+  expect bench.run().is_empty()
+
+  for member in ["a1", "b1", "a2"] { bench.change.retry(member) }
+  drains = bench.run().filter(round => round.starts_with("drain"))
+  expect drains == ["drain a1, drain a2", "drain b1"] and bench.decision.progress == :updated
+}
