@@ -58,6 +58,12 @@ test "a member gets all the temporaries that it needs, or none" {
   expect bench.next() == if surge == 2 { "add 0 like a1 1, add 1 like a1 1" } else { "" }
 }
 
+test "a member that needs more than the surge limit has doesn't hold up the next" {
+  var bench = Bench.new(plan("a1 a2 b1", [group("a1 b1", 2), group("a2", 1)], Policy { surge: 1 }))
+  bench.report("b1", :unhealthy)
+  expect bench.next() == "add 0 like a2 1"
+}
+
 test "one isn't retired while a group depends on it" {
   var fleet = plan("a1 b1", [group("a1 b1", 2)], Policy { surge: 1 })
   fleet.members[1].version = 2
