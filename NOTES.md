@@ -5,7 +5,9 @@
 - **Does a drained member count as healthy if its reports say so?** Taken as no, until it has been verified and has reported again. So its update and verification go ahead even if the group has since fallen short, as they're what brings it back.
 - **Does a step that times out stop being in flight?** Taken as no, since it may still be running. It's in flight until its result is recorded.
 - **Does a member that failed while drained need a place under `max_at_once` again?** Taken as yes, so the limit holds after a retry and in a rollback. It may stay out of service longer as a result.
-- **Should setting the clock back expire the reports on file?** Taken as no. A report's age is measured from its date, so each counts for that much longer, unless it's replaced.
+- **Should setting the clock back expire the reports on file?** Taken as no. A report's age is measured from its date, so each counts for that much longer, unless the member reports again. With a limit of a minute and a clock set back an hour, a member that has been silent for half an hour still makes room for a drain.
+- **Should a prober's clock that runs ahead be trusted to order its reports?** Taken as no, since one wild date would then hide every true report after it. So if it's 5 s ahead, a healthy report that arrives just after a later, unhealthy one wins, and can make room for a drain. The alternative is a policy for how far ahead a clock may be.
+- **Should silence between two calls of `next` restart a soak?** Taken as no. A member that reports only at the start and the end of a soak passes it, whatever `max_report_age` is, unless `next` was called while its report had expired. The alternative is stricter, but a caller that sleeps until `wake_at`, as README.md's does, might never finish a soak.
 
 ## Rules that must always hold
 1. No step takes any of my groups below its required healthy count, going forward or rolling back.

@@ -64,7 +64,7 @@ demo/main.stet adds overlapping groups, temporary members and a rollback. Run it
 | `add(temporary, like, version)` | Create a member in the same groups as `like`, and put it in service. |
 | `retire(temporary)` | Take it out of service and destroy it, or whatever a failed `add` left. |
 
-A member counts toward its groups when it's in service, has no step in flight, and its latest report since its last step is healthy. So keep the reports coming, for temporary members too.
+A member counts toward its groups when it's in service, has no step in flight, and its latest report since its last step is healthy. So keep the reports coming, for temporary members too. **Take `seen_at` and `now` from the same clock.** A date in the future is taken as `now`, so reports from a clock that runs ahead count in the order that they arrive, and a repeated one counts as new.
 
 | Policy | Default | Meaning |
 |-|-|-|
@@ -80,22 +80,26 @@ A failure is a step that fails or times out, a changed member that's reported un
 
 **A soak is over** as soon as you call `next` at or after its end, paused or not, unless it has had to start again. Ill health that you report before that call is still a failure. After it, the domain's reports count only for their groups, and can't start that soak again. A paused rollout whose last soak is over stays `:under_way` until you resume it.
 
-`next` looks at every member of the current domain, so in a large fleet, record a batch of results before you call it. A rollout is a value in memory, and has no saved form. It's deterministic, so to survive a restart, log your calls and make them again.
+**A soak only notices silence when you call `next`,** and only if you set `max_report_age`. `wake_at` doesn't wake you when a report expires, so call `next` regularly during a soak.
+
+`next` looks at every member of the current domain, and at the whole fleet if you set `max_report_age` or a group is holding the domain back. So in a large fleet, record a batch of results before you call it. A rollout is a value in memory, and has no saved form. It's deterministic, so to survive a restart, log your calls and make them again.
 
 ## What's proved
-These hold whatever calls you make, in a rollback as well. They're checked for members that are Ints or Texts, and versions that are Ints. They're about calls that return, so none of them rules out a panic.
+These hold whatever calls you make, in a rollback as well. They're checked for members that are Ints or Texts, and versions that are Ints. They're about calls that return, so none of them rules out a panic. They go by the times that you give: a report's date is its `seen_at`, or `now` if that's earlier, and a clock that jumps makes ages, soaks and timeouts longer or shorter.
 
 **Groups**
 - The groups that are counted are the ones in your plan, with its members and its required counts, and no call changes them. A temporary member is counted for the groups of the member that its `add` says it's like.
 - A drain or a retirement is issued only if each of the member's groups has its required count without it and without any member whose step is in flight, or else the member is reported unhealthy and wasn't being counted. An update or a verification is issued only for a drained member.
 - Those counts use no report that's older than `max_report_age`, even a temporary member's.
-- A report or a result changes what's known of its own member, and of no other. An older report doesn't replace a later one, unless the clock has been set back. A result discards the member's report, and only a verification or an add that succeeds puts a member in service.
+- A report or a result changes what's known of its own member, and of no other. A result discards the member's report, and only a verification or an add that succeeds puts a member in service.
+- A report doesn't replace one with a later date. If the clock has been set back, one that's dated `now` may, but a delayed one can at most leave the member with no report.
 - The temporary members never number more than the surge limit. Each counts from when its `add` is issued until its `retire` succeeds.
 
 **Domains**
 - The members that have steps in flight are all in one of your plan's domains. Temporary members are in none.
 - A member gets a step only once every earlier step in another domain has had its result for a whole `soak`. This is proved for members that are Ints, and a clock that never goes back.
-- No soak runs or ends while one of its members that was verified on the right version, and hasn't failed, lacks a current healthy report. If that member is reported unhealthy before its soak is over, that's a failure, and the soak starts again.
+- `next` doesn't start, continue or end a soak while one of its members that was verified on the right version, and hasn't failed, lacks a current healthy report.
+- If you report before the soak is over that such a member has been unhealthy since its verification, that's a failure, and the soak starts again. That's so even if a later, healthy report arrived first.
 - A soak whose end has come is never given as a reason for waiting, paused or not.
 
 **Steps and timeouts**
@@ -114,9 +118,9 @@ These hold whatever calls you make, in a rollback as well. They're checked for m
 - That it gets anywhere: a member goes ahead as soon as it may, a rollout ends once the failures do, and `progress` says truly how it ended.
 - `max_at_once`, the order of members and domains, and when temporary members are added and retired.
 - Which version a member is on after each result, and so whether it still has to be changed.
-- What starts a rollback or a pause, and which step or member a failure names.
+- What starts a rollback or a pause, which step or member a failure names, and that a temporary member's ill health is a failure.
 - That a soak starts as soon as it can, that a pause doesn't lengthen it, and that ill health after it isn't a failure.
 - That each blocker is true, and that `wake_at` isn't needlessly early.
 - Which of two reports with the same date wins, and which plans are refused.
 
-tests/world.tests runs over 10,000 random fleets through failures, late, stale and repeated messages, pauses and rollbacks. It keeps its own books, and checks each step, failure, soak, blocker and ending against them. Its clock never goes back. test/large_fleets.stet updates and rolls back fleets of up to 100,000 members, in a few seconds or less each.
+tests/world.tests runs over 10,000 random fleets through failures, late, stale and repeated messages, pauses, rollbacks and a clock that's set back. It keeps its own books, and checks each step, failure, soak, blocker and ending against them. test/large_fleets.stet updates and rolls back fleets of up to 100,000 members, in a few seconds or less each, and test/mass_retry.stet retries as many.
