@@ -1,12 +1,7 @@
 # Notes
 
 ## Open questions about the spec
-- **May a member that's already down be changed while its group is short?** Taken as yes. It doesn't lower the count, and a rollback couldn't repair anything otherwise. A member with no report isn't assumed to be down.
-- **Does a drained member count as healthy if its reports say so?** Taken as no, until it has been verified and has reported again. So its update and verification go ahead even if the group has since fallen short, as they're what brings it back.
-- **Does a step that times out stop being in flight?** Taken as no, since it may still be running. It's in flight until its result is recorded.
-- **Does a member that failed while drained need a place under `max_at_once` again?** Taken as yes, so the limit holds after a retry and in a rollback. It may stay out of service longer as a result.
 - **Should setting the clock back expire the reports on file?** Taken as no. A report's age is measured from its date, so each counts for that much longer, unless the member reports again. With a limit of a minute and a clock set back an hour, a member that has been silent for half an hour still makes room for a drain.
-- **Should a prober's clock that runs ahead be trusted to order its reports?** Taken as no, since one wild date would then hide every true report after it. So if it's 5 s ahead, a healthy report that arrives just after a later, unhealthy one wins, and can make room for a drain. The alternative is a policy for how far ahead a clock may be.
 - **Should silence between two calls of `next` restart a soak?** Taken as no. A member that reports only at the start and the end of a soak passes it, whatever `max_report_age` is, unless `next` was called while its report had expired. The alternative is stricter, but a caller that sleeps until `wake_at`, as README.md's does, might never finish a soak.
 
 ## Rules that must always hold
@@ -20,11 +15,15 @@
 8. A pause doesn't make a soak longer.
 
 ## Other rules
+**Groups**
+- A member that's reported unhealthy may be changed while its group is short, since that doesn't lower the count. One with no report isn't assumed to be down.
+- A drained member doesn't count as healthy, whatever its reports say, until it has been verified and has reported again. Its update and verification go ahead even if the group has since fallen short.
+
 **Order**
 - Within a domain, members that are reported unhealthy go first, and then the rest in the plan's order. One that its groups can't spare is passed over for now.
 - A member that's already on the target is never touched.
 - A verified member takes up a place under `max_at_once` until it's reported healthy, or a rollback has to change it again. The rollout waits for that report with no time limit.
-- A member that fails gives up its place. After a retry or a rollback it waits for another, and if it's still drained, it gets one before any new drain does.
+- A member that fails gives up its place. After a retry or a rollback it waits for another, even if it's still drained, though it then gets one before any new drain does.
 - A rollback finishes the current domain, and then takes the others in reverse order.
 - If nothing can be done in the current domain, the rollout soaks it and leaves to repair a member that's out of service or not healthy, and comes back later. Going forward, that's only for a member that was retried.
 
@@ -34,7 +33,8 @@
 - A domain whose soak ends during a pause is still the current one until the resume. If a retry or a rollback changes its members again, there's a new soak, for just those members.
 
 **Reports**
-- The latest report is the one with the latest `seen_at`, and in a tie the unhealthy one. A date in the future is taken as `now`.
+- The latest report is the one with the latest `seen_at`, and in a tie the unhealthy one.
+- A date in the future is taken as `now`, so that one wild date can't hide the reports after it. The caller has to use one clock, since reports from a prober whose clock is ahead count in the order that they arrive.
 - If `now` is earlier than the date of the member's latest report or result, the clock has been set back, and that date becomes `now`. A new report that's dated before `now` can't be placed, so if it disagrees, the member has no report until the next. That restarts its soak, and is a failure only if it's ill health dated since its verification or add.
 - A step's result discards the member's earlier reports. One that arrives afterward counts if it's dated at the very time of the result, or later.
 - Ill health since a verification or an add is a failure even if a later, healthy report arrived first. The groups still go by the later one.
@@ -43,7 +43,7 @@
 **Failures**
 - A member that fails is left alone until it's retried or a rollback begins, and its domain doesn't wait for it. One that only turned unhealthy counts for its groups again if it recovers.
 - After a failed drain, verification or add, or a failed retirement, the member may or may not be serving. It doesn't count for its groups, and yet it's taken out again only if they have enough without it, or it's reported unhealthy.
-- A step that times out is one failure, whatever its result. If it then succeeds, the member carries on.
+- A step that times out may still be running, so it's in flight until its result is recorded. It's one failure, whatever that result is. If it then succeeds, the member carries on.
 - A late result lists its own step's timeout, which takes effect before the result does. Other late steps wait for `next`, or for their own results.
 - A rollback is allowed `tolerated_failures` of its own, and then pauses. Forward steps that fail after it began don't count.
 - A temporary member's failure counts toward the limit, but pauses and never starts a rollback.
