@@ -13,6 +13,7 @@
 6. If it isn't finished and gives me nothing to do, it tells me why.
 7. A step's timeout counts exactly once, however often or seldom I ask.
 8. A pause doesn't make a soak longer.
+9. If I ask whenever I'm told to, and report every member healthy just before each asking, no soak starts again.
 
 ## Other rules
 **Groups**
@@ -30,6 +31,7 @@
 **Soaks**
 - The last domain soaks too, and so does each domain in a rollback. One in which nothing was touched doesn't.
 - Until it's over, a soak starts again if a changed member turns unhealthy, or `next` finds that its report has expired. It can start, run and end during a pause.
+- While a soak is running with a `max_report_age`, `wake_at` is the earliest of its end, any deadline still to come, and half the age from now, rounded up to a microsecond.
 - A domain whose soak ends during a pause is still the current one until the resume. If a retry or a rollback changes its members again, there's a new soak, for just those members.
 
 **Reports**

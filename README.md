@@ -49,7 +49,7 @@ demo/main.stet adds overlapping groups, temporary members and a rollback. Run it
 |-|-|
 | `Rollout.new(plan)` | Checks the plan. Domains are changed in the order that they first appear in it. |
 | `report(member, health, seen_at, now)` | Gives a member's health. `report_temporary` does the same for those in `temporaries()`. |
-| `next(now)` | Returns the `steps` to start, the `progress`, the `blockers` that it's waiting on, and `wake_at`, the next deadline or end of a soak. |
+| `next(now)` | Returns the `steps` to start, the `progress`, the `blockers` that it's waiting on, and `wake_at`, which is when to call it again. |
 | `record(step.id, outcome, now)` | Gives the result of a step that has stopped running. Only the first counts, and at or after the step's `deadline` it's a timeout, whether or not you called `next` in between. |
 | `pause()`, `resume()` | Stop and restart the issuing of steps. |
 | `roll_back()` | Returns each changed member to the version that it had, even after the rollout has ended. |
@@ -71,7 +71,7 @@ A member counts toward its groups when it's in service, has no step in flight, a
 | `surge` | 0 | The most temporary members at once. One is only added when a group has no room for a drain. |
 | `soak` | 5m | How long a domain's changed members have to stay healthy. |
 | `max_at_once` | none | The most members to change at the same time. With none, a whole domain goes at once if its groups allow. |
-| `max_report_age` | none | An older report counts as no report. |
+| `max_report_age` | none | An older report counts as no report. It has to be more than zero. |
 | `timeouts` | 1h each | How long each kind of step may take. |
 | `tolerated_failures` | 0 | How many failures to carry on past. |
 | `on_failure` | `:roll_back` | What to do about any more: `:roll_back` or `:pause`. |
@@ -80,7 +80,7 @@ A failure is a step that fails or times out, a changed member that's reported un
 
 **A soak is over** as soon as you call `next` at or after its end, paused or not, unless it has had to start again. Ill health that you report before that call is still a failure. After it, the domain's reports count only for their groups, and can't start that soak again. A paused rollout whose last soak is over stays `:under_way` until you resume it.
 
-**A soak only notices silence when you call `next`,** and only if you set `max_report_age`. `wake_at` doesn't wake you when a report expires, so call `next` regularly during a soak.
+**A soak only notices silence when you call `next`,** and only if you set `max_report_age`. While a soak is running, `wake_at` is then at most half that age away, so it's enough to probe your members whenever you're woken. Otherwise it's the next deadline or end of a soak.
 
 `next` looks at every member of the current domain, and at the whole fleet if you set `max_report_age` or a group is holding the domain back. So in a large fleet, record a batch of results before you call it. A rollout is a value in memory, and has no saved form. It's deterministic, so to survive a restart, log your calls and make them again.
 
@@ -108,7 +108,7 @@ These hold whatever calls you make, in a rollback as well. They're checked for m
 - `next` marks each step that's in flight at or after its deadline as timed out, and adds one timeout to `failures` for each that wasn't marked before.
 - A step's first result adds one failure, a timeout, if it's recorded at or after the deadline, and none if the step was already marked as timed out. Otherwise it adds one only if the step failed.
 - Recording a result for a step that's no longer in flight changes nothing at all.
-- `in_flight()` has the id of each step that's in flight, and no others. If a deadline or the end of a soak is still to come, `wake_at` is in the future and no later than that.
+- `in_flight()` has the id of each step that's in flight, and no others. If a deadline or the end of a soak is still to come, `wake_at` is in the future and no later than that. During a soak, it's no more than half of `max_report_age` away, rounded up.
 
 **Pauses and waits**
 - While it's paused, no step is issued, and `record` still takes a step out of flight. Only `resume` ends a pause.

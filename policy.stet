@@ -15,7 +15,7 @@ pub data Policy {
   // The most members to change at the same time. With none, only the groups limit that.
   max_at_once: Positive? = none,
   // A report older than this counts as no report. With none, a report stands until it's replaced.
-  max_report_age: Period? = none,
+  max_report_age: Timeout? = none,
   timeouts: Timeouts = Timeouts {},
   // How many failures to carry on past, and what to do about any more. A rollback is allowed as
   // many again, and then pauses.

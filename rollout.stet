@@ -189,7 +189,7 @@ pub fn Rollout.next(edit self, now: Moment) -> Decision<M, V> {
   // Each step that's late is marked as timed out, and adds one failure when it's first marked.
   claim @has_noted_timeouts(old self, now)
 
-  // The caller is woken in time for every deadline, and for the end of a soak.
+  // The caller is woken in time for every deadline, for the end of a soak, and to report during it.
   claim @is_timely(result.wake_at, now)
 
   first = @fleet.steps.size
@@ -223,7 +223,13 @@ fn Rollout.wake_at(self, now: Moment) -> Moment? {
   claim @is_timely(result, now)
 
   var times = @steps_in_flight().map(step => @fleet.steps[step].deadline)
-  if @visit?.soak is some(:until(end)) { times.push(end) }
+  if @visit?.soak is some(:until(end)) {
+    times.push(end)
+
+    // A caller that only probes when it's woken has to report before its last reports expire.
+    if @policy.max_report_age is some(age) { times.push(now + age.round_up(2us) / 2) }
+  }
+
   times.filter(time => time > now).min()
 }
 

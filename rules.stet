@@ -91,9 +91,15 @@ spec fn Rollout.has_noted_timeouts(self, before: Rollout<M, V>, now: Moment) -> 
 }
 
 // Whether the time to wake is still to come, and no deadline or end of a soak falls before it.
+// During a soak, it's also no more than half the report age away, rounded up.
 spec fn Rollout.is_timely(self, wake_at: Moment?, now: Moment) -> Bool {
   (if wake_at is some(time) { now < time })
     and (if @visit?.soak is some(:until(end)) { is_in_time(wake_at, end, now) })
+    and (if @visit?.soak is some(:until(end))
+        and now < end
+        and @policy.max_report_age is some(age) {
+          wake_at is some(time) and 2 * (time - now).micros() <= age.micros() + 1
+        })
     and every id, step in @fleet.steps {
       if @fleet.is_running(id) { is_in_time(wake_at, step.deadline, now) }
     }

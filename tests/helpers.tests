@@ -46,6 +46,12 @@ pub fn Bench.report(edit self, member: Str, health: Health) {
   @change.report("{member}", health, @now, @now)
 }
 
+// Sets the clock to exactly that second, and reports each of the members healthy.
+pub fn Bench.probe(edit self, members: Str, second: Int) {
+  @now = at(second)
+  for member in names(members) { @change.report(member, :healthy, @now, @now) }
+}
+
 pub fn Bench.report_temporary(edit self, number: Int, health: Health) {
   @now += 1us
   @change.report_temporary(Temporary(number), health, @now, @now)

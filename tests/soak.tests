@@ -25,7 +25,8 @@ test "a soak starts again if a changed member falls silent" {
   bench.now += 16m
   expect bench.next() == ""
   bench.report("a1", :healthy)
-  expect bench.next() == "" and bench.decision.wake_at == bench.now + 10m
+  expect bench.next() == "" and bench.decision.blockers == [:soaking("a", bench.now + 10m)]
+  expect bench.decision.wake_at == bench.now + 450s
 }
 
 test "an old report doesn't make room in a group" {

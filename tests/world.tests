@@ -224,10 +224,14 @@ fn World.check_status(self) {
   expect @change.is_paused == @is_paused and @change.is_rolling_back() == @is_rolling_back
 }
 
-// Returns the first deadline or end of a soak that's still to come.
+// Returns the first deadline, end of a soak or time to probe that's still to come.
 fn World.next_alarm(self) -> Moment? {
   var times = @running.map(step => step.deadline)
   if @soak_ends is some(end) { times.push(end) }
+  if @soak_ends is not none and @plan.policy.max_report_age is some(age) {
+    times.push(@now + age / 2)
+  }
+
   times.sorted().first_where(time => time > @now)
 }
 
