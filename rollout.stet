@@ -315,6 +315,21 @@ pub fn Rollout.report(edit self, member: M, health: Health, seen_at: Moment, now
     }
   }
 
+  // A soak doesn't run on past a time for which a verified member had no current report.
+  claim if @positions.get(member) is some(at) and @members.get(at)?.is_watched == true {
+    if (old self).serves_goal(at) and (old self).was_silent_in_soak(at, min(seen_at, now)) {
+      @visit?.soak == :not_started
+    }
+  }
+
+  // Short of that, a healthy member that stays so leaves the soak alone. It's never a failure.
+  claim if @positions.get(member) is some(at) and health is :healthy {
+    if (old @fleet).nodes.get(at)?.condition.health == :healthy {
+      identical(@failures, old @failures)
+        and (@visit == old @visit or (old self).was_silent_in_soak(at, min(seen_at, now)))
+    }
+  }
+
   position = @position_of(member)
   @fleet.report(position, health, seen_at, now)
   @note_lapse(position, @condition(position).has_lapsed(health, seen_at, now))

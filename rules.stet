@@ -198,6 +198,13 @@ spec fn Rollout.is_since_last_step(self, at: Int, seen_at: Moment, now: Moment) 
   @fleet.nodes[at].condition.changed_at is some(ended) and ended <= seen_at and ended <= now
 }
 
+// Whether the member's latest report ran out before `time`, and before the end of a running soak.
+spec fn Rollout.was_silent_in_soak(self, at: Int, time: Moment) -> Bool {
+  age = @policy.max_report_age else return false
+  date = @fleet.nodes[at].condition.as_of else return false
+  @visit?.soak is some(:until(end)) and date + age < time and date + age < end
+}
+
 spec fn Rollout.goal(self, at: Int) -> V {
   if @first_rollback_step is none { @target } else { @members[at].original }
 }

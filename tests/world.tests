@@ -29,7 +29,11 @@ data Machine {
   seen_at: Moment = Moment.epoch(),
   // When its latest step ended.
   ended_at: Moment = Moment.epoch(),
+  // Every report that it has given, whatever the rollout made of it.
+  reports: List<Report> = [],
 }
+
+data Report { health: Health, date: Moment }
 
 type World {
   rng: random.Rng,
@@ -271,7 +275,19 @@ fn World.follow_soak(edit self) {
   end = @soak_ends else (@now + soak)
   @soak_ends = if end > @now { end } else { none }
   if end <= @now {
+    @check_nobody_was_silent(end - soak, end)
     for edit machine in @machines { machine.is_unsoaked = false }
+  }
+}
+
+// No stretch of a soak that's longer than the report age passes without news of a changed member.
+fn World.check_nobody_was_silent(self, start: Moment, end: Moment) {
+  age = @plan.policy.max_report_age else return
+  for id, machine in @machines {
+    if not machine.is_unsoaked or machine.has_failed or not @serves_goal(id) { continue }
+    dates = machine.reports.map(report => report.date).filter(date => start < date < end)
+    times = (dates + [start, end]).sorted()
+    for at in 1..times.size { expect times[at] - times[at - 1] <= age }
   }
 }
 
@@ -469,6 +485,7 @@ fn World.report(edit self, id: Int, health: Health, delay: Duration = 0s) {
   dated = @now - delay
   seen_at = min(dated, @now)
   edit machine = @machines[id]
+  machine.reports.push(Report { health, date: seen_at })
   is_latest =
     seen_at > machine.seen_at or (seen_at == machine.seen_at and machine.health != :unhealthy)
 
