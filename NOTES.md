@@ -2,7 +2,7 @@
 
 ## Open questions about the spec
 - **Should setting the clock back expire the reports on file?** Taken as no. A report's age is measured from its date, so each counts for that much longer, unless the member reports again. With a limit of a minute and a clock set back an hour, a member that has been silent for half an hour still makes room for a drain.
-- **Should silence between two calls of `next` restart a soak?** Taken as no. A member that reports only at the start and the end of a soak passes it, whatever `max_report_age` is, unless `next` was called while its report had expired. The alternative is stricter, but a caller that sleeps until `wake_at`, as README.md's does, might never finish a soak.
+- **Does silence restart a soak if the member is waiting to be changed again?** Taken as no. That happens when a rollback or a retry is stuck, and the domain soaks before the rollout leaves to repair another. A soak's "changed members" are those verified on the version that they should now have. Otherwise a member that the release had hung could block the very repair that makes room to roll it back.
 
 ## Rules that must always hold
 1. No step takes any of my groups below its required healthy count, going forward or rolling back.
@@ -14,6 +14,7 @@
 7. A step's timeout counts exactly once, however often or seldom I ask.
 8. A pause doesn't make a soak longer.
 9. If I ask whenever I'm told to, and report every member healthy just before each asking, no soak starts again.
+10. With a report age, no soak ends if a changed member that hasn't failed was silent for longer than that age before its end, however often or seldom I ask.
 
 ## Other rules
 **Groups**
@@ -31,6 +32,7 @@
 **Soaks**
 - The last domain soaks too, and so does each domain in a rollback. One in which nothing was touched doesn't.
 - Until it's over, a soak starts again if a changed member turns unhealthy, or `next` finds that its report has expired. It can start, run and end during a pause.
+- A running soak also starts again when a changed member that hasn't failed gives a report dated more than `max_report_age` after its latest, if that one expired before the soak's end. A report that fills the gap afterward doesn't undo that. The new soak begins at the next `next`.
 - While a soak is running with a `max_report_age`, `wake_at` is the earliest of its end, any deadline still to come, and half the age from now, rounded up to a microsecond.
 - A domain whose soak ends during a pause is still the current one until the resume. If a retry or a rollback changes its members again, there's a new soak, for just those members.
 

@@ -80,7 +80,7 @@ A failure is a step that fails or times out, a changed member that's reported un
 
 **A soak is over** as soon as you call `next` at or after its end, paused or not, unless it has had to start again. Ill health that you report before that call is still a failure. After it, the domain's reports count only for their groups, and can't start that soak again. A paused rollout whose last soak is over stays `:under_way` until you resume it.
 
-**A soak only notices silence when you call `next`,** and only if you set `max_report_age`. While a soak is running, `wake_at` is then at most half that age away, so it's enough to probe your members whenever you're woken. Otherwise it's the next deadline or end of a soak.
+**With `max_report_age`, a soak never ends unless its members' reports come at least that often.** A longer gap between their dates starts it again, and so does calling `next` while one has expired. Silence isn't a failure, and you may hand reports in late if they're in order. While such a soak is running, `wake_at` is at most half that age away, so it's enough to probe your members whenever you're woken. Otherwise it's the next deadline or end of a soak.
 
 `next` looks at every member of the current domain, and at the whole fleet if you set `max_report_age` or a group is holding the domain back. So in a large fleet, record a batch of results before you call it. A rollout is a value in memory, and has no saved form. It's deterministic, so to survive a restart, log your calls and make them again.
 
@@ -99,6 +99,7 @@ These hold whatever calls you make, in a rollback as well. They're checked for m
 - The members that have steps in flight are all in one of your plan's domains. Temporary members are in none.
 - A member gets a step only once every earlier step in another domain has had its result for a whole `soak`. This is proved for members that are Ints, and a clock that never goes back.
 - `next` doesn't start, continue or end a soak while one of its members that was verified on the right version, and hasn't failed, lacks a current healthy report.
+- A running soak starts again if such a member's report is dated more than `max_report_age` after the one on file, and that one expired before the soak's end. Short of that, one healthy report after another never restarts a soak, and it's never a failure.
 - If you report before the soak is over that such a member has been unhealthy since its verification, that's a failure, and the soak starts again. That's so even if a later, healthy report arrived first.
 - A soak whose end has come is never given as a reason for waiting, paused or not.
 

@@ -74,6 +74,14 @@ fn Rollout.set_soak(edit self, soak: Soak) {
   if edit @visit is some(visit) { visit.soak = soak }
 }
 
+// Whether a report with this date comes too long after the member's latest for the running soak to
+// count. Silence after the soak's end doesn't matter.
+fn Rollout.has_gap_in_soak(self, member: Size, date: Moment) -> Bool {
+  age = @policy.max_report_age else return false
+  latest = @condition(member).as_of else return false
+  @visit?.soak is some(:until(end)) and min(date, end) - latest > age
+}
+
 fn Rollout.is_finished(self, domain: Size) -> Bool {
   @domains[domain].members.all(member => @stage(member) is :done | :failed)
 }

@@ -89,9 +89,10 @@ fn Rollout.note_timeout(edit self, step: Size, now: Moment) {
 }
 
 // This runs on each report, so that a lapse counts even if it's over before the next decision.
-fn Rollout.note_lapse(edit self, member: Size, has_lapsed: Bool) {
+// Silence starts the soak again, but only ill health is a failure.
+fn Rollout.note_lapse(edit self, member: Size, has_lapsed: Bool, was_silent: Bool) {
   if not @members[member].is_watched or @stage(member) is not :settling | :done { return }
-  if has_lapsed or @stage(member) is :settling { @set_soak(:not_started) }
+  if has_lapsed or was_silent or @stage(member) is :settling { @set_soak(:not_started) }
   if has_lapsed {
     @members[member].has_failed = true
     @note_failure(:turned_unhealthy(@members[member].id), @policy.on_failure)

@@ -331,8 +331,9 @@ pub fn Rollout.report(edit self, member: M, health: Health, seen_at: Moment, now
   }
 
   position = @position_of(member)
+  was_silent = @has_gap_in_soak(position, min(seen_at, now))
   @fleet.report(position, health, seen_at, now)
-  @note_lapse(position, @condition(position).has_lapsed(health, seen_at, now))
+  @note_lapse(position, @condition(position).has_lapsed(health, seen_at, now), was_silent)
 }
 
 fn Rollout.position_of(self, member: M) -> Size { @positions.get(member) else fail NotFound.member }

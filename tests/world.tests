@@ -486,6 +486,7 @@ fn World.report(edit self, id: Int, health: Health, delay: Duration = 0s) {
   seen_at = min(dated, @now)
   edit machine = @machines[id]
   machine.reports.push(Report { health, date: seen_at })
+  expires_at = @plan.policy.max_report_age.map(age => machine.seen_at + age)
   is_latest =
     seen_at > machine.seen_at or (seen_at == machine.seen_at and machine.health != :unhealthy)
 
@@ -504,6 +505,10 @@ fn World.report(edit self, id: Int, health: Health, delay: Duration = 0s) {
   if id < @plan.members.size {
     if machine.is_unsoaked and not machine.has_failed and @serves_goal(id) {
       if is_news or @machines[id].health is none { @soak_ends = none }
+      if expires_at is some(time) and time < seen_at and @soak_ends is some(end) and time < end {
+        @soak_ends = none
+      }
+
       if is_news { @fail_machine(id, :turned_unhealthy(id)) }
     }
 
@@ -586,7 +591,7 @@ fn World.random_event(edit self, odds: Int) {
 fn World.recover(edit self) {
   for _ in 0..200 {
     while not @running.is_empty() { @finish(0, :succeeded) }
-    @now += soak
+    @now += soak / 2  // The shortest report age is less than a soak.
     for id in 0..@machines.size {
       @report(id, if @machines[id].is_serving { :healthy } else { :unhealthy })
     }
