@@ -1,4 +1,4 @@
-import rollout { Policy }
+import rollout { Policy, Rollout, Temporary }
 import ./helpers { Bench, at, group, plan }
 
 // b1 is down, so the group can't spare a1. Then the clock slips back by a millisecond.
@@ -42,4 +42,68 @@ test "after the clock is set back, a report in doubt restarts the soak, and the 
   expect bench.change.next(at(10)).blockers == [:soaking("a", at(10) + 5m)]
   bench.change.report("a1", :unhealthy, at(8), at(11))
   expect bench.change.failures == [:turned_unhealthy("a1")]
+}
+
+// The group can spare a only while b counts, and b has just been reported healthy at 3600.
+fn before_set_back(policy: Policy = Policy { max_report_age: 1m }) -> Bench {
+  var bench = Bench { change: Rollout.new(plan("a b", [group("a b", 1)], policy)) }
+  bench.probe("b", 3600)
+  bench
+}
+
+test "a report that's dated too far ahead expires, and stays so until the member reports again" {
+  var bench = before_set_back()
+  for second in [1800, 3600] {
+    bench.probe("a", second)
+    expect bench.next() == ""
+    expect bench.decision.blockers.map(blocker => "{blocker}")
+      == ["can't drain a: a b needs 1 and has 1, without b"]
+  }
+
+  bench.probe("b", 3600)
+  expect bench.next() == "drain a"
+}
+
+test "a slip of no more than the report age expires nothing" {
+  var bench = before_set_back()
+  second = each(3540, 3539)
+  bench.probe("a", second)
+  expect bench.next() == if second == 3540 { "drain a" } else { "" }
+}
+
+test "with no report age, setting the clock back expires nothing" {
+  var bench = before_set_back(Policy {})
+  bench.probe("a", 1800)
+  expect bench.next() == "drain a"
+}
+
+test "ill health that's dated too far ahead doesn't make a member free to drain" {
+  var bench = Bench.new(plan("a", [group("a", 1)], Policy { max_report_age: 1m }))
+  bench.now = at(3600)
+  bench.report("a", :unhealthy)
+  bench.now = at(1800)
+  expect bench.next() == ""
+}
+
+test "a temporary member's report expires when it's dated too far ahead" {
+  var bench = Bench.new(plan("a", [group("a", 1)], Policy { surge: 1, max_report_age: 1m }))
+  expect bench.next() == "add 0 like a 1"
+  bench.now = at(3600)
+  bench.finish_all()
+  bench.probe("a", 1800)
+  expect bench.next() == ""
+    and bench.decision.blockers.has(:awaiting_temporary_report(Temporary(0)))
+  bench.report_temporary(0, :healthy)
+  expect bench.next() == "drain a"
+}
+
+test "a report that's dated too far ahead restarts a soak, and isn't a failure" {
+  var bench = Bench.new(plan("a", policy: Policy { max_report_age: 1m }))
+  bench.now = at(3600)
+  bench.run_until_quiet()
+  bench.now = at(1800)
+  expect bench.next() == "" and bench.decision.blockers == [:awaiting_report("a")]
+  bench.probe("a", 1810)
+  expect bench.next() == "" and bench.decision.blockers == [:soaking("a", at(1810) + 5m)]
+  expect bench.change.failures.is_empty()
 }
