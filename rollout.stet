@@ -155,11 +155,12 @@ pub fn Rollout.next(edit self, now: Moment) -> Decision<M, V> {
     available_in(@fleet.nodes, group) >= min(required, available_in(old @fleet.nodes, group))
   }
 
-  // Those counts rest on no report that's too old, and all else that's known of a member stands.
+  // Those counts rest on no report that's dated too far from now, either way, and all else that's
+  // known of a member stands.
   claim every at, node in old @fleet.nodes {
     before = node.condition
     after = @fleet.nodes[at].condition
-    health = if @is_too_old(before, now) { none } else { before.health }
+    health = if @is_out_of_date(before, now) { none } else { before.health }
     after == Condition { ..before, health, step: after.step }
   }
 

@@ -76,8 +76,10 @@ spec fn Rollout.time_allowed(self, kind: Kind) -> Duration {
   }
 }
 
-spec fn Rollout.is_too_old(self, state: Condition, now: Moment) -> Bool {
-  @policy.max_report_age is some(age) and state.as_of is some(date) and date < now - age
+spec fn Rollout.is_out_of_date(self, state: Condition, now: Moment) -> Bool {
+  @policy.max_report_age is some(age)
+    and state.as_of is some(date)
+    and not now - age <= date <= now + age
 }
 
 // Whether just the steps that were late have been marked, each with one new failure.

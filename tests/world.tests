@@ -387,7 +387,7 @@ fn World.begin(edit self, step: Step<Int, Int>) {
       expect @machines[id].is_drained and version == @goal(id)
       expect step.action is :update(_, _) or @machines[id].version == version
     }
-    :drain(_) | :retire(_) => {}
+    :drain(_) | :retire(_) => @check_rests_on_recent_reports(id)
   }
 
   expect not @machines[id].is_busy and not @machines[id].is_gone
@@ -416,6 +416,27 @@ fn World.begin(edit self, step: Step<Int, Int>) {
   }
 
   expect @machines[@plan.members.size..].count(it => not it.is_gone) <= @plan.policy.surge
+}
+
+// Whatever the clock has done, there are reports from about now to justify taking the machine out.
+fn World.check_rests_on_recent_reports(self, id: Int) {
+  if @was_recently(@machines[id], :unhealthy) { return }
+  for group in @machines[id].groups {
+    var others = 0
+    for other, machine in @machines {
+      is_working = machine.groups.has(group) and machine.is_serving and not machine.is_busy
+      if other != id and is_working and @was_recently(machine, :healthy) { others += 1 }
+    }
+
+    expect others >= @plan.groups[group].required
+  }
+}
+
+fn World.was_recently(self, machine: Machine, health: Health) -> Bool {
+  machine.reports.any(report => {
+    distance = (report.date - @now).abs()
+    report.health == health and distance <= (@plan.policy.max_report_age else distance)
+  })
 }
 
 // Whether the member counts against `max_at_once`.
