@@ -1,7 +1,6 @@
 # Notes
 
 ## Open questions about the spec
-- **Should setting the clock back expire the reports on file?** Taken as no. A report's age is measured from its date, so each counts for that much longer, unless the member reports again. With a limit of a minute and a clock set back an hour, a member that has been silent for half an hour still makes room for a drain.
 - **Does silence restart a soak if the member is waiting to be changed again?** Taken as no. That happens when a rollback or a retry is stuck, and the domain soaks before the rollout leaves to repair another. A soak's "changed members" are those verified on the version that they should now have. Otherwise a member that the release had hung could block the very repair that makes room to roll it back.
 
 ## Rules that must always hold
@@ -15,6 +14,7 @@
 8. A pause doesn't make a soak longer.
 9. If I ask whenever I'm told to, and report every member healthy just before each asking, no soak starts again.
 10. With a report age, no soak ends if a changed member that hasn't failed was silent for longer than that age before its end, however often or seldom I ask.
+11. With a report age, no step relies on a report whose date is further than that from the time I ask, in either direction.
 
 ## Other rules
 **Groups**
@@ -42,7 +42,8 @@
 - If `now` is earlier than the date of the member's latest report or result, the clock has been set back, and that date becomes `now`. A new report that's dated before `now` can't be placed, so if it disagrees, the member has no report until the next. That restarts its soak, and is a failure only if it's ill health dated since its verification or add.
 - A step's result discards the member's earlier reports. One that arrives afterward counts if it's dated at the very time of the result, or later.
 - Ill health since a verification or an add is a failure even if a later, healthy report arrived first. The groups still go by the later one.
-- A report expires once it's older than `max_report_age`, and only `next` finds that. So a late report of ill health can be a failure, however old it is.
+- A report expires once its date is more than `max_report_age` before or after `now`, and only `next` finds that. So a late report of ill health can be a failure, however old it is.
+- An expired report stays so, even when the clock reaches its date, until the member reports again.
 
 **Failures**
 - A member that fails is left alone until it's retried or a rollback begins, and its domain doesn't wait for it. One that only turned unhealthy counts for its groups again if it recovers.

@@ -71,7 +71,7 @@ A member counts toward its groups when it's in service, has no step in flight, a
 | `surge` | 0 | The most temporary members at once. One is only added when a group has no room for a drain. |
 | `soak` | 5m | How long a domain's changed members have to stay healthy. |
 | `max_at_once` | none | The most members to change at the same time. With none, a whole domain goes at once if its groups allow. |
-| `max_report_age` | none | An older report counts as no report. It has to be more than zero. |
+| `max_report_age` | none | A report that's dated further than this from `now`, either way, counts as no report. It has to be more than zero. |
 | `timeouts` | 1h each | How long each kind of step may take. |
 | `tolerated_failures` | 0 | How many failures to carry on past. |
 | `on_failure` | `:roll_back` | What to do about any more: `:roll_back` or `:pause`. |
@@ -82,6 +82,8 @@ A failure is a step that fails or times out, a changed member that's reported un
 
 **With `max_report_age`, a soak never ends unless its members' reports come at least that often.** A longer gap between their dates starts it again, and so does calling `next` while one has expired. Silence isn't a failure, and you may hand reports in late if they're in order. While such a soak is running, `wake_at` is at most half that age away, so it's enough to probe your members whenever you're woken. Otherwise it's the next deadline or end of a soak.
 
+**If the clock is set back,** `next` expires each report that's now dated more than `max_report_age` ahead. Any other lasts longer by as much as the clock went back. So if you call `next` straight afterward, a report can last up to twice the age from then, and three times the age in all. If you don't call it until the clock has nearly caught up, it can't tell, and the report lasts for the age plus the whole set-back.
+
 `next` looks at every member of the current domain, and at the whole fleet if you set `max_report_age` or a group is holding the domain back. So in a large fleet, record a batch of results before you call it. A rollout is a value in memory, and has no saved form. It's deterministic, so to survive a restart, log your calls and make them again.
 
 ## What's proved
@@ -90,7 +92,7 @@ These hold whatever calls you make, in a rollback as well. They're checked for m
 **Groups**
 - The groups that are counted are the ones in your plan, with its members and its required counts, and no call changes them. A temporary member is counted for the groups of the member that its `add` says it's like.
 - A drain or a retirement is issued only if each of the member's groups has its required count without it and without any member whose step is in flight, or else the member is reported unhealthy and wasn't being counted. An update or a verification is issued only for a drained member.
-- Those counts use no report that's older than `max_report_age`, even a temporary member's.
+- Those counts use no report that's dated more than `max_report_age` before or after `now`, even a temporary member's.
 - A report or a result changes what's known of its own member, and of no other. A result discards the member's report, and only a verification or an add that succeeds puts a member in service.
 - A report doesn't replace one with a later date. If the clock has been set back, one that's dated `now` may, but a delayed one can at most leave the member with no report.
 - The temporary members never number more than the surge limit. Each counts from when its `add` is issued until its `retire` succeeds.

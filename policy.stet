@@ -14,7 +14,8 @@ pub data Policy {
   soak: Period = 5m,
   // The most members to change at the same time. With none, only the groups limit that.
   max_at_once: Positive? = none,
-  // A report older than this counts as no report. With none, a report stands until it's replaced.
+  // A report that's dated further than this from the present counts as no report, and a soak needs
+  // them at least this often. With none, a report stands until it's replaced.
   max_report_age: Timeout? = none,
   timeouts: Timeouts = Timeouts {},
   // How many failures to carry on past, and what to do about any more. A rollback is allowed as

@@ -194,7 +194,7 @@ pub fn Rollout.next(edit self, now: Moment) -> Decision<M, V> {
   claim @is_timely(result.wake_at, now)
 
   first = @fleet.steps.size
-  if @policy.max_report_age is some(age) { @fleet.forget_reports_before(now - age) }
+  if @policy.max_report_age is some(age) { @fleet.expire_reports(now, age) }
   @note_timeouts(now)
   @update_soak(now)
   if not @is_paused { @start_steps(now) }

@@ -35,8 +35,13 @@ pub fn Condition.has_lapsed(self, health: Health, seen_at: Moment, now: Moment) 
 
 pub spec fn Condition.is_gone(self) -> Bool { @service is :retired and @step is none }
 
-pub spec fn Condition.forgetting(self, cutoff: Moment) -> Condition {
-  if @as_of is some(date) and date < cutoff { Condition { ..self, health: none } } else { self }
+// A report can only be dated after `now` if the clock has been set back, which hides its true age.
+pub fn Condition.has_expired(self, now: Moment, max_age: Duration) -> Bool {
+  @as_of is some(date) and (now - date).abs() > max_age
+}
+
+pub spec fn Condition.after_expiry(self, now: Moment, max_age: Duration) -> Condition {
+  if @has_expired(now, max_age) { Condition { ..self, health: none } } else { self }
 }
 
 // Returns the condition after a report, which may have been delayed or repeated on its way.

@@ -116,18 +116,19 @@ pub fn Fleet.report(edit self, node: Size, health: Health, seen_at: Moment, now:
   @set_condition(node, @nodes[node].condition.after_report(health, seen_at, now))
 }
 
-pub fn Fleet.forget_reports_before(edit self, cutoff: Moment) {
-  claim @nodes.size == old @nodes.size
-    and every at, node in old @nodes { @nodes[at].condition == node.condition.forgetting(cutoff) }
+pub fn Fleet.expire_reports(edit self, now: Moment, max_age: Duration) {
+  claim @nodes.size == old @nodes.size and every at, node in old @nodes {
+    @nodes[at].condition == node.condition.after_expiry(now, max_age)
+  }
 
   for node in 0..@nodes.size {
     invariant @nodes.size == old @nodes.size and every at, before in old @nodes {
       @nodes[at].condition
-        == if at < node { before.condition.forgetting(cutoff) } else { before.condition }
+        == if at < node { before.condition.after_expiry(now, max_age) } else { before.condition }
     }
 
     condition = @nodes[node].condition
-    if condition.as_of is some(date) and date < cutoff {
+    if condition.has_expired(now, max_age) {
       @set_condition(node, Condition { ..condition, health: none })
     }
   }

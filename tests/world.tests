@@ -105,10 +105,10 @@ fn World.machine_of(self, action: Action<Int, Int>) -> Int {
   }
 }
 
-// A report that's too old counts as no report.
+// A report that's too old, or too far ahead, counts as no report.
 fn World.health_of(self, machine: Machine) -> Health? {
-  if @plan.policy.max_report_age is some(age) and @now - machine.seen_at > age { return none }
-  machine.health
+  age = @plan.policy.max_report_age else return machine.health
+  if @now - machine.seen_at > age or machine.seen_at - @now > age { none } else { machine.health }
 }
 
 fn World.is_available(self, machine: Machine) -> Bool {
@@ -123,7 +123,7 @@ fn World.decide(edit self) -> Decision<Int, Int> {
   if @is_paused { @compare_soak_with_resumed() }
   for step in copy @running { @time_out(step) }
 
-  // A report that has expired stays so, even if the clock is then set back.
+  // A report that has expired stays so, whatever the clock does next.
   for id in 0..@machines.size { @machines[id].health = @health_of(@machines[id]) }
   @follow_soak()
   decision = @change.next(@now)
