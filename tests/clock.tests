@@ -107,3 +107,52 @@ test "a report that's dated too far ahead restarts a soak, and isn't a failure" 
   expect bench.next() == "" and bench.decision.blockers == [:soaking("a", at(1810) + 5m)]
   expect bench.change.failures.is_empty()
 }
+
+test "an old report that turns up after the clock is set back doesn't renew the one on file" {
+  var bench = before_set_back()
+  bench.probe("a", 1800)
+  seen = each(100, 1739, 1740)
+  bench.change.report("b", :healthy, at(seen), bench.now)
+  expect bench.next() == if seen == 1740 { "drain a" } else { "" }
+}
+
+test "a delayed report expires by its own date after the clock is set back" {
+  var bench = before_set_back()
+  bench.change.report("b", :healthy, at(1790), at(1800))
+  second = each(1850, 1851)
+  bench.probe("a", second)
+  expect bench.next() == if second == 1850 { "drain a" } else { "" }
+}
+
+test "an old report neither cuts short nor renews the one on file when the clock slips" {
+  var bench = before_set_back()
+  bench.change.report("b", :healthy, at(100), at(3560))
+  (second, steps) = each((3539, ""), (3540, "drain a"), (3620, "drain a"), (3621, ""))
+  bench.probe("a", second)
+  expect bench.next() == steps
+}
+
+test "an old report doesn't renew a temporary member's either" {
+  var bench = Bench.new(plan("a", [group("a", 1)], Policy { surge: 1, max_report_age: 1m }))
+  _ = bench.next()
+  bench.now = at(3600)
+  bench.finish_all()
+  bench.probe("a", 1800)
+  seen = each(100, 1790)
+  bench.change.report_temporary(Temporary(0), :healthy, at(seen), bench.now)
+  expect bench.next() == if seen == 1790 { "drain a" } else { "" }
+}
+
+test "after the clock is set back, a gap in a soak is measured from a delayed report's own date" {
+  var bench = Bench.new(plan("a", policy: Policy { max_report_age: 1m }))
+  bench.now = at(3600)
+  bench.run_until_quiet()
+  end = bench.now + 5m
+
+  // One that's too old to count leaves no gap.
+  (seen, second, restarts) = each((1790, 1850, false), (1790, 1851, true), (100, 1851, false))
+  bench.change.report("a", :healthy, at(seen), at(1800))
+  bench.probe("a", second)
+  _ = bench.next()
+  expect bench.decision.blockers == [:soaking("a", if restarts { bench.now + 5m } else { end })]
+}
