@@ -92,7 +92,7 @@ These hold whatever calls you make, in a rollback as well. They're checked for m
 **Groups**
 - The groups that are counted are the ones in your plan, with its members and its required counts, and no call changes them. A temporary member is counted for the groups of the member that its `add` says it's like.
 - A drain or a retirement is issued only if each of the member's groups has its required count without it and without any member whose step is in flight, or else the member is reported unhealthy and wasn't being counted. An update or a verification is issued only for a drained member.
-- Those counts use no report that's dated more than `max_report_age` before or after `now`, even a temporary member's.
+- Those counts use no report that's dated more than `max_report_age` before or after `now`, even a temporary member's. A report that counts has the date that it came with, whatever the clock has done since.
 - A report or a result changes what's known of its own member, and of no other. A result discards the member's report, and only a verification or an add that succeeds puts a member in service.
 - A report doesn't replace one with a later date. If the clock has been set back, one that's dated `now` may, but a delayed one can at most leave the member with no report.
 - The temporary members never number more than the surge limit. Each counts from when its `add` is issued until its `retire` succeeds.

@@ -78,7 +78,8 @@ fn Rollout.set_soak(edit self, soak: Soak) {
 // count. Silence after the soak's end doesn't matter.
 fn Rollout.has_gap_in_soak(self, member: Size, date: Moment) -> Bool {
   age = @policy.max_report_age else return false
-  latest = @condition(member).as_of else return false
+  state = @condition(member)
+  latest = min(state.reported_at else date, state.as_of else date)
   @visit?.soak is some(:until(end)) and min(date, end) - latest > age
 }
 

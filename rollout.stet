@@ -299,7 +299,7 @@ pub fn Rollout.report(edit self, member: M, health: Health, seen_at: Moment, now
   claim every node, before in old @fleet.nodes {
     @fleet.nodes[node].condition
       == if @positions.get(member) == node {
-        before.condition.after_report(health, seen_at, now)
+        before.condition.after_report(health, seen_at, now, @policy.max_report_age)
       } else {
         before.condition
       }
@@ -333,7 +333,7 @@ pub fn Rollout.report(edit self, member: M, health: Health, seen_at: Moment, now
 
   position = @position_of(member)
   was_silent = @has_gap_in_soak(position, min(seen_at, now))
-  @fleet.report(position, health, seen_at, now)
+  @fleet.report(position, health, seen_at, now, @policy.max_report_age)
   @note_lapse(position, @condition(position).has_lapsed(health, seen_at, now), was_silent)
 }
 

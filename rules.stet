@@ -77,9 +77,9 @@ spec fn Rollout.time_allowed(self, kind: Kind) -> Duration {
 }
 
 spec fn Rollout.is_out_of_date(self, state: Condition, now: Moment) -> Bool {
-  @policy.max_report_age is some(age)
-    and state.as_of is some(date)
-    and not now - age <= date <= now + age
+  age = @policy.max_report_age else return false
+  (state.reported_at is some(date) and not now - age <= date <= now + age)
+    or (state.as_of is some(date) and not now - age <= date <= now + age)
 }
 
 // Whether just the steps that were late have been marked, each with one new failure.
@@ -203,8 +203,10 @@ spec fn Rollout.is_since_last_step(self, at: Int, seen_at: Moment, now: Moment) 
 // Whether the member's latest report ran out before `time`, and before the end of a running soak.
 spec fn Rollout.was_silent_in_soak(self, at: Int, time: Moment) -> Bool {
   age = @policy.max_report_age else return false
-  date = @fleet.nodes[at].condition.as_of else return false
-  @visit?.soak is some(:until(end)) and date + age < time and date + age < end
+  some(:until(end)) = @visit?.soak else return false
+  state = @fleet.nodes[at].condition
+  (state.reported_at is some(date) and date + age < time and date + age < end)
+    or (state.as_of is some(date) and date + age < time and date + age < end)
 }
 
 spec fn Rollout.goal(self, at: Int) -> V {

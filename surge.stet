@@ -20,7 +20,7 @@ pub fn Rollout.report_temporary(
   claim every node, before in old @fleet.nodes {
     @fleet.nodes[node].condition
       == if succeeds and node == @members.size + Int(temporary) {
-        before.condition.after_report(health, seen_at, now)
+        before.condition.after_report(health, seen_at, now, @policy.max_report_age)
       } else {
         before.condition
       }
@@ -29,7 +29,7 @@ pub fn Rollout.report_temporary(
   number = Int(temporary)
   if not 0 <= number < @substitutes.size { fail :temporary }
   node = @members.size + number
-  @fleet.report(node, health, seen_at, now)
+  @fleet.report(node, health, seen_at, now, @policy.max_report_age)
 
   state = @condition(node)
   is_in_service = state.service is :serving and state.step is none

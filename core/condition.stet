@@ -13,6 +13,8 @@ pub data Condition {
   step: Size? = none,
   // The latest report, if there's one that still applies.
   health: Health? = none,
+  // That report's own date. It's `as_of`, unless the clock has been set back.
+  reported_at: Moment? = none,
   // Reports from before this time are out of date.
   as_of: Moment? = none,
   // When its latest step ended. Reports from before then are about the member as it used to be.
@@ -37,19 +39,32 @@ pub spec fn Condition.is_gone(self) -> Bool { @service is :retired and @step is 
 
 // A report can only be dated after `now` if the clock has been set back, which hides its true age.
 pub fn Condition.has_expired(self, now: Moment, max_age: Duration) -> Bool {
-  @as_of is some(date) and (now - date).abs() > max_age
+  not is_within(@reported_at else now, now, max_age) or not is_within(@as_of else now, now, max_age)
 }
+
+fn is_within(date: Moment, now: Moment, limit: Duration) -> Bool { (now - date).abs() <= limit }
 
 pub spec fn Condition.after_expiry(self, now: Moment, max_age: Duration) -> Condition {
   if @has_expired(now, max_age) { Condition { ..self, health: none } } else { self }
 }
 
 // Returns the condition after a report, which may have been delayed or repeated on its way.
-pub fn Condition.after_report(self, health: Health, seen_at: Moment, now: Moment) -> Condition {
+pub fn Condition.after_report(
+  self,
+  health: Health,
+  seen_at: Moment,
+  now: Moment,
+  max_age: Duration? = none,
+) -> Condition {
   claim result.service == @service and result.step == @step
 
-  // A report keeps its date, or gets `now` if that's earlier, so it can't outlive its age limit.
-  // What's on file is only ever given an earlier date.
+  // The health on file is always that of a real report, with that report's date.
+  claim result.health is none
+    or (result.health == @health and result.reported_at == @reported_at)
+    or (result.health == health and result.reported_at == min(seen_at, now))
+
+  // A report is placed by its date, or by `now` if that's earlier, so it can't outlive its age
+  // limit. What's on file is only ever placed earlier.
   claim result == self
     or (result.health == health and result.as_of == min(seen_at, now))
     or (@as_of is some(as_of) and seen_at < now < as_of and result.as_of == now)
@@ -71,24 +86,30 @@ pub fn Condition.after_report(self, health: Health, seen_at: Moment, now: Moment
 
   claim if health is :unhealthy and seen_at >= now { not result.is_available() }
 
+  // A date in the future would outrank every true report until that day came.
+  date = min(seen_at, now)
+
   // If the clock has been set back, a report that wasn't seen just now may be older or newer than
   // the one on file. Either health is unsafe to assume, so if they disagree, neither counts.
   if @as_of is some(as_of) and now < as_of {
+    // If they agree, the one on file stands, unless only the new one is recent enough to count.
+    takes_over = seen_at >= now
+      or (max_age is some(age) and @has_expired(now, age) and is_within(seen_at, now, age))
+
     return Condition {
       ..self,
       health: if seen_at >= now or @health == health { health } else { none },
+      reported_at: if takes_over { date } else { @reported_at },
       as_of: now,
       changed_at: @changed_at.map(end => min(end, now)),
     }
   }
 
-  // A date in the future would outrank every true report until that day came.
-  date = min(seen_at, now)
   if @as_of is some(as_of) {
     if date < as_of or (date == as_of and @health is some(:unhealthy)) { return self }
   }
 
-  Condition { ..self, health, as_of: date }
+  Condition { ..self, health, reported_at: date, as_of: date }
 }
 
 // Returns the condition after the result of the step that was in flight. Earlier reports were about

@@ -112,8 +112,15 @@ pub fn Fleet.new(take required: List<Size>, memberships: [Set<Size>], surge: Siz
   Fleet { nodes, permanent_count: memberships.size, surge, required, available }
 }
 
-pub fn Fleet.report(edit self, node: Size, health: Health, seen_at: Moment, now: Moment) {
-  @set_condition(node, @nodes[node].condition.after_report(health, seen_at, now))
+pub fn Fleet.report(
+  edit self,
+  node: Size,
+  health: Health,
+  seen_at: Moment,
+  now: Moment,
+  max_age: Duration? = none,
+) {
+  @set_condition(node, @nodes[node].condition.after_report(health, seen_at, now, max_age))
 }
 
 pub fn Fleet.expire_reports(edit self, now: Moment, max_age: Duration) {

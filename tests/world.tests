@@ -27,6 +27,8 @@ data Machine {
   is_under_way: Bool = false,
   health: Health? = none,
   seen_at: Moment = Moment.epoch(),
+  // The date that the report came with, which stays as it is if the clock is set back.
+  dated: Moment = Moment.epoch(),
   // When its latest step ended.
   ended_at: Moment = Moment.epoch(),
   // Every report that it has given, whatever the rollout made of it.
@@ -107,8 +109,12 @@ fn World.machine_of(self, action: Action<Int, Int>) -> Int {
 
 // A report that's too old, or too far ahead, counts as no report.
 fn World.health_of(self, machine: Machine) -> Health? {
-  age = @plan.policy.max_report_age else return machine.health
-  if @now - machine.seen_at > age or machine.seen_at - @now > age { none } else { machine.health }
+  if @is_recent(machine.seen_at) and @is_recent(machine.dated) { machine.health } else { none }
+}
+
+fn World.is_recent(self, date: Moment) -> Bool {
+  age = @plan.policy.max_report_age else return true
+  @now - date <= age and date - @now <= age
 }
 
 fn World.is_available(self, machine: Machine) -> Bool {
@@ -433,10 +439,7 @@ fn World.check_rests_on_recent_reports(self, id: Int) {
 }
 
 fn World.was_recently(self, machine: Machine, health: Health) -> Bool {
-  machine.reports.any(report => {
-    distance = (report.date - @now).abs()
-    report.health == health and distance <= (@plan.policy.max_report_age else distance)
-  })
+  machine.reports.any(report => report.health == health and @is_recent(report.date))
 }
 
 // Whether the member counts against `max_at_once`.
@@ -505,19 +508,22 @@ fn World.report(edit self, id: Int, health: Health, delay: Duration = 0s) {
   @now += 1ms
   dated = @now - delay
   seen_at = min(dated, @now)
+  is_only_recent_one = @is_recent(seen_at) and @health_of(@machines[id]) is none
   edit machine = @machines[id]
   machine.reports.push(Report { health, date: seen_at })
-  expires_at = @plan.policy.max_report_age.map(age => machine.seen_at + age)
+  expires_at = @plan.policy.max_report_age.map(age => min(machine.seen_at, machine.dated) + age)
   is_latest =
     seen_at > machine.seen_at or (seen_at == machine.seen_at and machine.health != :unhealthy)
 
   if @now < machine.seen_at {
     machine.health = if delay > 0s and machine.health != health { none } else { health }
+    if delay <= 0s or is_only_recent_one { machine.dated = seen_at }
     machine.seen_at = @now
     machine.ended_at = min(machine.ended_at, @now)
   } else if is_latest {
     machine.health = health
     machine.seen_at = seen_at
+    machine.dated = seen_at
   }
 
   // Any ill health since it went into service is a failure, whatever else has been reported.
