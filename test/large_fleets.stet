@@ -17,11 +17,19 @@ fn plan_for(shape: Shape) -> Plan<Int, Int> {
   Plan { members, groups, target: 2, policy: shape.policy }
 }
 
-fn run_to_end(edit change: Rollout<Int, Int>, edit now: Moment) -> Progress<Int> {
+fn probe_all(edit change: Rollout<Int, Int>, shape: Shape, now: Moment) {
+  for id in 0..shape.size { change.report(id, :healthy, now, now) }
+}
+
+fn run_to_end(edit change: Rollout<Int, Int>, shape: Shape, edit now: Moment) -> Progress<Int> {
   loop {
     decision = change.next(now)
     if decision.progress is not :under_way { return decision.progress }
-    if decision.steps.is_empty() { now = decision.wake_at else panic("it's stuck") }
+    if decision.steps.is_empty() {
+      now = decision.wake_at else panic("it's stuck")
+      if shape.policy.max_report_age is not none { probe_all(edit change, shape, now) }
+    }
+
     for step in decision.steps {
       change.record(step.id, :succeeded, now)
       if step.action is :verify(member, _) { change.report(member, :healthy, now, now) }
@@ -33,6 +41,13 @@ fn run_to_end(edit change: Rollout<Int, Int>, edit now: Moment) -> Progress<Int>
 fn main() {
   for shape in [
     Shape { name: "wide", size: 100_000, domains: 5, spare: 1, policy: Policy {} },
+    Shape {
+      name: "probed when woken",
+      size: 100_000,
+      domains: 5,
+      spare: 1,
+      policy: Policy { max_report_age: 1m },
+    },
     Shape { name: "surging", size: 100_000, domains: 5, spare: 0, policy: Policy { surge: 1000 } },
     Shape { name: "a domain each", size: 100_000, domains: 100_000, spare: 1, policy: Policy {} },
     Shape {
@@ -59,10 +74,13 @@ fn main() {
   ] {
     started = Clock.monotonic()
     var change = Rollout.new(plan_for(shape)), now = Moment.epoch()
-    for id in 0..shape.size { change.report(id, :healthy, now, now) }
-    if run_to_end(edit change, edit now) is not :updated { panic("it wasn't updated") }
+    probe_all(edit change, shape, now)
+    if run_to_end(edit change, shape, edit now) is not :updated { panic("it wasn't updated") }
     change.roll_back()
-    if run_to_end(edit change, edit now) is not :rolled_back { panic("it wasn't rolled back") }
+    if run_to_end(edit change, shape, edit now) is not :rolled_back {
+      panic("it wasn't rolled back")
+    }
+
     Console.print("{shape.name}, {shape.size} members: {Clock.monotonic() - started}")
   }
 }
