@@ -39,7 +39,7 @@
 **Reports**
 - The latest report is the one with the latest `seen_at`, and in a tie the unhealthy one.
 - A date in the future is taken as `now`, so that one wild date can't hide the reports after it. The caller has to use one clock, since reports from a prober whose clock is ahead count in the order that they arrive.
-- If `now` is earlier than the date of the member's latest report or result, the clock has been set back, and that date becomes `now`. A new report that's dated before `now` can't be placed, so if it disagrees, the member has no report until the next. That restarts its soak, and is a failure only if it's ill health dated since its verification or add.
+- If `now` is earlier than the date of the member's latest report or result, the clock has been set back, and that date becomes `now`. A new report that's dated before `now` can't be placed, so if it disagrees, or the one on file has been found expired, the member has no report until the next. That restarts its soak, and is a failure only if it's ill health dated since its verification or add.
 - If such a report agrees, the one on file stands, unless that's more than `max_report_age` ahead and the new one is within it. Whichever stands expires by its own date too, so an old message can't renew a report.
 - A step's result discards the member's earlier reports. One that arrives afterward counts if it's dated at the very time of the result, or later.
 - Ill health since a verification or an add is a failure even if a later, healthy report arrived first. The groups still go by the later one.

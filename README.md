@@ -101,7 +101,7 @@ These hold whatever calls you make, in a rollback as well. They're checked for m
 - The members that have steps in flight are all in one of your plan's domains. Temporary members are in none.
 - A member gets a step only once every earlier step in another domain has had its result for a whole `soak`. This is proved for members that are Ints, and a clock that never goes back.
 - `next` doesn't start, continue or end a soak while one of its members that was verified on the right version, and hasn't failed, lacks a current healthy report.
-- A running soak starts again if such a member's report is dated more than `max_report_age` after the one on file, and that one expired before the soak's end. Short of that, one healthy report after another never restarts a soak, and it's never a failure.
+- A running soak starts again if such a member's report is dated more than `max_report_age` after the one on file, and that one expired before the soak's end. A healthy report from a member that's on file as healthy is never a failure. It restarts a soak only for such a gap, which after a set-back may be counted from the `now` that showed it.
 - If you report before the soak is over that such a member has been unhealthy since its verification, that's a failure, and the soak starts again. That's so even if a later, healthy report arrived first.
 - A soak whose end has come is never given as a reason for waiting, paused or not.
 
@@ -123,7 +123,8 @@ These hold whatever calls you make, in a rollback as well. They're checked for m
 - Which version a member is on after each result, and so whether it still has to be changed.
 - What starts a rollback or a pause, which step or member a failure names, and that a temporary member's ill health is a failure.
 - That a soak starts as soon as it can, that a pause doesn't lengthen it, and that ill health after it isn't a failure.
+- That those rules on silence add up over a whole soak: none ends after a longer silence than `max_report_age`, and none starts again if you report everyone healthy whenever you're woken.
 - That each blocker is true, and that `wake_at` isn't needlessly early.
-- Which of two reports with the same date wins, and which plans are refused.
+- Which of two reports with the same date wins, which of two that agree stands after the clock is set back, and which plans are refused.
 
-tests/world.tests runs over 10,000 random fleets through failures, late, stale and repeated messages, pauses, rollbacks and a clock that's set back. It keeps its own books, and checks each step, failure, soak, blocker and ending against them. test/large_fleets.stet updates and rolls back fleets of up to 100,000 members, in a few seconds or less each, and test/mass_retry.stet retries as many.
+tests/world.tests runs over 10,000 random fleets through failures, late, stale and repeated messages, pauses, rollbacks and a clock that's set back. It keeps its own books, and checks each step, failure, soak, blocker and ending against them. It also checks each drain, retirement and soak against every report that was given. test/large_fleets.stet updates and rolls back fleets of up to 100,000 members, in a few seconds or less each, and test/mass_retry.stet retries as many.
