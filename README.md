@@ -82,7 +82,7 @@ A failure is a step that fails or times out, a changed member that's reported un
 
 **With `max_report_age`, a soak never ends unless its members' reports come at least that often.** A longer gap between their dates starts it again, and so does calling `next` while one has expired. Silence isn't a failure, and you may hand reports in late if they're in order. While such a soak is running, `wake_at` is at most half that age away, so it's enough to probe your members whenever you're woken. Otherwise it's the next deadline or end of a soak.
 
-**If the clock is set back,** `next` expires each report that's now dated more than `max_report_age` ahead. Any other lasts longer by as much as the clock went back. So if you call `next` straight afterward, a report can last up to twice the age from then, and three times the age in all. If you don't call it until the clock has nearly caught up, it can't tell, and the report lasts for the age plus the whole set-back.
+**If the clock is set back,** `next` expires each report that's now dated more than `max_report_age` ahead. Any other lasts longer by as much as the clock went back. So if you call `next` straight afterward, a report can last up to twice the age from then, and three times the age in all. If you don't call it until the clock has nearly caught up, it can't tell, and the report lasts for the age plus the whole set-back. A soak goes by the same dates, so it can miss that much silence too.
 
 `next` looks at every member of the current domain, and at the whole fleet if you set `max_report_age` or a group is holding the domain back. So in a large fleet, record a batch of results before you call it. A rollout is a value in memory, and has no saved form. It's deterministic, so to survive a restart, log your calls and make them again.
 
