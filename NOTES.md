@@ -1,7 +1,7 @@
 # Notes
 
 ## Open questions about the spec
-- **Does silence restart a soak if the member is waiting to be changed again?** Taken as no. That happens when a rollback or a retry is stuck, and the domain soaks before the rollout leaves to repair another. A soak's "changed members" are those verified on the version that they should now have. Otherwise a member that the release had hung could block the very repair that makes room to roll it back.
+- **When does a rollback visit a domain that's new since it began?** Taken as next. A new domain comes last in the fleet's order, and a rollback goes through that order in reverse, so the domain's turn is past.
 
 ## Rules that must always hold
 1. No step takes any of my groups below its required healthy count, going forward or rolling back.
@@ -13,8 +13,11 @@
 7. A step's timeout counts exactly once, however often or seldom I ask.
 8. A pause doesn't make a soak longer.
 9. If I ask whenever I'm told to, and report every member healthy just before each asking, no soak starts again.
-10. With a report age, no soak ends if a changed member that hasn't failed was silent for longer than that age before its end, however often or seldom I ask.
+10. With a report age, no soak ends if a changed member that hasn't failed, been set aside or been removed was silent for longer than that age before its end, however often or seldom I ask.
 11. With a report age, no step relies on a report whose date is further than that from the time I ask, in either direction.
+12. A member that's set aside or removed gets no new step.
+13. The rollout only says updated or rolled back if every member now in the fleet is on that version.
+14. However the fleet changes, no step takes a group below its required count, and one domain soaks before another is touched.
 
 ## Other rules
 **Groups**
@@ -22,15 +25,16 @@
 - A drained member doesn't count as healthy, whatever its reports say, until it has been verified and has reported again. Its update and verification go ahead even if the group has since fallen short.
 
 **Order**
-- Within a domain, members that are reported unhealthy go first, and then the rest in the plan's order. One that its groups can't spare is passed over for now.
-- A member that's already on the target is never touched.
+- Within a domain, members that are reported unhealthy go first, and then the rest in the fleet's order. One that its groups can't spare is passed over for now.
+- Going forward, a member that's already on the target isn't touched.
 - A verified member takes up a place under `max_at_once` until it's reported healthy, or a rollback has to change it again. The rollout waits for that report with no time limit.
 - A member that fails gives up its place. After a retry or a rollback it waits for another, even if it's still drained, though it then gets one before any new drain does.
 - A rollback finishes the current domain, and then takes the others in reverse order.
-- If nothing can be done in the current domain, the rollout soaks it and leaves to repair a member that's out of service or not healthy, and comes back later. Going forward, that's only for a member that was retried.
+- If nothing can be done in the current domain, the rollout soaks it and leaves to repair a member that's out of service or not healthy, and comes back later. Going forward, that's only for a member that was retried or is to be changed afresh, or that joined or came back after its domain's turn.
 
 **Soaks**
 - The last domain soaks too, and so does each domain in a rollback. One in which nothing was touched doesn't.
+- A soak's changed members are those verified on the version that they should now have. So the silence of one that's waiting to be rolled back or retried doesn't restart it, and can't block the repair that makes room for it.
 - Until it's over, a soak starts again if a changed member turns unhealthy, or `next` finds that its report has expired. It can start, run and end during a pause.
 - A running soak also starts again when a changed member that hasn't failed gives a report dated more than `max_report_age` after its latest, if that one expired before the soak's end. A report that fills the gap afterward doesn't undo that. The new soak begins at the next `next`.
 - While a soak is running with a `max_report_age`, `wake_at` is the earliest of its end, any deadline still to come, and half the age from now, rounded up to a microsecond.
@@ -56,8 +60,32 @@
 - Resuming doesn't reset the count. A rollback that begins during a pause stays paused.
 
 **Temporary members**
-- One runs the original version of the member that it's like.
+- One runs the version that a rollback would give the member that it's like.
 - One is retired as soon as it's safe and no drain is using its room, even if the rollout has moved to another domain. A rollout doesn't end while any remains.
 
+**Changes to the fleet**
+- Setting aside, bringing back, removing and joining work forward or back, paused or not, and after the end. None is a failure, erases one, ends a pause or changes a required count. A refused call changes nothing.
+- Setting aside or removing a member never shortens or restarts a soak, and a domain that was touched still soaks in full. If a stuck domain was soaking so as to leave for a repair, that soak runs on for as long as the domain is stuck, even with nothing left to repair.
+- A temporary member that was added for such a member stays in its groups, and is retired by the usual rules.
+- A member that joins or comes back, and needs no change, disturbs no soak. Any other waits for its domain's turn. If that's past, the rollout goes back there next, as for a retry. If it's the current domain, the member is changed there, and the soak starts again.
+- A domain's turn is past even if the rollout passed over it with nothing to change. A rollback gives each domain a new turn, starting with the current one.
+- A paused rollout that was given new work stays under way until it's resumed, even if that member is then set aside or removed.
+
+**Members that are set aside**
+- One gets no new step, and nothing waits for it but its step in flight, whose result or timeout counts as before. It then gives up its place under `max_at_once`, and waits for another when it's back, as a retried member does.
+- It counts for its groups as any member does. Its ill health is no failure, and neither that nor its silence holds up or restarts a soak.
+- Neither a retry nor a rollback brings it back. One that failed still needs its retry, which may come before or after it's brought back.
+- If it was set aside between a step of its own and the end of the soak after that, it's changed afresh when it's back. An update that was in flight is done again, even if it succeeds after the member is back. Any other member is changed only if it needs to be.
+- The rollout ends as incomplete if one would need a step when brought back. It's named with the failed ones, once, in the fleet's order.
+- Setting aside twice, or bringing back one that isn't set aside, changes nothing.
+
+**Members that are removed, or join**
+- A removed member stops counting at once, gets no step even in a rollback, and is named in no shortage or ending. Calls treat its id as a stranger's, and repeating its old results changes nothing.
+- A removal is refused while the member has a step in flight, or if a group would have fewer permanent members than it requires. Those that are set aside, failed or unhealthy count toward that.
+- A member that joins is in service, and counts once it's reported healthy. Reports dated before it joined are ignored. If the clock is set back, that date moves as a result's does.
+- It comes last in the fleet's order, and so does a new domain. A domain keeps its place even if all of its members were removed.
+- A rollback gives it the version that was named when it joined, or else the one that it came with.
+- A join is refused if the id is in use or a group is unknown. A group that's named twice counts once.
+
 **Plans**
-- A plan is refused if it repeats a member's id or a group's name, or if a group lists a stranger or requires more members than it has. The fleet can't change during a rollout.
+- A plan is refused if it repeats a member's id or a group's name, or if a group lists a stranger or requires more members than it has.
