@@ -62,7 +62,7 @@ fn Rollout.drain_blockers(self, domain: Size) -> List<Blocker<M>> {
   claim every blocker in result { blocker is not :soaking(_, _) }
   claim every member in @domains[domain].members {
     is_at_limit = @stage(member) is :waiting | :queued and @openings(domain) <= 0
-    is_needed = @stage(member) is :waiting and @fleet.is_needed(member)
+    is_needed = @stage(member) is :waiting and @fleet.is_needed(:member(member))
     if is_at_limit or is_needed { not result.is_empty() }
   }
 
@@ -78,10 +78,10 @@ fn Rollout.drain_blockers(self, domain: Size) -> List<Blocker<M>> {
   for at, member in waiting {
     invariant every blocker in blockers { blocker is not :soaking(_, _) }
     invariant if blockers.is_empty() {
-      named.is_empty() and every seen in waiting[..at] { not @fleet.is_needed(seen) }
+      named.is_empty() and every seen in waiting[..at] { not @fleet.is_needed(:member(seen)) }
     }
 
-    for shortage in @new_shortages(member, edit named) {
+    for shortage in @new_shortages(:member(member), edit named) {
       blockers.push(:cannot_drain(@members[member].id, shortage))
     }
   }
@@ -99,27 +99,27 @@ fn Rollout.drain_blockers(self, domain: Size) -> List<Blocker<M>> {
 
 fn Rollout.temporary_blockers(self) -> List<Blocker<M>> {
   claim every blocker in result { blocker is not :soaking(_, _) }
-  claim every node in @fleet.temporaries {
-    if @fleet.nodes[node].condition.step is none and @fleet.is_needed(node) {
+  claim every number in @fleet.temporaries {
+    if @fleet.substitutes[number].condition.step is none and @fleet.is_needed(:temporary(number)) {
       not result.is_empty()
     }
   }
 
   var blockers = List<Blocker<M>>(), named = Set<Size>()
-  for node in @fleet.temporaries {
+  for number in @fleet.temporaries {
     invariant if blockers.is_empty() {
       named.is_empty() and every seen in @fleet.temporaries {
         _rest.has(seen)
-          or @fleet.nodes[seen].condition.step is not none
-          or not @fleet.is_needed(seen)
+          or @fleet.substitutes[seen].condition.step is not none
+          or not @fleet.is_needed(:temporary(seen))
       }
     }
 
-    state = @condition(node)
+    state = @fleet.substitutes[number].condition
     if state.step is not none { continue }
-    if state.health is none { blockers.push(:awaiting_temporary_report(@temporary(node))) }
-    for shortage in @new_shortages(node, edit named) {
-      blockers.push(:cannot_retire(@temporary(node), shortage))
+    if state.health is none { blockers.push(:awaiting_temporary_report(Temporary(number))) }
+    for shortage in @new_shortages(:temporary(number), edit named) {
+      blockers.push(:cannot_retire(Temporary(number), shortage))
     }
   }
 
@@ -127,13 +127,13 @@ fn Rollout.temporary_blockers(self) -> List<Blocker<M>> {
 }
 
 // Describes the groups that can't spare the member and aren't in `named`, and adds them to it.
-fn Rollout.new_shortages(self, node: Size, edit named: Set<Size>) -> List<Shortage<M>> {
+fn Rollout.new_shortages(self, node: NodeId, edit named: Set<Size>) -> List<Shortage<M>> {
   claim if result.is_empty() and (old named).is_empty() {
     named.is_empty() and not @fleet.is_needed(node)
   }
 
   var shortages = List<Shortage<M>>()
-  groups = @fleet.nodes[node].groups
+  groups = @fleet.node(node).groups
   for group in groups {
     invariant if shortages.is_empty() and (old named).is_empty() {
       named.is_empty()

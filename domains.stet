@@ -68,7 +68,7 @@ fn Rollout.update_soak(edit self, now: Moment) {
 
 fn Rollout.set_soak(edit self, soak: Soak) {
   proved require soak is :not_started or every at, member in @members {
-    @fleet.nodes[at].condition.step is none and not (member.is_watched and soak is :over)
+    @fleet.members[at].condition.step is none and not (member.is_watched and soak is :over)
   }
 
   if edit @visit is some(visit) { visit.soak = soak }
@@ -92,7 +92,7 @@ fn Rollout.is_finished(self, domain: Size) -> Bool {
 fn Rollout.detour_from(self, domain: Size) -> Size? {
   is_stuck = @domains[domain].members.all(member => match @stage(member) {
     :done | :failed => true
-    :waiting => not @fleet.can_start(member, :drain)
+    :waiting => not @fleet.can_start(:member(member), :drain)
     :queued | :changing | :settling => false
   })
 
@@ -110,8 +110,8 @@ fn Rollout.can_repair(self, member: Size) -> Bool {
   if state.is_available() { return false }
   match @stage(member) {
     :queued | :changing => true
-    :waiting =>
-      (@is_rolling_back() or @members[member].version is none) and @fleet.can_start(member, :drain)
+    :waiting => (@is_rolling_back() or @members[member].version is none)
+      and @fleet.can_start(:member(member), :drain)
     :settling | :done | :failed => false
   }
 }

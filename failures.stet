@@ -39,7 +39,7 @@ fn Rollout.note_failure(edit self, take failure: Failure<M, V>, response: Respon
 fn Rollout.note_failure_of(edit self, step: Size, take failure: Failure<M, V>) {
   claim identical(@failures, old @failures + [old failure]) and identical(@overdue, old @overdue)
 
-  if @is_temporary(@fleet.steps[step].node) {
+  if @fleet.steps[step].node is :temporary(_) {
     // This says nothing about the target version, so a rollback wouldn't help.
     @note_failure(failure, :pause)
   } else if @is_superseded(step) {
@@ -51,12 +51,12 @@ fn Rollout.note_failure_of(edit self, step: Size, take failure: Failure<M, V>) {
 }
 
 fn Rollout.note_failed_step(edit self, step: Size) {
-  node = @fleet.steps[step].node
-  if @is_temporary(node) {
-    @substitutes[node - @members.size].has_failed = true
-  } else if not @is_superseded(step) {
-    @members[node].has_failed = true
-    @members[node].has_lost_place = true
+  match @fleet.steps[step].node {
+    :temporary(number) => @substitutes[number].has_failed = true
+    :member(at) => if not @is_superseded(step) {
+      @members[at].has_failed = true
+      @members[at].has_lost_place = true
+    }
   }
 
   // If it timed out first, it has been counted already.

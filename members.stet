@@ -32,7 +32,7 @@ fn Rollout.stage(self, member: Size) -> Stage {
   if @members[member].is_watched and not state.is_available() { :settling } else { :done }
 }
 
-fn Rollout.condition(self, node: Size) -> Condition { @fleet.nodes[node].condition }
+fn Rollout.condition(self, member: Size) -> Condition { @fleet.members[member].condition }
 
 // Gives each drained member its next step. They're already out of service, so no group loses by it.
 fn Rollout.continue_drained(edit self, domain: Size, now: Moment) {
@@ -79,7 +79,7 @@ fn Rollout.drain_waiting(edit self, domain: Size, now: Moment) {
     invariant @fleet.steps.size > old @fleet.steps.size
       or (identical(self, old self)
         and openings == @openings(domain)
-        and every tried in waiting[..at] { @fleet.is_needed(tried) })
+        and every tried in waiting[..at] { @fleet.is_needed(:member(tried)) })
 
     if openings <= 0 { return }
     if @start_member(member, :drain, now) { openings -= 1 }
@@ -90,10 +90,10 @@ fn Rollout.drain_waiting(edit self, domain: Size, now: Moment) {
 fn Rollout.start_member(edit self, member: Size, kind: Kind, now: Moment) -> Bool {
   proved require member < @members.size and @is_changing(@members[member].domain)
   claim @only_starts_steps(old self, now) and @visit == old @visit
-  claim result == (old @fleet).can_start(member, kind)
+  claim result == (old @fleet).can_start(:member(member), kind)
   claim if result { @fleet.steps.size > old @fleet.steps.size } else { identical(self, old self) }
 
-  if not @fleet.start(@to_issue(member, kind, now)) { return false }
+  if not @fleet.start(@to_issue(:member(member), kind, now)) { return false }
   @members[member].is_watched = true
   @members[member].has_lost_place = false
   true
@@ -120,9 +120,10 @@ fn Rollout.openings(self, domain: Size) -> Int {
 
 fn Rollout.update_version(edit self, step: Size, outcome: Outcome) {
   issued = @fleet.steps[step]
+  :member(at) = issued.node else return
   match (issued.kind, outcome) {
-    (:update, :succeeded) => @members[issued.node].version = @version_for(step)
-    (:update | :verify, :failed) => @members[issued.node].version = none
+    (:update, :succeeded) => @members[at].version = @version_for(step, at)
+    (:update | :verify, :failed) => @members[at].version = none
     (:drain | :add | :retire, _) | (:verify, :succeeded) => {}
   }
 }

@@ -39,7 +39,7 @@ pub fn Rollout.new(plan: Plan<M, V>) -> Rollout<M, V> fails PlanError {
   claim if succeeds { result.follows(plan) }
   claim if succeeds {
     result.overdue.is_empty()
-      and every node in result.fleet.nodes { node.condition == Condition {} }
+      and every node in result.fleet.members { node.condition == Condition {} }
   }
 
   var members = List<Tracked<M, V>>(), positions = Map<M, Size>()

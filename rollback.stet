@@ -24,9 +24,9 @@ fn Rollout.is_superseded(self, step: Size) -> Bool {
   @is_rolling_back() and not @is_rollback_step(step)
 }
 
-// The version that a step installs or checks.
-fn Rollout.version_for(self, step: Size) -> V {
-  if @is_rollback_step(step) { @members[@fleet.steps[step].node].original } else { @target }
+// The version that a member's step installs or checks.
+fn Rollout.version_for(self, step: Size, member: Size) -> V {
+  if @is_rollback_step(step) { @members[member].original } else { @target }
 }
 
 fn Rollout.runs_goal(self, member: Size) -> Bool {

@@ -7,7 +7,7 @@ pub module
 part plan, policy, steps, members, domains, failures, rollback, surge, blockers, words, rules
 
 import ./core/condition { Condition, Kind }
-import ./core/fleet { Fleet, Issued, available_in }
+import ./core/fleet { Fleet, Issued, Node, NodeId }
 
 pub type Health = condition.Health
 pub type Outcome = condition.Outcome
@@ -16,7 +16,7 @@ pub type Outcome = condition.Outcome
 pub type Rollout<M: Key + Copy + Owned, V: Equal + Copy + Owned> {
   target: V,
   policy: Policy,
-  // A member has the same position here as its node has in the fleet.
+  // A member has the same position here as in the fleet, and so does a substitute.
   members: List<Tracked<M, V>>,
   positions: Map<M, Size>,
   // This has an entry for every temporary member so far.
@@ -36,7 +36,7 @@ pub type Rollout<M: Key + Copy + Owned, V: Equal + Copy + Owned> {
   overdue: Set<Size> = Set(),
   first_rollback_step: Size? = none,
 }
-  claim @members.size == @fleet.permanent_count
+  claim @members.size == @fleet.members.size
   claim are_sorted_into(@members, @domains)
   claim if @visit is some(visit) { visit.domain < @domains.size }
   claim every domain in @upcoming { domain < @domains.size }
@@ -48,19 +48,16 @@ pub type Rollout<M: Key + Copy + Owned, V: Equal + Copy + Owned> {
   }
 
   // A temporary member is counted for the same groups as the member that it's like.
-  claim @fleet.nodes.size == @members.size + @substitutes.size
+  claim @substitutes.size == @fleet.substitutes.size
   claim every number, substitute in @substitutes {
     substitute.member < @members.size
-      and identical(
-        @fleet.nodes[@members.size + number].groups,
-        @fleet.nodes[substitute.member].groups,
-      )
+      and identical(@fleet.substitutes[number].groups, @fleet.members[substitute.member].groups)
   }
 
   // Only one domain is changed at a time. A member is watched from its first step until its domain
   // has soaked, and no soak runs while a step is in flight.
   claim every at, member in @members {
-    if @fleet.nodes[at].condition.step is not none {
+    if @fleet.members[at].condition.step is not none {
       member.is_watched and @visit?.soak == :not_started
     }
   }
@@ -135,7 +132,8 @@ pub fn Rollout.next(edit self, now: Moment) -> Decision<M, V> {
   claim every step in result.steps {
     issued = @fleet.steps[Int(step.id)]
     step.deadline == now + @time_allowed(issued.kind) and match step.action {
-      :update(_, version) | :verify(_, version) => identical(version, @goal(issued.node))
+      :update(_, version) | :verify(_, version) =>
+        issued.node is :member(at) and identical(version, @goal(at))
       :add(_, like, version) => any member in @members {
         identical(member.id, like) and identical(member.original, version)
       }
@@ -152,17 +150,13 @@ pub fn Rollout.next(edit self, now: Moment) -> Decision<M, V> {
   // No group falls below its required count, or any further below it, unless reports expire.
   claim @fleet.required == old @fleet.required and @fleet.surge == old @fleet.surge
   claim @policy.max_report_age is not none or every group, required in @fleet.required {
-    available_in(@fleet.nodes, group) >= min(required, available_in(old @fleet.nodes, group))
+    @fleet.available_in(group) >= min(required, (old @fleet).available_in(group))
   }
 
   // Those counts rest on no report that's dated too far from now, either way, and all else that's
   // known of a member stands.
-  claim every at, node in old @fleet.nodes {
-    before = node.condition
-    after = @fleet.nodes[at].condition
-    health = if @is_out_of_date(before, now) { none } else { before.health }
-    after == Condition { ..before, health, step: after.step }
-  }
+  claim @keeps_current_reports(@fleet.members, old @fleet.members, now)
+  claim @keeps_current_reports(@fleet.substitutes, old @fleet.substitutes, now)
 
   claim if @is_paused { result.steps.is_empty() }
 
@@ -260,10 +254,7 @@ pub fn Rollout.record(edit self, id: StepId, outcome: Outcome, now: Moment) fail
   // A first result changes what's known of the step's own member, and of no other.
   claim if succeeds and (old @fleet).is_running(Int(id)) {
     issued = @fleet.steps[Int(id)]
-    after = Condition.after_result(issued.kind, outcome, now)
-    every at, node in old @fleet.nodes {
-      @fleet.nodes[at].condition == if at == issued.node { after } else { node.condition }
-    }
+    @fleet.only_sets(old @fleet, issued.node, Condition.after_result(issued.kind, outcome, now))
   }
 
   // A first result at or after the deadline adds one timeout, unless `next` has listed it already.
@@ -296,19 +287,15 @@ pub fn Rollout.report(edit self, member: M, health: Health, seen_at: Moment, now
     fails NotFound {
   // The report is about that member, and no other.
   claim fails == not (old @positions).has(member)
-  claim every node, before in old @fleet.nodes {
-    @fleet.nodes[node].condition
-      == if @positions.get(member) == node {
-        before.condition.after_report(health, seen_at, now, @policy.max_report_age)
-      } else {
-        before.condition
-      }
+  claim if fails { identical(self, old self) }
+  claim if @positions.get(member) is some(at) {
+    @only_takes_report(old self, :member(at), health, seen_at, now)
   }
 
   // A verified member that's unhealthy before its soak is over is a failure, and the soak restarts.
   // That's so even if a later report of its health came first.
   claim if @positions.get(member) is some(at) and @members.get(at)?.is_watched == true {
-    was_ill = @fleet.nodes[at].condition.health == :unhealthy
+    was_ill = @fleet.members[at].condition.health == :unhealthy
       or (health is :unhealthy and (old self).is_since_last_step(at, seen_at, now))
 
     if (old self).serves_goal(at) and was_ill {
@@ -325,7 +312,7 @@ pub fn Rollout.report(edit self, member: M, health: Health, seen_at: Moment, now
 
   // Short of that, a healthy member that stays so leaves the soak alone. It's never a failure.
   claim if @positions.get(member) is some(at) and health is :healthy {
-    if (old @fleet).nodes.get(at)?.condition.health == :healthy {
+    if (old @fleet).members.get(at)?.condition.health == :healthy {
       identical(@failures, old @failures)
         and (@visit == old @visit or (old self).was_silent_in_soak(at, min(seen_at, now)))
     }
@@ -333,7 +320,7 @@ pub fn Rollout.report(edit self, member: M, health: Health, seen_at: Moment, now
 
   position = @position_of(member)
   was_silent = @has_gap_in_soak(position, min(seen_at, now))
-  @fleet.report(position, health, seen_at, now, @policy.max_report_age)
+  @fleet.report(:member(position), health, seen_at, now, @policy.max_report_age)
   @note_lapse(position, @condition(position).has_lapsed(health, seen_at, now), was_silent)
 }
 

@@ -17,7 +17,7 @@ internal spec fn Rollout.follows(self, plan: Plan<M, V>) -> Bool {
     })
     and every at, member in plan.members {
       every number, group in plan.groups {
-        @fleet.nodes[at].groups.has(number) == group.members.has(member.id)
+        @fleet.members[at].groups.has(number) == group.members.has(member.id)
       }
     }
 }
@@ -54,15 +54,17 @@ spec fn Rollout.is_faithful(self, step: Step<M, V>, issued: Issued) -> Bool {
     :update(member, _) => issued.kind is :update and @is_member_at(issued.node, member)
     :verify(member, _) => issued.kind is :verify and @is_member_at(issued.node, member)
     :add(id, like, _) => issued.kind is :add
-      and issued.node == @members.size + Int(id)
+      and issued.node is :temporary(number)
+      and number == Int(id)
       and @substitutes.get(Int(id)) is some(substitute)
-      and @is_member_at(substitute.member, like)
-    :retire(id) => issued.kind is :retire and issued.node == @members.size + Int(id)
+      and @is_member_at(:member(substitute.member), like)
+    :retire(id) =>
+      issued.kind is :retire and issued.node is :temporary(number) and number == Int(id)
   }
 }
 
-spec fn Rollout.is_member_at(self, node: Int, member: M) -> Bool {
-  0 <= node < @members.size and identical(@members[node].id, member)
+spec fn Rollout.is_member_at(self, node: NodeId, member: M) -> Bool {
+  node is :member(at) and at < @members.size and identical(@members[at].id, member)
 }
 
 spec fn Rollout.time_allowed(self, kind: Kind) -> Duration {
@@ -80,6 +82,30 @@ spec fn Rollout.is_out_of_date(self, state: Condition, now: Moment) -> Bool {
   age = @policy.max_report_age else return false
   (state.reported_at is some(date) and not now - age <= date <= now + age)
     or (state.as_of is some(date) and not now - age <= date <= now + age)
+}
+
+// Whether the nodes have lost just the reports that are out of date, though they may have new
+// steps.
+spec fn Rollout.keeps_current_reports(self, nodes: [Node], before: [Node], now: Moment) -> Bool {
+  nodes.size >= before.size and every at, node in before {
+    after = nodes[at].condition
+    health = if @is_out_of_date(node.condition, now) { none } else { node.condition.health }
+    after == Condition { ..node.condition, health, step: after.step }
+  }
+}
+
+// Whether that one node has been given the report, and every other is as it was.
+spec fn Rollout.only_takes_report(
+  self,
+  before: Rollout<M, V>,
+  id: NodeId,
+  health: Health,
+  seen_at: Moment,
+  now: Moment,
+) -> Bool {
+  node = before.fleet.get(id) else return false
+  after = node.condition.after_report(health, seen_at, now, @policy.max_report_age)
+  @fleet.only_sets(before.fleet, id, after)
 }
 
 // Whether just the steps that were late have been marked, each with one new failure.
@@ -124,7 +150,7 @@ spec fn Rollout.has_work_or_soak(self) -> Bool {
 spec fn Rollout.is_blocked(self) -> Bool {
   visit = @visit
     else return @upcoming.is_empty()
-      and every node in @fleet.temporaries { not @could_retire(node) }
+      and every number in @fleet.temporaries { not @could_retire(number) }
 
   visit.soak is :until(_) or any member in @domains[visit.domain].members {
     @stage(member) is not :done | :failed
@@ -135,18 +161,20 @@ spec fn Rollout.is_blocked(self) -> Bool {
 
 spec fn Rollout.could_continue(self, member: Size, domain: Size) -> Bool {
   match @stage(member) {
-    :changing => @fleet.nodes[member].condition.step is none
+    :changing => @fleet.members[member].condition.step is none
     :queued => @openings(domain) > 0
     else => false
   }
 }
 
 spec fn Rollout.could_drain(self, member: Size, domain: Size) -> Bool {
-  @stage(member) is :waiting and @openings(domain) > 0 and not @fleet.is_needed(member)
+  @stage(member) is :waiting and @openings(domain) > 0 and not @fleet.is_needed(:member(member))
 }
 
-spec fn Rollout.could_retire(self, node: Size) -> Bool {
-  @visit is none and @fleet.nodes[node].condition.step is none and not @fleet.is_needed(node)
+spec fn Rollout.could_retire(self, number: Size) -> Bool {
+  @visit is none
+    and @fleet.substitutes[number].condition.step is none
+    and not @fleet.is_needed(:temporary(number))
 }
 
 // Whether this is the current domain, and it hasn't begun to soak.
@@ -188,7 +216,7 @@ spec fn Rollout.only_starts_steps(self, before: Rollout<M, V>, now: Moment) -> B
 // Whether the member is in service on the version that it should have, and hasn't failed.
 spec fn Rollout.serves_goal(self, at: Int) -> Bool {
   member = @members.get(at) else return false
-  state = @fleet.nodes[at].condition
+  state = @fleet.members[at].condition
   state.service is :serving
     and state.step is none
     and not member.has_failed
@@ -197,14 +225,14 @@ spec fn Rollout.serves_goal(self, at: Int) -> Bool {
 
 // Whether a report was seen no earlier than the result of the member's latest step.
 spec fn Rollout.is_since_last_step(self, at: Int, seen_at: Moment, now: Moment) -> Bool {
-  @fleet.nodes[at].condition.changed_at is some(ended) and ended <= seen_at and ended <= now
+  @fleet.members[at].condition.changed_at is some(ended) and ended <= seen_at and ended <= now
 }
 
 // Whether the member's latest report ran out before `time`, and before the end of a running soak.
 spec fn Rollout.was_silent_in_soak(self, at: Int, time: Moment) -> Bool {
   age = @policy.max_report_age else return false
   some(:until(end)) = @visit?.soak else return false
-  state = @fleet.nodes[at].condition
+  state = @fleet.members[at].condition
   (state.reported_at is some(date) and date + age < time and date + age < end)
     or (state.as_of is some(date) and date + age < time and date + age < end)
 }
@@ -214,7 +242,7 @@ spec fn Rollout.goal(self, at: Int) -> V {
 }
 
 spec fn Rollout.is_unconfirmed(self, at: Int) -> Bool {
-  @serves_goal(at) and @fleet.nodes[at].condition.health != :healthy
+  @serves_goal(at) and @fleet.members[at].condition.health != :healthy
 }
 
 // The rest are for proved.stet, which can't read the rollout's fields.
@@ -225,7 +253,7 @@ internal spec fn Rollout.is_running(self, step: Int) -> Bool { @fleet.is_running
 // The position in the plan of the member that a step is for, or none if that's a temporary one.
 internal spec fn Rollout.member_for(self, step: Int) -> Size? {
   issued = try @fleet.steps.get(step)
-  if issued.node < @members.size { issued.node } else { none }
+  if issued.node is :member(at) { at } else { none }
 }
 
 // Whether the member's domain has yet to soak, and no soak that's running ends before `time`.

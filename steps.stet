@@ -34,9 +34,13 @@ pub fn Rollout.in_flight(self) -> List<Step<M, V>> {
 fn Rollout.steps_in_flight(self) -> List<Size> {
   claim every step: Size { result.has(step) == @fleet.is_running(step) }
 
-  var nodes = @fleet.temporaries.keys()
-  if @visit is some(visit) { nodes.extend(@domains[visit.domain].members) }
-  nodes.filter_map(node => @condition(node).step).sorted()
+  var steps =
+    @fleet.temporaries.keys().filter_map(number => @fleet.substitutes[number].condition.step)
+  if @visit is some(visit) {
+    steps.append(@domains[visit.domain].members.filter_map(member => @condition(member).step))
+  }
+
+  steps.sorted()
 }
 
 fn Rollout.describe(self, step: Size) -> Step<M, V> {
@@ -44,20 +48,21 @@ fn Rollout.describe(self, step: Size) -> Step<M, V> {
 }
 
 fn Rollout.action(self, step: Size) -> Action<M, V> {
-  node = @fleet.steps[step].node
-  match @fleet.steps[step].kind {
-    :drain => :drain(@members[node].id)
-    :update => :update(@members[node].id, @version_for(step))
-    :verify => :verify(@members[node].id, @version_for(step))
+  issued = @fleet.steps[step]
+  match (issued.kind, issued.node) {
+    (:drain, :member(at)) => :drain(@members[at].id)
+    (:update, :member(at)) => :update(@members[at].id, @version_for(step, at))
+    (:verify, :member(at)) => :verify(@members[at].id, @version_for(step, at))
     // It gets the version that's known to work, so a rollback never has to change it.
-    :add => {
-      like = @members[@substitute(node).member]
-      :add(@temporary(node), like.id, like.original)
+    (:add, :temporary(number)) => {
+      like = @members[@substitutes[number].member]
+      :add(Temporary(number), like.id, like.original)
     }
-    :retire => :retire(@temporary(node))
+    (:retire, :temporary(number)) => :retire(Temporary(number))
+    else => panic("each kind of step is for just one kind of member")
   }
 }
 
-fn Rollout.to_issue(self, node: Size, kind: Kind, now: Moment) -> Issued {
+fn Rollout.to_issue(self, node: NodeId, kind: Kind, now: Moment) -> Issued {
   Issued { node, kind, deadline: now + @policy.timeouts.of(kind) }
 }

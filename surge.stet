@@ -17,23 +17,20 @@ pub fn Rollout.report_temporary(
   now: Moment,
 ) fails NotFound {
   claim fails == not 0 <= Int(temporary) < old @substitutes.size
-  claim every node, before in old @fleet.nodes {
-    @fleet.nodes[node].condition
-      == if succeeds and node == @members.size + Int(temporary) {
-        before.condition.after_report(health, seen_at, now, @policy.max_report_age)
-      } else {
-        before.condition
-      }
+  claim if fails { identical(self, old self) }
+  claim if succeeds {
+    @only_takes_report(old self, :temporary(Int(temporary)), health, seen_at, now)
   }
 
   number = Int(temporary)
   if not 0 <= number < @substitutes.size { fail :temporary }
-  node = @members.size + number
-  @fleet.report(node, health, seen_at, now, @policy.max_report_age)
+  @fleet.report(:temporary(number), health, seen_at, now, @policy.max_report_age)
 
-  state = @condition(node)
+  state = @fleet.substitutes[number].condition
   is_in_service = state.service is :serving and state.step is none
-  if is_in_service and state.has_lapsed(health, seen_at, now) and not @substitute(node).has_failed {
+  if is_in_service
+      and state.has_lapsed(health, seen_at, now)
+      and not @substitutes[number].has_failed {
     @substitutes[number].has_failed = true
     @note_failure(:temporary_unhealthy(temporary), :pause)
   }
@@ -41,13 +38,8 @@ pub fn Rollout.report_temporary(
 
 // Returns the temporary members that may exist now, including any being added or retired.
 pub fn Rollout.temporaries(self) -> List<Temporary> {
-  @fleet.temporaries.map(node => @temporary(node)).sorted()
+  @fleet.temporaries.map(number => Temporary(number)).sorted()
 }
-
-// The fleet keeps the temporary members' nodes after the others.
-fn Rollout.is_temporary(self, node: Size) -> Bool { node >= @members.size }
-fn Rollout.temporary(self, node: Size) -> Temporary { Temporary(node - @members.size) }
-fn Rollout.substitute(self, node: Size) -> Substitute { @substitutes[node - @members.size] }
 
 // Gives each waiting member the temporaries that it needs, if the surge limit allows all of them.
 // Fewer would be no use to it, and might be just what another member needs.
@@ -71,7 +63,7 @@ fn Rollout.add_temporaries(edit self, domain: Size, now: Moment) {
 
     // Set this member's room aside, so that the next doesn't count on it too.
     change = needed - Int(@condition(member).is_available())
-    for group in @fleet.nodes[member].groups { expected.get_or_insert(group, 0) += change }
+    for group in @fleet.members[member].groups { expected.get_or_insert(group, 0) += change }
     openings -= 1
   }
 }
@@ -79,15 +71,15 @@ fn Rollout.add_temporaries(edit self, domain: Size, now: Moment) {
 // Counts the temporary members that are on their way into each group.
 fn Rollout.arriving(self) -> Map<Size, Int> {
   var counts = Map<Size, Int>()
-  for node in @fleet.temporaries {
-    state = @condition(node)
+  for number in @fleet.temporaries {
+    state = @fleet.substitutes[number].condition
     is_arriving = match state.step {
       some(step) => @fleet.steps[step].kind is :add
-      none => not @substitute(node).has_failed and not state.is_available()
+      none => not @substitutes[number].has_failed and not state.is_available()
     }
 
     if is_arriving {
-      for group in @fleet.nodes[node].groups { counts.increment(group) }
+      for group in @fleet.substitutes[number].groups { counts.increment(group) }
     }
   }
 
@@ -97,8 +89,8 @@ fn Rollout.arriving(self) -> Map<Size, Int> {
 // `expected` has the changes to the groups' counts that are already arranged.
 fn Rollout.temporaries_needed(self, member: Size, expected: Map<Size, Int>) -> Int {
   var needed = 0
-  for group in @fleet.nodes[member].groups {
-    needed = max(needed, @fleet.shortfall(member, group) - (expected.get(group) else 0))
+  for group in @fleet.members[member].groups {
+    needed = max(needed, @fleet.shortfall(:member(member), group) - (expected.get(group) else 0))
   }
 
   needed
@@ -108,20 +100,23 @@ fn Rollout.temporaries_needed(self, member: Size, expected: Map<Size, Int>) -> I
 fn Rollout.retire_temporaries(edit self, now: Moment) {
   claim @only_starts_steps(old self, now) and @visit == old @visit
   claim @fleet.steps.size > old @fleet.steps.size
-    or (identical(self, old self) and every node in @fleet.temporaries { not @could_retire(node) })
+    or (identical(self, old self)
+      and every number in @fleet.temporaries { not @could_retire(number) })
 
-  nodes = @fleet.temporaries.keys()
-  for at, node in nodes {
+  numbers = @fleet.temporaries.keys()
+  for at, number in numbers {
     invariant @only_starts_steps(old self, now) and @visit == old @visit
     invariant @fleet.steps.size > old @fleet.steps.size
-      or (identical(self, old self) and every tried in nodes[..at] { not @could_retire(tried) })
+      or (identical(self, old self) and every tried in numbers[..at] { not @could_retire(tried) })
 
-    if not @is_reserved(node) { _ = @fleet.start(@to_issue(node, :retire, now)) }
+    if not @is_reserved(number) {
+      _ = @fleet.start(@to_issue(:temporary(number), :retire, now))
+    }
   }
 }
 
 // Whether the member that this temporary one was added for has yet to use it.
-fn Rollout.is_reserved(self, node: Size) -> Bool {
-  Substitute { member, has_failed } = @substitute(node)
+fn Rollout.is_reserved(self, number: Size) -> Bool {
+  Substitute { member, has_failed } = @substitutes[number]
   not has_failed and @visit?.domain == @members[member].domain and @stage(member) is :waiting
 }

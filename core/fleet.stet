@@ -4,13 +4,16 @@
 
 import ./condition { Condition, Health, Kind, Outcome }
 
+// Permanent and temporary members are numbered separately, so that either kind can be added.
+pub type NodeId = member(Size) | temporary(Size)
+
 pub data Node { groups: Set<Size>, condition: Condition = Condition {} }
-pub data Issued { node: Size, kind: Kind, deadline: Moment }
+pub data Issued { node: NodeId, kind: Kind, deadline: Moment }
 
 pub type Fleet {
-  // The permanent members come first. A temporary one keeps its place after it's retired.
-  pub readonly nodes: List<Node>,
-  pub readonly permanent_count: Size,
+  pub readonly members: List<Node>,
+  // Every temporary member so far. One keeps its place after it's retired.
+  pub readonly substitutes: List<Node> = [],
   // The temporary members that haven't been retired.
   pub readonly temporaries: Set<Size> = Set(),
   pub readonly surge: Size,
@@ -20,37 +23,72 @@ pub type Fleet {
   pub readonly required: List<Size>,
   pub readonly available: List<Int>,
 }
-  claim @permanent_count <= @nodes.size
   claim @temporaries.size <= @surge
-  claim every node in @temporaries { @permanent_count <= node < @nodes.size }
-  claim every node in @permanent_count..@nodes.size {
-    @temporaries.has(node) or @nodes[node].condition.is_gone()
+  claim every number in @temporaries { number < @substitutes.size }
+  claim every number, node in @substitutes {
+    if @temporaries.has(number) {
+      node.condition.service is not :retired
+    } else {
+      node.condition.is_gone()
+    }
   }
-  claim every at, node in @nodes {
-    if node.condition.step is some(step) { @steps.get(step)?.node == at }
+  claim every at, node in @members {
+    if node.condition.step is some(step) { @steps.get(step)?.node == :member(at) }
+  }
+  claim every number, node in @substitutes {
+    if node.condition.step is some(step) { @steps.get(step)?.node == :temporary(number) }
   }
   claim every step in @steps {
-    step.node < @nodes.size and (step.kind is not :retire or step.node >= @permanent_count)
+    match step.node {
+      :member(at) => at < @members.size and step.kind is :drain | :update | :verify
+      :temporary(number) => number < @substitutes.size
+    }
   }
-  claim every at, node in @nodes {
-    if at < @permanent_count or @temporaries.has(at) { node.condition.service is not :retired }
-  }
+  claim every node in @members { node.condition.service is not :retired }
   claim @available.size == @required.size
-  claim every group in 0..@available.size { @available[group] == available_in(@nodes, group) }
+  claim every group in 0..@available.size { @available[group] == @available_in(group) }
   claim every method { @keeps_groups(old self) }
 
 // The count that the required one is compared with.
-pub spec fn available_in(nodes: [Node], group: Int) -> Int {
+pub spec fn Fleet.available_in(self, group: Int) -> Int {
+  count_available(@members, group) + count_available(@substitutes, group)
+}
+
+spec fn count_available(nodes: [Node], group: Int) -> Int {
   nodes.count(node => node.groups.has(group) and node.condition.is_available())
+}
+
+pub spec fn Fleet.get(self, id: NodeId) -> Node? {
+  match id {
+    :member(at) => @members.get(at)
+    :temporary(number) => @substitutes.get(number)
+  }
 }
 
 // Whether the limits are the same as before, and each member is in the same groups.
 pub spec fn Fleet.keeps_groups(self, before: Fleet) -> Bool {
   @required == before.required
     and @surge == before.surge
-    and @permanent_count == before.permanent_count
-    and @nodes.size >= before.nodes.size
-    and every at, node in before.nodes { identical(@nodes[at].groups, node.groups) }
+    and @members.size == before.members.size
+    and have_same_groups(@members, before.members)
+    and have_same_groups(@substitutes, before.substitutes)
+}
+
+spec fn have_same_groups(nodes: [Node], before: [Node]) -> Bool {
+  nodes.size >= before.size
+    and every at, node in before { identical(nodes[at].groups, node.groups) }
+}
+
+// Whether that one node now has this condition, and every other is as it was.
+pub spec fn Fleet.only_sets(self, before: Fleet, id: NodeId, condition: Condition) -> Bool {
+  @members.size == before.members.size
+    and @substitutes.size == before.substitutes.size
+    and (every at, node in before.members {
+      @members[at].condition == if id == :member(at) { condition } else { node.condition }
+    })
+    and every at, node in before.substitutes {
+      @substitutes[at].condition == if id == :temporary(at) { condition } else { node.condition }
+    }
 }
 
 // Whether the only news since `before` is some steps that were started, and were safe.
@@ -59,22 +97,27 @@ pub spec fn Fleet.safely_follows(self, before: Fleet) -> Bool {
     and (every group in 0..@required.size {
       @available[group] >= min(@required[group], before.available[group])
     })
-    and (every at, node in before.nodes {
-      step = @nodes[at].condition.step
-      @nodes[at].condition == Condition { ..node.condition, step: node.condition.step else step }
-    })
+    and only_gain_steps(@members, before.members)
+    and only_gain_steps(@substitutes, before.substitutes)
     and before.steps.is_prefix_of(@steps)
     and (every step in 0..before.steps.size { @is_running(step) == before.is_running(step) })
     and every step in before.steps.size..@steps.size { @is_safely_in_flight(step) }
 }
 
-// Whether the member may be serving, and one of its groups would be short without it.
-pub spec fn Fleet.is_needed(self, at: Int) -> Bool {
-  any group in 0..@required.size { @is_needed_by(at, group) }
+spec fn only_gain_steps(nodes: [Node], before: [Node]) -> Bool {
+  nodes.size >= before.size and every at, node in before {
+    step = nodes[at].condition.step
+    nodes[at].condition == Condition { ..node.condition, step: node.condition.step else step }
+  }
 }
 
-pub spec fn Fleet.is_needed_by(self, at: Int, group: Int) -> Bool {
-  node = @nodes.get(at) else return false
+// Whether the member may be serving, and one of its groups would be short without it.
+pub spec fn Fleet.is_needed(self, id: NodeId) -> Bool {
+  any group in 0..@required.size { @is_needed_by(id, group) }
+}
+
+pub spec fn Fleet.is_needed_by(self, id: NodeId, group: Int) -> Bool {
+  node = @get(id) else return false
   0 <= group < @required.size
     and node.groups.has(group)
     and node.condition.health != :unhealthy
@@ -84,87 +127,116 @@ pub spec fn Fleet.is_needed_by(self, at: Int, group: Int) -> Bool {
 // This is `is_in_flight` for any number, whether or not it's a step's.
 pub spec fn Fleet.is_running(self, step: Int) -> Bool {
   issued = @steps.get(step) else return false
-  @nodes.get(issued.node) is some(node) and node.condition.step == step
+  @get(issued.node) is some(node) and node.condition.step == step
 }
 
 pub spec fn Fleet.is_safely_in_flight(self, step: Int) -> Bool {
   issued = @steps.get(step) else return false
-  node = @nodes.get(issued.node) else return false
+  node = @get(issued.node) else return false
   node.condition.step == step and match issued.kind {
     // A member that may be serving is only taken from groups that have enough without it.
     :drain | :retire => node.condition.health == :unhealthy or every group in 0..@required.size {
       if node.groups.has(group) { @available[group] >= @required[group] }
     }
     :update | :verify => node.condition.service == :drained
-    :add => issued.node >= @permanent_count and node.condition.service == :uncertain
+    :add => issued.node is :temporary(_) and node.condition.service == :uncertain
   }
 }
 
 // `memberships` has each member's groups.
 pub fn Fleet.new(take required: List<Size>, memberships: [Set<Size>], surge: Size = 0) -> Fleet {
   claim result.required == old required and result.surge == surge
-  claim result.nodes.size == memberships.size and result.permanent_count == memberships.size
-  claim every at, node in result.nodes { identical(node.groups, memberships[at]) }
-  claim every node in result.nodes { node.condition == Condition {} }
+  claim result.members.size == memberships.size and result.substitutes.is_empty()
+  claim every at, node in result.members { identical(node.groups, memberships[at]) }
+  claim every node in result.members { node.condition == Condition {} }
 
-  nodes = memberships.map(groups => Node { groups })
+  members = memberships.map(groups => Node { groups })
   available = List.filled(required.size, 0)
-  Fleet { nodes, permanent_count: memberships.size, surge, required, available }
+  Fleet { members, surge, required, available }
+}
+
+pub fn Fleet.node(self, id: NodeId) -> read Node {
+  match id {
+    :member(at) => @members[at]
+    :temporary(number) => @substitutes[number]
+  }
 }
 
 pub fn Fleet.report(
   edit self,
-  node: Size,
+  id: NodeId,
   health: Health,
   seen_at: Moment,
   now: Moment,
   max_age: Duration? = none,
 ) {
-  @set_condition(node, @nodes[node].condition.after_report(health, seen_at, now, max_age))
+  @set_condition(id, @node(id).condition.after_report(health, seen_at, now, max_age))
 }
 
 pub fn Fleet.expire_reports(edit self, now: Moment, max_age: Duration) {
-  claim @nodes.size == old @nodes.size and every at, node in old @nodes {
-    @nodes[at].condition == node.condition.after_expiry(now, max_age)
+  claim have_expired(@members, old @members, @members.size, now, max_age)
+  claim have_expired(@substitutes, old @substitutes, @substitutes.size, now, max_age)
+
+  for at in 0..@members.size {
+    invariant have_expired(@members, old @members, at, now, max_age)
+    invariant have_expired(@substitutes, old @substitutes, 0, now, max_age)
+
+    @expire_report(:member(at), now, max_age)
   }
 
-  for node in 0..@nodes.size {
-    invariant @nodes.size == old @nodes.size and every at, before in old @nodes {
-      @nodes[at].condition
-        == if at < node { before.condition.after_expiry(now, max_age) } else { before.condition }
-    }
+  for number in 0..@substitutes.size {
+    invariant have_expired(@members, old @members, @members.size, now, max_age)
+    invariant have_expired(@substitutes, old @substitutes, number, now, max_age)
 
-    condition = @nodes[node].condition
-    if condition.has_expired(now, max_age) {
-      @set_condition(node, Condition { ..condition, health: none })
-    }
+    @expire_report(:temporary(number), now, max_age)
+  }
+}
+
+// Whether the first `count` nodes have lost their expired reports, and nothing else has changed.
+spec fn have_expired(
+  nodes: [Node],
+  before: [Node],
+  count: Int,
+  now: Moment,
+  age: Duration,
+) -> Bool {
+  nodes.size == before.size and every at, node in before {
+    nodes[at].condition
+      == if at < count { node.condition.after_expiry(now, age) } else { node.condition }
+  }
+}
+
+fn Fleet.expire_report(edit self, id: NodeId, now: Moment, max_age: Duration) {
+  condition = @node(id).condition
+  if condition.has_expired(now, max_age) {
+    @set_condition(id, Condition { ..condition, health: none })
   }
 }
 
 // How many more of a group have to be available before this member can leave it, which is negative
 // if there are some to spare. Taking out a member that's reported unhealthy costs nothing, but one
 // that hasn't reported may well be serving.
-pub fn Fleet.shortfall(self, node: Size, group: Size) -> Int {
-  condition = @nodes[node].condition
+pub fn Fleet.shortfall(self, id: NodeId, group: Size) -> Int {
+  condition = @node(id).condition
   if condition.health is some(:unhealthy) { return 0 }
   @required[group] + Int(condition.is_available()) - @available[group]
 }
 
-pub fn Fleet.can_start(self, node: Size, kind: Kind) -> Bool {
-  condition = @nodes[node].condition
+pub fn Fleet.can_start(self, id: NodeId, kind: Kind) -> Bool {
+  condition = @node(id).condition
   if condition.step is not none or condition.service is :retired { return false }
   match kind {
-    :drain => node < @permanent_count and @can_spare(node)
+    :drain => id is :member(_) and @can_spare(id)
     :update | :verify => condition.service is :drained
-    :retire => @temporaries.has(node) and @can_spare(node)
+    :retire => id is :temporary(number) and @temporaries.has(number) and @can_spare(id)
     :add => false  // Only `add_temporary` starts one.
   }
 }
 
-fn Fleet.can_spare(self, node: Size) -> Bool {
-  claim result == not @is_needed(node)
+fn Fleet.can_spare(self, id: NodeId) -> Bool {
+  claim result == not @is_needed(id)
 
-  @nodes[node].groups.all(group => @shortfall(node, group) <= 0)
+  @node(id).groups.all(group => @shortfall(id, group) <= 0)
 }
 
 // Starts a step if it's safe, and says whether it was.
@@ -177,7 +249,7 @@ pub fn Fleet.start(edit self, step: Issued) -> Bool {
   if not @can_start(step.node, step.kind) { return false }
   number = @steps.size
   @steps.push(step)
-  @set_condition(step.node, Condition { ..@nodes[step.node].condition, step: number })
+  @set_condition(step.node, Condition { ..@node(step.node).condition, step: number })
   true
 }
 
@@ -188,15 +260,15 @@ pub fn Fleet.add_temporary(edit self, like: Size, deadline: Moment) {
   proved require @surge_room() > 0
   claim @safely_follows(old self) and @surge_room() >= (old self).surge_room() - 1
 
-  node = @nodes.size
+  number = @substitutes.size
   condition = Condition { service: :uncertain, step: @steps.size }
-  @nodes.push(Node { groups: @nodes[like].groups, condition })
-  @temporaries.add(node)
-  @steps.push(Issued { node, kind: :add, deadline })
+  @substitutes.push(Node { groups: @members[like].groups, condition })
+  @temporaries.add(number)
+  @steps.push(Issued { node: :temporary(number), kind: :add, deadline })
 }
 
 pub fn Fleet.is_in_flight(self, step: Size) -> Bool {
-  @nodes[@steps[step].node].condition.step == step
+  @node(@steps[step].node).condition.step == step
 }
 
 // Records a step's result, and returns false if it already had one.
@@ -216,18 +288,25 @@ pub fn Fleet.finish(edit self, step: Size, outcome: Outcome, now: Moment) -> Boo
 }
 
 // Every change to a member goes through here, which keeps the groups' counts up to date.
-fn Fleet.set_condition(edit self, node: Size, condition: Condition) {
-  proved require if node < @nodes.size and @nodes[node].condition.is_gone() { condition.is_gone() }
-  proved require if condition.service is :retired {
-    node >= @permanent_count and condition.is_gone()
+fn Fleet.set_condition(edit self, id: NodeId, condition: Condition) {
+  proved require if @get(id) is some(node) and node.condition.is_gone() { condition.is_gone() }
+  proved require if condition.service is :retired { id is :temporary(_) and condition.is_gone() }
+  proved require if condition.step is some(step) { @steps.get(step)?.node == id }
+  claim @only_sets(old self, id, condition)
+
+  match id {
+    :member(at) => @members[at].set_condition(condition, edit @available)
+    :temporary(number) => {
+      @substitutes[number].set_condition(condition, edit @available)
+      if condition.service is :retired { _ = @temporaries.swap_remove(number) }
+    }
   }
+}
 
-  proved require if condition.step is some(step) { @steps.get(step)?.node == node }
-
-  change = Int(condition.is_available()) - Int(@nodes[node].condition.is_available())
-  if change != 0 { add_to_each(edit @available, @nodes[node].groups, change) }
-  @nodes[node].condition = condition
-  if condition.service is :retired { _ = @temporaries.swap_remove(node) }
+fn Node.set_condition(edit self, condition: Condition, edit available: List<Int>) {
+  change = Int(condition.is_available()) - Int(@condition.is_available())
+  if change != 0 { add_to_each(edit available, @groups, change) }
+  @condition = condition
 }
 
 fn add_to_each(edit counts: List<Int>, groups: Set<Size>, change: Int) {

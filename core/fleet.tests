@@ -3,21 +3,21 @@ const now = Moment.epoch()
 // Members 0 and 1 are in group 0, and members 1 and 2 are in group 1. Each group needs one.
 fn overlapping() -> Fleet {
   var fleet = Fleet.new([1, 1], [Set.of([0]), Set.of([0, 1]), Set.of([1])])
-  for node in 0..3 { fleet.report(node, :healthy, now, now) }
+  for node in 0..3 { fleet.report(:member(node), :healthy, now, now) }
   fleet
 }
 
 test "a report counts once in each of the member's groups" {
   var fleet = overlapping()
-  fleet.report(1, :healthy, now, now)
+  fleet.report(:member(1), :healthy, now, now)
   expect fleet.available == [2, 2]
-  fleet.report(1, :unhealthy, now, now)
+  fleet.report(:member(1), :unhealthy, now, now)
   expect fleet.available == [1, 1]
-  fleet.report(2, :unhealthy, now, now)
+  fleet.report(:member(2), :unhealthy, now, now)
   expect fleet.available == [1, 0]
 }
 
-fn step(node: Size, kind: Kind) -> Issued { Issued { node, kind, deadline: now } }
+fn step(node: Size, kind: Kind) -> Issued { Issued { node: :member(node), kind, deadline: now } }
 
 test "a drain needs room in every one of the member's groups" {
   var fleet = overlapping()
@@ -29,14 +29,14 @@ test "a drain needs room in every one of the member's groups" {
 
 test "a member that's reported unhealthy can be drained from a group that's short" {
   var fleet = overlapping()
-  for node in [0, 1] { fleet.report(node, :unhealthy, now, now) }
+  for node in [0, 1] { fleet.report(:member(node), :unhealthy, now, now) }
   expect fleet.start(step(0, :drain))
 }
 
 test "a member that hasn't reported is drained only if its group can do without it" {
   var fleet = Fleet.new([1], [Set.of([0]), Set.of([0])])
   expect not fleet.start(step(0, :drain))
-  fleet.report(1, :healthy, now, now)
+  fleet.report(:member(1), :healthy, now, now)
   expect fleet.start(step(0, :drain))
 }
 
@@ -53,14 +53,14 @@ test "a member counts again once it's verified and has been seen healthy since" 
   var fleet = overlapping()
   for number, kind in Kind.all.first_items(3) {
     expect fleet.start(step(0, kind))
-    fleet.report(0, :healthy, now, now)
+    fleet.report(:member(0), :healthy, now, now)
     expect fleet.available[0] == 1
     expect fleet.finish(number, :succeeded, now + 5s)
   }
 
-  fleet.report(0, :healthy, now + 4s, now + 6s)
+  fleet.report(:member(0), :healthy, now + 4s, now + 6s)
   expect fleet.available[0] == 1
-  fleet.report(0, :healthy, now + 5s, now + 6s)
+  fleet.report(:member(0), :healthy, now + 5s, now + 6s)
   expect fleet.available[0] == 2
 }
 
