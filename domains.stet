@@ -84,14 +84,14 @@ fn Rollout.has_gap_in_soak(self, member: Size, date: Moment) -> Bool {
 }
 
 fn Rollout.is_finished(self, domain: Size) -> Bool {
-  @domains[domain].members.all(member => @stage(member) is :done | :failed)
+  @domains[domain].members.all(member => @stage(member) is :done | :left_alone)
 }
 
 // If nothing can be done in this domain, returns another that has a member to repair. Otherwise a
 // member that the change broke could use up a group's room, and wait for its turn forever.
 fn Rollout.detour_from(self, domain: Size) -> Size? {
   is_stuck = @domains[domain].members.all(member => match @stage(member) {
-    :done | :failed => true
+    :done | :left_alone => true
     :waiting => not @fleet.can_start(:member(member), :drain)
     :queued | :changing | :settling => false
   })
@@ -112,6 +112,6 @@ fn Rollout.can_repair(self, member: Size) -> Bool {
     :queued | :changing => true
     :waiting => (@is_rolling_back() or @members[member].version is none)
       and @fleet.can_start(:member(member), :drain)
-    :settling | :done | :failed => false
+    :settling | :done | :left_alone => false
   }
 }

@@ -26,7 +26,7 @@ pub fn Rollout.retry(edit self, member: M) fails NotFound {
   if not @members[position].has_failed { return }
   @members[position].has_failed = false
   @members[position].version = none
-  @visit_next(@members[position].domain)
+  if not @members[position].is_set_aside { @visit_next(@members[position].domain) }
 }
 
 fn Rollout.note_failure(edit self, take failure: Failure<M, V>, response: Response) {
@@ -55,7 +55,7 @@ fn Rollout.note_failed_step(edit self, step: Size) {
     :temporary(number) => @substitutes[number].has_failed = true
     :member(at) => if not @is_superseded(step) {
       @members[at].has_failed = true
-      @members[at].has_lost_place = true
+      @members[at].was_interrupted = true
     }
   }
 
@@ -99,13 +99,15 @@ fn Rollout.note_lapse(edit self, member: Size, has_lapsed: Bool, was_silent: Boo
   }
 }
 
-// Returns the members that failed, other than those that have recovered on the right version.
+// Returns the members that aren't in service on the right version, and those that failed and
+// haven't recovered.
 fn Rollout.left_behind(self) -> List<M> {
-  var failed = List<M>()
+  var left = List<M>()
   for at, member in @members {
-    has_recovered = @runs_goal(at) and @condition(at).is_available()
-    if member.has_failed and not has_recovered { failed.push(member.id) }
+    state = @condition(at)
+    is_working = if member.has_failed { state.is_available() } else { state.service is :serving }
+    if not (is_working and @runs_goal(at)) { left.push(member.id) }
   }
 
-  failed
+  left
 }

@@ -6,26 +6,29 @@ type Tracked<M: Owned, V: Owned> {
   id: M,
   domain: Size,
   original: V,
-  // This is none if a failure has left the version in doubt.
+  // This is none if the version is in doubt, so that the member has to be changed afresh.
   version: V?,
   // Whether it has been given a step, and its domain hasn't soaked since.
   is_watched: Bool = false,
   // A member that has failed is left alone, and nothing waits for it.
   has_failed: Bool = false,
-  // Whether it gave up its place under `max_at_once` when a step failed, and has had no step since.
-  has_lost_place: Bool = false,
+  // The same goes for one that's set aside, once it has no step in flight.
+  is_set_aside: Bool = false,
+  // Whether its change was cut short by a failed step or by being set aside, and it has had no step
+  // since. Such a member has given up its place under `max_at_once`.
+  was_interrupted: Bool = false,
 }
 
-// A member is `queued` when a failure has left it drained, and it needs a place to carry on. It's
+// A member is `queued` when an interruption left it drained, and it needs a place to carry on. It's
 // `settling` when it has been verified, but isn't yet known to be healthy.
-type Stage = waiting | queued | changing | settling | done | failed
+type Stage = waiting | queued | changing | settling | done | left_alone
 
 fn Rollout.stage(self, member: Size) -> Stage {
   state = @condition(member)
   if state.step is not none { return :changing }
-  if @members[member].has_failed { return :failed }
+  if @members[member].has_failed or @members[member].is_set_aside { return :left_alone }
   if state.service is :drained {
-    return if @members[member].has_lost_place { :queued } else { :changing }
+    return if @members[member].was_interrupted { :queued } else { :changing }
   }
 
   if state.service is not :serving or not @runs_goal(member) { return :waiting }
@@ -95,7 +98,7 @@ fn Rollout.start_member(edit self, member: Size, kind: Kind, now: Moment) -> Boo
 
   if not @fleet.start(@to_issue(:member(member), kind, now)) { return false }
   @members[member].is_watched = true
-  @members[member].has_lost_place = false
+  @members[member].was_interrupted = false
   true
 }
 
@@ -122,7 +125,10 @@ fn Rollout.update_version(edit self, step: Size, outcome: Outcome) {
   issued = @fleet.steps[step]
   :member(at) = issued.node else return
   match (issued.kind, outcome) {
-    (:update, :succeeded) => @members[at].version = @version_for(step, at)
+    // If the member was set aside during its update, the version stays in doubt.
+    (:update, :succeeded) => if not @members[at].was_interrupted {
+      @members[at].version = @version_for(step, at)
+    }
     (:update | :verify, :failed) => @members[at].version = none
     (:drain | :add | :retire, _) | (:verify, :succeeded) => {}
   }

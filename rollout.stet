@@ -4,7 +4,7 @@
 
 pub module
 
-part plan, policy, steps, members, domains, failures, rollback, surge, blockers, words, rules
+part plan, policy, steps, members, domains, failures, rollback, surge, aside, blockers, words, rules
 
 import ./core/condition { Condition, Kind }
 import ./core/fleet { Fleet, Issued, Node, NodeId }
@@ -108,7 +108,8 @@ pub type Progress<M: Owned> =
   | updated
   // Every member is on the version that it started with.
   | rolled_back
-  // There's nothing left to do, but these members failed and were left as they were.
+  // There's nothing left to do, but these members failed or are set aside, and were left as they
+  // were.
   | incomplete(List<M>)
 
 // A call named something that this rollout doesn't have. Nothing was changed.
@@ -231,8 +232,8 @@ fn Rollout.wake_at(self, now: Moment) -> Moment? {
 fn Rollout.progress(self) -> Progress<M> {
   has_domains_left = @visit is not none or not @upcoming.is_empty()
   if has_domains_left or not @fleet.temporaries.is_empty() { return :under_way }
-  failed = @left_behind()
-  if not failed.is_empty() { return :incomplete(failed) }
+  left = @left_behind()
+  if not left.is_empty() { return :incomplete(left) }
   if @is_rolling_back() { :rolled_back } else { :updated }
 }
 

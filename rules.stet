@@ -143,7 +143,7 @@ spec fn is_in_time(wake_at: Moment?, due: Moment, now: Moment) -> Bool {
 spec fn Rollout.has_work_or_soak(self) -> Bool {
   visit = @visit else return true
   visit.soak is not :not_started
-    or any member in @domains[visit.domain].members { @stage(member) is not :done | :failed }
+    or any member in @domains[visit.domain].members { @stage(member) is not :done | :left_alone }
 }
 
 // Whether the rollout has ended, or there's something that stops it from going on.
@@ -153,7 +153,7 @@ spec fn Rollout.is_blocked(self) -> Bool {
       and every number in @fleet.temporaries { not @could_retire(number) }
 
   visit.soak is :until(_) or any member in @domains[visit.domain].members {
-    @stage(member) is not :done | :failed
+    @stage(member) is not :done | :left_alone
       and not @could_continue(member, visit.domain)
       and not @could_drain(member, visit.domain)
   }
@@ -208,18 +208,20 @@ spec fn Rollout.only_starts_steps(self, before: Rollout<M, V>, now: Moment) -> B
     and @members.size == before.members.size
     and every at, member in before.members {
       @members[at].has_failed == member.has_failed
+        and @members[at].is_set_aside == member.is_set_aside
         and identical(@members[at].version, member.version)
         and (@members[at].is_watched or not member.is_watched)
     }
 }
 
-// Whether the member is in service on the version that it should have, and hasn't failed.
+// Whether the member is in service on the version that it should have, and isn't left alone.
 spec fn Rollout.serves_goal(self, at: Int) -> Bool {
   member = @members.get(at) else return false
   state = @fleet.members[at].condition
   state.service is :serving
     and state.step is none
     and not member.has_failed
+    and not member.is_set_aside
     and member.version == @goal(at)
 }
 

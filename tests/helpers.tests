@@ -95,7 +95,7 @@ pub fn Bench.run_until_quiet(edit self) {
   while not @next().is_empty() { @finish_all() }
 }
 
-fn in_words(action: Action<Text, Int>) -> Text {
+pub fn in_words(action: Action<Text, Int>) -> Text {
   match action {
     :drain(member) => "drain {member}"
     :update(member, version) => "update {member} {version}"

@@ -1,0 +1,20 @@
+// Lets a member sit out of a rollout, while it still counts for its groups.
+
+part of rollout
+
+// Gives the member no new step, and stops waiting for it. A step that's in flight stays so.
+pub fn Rollout.set_aside(edit self, member: M) fails NotFound {
+  edit tracked = @members[@position_of(member)]
+  tracked.is_set_aside = true
+
+  // Nobody will see it through its soak, so what was done to it can't be trusted.
+  if tracked.is_watched {
+    tracked.version = none
+    tracked.was_interrupted = true
+  }
+}
+
+// Returns the members that are set aside, in the fleet's order.
+pub fn Rollout.members_set_aside(self) -> List<M> {
+  @members.filter(member => member.is_set_aside).map(member => member.id)
+}

@@ -1,0 +1,118 @@
+import rollout { Outcome, Policy, StepId }
+import ./helpers { Bench, at, group, plan }
+import ./operator { Operator, changed }
+
+test "a member that's switched off sits out, and a rollback doesn't need it" {
+  var operator = Operator.new()
+  operator.health["c"] = :unhealthy
+  operator.change.set_aside("c")
+  expect operator.end_at(1200) == changed("a", 0) + changed("b", 600)
+  expect operator.decision.progress == :incomplete(["c"]) and operator.change.failures.is_empty()
+
+  operator.change.roll_back()
+  expect operator.end_at(2400) == changed("b", 1200, 1) + changed("a", 1800, 1)
+  expect operator.decision.progress == :rolled_back and operator.change.members_set_aside() == ["c"]
+}
+
+test "a drain that fails after its member is set aside still starts a rollback" {
+  var operator = Operator.new()
+  expect operator.ask() == ["0: drain a"]
+  operator.change.set_aside("a")
+  expect operator.ask().is_empty() and operator.decision.blockers == [:awaiting_result(StepId(0))]
+  operator.now = at(10)
+  operator.change.record(StepId(0), :failed, at(10))
+  expect operator.change.failures == [:step_failed(:drain("a"))]
+  expect operator.change.is_rolling_back()
+  expect operator.end_at(610).is_empty() and operator.decision.progress == :incomplete(["a"])
+}
+
+test "the temporary member that was added for it serves another, and is then retired" {
+  var operator = Operator.new(required: 3, surge: 1)
+  expect operator.ask() == ["0: add 0 like a 1"]
+  operator.change.record(StepId(0), :succeeded, at(0))
+  operator.change.set_aside("a")
+  expect operator.end_at(1200)
+    == changed("b", 0)
+      + ["0: retire 0", "600: add 1 like c 1"]
+      + changed("c", 600)
+      + ["600: retire 1"]
+
+  expect operator.decision.progress == :incomplete(["a"])
+  expect operator.change.temporaries().is_empty()
+}
+
+test "its step can still time out" {
+  var bench = Bench.new(plan("a1", policy: Policy { on_failure: :pause }))
+  _ = bench.next()
+  bench.change.set_aside("a1")
+  bench.now += 1h
+  expect bench.next() == "" and bench.change.failures == [:timed_out(:drain("a1"))]
+  expect bench.decision.blockers == [:paused, :overdue(StepId(0))]
+}
+
+test "it keeps its place only until its step's result" {
+  var bench = Bench.new(plan("a1 a2", policy: Policy { max_at_once: 1, tolerated_failures: 1 }))
+  expect bench.next() == "drain a1"
+  bench.change.set_aside("a1")
+  expect bench.next() == ""
+  bench.finish("drain a1", each(Outcome.all))
+  expect bench.run() == ["drain a2", "update a2 2", "verify a2 2"]
+}
+
+test "it counts for its groups while it's healthy" {
+  var bench = Bench.new(plan("a1 b1", [group("a1 b1", 1)]))
+  bench.change.set_aside("b1")
+  bench.report("b1", :unhealthy)
+  expect bench.next() == ""
+  expect "{bench.decision.blockers[0]}" == "can't drain a1: a1 b1 needs 1 and has 1, without b1"
+  bench.report("b1", :healthy)
+  expect bench.next() == "drain a1"
+}
+
+test "a soak keeps its end, whether the member is then ill or silent" {
+  var bench = Bench.new(plan("a1 b1", policy: Policy { soak: 10m, max_report_age: 2m }))
+  bench.run_until_quiet()
+  soaking = bench.decision.blockers
+  bench.change.set_aside("a1")
+  bench.now += 5m
+  expect bench.next() == "" and bench.decision.blockers == soaking
+  bench.report("a1", each(:healthy, :unhealthy))
+  expect bench.next() == "" and bench.decision.blockers == soaking
+  bench.now += 5m
+  expect bench.next() == "drain b1" and bench.change.failures.is_empty()
+}
+
+test "it's named once, in order with those that failed, unless it needs no step" {
+  var fleet = plan("a1 a2 a3 a4 a5", policy: Policy { tolerated_failures: 2 })
+  fleet.members[4].version = 2
+  var bench = Bench.new(fleet)
+  for member in ["a5", "a4", "a1", "a4"] { bench.change.set_aside(member) }
+  bench.report("a5", :unhealthy)
+  expect bench.next() == "drain a2, drain a3"
+  for member in ["a3", "a2"] { bench.finish("drain {member}", :failed) }
+  bench.change.set_aside("a3")
+  expect bench.run().is_empty() and bench.decision.progress == :incomplete(["a1", "a2", "a3", "a4"])
+  expect bench.change.members_set_aside() == ["a1", "a3", "a4", "a5"]
+}
+
+test "a retry of it is no new work" {
+  var bench = Bench.new(plan("a1", policy: Policy { on_failure: :pause }))
+  _ = bench.next()
+  bench.finish("drain a1", :failed)
+  bench.change.resume()
+  _ = bench.run()
+  bench.change.pause()
+  bench.change.set_aside("a1")
+  bench.change.retry("a1")
+  expect bench.next() == "" and bench.decision.progress == :incomplete(["a1"])
+}
+
+test "setting aside a stranger, or a member twice, changes nothing" {
+  var bench = Bench.new(plan("a1"))
+  _ = bench.next()
+  bench.change.set_aside("a1")
+  before = bench.change
+  bench.change.set_aside("a1")
+  expect bench.change.set_aside("b1") fails :member
+  expect bench.change == before
+}
