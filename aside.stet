@@ -14,6 +14,15 @@ pub fn Rollout.set_aside(edit self, member: M) fails NotFound {
   }
 }
 
+// Lets a member that's set aside take part again, and does nothing to one that isn't. If it failed,
+// it still needs a retry.
+pub fn Rollout.bring_back(edit self, member: M) fails NotFound {
+  position = @position_of(member)
+  if not @members[position].is_set_aside { return }
+  @members[position].is_set_aside = false
+  @arrange_turn(position)
+}
+
 // Returns the members that are set aside, in the fleet's order.
 pub fn Rollout.members_set_aside(self) -> List<M> {
   @members.filter(member => member.is_set_aside).map(member => member.id)

@@ -20,6 +20,7 @@ fn Rollout.advance(edit self) {
   }
 
   while @upcoming.pop() is some(domain) {
+    @reached.add(domain)
     if @is_finished(domain) { continue }
     detour = @detour_from(domain)
     if detour is not none { @visit_next(domain) }
@@ -34,6 +35,17 @@ fn Rollout.visit_next(edit self, domain: Size) {
 
   if @upcoming.find(domain) is some(at) { @upcoming.remove(at) }
   @upcoming.push(domain)
+}
+
+// Sees that the rollout gets to a member that has just joined or come back, if it needs a change.
+fn Rollout.arrange_turn(edit self, member: Size) {
+  proved require member < @members.size
+
+  domain = @members[member].domain
+  if @stage(member) is :done | :left_alone { return }
+  if @visit?.domain == domain or not @reached.has(domain) { return }
+  @members[member].missed_turn = true
+  @visit_next(domain)
 }
 
 // The soak runs only while the domain is ready to be left, with its changed members healthy. It
@@ -108,10 +120,11 @@ fn Rollout.detour_from(self, domain: Size) -> Size? {
 fn Rollout.can_repair(self, member: Size) -> Bool {
   state = @condition(member)
   if state.is_available() { return false }
+  was_reached =
+    @is_rolling_back() or @members[member].version is none or @members[member].missed_turn
   match @stage(member) {
     :queued | :changing => true
-    :waiting => (@is_rolling_back() or @members[member].version is none)
-      and @fleet.can_start(:member(member), :drain)
+    :waiting => was_reached and @fleet.can_start(:member(member), :drain)
     :settling | :done | :left_alone => false
   }
 }

@@ -17,6 +17,8 @@ type Tracked<M: Owned, V: Owned> {
   // Whether its change was cut short by a failed step or by being set aside, and it has had no step
   // since. Such a member has given up its place under `max_at_once`.
   was_interrupted: Bool = false,
+  // Whether it joined or came back after its domain's turn, and needed a change.
+  missed_turn: Bool = false,
 }
 
 // A member is `queued` when an interruption left it drained, and it needs a place to carry on. It's

@@ -10,6 +10,8 @@ pub fn Rollout.roll_back(edit self) {
   @first_rollback_step = @fleet.steps.size
   @counted_failures = 0
   @upcoming = List.filled_by(@domains.size, domain => domain)
+  @reached.clear()
+  if @visit is some(visit) { @reached.add(visit.domain) }
   for edit member in @members { member.has_failed = false }
 }
 

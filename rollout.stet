@@ -27,6 +27,8 @@ pub type Rollout<M: Key + Copy + Owned, V: Equal + Copy + Owned> {
   visit: Visit? = none,
   // The domains that are still to be visited, with the next one last.
   upcoming: List<Size>,
+  // The domains whose turn has come. The rollout only returns to one for new work.
+  reached: Set<Size> = Set(),
   pub readonly is_paused: Bool = false,
   // Every failure so far, in order.
   pub readonly failures: List<Failure<M, V>> = [],

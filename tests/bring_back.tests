@@ -1,0 +1,141 @@
+import rollout { Policy, StepId }
+import ./helpers { Bench, at, group, plan }
+import ./operator { Operator, changed }
+
+test "a member that comes back after the end puts the rollout under way again" {
+  var operator = Operator.new()
+  operator.health["c"] = :unhealthy
+  operator.change.set_aside("c")
+  _ = operator.run_to(2000)
+  operator.health["c"] = :healthy
+  operator.change.bring_back("c")
+  expect operator.end_at(2600) == changed("c", 2000) and operator.decision.progress == :updated
+  expect operator.change.members_set_aside().is_empty()
+}
+
+test "one that was set aside before its soak is changed afresh" {
+  var operator = Operator.new()
+  operator.health.swap_remove("a")
+  expect operator.run_to(100) == changed("a", 0)
+  expect operator.decision.blockers == [:awaiting_report("a")]
+  operator.change.set_aside("a")
+  expect operator.run_to(130).is_empty()
+  expect operator.decision.blockers == [:soaking("east", at(700))]
+
+  operator.health["a"] = :unhealthy
+  expect operator.end_at(1900) == changed("b", 700) + changed("c", 1300)
+  expect operator.decision.progress == :incomplete(["a"]) and operator.change.failures.is_empty()
+
+  operator.change.report("a", :healthy, at(1900), at(1900))
+  operator.health["a"] = :healthy
+  operator.change.bring_back("a")
+  expect operator.end_at(2500) == changed("a", 1900) and operator.decision.progress == :updated
+}
+
+test "one that was left drained carries on once the current domain has soaked" {
+  var operator = Operator.new()
+  expect operator.ask() == ["0: drain a"]
+  operator.change.set_aside("a")
+  operator.now = at(10)
+  operator.change.record(StepId(0), :succeeded, at(10))
+  expect operator.run_to(620) == changed("b", 610)
+  operator.change.bring_back("a")
+  expect operator.end_at(2410) == ["1210: update a 2", "1210: verify a 2"] + changed("c", 1810)
+}
+
+test "neither a rollback nor a retry brings a member back" {
+  var operator = Operator.new()
+  _ = operator.run_to(700)
+  operator.change.set_aside("a")
+  operator.change.roll_back()
+  expect operator.end_at(1300) == changed("b", 700, 1)
+  expect operator.decision.progress == :incomplete(["a"])
+  operator.change.retry("a")
+  expect operator.run_to(1400).is_empty() and operator.decision.progress == :incomplete(["a"])
+  operator.change.bring_back("a")
+  expect operator.end_at(2000) == changed("a", 1400, 1)
+  expect operator.decision.progress == :rolled_back
+}
+
+test "one that had soaked, or whose turn is still to come, disturbs nothing" {
+  var operator = Operator.new()
+  _ = operator.run_to(700)
+  member = each("a", "c")
+  operator.change.set_aside(member)
+  expect operator.run_to(800).is_empty()
+  operator.change.bring_back(member)
+  expect operator.end_at(1800) == changed("c", 1200) and operator.decision.progress == :updated
+}
+
+test "one in the current domain is changed there, and the soak starts again" {
+  var operator = Operator.new()
+  _ = operator.run_to(100)
+  operator.change.set_aside("a")
+  expect operator.run_to(200).is_empty()
+  operator.change.bring_back("a")
+  expect operator.end_at(2000) == changed("a", 200) + changed("b", 800) + changed("c", 1400)
+}
+
+test "an update that was in flight is done again, whenever its result comes" {
+  var bench = Bench.new(plan("a1"))
+  while bench.next() != "update a1 2" { bench.finish_all() }
+  bench.change.set_aside("a1")
+  if each(false, true) { bench.finish_all() }
+  bench.change.bring_back("a1")
+  expect bench.run() == ["update a1 2", "verify a1 2"] and bench.decision.progress == :updated
+}
+
+test "one that's drained waits for a place, and is the first to get one" {
+  var bench = Bench.new(plan("a1 a2 a3", policy: Policy { max_at_once: 1 }))
+  _ = bench.next()
+  bench.finish("drain a1")
+  bench.change.set_aside("a1")
+  expect bench.next() == "drain a2"
+  bench.change.bring_back("a1")
+  expect bench.next() == "" and bench.decision.blockers.has(:at_once_limit)
+  expect bench.run().first_items(5)
+    == ["update a2 2", "verify a2 2", "update a1 2", "verify a1 2", "drain a3"]
+}
+
+test "one that failed still needs its retry, before or after it's back" {
+  var bench = Bench.new(plan("a1", policy: Policy { tolerated_failures: 1 }))
+  _ = bench.next()
+  bench.finish("drain a1", :failed)
+  bench.change.set_aside("a1")
+  _ = bench.run()
+  is_retried_first = each(false, true)
+  if is_retried_first { bench.change.retry("a1") } else { bench.change.bring_back("a1") }
+  expect bench.run().is_empty() and bench.decision.progress == :incomplete(["a1"])
+  if is_retried_first { bench.change.bring_back("a1") } else { bench.change.retry("a1") }
+  expect bench.run().size == 3 and bench.decision.progress == :updated
+  expect bench.change.failures == [:step_failed(:drain("a1"))]
+}
+
+test "one that missed its turn is repaired, if it's holding up the current domain" {
+  var bench = Bench.new(plan("a1 b1", [group("a1 b1", 1)]))
+  bench.report("a1", :unhealthy)
+  bench.change.set_aside("a1")
+  expect bench.run().is_empty() and bench.decision.progress == :under_way
+  bench.change.bring_back("a1")
+  expect bench.next() == "drain a1"
+  expect bench.run().size == 5 and bench.decision.progress == :updated
+}
+
+test "in a rollback, one waits for its domain's turn in the reverse order" {
+  var bench = Bench.new(plan("a1 b1 c1"))
+  _ = bench.run()
+  bench.change.set_aside("a1")
+  bench.change.roll_back()
+  bench.run_until_quiet()
+  bench.change.bring_back("a1")
+  expect bench.run().filter(round => round.starts_with("drain")) == ["drain b1", "drain a1"]
+}
+
+test "bringing back a stranger, or a member that isn't set aside, changes nothing" {
+  var bench = Bench.new(plan("a1"))
+  bench.run_until_quiet()
+  before = bench.change
+  bench.change.bring_back("a1")
+  expect bench.change.bring_back("b1") fails :member
+  expect bench.change == before
+}
