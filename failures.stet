@@ -104,6 +104,7 @@ fn Rollout.note_lapse(edit self, member: Size, has_lapsed: Bool, was_silent: Boo
 fn Rollout.left_behind(self) -> List<M> {
   var left = List<M>()
   for at, member in @members {
+    if @is_removed(at) { continue }
     state = @condition(at)
     is_working = if member.has_failed { state.is_available() } else { state.service is :serving }
     if not (is_working and @runs_goal(at)) { left.push(member.id) }

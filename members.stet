@@ -28,7 +28,10 @@ type Stage = waiting | queued | changing | settling | done | left_alone
 fn Rollout.stage(self, member: Size) -> Stage {
   state = @condition(member)
   if state.step is not none { return :changing }
-  if @members[member].has_failed or @members[member].is_set_aside { return :left_alone }
+  if @members[member].has_failed or @members[member].is_set_aside or @is_removed(member) {
+    return :left_alone
+  }
+
   if state.service is :drained {
     return if @members[member].was_interrupted { :queued } else { :changing }
   }

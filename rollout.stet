@@ -4,7 +4,19 @@
 
 pub module
 
-part plan, policy, steps, members, domains, failures, rollback, surge, aside, blockers, words, rules
+part plan
+part policy
+part steps
+part members
+part domains
+part failures
+part rollback
+part surge
+part aside
+part membership
+part blockers
+part words
+part rules
 
 import ./core/condition { Condition, Kind }
 import ./core/fleet { Fleet, Issued, Node, NodeId }
@@ -16,7 +28,8 @@ pub type Outcome = condition.Outcome
 pub type Rollout<M: Key + Copy + Owned, V: Equal + Copy + Owned> {
   target: V,
   policy: Policy,
-  // A member has the same position here as in the fleet, and so does a substitute.
+  // A member has the same position here as in the fleet, and so does a substitute. One that's
+  // removed keeps its position, but loses its entry in `positions` and in the groups.
   members: List<Tracked<M, V>>,
   positions: Map<M, Size>,
   // This has an entry for every temporary member so far.

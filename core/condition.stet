@@ -4,7 +4,8 @@ pub type Health = healthy | unhealthy
 pub type Outcome = succeeded | failed
 pub type Kind = drain | update | verify | add | retire
 
-// A member is `uncertain` when a step has left it unclear whether it's in service.
+// A member is `uncertain` when a step has left it unclear whether it's in service. It's
+// `retired` once it's gone for good, whether it was temporary or was removed from the fleet.
 pub type Service = serving | drained | uncertain | retired
 
 pub data Condition {

@@ -11,8 +11,8 @@ pub data Node { groups: Set<Size>, condition: Condition = Condition {} }
 pub data Issued { node: NodeId, kind: Kind, deadline: Moment }
 
 pub type Fleet {
+  // Every permanent and every temporary member so far. Each keeps its place after it's retired.
   pub readonly members: List<Node>,
-  // Every temporary member so far. One keeps its place after it's retired.
   pub readonly substitutes: List<Node> = [],
   // The temporary members that haven't been retired.
   pub readonly temporaries: Set<Size> = Set(),
@@ -44,7 +44,9 @@ pub type Fleet {
       :temporary(number) => number < @substitutes.size
     }
   }
-  claim every node in @members { node.condition.service is not :retired }
+  claim every node in @members {
+    if node.condition.service is :retired { node.condition.is_gone() }
+  }
   claim @available.size == @required.size
   claim every group in 0..@available.size { @available[group] == @available_in(group) }
   claim every method { @keeps_groups(old self) }
@@ -267,6 +269,13 @@ pub fn Fleet.add_temporary(edit self, like: Size, deadline: Moment) {
   @steps.push(Issued { node: :temporary(number), kind: :add, deadline })
 }
 
+// Retires a permanent member, which stops counting for its groups and can't be given a step.
+pub fn Fleet.remove(edit self, member: Size) {
+  proved require @members.get(member)?.condition.step is none
+
+  @set_condition(:member(member), Condition { service: :retired })
+}
+
 pub fn Fleet.is_in_flight(self, step: Size) -> Bool {
   @node(@steps[step].node).condition.step == step
 }
@@ -290,7 +299,7 @@ pub fn Fleet.finish(edit self, step: Size, outcome: Outcome, now: Moment) -> Boo
 // Every change to a member goes through here, which keeps the groups' counts up to date.
 fn Fleet.set_condition(edit self, id: NodeId, condition: Condition) {
   proved require if @get(id) is some(node) and node.condition.is_gone() { condition.is_gone() }
-  proved require if condition.service is :retired { id is :temporary(_) and condition.is_gone() }
+  proved require if condition.service is :retired { condition.is_gone() }
   proved require if condition.step is some(step) { @steps.get(step)?.node == id }
   claim @only_sets(old self, id, condition)
 

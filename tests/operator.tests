@@ -59,6 +59,11 @@ pub fn Operator.end_at(edit self, second: Int) -> List<Text> {
   steps
 }
 
+pub fn Operator.remove(edit self, member: Text) {
+  @change.remove(member)
+  @health.swap_remove(member)
+}
+
 pub fn Operator.why(self) -> List<Text> { @decision.blockers.map(blocker => "{blocker}") }
 
 // The steps that change a member at that second.
