@@ -4,7 +4,10 @@ part of rollout
 
 // Gives the member no new step, and stops waiting for it. A step that's in flight stays so.
 pub fn Rollout.set_aside(edit self, member: M) fails NotFound {
-  edit tracked = @members[@position_of(member)]
+  position = @position_of(member)
+  if @members[position].is_set_aside { return }
+  @doubt_detour()
+  edit tracked = @members[position]
   tracked.is_set_aside = true
 
   // Nobody will see it through its soak, so what was done to it can't be trusted.

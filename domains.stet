@@ -3,7 +3,12 @@
 part of rollout
 
 // The rollout's stay in a domain. Only that domain's members are given steps.
-type Visit { domain: Size, soak: Soak = :not_started }
+type Visit { domain: Size, soak: Soak = :not_started, detour: Detour = :not_planned }
+
+// Whether the soak is for a stuck domain, so that the rollout can leave to repair another. That's
+// `in_doubt` if a member has been set aside or removed since, which may have left nothing to
+// repair.
+type Detour = not_planned | planned | in_doubt
 
 // A soak that's over stays so until the domain is left, or has more members to change.
 type Soak = not_started | until(Moment) | over
@@ -64,7 +69,10 @@ fn Rollout.update_soak(edit self, now: Moment) {
   }
 
   visit = @visit else return
-  if not @is_finished(visit.domain) and @detour_from(visit.domain) is none {
+  is_finished = @is_finished(visit.domain)
+  detour = if is_finished { Detour.not_planned } else { @review_detour(visit) }
+  @visit = Visit { ..visit, detour }
+  if not is_finished and detour is :not_planned {
     @set_soak(:not_started)
   } else if visit.soak is :not_started {
     // A rollback or a detour can find that nothing in the domain has been touched.
@@ -76,6 +84,17 @@ fn Rollout.update_soak(edit self, now: Moment) {
     for member in @domains[visit.domain].members { @members[member].is_watched = false }
     @set_soak(:over)
   }
+}
+
+// Setting a member aside or removing it never restarts a soak, even one that was for its repair.
+fn Rollout.review_detour(self, visit: Visit) -> Detour {
+  if @detour_from(visit.domain) is not none { return :planned }
+  runs_on = visit.detour is :in_doubt and visit.soak is :until(_) and @is_stuck(visit.domain)
+  if runs_on { :in_doubt } else { :not_planned }
+}
+
+fn Rollout.doubt_detour(edit self) {
+  if edit @visit is some(visit) and visit.detour is :planned { visit.detour = :in_doubt }
 }
 
 fn Rollout.set_soak(edit self, soak: Soak) {
@@ -99,16 +118,18 @@ fn Rollout.is_finished(self, domain: Size) -> Bool {
   @domains[domain].members.all(member => @stage(member) is :done | :left_alone)
 }
 
-// If nothing can be done in this domain, returns another that has a member to repair. Otherwise a
-// member that the change broke could use up a group's room, and wait for its turn forever.
-fn Rollout.detour_from(self, domain: Size) -> Size? {
-  is_stuck = @domains[domain].members.all(member => match @stage(member) {
+fn Rollout.is_stuck(self, domain: Size) -> Bool {
+  @domains[domain].members.all(member => match @stage(member) {
     :done | :left_alone => true
     :waiting => not @fleet.can_start(:member(member), :drain)
     :queued | :changing | :settling => false
   })
+}
 
-  if not is_stuck { return none }
+// If nothing can be done in this domain, returns another that has a member to repair. Otherwise a
+// member that the change broke could use up a group's room, and wait for its turn forever.
+fn Rollout.detour_from(self, domain: Size) -> Size? {
+  if not @is_stuck(domain) { return none }
   for member in reverse 0..@members.size {
     if @can_repair(member) { return @members[member].domain }
   }

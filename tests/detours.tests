@@ -101,3 +101,28 @@ test "the domain that was retried last is visited first, and each only once" {
   drains = bench.run().filter(round => round.starts_with("drain"))
   expect drains == ["drain a1, drain a2", "drain b1"] and bench.decision.progress == :updated
 }
+
+test "a stuck domain's soak keeps its end if the member to repair is set aside or removed" {
+  var bench = Bench.new(plan("a1 b1 b2", [group("a1 b2", 1)], Policy { tolerated_failures: 1 }))
+  _ = bench.next()
+  bench.finish("drain a1", :failed)
+  bench.run_until_quiet()
+  bench.now += 5m
+  bench.run_until_quiet()
+
+  // b1 has been changed, and b2 has to wait for a1.
+  bench.change.retry("a1")
+  soak_ends = bench.now + 5m
+  expect bench.next() == "" and bench.decision.wake_at == soak_ends
+  bench.now += 1m
+  if each(false, true) { bench.change.set_aside("a1") } else { bench.change.remove("a1") }
+  for _ in 0..2 {
+    expect bench.next() == "" and bench.decision.wake_at == soak_ends
+  }
+
+  // b1 has had its soak, so nothing is left to wait for once b2 sits out.
+  bench.now = soak_ends
+  expect bench.next() == "" and bench.decision.progress == :under_way
+  bench.change.set_aside("b2")
+  expect bench.next() == "" and bench.decision.progress is :incomplete(_)
+}
