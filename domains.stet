@@ -42,6 +42,21 @@ fn Rollout.visit_next(edit self, domain: Size) {
   @upcoming.push(domain)
 }
 
+// A new domain is last in the order, so its turn is past in a rollback, which takes them in
+// reverse. Nor does it put a rollout that has ended under way again, unless it has something to
+// change.
+fn Rollout.arrange_first_turn(edit self, domain: Size) {
+  proved require domain < @domains.size and not @upcoming.has(domain)
+
+  if @is_rolling_back() or (not @has_domains_left() and @is_finished(domain)) {
+    @reached.add(domain)
+  } else {
+    @upcoming.insert(0, domain)
+  }
+}
+
+fn Rollout.has_domains_left(self) -> Bool { @visit is not none or not @upcoming.is_empty() }
+
 // Sees that the rollout gets to a member that has just joined or come back, if it needs a change.
 fn Rollout.arrange_turn(edit self, member: Size) {
   proved require member < @members.size

@@ -5,6 +5,7 @@ part of rollout
 type Tracked<M: Owned, V: Owned> {
   id: M,
   domain: Size,
+  // The version that a rollback gives it.
   original: V,
   // This is none if the version is in doubt, so that the member has to be changed afresh.
   version: V?,

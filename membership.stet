@@ -13,6 +13,57 @@ RemoveError is Shown {
   }
 }
 
+pub type JoinError = id_in_use | unknown_group(group: Text)
+
+JoinError is Shown {
+  fn text(self) -> Text {
+    match self {
+      :id_in_use => "a member of the fleet already has that id"
+      :unknown_group(group) => "there's no group named {group}"
+    }
+  }
+}
+
+// Adds a member that's in service to the end of the fleet, and to the groups with these names. A
+// rollback gives it `roll_back_to`, or else the version that it came with.
+pub fn Rollout.join(
+  edit self,
+  member: Member<M, V>,
+  groups: [Text],
+  now: Moment,
+  roll_back_to: V? = none,
+) fails JoinError {
+  if @positions.has(member.id) { fail :id_in_use }
+  numbers = @find_groups(groups)
+
+  position = @members.size
+  is_new_domain = not @domain_positions.has(member.domain)
+  domain = @domain_positions.get_or_insert(member.domain, @domains.size)
+  if is_new_domain { @domains.push(Roster { name: member.domain, members: [] }) }
+  @domains[domain].members.push(position)
+  for number in numbers { @groups[number].members.push(position) }
+  @positions[member.id] = position
+  @members.push(Tracked {
+    id: member.id,
+    domain,
+    original: roll_back_to else member.version,
+    version: member.version,
+  })
+
+  @fleet.join(numbers, now)
+  if is_new_domain { @arrange_first_turn(domain) }
+  @arrange_turn(position)
+}
+
+fn Rollout.find_groups(self, names: [Text]) -> Set<Size> {
+  var numbers = Set<Size>()
+  for name in names {
+    numbers.add(@group_positions.get(name) else fail JoinError.unknown_group(name))
+  }
+
+  numbers
+}
+
 // Takes a member that's gone for good out of the fleet, and frees its id.
 pub fn Rollout.remove(edit self, member: M) fails NotFound | RemoveError {
   position = @position_of(member)

@@ -72,6 +72,9 @@ pub fn Rollout.new(plan: Plan<M, V>) -> Rollout<M, V> fails PlanError {
 
   required = plan.groups.map(group => group.required)
   groups = rosters(plan.groups, positions)
+  var group_positions = Map<Text, Size>()
+  for number, group in plan.groups { group_positions[group.name] = number }
+
   fleet = Fleet.new(required, memberships(groups, members.size), plan.policy.surge)
   upcoming = List.filled_by(domains.size, n => Size(domains.size - 1 - n))
   Rollout {
@@ -80,7 +83,9 @@ pub fn Rollout.new(plan: Plan<M, V>) -> Rollout<M, V> fails PlanError {
     members,
     positions,
     domains,
+    domain_positions,
     groups,
+    group_positions,
     fleet,
     upcoming,
   }

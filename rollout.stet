@@ -35,7 +35,9 @@ pub type Rollout<M: Key + Copy + Owned, V: Equal + Copy + Owned> {
   // This has an entry for every temporary member so far.
   substitutes: List<Substitute> = [],
   domains: List<Roster>,
+  domain_positions: Map<Text, Size>,
   groups: List<Roster>,
+  group_positions: Map<Text, Size>,
   fleet: Fleet,
   visit: Visit? = none,
   // The domains that are still to be visited, with the next one last.
@@ -121,7 +123,7 @@ pub type Progress<M: Owned> =
   | under_way
   // Every member is on the target version.
   | updated
-  // Every member is on the version that it started with.
+  // Every member is on the version that it started with, or that was given for it when it joined.
   | rolled_back
   // There's nothing left to do, but these members failed or are set aside, and were left as they
   // were.
@@ -245,8 +247,7 @@ fn Rollout.wake_at(self, now: Moment) -> Moment? {
 }
 
 fn Rollout.progress(self) -> Progress<M> {
-  has_domains_left = @visit is not none or not @upcoming.is_empty()
-  if has_domains_left or not @fleet.temporaries.is_empty() { return :under_way }
+  if @has_domains_left() or not @fleet.temporaries.is_empty() { return :under_way }
   left = @left_behind()
   if not left.is_empty() { return :incomplete(left) }
   if @is_rolling_back() { :rolled_back } else { :updated }

@@ -18,7 +18,8 @@ pub data Condition {
   reported_at: Moment? = none,
   // Reports from before this time are out of date.
   as_of: Moment? = none,
-  // When its latest step ended. Reports from before then are about the member as it used to be.
+  // When it joined, or its latest step ended. Earlier reports are about the member as it used to
+  // be.
   changed_at: Moment? = none,
 }
 

@@ -269,6 +269,11 @@ pub fn Fleet.add_temporary(edit self, like: Size, deadline: Moment) {
   @steps.push(Issued { node: :temporary(number), kind: :add, deadline })
 }
 
+// Adds a permanent member. Earlier reports may be about another that had the same id.
+pub fn Fleet.join(edit self, take groups: Set<Size>, now: Moment) {
+  @members.push(Node { groups, condition: Condition { as_of: now, changed_at: now } })
+}
+
 // Retires a permanent member, which stops counting for its groups and can't be given a step.
 pub fn Fleet.remove(edit self, member: Size) {
   proved require @members.get(member)?.condition.step is none

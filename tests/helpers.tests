@@ -46,6 +46,11 @@ pub fn Bench.report(edit self, member: Str, health: Health) {
   @change.report("{member}", health, @now, @now)
 }
 
+// The member is in no group, and isn't reported on.
+pub fn Bench.join(edit self, id: Text, version: Int = 1, roll_back_to: Int? = none) {
+  @change.join(Member { id, domain: id.first_bytes(1), version }, [], @now, roll_back_to)
+}
+
 // Sets the clock to exactly that second, and reports each of the members healthy.
 pub fn Bench.probe(edit self, members: Str, second: Int) {
   @now = at(second)

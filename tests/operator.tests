@@ -59,6 +59,17 @@ pub fn Operator.end_at(edit self, second: Int) -> List<Text> {
   steps
 }
 
+pub fn Operator.join(
+  edit self,
+  id: Text,
+  domain: Text,
+  version: Int = 1,
+  roll_back_to: Int? = none,
+) {
+  @change.join(Member { id, domain, version }, ["all"], @now, roll_back_to)
+  @health[id] = :healthy
+}
+
 pub fn Operator.remove(edit self, member: Text) {
   @change.remove(member)
   @health.swap_remove(member)
