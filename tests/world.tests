@@ -11,8 +11,15 @@ const soak = 10m
 // No two kinds of step have the same timeout, so a mix-up shows.
 const timeouts = Timeouts { drain: 50m, update: 70m, verify: 40m, add: 60m, retire: 30m }
 
-// The temporary members follow the permanent ones, so a machine's position is its id.
+// The world knows a machine by its position, which it calls its id.
 data Machine {
+  // What the rollout calls it, which is a member's id or a temporary one's number.
+  name: Int,
+  // This is none for a temporary member.
+  domain: Text? = none,
+  // The version that it came with, and the one that a rollback gives it.
+  first_version: Int,
+  original: Int,
   groups: List<Int>,
   // This is none if a failure has left the version in doubt.
   version: Int?,
@@ -42,6 +49,10 @@ type World {
   plan: Plan<Int, Int>,
   change: Rollout<Int, Int>,
   machines: List<Machine>,
+  // The domains in the fleet's order, the one that's being visited, and those still to come.
+  domains: List<Text>,
+  current: Text? = none,
+  turns: List<Text>,
   now: Moment = Moment.epoch() + 1000h,
   // How far the clock has been set back, in all.
   time_lost: Duration = 0s,
@@ -91,19 +102,50 @@ fn World.new(seed: u64) -> World {
   var rng = random.new(seed)
   plan = random_plan(edit rng)
   machines = plan.members.map(member => Machine {
+    name: member.id,
+    domain: member.domain,
+    first_version: member.version,
+    original: member.version,
     groups: List
       .filled_by(plan.groups.size, n => Int(n))
       .filter(n => plan.groups[n].members.has(member.id)),
     version: member.version,
   })
 
-  World { rng, change: Rollout.new(plan), plan, machines }
+  domains = Set.of(plan.members.map(member => member.domain)).keys()
+  World { rng, change: Rollout.new(plan), plan, machines, domains, turns: domains }
+}
+
+fn World.is_permanent(self, id: Int) -> Bool { @machines[id].domain is not none }
+
+// The ids of the permanent members that are in the fleet, in its order.
+fn World.members(self) -> List<Int> {
+  var ids = List<Int>()
+  for id, machine in @machines {
+    if machine.domain is not none and not machine.is_gone { ids.push(id) }
+  }
+
+  ids
+}
+
+fn World.members_in(self, domain: Text?) -> List<Int> {
+  @members().filter(id => @machines[id].domain == domain)
+}
+
+fn World.find_member(self, name: Int) -> Int? {
+  @machines.find_where(it => it.name == name and it.domain is not none and not it.is_gone)
+}
+
+fn World.member_named(self, name: Int) -> Int {
+  @find_member(name) else panic("isn't in the fleet")
 }
 
 fn World.machine_of(self, action: Action<Int, Int>) -> Int {
   match action {
-    :drain(id) | :update(id, _) | :verify(id, _) => id
-    :add(temporary, _, _) | :retire(temporary) => @plan.members.size + Int(temporary)
+    :drain(name) | :update(name, _) | :verify(name, _) => @member_named(name)
+    :add(temporary, _, _) | :retire(temporary) => @machines.find_where(
+      it => it.name == Int(temporary) and it.domain is none
+    ) else @machines.size
   }
 }
 
@@ -132,6 +174,7 @@ fn World.decide(edit self) -> Decision<Int, Int> {
   // A report that has expired stays so, whatever the clock does next.
   for id in 0..@machines.size { @machines[id].health = @health_of(@machines[id]) }
   @follow_soak()
+  if not @is_paused { @move_on() }
   decision = @change.next(@now)
   expect soak_end(decision.blockers) == @soak_ends
   expect decision.steps.is_empty() or not @is_paused
@@ -159,23 +202,25 @@ fn World.check_blockers(self, blockers: [Blocker<Int>]) {
   }
 
   for id, machine in @machines {
-    if id < @plan.members.size {
-      if @serves_goal(id) and not @is_settled(id) { awaited.push(:awaiting_report(id)) }
+    if @is_permanent(id) {
+      if @serves_goal(id) and not @is_settled(id) { awaited.push(:awaiting_report(machine.name)) }
     } else if not machine.is_gone and not machine.is_busy and @health_of(machine) is none {
-      awaited.push(:awaiting_temporary_report(Temporary(id - @plan.members.size)))
+      awaited.push(:awaiting_temporary_report(Temporary(machine.name)))
     }
   }
 
   expect awaited.all(blocker => blockers.has(blocker))
   for blocker in blockers {
     match blocker {
-      :cannot_drain(id, shortage) => {
-        expect @is_waiting(id)
+      :cannot_drain(name, shortage) => {
+        id = @member_named(name)
+        expect @is_waiting(id) and @machines[id].domain == @current
         @check_shortage(id, shortage)
       }
       :cannot_retire(temporary, shortage) =>
         @check_shortage(@machine_of(:retire(temporary)), shortage)
-      :surge_limit(id) => expect @is_waiting(id) and not @can_spare(id)
+      :surge_limit(name) =>
+        expect @is_waiting(@member_named(name)) and not @can_spare(@member_named(name))
       :at_once_limit => expect not @has_free_place()
       :soaking(domain, _) => expect @domain == domain
       else => expect awaited.has(blocker)
@@ -190,18 +235,22 @@ fn World.check_shortage(self, id: Int, shortage: Shortage<Int>) {
   expect machine.groups.has(number) and not machine.is_busy and not @can_spare(id)
   expect shortage.available - Int(@is_available(machine)) < group.required
   expect shortage.required == group.required and shortage.available == @healthy_in(number)
-  expect shortage.unavailable == group.members.filter(it => not @is_available(@machines[it]))
+  missing = @members_of(number).filter(it => not @is_available(@machines[it]))
+  expect shortage.unavailable == missing.map(it => @machines[it].name)
+}
+
+fn World.members_of(self, group: Int) -> List<Int> {
+  @members().filter(id => @machines[id].groups.has(group))
 }
 
 // A rollout that did nothing would be safe. So while a domain is being changed, each of its members
 // goes ahead as soon as it may.
 fn World.check_nothing_is_held_back(self) {
-  if not @machines.any(it => it.is_unsoaked) { return }
-  for member in @plan.members.filter(member => @domain == member.domain) {
-    machine = @machines[member.id]
+  for id in @members_in(@current) {
+    machine = @machines[id]
     if machine.is_busy or machine.has_failed { continue }
-    if machine.is_drained { expect not @has_place(member.id) and not @has_free_place() }
-    if @is_waiting(member.id) { expect not (@can_spare(member.id) and @has_free_place()) }
+    if machine.is_drained { expect not @has_place(id) and not @has_free_place() }
+    if @is_waiting(id) { expect not (@can_spare(id) and @has_free_place()) }
   }
 }
 
@@ -210,10 +259,11 @@ fn World.check_ending(self, progress: Progress<Int>) {
   expect @running.is_empty() and @temporaries().is_empty()
   expect not @machines.any(it => it.is_unsoaked)
   var left_behind = List<Int>()
-  for id, machine in @machines[..@plan.members.size] {
+  for id in @members() {
+    machine = @machines[id]
     expect @is_settled(id)
     has_recovered = @serves_goal(id) and @is_available(machine)
-    if machine.has_failed and not has_recovered { left_behind.push(id) }
+    if machine.has_failed and not has_recovered { left_behind.push(machine.name) }
   }
 
   complete: Progress<Int> = if @is_rolling_back { :rolled_back } else { :updated }
@@ -221,12 +271,11 @@ fn World.check_ending(self, progress: Progress<Int>) {
 }
 
 fn World.temporaries(self) -> List<Temporary> {
-  var temporaries = List<Temporary>()
-  for number, machine in @machines[@plan.members.size..] {
-    if not machine.is_gone { temporaries.push(Temporary(number)) }
-  }
-
-  temporaries
+  @machines.filter_map(it => if it.domain is none and not it.is_gone {
+    Temporary(it.name)
+  } else {
+    none
+  })
 }
 
 fn World.check_status(self) {
@@ -250,14 +299,12 @@ fn World.compare_soak_with_resumed(self) {
   var paused = copy @change, resumed = copy @change
   resumed.resume()
   expect soak_end(paused.next(@now).blockers) == soak_end(resumed.next(@now).blockers)
-  for member in @plan.members {
-    expect @would_fail(paused, member.id) == @would_fail(resumed, member.id)
-  }
+  for id in @members() { expect @would_fail(paused, id) == @would_fail(resumed, id) }
 }
 
 fn World.would_fail(self, change: Rollout<Int, Int>, id: Int) -> Bool {
   var trial = copy change
-  trial.report(id, :unhealthy, @now, @now)
+  trial.report(@machines[id].name, :unhealthy, @now, @now)
   trial.failures.size > change.failures.size
 }
 
@@ -299,10 +346,38 @@ fn World.check_nobody_was_silent(self, start: Moment, end: Moment) {
 
 // Whether the domain is finished, or is stuck while there's a member to repair in another.
 fn World.is_ready_to_leave(self) -> Bool {
-  left = @plan.members.filter(member => @domain == member.domain and not @is_settled(member.id))
-  if left.is_empty() { return true }
-  left.all(member => @is_waiting(member.id) and not @can_spare(member.id))
-    and @plan.members.any(member => @can_repair(member.id))
+  @is_finished(@current) or @repair_from(@current) is not none
+}
+
+fn World.is_finished(self, domain: Text?) -> Bool { @members_in(domain).all(id => @is_settled(id)) }
+
+fn World.is_stuck(self, domain: Text?) -> Bool {
+  @members_in(domain).all(id => @is_settled(id) or (@is_waiting(id) and not @can_spare(id)))
+}
+
+fn World.repair_from(self, domain: Text?) -> Text? {
+  if not @is_stuck(domain) { return none }
+  members = @members()
+  @machines[try members.last_where(id => @can_repair(id))].domain
+}
+
+// Leaves a domain that has soaked, for the next that has something to change.
+fn World.move_on(edit self) {
+  if @machines.any(it => it.is_unsoaked) or not @is_ready_to_leave() { return }
+  if @current is some(domain) and not @is_finished(domain) { @visit_next(domain) }
+  @current = none
+  while @current is none and not @turns.is_empty() {
+    domain = @turns.remove(0)
+    if @is_finished(domain) { continue }
+    repair = @repair_from(domain)
+    if repair is not none { @visit_next(domain) }
+    @current = repair else domain
+  }
+}
+
+fn World.visit_next(edit self, domain: Text) {
+  @turns.retain(other => other != domain)
+  @turns.insert(0, domain)
 }
 
 fn World.is_settled(self, id: Int) -> Bool {
@@ -348,14 +423,14 @@ fn World.fail_step(edit self, step: Step<Int, Int>, failure: Failure<Int, Int>) 
 }
 
 fn World.is_superseded(self, step: Step<Int, Int>) -> Bool {
-  @superseded.has(step.id) and @machine_of(step.action) < @plan.members.size
+  @superseded.has(step.id) and @is_permanent(@machine_of(step.action))
 }
 
 // Counts a machine's failure against the policy.
 fn World.strike(edit self, id: Int) {
   @strikes += 1
   if @strikes <= @plan.policy.tolerated_failures { return }
-  if @is_rolling_back or id >= @plan.members.size or @plan.policy.on_failure is :pause {
+  if @is_rolling_back or not @is_permanent(id) or @plan.policy.on_failure is :pause {
     @is_paused = true
   } else {
     @turn_around()
@@ -366,7 +441,8 @@ fn World.turn_around(edit self) {
   @is_rolling_back = true
   @superseded = @running.map(step => step.id)
   @strikes = 0
-  for id in 0..@plan.members.size { @machines[id].has_failed = false }
+  @turns = @domains.reversed()
+  for id in @members() { @machines[id].has_failed = false }
 }
 
 fn time_allowed(action: Action<Int, Int>) -> Duration {
@@ -385,9 +461,18 @@ fn World.begin(edit self, step: Step<Int, Int>) {
   before = List.filled_by(@plan.groups.size, group => @healthy_in(group))
   id = @machine_of(step.action)
   match step.action {
-    :add(_, like, version) => {
-      expect id == @machines.size and version == @plan.members[like].version
-      @machines.push(Machine { groups: @machines[like].groups, version, is_serving: false })
+    :add(temporary, like, version) => {
+      model = @machines[@member_named(like)]
+      expect id == @machines.size and version == model.original
+      expect Int(temporary) == @machines.count(it => it.domain is none)
+      @machines.push(Machine {
+        name: Int(temporary),
+        first_version: version,
+        original: version,
+        groups: model.groups,
+        version,
+        is_serving: false,
+      })
     }
     :update(_, version) | :verify(_, version) => {
       expect @machines[id].is_drained and version == @goal(id)
@@ -397,11 +482,12 @@ fn World.begin(edit self, step: Step<Int, Int>) {
   }
 
   expect not @machines[id].is_busy and not @machines[id].is_gone
-  if id < @plan.members.size {
-    @enter(@plan.members[id].domain)
-    expect not @machines[id].has_failed and @plan.members[id].version != target
+  if @machines[id].domain is some(domain) {
+    expect @current == domain
+    @enter(domain)
+    expect not @machines[id].has_failed and @machines[id].first_version != target
     if @plan.policy.max_at_once is some(limit) {
-      expect @machines[..@plan.members.size].count(it => it.is_busy) < limit
+      expect @members().count(it => @machines[it].is_busy) < limit
     }
 
     expect @has_place(id) or @has_free_place()
@@ -421,7 +507,7 @@ fn World.begin(edit self, step: Step<Int, Int>) {
     for group in @machines[id].groups { expect @healthy_in(group) >= @plan.groups[group].required }
   }
 
-  expect @machines[@plan.members.size..].count(it => not it.is_gone) <= @plan.policy.surge
+  expect @temporaries().size <= @plan.policy.surge
 }
 
 // Whatever the clock has done, there are reports from about now to justify taking the machine out.
@@ -452,16 +538,16 @@ fn World.has_place(self, id: Int) -> Bool {
 
 fn World.has_free_place(self) -> Bool {
   limit = @plan.policy.max_at_once else return true
-  @plan.members.count(member => @has_place(member.id)) < limit
+  @members().count(id => @has_place(id)) < limit
 }
 
 fn World.goal(self, id: Int) -> Int {
-  if @is_rolling_back { @plan.members[id].version } else { target }
+  if @is_rolling_back { @machines[id].original } else { target }
 }
 
 fn World.enter(edit self, domain: Str) {
   if @domain is some(previous) and previous != domain {
-    expect @machines[..@plan.members.size].all(it => not it.is_busy)
+    expect @members().all(id => not @machines[id].is_busy)
     expect @now + @time_lost - @changed_at >= soak
     expect not @machines.any(it => it.is_unsoaked)
   }
@@ -475,7 +561,7 @@ fn World.finish(edit self, at: Int, outcome: Outcome) {
   @time_out(step)
   _ = @running.remove(at)
   id = @machine_of(step.action)
-  if id < @plan.members.size { @changed_at = @now + @time_lost }
+  if @is_permanent(id) { @changed_at = @now + @time_lost }
 
   edit machine = @machines[id]
   worked = outcome is :succeeded
@@ -529,19 +615,20 @@ fn World.report(edit self, id: Int, health: Health, delay: Duration = 0s) {
   // Any ill health since it went into service is a failure, whatever else has been reported.
   was_down = health is :unhealthy and seen_at >= machine.ended_at
   is_news = was_down and machine.is_serving and not machine.is_busy and not machine.has_failed
-  if id < @plan.members.size {
+  name = machine.name
+  if machine.domain is not none {
     if machine.is_unsoaked and not machine.has_failed and @serves_goal(id) {
       if is_news or @machines[id].health is none { @soak_ends = none }
       if expires_at is some(time) and time < seen_at and @soak_ends is some(end) and time < end {
         @soak_ends = none
       }
 
-      if is_news { @fail_machine(id, :turned_unhealthy(id)) }
+      if is_news { @fail_machine(id, :turned_unhealthy(name)) }
     }
 
-    @change.report(id, health, dated, @now)
+    @change.report(name, health, dated, @now)
   } else {
-    temporary = Temporary(id - @plan.members.size)
+    temporary = Temporary(name)
     if is_news { @fail_machine(id, :temporary_unhealthy(temporary)) }
     @change.report_temporary(temporary, health, dated, @now)
   }
@@ -564,7 +651,7 @@ fn World.repeat_result(edit self) {
 
 fn World.retry(edit self, id: Int) {
   before = @change
-  @change.retry(id)
+  @change.retry(@machines[id].name)
   if not @machines[id].has_failed {
     expect @change == before
     return
@@ -572,6 +659,7 @@ fn World.retry(edit self, id: Int) {
 
   @machines[id].has_failed = false
   @machines[id].version = none
+  if @machines[id].domain is some(domain) { @visit_next(domain) }
 }
 
 fn World.roll_back(edit self) {
@@ -606,7 +694,10 @@ fn World.random_event(edit self, odds: Int) {
     87..=91 => @now += if is_bad { 2h } else { 6m }
     92 => @set_paused(true)
     93..=96 => @set_paused(false)
-    97..=98 => @retry(id % @plan.members.size)
+    97..=98 => {
+      members = @members()
+      @retry(members[id % members.size])
+    }
     99 => @set_clock_back([5ms, 3m, 1h][@rng.below(3)])
     else => if is_bad { @roll_back() }
   }
@@ -623,7 +714,7 @@ fn World.recover(edit self) {
       @report(id, if @machines[id].is_serving { :healthy } else { :unhealthy })
     }
 
-    for id in 0..@plan.members.size { @retry(id) }
+    for id in @members() { @retry(id) }
     @set_paused(false)
     progress = @decide().progress
     if progress is :under_way { continue }
@@ -642,7 +733,7 @@ fn run_fleet(seed: u64) {
   world.recover()
 
   for id, machine in world.machines {
-    if id < world.plan.members.size {
+    if world.is_permanent(id) {
       expect machine.is_serving and machine.version == world.goal(id)
     } else {
       expect machine.is_gone
