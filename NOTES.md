@@ -85,6 +85,7 @@
 - A member that joins is in service, and counts once it's reported healthy. Reports dated before it joined are ignored. If the clock is set back, that date moves as a result's does.
 - It comes last in the fleet's order, and so does a new domain. A domain keeps its place even if all of its members were removed.
 - A rollback gives it the version that was named when it joined, or else the one that it came with.
+- If that's the target, and the member turned unhealthy on it, a rollback has nothing to undo. The member stays failed.
 - A join is refused if the id is in use or a group is unknown. A group that's named twice counts once.
 
 **Plans**

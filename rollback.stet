@@ -12,7 +12,13 @@ pub fn Rollout.roll_back(edit self) {
   @upcoming = List.filled_by(@domains.size, domain => domain)
   @reached.clear()
   if @visit is some(visit) { @reached.add(visit.domain) }
-  for edit member in @members { member.has_failed = false }
+
+  // A member that joined with the target to roll back to has nothing to undo. If it turned
+  // unhealthy it stays failed, or the same illness would count again and stop the rollback.
+  for at in 0..@members.size {
+    is_unchanged = @condition(at).service is :serving and @runs_goal(at)
+    if not is_unchanged { @members[at].has_failed = false }
+  }
 }
 
 pub fn Rollout.is_rolling_back(self) -> Bool { @first_rollback_step is not none }

@@ -151,3 +151,19 @@ test "an old result doesn't touch the member that has taken over the id" {
   bench.change.record(drain, :failed, bench.now)
   expect bench.change == before
 }
+
+test "one that's to stay on the target, and falls ill there, doesn't stop the rollback too" {
+  var bench = Bench.new(plan("a1"))
+  _ = bench.run()
+  bench.join("b1", roll_back_to: 2)
+  bench.run_until_quiet()
+  was_well = bench.now
+  bench.report("b1", :unhealthy)
+  expect bench.change.is_rolling_back()
+  bench.change.report("b1", :healthy, was_well, bench.now)
+  bench.report("b1", :unhealthy)
+  expect bench.change.failures == [:turned_unhealthy("b1")]
+  expect drains(edit bench) == ["drain a1"] and bench.decision.progress == :incomplete(["b1"])
+  bench.report("b1", :healthy)
+  expect bench.next() == "" and bench.decision.progress == :rolled_back
+}
