@@ -104,7 +104,7 @@ fn Rollout.update_soak(edit self, now: Moment) {
 // Setting a member aside or removing it never restarts a soak, even one that was for its repair.
 fn Rollout.review_detour(self, visit: Visit) -> Detour {
   if @detour_from(visit.domain) is not none { return :planned }
-  runs_on = visit.detour is :in_doubt and visit.soak is :until(_) and @is_stuck(visit.domain)
+  runs_on = visit.detour is :in_doubt and visit.soak is not :not_started and @is_stuck(visit.domain)
   if runs_on { :in_doubt } else { :not_planned }
 }
 

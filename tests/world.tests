@@ -3,6 +3,7 @@
 
 import random
 import rollout { Action, Blocker, Decision, Failure, Group, Health, Member, Outcome, Plan, Policy }
+import rollout { JoinError, RemoveError }
 import rollout { Progress, Response, Rollout, Shortage, Step, StepId, Temporary, Timeouts }
 
 const target = 9
@@ -30,8 +31,11 @@ data Machine {
   // Whether it has had a step since the last soak ended.
   is_unsoaked: Bool = false,
   has_failed: Bool = false,
-  // Whether it has had a step, and hasn't failed since.
+  // Whether it has had a step, and hasn't failed or been set aside since.
   is_under_way: Bool = false,
+  is_set_aside: Bool = false,
+  // Whether it joined or came back after its domain's turn, and needed a change.
+  is_late: Bool = false,
   health: Health? = none,
   seen_at: Moment = Moment.epoch(),
   // The date that the report came with, which stays as it is if the clock is set back.
@@ -53,6 +57,7 @@ type World {
   domains: List<Text>,
   current: Text? = none,
   turns: List<Text>,
+  past: Set<Text> = Set(),
   now: Moment = Moment.epoch() + 1000h,
   // How far the clock has been set back, in all.
   time_lost: Duration = 0s,
@@ -63,6 +68,9 @@ type World {
   domain: Text? = none,
   changed_at: Moment = Moment.epoch(),
   soak_ends: Moment? = none,
+  // Whether the soak was for a repair when last asked, and a member has since been taken out.
+  soaks_for_repair: Bool = false,
+  has_lost_member: Bool = false,
   is_paused: Bool = false,
   is_rolling_back: Bool = false,
   // The steps that were running when the rollback began.
@@ -248,7 +256,7 @@ fn World.members_of(self, group: Int) -> List<Int> {
 fn World.check_nothing_is_held_back(self) {
   for id in @members_in(@current) {
     machine = @machines[id]
-    if machine.is_busy or machine.has_failed { continue }
+    if machine.is_busy or @is_left_alone(id) { continue }
     if machine.is_drained { expect not @has_place(id) and not @has_free_place() }
     if @is_waiting(id) { expect not (@can_spare(id) and @has_free_place()) }
   }
@@ -263,7 +271,12 @@ fn World.check_ending(self, progress: Progress<Int>) {
     machine = @machines[id]
     expect @is_settled(id)
     has_recovered = @serves_goal(id) and @is_available(machine)
-    if machine.has_failed and not has_recovered { left_behind.push(machine.name) }
+    would_need_step = machine.is_set_aside and not @serves_goal(id)
+    if (machine.has_failed and not has_recovered) or would_need_step {
+      left_behind.push(machine.name)
+    }
+
+    if progress is :updated | :rolled_back { expect machine.version == @goal(id) }
   }
 
   complete: Progress<Int> = if @is_rolling_back { :rolled_back } else { :updated }
@@ -280,6 +293,8 @@ fn World.temporaries(self) -> List<Temporary> {
 
 fn World.check_status(self) {
   expect @change.failures == @failures and @change.temporaries() == @temporaries()
+  aside = @machines.filter_map(it => if it.is_set_aside { it.name } else { none })
+  expect @change.members_set_aside() == aside
   expect @change.is_paused == @is_paused and @change.is_rolling_back() == @is_rolling_back
 }
 
@@ -319,6 +334,15 @@ fn soak_end(blockers: [Blocker<Int>]) -> Moment? {
 // A soak runs while its domain is ready to be left. Once it's over, nothing waits for its members
 // until they're changed again.
 fn World.follow_soak(edit self) {
+  // Taking out a member doesn't stop a soak, even if that leaves nothing to repair.
+  is_unfinished = not @is_finished(@current)
+  has_repair = is_unfinished and @repair_from(@current) is not none
+  @has_lost_member = @has_lost_member
+    and is_unfinished
+    and not has_repair
+    and (@soak_ends is not none or not @machines.any(it => it.is_unsoaked))
+    and @is_stuck(@current)
+  @soaks_for_repair = has_repair
   if not @machines.any(it => it.is_unsoaked) { return }
   if not @is_ready_to_leave() {
     @soak_ends = none
@@ -337,7 +361,7 @@ fn World.follow_soak(edit self) {
 fn World.check_nobody_was_silent(self, start: Moment, end: Moment) {
   age = @plan.policy.max_report_age else return
   for id, machine in @machines {
-    if not machine.is_unsoaked or machine.has_failed or not @serves_goal(id) { continue }
+    if not machine.is_unsoaked or @is_left_alone(id) or not @serves_goal(id) { continue }
     dates = machine.reports.map(report => report.date).filter(date => start < date < end)
     times = (dates + [start, end]).sorted()
     for at in 1..times.size { expect times[at] - times[at - 1] <= age }
@@ -346,7 +370,7 @@ fn World.check_nobody_was_silent(self, start: Moment, end: Moment) {
 
 // Whether the domain is finished, or is stuck while there's a member to repair in another.
 fn World.is_ready_to_leave(self) -> Bool {
-  @is_finished(@current) or @repair_from(@current) is not none
+  @is_finished(@current) or @repair_from(@current) is not none or @has_lost_member
 }
 
 fn World.is_finished(self, domain: Text?) -> Bool { @members_in(domain).all(id => @is_settled(id)) }
@@ -366,8 +390,11 @@ fn World.move_on(edit self) {
   if @machines.any(it => it.is_unsoaked) or not @is_ready_to_leave() { return }
   if @current is some(domain) and not @is_finished(domain) { @visit_next(domain) }
   @current = none
+  @soaks_for_repair = false
+  @has_lost_member = false
   while @current is none and not @turns.is_empty() {
     domain = @turns.remove(0)
+    @past.add(domain)
     if @is_finished(domain) { continue }
     repair = @repair_from(domain)
     if repair is not none { @visit_next(domain) }
@@ -380,9 +407,14 @@ fn World.visit_next(edit self, domain: Text) {
   @turns.insert(0, domain)
 }
 
+fn World.is_left_alone(self, id: Int) -> Bool {
+  machine = @machines[id]
+  not machine.is_busy and (machine.has_failed or machine.is_set_aside or machine.is_gone)
+}
+
 fn World.is_settled(self, id: Int) -> Bool {
   machine = @machines[id]
-  machine.has_failed or (@serves_goal(id) and (@is_available(machine) or not machine.is_unsoaked))
+  @is_left_alone(id) or (@serves_goal(id) and (@is_available(machine) or not machine.is_unsoaked))
 }
 
 fn World.serves_goal(self, id: Int) -> Bool {
@@ -392,7 +424,7 @@ fn World.serves_goal(self, id: Int) -> Bool {
 
 fn World.is_waiting(self, id: Int) -> Bool {
   machine = @machines[id]
-  not (machine.is_busy or machine.is_drained or machine.has_failed or @serves_goal(id))
+  not (machine.is_busy or machine.is_drained or @is_left_alone(id) or @serves_goal(id))
 }
 
 fn World.can_spare(self, id: Int) -> Bool {
@@ -405,8 +437,8 @@ fn World.can_spare(self, id: Int) -> Bool {
 
 fn World.can_repair(self, id: Int) -> Bool {
   machine = @machines[id]
-  if machine.has_failed or @is_available(machine) { return false }
-  was_reached = @is_rolling_back or machine.version is none
+  if @is_left_alone(id) or @is_available(machine) { return false }
+  was_reached = @is_rolling_back or machine.version is none or machine.is_late
   machine.is_drained or (was_reached and @is_waiting(id) and @can_spare(id))
 }
 
@@ -442,7 +474,11 @@ fn World.turn_around(edit self) {
   @superseded = @running.map(step => step.id)
   @strikes = 0
   @turns = @domains.reversed()
-  for id in @members() { @machines[id].has_failed = false }
+  @past.clear()
+  if @current is some(domain) { @past.add(domain) }
+  for id in @members() {
+    if not @serves_goal(id) { @machines[id].has_failed = false }
+  }
 }
 
 fn time_allowed(action: Action<Int, Int>) -> Duration {
@@ -485,7 +521,9 @@ fn World.begin(edit self, step: Step<Int, Int>) {
   if @machines[id].domain is some(domain) {
     expect @current == domain
     @enter(domain)
-    expect not @machines[id].has_failed and @machines[id].first_version != target
+    expect not @machines[id].has_failed and not @machines[id].is_set_aside
+    expect @machines[id].first_version != target or @goal(id) != target
+    expect step.action is not :drain(_) or @is_waiting(id)
     if @plan.policy.max_at_once is some(limit) {
       expect @members().count(it => @machines[it].is_busy) < limit
     }
@@ -573,7 +611,8 @@ fn World.finish(edit self, at: Int, outcome: Outcome) {
   machine.is_drained = step.action is :update(_, _) or (worked and step.action is :drain(_))
   machine.is_gone = worked and step.action is :retire(_)
   if step.action is :update(_, version) | :verify(_, version) {
-    machine.version = if worked { version } else { none }
+    // Nothing is trusted of a member that was set aside during the step.
+    machine.version = if worked and machine.is_under_way { version } else { none }
   }
 
   if not worked {
@@ -591,6 +630,7 @@ fn World.finish(edit self, at: Int, outcome: Outcome) {
 }
 
 fn World.report(edit self, id: Int, health: Health, delay: Duration = 0s) {
+  if @is_permanent(id) and @machines[id].is_gone { return }
   @now += 1ms
   dated = @now - delay
   seen_at = min(dated, @now)
@@ -617,7 +657,7 @@ fn World.report(edit self, id: Int, health: Health, delay: Duration = 0s) {
   is_news = was_down and machine.is_serving and not machine.is_busy and not machine.has_failed
   name = machine.name
   if machine.domain is not none {
-    if machine.is_unsoaked and not machine.has_failed and @serves_goal(id) {
+    if machine.is_unsoaked and not @is_left_alone(id) and @serves_goal(id) {
       if is_news or @machines[id].health is none { @soak_ends = none }
       if expires_at is some(time) and time < seen_at and @soak_ends is some(end) and time < end {
         @soak_ends = none
@@ -659,7 +699,7 @@ fn World.retry(edit self, id: Int) {
 
   @machines[id].has_failed = false
   @machines[id].version = none
-  if @machines[id].domain is some(domain) { @visit_next(domain) }
+  if @machines[id].domain is some(domain) and not @machines[id].is_set_aside { @visit_next(domain) }
 }
 
 fn World.roll_back(edit self) {
@@ -675,6 +715,128 @@ fn World.set_paused(edit self, is_paused: Bool) {
 fn World.set_clock_back(edit self, amount: Duration) {
   @now -= amount
   @time_lost += amount
+}
+
+fn World.set_aside(edit self, id: Int) {
+  @change.set_aside(@machines[id].name)
+  edit machine = @machines[id]
+  if machine.is_set_aside { return }
+  machine.is_set_aside = true
+  if machine.is_unsoaked {
+    machine.version = none
+    machine.is_under_way = false
+  }
+
+  if @soaks_for_repair { @has_lost_member = true }
+}
+
+fn World.bring_back(edit self, id: Int) {
+  @change.bring_back(@machines[id].name)
+  if not replace(edit @machines[id].is_set_aside, false) { return }
+  @welcome(id)
+}
+
+// The rollout goes back for a member that needs a change, if its domain's turn is past.
+fn World.welcome(edit self, id: Int) {
+  domain = @machines[id].domain else panic("it's a permanent member")
+  if @is_settled(id) or @current == domain or not @past.has(domain) { return }
+  @machines[id].is_late = true
+  @visit_next(domain)
+}
+
+fn World.remove(edit self, id: Int) {
+  before = @change
+  machine = @machines[id]
+  if machine.is_busy {
+    expect @change.remove(machine.name) fails RemoveError.step_in_flight(_)
+  } else if machine.groups.any(group => @members_of(group).size == @plan.groups[group].required) {
+    expect @change.remove(machine.name) fails RemoveError.too_few_members(_)
+  } else {
+    @change.remove(machine.name)
+    @machines[id] = Machine { ..machine, is_gone: true, is_serving: false, is_set_aside: false }
+    if @soaks_for_repair { @has_lost_member = true }
+    return
+  }
+
+  expect @change == before
+}
+
+fn World.join(edit self, member: Member<Int, Int>, groups: List<Int>, roll_back_to: Int? = none) {
+  before = @change
+  names = groups.map(group => "{group}")
+  if @find_member(member.id) is not none or groups.has(@plan.groups.size) {
+    expect @change.join(member, names, @now, roll_back_to) fails JoinError(_)
+    expect @change == before
+    return
+  }
+
+  @change.join(member, names, @now, roll_back_to)
+  id = @machines.size
+  @machines.push(Machine {
+    name: member.id,
+    domain: member.domain,
+    first_version: member.version,
+    original: roll_back_to else member.version,
+    groups,
+    version: member.version,
+    seen_at: @now,
+    dated: @now,
+    ended_at: @now,
+  })
+
+  if not @domains.has(member.domain) {
+    @domains.push(member.domain)
+    has_ended = @current is none and @turns.is_empty() and @is_settled(id)
+    if @is_rolling_back or has_ended {
+      @past.add(member.domain)
+    } else {
+      @turns.push(member.domain)
+    }
+  }
+
+  @welcome(id)
+}
+
+// An id may be in use, or be a removed member's, and a domain or a group may be unknown.
+fn World.join_at_random(edit self, name: Int) {
+  member = Member<Int, Int> {
+    id: name,
+    domain: "{@rng.below(5)}",
+    version: [1, 2, target][@rng.below(3)],
+  }
+
+  var groups = List<Int>()
+  for group in 0..@plan.groups.size {
+    if @rng.below(3) > 0 { groups.push(group) }
+  }
+
+  if @rng.below(10) == 0 { groups.push(@plan.groups.size) }
+  roll_back_to: Int? = if @rng.below(2) == 0 { none } else { [0, 1, target][@rng.below(3)] }
+  @join(member, groups, roll_back_to)
+}
+
+fn World.change_fleet(edit self) {
+  name = @rng.below(@plan.members.size + 2)
+  match (@rng.below(10), @find_member(name)) {
+    (0..=2, some(id)) => @set_aside(id)
+    (3..=7, some(id)) => @bring_back(id)
+    (8, some(id)) => @remove(id)
+    (0..=2, none) => expect @change.report(name, :healthy, @now, @now) fails :member
+    else => @join_at_random(name)
+  }
+
+  @check_status()
+}
+
+// Brings everyone back, and gives each group a member to spare if there's no surge.
+fn World.restore_fleet(edit self) {
+  for id in @members() { @bring_back(id) }
+  for number in 0..@plan.groups.size {
+    required = @plan.groups[number].required
+    if @plan.policy.surge == 0 and required > 0 and @members_of(number).size == required {
+      @join(Member { id: 100 + number, domain: "0", version: 1 }, [number])
+    }
+  }
 }
 
 // One in `odds` of the results and reports is bad.
@@ -696,7 +858,7 @@ fn World.random_event(edit self, odds: Int) {
     93..=96 => @set_paused(false)
     97..=98 => {
       members = @members()
-      @retry(members[id % members.size])
+      if not members.is_empty() { @retry(members[id % members.size]) }
     }
     99 => @set_clock_back([5ms, 3m, 1h][@rng.below(3)])
     else => if is_bad { @roll_back() }
@@ -726,14 +888,19 @@ fn World.recover(edit self) {
   expect @decide().blockers == []
 }
 
-fn run_fleet(seed: u64) {
+fn run_fleet(seed: u64, has_turnover: Bool = false) {
   var world = World.new(seed)
   odds = [3, 15, 100][world.rng.below(3)]
-  for _ in 0..world.rng.below(600) { world.random_event(odds) }
+  for _ in 0..world.rng.below(600) {
+    if has_turnover and world.rng.below(12) == 0 { world.change_fleet() }
+    world.random_event(odds)
+  }
+
+  if has_turnover { world.restore_fleet() }
   world.recover()
 
   for id, machine in world.machines {
-    if world.is_permanent(id) {
+    if world.is_permanent(id) and not machine.is_gone {
       expect machine.is_serving and machine.version == world.goal(id)
     } else {
       expect machine.is_gone
@@ -749,4 +916,13 @@ test "the rules hold whatever fails, and the rollout ends once the failures do" 
 test "the same, for many fleets on every run" {
   set_time_limit(120s)
   run_fleet(u64(each(0..10_000)))
+}
+
+test "the rules hold while members sit out, leave and join" (seed: u64) {
+  run_fleet(seed, has_turnover: true)
+}
+
+test "the same, for many changing fleets on every run" {
+  set_time_limit(120s)
+  run_fleet(u64(each(0..10_000)), has_turnover: true)
 }
