@@ -29,16 +29,18 @@ type Stage = waiting | queued | changing | settling | done | left_alone
 fn Rollout.stage(self, member: Size) -> Stage {
   state = @condition(member)
   if state.step is not none { return :changing }
-  if @members[member].has_failed or @members[member].is_set_aside or @is_removed(member) {
-    return :left_alone
+  if @members[member].has_failed or @members[member].is_set_aside { return :left_alone }
+  match state.service {
+    :serving if not @runs_goal(member) => :waiting
+    :serving => if @members[member].is_watched and not state.is_available() {
+      :settling
+    } else {
+      :done
+    }
+    :drained => if @members[member].was_interrupted { :queued } else { :changing }
+    :uncertain => :waiting
+    :retired => :left_alone
   }
-
-  if state.service is :drained {
-    return if @members[member].was_interrupted { :queued } else { :changing }
-  }
-
-  if state.service is not :serving or not @runs_goal(member) { return :waiting }
-  if @members[member].is_watched and not state.is_available() { :settling } else { :done }
 }
 
 fn Rollout.condition(self, member: Size) -> Condition { @fleet.members[member].condition }
