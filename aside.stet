@@ -4,6 +4,10 @@ part of rollout
 
 // Gives the member no new step, and stops waiting for it. A step that's in flight stays so.
 pub fn Rollout.set_aside(edit self, member: M) fails NotFound {
+  claim fails == not (old @positions).has(member)
+  claim if fails or (old self).has_set_aside(member) { identical(self, old self) }
+  claim @only_marks(old self, member, true) and @keeps_course(old self)
+
   position = @position_of(member)
   if @members[position].is_set_aside { return }
   @doubt_detour()
@@ -20,6 +24,10 @@ pub fn Rollout.set_aside(edit self, member: M) fails NotFound {
 // Lets a member that's set aside take part again, and does nothing to one that isn't. If it failed,
 // it still needs a retry.
 pub fn Rollout.bring_back(edit self, member: M) fails NotFound {
+  claim fails == not (old @positions).has(member)
+  claim if not (old self).has_set_aside(member) { identical(self, old self) }
+  claim @only_marks(old self, member, false) and @keeps_course(old self)
+
   position = @position_of(member)
   if not @members[position].is_set_aside { return }
   @members[position].is_set_aside = false

@@ -16,6 +16,12 @@ type Soak = not_started | until(Moment) | over
 // Leaves the current domain if it has soaked, and enters the next that has something to change.
 fn Rollout.advance(edit self) {
   claim if (old self).has_work_or_soak() { @has_work_or_soak() }
+  claim if old @visit?.soak is none | some(:over) {
+    @visit?.soak is none | some(:not_started)
+  } else {
+    @visit == old @visit
+  }
+
   claim if @visit is some(visit) { visit.soak is not :over } else { @upcoming.is_empty() }
 
   if @visit is some(visit) {
@@ -86,6 +92,10 @@ fn Rollout.update_soak(edit self, now: Moment) {
   visit = @visit else return
   is_finished = @is_finished(visit.domain)
   detour = if is_finished { Detour.not_planned } else { @review_detour(visit) }
+  prove if is_finished or detour is not :not_planned {
+    every node in @fleet.members { node.condition.step is none }
+  }
+
   @visit = Visit { ..visit, detour }
   if not is_finished and detour is :not_planned {
     @set_soak(:not_started)
@@ -103,6 +113,9 @@ fn Rollout.update_soak(edit self, now: Moment) {
 
 // Setting a member aside or removing it never restarts a soak, even one that was for its repair.
 fn Rollout.review_detour(self, visit: Visit) -> Detour {
+  proved require visit.domain < @domains.size
+  claim if result is not :not_planned { @is_idle(visit.domain) }
+
   if @detour_from(visit.domain) is not none { return :planned }
   runs_on = visit.detour is :in_doubt and visit.soak is not :not_started and @is_stuck(visit.domain)
   if runs_on { :in_doubt } else { :not_planned }
@@ -134,6 +147,8 @@ fn Rollout.is_finished(self, domain: Size) -> Bool {
 }
 
 fn Rollout.is_stuck(self, domain: Size) -> Bool {
+  claim if result { @is_idle(domain) }
+
   @domains[domain].members.all(member => match @stage(member) {
     :done | :left_alone => true
     :waiting => not @fleet.can_start(:member(member), :drain)

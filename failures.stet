@@ -102,8 +102,14 @@ fn Rollout.note_lapse(edit self, member: Size, has_lapsed: Bool, was_silent: Boo
 // Returns the members that aren't in service on the right version, and those that failed and
 // haven't recovered.
 fn Rollout.left_behind(self) -> List<M> {
+  claim if result.is_empty() { @is_all_on_goal() }
+
   var left = List<M>()
   for at, member in @members {
+    invariant if left.is_empty() {
+      every seen in 0..at { @is_on_goal_or_removed(seen) }
+    }
+
     if @is_removed(at) { continue }
     state = @condition(at)
     is_working = if member.has_failed { state.is_available() } else { state.service is :serving }

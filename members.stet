@@ -100,6 +100,8 @@ fn Rollout.drain_waiting(edit self, domain: Size, now: Moment) {
 // Starts a permanent member's step if the fleet finds it safe, and says whether it did.
 fn Rollout.start_member(edit self, member: Size, kind: Kind, now: Moment) -> Bool {
   proved require member < @members.size and @is_changing(@members[member].domain)
+  proved require not @members[member].is_set_aside
+    or @fleet.members[member].condition.step is not none
   claim @only_starts_steps(old self, now) and @visit == old @visit
   claim result == (old @fleet).can_start(:member(member), kind)
   claim if result { @fleet.steps.size > old @fleet.steps.size } else { identical(self, old self) }

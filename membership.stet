@@ -33,6 +33,30 @@ pub fn Rollout.join(
   now: Moment,
   roll_back_to: V? = none,
 ) fails JoinError {
+  claim fails
+    == ((old @positions).has(member.id) or groups.any(name => not @group_positions.has(name)))
+  claim if fails { identical(self, old self) }
+  claim @keeps_course(old self)
+
+  // It's last in the fleet, just as it was described, and nothing is known of its health.
+  claim if succeeds {
+    at = old @members.size
+    @members.size == at + 1
+      and @positions.get(member.id) == at
+      and @domain_at(at) == member.domain
+      and identical(@members[at].original, roll_back_to else member.version)
+      and not @members[at].is_set_aside
+      and @fleet.members[at].condition == Condition { as_of: now, changed_at: now }
+      and @are_named(@fleet.members[at].groups, groups)
+  }
+
+  claim every id: M {
+    id == member.id or @positions.get(id) == (old @positions).get(id)
+  }
+
+  claim (old @fleet.members).is_prefix_of(@fleet.members)
+  claim identical(@fleet.substitutes, old @fleet.substitutes)
+
   if @positions.has(member.id) { fail :id_in_use }
   numbers = @find_groups(groups)
 
@@ -56,6 +80,9 @@ pub fn Rollout.join(
 }
 
 fn Rollout.find_groups(self, names: [Text]) -> Set<Size> {
+  claim fails == names.any(name => not @group_positions.has(name))
+  claim if succeeds { @are_named(result, names) }
+
   var numbers = Set<Size>()
   for name in names {
     numbers.add(@group_positions.get(name) else fail JoinError.unknown_group(name))
@@ -66,6 +93,21 @@ fn Rollout.find_groups(self, names: [Text]) -> Set<Size> {
 
 // Takes a member that's gone for good out of the fleet, and frees its id.
 pub fn Rollout.remove(edit self, member: M) fails NotFound | RemoveError {
+  claim if fails { identical(self, old self) }
+  claim @keeps_course(old self)
+
+  // It counts for no group, its id is a stranger's, and no other member is affected.
+  claim if succeeds {
+    (old @positions).get(member) is some(at)
+      and @fleet.only_sets(old @fleet, :member(at), Condition { service: :retired })
+      and @only_marks(old self, member, false)
+      and not @positions.has(member)
+  }
+
+  claim every id: M {
+    id == member or @positions.get(id) == (old @positions).get(id)
+  }
+
   position = @position_of(member)
   if @condition(position).step is some(step) { fail RemoveError.step_in_flight(StepId(step)) }
   for group in @fleet.members[position].groups {

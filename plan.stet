@@ -51,6 +51,7 @@ pub fn Rollout.new(plan: Plan<M, V>) -> Rollout<M, V> fails PlanError {
     invariant every name, position in domain_positions { domains.get(position)?.name == name }
     invariant every earlier, tracked in members {
       identical(tracked.id, plan.members[earlier].id)
+        and not tracked.is_set_aside
         and identical(tracked.original, plan.members[earlier].version)
         and positions.get(tracked.id) == earlier
         and domains.get(tracked.domain)?.name == plan.members[earlier].domain

@@ -1,6 +1,6 @@
 // This file is only here for its proofs, and the package's users can't import it.
 
-import ./rollout { Action, Health, Outcome, Period, Plan, Rollout, StepId, Temporary }
+import ./rollout { Action, Health, Member, Outcome, Period, Plan, Rollout, StepId, Temporary }
 
 // A step's second result changes nothing, even if it disagrees with the first.
 pub fn record_twice(
@@ -26,27 +26,58 @@ pub type Call =
   | resume
   | roll_back
   | retry(Int)
+  | set_aside(Int)
+  | bring_back(Int)
+  | remove(Int)
+  | join(Member<Int, Int>, groups: List<Text>, roll_back_to: Int?)
 
-// What the caller saw of a step. `domain` is none for a temporary member's.
-pub data Entry { domain: Text?, issued_at: Moment, ended_at: Moment? = none }
+// What the caller saw of a step. `domain` is none for a temporary member's, and `is_unwanted` says
+// that the step named a member that was set aside or wasn't in the fleet.
+pub data Entry { domain: Text?, is_unwanted: Bool, issued_at: Moment, ended_at: Moment? = none }
+
+// The caller's own record of who's in the fleet, and in which domain.
+data Roll { domains: Map<Int, Text>, set_aside: Set<Int> = Set() }
 
 // Makes any calls at all, each after a wait, and logs the steps. The log is kept from the plan and
-// the public calls alone, so the claim doesn't use the rollout's own idea of a domain or a soak.
+// the public calls alone, so the claims don't use the rollout's own idea of its fleet or a soak.
 pub fn make_calls(plan: Plan<Int, Int>, start: Moment, calls: [(Period, Call)]) -> List<Entry> {
   claim if succeeds { takes_turns(result, plan.policy.soak) }
+  claim if succeeds {
+    every entry in result { not entry.is_unwanted }
+  }
 
-  var change = Rollout.new(plan), log = List<Entry>(), now = start
+  var change = Rollout.new(plan), roll = Roll.new(plan), log = List<Entry>(), now = start
   for (wait, call) in calls {
-    // Each call keeps the rollout in step with the log, and that's why the rule goes on holding.
-    invariant change.follows(plan)
-      and agrees(change, plan, log, now)
+    // Each call keeps the rollout in step with the log, and that's why the rules go on holding.
+    invariant change.soak_time() == plan.policy.soak
+      and has_roll(change, roll)
+      and agrees(change, log, now)
       and takes_turns(log, plan.policy.soak)
 
     now += wait
-    make_call(edit change, plan, edit log, call, now)
+    make_call(edit change, edit roll, edit log, call, now)
   }
 
   log
+}
+
+fn Roll.new(plan: Plan<Int, Int>) -> Roll {
+  claim result.set_aside.is_empty() and lists(result.domains, plan.members)
+
+  var domains = Map<Int, Text>()
+  for at, member in plan.members {
+    invariant lists(domains, plan.members[..at])
+
+    domains[member.id] = member.domain
+  }
+
+  Roll { domains }
+}
+
+spec fn lists(domains: Map<Int, Text>, members: [Member<Int, Int>]) -> Bool {
+  (every member in members { domains.has(member.id) }) and every id, domain in domains {
+    any member in members { member.id == id and member.domain == domain }
+  }
 }
 
 // Whether each step was issued a whole soak after all the earlier steps in other domains had ended.
@@ -60,34 +91,43 @@ spec fn takes_turns(log: [Entry], soak: Duration) -> Bool {
   }
 }
 
+spec fn has_roll(change: Rollout<Int, Int>, roll: Roll) -> Bool {
+  every id: Int {
+    change.domain_of(id) == roll.domains.get(id)
+      and change.has_set_aside(id) == roll.set_aside.has(id)
+  }
+}
+
 // Whether the rollout is still waiting on each step in the log that hasn't ended and soaked.
-spec fn agrees(change: Rollout<Int, Int>, plan: Plan<Int, Int>, log: [Entry], now: Moment) -> Bool {
+spec fn agrees(change: Rollout<Int, Int>, log: [Entry], now: Moment) -> Bool {
   log.size == change.step_count() and every id, entry in log {
-    (entry.ended_at is none) == change.is_running(id) and match change.member_for(id) {
-      none => entry.domain is none
-      some(at) => entry.domain == plan.members.get(at)?.domain
-        and if entry.ended_at is some(end) {
-          soaked_at = end + plan.policy.soak
-          end <= now and (soaked_at <= now or change.is_held_until(at, soaked_at))
-        }
-    }
+    not entry.is_unwanted
+      and (entry.ended_at is none) == change.is_running(id)
+      and match change.member_for(id) {
+        none => entry.domain is none
+        some(at) => entry.domain == change.domain_at(at)
+          and if entry.ended_at is some(end) {
+            soaked_at = end + change.soak_time()
+            end <= now and (soaked_at <= now or change.is_held_until(at, soaked_at))
+          }
+      }
   }
 }
 
 fn make_call(
   edit change: Rollout<Int, Int>,
-  plan: Plan<Int, Int>,
+  edit roll: Roll,
   edit log: List<Entry>,
   call: Call,
   now: Moment,
 ) {
-  proved require change.follows(plan) and agrees(change, plan, log, now)
-  proved require takes_turns(log, plan.policy.soak)
-  claim change.follows(plan) and agrees(change, plan, log, now)
-  claim takes_turns(log, plan.policy.soak)
+  proved require has_roll(change, roll) and agrees(change, log, now)
+  proved require takes_turns(log, change.soak_time())
+  claim has_roll(change, roll) and agrees(change, log, now)
+  claim change.soak_time() == (old change).soak_time() and takes_turns(log, change.soak_time())
 
   match call {
-    :next => log_next(edit change, plan, edit log, now)
+    :next => log_next(edit change, roll, edit log, now)
     :record(id, outcome) => {
       change.record(id, outcome, now) catch _ { return }
       if log[Int(id)].ended_at is none { log[Int(id)].ended_at = now }
@@ -100,35 +140,54 @@ fn make_call(
     :resume => change.resume()
     :roll_back => change.roll_back()
     :retry(member) => change.retry(member) catch _ {}
-  }
-}
-
-fn log_next(
-  edit change: Rollout<Int, Int>,
-  plan: Plan<Int, Int>,
-  edit log: List<Entry>,
-  now: Moment,
-) {
-  proved require change.follows(plan) and agrees(change, plan, log, now)
-  proved require takes_turns(log, plan.policy.soak)
-  claim change.follows(plan) and agrees(change, plan, log, now)
-  claim takes_turns(log, plan.policy.soak)
-
-  steps = change.next(now).steps
-  prove every n, step in steps {
-    change.is_running(log.size + n) and match change.member_for(log.size + n) {
-      none => domain_of(step.action, plan) is none
-      some(at) => domain_of(step.action, plan) == plan.members[at].domain
+    :set_aside(member) => {
+      change.set_aside(member) catch _ { return }
+      roll.set_aside.add(member)
+    }
+    :bring_back(member) => {
+      change.bring_back(member) catch _ { return }
+      roll.set_aside.swap_remove(member)
+    }
+    :remove(member) => {
+      change.remove(member) catch _ { return }
+      roll.domains.swap_remove(member)
+      roll.set_aside.swap_remove(member)
+    }
+    :join(member, groups, roll_back_to) => {
+      change.join(member, groups, now, roll_back_to) catch _ { return }
+      roll.domains[member.id] = member.domain
     }
   }
-
-  log.append(steps.map(step => Entry { domain: domain_of(step.action, plan), issued_at: now }))
 }
 
-fn domain_of(action: Action<Int, Int>, plan: Plan<Int, Int>) -> Text? {
+fn log_next(edit change: Rollout<Int, Int>, roll: Roll, edit log: List<Entry>, now: Moment) {
+  proved require has_roll(change, roll) and agrees(change, log, now)
+  proved require takes_turns(log, change.soak_time())
+  claim has_roll(change, roll) and agrees(change, log, now)
+  claim change.soak_time() == (old change).soak_time() and takes_turns(log, change.soak_time())
+
+  steps = change.next(now).steps
+  prove has_roll(change, roll)
+  prove every n, step in steps {
+    entry = roll.entry_for(step.action, now)
+    change.is_running(log.size + n)
+      and not entry.is_unwanted
+      and match change.member_for(log.size + n) {
+        none => entry.domain is none
+        some(at) => entry.domain == change.domain_at(at)
+      }
+  }
+
+  log.append(steps.map(step => roll.entry_for(step.action, now)))
+}
+
+fn Roll.entry_for(self, action: Action<Int, Int>, now: Moment) -> Entry {
   match action {
-    :drain(id) | :update(id, _) | :verify(id, _) =>
-      plan.members.first_where(member => member.id == id)?.domain
-    :add(_, _, _) | :retire(_) => none
+    :drain(id) | :update(id, _) | :verify(id, _) => Entry {
+      domain: @domains.get(id),
+      is_unwanted: @set_aside.has(id) or not @domains.has(id),
+      issued_at: now,
+    }
+    :add(_, _, _) | :retire(_) => Entry { domain: none, is_unwanted: false, issued_at: now }
   }
 }

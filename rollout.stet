@@ -19,7 +19,7 @@ part words
 part rules
 
 import ./core/condition { Condition, Kind }
-import ./core/fleet { Fleet, Issued, Node, NodeId }
+import ./core/fleet { Fleet, Issued, Node, NodeId, safe_steps_add_up }
 
 pub type Health = condition.Health
 pub type Outcome = condition.Outcome
@@ -59,6 +59,14 @@ pub type Rollout<M: Key + Copy + Owned, V: Equal + Copy + Owned> {
   claim every domain in @upcoming { domain < @domains.size }
   claim if @first_rollback_step is some(first) { first <= @fleet.steps.size }
 
+  // An id or a domain's name leads to the right one, and only a removed member has lost its id.
+  claim every id, at in @positions { at < @members.size and identical(@members[at].id, id) }
+  claim every at, member in @members {
+    (@positions.get(member.id) == at) == (@fleet.members[at].condition.service is not :retired)
+  }
+
+  claim every name, domain in @domain_positions { @domains.get(domain)?.name == name }
+
   // Each of these costs a pass over its domain, so no calls may pile them up.
   claim every later, domain in @upcoming {
     every earlier in 0..later { @upcoming[earlier] != domain }
@@ -94,7 +102,7 @@ pub type Rollout<M: Key + Copy + Owned, V: Equal + Copy + Owned> {
   claim every pub method except [next, record] { identical(@overdue, old @overdue) }
 
   // No other call issues a step, or changes what's known of a member.
-  claim every pub method except [next, record, report, report_temporary] {
+  claim every pub method except [next, record, report, report_temporary, join, remove] {
     identical(@fleet, old @fleet)
   }
 
@@ -103,8 +111,15 @@ pub type Rollout<M: Key + Copy + Owned, V: Equal + Copy + Owned> {
     if old @is_paused { @is_paused }
   }
 
-  // No call changes what `new` took from the plan.
+  // No call changes what was taken from the plan, or from a member that joined.
   claim every method { @keeps_plan(old self) }
+
+  // Only the calls that are meant to change who's in the fleet, or who's set aside.
+  claim every method except [join] { @members.size == old @members.size }
+  claim every method except [join, remove] { identical(@positions, old @positions) }
+  claim every method except [set_aside, bring_back, remove] {
+    every at, member in old @members { @members[at].is_set_aside == member.is_set_aside }
+  }
 
 // A domain's or a group's permanent members.
 type Roster { name: Text, members: List<Size> }
@@ -178,6 +193,15 @@ pub fn Rollout.next(edit self, now: Moment) -> Decision<M, V> {
 
   claim if @is_paused { result.steps.is_empty() }
 
+  // A member that's set aside or removed gets no new step.
+  claim every step in old @fleet.steps.size..@fleet.steps.size { @is_for_participant(step) }
+
+  // It only says that it's done if every member in the fleet is in service on the right version.
+  claim if result.progress is :updated { @first_rollback_step is none and @is_all_on_goal() }
+  claim if result.progress is :rolled_back {
+    @first_rollback_step is not none and @is_all_on_goal()
+  }
+
   // A soak is as long as the policy says, and a member is watched until the end of one.
   claim if @visit?.soak is some(:until(end)) { end == (old self).soak_end(now) }
   claim every at, member in old @members {
@@ -222,14 +246,25 @@ fn Rollout.start_steps(edit self, now: Moment) {
     or (old @visit?.soak != :not_started and @visit?.soak is none | some(:not_started))
   claim @fleet.steps.size > old @fleet.steps.size or @is_blocked()
 
+  spec first = @fleet
   @advance()
   if @visit is some(visit) and visit.soak is :not_started {
     @continue_drained(visit.domain, now)
+    spec continued = @fleet
     @drain_waiting(visit.domain, now)
+    proof safe_steps_add_up(first, continued, @fleet)
   }
 
+  prove @only_starts_steps(old self, now)
+  spec drained = @fleet
   @retire_temporaries(now)
-  if @visit is some(visit) { @add_temporaries(visit.domain, now) }
+  proof safe_steps_add_up(first, drained, @fleet)
+  prove @only_starts_steps(old self, now)
+  spec retired = @fleet
+  if @visit is some(visit) {
+    @add_temporaries(visit.domain, now)
+    proof safe_steps_add_up(first, retired, @fleet)
+  }
 }
 
 fn Rollout.wake_at(self, now: Moment) -> Moment? {
@@ -247,6 +282,10 @@ fn Rollout.wake_at(self, now: Moment) -> Moment? {
 }
 
 fn Rollout.progress(self) -> Progress<M> {
+  claim (result is :under_way) == (@has_domains_left() or not @fleet.temporaries.is_empty())
+  claim if result is :updated { @first_rollback_step is none and @is_all_on_goal() }
+  claim if result is :rolled_back { @first_rollback_step is not none and @is_all_on_goal() }
+
   if @has_domains_left() or not @fleet.temporaries.is_empty() { return :under_way }
   left = @left_behind()
   if not left.is_empty() { return :incomplete(left) }

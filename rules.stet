@@ -9,9 +9,12 @@ internal spec fn Rollout.follows(self, plan: Plan<M, V>) -> Bool {
     and @fleet.surge == plan.policy.surge
     and @fleet.required == plan.groups.map(group => group.required)
     and @members.size == plan.members.size
+    and (every id, at in @positions { plan.members.get(at)?.id == id })
+    and (every name, number in @group_positions { plan.groups.get(number)?.name == name })
     and (every at, member in plan.members {
       identical(@members[at].id, member.id)
         and identical(@members[at].original, member.version)
+        and not @members[at].is_set_aside
         and @positions.get(member.id) == at
         and @domains.get(@members[at].domain)?.name == member.domain
     })
@@ -22,18 +25,20 @@ internal spec fn Rollout.follows(self, plan: Plan<M, V>) -> Bool {
     }
 }
 
-// Whether all that `follows` reads is as it was.
+// Whether the limits are as they were, and each earlier member's id, domain, groups and version to
+// roll back to.
 spec fn Rollout.keeps_plan(self, before: Rollout<M, V>) -> Bool {
   @policy == before.policy
     and identical(@target, before.target)
-    and identical(@positions, before.positions)
-    and @domains == before.domains
+    and identical(@group_positions, before.group_positions)
     and @fleet.keeps_groups(before.fleet)
-    and @members.size == before.members.size
-    and every at, member in @members {
-      identical(member.id, before.members[at].id)
-        and identical(member.original, before.members[at].original)
-        and member.domain == before.members[at].domain
+    and @domains.size >= before.domains.size
+    and (every number, domain in before.domains { @domains[number].name == domain.name })
+    and @members.size >= before.members.size
+    and every at, member in before.members {
+      identical(@members[at].id, member.id)
+        and identical(@members[at].original, member.original)
+        and @members[at].domain == member.domain
     }
 }
 
@@ -177,6 +182,13 @@ spec fn Rollout.could_retire(self, number: Size) -> Bool {
     and not @fleet.is_needed(:temporary(number))
 }
 
+// Whether each of the domain's members is finished, or has yet to start.
+spec fn Rollout.is_idle(self, domain: Size) -> Bool {
+  domain < @domains.size and every member in @domains[domain].members {
+    @stage(member) is :waiting | :done | :left_alone
+  }
+}
+
 // Whether this is the current domain, and it hasn't begun to soak.
 spec fn Rollout.is_changing(self, domain: Int) -> Bool {
   @visit is some(visit) and visit.domain == domain and visit.soak is :not_started
@@ -190,9 +202,9 @@ spec fn Rollout.soak_end(self, now: Moment) -> Moment {
 // Whether the same members are watched as before, and no soak has begun or ended.
 spec fn Rollout.keeps_watch(self, before: Rollout<M, V>) -> Bool {
   @visit?.domain == before.visit?.domain
-    and (@visit == before.visit or @visit?.soak == :not_started)
-    and @members.size == before.members.size
-    and every at, member in @members { member.is_watched == before.members[at].is_watched }
+    and (@visit?.soak == before.visit?.soak or @visit?.soak == :not_started)
+    and @members.size >= before.members.size
+    and every at, member in before.members { @members[at].is_watched == member.is_watched }
 }
 
 // Whether the only news since `before` is some steps that were started, and were safe.
@@ -200,6 +212,7 @@ spec fn Rollout.only_starts_steps(self, before: Rollout<M, V>, now: Moment) -> B
   @fleet.safely_follows(before.fleet)
     and (every step in before.fleet.steps.size..@fleet.steps.size {
       @fleet.steps[step].deadline == now + before.time_allowed(@fleet.steps[step].kind)
+        and @is_for_participant(step)
     })
     and @is_paused == before.is_paused
     and identical(@failures, before.failures)
@@ -212,6 +225,50 @@ spec fn Rollout.only_starts_steps(self, before: Rollout<M, V>, now: Moment) -> B
         and identical(@members[at].version, member.version)
         and (@members[at].is_watched or not member.is_watched)
     }
+}
+
+// Whether the step is a temporary member's, or else its member isn't set aside. A removed member
+// never has a step in flight.
+spec fn Rollout.is_for_participant(self, step: Int) -> Bool {
+  issued = @fleet.steps.get(step) else return false
+  if issued.node is :member(at) { @members.get(at)?.is_set_aside == false }
+}
+
+// Whether a change to the fleet has left the soak, the steps, the failures and a pause as they
+// were.
+spec fn Rollout.keeps_course(self, before: Rollout<M, V>) -> Bool {
+  @visit?.soak == before.visit?.soak
+    and @fleet.steps == before.fleet.steps
+    and (every step in 0..@fleet.steps.size {
+      @fleet.is_running(step) == before.fleet.is_running(step)
+    })
+    and identical(@failures, before.failures)
+    and @is_paused == before.is_paused
+    and @first_rollback_step == before.first_rollback_step
+}
+
+// Whether that member is set aside or not, as given, and every other is as it was.
+spec fn Rollout.only_marks(self, before: Rollout<M, V>, id: M, is_set_aside: Bool) -> Bool {
+  @members.size == before.members.size and every at, member in before.members {
+    @members[at].is_set_aside
+      == if before.positions.get(id) == at { is_set_aside } else { member.is_set_aside }
+  }
+}
+
+// Whether these are just the groups that have those names.
+spec fn Rollout.are_named(self, groups: Set<Size>, names: [Text]) -> Bool {
+  every number: Size {
+    groups.has(number) == names.any(name => @group_positions.get(name) == number)
+  }
+}
+
+spec fn Rollout.is_all_on_goal(self) -> Bool {
+  every at in 0..@members.size { @is_on_goal_or_removed(at) }
+}
+
+spec fn Rollout.is_on_goal_or_removed(self, at: Int) -> Bool {
+  service = @fleet.members[at].condition.service
+  service is :retired or (service is :serving and @members[at].version == @goal(at))
 }
 
 // Whether the member is in service on the version that it should have, and isn't left alone.
@@ -252,10 +309,24 @@ spec fn Rollout.is_unconfirmed(self, at: Int) -> Bool {
 internal spec fn Rollout.step_count(self) -> Int { @fleet.steps.size }
 internal spec fn Rollout.is_running(self, step: Int) -> Bool { @fleet.is_running(step) }
 
-// The position in the plan of the member that a step is for, or none if that's a temporary one.
+// The position in the fleet of the member that a step is for, or none if that's a temporary one.
 internal spec fn Rollout.member_for(self, step: Int) -> Size? {
   issued = try @fleet.steps.get(step)
   if issued.node is :member(at) { at } else { none }
+}
+
+internal spec fn Rollout.soak_time(self) -> Duration { @policy.soak }
+
+internal spec fn Rollout.domain_at(self, at: Int) -> Text? {
+  member = try @members.get(at)
+  @domains.get(member.domain)?.name
+}
+
+// The domain of the member that has this id now, if there's one.
+internal spec fn Rollout.domain_of(self, id: M) -> Text? { @domain_at(try @positions.get(id)) }
+
+internal spec fn Rollout.has_set_aside(self, id: M) -> Bool {
+  @positions.get(id) is some(at) and @members.get(at)?.is_set_aside == true
 }
 
 // Whether the member's domain has yet to soak, and no soak that's running ends before `time`.

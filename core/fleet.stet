@@ -50,6 +50,7 @@ pub type Fleet {
   claim @available.size == @required.size
   claim every group in 0..@available.size { @available[group] == @available_in(group) }
   claim every method { @keeps_groups(old self) }
+  claim every method except [join] { @members.size == old @members.size }
 
 // The count that the required one is compared with.
 pub spec fn Fleet.available_in(self, group: Int) -> Int {
@@ -71,7 +72,6 @@ pub spec fn Fleet.get(self, id: NodeId) -> Node? {
 pub spec fn Fleet.keeps_groups(self, before: Fleet) -> Bool {
   @required == before.required
     and @surge == before.surge
-    and @members.size == before.members.size
     and have_same_groups(@members, before.members)
     and have_same_groups(@substitutes, before.substitutes)
 }
@@ -96,6 +96,7 @@ pub spec fn Fleet.only_sets(self, before: Fleet, id: NodeId, condition: Conditio
 // Whether the only news since `before` is some steps that were started, and were safe.
 pub spec fn Fleet.safely_follows(self, before: Fleet) -> Bool {
   @keeps_groups(before)
+    and @members.size == before.members.size
     and (every group in 0..@required.size {
       @available[group] >= min(@required[group], before.available[group])
     })
@@ -104,6 +105,14 @@ pub spec fn Fleet.safely_follows(self, before: Fleet) -> Bool {
     and before.steps.is_prefix_of(@steps)
     and (every step in 0..before.steps.size { @is_running(step) == before.is_running(step) })
     and every step in before.steps.size..@steps.size { @is_safely_in_flight(step) }
+}
+
+// A step that was safe stays so while further safe ones are started.
+pub proof fn safe_steps_add_up(first: Fleet, second: Fleet, third: Fleet) {
+  require second.safely_follows(first) and third.safely_follows(second)
+  claim third.safely_follows(first)
+
+  prove every step in first.steps.size..second.steps.size { third.is_safely_in_flight(step) }
 }
 
 spec fn only_gain_steps(nodes: [Node], before: [Node]) -> Bool {
