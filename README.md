@@ -1,5 +1,5 @@
 # rollout
-Decides which members of a fleet to drain, update and verify next, and when to add or retire temporary ones, while every group keeps its required healthy count. It changes one failure domain at a time, soaks it, and can pause and roll back.
+Decides which members of a fleet to drain, update and verify next, and when to add or retire temporary ones, while every group keeps its required healthy count. It changes one failure domain at a time, soaks it, and can pause and roll back. Members can sit out, leave and join along the way.
 
 It does none of the work itself, and never reads a clock. You give it the time, health reports and results, and carry out the steps that it returns.
 
@@ -54,7 +54,10 @@ demo/main.stet adds overlapping groups, temporary members and a rollback. Run it
 | `pause()`, `resume()` | Stop and restart the issuing of steps. |
 | `roll_back()` | Returns each changed member to the version that it had, even after the rollout has ended. |
 | `retry(member)` | Changes a member that failed once more. |
-| `in_flight()`, `failures`, `is_paused`, `is_rolling_back()` | Say where things stand. |
+| `set_aside(member)`, `bring_back(member)` | Let a member sit out, and take part again. |
+| `remove(member)` | Takes out a member that's gone for good. |
+| `join(member, groups, now, roll_back_to)` | Adds a member that's in service. The version that a rollback gives it is optional, and by default is the one that it came with. |
+| `in_flight()`, `members_set_aside()`, `failures`, `is_paused`, `is_rolling_back()` | Say where things stand. |
 
 | Step | What you do |
 |-|-|
@@ -76,7 +79,7 @@ A member counts toward its groups when it's in service, has no step in flight, a
 | `tolerated_failures` | 0 | How many failures to carry on past. |
 | `on_failure` | `:roll_back` | What to do about any more: `:roll_back` or `:pause`. |
 
-A failure is a step that fails or times out, a changed member that's reported unhealthy before its domain has soaked, or a temporary member that's reported unhealthy. **A step that times out stays in flight** until you stop it and record its result. A rollout that leaves failed members behind ends as `:incomplete`, and names them. NOTES.md has the finer rules.
+A failure is a step that fails or times out, a changed member that's reported unhealthy before its domain has soaked, or a temporary member that's reported unhealthy. **A step that times out stays in flight** until you stop it and record its result. A rollout ends as `:incomplete` if it leaves behind members that failed, or that are set aside and would need a step, and it names them. NOTES.md has the finer rules.
 
 **A soak is over** as soon as you call `next` at or after its end, paused or not, unless it has had to start again. Ill health that you report before that call is still a failure. After it, the domain's reports count only for their groups, and can't start that soak again. A paused rollout whose last soak is over stays `:under_way` until you resume it.
 
@@ -84,29 +87,53 @@ A failure is a step that fails or times out, a changed member that's reported un
 
 **If the clock is set back,** `next` expires each report that's now dated more than `max_report_age` ahead. Any other lasts longer by as much as the clock went back. So if you call `next` straight afterward, a report can last up to twice the age from then, and three times the age in all. If you don't call it until the clock has nearly caught up, it can't tell, and the report lasts for the age plus the whole set-back. A soak goes by the same dates, so it can miss that much silence too.
 
-`next` looks at every member of the current domain, and at the whole fleet if you set `max_report_age` or a group is holding the domain back. So in a large fleet, record a batch of results before you call it. A rollout is a value in memory, and has no saved form. It's deterministic, so to survive a restart, log your calls and make them again.
+`next` looks at every member of the current domain, and at the whole fleet if you set `max_report_age` or a group is holding the domain back. That includes members that were removed, whose records are kept. So in a large fleet, record a batch of results before you call it. A rollout is a value in memory, and has no saved form. It's deterministic, so to survive a restart, log your calls and make them again.
+
+## Changing the fleet
+Say that db2 has died, and its group can't spare db1 without it. Have the replacement join first, since a group may never have fewer permanent members than it requires.
+
+```stet
+// db3 was built on the new version, so say which one a rollback should give it.
+change.join(Member { id: "db3", domain: "west", version: 16 }, ["orders"], now, roll_back_to: 15)
+change.remove("db2")
+
+// Once it's reported healthy, it counts for its group, and db1 can be drained.
+change.report("db3", :healthy, seen_at: now, now: now)
+```
+If the group is large enough to remove the dead member first, its replacement may reuse the id. A member can't be removed while it has a step in flight, so stop that step and record its result. A refused call fails with a `NotFound`, a `RemoveError` or a `JoinError` that says why, and changes nothing.
+
+**If a member is only out for a while, set it aside.** It gets no new step, its ill health is no failure, and it still counts for its groups whenever it's healthy. A step that's already in flight can still fail or time out. If you set it aside in the middle of its change or its soak, it's changed afresh when you bring it back.
+
+A member that joins or comes back, and needs a change, waits for its domain's turn. If that's past, the rollout goes back there next, even if it had ended.
 
 ## What's proved
 These hold whatever calls you make, in a rollback as well. They're checked for members that are Ints or Texts, and versions that are Ints. They're about calls that return, so none of them rules out a panic. They go by the times that you give: a report's date is its `seen_at`, or `now` if that's earlier, and a clock that jumps makes ages, soaks and timeouts longer or shorter.
 
 **Groups**
-- The groups that are counted are the ones in your plan, with its members and its required counts, and no call changes them. A temporary member is counted for the groups of the member that its `add` says it's like.
+- The groups that are counted are the ones in your plan, with its required counts, and no call changes those. They have the plan's members and any that joined them, less any that were removed. A temporary member is counted for the groups of the member that its `add` says it's like.
 - A drain or a retirement is issued only if each of the member's groups has its required count without it and without any member whose step is in flight, or else the member is reported unhealthy and wasn't being counted. An update or a verification is issued only for a drained member.
 - Those counts use no report that's dated more than `max_report_age` before or after `now`, even a temporary member's. A report that counts has the date that it came with, whatever the clock has done since.
-- A report or a result changes what's known of its own member, and of no other. A result discards the member's report, and only a verification or an add that succeeds puts a member in service.
+- A report or a result changes what's known of its own member, and of no other. A result discards the member's report, and the only result that puts a member in service is that of a verification or an add that succeeded.
 - A report doesn't replace one with a later date. If the clock has been set back, one that's dated `now` may, but a delayed one can at most leave the member with no report.
 - The temporary members never number more than the surge limit. Each counts from when its `add` is issued until its `retire` succeeds.
 
 **Domains**
-- The members that have steps in flight are all in one of your plan's domains. Temporary members are in none.
-- A member gets a step only once every earlier step in another domain has had its result for a whole `soak`. This is proved for members that are Ints, and a clock that never goes back.
-- `next` doesn't start, continue or end a soak while one of its members that was verified on the right version, and hasn't failed, lacks a current healthy report.
+- The members that have steps in flight are all in one domain. Temporary members are in none.
+- A member gets a step only once every earlier step in another domain has had its result for a whole `soak`, even if that step's member has since been set aside or removed. This is proved for members that are Ints, and a clock that never goes back.
+- `next` doesn't start, continue or end a soak while one of its members that was verified on the right version, and hasn't failed or been set aside or removed, lacks a current healthy report.
 - A running soak starts again if such a member's report is dated more than `max_report_age` after the one on file, and that one expired before the soak's end. A healthy report from a member that's on file as healthy is never a failure. It restarts a soak only for such a gap, which after a set-back may be counted from the `now` that showed it.
 - If you report before the soak is over that such a member has been unhealthy since its verification, that's a failure, and the soak starts again. That's so even if a later, healthy report arrived first.
 - A soak whose end has come is never given as a reason for waiting, paused or not.
 
+**Changes to the fleet**
+- A member that's set aside or removed gets no new step. Only `bring_back` or `remove` ends being set aside.
+- A decision is `:updated` or `:rolled_back` only if every member now in the fleet is on record as in service on that version. Keeping that record from the results is only tested.
+- None of the four calls adds or erases a failure, starts or ends a pause or a rollback, issues or ends a step, or moves the end of a soak. What the next decision makes of the soak is only tested.
+- A refused call changes nothing, and nor does setting aside twice, or bringing back a member that isn't set aside.
+- A removed member counts for no group, and its id is a stranger's until another joins with it. A member that joins is in the domain and the groups that you named, and starts with no report.
+
 **Steps and timeouts**
-- An update or a verification names the target, or in a rollback the version that your plan gave the member. An add names the plan's version of the member that it's like.
+- An update or a verification names the target, or in a rollback the version that your plan or its `join` gave the member for that. An add names the rollback version of the member that it's like.
 - A step's deadline is the time that it was issued, plus the timeout for its kind.
 - `next` marks each step that's in flight at or after its deadline as timed out, and adds one timeout to `failures` for each that wasn't marked before.
 - A step's first result adds one failure, a timeout, if it's recorded at or after the deadline, and none if the step was already marked as timed out. Otherwise it adds one only if the step failed.
@@ -118,13 +145,15 @@ These hold whatever calls you make, in a rollback as well. They're checked for m
 - A decision that's `:under_way` always has a blocker.
 
 ## What's only tested
-- That it gets anywhere: a member goes ahead as soon as it may, a rollout ends once the failures do, and `progress` says truly how it ended.
+- That it gets anywhere: a member goes ahead as soon as it may, a rollout ends once the failures do, and an `:incomplete` one names the right members.
 - `max_at_once`, the order of members and domains, and when temporary members are added and retired.
 - Which version a member is on after each result, and so whether it still has to be changed.
 - What starts a rollback or a pause, which step or member a failure names, and that a temporary member's ill health is a failure.
 - That a soak starts as soon as it can, that a pause doesn't lengthen it, and that ill health after it isn't a failure.
 - That those rules on silence add up over a whole soak: none ends after a longer silence than `max_report_age`, and none starts again if you report everyone healthy whenever you're woken.
+- When a member that joins or comes back is changed, which are changed afresh, and which removals and joins are refused.
+- That setting aside or removing a member never restarts a soak, and that the ill health of one that's set aside is no failure.
 - That each blocker is true, and that `wake_at` isn't needlessly early.
 - Which of two reports with the same date wins, which of two that agree stands after the clock is set back, and which plans are refused.
 
-tests/world.tests runs over 10,000 random fleets through failures, late, stale and repeated messages, pauses, rollbacks and a clock that's set back. It keeps its own books, and checks each step, failure, soak, blocker and ending against them. It also checks each drain, retirement and soak against every report that was given. test/large_fleets.stet updates and rolls back fleets of up to 100,000 members, in a few seconds or less each, and test/mass_retry.stet retries as many.
+tests/world.tests runs over 10,000 random fleets through failures, late, stale and repeated messages, pauses, rollbacks and a clock that's set back, and as many again whose members also sit out, leave and join. It keeps its own books, and checks each step, failure, soak, blocker and ending against them. It also checks each drain, retirement and soak against every report that was given. test/large_fleets.stet updates and rolls back fleets of up to 100,000 members, in a few seconds or less each, and test/mass_retry.stet retries as many. test/turnover.stet makes a thousand changes to such a fleet, which take well under a second, or a few seconds with a decision after each.
