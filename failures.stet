@@ -22,6 +22,8 @@ pub fn Rollout.resume(edit self) { @is_paused = false }
 // Changes a member that failed once more, and does nothing to one that didn't. If the rollout has
 // left its domain, it goes back there when the current one is finished or stuck.
 pub fn Rollout.retry(edit self, member: M) fails NotFound {
+  claim fails == not (old @positions).has(member)
+
   position = @position_of(member)
   if not @members[position].has_failed { return }
   @members[position].has_failed = false
