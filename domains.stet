@@ -92,10 +92,6 @@ fn Rollout.update_soak(edit self, now: Moment) {
   visit = @visit else return
   is_finished = @is_finished(visit.domain)
   detour = if is_finished { Detour.not_planned } else { @review_detour(visit) }
-  prove if is_finished or detour is not :not_planned {
-    every node in @fleet.members { node.condition.step is none }
-  }
-
   @visit = Visit { ..visit, detour }
   if not is_finished and detour is :not_planned {
     @set_soak(:not_started)

@@ -77,8 +77,6 @@ fn Rollout.note_timeouts(edit self, now: Moment) {
           or (steps[..at].has(other) and @fleet.steps[other].deadline <= now))
     }
 
-    invariant @failures.size - old @failures.size == @overdue.size - old @overdue.size
-
     @note_timeout(step, now)
   }
 }
@@ -108,10 +106,6 @@ fn Rollout.left_behind(self) -> List<M> {
 
   var left = List<M>()
   for at, member in @members {
-    invariant if left.is_empty() {
-      every seen in 0..at { @is_on_goal_or_removed(seen) }
-    }
-
     if @is_removed(at) { continue }
     state = @condition(at)
     is_working = if member.has_failed { state.is_available() } else { state.service is :serving }

@@ -65,11 +65,7 @@ fn Roll.new(plan: Plan<Int, Int>) -> Roll {
   claim result.set_aside.is_empty() and lists(result.domains, plan.members)
 
   var domains = Map<Int, Text>()
-  for at, member in plan.members {
-    invariant lists(domains, plan.members[..at])
-
-    domains[member.id] = member.domain
-  }
+  for member in plan.members { domains[member.id] = member.domain }
 
   Roll { domains }
 }

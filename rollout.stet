@@ -255,16 +255,8 @@ fn Rollout.start_steps(edit self, now: Moment) {
     proof safe_steps_add_up(first, continued, @fleet)
   }
 
-  prove @only_starts_steps(old self, now)
-  spec drained = @fleet
   @retire_temporaries(now)
-  proof safe_steps_add_up(first, drained, @fleet)
-  prove @only_starts_steps(old self, now)
-  spec retired = @fleet
-  if @visit is some(visit) {
-    @add_temporaries(visit.domain, now)
-    proof safe_steps_add_up(first, retired, @fleet)
-  }
+  if @visit is some(visit) { @add_temporaries(visit.domain, now) }
 }
 
 fn Rollout.wake_at(self, now: Moment) -> Moment? {

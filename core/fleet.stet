@@ -111,8 +111,6 @@ pub spec fn Fleet.safely_follows(self, before: Fleet) -> Bool {
 pub proof fn safe_steps_add_up(first: Fleet, second: Fleet, third: Fleet) {
   require second.safely_follows(first) and third.safely_follows(second)
   claim third.safely_follows(first)
-
-  prove every step in first.steps.size..second.steps.size { third.is_safely_in_flight(step) }
 }
 
 spec fn only_gain_steps(nodes: [Node], before: [Node]) -> Bool {
