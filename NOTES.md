@@ -1,7 +1,7 @@
 # Notes
 
 ## Open questions about the spec
-- **When does a rollback visit a domain that's new since it began?** Taken as next. A new domain comes last in the fleet's order, and a rollback goes through that order in reverse, so the domain's turn is past.
+- **Can a step that has reached its deadline be given more time?** Taken as no. The call is refused at or after the deadline, whether or not `next` has listed the timeout yet. If it were granted, how often I ask would decide whether the step timed out, against rule 7.
 
 ## Rules that must always hold
 1. No step takes any of my groups below its required healthy count, going forward or rolling back.
@@ -18,6 +18,8 @@
 12. A member that's set aside or removed gets no new step.
 13. The rollout only says updated or rolled back if every member now in the fleet is on that version.
 14. However the fleet changes, no step takes a group below its required count, and one domain soaks before another is touched.
+15. A step's deadline never moves earlier.
+16. Giving one step more time moves no other step's deadline.
 
 ## Other rules
 **Groups**
@@ -30,6 +32,7 @@
 - A verified member takes up a place under `max_at_once` until it's reported healthy, or a rollback has to change it again. The rollout waits for that report with no time limit.
 - A member that fails gives up its place. After a retry or a rollback it waits for another, even if it's still drained, though it then gets one before any new drain does.
 - A rollback finishes the current domain, and then takes the others in reverse order.
+- A domain that's new since a rollback began is visited next. It comes last in the fleet's order, so its turn is past.
 - If nothing can be done in the current domain, the rollout soaks it and leaves to repair a member that's out of service or not healthy, and comes back later. Going forward, that's only for a member that was retried or is to be changed afresh, or that joined or came back after its domain's turn.
 
 **Soaks**
@@ -58,6 +61,13 @@
 - A rollback is allowed `tolerated_failures` of its own, and then pauses. Forward steps that fail after it began don't count.
 - A temporary member's failure counts toward the limit, but pauses and never starts a rollback.
 - Resuming doesn't reset the count. A rollback that begins during a pause stays paused.
+
+**More time for a step**
+- Its deadline becomes the time of the call plus the length given, unless that's no later than the one it has. So a length of zero or less changes nothing. There's no limit on how long or how often.
+- It works for every kind of step, forward or back, paused or not, and for a member that's set aside. The member's next step gets the usual time.
+- It's neither a result nor a health report, and it doesn't end a pause.
+- It's refused for a step that was never issued, has its result or has timed out. A step whose timeout has been listed stays timed out, even if the clock is set back.
+- A refused call changes nothing, so a late one leaves the timeout to be listed by `next` or by the step's result.
 
 **Temporary members**
 - One runs the version that a rollback would give the member that it's like.
