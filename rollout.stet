@@ -7,6 +7,7 @@ pub module
 part plan
 part policy
 part steps
+part deadlines
 part members
 part domains
 part failures

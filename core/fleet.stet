@@ -292,6 +292,11 @@ pub fn Fleet.is_in_flight(self, step: Size) -> Bool {
   @node(@steps[step].node).condition.step == step
 }
 
+// Moves a step's deadline to that time, unless it's later already.
+pub fn Fleet.extend_deadline(edit self, step: Size, deadline: Moment) {
+  @steps[step].deadline = max(@steps[step].deadline, deadline)
+}
+
 // Records a step's result, and returns false if it already had one.
 pub fn Fleet.finish(edit self, step: Size, outcome: Outcome, now: Moment) -> Bool {
   claim result == (old self).is_in_flight(step) and not @is_in_flight(step)
