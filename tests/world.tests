@@ -3,7 +3,7 @@
 
 import random
 import rollout { Action, Blocker, Decision, Failure, Group, Health, Member, Outcome, Plan, Policy }
-import rollout { JoinError, RemoveError }
+import rollout { ExtendError, JoinError, NotFound, RemoveError }
 import rollout { Progress, Response, Rollout, Shortage, Step, StepId, Temporary, Timeouts }
 
 const target = 9
@@ -689,6 +689,36 @@ fn World.repeat_result(edit self) {
   expect @change == before
 }
 
+// Asks for more time for a step, which may have ended or timed out, or not have been issued.
+fn World.extend_deadline(edit self, id: StepId, length: Duration) {
+  before = @change
+  if @running.find_where(step => step.id == id) is some(at) {
+    deadline = @running[at].deadline
+    if @timed_out.has(id) or deadline <= @now {
+      expect @change.extend_deadline(id, @now, length) fails ExtendError.timed_out(deadline)
+    } else if @now + length <= deadline {
+      expect @change.extend_deadline(id, @now, length) == deadline
+    } else {
+      @running[at].deadline = @now + length
+      expect @change.extend_deadline(id, @now, length) == @now + length
+      expect @change.in_flight() == @running
+      return
+    }
+  } else if @finished.has(id) {
+    expect @change.extend_deadline(id, @now, length) fails ExtendError.has_result
+  } else {
+    expect @change.extend_deadline(id, @now, length) fails NotFound.step
+  }
+
+  expect @change == before
+}
+
+fn World.extend_at_random(edit self) {
+  var id = StepId(@rng.below(@running.size + @finished.size + 2) - 1)
+  if @rng.below(4) > 0 and @rng.choice(@running) is some(step) { id = step.id }
+  @extend_deadline(id, [-5m, 0s, 20m, 45m, 80m, 3h][@rng.below(6)])
+}
+
 fn World.retry(edit self, id: Int) {
   before = @change
   @change.retry(@machines[id].name)
@@ -844,7 +874,7 @@ fn World.random_event(edit self, odds: Int) {
   is_bad = @rng.below(odds) == 0
   health: Health = if is_bad { :unhealthy } else { :healthy }
   id = @rng.below(@machines.size)
-  match @rng.below(101) {
+  match @rng.below(109) {
     0..=24 => _ = @decide()
     25..=49 => if not @running.is_empty() {
       @finish(@rng.below(@running.size), if is_bad { :failed } else { :succeeded })
@@ -861,6 +891,7 @@ fn World.random_event(edit self, odds: Int) {
       if not members.is_empty() { @retry(members[id % members.size]) }
     }
     99 => @set_clock_back([5ms, 3m, 1h][@rng.below(3)])
+    100..=107 => @extend_at_random()
     else => if is_bad { @roll_back() }
   }
 
