@@ -17,6 +17,20 @@ ExtendError is Shown {
 // force. The call has to come before the step's deadline.
 pub fn Rollout.extend_deadline(edit self, id: StepId, now: Moment, length: Duration) -> Moment
     fails NotFound | ExtendError {
+  // It's granted for just the steps that are in flight and haven't timed out.
+  claim succeeds
+    == ((old @fleet).is_running(Int(id))
+      and now < (old @fleet.steps)[Int(id)].deadline
+      and not (old @overdue).has(Int(id)))
+  claim if fails { identical(self, old self) }
+
+  // It changes that step's deadline to the one that it returns, and changes nothing else.
+  claim if succeeds {
+    result == max((old @fleet.steps)[Int(id)].deadline, now + length)
+      and @fleet.only_moves_deadline(old @fleet, Int(id), result)
+      and identical(self, Rollout { ..old self, fleet: @fleet })
+  }
+
   step = Int(id)
   if not 0 <= step < @fleet.steps.size { fail NotFound.step }
   if not @fleet.is_in_flight(step) { fail ExtendError.has_result }

@@ -17,11 +17,52 @@ pub fn record_twice(
   proof_only(identical(change, once))
 }
 
+// A step that's given more time isn't timed out before the deadline that the caller was told of,
+// and one that hangs is still caught then.
+pub fn extend_and_ask(
+  edit change: Rollout<Int, Int>,
+  id: StepId,
+  now: Moment,
+  length: Duration,
+  asked_at: Moment,
+) -> ProofOnly<Bool> {
+  claim if succeeds { result }
+
+  deadline = change.extend_deadline(id, now, length)
+  _ = change.next(asked_at)
+  proof_only(change.has_timed_out(Int(id)) == (asked_at >= deadline))
+}
+
+// Whether a step in flight gets more time, and how much, doesn't depend on asking first.
+pub fn extend_with_and_without_asking(
+  change: Rollout<Int, Int>,
+  id: StepId,
+  asked_at: Moment,
+  now: Moment,
+  length: Duration,
+) -> Bool {
+  claim if change.is_running(Int(id)) and asked_at <= now { result }
+
+  var silent = copy change, asking = copy change
+  _ = asking.next(asked_at)
+  try_to_extend(edit silent, id, now, length) == try_to_extend(edit asking, id, now, length)
+}
+
+fn try_to_extend(
+  edit change: Rollout<Int, Int>,
+  id: StepId,
+  now: Moment,
+  length: Duration,
+) -> Moment? {
+  change.extend_deadline(id, now, length) catch _ { return none }
+}
+
 pub type Call =
   | next
   | record(StepId, Outcome)
   | report(Int, Health, Moment)
   | report_temporary(Temporary, Health, Moment)
+  | extend_deadline(StepId, Duration)
   | pause
   | resume
   | roll_back
@@ -132,6 +173,7 @@ fn make_call(
     :report_temporary(id, health, seen_at) => change.report_temporary(
       id, health, seen_at, now,
     ) catch _ {}
+    :extend_deadline(id, length) => _ = try_to_extend(edit change, id, now, length)
     :pause => change.pause()
     :resume => change.resume()
     :roll_back => change.roll_back()

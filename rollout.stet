@@ -103,9 +103,22 @@ pub type Rollout<M: Key + Copy + Owned, V: Equal + Copy + Owned> {
   claim every pub method except [next, record] { identical(@overdue, old @overdue) }
 
   // No other call issues a step, or changes what's known of a member.
-  claim every pub method except [next, record, report, report_temporary, join, remove] {
-    identical(@fleet, old @fleet)
+  claim every pub method except [
+    next,
+    record,
+    report,
+    report_temporary,
+    join,
+    remove,
+    extend_deadline,
+  ] { identical(@fleet, old @fleet) }
+
+  // A deadline never moves earlier, and only `extend_deadline` moves one at all.
+  claim every pub method {
+    every id, step in old @fleet.steps { @fleet.steps[id].deadline >= step.deadline }
   }
+
+  claim every pub method except [extend_deadline] { (old @fleet.steps).is_prefix_of(@fleet.steps) }
 
   // Only `resume` ends a pause.
   claim every method except [resume] {

@@ -308,6 +308,7 @@ spec fn Rollout.is_unconfirmed(self, at: Int) -> Bool {
 
 internal spec fn Rollout.step_count(self) -> Int { @fleet.steps.size }
 internal spec fn Rollout.is_running(self, step: Int) -> Bool { @fleet.is_running(step) }
+internal spec fn Rollout.has_timed_out(self, step: Int) -> Bool { @overdue.has(step) }
 
 // The position in the fleet of the member that a step is for, or none if that's a temporary one.
 internal spec fn Rollout.member_for(self, step: Int) -> Size? {

@@ -22,6 +22,7 @@ pub type Action<M: Owned, V: Owned> =
 // Returns the steps that are waiting for their results, oldest first.
 pub fn Rollout.in_flight(self) -> List<Step<M, V>> {
   claim every step in result { @fleet.is_running(Int(step.id)) }
+  claim every step in result { step.deadline == @fleet.steps[Int(step.id)].deadline }
   claim every id in 0..@fleet.steps.size {
     if @fleet.is_running(id) {
       any step in result { Int(step.id) == id }

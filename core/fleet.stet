@@ -93,6 +93,19 @@ pub spec fn Fleet.only_sets(self, before: Fleet, id: NodeId, condition: Conditio
     }
 }
 
+// Whether that one step now has this deadline, and all else is as it was.
+pub spec fn Fleet.only_moves_deadline(self, before: Fleet, step: Int, deadline: Moment) -> Bool {
+  identical(@members, before.members)
+    and identical(@substitutes, before.substitutes)
+    and identical(@temporaries, before.temporaries)
+    and @keeps_groups(before)
+    and @available == before.available
+    and @steps.size == before.steps.size
+    and every id, issued in before.steps {
+      @steps[id] == if id == step { Issued { ..issued, deadline } } else { issued }
+    }
+}
+
 // Whether the only news since `before` is some steps that were started, and were safe.
 pub spec fn Fleet.safely_follows(self, before: Fleet) -> Bool {
   @keeps_groups(before)
