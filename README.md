@@ -50,7 +50,8 @@ demo/main.stet adds overlapping groups, temporary members and a rollback. Run it
 | `Rollout.new(plan)` | Checks the plan. Domains are changed in the order that they first appear in it. |
 | `report(member, health, seen_at, now)` | Gives a member's health. `report_temporary` does the same for those in `temporaries()`. |
 | `next(now)` | Returns the `steps` to start, the `progress`, the `blockers` that it's waiting on, and `wake_at`, which is when to call it again. |
-| `record(step.id, outcome, now)` | Gives the result of a step that has stopped running. Only the first counts, and at or after the step's `deadline` it's a timeout, whether or not you called `next` in between. |
+| `record(step.id, outcome, now)` | Gives the result of a step that has stopped running. Only the first counts, and at or after the step's deadline it's a timeout, whether or not you called `next` in between. |
+| `extend_deadline(step.id, now, length)` | Gives a slow step at least `length` from `now`, and returns the deadline that's then in force. |
 | `pause()`, `resume()` | Stop and restart the issuing of steps. |
 | `roll_back()` | Returns each changed member to the version that it had, even after the rollout has ended. |
 | `retry(member)` | Changes a member that failed once more. |
@@ -75,7 +76,7 @@ A member counts toward its groups when it's in service, has no step in flight, a
 | `soak` | 5m | How long a domain's changed members have to stay healthy. |
 | `max_at_once` | none | The most members to change at the same time. With none, a whole domain goes at once if its groups allow. |
 | `max_report_age` | none | A report that's dated further than this from `now`, either way, counts as no report. It has to be more than zero. |
-| `timeouts` | 1h each | How long each kind of step may take. |
+| `timeouts` | 1h each | How long each kind of step may take, unless you give it more time. |
 | `tolerated_failures` | 0 | How many failures to carry on past. |
 | `on_failure` | `:roll_back` | What to do about any more: `:roll_back` or `:pause`. |
 
@@ -88,6 +89,17 @@ A failure is a step that fails or times out, a changed member that's reported un
 **If the clock is set back,** `next` expires each report that's now dated more than `max_report_age` ahead. Any other lasts longer by as much as the clock went back. So if you call `next` straight afterward, a report can last up to twice the age from then, and three times the age in all. If you don't call it until the clock has nearly caught up, it can't tell, and the report lasts for the age plus the whole set-back. A soak goes by the same dates, so it can miss that much silence too.
 
 `next` looks at every member of the current domain, and at the whole fleet if you set `max_report_age` or a group is holding the domain back. That includes members that were removed, whose records are kept. So in a large fleet, record a batch of results before you call it. A rollout is a value in memory, and has no saved form. It's deterministic, so to survive a restart, log your calls and make them again.
+
+## Giving a step more time
+If a step is slow but getting somewhere, give that one more time, and keep the timeouts short enough to catch one that hangs.
+
+```stet
+// The worker sends this every few minutes, for as long as it makes progress.
+deadline = change.extend_deadline(step.id, now, 30m)
+```
+The deadline becomes `now` plus the length, unless it's that late already, so repeat the call as often as you like. `in_flight()` shows the new deadline, and the next decision's `wake_at` goes by it. The call works for any step, even in a pause or a rollback, and the member's next step gets the usual time.
+
+**Call it before the deadline.** From then on the step has timed out, whether or not you've called `next` since. A refused call changes nothing. It fails with a `NotFound` if the step was never issued, or with an `ExtendError` if it has its result or has timed out.
 
 ## Changing the fleet
 Say that db2 has died, and its group can't spare db1 without it. Have the replacement join first, since a group may never have fewer permanent members than it requires.
@@ -134,11 +146,13 @@ These hold whatever calls you make, in a rollback as well. They're checked for m
 
 **Steps and timeouts**
 - An update or a verification names the target, or in a rollback the version that your plan or its `join` gave the member for that. An add names the rollback version of the member that it's like.
-- A step's deadline is the time that it was issued, plus the timeout for its kind.
+- A step's first deadline is the time that it was issued, plus the timeout for its kind. Only `extend_deadline` moves a deadline, and never earlier.
+- That call is granted just when the step is in flight, `now` is before its deadline, and it isn't marked as timed out. For a step that's in flight, it makes no difference whether you called `next` first, unless the clock has been set back since.
+- If it's granted, the step's deadline becomes `now` plus the length, if that's later, and the call returns the deadline in force. Nothing else changes, not even another step's deadline. If it's refused, nothing changes at all.
 - `next` marks each step that's in flight at or after its deadline as timed out, and adds one timeout to `failures` for each that wasn't marked before.
 - A step's first result adds one failure, a timeout, if it's recorded at or after the deadline, and none if the step was already marked as timed out. Otherwise it adds one only if the step failed.
 - Recording a result for a step that's no longer in flight changes nothing at all.
-- `in_flight()` has the id of each step that's in flight, and no others. If a deadline or the end of a soak is still to come, `wake_at` is in the future and no later than that. During a soak, it's no more than half of `max_report_age` away, rounded up.
+- `in_flight()` has the id and the current deadline of each step that's in flight, and no others. If a deadline or the end of a soak is still to come, `wake_at` is in the future and no later than that. During a soak, it's no more than half of `max_report_age` away, rounded up.
 
 **Pauses and waits**
 - While it's paused, no step is issued, and `record` still takes a step out of flight. Only `resume` ends a pause.
@@ -153,7 +167,8 @@ These hold whatever calls you make, in a rollback as well. They're checked for m
 - That those rules on silence add up over a whole soak: none ends after a longer silence than `max_report_age`, and none starts again if you report everyone healthy whenever you're woken.
 - When a member that joins or comes back is changed, which are changed afresh, and which removals and joins are refused.
 - That setting aside or removing a member never restarts a soak, and that the ill health of one that's set aside is no failure.
+- Which reason is given when a step is refused more time.
 - That each blocker is true, and that `wake_at` isn't needlessly early.
 - Which of two reports with the same date wins, which of two that agree stands after the clock is set back, and which plans are refused.
 
-tests/world.tests runs over 10,000 random fleets through failures, late, stale and repeated messages, pauses, rollbacks and a clock that's set back, and as many again whose members also sit out, leave and join. It keeps its own books, and checks each step, failure, soak, blocker and ending against them. It also checks each drain, retirement and soak against every report that was given. test/large_fleets.stet updates and rolls back fleets of up to 100,000 members, in a few seconds or less each, and test/mass_retry.stet retries as many. test/turnover.stet makes a thousand changes to such a fleet, which take well under a second, or a few seconds with a decision after each.
+tests/world.tests runs over 10,000 random fleets through failures, late, stale and repeated messages, requests for more time, pauses, rollbacks and a clock that's set back, and as many again whose members also sit out, leave and join. It keeps its own books, and checks each step, failure, soak, blocker and ending against them. It also checks each drain, retirement and soak against every report that was given. test/large_fleets.stet updates and rolls back fleets of up to 100,000 members, in a few seconds or less each, and test/mass_retry.stet retries as many. test/turnover.stet makes a thousand changes to such a fleet, which take well under a second, or a few seconds with a decision after each. test/slow_steps.stet gives 100,000 steps more time, twenty times each, in well under a second.
