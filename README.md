@@ -119,35 +119,42 @@ If the group is large enough to remove the dead member first, its replacement ma
 A member that joins or comes back, and needs a change, waits for its domain's turn. If that's past, the rollout goes back there next, even if it had ended.
 
 ## What's proved
-These hold whatever calls you make, in a rollback as well. They're checked for members that are Ints or Texts, and versions that are Ints. They're about calls that return, so none of them rules out a panic. They go by the times that you give: a report's date is its `seen_at`, or `now` if that's earlier, and a clock that jumps makes ages, soaks and timeouts longer or shorter.
+These hold whatever calls you make, in a rollback as well. They're proved for members and versions that are Ints, and your own types run the same code. They're about calls that return, so none of them rules out a panic. They go by the times that you give: a report's date is its `seen_at`, or `now` if that's earlier, and a clock that jumps makes ages, soaks and timeouts longer or shorter.
+
+They also go by the rollout's own record of which version each member is on, and whether it has failed. Keeping that record right is only tested.
 
 **Groups**
 - The groups that are counted are the ones in your plan, with its required counts, and no call changes those. They have the plan's members and any that joined them, less any that were removed. A temporary member is counted for the groups of the member that its `add` says it's like.
 - A drain or a retirement is issued only if each of the member's groups has its required count without it and without any member whose step is in flight, or else the member is reported unhealthy and wasn't being counted. An update or a verification is issued only for a drained member.
 - Those counts use no report that's dated more than `max_report_age` before or after `now`, even a temporary member's. A report that counts has the date that it came with, whatever the clock has done since.
-- A report or a result changes what's known of its own member, and of no other. A result discards the member's report, and the only result that puts a member in service is that of a verification or an add that succeeded.
-- A report doesn't replace one with a later date. If the clock has been set back, one that's dated `now` may, but a delayed one can at most leave the member with no report.
+- A report or a result never changes another member's health, or whether that one is in service. A result discards the member's report, and the only result that puts a member in service is that of a verification or an add that succeeded.
+- A report doesn't replace one with a later date. The exception is after the clock is set back, when one that's dated `now` or agrees with it may. A delayed one that disagrees can then at most leave the member with no report.
 - The temporary members never number more than the surge limit. Each counts from when its `add` is issued until its `retire` succeeds.
 
 **Domains**
 - The members that have steps in flight are all in one domain. Temporary members are in none.
-- A member gets a step only once every earlier step in another domain has had its result for a whole `soak`, even if that step's member has since been set aside or removed. This is proved for members that are Ints, and a clock that never goes back.
-- `next` doesn't start, continue or end a soak while one of its members that was verified on the right version, and hasn't failed or been set aside or removed, lacks a current healthy report.
-- A running soak starts again if such a member's report is dated more than `max_report_age` after the one on file, and that one expired before the soak's end. A healthy report from a member that's on file as healthy is never a failure. It restarts a soak only for such a gap, which after a set-back may be counted from the `now` that showed it.
-- If you report before the soak is over that such a member has been unhealthy since its verification, that's a failure, and the soak starts again. That's so even if a later, healthy report arrived first.
+- A member gets a step only once every earlier step in another domain has had its result for a whole `soak`, even if that step's member has since been set aside or removed. This is proved for a clock that never goes back.
+
+**Soaks**
+
+A soak watches the members that were just verified on the version that they should have, apart from any that have failed, been set aside or been removed.
+- `next` doesn't start, continue or end a soak while a watched member lacks a current healthy report.
+- If you report before the soak is over that a watched member has been unhealthy since its verification, that's a failure, and the soak starts again. That's so even if a later, healthy report arrived first.
+- A running soak starts again if a watched member's report is dated more than `max_report_age` after its last, and that one expired before the soak's end.
+- If a member's current report is healthy, another healthy one is never a failure, and restarts a soak only for such a gap. Setting the clock back can make a gap count as longer than the two dates show.
 - A soak whose end has come is never given as a reason for waiting, paused or not.
 
 **Changes to the fleet**
 - A member that's set aside or removed gets no new step. Only `bring_back` or `remove` ends being set aside.
-- A decision is `:updated` or `:rolled_back` only if every member now in the fleet is on record as in service on that version. Keeping that record from the results is only tested.
-- None of the four calls adds or erases a failure, starts or ends a pause or a rollback, issues or ends a step, or moves the end of a soak. What the next decision makes of the soak is only tested.
+- A decision is `:updated` or `:rolled_back` only if every member now in the fleet is on record as in service on the target, or in a rollback on its rollback version.
+- `set_aside`, `bring_back`, `remove` and `join` never add or erase a failure, start or end a pause or a rollback, issue or end a step, or move the end of a soak. What the next decision makes of the soak is only tested.
 - A refused call changes nothing, and nor does setting aside twice, or bringing back a member that isn't set aside.
 - A removed member counts for no group, and its id is a stranger's until another joins with it. A member that joins is in the domain and the groups that you named, and starts with no report.
 
 **Steps and timeouts**
-- An update or a verification names the target, or in a rollback the version that your plan or its `join` gave the member for that. An add names the rollback version of the member that it's like.
+- An update or a verification names the target, or in a rollback the member's rollback version, which comes from your plan or its `join`. An add names the rollback version of the member that it's like.
 - A step's first deadline is the time that it was issued, plus the timeout for its kind. Only `extend_deadline` moves a deadline, and never earlier.
-- That call is granted just when the step is in flight, `now` is before its deadline, and it isn't marked as timed out. For a step that's in flight, it makes no difference whether you called `next` first, unless the clock has been set back since.
+- `extend_deadline` is granted exactly when the step is in flight, `now` is before its deadline, and it isn't marked as timed out. For a step that's in flight, it makes no difference whether you called `next` first, unless the clock has been set back since.
 - If it's granted, the step's deadline becomes `now` plus the length, if that's later, and the call returns the deadline in force. Nothing else changes, not even another step's deadline. If it's refused, nothing changes at all.
 - `next` marks each step that's in flight at or after its deadline as timed out, and adds one timeout to `failures` for each that wasn't marked before.
 - A step's first result adds one failure, a timeout, if it's recorded at or after the deadline, and none if the step was already marked as timed out. Otherwise it adds one only if the step failed.
@@ -159,9 +166,10 @@ These hold whatever calls you make, in a rollback as well. They're checked for m
 - A decision that's `:under_way` always has a blocker.
 
 ## What's only tested
-- That it gets anywhere: a member goes ahead as soon as it may, a rollout ends once the failures do, and an `:incomplete` one names the right members.
+- That it gets anywhere: a member goes ahead as soon as it may, a rollout ends once the failures do, and an `:incomplete` one names the right members. The random fleets rely on a member being reported unhealthy after its drain or verification has failed. If it's reported healthy, a rollout can stall, as REVIEWS.md shows.
 - `max_at_once`, the order of members and domains, and when temporary members are added and retired.
-- Which version a member is on after each result, and so whether it still has to be changed.
+- Which version a member is on at the start, when it joins and after each result, and so whether it still has to be changed.
+- Which members count as failed, and so are left out of a soak.
 - What starts a rollback or a pause, which step or member a failure names, and that a temporary member's ill health is a failure.
 - That a soak starts as soon as it can, that a pause doesn't lengthen it, and that ill health after it isn't a failure.
 - That those rules on silence add up over a whole soak: none ends after a longer silence than `max_report_age`, and none starts again if you report everyone healthy whenever you're woken.
