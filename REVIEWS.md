@@ -36,3 +36,34 @@ README.md or NOTES.md names each of these, and I saw each happen.
 - **A report from before a verification's result can roll back a good release, if the clock counts whole seconds.** A drained member is reported unhealthy at 30, its verification succeeds at 30, and that report is repeated at 31. That's a failure.
 - **A member that failed its soak can end as updated, with no soak of its own.** With one failure tolerated, it turns unhealthy, and the rollout ends as incomplete. One healthy report makes that updated, and it's incomplete again when the report expires.
 - **Changing a large fleet one member at a time is quadratic.** In five domains, 5,000 members took 0.4 s and 20,000 took 7 s. I stopped 100,000 after nearly seven minutes. Each call is quick, but replaying the calls is the only way to survive a restart.
+
+## 2027-01-06, second review, at c0106f1
+One more bug, which allows an unsafe drain just after the clock is set back. The code hasn't changed since the first review, so bugs 1 to 3 are still open. I saw no panic.
+
+**Tried,** where the first review didn't:
+- Batches of reports just after the clock is set back, in and out of order, in a soak and for a temporary member.
+- Variants and optionals as ids, Maps in versions, an empty fleet and an empty group, dates 17,000 years either side of 1970, the most negative length of extra time, and the largest and smallest step numbers.
+- 200,000 random fleets, each beside a twin with its groups reversed and doubled, and with repeated calls and needless pauses. The twins always agreed. Asking twice, or asking in a pause first, changed no answer. Each verification, and each ending as updated or rolled back, matched the versions that had really been installed.
+- Those fleets ended with every member healthy and retried. None stalled with a surge limit of 100. With 1 or 2, 125 did, and with none, 9,511 did, 8,813 of them with every member in service and a group that had nobody to spare. None stalled while a member that was out of service could be spared by its groups' permanent members.
+- 100,000 temporary members at once, and 100,000 members that come back or join, each in its own domain. Each took under 4 s.
+
+Times, versions and defaults are as in the first review.
+
+### Bug
+**4. After the clock is set back, a report that agrees hides a later one that doesn't, and a group's only healthy member is drained.**
+- Input: a and b each have their own domain. One group holds them and requires 1. At 100 I report both healthy, and the clock then slips back by 5. b is probed at 96 and is healthy, and at 97 and is unhealthy. At 98 I hand in those two reports, in order and with their dates, and ask. There's one clock, and no report is repeated or dated in the future when I give it.
+- Right answer: no step, and "can't drain a", since the group needs 1 and has 1, without b. The last report that was taken and given says that b is down, so a drain breaks rule 1. NOTES.md says that after a set-back, a report that's dated before `now` and disagrees leaves the member with no report.
+- What it did: "drain a", which leaves the group with no healthy member. I get the right answer if I leave out the report at 96, or hand the two in out of order.
+- It's the same with a report age of 60, with a set-back of about an hour, if the healthy report is an old one dated 1, and if the reports are on a temporary member. That one is listed as having turned unhealthy, and with a failure tolerated, it still makes room for the drain.
+- A recovery is lost too. A group holds just a, and requires 1. a is reported unhealthy at 100, and at 98 I hand in unhealthy at 96 and healthy at 97. It's drained, though it's serving again.
+- This isn't the first review's gap about an old healthy report, which needed one that was repeated or out of order.
+
+### More known gaps that could hurt, for the owner to decide
+Each follows from a rule in README.md or NOTES.md, and I saw each happen.
+- **One dead member can hold up the rollback of members that share no group with it.** a, b and c each have their own domain, and a group of b and c requires 1. a and b are changed, c is reported unhealthy, and I roll back. b can't be drained, so a stays on version 2 as well, for as long as it's reported healthy. A retried member that has recovered waits in the same way, though the comment on `retry` says that the rollout goes back when the current domain is "finished or stuck".
+- **A version that fails just after each soak takes down the fleet, and ends as updated.** Three members in no group each turn unhealthy once their soak is over. Each later domain still goes ahead, and there's no failure. Only a group would have stopped it.
+- **A soak that watches nobody still passes.** a is the only member of the first domain. I set it aside during its soak, and it turns unhealthy. When the soak ends, the whole of the next domain is drained.
+- **A temporary member that never reports is waited for without end.** Its add succeeds, and eleven days later there's no failure, no time to wake and no replacement, with a report age of 60 and a surge limit of 5.
+- **A failed add keeps its place under the surge limit while its group is short.** The limit is 1, the add fails, and another member of that group is reported unhealthy. After a resume it can't be retired, so a member of another group gets no temporary member. It's retired once I report it unhealthy, though it may never have existed.
+- **Asking before the first reports creates temporary members.** A group of five requires 3, and the surge limit is 3. The first asking adds three, which healthy reports would have shown not to be needed.
+- **Other large shapes are slow, though none took minutes.** Rolling back 100,000 domains of one member, with half of them unhealthy in a group that requires 90%, took 12 s. The same members in five domains took 0.14 s. Changing 1,000 members that are each in 1,000 groups, with one to spare, took 11 s.
