@@ -156,3 +156,63 @@ test "after the clock is set back, a gap in a soak is measured from a delayed re
   _ = bench.next()
   expect bench.decision.blockers == [:soaking("a", if restarts { bench.now + 5m } else { end })]
 }
+
+// Both are reported healthy at 100. The clock then slips back, as a report on b shows at 98.
+fn after_agreeing_report(policy: Policy = Policy {}) -> Bench {
+  var bench = Bench { change: Rollout.new(plan("a b", [group("a b", 1)], policy)) }
+  bench.probe("a b", 100)
+  bench.change.report("b", :healthy, at(96), at(98))
+  bench
+}
+
+test "after the clock slips back, a report that agrees doesn't hide ill health" {
+  var bench = after_agreeing_report(each(Policy {}, Policy { max_report_age: 1m }))
+  bench.now = at(each(98, 101))
+  bench.change.report("b", :unhealthy, at(97), bench.now)
+  expect bench.next() == ""
+  expect bench.decision.blockers.map(blocker => "{blocker}")
+    == ["can't drain a: a b needs 1 and has 1, without b"]
+
+  bench.probe("b", 102)
+  expect bench.next() == "drain a"
+}
+
+test "nor does it hide a recovery" {
+  var change = Rollout.new(plan("a", [group("a", 1)]))
+  change.report("a", :unhealthy, at(100), at(100))
+  change.report("a", :unhealthy, at(96), at(98))
+  change.report("a", :healthy, at(97), at(98))
+  expect change.next(at(98)).steps.is_empty()
+}
+
+test "nor a temporary member's ill health" {
+  var bench = Bench.new(plan("a", [group("a", 1)], Policy { surge: 1, tolerated_failures: 1 }))
+  _ = bench.next()
+  bench.finish("add 0 like a 1")
+  bench.change.report_temporary(Temporary(0), :healthy, at(100), at(100))
+  bench.change.report_temporary(Temporary(0), :healthy, at(96), at(98))
+  bench.change.report_temporary(Temporary(0), :unhealthy, at(97), at(98))
+  bench.now = at(98)
+  expect bench.next() == "retire 0"
+}
+
+test "a report that's dated at the call which showed the set-back is new, and ends the doubt" {
+  var change = Rollout.new(plan("a b", [group("a b", 1)]))
+  change.report("b", :unhealthy, at(100), at(100))
+  change.report("b", :unhealthy, at(96), at(98))
+  change.report("b", :healthy, at(98), at(99))
+  change.report("b", :unhealthy, at(97), at(99))
+  expect change.next(at(99)).steps.map(step => step.action) == [:drain("a")]
+}
+
+test "a set-back goes unseen for a member if the clock catches up before its next report" {
+  var bench = after_agreeing_report()
+  bench.change.report("a", :unhealthy, at(97), at(100))
+  bench.change.report("b", :unhealthy, at(97), at(100))
+  bench.now = at(100)
+
+  // The report on a is taken for an old one, so a still counts.
+  expect bench.next() == ""
+  expect bench.decision.blockers.map(blocker => "{blocker}")
+    == ["can't drain a: a b needs 1 and has 1, without b"]
+}
