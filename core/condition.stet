@@ -114,6 +114,29 @@ pub fn Condition.after_report(
   Condition { ..self, health, reported_at: date, as_of: date }
 }
 
+pub spec data Report { health: Health, seen_at: Moment, now: Moment }
+
+spec fn Condition.after(self, report: Report, max_age: Duration?) -> Condition {
+  @after_report(report.health, report.seen_at, report.now, max_age)
+}
+
+// A report that agrees with the one on file never hides a later one that disagrees.
+pub proof fn agreement_hides_nothing(
+  before: Condition,
+  first: Report,
+  later: Report,
+  max_age: Duration?,
+) {
+  require before.health == first.health and later.health != first.health
+  require min(first.seen_at, first.now) < min(later.seen_at, later.now)
+
+  // The later one is heard if it would have been by itself, and always once a set-back has shown.
+  claim if before.after(later, max_age).health != before.health
+      or (before.as_of is some(as_of) and first.now < as_of) {
+    before.after(first, max_age).after(later, max_age).health != before.health
+  }
+}
+
 // Returns the condition after the result of the step that was in flight. Earlier reports were about
 // the member as it was before, so they no longer apply.
 pub fn Condition.after_result(kind: Kind, outcome: Outcome, now: Moment) -> Condition {
