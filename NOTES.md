@@ -20,6 +20,7 @@
 14. However the fleet changes, no step takes a group below its required count, and one domain soaks before another is touched.
 15. A step's deadline never moves earlier.
 16. Giving one step more time moves no other step's deadline.
+17. A report that agrees never hides a later one that disagrees.
 
 ## Other rules
 **Groups**
@@ -46,8 +47,9 @@
 **Reports**
 - The latest report is the one with the latest `seen_at`, and in a tie the unhealthy one.
 - A date in the future is taken as `now`, so that one wild date can't hide the reports after it. The caller has to use one clock, since reports from a prober whose clock is ahead count in the order that they arrive.
-- If `now` is earlier than the date of the member's latest report or result, the clock has been set back, and that date becomes `now`. A new report that's dated before `now` can't be placed, so if it disagrees, or the one on file has been found expired, the member has no report until the next. That restarts its soak, and is a failure only if it's ill health dated since its verification or add.
-- If such a report agrees, the one on file stands, unless that's more than `max_report_age` ahead and the new one is within it. Whichever stands expires by its own date too, so an old message can't renew a report.
+- If a report's `now` is earlier than the date of the member's latest report or result, the clock has been set back, and that date becomes `now`. No report that's dated before that call can be placed, so if one disagrees, or the one on file has been found expired, the member has no report. That restarts its soak, and is a failure only if it's ill health dated since its verification or add.
+- If such a report agrees, the one on file stands, unless only the new one is within `max_report_age`. Whichever stands expires by its own date too, so an old message can't renew a report.
+- That lasts until the member's next result, or a report that's dated at or after that call. Such a report counts as new, even a healthy one in a tie.
 - A step's result discards the member's earlier reports. One that arrives afterward counts if it's dated at the very time of the result, or later.
 - Ill health since a verification or an add is a failure even if a later, healthy report arrived first. The groups still go by the later one.
 - A report expires once its date is more than `max_report_age` before or after `now`, and only `next` finds that. So a late report of ill health can be a failure, however old it is.

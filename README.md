@@ -86,7 +86,9 @@ A failure is a step that fails or times out, a changed member that's reported un
 
 **With `max_report_age`, a soak never ends unless its members' reports come at least that often.** A longer gap between their dates starts it again, and so does calling `next` while one has expired. Silence isn't a failure, and you may hand reports in late if they're in order. While such a soak is running, `wake_at` is at most half that age away, so it's enough to probe your members whenever you're woken. Otherwise it's the next deadline or end of a soak.
 
-**If the clock is set back,** `next` expires each report that's now dated more than `max_report_age` ahead. Any other lasts longer by as much as the clock went back. So if you call `next` straight afterward, a report can last up to twice the age from then, and three times the age in all. If you don't call it until the clock has nearly caught up, it can't tell, and the report lasts for the age plus the whole set-back. A soak goes by the same dates, so it can miss that much silence too.
+**If the clock is set back,** a member's next report shows it, by a `now` that's earlier than the date on file. From then on, any report on it that's dated before that call and disagrees leaves it with no report, until one comes that's dated at or after that call. **A set-back goes unseen for a member if the clock catches up before its next report.** Its reports from in between are then taken for old ones, and ignored.
+
+After a set-back, `next` also expires each report that's now dated more than `max_report_age` ahead. Any other lasts longer by as much as the clock went back. So if you call `next` straight afterward, a report can last up to twice the age from then, and three times the age in all. If you don't call it until the clock has nearly caught up, it can't tell, and the report lasts for the age plus the whole set-back. A soak goes by the same dates, so it can miss that much silence too.
 
 `next` looks at every member of the current domain, and at the whole fleet if you set `max_report_age` or a group is holding the domain back. That includes members that were removed, whose records are kept. So in a large fleet, record a batch of results before you call it. A rollout is a value in memory, and has no saved form. It's deterministic, so to survive a restart, log your calls and make them again.
 
@@ -128,7 +130,8 @@ They also go by the rollout's own record of which version each member is on, and
 - A drain or a retirement is issued only if each of the member's groups has its required count without it and without any member whose step is in flight, or else the member is reported unhealthy and wasn't being counted. An update or a verification is issued only for a drained member.
 - Those counts use no report that's dated more than `max_report_age` before or after `now`, even a temporary member's. A report that counts has the date that it came with, whatever the clock has done since.
 - A report or a result never changes another member's health, or whether that one is in service. A result discards the member's report, and the only result that puts a member in service is that of a verification or an add that succeeded.
-- A report doesn't replace one with a later date. The exception is after the clock is set back, when one that's dated `now` or agrees with it may. A delayed one that disagrees can then at most leave the member with no report.
+- A report doesn't replace one with a later date. The exception is after the clock is set back, when one that's dated `now` or agrees with it may. Any other that's dated before the call which showed the set-back, and disagrees, leaves the member with no report, until one that's dated at or after that call.
+- Of two reports in a row, one that agrees with what's on file never hides a later one that disagrees. The later one is heard if it would have been by itself, or if the first one's call showed a set-back.
 - The temporary members never number more than the surge limit. Each counts from when its `add` is issued until its `retire` succeeds.
 
 **Domains**

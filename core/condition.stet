@@ -16,8 +16,11 @@ pub data Condition {
   health: Health? = none,
   // That report's own date. It's `as_of`, unless the clock has been set back.
   reported_at: Moment? = none,
-  // Reports from before this time are out of date.
+  // Reports from before this time are out of date, unless `is_set_back`.
   as_of: Moment? = none,
+  // Whether `as_of` is the time of a call that showed the clock to have been set back, and no
+  // report that's dated since has come. One that's dated before it may still be the latest.
+  is_set_back: Bool = false,
   // When it joined, or its latest step ended. Earlier reports are about the member as it used to
   // be.
   changed_at: Moment? = none,
@@ -69,7 +72,19 @@ pub fn Condition.after_report(
   // limit. What's on file is only ever placed earlier.
   claim result == self
     or (result.health == health and result.as_of == min(seen_at, now))
-    or (@as_of is some(as_of) and seen_at < now < as_of and result.as_of == now)
+    or (@as_of is some(as_of) and result.is_set_back and result.as_of == min(as_of, now))
+
+  // A set-back lasts from the call that shows it until a report that's dated at or after that call.
+  claim result.is_set_back
+    == (@as_of is some(as_of) and (now < as_of or @is_set_back) and seen_at < min(as_of, now))
+
+  // Meanwhile a report that disagrees leaves no health on file, and the one that ends it is
+  // believed.
+  claim if result.is_set_back {
+    result.health == if @health == health { @health } else { none }
+  } else if @is_set_back {
+    result.health == health
+  }
 
   // Only a clock that has been set back moves the end of the latest step, and only to `now`.
   claim result.changed_at == @changed_at
@@ -77,7 +92,7 @@ pub fn Condition.after_report(
 
   // The later report wins, and ill health that's seen now is never ignored.
   claim if @as_of is some(as_of) and as_of <= now {
-    (if seen_at < as_of { result == self })
+    (if seen_at < as_of and not @is_set_back { result == self })
       and (if as_of < seen_at <= now { result.health == health })
   }
 
@@ -91,9 +106,10 @@ pub fn Condition.after_report(
   // A date in the future would outrank every true report until that day came.
   date = min(seen_at, now)
 
-  // If the clock has been set back, a report that wasn't seen just now may be older or newer than
-  // the one on file. Either health is unsafe to assume, so if they disagree, neither counts.
-  if @as_of is some(as_of) and now < as_of {
+  // If the clock has been set back, a report from before the call that showed it may be older or
+  // newer than the one on file. Either health is unsafe to assume, so if they disagree, neither
+  // counts.
+  if @as_of is some(as_of) and (now < as_of or (@is_set_back and date < as_of)) {
     // If they agree, the one on file stands, unless only the new one is recent enough to count.
     takes_over = seen_at >= now
       or (max_age is some(age) and @has_expired(now, age) and is_within(seen_at, now, age))
@@ -102,16 +118,17 @@ pub fn Condition.after_report(
       ..self,
       health: if seen_at >= now or @health == health { health } else { none },
       reported_at: if takes_over { date } else { @reported_at },
-      as_of: now,
+      as_of: min(as_of, now),
+      is_set_back: seen_at < now,
       changed_at: @changed_at.map(end => min(end, now)),
     }
   }
 
-  if @as_of is some(as_of) {
+  if @as_of is some(as_of) and not @is_set_back {
     if date < as_of or (date == as_of and @health is some(:unhealthy)) { return self }
   }
 
-  Condition { ..self, health, reported_at: date, as_of: date }
+  Condition { ..self, health, reported_at: date, as_of: date, is_set_back: false }
 }
 
 pub spec data Report { health: Health, seen_at: Moment, now: Moment }

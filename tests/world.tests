@@ -40,6 +40,8 @@ data Machine {
   seen_at: Moment = Moment.epoch(),
   // The date that the report came with, which stays as it is if the clock is set back.
   dated: Moment = Moment.epoch(),
+  // When a report's call showed that the clock had gone back, if none that's dated since has come.
+  set_back_at: Moment? = none,
   // When its latest step ended.
   ended_at: Moment = Moment.epoch(),
   // Every report that it has given, whatever the rollout made of it.
@@ -606,6 +608,7 @@ fn World.finish(edit self, at: Int, outcome: Outcome) {
   machine.is_busy = false
   machine.health = none
   machine.seen_at = @now
+  machine.set_back_at = none
   machine.ended_at = @now
   machine.is_serving = worked and step.action is :verify(_, _) | :add(_, _, _)
   machine.is_drained = step.action is :update(_, _) or (worked and step.action is :drain(_))
@@ -642,11 +645,16 @@ fn World.report(edit self, id: Int, health: Health, delay: Duration = 0s) {
     seen_at > machine.seen_at or (seen_at == machine.seen_at and machine.health != :unhealthy)
 
   if @now < machine.seen_at {
-    machine.health = if delay > 0s and machine.health != health { none } else { health }
-    if delay <= 0s or is_only_recent_one { machine.dated = seen_at }
+    machine.set_back_at = @now
     machine.seen_at = @now
     machine.ended_at = min(machine.ended_at, @now)
-  } else if is_latest {
+  }
+
+  if machine.set_back_at is some(time) and seen_at < time {
+    if machine.health != health { machine.health = none }
+    if is_only_recent_one { machine.dated = seen_at }
+  } else if is_latest or machine.set_back_at is not none {
+    machine.set_back_at = none
     machine.health = health
     machine.seen_at = seen_at
     machine.dated = seen_at
