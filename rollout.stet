@@ -240,6 +240,9 @@ pub fn Rollout.next(edit self, now: Moment) -> Decision<M, V> {
   // Each step that's late is marked as timed out, and adds one failure when it's first marked.
   claim @has_noted_timeouts(old self, now)
 
+  // The timeout of a step from before a rollback doesn't count against it.
+  claim if (old self).is_rollback_on_time(now) { @counts_nothing_since(old self) }
+
   // The caller is woken in time for every deadline, for the end of a soak, and to report during it.
   claim @is_timely(result.wake_at, now)
 
@@ -332,6 +335,11 @@ pub fn Rollout.record(edit self, id: StepId, outcome: Outcome, now: Moment) fail
     } else {
       added is []
     }
+  }
+
+  // Nothing that becomes of a step from before a rollback counts against it.
+  claim if old @first_rollback_step is some(first) and Int(id) < first {
+    if (old self).is_rollback_on_time(now) { @counts_nothing_since(old self) }
   }
 
   step = Int(id)

@@ -123,6 +123,18 @@ spec fn Rollout.has_noted_timeouts(self, before: Rollout<M, V>, now: Moment) -> 
     and every n in before.failures.size..@failures.size { @failures[n] is :timed_out(_) }
 }
 
+// Whether it's rolling back, and none of the steps that were issued since is late.
+spec fn Rollout.is_rollback_on_time(self, now: Moment) -> Bool {
+  @first_rollback_step is some(first) and every step in first..@fleet.steps.size {
+    if @fleet.is_running(step) { now < @fleet.steps[step].deadline }
+  }
+}
+
+// Whether no failure has counted against the policy, or caused a pause.
+spec fn Rollout.counts_nothing_since(self, before: Rollout<M, V>) -> Bool {
+  @counted_failures == before.counted_failures and @is_paused == before.is_paused
+}
+
 // Whether the time to wake is still to come, and no deadline or end of a soak falls before it.
 // During a soak, it's also no more than half the report age away, rounded up.
 spec fn Rollout.is_timely(self, wake_at: Moment?, now: Moment) -> Bool {
