@@ -60,8 +60,8 @@
 - After a failed drain, verification or add, or a failed retirement, the member may or may not be serving. It doesn't count for its groups, and yet it's taken out again only if they have enough without it, or it's reported unhealthy.
 - A step that times out may still be running, so it's in flight until its result is recorded. It's one failure, whatever that result is. If it then succeeds, the member carries on.
 - A late result lists its own step's timeout, which takes effect before the result does. Other late steps wait for `next`, or for their own results.
-- A rollback is allowed `tolerated_failures` of its own, and then pauses. Forward steps that fail after it began don't count.
-- A temporary member's failure counts toward the limit, but pauses and never starts a rollback.
+- A rollback is allowed `tolerated_failures` of its own, and then pauses. Any step that was issued before it began is a forward step, even an add or a retirement. Its failure or timeout is listed, but doesn't count against the rollback.
+- Any other failure of a temporary member counts toward the limit, as its ill health always does. It pauses, and never starts a rollback.
 - Resuming doesn't reset the count. A rollback that begins during a pause stays paused.
 
 **More time for a step**

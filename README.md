@@ -161,6 +161,7 @@ A soak watches the members that were just verified on the version that they shou
 - If it's granted, the step's deadline becomes `now` plus the length, if that's later, and the call returns the deadline in force. Nothing else changes, not even another step's deadline. If it's refused, nothing changes at all.
 - `next` marks each step that's in flight at or after its deadline as timed out, and adds one timeout to `failures` for each that wasn't marked before.
 - A step's first result adds one failure, a timeout, if it's recorded at or after the deadline, and none if the step was already marked as timed out. Otherwise it adds one only if the step failed.
+- The result or timeout of a step from before a rollback, of any kind, neither counts against the rollback nor pauses it. This is proved for calls at which none of the rollback's own steps is late.
 - Recording a result for a step that's no longer in flight changes nothing at all.
 - `in_flight()` has the id and the current deadline of each step that's in flight, and no others. If a deadline or the end of a soak is still to come, `wake_at` is in the future and no later than that. During a soak, it's no more than half of `max_report_age` away, rounded up.
 

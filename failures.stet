@@ -41,12 +41,12 @@ fn Rollout.note_failure(edit self, take failure: Failure<M, V>, response: Respon
 fn Rollout.note_failure_of(edit self, step: Size, take failure: Failure<M, V>) {
   claim identical(@failures, old @failures + [old failure]) and identical(@overdue, old @overdue)
 
-  if @fleet.steps[step].node is :temporary(_) {
-    // This says nothing about the target version, so a rollback wouldn't help.
-    @note_failure(failure, :pause)
-  } else if @is_superseded(step) {
+  if @is_superseded(step) {
     // The steps that were in flight when a rollback began may well fail too, and mustn't stop it.
     @failures.push(failure)
+  } else if @fleet.steps[step].node is :temporary(_) {
+    // This says nothing about the target version, so a rollback wouldn't help.
+    @note_failure(failure, :pause)
   } else {
     @note_failure(failure, @policy.on_failure)
   }

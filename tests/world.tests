@@ -453,11 +453,7 @@ fn World.time_out(edit self, step: Step<Int, Int>) {
 
 fn World.fail_step(edit self, step: Step<Int, Int>, failure: Failure<Int, Int>) {
   @failures.push(failure)
-  if not @is_superseded(step) { @strike(@machine_of(step.action)) }
-}
-
-fn World.is_superseded(self, step: Step<Int, Int>) -> Bool {
-  @superseded.has(step.id) and @is_permanent(@machine_of(step.action))
+  if not @superseded.has(step.id) { @strike(@machine_of(step.action)) }
 }
 
 // Counts a machine's failure against the policy.
@@ -619,7 +615,7 @@ fn World.finish(edit self, at: Int, outcome: Outcome) {
   }
 
   if not worked {
-    if not @is_superseded(step) {
+    if not @superseded.has(step.id) or not @is_permanent(id) {
       @machines[id].has_failed = true
       @machines[id].is_under_way = false
     }
