@@ -67,3 +67,104 @@ test "nor does a forward retirement" {
   operator.change.record(operator.decision.steps[0].id, outcome, at(second))
   expect operator.change.failures.size == 1 and not operator.change.is_paused
 }
+
+// The update is late at 600, and the add at 3600.
+fn updating() -> Operator {
+  var operator = started(tolerated_failures: 1, timeouts: Timeouts { update: 600s })
+  operator.change.record(drain, :succeeded, at(0))
+  expect operator.ask() == ["0: update a 2"]
+  operator
+}
+
+const late_add = "took too long to add temporary 0 like b, on 1"
+
+test "timeouts are listed by deadline, however seldom I ask" {
+  var operator = updating()
+  if each(false, true) { _ = ask_at(edit operator, 600) }
+  _ = ask_at(edit operator, 3600)
+  expect failures(operator) == ["took too long to update a to 2", late_add]
+  expect operator.change.is_paused and not operator.change.is_rolling_back()
+}
+
+test "a step's failure comes after another's timeout that was already due" {
+  var operator = updating()
+  operator.change.record(add, :failed, at(700))
+  _ = ask_at(edit operator, 700)
+  expect failures(operator)
+    == ["took too long to update a to 2", "failed to add temporary 0 like b, on 1"]
+  expect operator.change.is_paused and not operator.change.is_rolling_back()
+}
+
+test "a step that was given more time is listed by its new deadline, and a tie by the steps' order" {
+  var operator = started(tolerated_failures: 1)
+  is_extended = each(false, true)
+  if is_extended { _ = operator.change.extend_deadline(drain, at(3000), 1800s) }
+  if each(false, true) { _ = ask_at(edit operator, 3600) }
+  _ = ask_at(edit operator, 4800)
+  late_drain = "took too long to drain a"
+  expect failures(operator)
+    == if is_extended { [late_add, late_drain] } else { [late_drain, late_add] }
+  expect operator.change.is_rolling_back() == is_extended
+  expect operator.change.is_paused != is_extended
+}
+
+test "a failure in a step's extra time comes after a timeout that was already due" {
+  var operator = started(tolerated_failures: 1)
+  _ = operator.change.extend_deadline(drain, at(3000), 1800s)
+  operator.change.record(drain, :failed, at(4000))
+  _ = ask_at(edit operator, 4000)
+  expect failures(operator) == [late_add, "failed to drain a"]
+  expect operator.change.is_rolling_back() and not operator.change.is_paused
+}
+
+// a has been changed, and the add has no result.
+fn verified() -> Operator {
+  var operator = started(tolerated_failures: 1)
+  for step in [0, 2, 3] {
+    operator.change.record(StepId(step), :succeeded, at(0))
+    _ = operator.ask()
+  }
+
+  operator
+}
+
+test "ill health comes after a timeout that was already due" {
+  var operator = verified()
+  operator.health["a"] = :unhealthy
+  _ = ask_at(edit operator, 4000)
+  expect failures(operator) == [late_add, "a turned unhealthy after its change"]
+  expect operator.change.is_rolling_back() and not operator.change.is_paused
+}
+
+test "so does a temporary member's" {
+  var operator = updating()
+  operator.change.record(add, :succeeded, at(0))
+  operator.change.report_temporary(Temporary(0), :unhealthy, at(500), at(700))
+  expect failures(operator) == ["took too long to update a to 2", "temporary 0 turned unhealthy"]
+  expect operator.change.is_paused and not operator.change.is_rolling_back()
+}
+
+test "a repeated result, a refused call or a healthy report lists no timeout" {
+  var operator = verified()
+  before = operator.change
+  operator.change.record(drain, :failed, at(4000))
+  expect operator.change.record(StepId(4), :failed, at(4000)) fails :step
+  expect operator.change.report("c", :unhealthy, at(4000), at(4000)) fails :member
+  expect operator.change.report_temporary(
+    Temporary(1),
+    :unhealthy,
+    at(4000),
+    at(4000),
+  ) fails :temporary
+  expect operator.change == before
+
+  operator.change.report("a", :healthy, at(4000), at(4000))
+  expect failures(operator) == []
+}
+
+test "a rollback that I start comes before a timeout that isn't yet listed" {
+  var operator = started(tolerated_failures: 0)
+  operator.change.roll_back()
+  _ = ask_at(edit operator, 4000)
+  expect operator.change.failures.size == 2 and not operator.change.is_paused
+}
