@@ -878,6 +878,8 @@ fn World.random_event(edit self, odds: Int) {
   is_bad = @rng.below(odds) == 0
   health: Health = if is_bad { :unhealthy } else { :healthy }
   id = @rng.below(@machines.size)
+  unlisted = @running.filter(step => not @timed_out.has(step.id))
+  failure_count = @change.failures.size
   match @rng.below(109) {
     0..=24 => _ = @decide()
     25..=49 => if not @running.is_empty() {
@@ -899,7 +901,25 @@ fn World.random_event(edit self, odds: Int) {
     else => if is_bad { @roll_back() }
   }
 
+  @check_no_failure_is_early(@change.failures[failure_count..], unlisted)
   @check_status()
+}
+
+// Whatever the call was, none of the failures that it added is ahead of a timeout that was due
+// first.
+fn World.check_no_failure_is_early(self, added: [Failure<Int, Int>], unlisted: [Step<Int, Int>]) {
+  for at, failure in added {
+    own = unlisted.first_where(step => failure == :timed_out(step.action))
+    for step in unlisted {
+      was_due = if own is some(late) {
+        (step.deadline, step.id) < (late.deadline, late.id)
+      } else {
+        step.deadline <= @now
+      }
+
+      if was_due { expect added[..at].has(:timed_out(step.action)) }
+    }
+  }
 }
 
 // Stops all the failures, and has the operator resume and retry until the rollout ends.
