@@ -1,7 +1,7 @@
 # Notes
 
 ## Open questions about the spec
-- **Can a step that has reached its deadline be given more time?** Taken as no. The call is refused at or after the deadline, whether or not `next` has listed the timeout yet. If it were granted, how often I ask would decide whether the step timed out, against rule 7.
+None.
 
 ## Rules that must always hold
 1. No step takes any of my groups below its required healthy count, going forward or rolling back.
@@ -21,6 +21,7 @@
 15. A step's deadline never moves earlier.
 16. Giving one step more time moves no other step's deadline.
 17. A report that agrees never hides a later one that disagrees.
+18. However seldom I ask, no failure counts ahead of a timeout that was already due.
 
 ## Other rules
 **Groups**
@@ -59,7 +60,7 @@
 - A member that fails is left alone until it's retried or a rollback begins, and its domain doesn't wait for it. One that only turned unhealthy counts for its groups again if it recovers.
 - After a failed drain, verification or add, or a failed retirement, the member may or may not be serving. It doesn't count for its groups, and yet it's taken out again only if they have enough without it, or it's reported unhealthy.
 - A step that times out may still be running, so it's in flight until its result is recorded. It's one failure, whatever that result is. If it then succeeds, the member carries on.
-- A late result lists its own step's timeout, which takes effect before the result does. Other late steps wait for `next`, or for their own results.
+- A report of ill health lists the timeouts that are due even if it's no failure itself, or is out of date. A healthy report lists none, and nor does a join or a request for more time.
 - A rollback is allowed `tolerated_failures` of its own, and then pauses. Any step that was issued before it began is a forward step, even an add or a retirement. Its failure or timeout is listed, but doesn't count against the rollback.
 - Any other failure of a temporary member counts toward the limit, as its ill health always does. It pauses, and never starts a rollback.
 - Resuming doesn't reset the count. A rollback that begins during a pause stays paused.
@@ -68,8 +69,8 @@
 - Its deadline becomes the time of the call plus the length given, unless that's no later than the one it has. So a length of zero or less changes nothing. There's no limit on how long or how often.
 - It works for every kind of step, forward or back, paused or not, and for a member that's set aside. The member's next step gets the usual time.
 - It's neither a result nor a health report, and it doesn't end a pause.
-- It's refused for a step that was never issued, has its result or has timed out. A step whose timeout has been listed stays timed out, even if the clock is set back.
-- A refused call changes nothing, so a late one leaves the timeout to be listed by `next` or by the step's result.
+- It's refused for a step that was never issued, has its result or has timed out. That's so from its deadline on, whether or not the timeout has been listed, so that how often I ask doesn't decide it. A step whose timeout has been listed stays timed out, even if the clock is set back.
+- A refused call changes nothing, so a late one leaves the timeout to be listed later.
 
 **Temporary members**
 - One runs the version that a rollback would give the member that it's like.

@@ -82,6 +82,8 @@ A member counts toward its groups when it's in service, has no step in flight, a
 
 A failure is a step that fails or times out, a changed member that's reported unhealthy before its domain has soaked, or a temporary member that's reported unhealthy. **A step that times out stays in flight** until you stop it and record its result. A rollout ends as `:incomplete` if it leaves behind members that failed, or that are set aside and would need a step, and it names them. NOTES.md has the finer rules.
 
+**A timeout counts as happening at its deadline,** however seldom you ask. `next`, a step's first result and any report of ill health each begin by listing every timeout that's due at their `now`. Those go by deadline, and in a tie, in the order that the steps were issued. **`pause`, `resume` and `roll_back` carry no time, so they come before any timeout that isn't yet listed.** So a timeout from before a `resume` can pause the rollout again, and one from before a `roll_back` doesn't count. If that matters, call `next` first.
+
 **A soak is over** as soon as you call `next` at or after its end, paused or not, unless it has had to start again. Ill health that you report before that call is still a failure. After it, the domain's reports count only for their groups, and can't start that soak again. A paused rollout whose last soak is over stays `:under_way` until you resume it.
 
 **With `max_report_age`, a soak never ends unless its members' reports come at least that often.** A longer gap between their dates starts it again, and so does calling `next` while one has expired. Silence isn't a failure, and you may hand reports in late if they're in order. While such a soak is running, `wake_at` is at most half that age away, so it's enough to probe your members whenever you're woken. Otherwise it's the next deadline or end of a soak.

@@ -69,21 +69,32 @@ fn Rollout.note_timeouts(edit self, now: Moment) {
   claim identical(@fleet, old @fleet) and @visit == old @visit and @keeps_watch(old self)
   claim @has_noted_timeouts(old self, now)
 
-  steps = @steps_in_flight()
-  for at, step in steps {
-    invariant every other: Size {
-      @overdue.has(other)
-        == ((old @overdue).has(other)
-          or (steps[..at].has(other) and @fleet.steps[other].deadline <= now))
-    }
+  var alarms = @alarms.take() else @new_alarms()
+  for step in @late_steps(edit alarms, now) { @note_timeout(step) }
+  @alarms = alarms
+}
 
-    @note_timeout(step, now)
+fn Rollout.new_alarms(self) -> Alarms {
+  steps = @steps_in_flight().filter(step => not @overdue.has(step))
+  Alarms.new(steps.map(step => Alarm { time: @fleet.steps[step].deadline, step }))
+}
+
+// Uses up the alarms that are due, and returns the late steps among them in the order that they
+// timed out. A step that has been given more time gets a new alarm.
+fn Rollout.late_steps(self, edit alarms: Alarms, now: Moment) -> List<Size> {
+  var late = List<Size>()
+  while alarms.pop_due(now) is some(Alarm { step, .. }) {
+    if not @fleet.is_in_flight(step) { continue }
+    deadline = @fleet.steps[step].deadline
+    if deadline <= now { late.push(step) } else { alarms.add(Alarm { time: deadline, step }) }
   }
+
+  late.sorted_by(step => (@fleet.steps[step].deadline, step))
 }
 
 // A step that times out stays in flight. It may still be running, and would collide with another.
-fn Rollout.note_timeout(edit self, step: Size, now: Moment) {
-  if now < @fleet.steps[step].deadline or @overdue.has(step) { return }
+fn Rollout.note_timeout(edit self, step: Size) {
+  if @overdue.has(step) { return }
   @overdue.add(step)
   @note_failure_of(step, :timed_out(@action(step)))
 }

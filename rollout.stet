@@ -19,6 +19,7 @@ part blockers
 part words
 part rules
 
+import ./core/alarms { Alarm, Alarms }
 import ./core/condition { Condition, Kind }
 import ./core/fleet { Fleet, Issued, Node, NodeId, safe_steps_add_up }
 
@@ -52,6 +53,10 @@ pub type Rollout<M: Key + Copy + Owned, V: Equal + Copy + Owned> {
   counted_failures: Size = 0,
   // The steps that have timed out.
   overdue: Set<Size> = Set(),
+  // An alarm for each other step in flight, at or before its deadline. They're set when they're
+  // first needed after a decision, so that a batch of results takes one search for the steps in
+  // flight.
+  alarms: Alarms? = none,
   first_rollback_step: Size? = none,
 }
   claim @members.size == @fleet.members.size
@@ -249,6 +254,7 @@ pub fn Rollout.next(edit self, now: Moment) -> Decision<M, V> {
   first = @fleet.steps.size
   if @policy.max_report_age is some(age) { @fleet.expire_reports(now, age) }
   @note_timeouts(now)
+  @alarms = none
   @update_soak(now)
   if not @is_paused { @start_steps(now) }
 
@@ -301,8 +307,8 @@ fn Rollout.progress(self) -> Progress<M> {
   if @is_rolling_back() { :rolled_back } else { :updated }
 }
 
-// Gives the result of a step that has stopped running. Only a step's first result counts. If
-// that comes at or after the step's deadline, the step has timed out.
+// Gives the result of a step that has stopped running. Only a step's first result counts. It comes
+// after every timeout that's due by now, which may include the step's own.
 pub fn Rollout.record(edit self, id: StepId, outcome: Outcome, now: Moment) fails NotFound {
   // The result is taken whether or not the rollout is paused, and a second one changes nothing.
   claim fails == not 0 <= Int(id) < old @fleet.steps.size
@@ -344,15 +350,17 @@ pub fn Rollout.record(edit self, id: StepId, outcome: Outcome, now: Moment) fail
 
   step = Int(id)
   if not 0 <= step < @fleet.steps.size { fail :step }
-  if not @fleet.finish(step, outcome, now) { return }
+  if not @fleet.is_in_flight(step) { return }
 
-  // The timeout came first, so a rollback that it starts supersedes the result.
-  @note_timeout(step, now)
+  // The timeouts came first, so a rollback that one starts supersedes the result.
+  @note_timeouts(now)
+  _ = @fleet.finish(step, outcome, now)
   @update_version(step, outcome)
   if outcome is :failed { @note_failed_step(step) }
 }
 
 // Gives a member's health as it was at `seen_at`. Reports may be repeated, or arrive out of order.
+// One of ill health comes after every timeout that's due by now.
 pub fn Rollout.report(edit self, member: M, health: Health, seen_at: Moment, now: Moment)
     fails NotFound {
   // The report is about that member, and no other.
@@ -389,6 +397,7 @@ pub fn Rollout.report(edit self, member: M, health: Health, seen_at: Moment, now
   }
 
   position = @position_of(member)
+  if health is :unhealthy { @note_timeouts(now) }
   was_silent = @has_gap_in_soak(position, min(seen_at, now))
   @fleet.report(:member(position), health, seen_at, now, @policy.max_report_age)
   @note_lapse(position, @condition(position).has_lapsed(health, seen_at, now), was_silent)

@@ -24,6 +24,7 @@ pub fn Rollout.report_temporary(
 
   number = Int(temporary)
   if not 0 <= number < @substitutes.size { fail :temporary }
+  if health is :unhealthy { @note_timeouts(now) }
   @fleet.report(:temporary(number), health, seen_at, now, @policy.max_report_age)
 
   state = @fleet.substitutes[number].condition

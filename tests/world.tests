@@ -179,7 +179,7 @@ fn World.healthy_in(self, group: Int) -> Int {
 
 fn World.decide(edit self) -> Decision<Int, Int> {
   if @is_paused { @compare_soak_with_resumed() }
-  for step in copy @running { @time_out(step) }
+  @list_timeouts()
 
   // A report that has expired stays so, whatever the clock does next.
   for id in 0..@machines.size { @machines[id].health = @health_of(@machines[id]) }
@@ -444,11 +444,13 @@ fn World.can_repair(self, id: Int) -> Bool {
   machine.is_drained or (was_reached and @is_waiting(id) and @can_spare(id))
 }
 
-// A step times out the first time that it's seen at or after its deadline.
-fn World.time_out(edit self, step: Step<Int, Int>) {
-  if @now < step.deadline or @timed_out.has(step.id) { return }
-  @timed_out.push(step.id)
-  @fail_step(step, :timed_out(step.action))
+// Steps time out in the order of their deadlines, and in a tie, in the order that they were issued.
+fn World.list_timeouts(edit self) {
+  for step in @running.sorted_by(step => step.deadline) {
+    if @now < step.deadline or @timed_out.has(step.id) { continue }
+    @timed_out.push(step.id)
+    @fail_step(step, :timed_out(step.action))
+  }
 }
 
 fn World.fail_step(edit self, step: Step<Int, Int>, failure: Failure<Int, Int>) {
@@ -594,7 +596,7 @@ fn World.enter(edit self, domain: Str) {
 fn World.finish(edit self, at: Int, outcome: Outcome) {
   @now += 1ms
   step = @running[at]
-  @time_out(step)
+  @list_timeouts()
   _ = @running.remove(at)
   id = @machine_of(step.action)
   if @is_permanent(id) { @changed_at = @now + @time_lost }
@@ -631,6 +633,7 @@ fn World.finish(edit self, at: Int, outcome: Outcome) {
 fn World.report(edit self, id: Int, health: Health, delay: Duration = 0s) {
   if @is_permanent(id) and @machines[id].is_gone { return }
   @now += 1ms
+  if health is :unhealthy { @list_timeouts() }
   dated = @now - delay
   seen_at = min(dated, @now)
   is_only_recent_one = @is_recent(seen_at) and @health_of(@machines[id]) is none
