@@ -194,6 +194,7 @@ fn World.decide(edit self) -> Decision<Int, Int> {
   expect decision.wake_at == @next_alarm()
   @check_blockers(decision.blockers)
   if not @is_paused { @check_nothing_is_held_back() }
+  if decision.blockers.all(is_limit) { @check_nobody_could_be_changed() }
   expect decision.progress is not :under_way or not decision.blockers.is_empty()
   if decision.progress is not :under_way { @check_ending(decision.progress) }
 
@@ -262,6 +263,35 @@ fn World.check_nothing_is_held_back(self) {
     if machine.is_drained { expect not @has_place(id) and not @has_free_place() }
     if @is_waiting(id) { expect not (@can_spare(id) and @has_free_place()) }
   }
+}
+
+// Whether the reason for waiting is a limit of the user's, which no result, report or time is owed
+// for.
+fn is_limit(blocker: Blocker<Int>) -> Bool {
+  blocker is :cannot_drain(_, _) | :cannot_retire(_, _) | :surge_limit(_) | :at_once_limit
+}
+
+// A rollout only comes to rest if those limits hold back every member that's due, in any domain.
+fn World.check_nobody_could_be_changed(self) {
+  room = @plan.policy.surge - @temporaries().size
+  for id in @members() {
+    if not @is_due(id) { continue }
+    machine = @machines[id]
+    expect not machine.is_drained and @health_of(machine) != :unhealthy
+    expect machine.groups.any(group => {
+      others = @members_of(group).count(it => it != id and @is_available(@machines[it]))
+      helpers =
+        @machines.count(it => it.domain is none and it.groups.has(group) and @is_available(it))
+      others + helpers + room < @plan.groups[group].required
+    })
+  }
+}
+
+fn World.is_due(self, id: Int) -> Bool {
+  machine = @machines[id]
+  not @is_left_alone(id)
+    and not @serves_goal(id)
+    and (@is_rolling_back or machine.version is none or machine.is_late)
 }
 
 // A rollout ends only when nothing is left to do, and names each member that it has left behind.
@@ -925,6 +955,24 @@ fn World.check_no_failure_is_early(self, added: [Failure<Int, Int>], unlisted: [
   }
 }
 
+// Has the rollout get as far as it can while some members are dead, and the rest are all reported
+// healthy, even those whose step has failed.
+fn World.carry_on_with_losses(edit self) {
+  dead = @members().filter(_ => @rng.below(4) == 0)
+  if @rng.below(2) == 0 { @roll_back() }
+  for id in @members() { @retry(id) }
+  for _ in 0..60 {
+    while not @running.is_empty() { @finish(0, :succeeded) }
+    @now += soak / 2
+    for id in 0..@machines.size {
+      @report(id, if dead.has(id) { :unhealthy } else { :healthy })
+    }
+
+    @set_paused(false)
+    if @decide().blockers.all(is_limit) { return }
+  }
+}
+
 // Stops all the failures, and has the operator resume and retry until the rollout ends.
 fn World.recover(edit self) {
   for _ in 0..200 {
@@ -946,7 +994,7 @@ fn World.recover(edit self) {
   expect @decide().blockers == []
 }
 
-fn run_fleet(seed: u64, has_turnover: Bool = false) {
+fn run_fleet(seed: u64, has_turnover: Bool = false, has_losses: Bool = false) {
   var world = World.new(seed)
   odds = [3, 15, 100][world.rng.below(3)]
   for _ in 0..world.rng.below(600) {
@@ -954,6 +1002,7 @@ fn run_fleet(seed: u64, has_turnover: Bool = false) {
     world.random_event(odds)
   }
 
+  if has_losses { world.carry_on_with_losses() }
   if has_turnover { world.restore_fleet() }
   world.recover()
 
@@ -983,4 +1032,9 @@ test "the rules hold while members sit out, leave and join" (seed: u64) {
 test "the same, for many changing fleets on every run" {
   set_time_limit(120s)
   run_fleet(u64(each(0..10_000)), has_turnover: true)
+}
+
+test "dead members hold up only those that can't be changed without them" {
+  set_time_limit(120s)
+  run_fleet(u64(each(10_000..15_000)), has_turnover: each(false, true), has_losses: true)
 }
