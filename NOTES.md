@@ -1,7 +1,7 @@
 # Notes
 
 ## Open questions about the spec
-None.
+- **Is a temporary member's report awaited after its add or retirement has failed?** Taken as yes, since the decision says so. If its groups can't spare it and it's never reported on, the rollout isn't stalled, and doesn't leave for a healthy member. Any report on it ends that.
 
 ## Rules that must always hold
 1. No step takes any of my groups below its required healthy count, going forward or rolling back.
@@ -22,6 +22,7 @@ None.
 16. Giving one step more time moves no other step's deadline.
 17. A report that agrees never hides a later one that disagrees.
 18. However seldom I ask, no failure counts ahead of a timeout that was already due.
+19. Unless it's paused, it never stays stalled while a member that's due could be changed within my limits.
 
 ## Other rules
 **Groups**
@@ -35,13 +36,18 @@ None.
 - A member that fails gives up its place. After a retry or a rollback it waits for another, even if it's still drained, though it then gets one before any new drain does.
 - A rollback finishes the current domain, and then takes the others in reverse order.
 - A domain that's new since a rollback began is visited next. It comes last in the fleet's order, so its turn is past.
-- If nothing can be done in the current domain, the rollout soaks it and leaves to repair a member that's out of service or not healthy, and comes back later. Going forward, that's only for a member that was retried or is to be changed afresh, or that joined or came back after its domain's turn.
+- A domain is stuck if none of its members is being changed or waited for, and its groups can spare none of those that are left. README.md says when the rollout is also stalled, and which members are due.
+- If it's stuck and not stalled, the rollout soaks it and leaves only to repair a member that's due, is out of service or not healthy, and needs no temporary member. It takes the last such member in the fleet's order, and comes back later.
+- If a stall took it to a domain to add temporary members while there was such a repair to make, it stays while they're on their way.
+- A due member that's already drained counts as one that could be drained.
+- In the domain that it leaves for, it changes every member that it can, due or not.
 
 **Soaks**
 - The last domain soaks too, and so does each domain in a rollback. One in which nothing was touched doesn't.
 - A soak's changed members are those verified on the version that they should now have. So the silence of one that's waiting to be rolled back or retried doesn't restart it, and can't block the repair that makes room for it.
 - Until it's over, a soak starts again if a changed member turns unhealthy, or `next` finds that its report has expired. It can start, run and end during a pause.
 - A running soak also starts again when a changed member that hasn't failed gives a report dated more than `max_report_age` after its latest, if that one expired before the soak's end. A report that fills the gap afterward doesn't undo that. The new soak begins at the next `next`.
+- A stuck domain soaks only while the rollout could leave it. If a stall is interrupted, as by a retirement or a temporary member's expired report, and there's no repair to leave for, the soak starts again afterward.
 - While a soak is running with a `max_report_age`, `wake_at` is the earliest of its end, any deadline still to come, and half the age from now, rounded up to a microsecond.
 - A domain whose soak ends during a pause is still the current one until the resume. If a retry or a rollback changes its members again, there's a new soak, for just those members.
 
@@ -78,7 +84,7 @@ None.
 
 **Changes to the fleet**
 - Setting aside, bringing back, removing and joining work forward or back, paused or not, and after the end. None is a failure, erases one, ends a pause or changes a required count. A refused call changes nothing.
-- Setting aside or removing a member never shortens or restarts a soak, and a domain that was touched still soaks in full. If a stuck domain was soaking so as to leave for a repair, that soak runs on for as long as the domain is stuck, even with nothing left to repair.
+- Setting aside or removing a member never shortens or restarts a soak, and a domain that was touched still soaks in full. If a stuck domain was soaking so as to leave for another, that soak runs on for as long as the domain is stuck, even with nothing left to leave for.
 - A temporary member that was added for such a member stays in its groups, and is retired by the usual rules.
 - A member that joins or comes back, and needs no change, disturbs no soak. Any other waits for its domain's turn. If that's past, the rollout goes back there next, as for a retry. If it's the current domain, the member is changed there, and the soak starts again.
 - A domain's turn is past even if the rollout passed over it with nothing to change. A rollback gives each domain a new turn, starting with the current one.

@@ -84,6 +84,8 @@ A failure is a step that fails or times out, a changed member that's reported un
 
 **A timeout counts as happening at its deadline,** however seldom you ask. `next`, a step's first result and any report of ill health each begin by listing every timeout that's due at their `now`. Those go by deadline, and in a tie, in the order that the steps were issued. **`pause`, `resume` and `roll_back` carry no time, so they come before any timeout that isn't yet listed.** So a timeout from before a `resume` can pause the rollout again, and one from before a `roll_back` doesn't count. If that matters, call `next` first.
 
+**A stalled rollout goes where it can do some good.** It's stalled when its domain is stuck, no step is in flight, no temporary member's report is awaited, and there's no step to give, not even an add or a retirement. It then soaks what it touched, leaves for a domain in which a member that's due could be drained, now or with the temporary members that the surge limit has room for, and comes back later. Members that are out of service or not healthy come first, and then the domain that's last in the order. In a rollback, every member that still needs a change is due. Going forward, it's only one that was retried, is to be changed afresh, or joined or came back after its domain's turn. None is due while it's failed or set aside.
+
 **A soak is over** as soon as you call `next` at or after its end, paused or not, unless it has had to start again. Ill health that you report before that call is still a failure. After it, the domain's reports count only for their groups, and can't start that soak again. A paused rollout whose last soak is over stays `:under_way` until you resume it.
 
 **With `max_report_age`, a soak never ends unless its members' reports come at least that often.** A longer gap between their dates starts it again, and so does calling `next` while one has expired. Silence isn't a failure, and you may hand reports in late if they're in order. While such a soak is running, `wake_at` is at most half that age away, so it's enough to probe your members whenever you're woken. Otherwise it's the next deadline or end of a soak.
@@ -92,7 +94,7 @@ A failure is a step that fails or times out, a changed member that's reported un
 
 After a set-back, `next` also expires each report that's now dated more than `max_report_age` ahead. Any other lasts longer by as much as the clock went back. So if you call `next` straight afterward, a report can last up to twice the age from then, and three times the age in all. If you don't call it until the clock has nearly caught up, it can't tell, and the report lasts for the age plus the whole set-back. A soak goes by the same dates, so it can miss that much silence too.
 
-`next` looks at every member of the current domain, and at the whole fleet if you set `max_report_age` or a group is holding the domain back. That includes members that were removed, whose records are kept. So in a large fleet, record a batch of results before you call it. A rollout is a value in memory, and has no saved form. It's deterministic, so to survive a restart, log your calls and make them again.
+`next` looks at every member of the current domain, and at the whole fleet if you set `max_report_age` or a group is holding the domain back. That includes members that were removed, whose records are kept. So in a large fleet, record a batch of results before you call it. A rollback that's stalled looks at the whole fleet once for each domain that it leaves for. A rollout is a value in memory, and has no saved form. It's deterministic, so to survive a restart, log your calls and make them again.
 
 ## Giving a step more time
 If a step is slow but getting somewhere, give that one more time, and keep the timeouts short enough to catch one that hangs.
@@ -172,7 +174,8 @@ A soak watches the members that were just verified on the version that they shou
 - A decision that's `:under_way` always has a blocker.
 
 ## What's only tested
-- That it gets anywhere: a member goes ahead as soon as it may, a rollout ends once the failures do, and an `:incomplete` one names the right members. The random fleets rely on a member being reported unhealthy after its drain or verification has failed. If it's reported healthy, a rollout can stall, as REVIEWS.md shows.
+- That it gets anywhere: a member goes ahead as soon as it may, a rollout ends once the failures do, and an `:incomplete` one names the right members. To end, the random fleets rely on a member being reported unhealthy after its drain or verification has failed. If it's reported healthy, its groups may never be able to spare it, as REVIEWS.md shows.
+- That a stalled rollout leaves whenever a member that's due could be changed, and where it goes.
 - `max_at_once`, the order of members and domains, and when temporary members are added and retired.
 - Which version a member is on at the start, when it joins and after each result, and so whether it still has to be changed.
 - Which members count as failed, and so are left out of a soak.

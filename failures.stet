@@ -20,7 +20,8 @@ pub fn Rollout.pause(edit self) {
 pub fn Rollout.resume(edit self) { @is_paused = false }
 
 // Changes a member that failed once more, and does nothing to one that didn't. If the rollout has
-// left its domain, it goes back there when the current one is finished or stuck.
+// left its domain, it goes back there at the latest when the current one is finished, or is stalled
+// while the member could be changed.
 pub fn Rollout.retry(edit self, member: M) fails NotFound {
   claim fails == not (old @positions).has(member)
 

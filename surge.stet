@@ -97,6 +97,11 @@ fn Rollout.temporaries_needed(self, member: Size, expected: Map<Size, Int>) -> I
   needed
 }
 
+// Whether the member could be drained, now or with the temporaries that there's room to add.
+fn Rollout.fits_surge(self, member: Size) -> Bool {
+  @temporaries_needed(member, Map()) <= @fleet.surge_room()
+}
+
 // This runs after the drains, so a temporary member stays for as long as they can use its room.
 fn Rollout.retire_temporaries(edit self, now: Moment) {
   claim @only_starts_steps(old self, now) and @visit == old @visit

@@ -159,5 +159,5 @@ test "it stays for the temporary member that it came to add, however often I ask
   // b's report is lost in a set-back, so it isn't healthy, and yet may be serving.
   bench.change.report("b", :unhealthy, at(-2), at(-1))
   expect bench.next() == "add 2 like b 1" and bench.next() == ""
-  expect drains(edit bench) == ["drain b", "drain a"]
+  expect drains(edit bench) == ["drain b", "drain a, retire 2"]
 }

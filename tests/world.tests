@@ -73,6 +73,8 @@ type World {
   // Whether the soak was for a repair when last asked, and a member has since been taken out.
   soaks_for_repair: Bool = false,
   has_lost_member: Bool = false,
+  // Whether a stall brought it here to add temporary members, though there was a repair to make.
+  stays_for_adds: Bool = false,
   is_paused: Bool = false,
   is_rolling_back: Bool = false,
   // The steps that were running when the rollback began.
@@ -273,7 +275,6 @@ fn is_limit(blocker: Blocker<Int>) -> Bool {
 
 // A rollout only comes to rest if those limits hold back every member that's due, in any domain.
 fn World.check_nobody_could_be_changed(self) {
-  room = @plan.policy.surge - @temporaries().size
   for id in @members() {
     if not @is_due(id) { continue }
     machine = @machines[id]
@@ -282,7 +283,7 @@ fn World.check_nobody_could_be_changed(self) {
       others = @members_of(group).count(it => it != id and @is_available(@machines[it]))
       helpers =
         @machines.count(it => it.domain is none and it.groups.has(group) and @is_available(it))
-      others + helpers + room < @plan.groups[group].required
+      others + helpers + @surge_room() < @plan.groups[group].required
     })
   }
 }
@@ -368,7 +369,8 @@ fn soak_end(blockers: [Blocker<Int>]) -> Moment? {
 fn World.follow_soak(edit self) {
   // Taking out a member doesn't stop a soak, even if that leaves nothing to repair.
   is_unfinished = not @is_finished(@current)
-  has_repair = is_unfinished and @repair_from(@current) is not none
+  @stays_for_adds = @stays_for_adds and is_unfinished and @machines.any(it => @is_arriving(it))
+  has_repair = is_unfinished and @detour_from(@current) is not none
   @has_lost_member = @has_lost_member
     and is_unfinished
     and not has_repair
@@ -400,9 +402,9 @@ fn World.check_nobody_was_silent(self, start: Moment, end: Moment) {
   }
 }
 
-// Whether the domain is finished, or is stuck while there's a member to repair in another.
+// Whether the domain is finished, or is stuck while there's another to leave for.
 fn World.is_ready_to_leave(self) -> Bool {
-  @is_finished(@current) or @repair_from(@current) is not none or @has_lost_member
+  @is_finished(@current) or @detour_from(@current) is not none or @has_lost_member
 }
 
 fn World.is_finished(self, domain: Text?) -> Bool { @members_in(domain).all(id => @is_settled(id)) }
@@ -411,10 +413,35 @@ fn World.is_stuck(self, domain: Text?) -> Bool {
   @members_in(domain).all(id => @is_settled(id) or (@is_waiting(id) and not @can_spare(id)))
 }
 
-fn World.repair_from(self, domain: Text?) -> Text? {
-  if not @is_stuck(domain) { return none }
+fn World.is_stalled(self, domain: Text?) -> Bool {
+  temporaries = @temporaries().map(it => @machine_of(:retire(it)))
+  @is_stuck(domain)
+    and @running.is_empty()
+    and temporaries.all(id => @health_of(@machines[id]) is not none and not @can_spare(id))
+    and not @members_in(domain).any(id => @is_waiting(id) and @can_spare(id, @surge_room()))
+}
+
+fn World.surge_room(self) -> Int { @plan.policy.surge - @temporaries().size }
+
+fn World.is_arriving(self, machine: Machine) -> Bool {
+  if machine.domain is not none or machine.is_gone { return false }
+  if not machine.is_busy { return not machine.has_failed and not @is_available(machine) }
+  @running.any(step => step.action is :add(temporary, _, _) and Int(temporary) == machine.name)
+}
+
+fn World.detour_from(self, domain: Text?) -> Text? {
+  if not @is_stuck(domain) or @stays_for_adds { return none }
   members = @members()
-  @machines[try members.last_where(id => @can_repair(id))].domain
+  if not @is_stalled(domain) {
+    return @machines[try members.last_where(id => @can_repair(id))].domain
+  }
+
+  due = members.filter(
+    id => @is_due(id) and (@machines[id].is_drained or @can_spare(id, @surge_room()))
+  )
+  ailing = due.filter(id => not @is_available(@machines[id]))
+  first = if ailing.is_empty() { due } else { ailing }
+  @domains[try @domains.find_last_where(name => first.any(id => @machines[id].domain == name))]
 }
 
 // Leaves a domain that has soaked, for the next that has something to change.
@@ -428,9 +455,10 @@ fn World.move_on(edit self) {
     domain = @turns.remove(0)
     @past.add(domain)
     if @is_finished(domain) { continue }
-    repair = @repair_from(domain)
-    if repair is not none { @visit_next(domain) }
-    @current = repair else domain
+    detour = @detour_from(domain)
+    if detour is not none { @visit_next(domain) }
+    @current = detour else domain
+    @stays_for_adds = @is_stuck(@current) and @members().any(id => @can_repair(id))
   }
 }
 
@@ -459,11 +487,12 @@ fn World.is_waiting(self, id: Int) -> Bool {
   not (machine.is_busy or machine.is_drained or @is_left_alone(id) or @serves_goal(id))
 }
 
-fn World.can_spare(self, id: Int) -> Bool {
+fn World.can_spare(self, id: Int, added: Int = 0) -> Bool {
   machine = @machines[id]
   @health_of(machine) == :unhealthy
     or machine.groups.all(
-      group => @healthy_in(group) - Int(@is_available(machine)) >= @plan.groups[group].required
+      group => @healthy_in(group) + added - Int(@is_available(machine))
+        >= @plan.groups[group].required
     )
 }
 
