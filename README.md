@@ -146,7 +146,7 @@ They also go by the rollout's own record of which version each member is on, and
 
 A soak watches the members that were just verified on the version that they should have, apart from any that have failed, been set aside or been removed.
 - `next` doesn't start, continue or end a soak while a watched member lacks a current healthy report.
-- If you report before the soak is over that a watched member has been unhealthy since its verification, that's a failure, and the soak starts again. That's so even if a later, healthy report arrived first.
+- If you report before the soak is over that a watched member has been unhealthy since its verification, that's a failure, and the soak starts again. That's so even if a later, healthy report arrived first. The exception is when a timeout that the same call lists has just started a rollback.
 - A running soak starts again if a watched member's report is dated more than `max_report_age` after its last, and that one expired before the soak's end.
 - If a member's current report is healthy, another healthy one is never a failure, and restarts a soak only for such a gap. Setting the clock back can make a gap count as longer than the two dates show.
 - A soak whose end has come is never given as a reason for waiting, paused or not.
@@ -163,8 +163,8 @@ A soak watches the members that were just verified on the version that they shou
 - A step's first deadline is the time that it was issued, plus the timeout for its kind. Only `extend_deadline` moves a deadline, and never earlier.
 - `extend_deadline` is granted exactly when the step is in flight, `now` is before its deadline, and it isn't marked as timed out. For a step that's in flight, it makes no difference whether you called `next` first, unless the clock has been set back since.
 - If it's granted, the step's deadline becomes `now` plus the length, if that's later, and the call returns the deadline in force. Nothing else changes, not even another step's deadline. If it's refused, nothing changes at all.
-- `next` marks each step that's in flight at or after its deadline as timed out, and adds one timeout to `failures` for each that wasn't marked before.
-- A step's first result adds one failure, a timeout, if it's recorded at or after the deadline, and none if the step was already marked as timed out. Otherwise it adds one only if the step failed.
+- `next`, a step's first result and a report of ill health each mark every step that's in flight at or after its deadline as timed out. They add one timeout to `failures` for each that wasn't marked before, ahead of any other failure that they add. No other call marks a step. The order among those timeouts is only tested.
+- Beyond those, a step's first result adds one failure if the step failed and hasn't timed out, and otherwise none.
 - The result or timeout of a step from before a rollback, of any kind, neither counts against the rollback nor pauses it. This is proved for calls at which none of the rollback's own steps is late.
 - Recording a result for a step that's no longer in flight changes nothing at all.
 - `in_flight()` has the id and the current deadline of each step that's in flight, and no others. If a deadline or the end of a soak is still to come, `wake_at` is in the future and no later than that. During a soak, it's no more than half of `max_report_age` away, rounded up.
@@ -180,6 +180,7 @@ A soak watches the members that were just verified on the version that they shou
 - Which version a member is on at the start, when it joins and after each result, and so whether it still has to be changed.
 - Which members count as failed, and so are left out of a soak.
 - What starts a rollback or a pause, which step or member a failure names, and that a temporary member's ill health is a failure.
+- That timeouts are listed by deadline, and that no healthy report adds a failure ahead of one.
 - That a soak starts as soon as it can, that a pause doesn't lengthen it, and that ill health after it isn't a failure.
 - That those rules on silence add up over a whole soak: none ends after a longer silence than `max_report_age`, and none starts again if you report everyone healthy whenever you're woken.
 - When a member that joins or comes back is changed, which are changed afresh, and which removals and joins are refused.
@@ -188,4 +189,4 @@ A soak watches the members that were just verified on the version that they shou
 - That each blocker is true, and that `wake_at` isn't needlessly early.
 - Which of two reports with the same date wins, which of two that agree stands after the clock is set back, and which plans are refused.
 
-tests/world.tests runs over 10,000 random fleets through failures, late, stale and repeated messages, requests for more time, pauses, rollbacks and a clock that's set back, and as many again whose members also sit out, leave and join. It keeps its own books, and checks each step, failure, soak, blocker and ending against them. It also checks each drain, retirement and soak against every report that was given. test/large_fleets.stet updates and rolls back fleets of up to 100,000 members, in a few seconds or less each, and test/mass_retry.stet retries as many. test/turnover.stet makes a thousand changes to such a fleet, which take well under a second, or a few seconds with a decision after each. test/slow_steps.stet gives 100,000 steps more time, twenty times each, in well under a second.
+tests/world.tests runs over 10,000 random fleets through failures, late, stale and repeated messages, requests for more time, pauses, rollbacks and a clock that's set back, as many again whose members also sit out, leave and join, and as many in which some die. It keeps its own books, and checks each step, failure, soak, blocker and ending against them. It also checks each drain, retirement and soak against every report that was given. test/large_fleets.stet updates and rolls back fleets of up to 100,000 members, in a few seconds or less each, and test/mass_retry.stet retries as many. test/turnover.stet makes a thousand changes to such a fleet, which take well under a second, or a few seconds with a decision after each. test/slow_steps.stet gives 100,000 steps more time, twenty times each, in well under a second. test/mass_timeouts.stet has as many fail or time out, each at its own deadline, and test/dead_member.stet rolls back as many members past one that's dead, both in about a second or less.

@@ -176,6 +176,8 @@ fn Rollout.is_stalled(self, domain: Size) -> Bool {
 // If nothing can be done in this domain, returns another to go to. Otherwise a member that the
 // change broke could use up a group's room, or one that's dead could hold up the rest forever.
 fn Rollout.detour_from(self, domain: Size) -> Size? {
+  claim if result is some(other) { @is_idle(domain) and @has_work_in(other) }
+
   if not @is_stuck(domain) { return none }
   if not @is_stalled(domain) { return @domain_to_repair() }
   @last_domain_to_change(is_available: false) else @last_domain_to_change(is_available: true)
@@ -184,8 +186,12 @@ fn Rollout.detour_from(self, domain: Size) -> Size? {
 // Returns the last domain with a member that's due and could be changed, of those members that
 // count for their groups, or else of those that don't.
 fn Rollout.last_domain_to_change(self, is_available: Bool) -> Size? {
+  claim if result is some(domain) { @has_work_in(domain) }
+
   var last: Size? = none
   for member in reverse 0..@members.size {
+    invariant if last is some(found) { @has_work_in(found) }
+
     if @condition(member).is_available() != is_available { continue }
 
     // Each domain began with a member, so no member's domain is numbered higher than it is.

@@ -6,6 +6,8 @@ part of rollout
 // Starts returning each changed member to the version that it had, from the current domain back to
 // the first. It can't be undone, and doesn't end a pause.
 pub fn Rollout.roll_back(edit self) {
+  claim @first_rollback_step is not none
+
   if @is_rolling_back() { return }
   @first_rollback_step = @fleet.steps.size
   @counted_failures = 0

@@ -64,6 +64,7 @@ pub type Rollout<M: Key + Copy + Owned, V: Equal + Copy + Owned> {
   claim if @visit is some(visit) { visit.domain < @domains.size }
   claim every domain in @upcoming { domain < @domains.size }
   claim if @first_rollback_step is some(first) { first <= @fleet.steps.size }
+  claim if @alarms is some(alarms) { @is_covered_by(alarms) }
 
   // An id or a domain's name leads to the right one, and only a removed member has lost its id.
   claim every id, at in @positions { at < @members.size and identical(@members[at].id, id) }
@@ -105,7 +106,9 @@ pub type Rollout<M: Key + Copy + Owned, V: Equal + Copy + Owned> {
     (old @failures).is_prefix_of(@failures) and every step in old @overdue { @overdue.has(step) }
   }
 
-  claim every pub method except [next, record] { identical(@overdue, old @overdue) }
+  claim every pub method except [next, record, report, report_temporary] {
+    identical(@overdue, old @overdue)
+  }
 
   // No other call issues a step, or changes what's known of a member.
   claim every pub method except [
@@ -243,7 +246,7 @@ pub fn Rollout.next(edit self, now: Moment) -> Decision<M, V> {
   }
 
   // Each step that's late is marked as timed out, and adds one failure when it's first marked.
-  claim @has_noted_timeouts(old self, now)
+  claim @has_noted_timeouts(old self, now) and @failures.size == @end_of_timeouts(old self)
 
   // The timeout of a step from before a rollback doesn't count against it.
   claim if (old self).is_rollback_on_time(now) { @counts_nothing_since(old self) }
@@ -263,7 +266,7 @@ pub fn Rollout.next(edit self, now: Moment) -> Decision<M, V> {
 }
 
 fn Rollout.start_steps(edit self, now: Moment) {
-  proved require @has_work_or_soak()
+  proved require @has_work_or_soak() and @alarms is none
   claim @only_starts_steps(old self, now)
   claim @visit == old @visit
     or (old @visit?.soak != :not_started and @visit?.soak is none | some(:not_started))
@@ -318,8 +321,6 @@ pub fn Rollout.record(edit self, id: StepId, outcome: Outcome, now: Moment) fail
     step == Int(id) or @fleet.is_running(step) == (old @fleet).is_running(step)
   }
 
-  claim every step in @overdue { (old @overdue).has(step) or (succeeds and step == Int(id)) }
-
   claim if fails or not (old @fleet).is_in_flight(Int(id)) { identical(self, old self) }
 
   // A first result changes what's known of the step's own member, and of no other.
@@ -328,19 +329,15 @@ pub fn Rollout.record(edit self, id: StepId, outcome: Outcome, now: Moment) fail
     @fleet.only_sets(old @fleet, issued.node, Condition.after_result(issued.kind, outcome, now))
   }
 
-  // A first result at or after the deadline adds one timeout, unless `next` has listed it already.
-  // An earlier one is a failure only if the step failed.
-  claim if succeeds and (old @fleet).is_in_flight(Int(id)) {
-    added = @failures[old @failures.size..]
-    if (old @overdue).has(Int(id)) {
-      added is []
-    } else if now >= @fleet.steps[Int(id)].deadline {
-      added is [:timed_out(_)]
-    } else if outcome is :failed {
-      added is [:step_failed(_)]
-    } else {
-      added is []
-    }
+  // A first result lists every timeout that's due, even its own step's. It then adds a failure only
+  // if the step failed, and hasn't timed out.
+  claim if succeeds and (old @fleet).is_running(Int(id)) {
+    @has_noted_timeouts(old self, now)
+      and if outcome is :failed and not @overdue.has(Int(id)) {
+        @failures[@end_of_timeouts(old self)..] is [:step_failed(_)]
+      } else {
+        @failures.size == @end_of_timeouts(old self)
+      }
   }
 
   // Nothing that becomes of a step from before a rollback counts against it.
@@ -370,14 +367,29 @@ pub fn Rollout.report(edit self, member: M, health: Health, seen_at: Moment, now
     @only_takes_report(old self, :member(at), health, seen_at, now)
   }
 
+  // Ill health lists every timeout that's due, ahead of its own failure. A healthy report lists
+  // none.
+  claim if succeeds and health is :unhealthy {
+    @has_noted_timeouts(old self, now)
+  } else {
+    identical(@overdue, old @overdue)
+  }
+
   // A verified member that's unhealthy before its soak is over is a failure, and the soak restarts.
-  // That's so even if a later report of its health came first.
+  // That's so even if a later report of its health came first, but not if a timeout has just
+  // started a rollback, which has to change the member again.
   claim if @positions.get(member) is some(at) and @members.get(at)?.is_watched == true {
     was_ill = @fleet.members[at].condition.health == :unhealthy
       or (health is :unhealthy and (old self).is_since_last_step(at, seen_at, now))
 
     if (old self).serves_goal(at) and was_ill {
-      @visit?.soak == :not_started and @failures[old @failures.size..] is [:turned_unhealthy(_)]
+      @visit?.soak == :not_started and match @failures[@end_of_timeouts(old self)..] {
+        [:turned_unhealthy(_)] => true
+        [] => @overdue.size > old @overdue.size
+          and old @first_rollback_step is none
+          and @first_rollback_step is not none
+        else => false
+      }
     }
   }
 

@@ -113,14 +113,39 @@ spec fn Rollout.only_takes_report(
   @fleet.only_sets(before.fleet, id, after)
 }
 
-// Whether just the steps that were late have been marked, each with one new failure.
+// Whether just the steps that were late have been marked, each with one new failure, and any other
+// new failure comes after those.
 spec fn Rollout.has_noted_timeouts(self, before: Rollout<M, V>, now: Moment) -> Bool {
   (every step: Size {
     is_late = before.fleet.is_running(step) and before.fleet.steps[step].deadline <= now
     @overdue.has(step) == (before.overdue.has(step) or is_late)
   })
-    and @failures.size - before.failures.size == @overdue.size - before.overdue.size
-    and every n in before.failures.size..@failures.size { @failures[n] is :timed_out(_) }
+    and before.failures.size <= @end_of_timeouts(before) <= @failures.size
+    and every n in before.failures.size..@end_of_timeouts(before) { @failures[n] is :timed_out(_) }
+}
+
+// Where the new timeouts end in the list of failures, if they come first.
+spec fn Rollout.end_of_timeouts(self, before: Rollout<M, V>) -> Int {
+  before.failures.size + @overdue.size - before.overdue.size
+}
+
+// Whether the members are as they were, or else a new timeout has started a rollback. No soak was
+// running then, since that step is a permanent member's.
+spec fn Rollout.only_turns_for_timeout(self, before: Rollout<M, V>) -> Bool {
+  if @first_rollback_step == before.first_rollback_step {
+    return identical(@members, before.members)
+  }
+
+  before.first_rollback_step is none
+    and @overdue.size > before.overdue.size
+    and @visit?.soak == :not_started
+}
+
+// Whether each step in flight that hasn't timed out has an alarm, at or before its deadline.
+spec fn Rollout.is_covered_by(self, alarms: Alarms) -> Bool {
+  every id, step in @fleet.steps {
+    if @fleet.is_running(id) and not @overdue.has(id) { alarms.rings_by(id, step.deadline) }
+  }
 }
 
 // Whether it's rolling back, and none of the steps that were issued since is late.
@@ -154,13 +179,17 @@ spec fn is_in_time(wake_at: Moment?, due: Moment, now: Moment) -> Bool {
   due <= now or (wake_at is some(time) and time <= due)
 }
 
-// The next five show that a rollout which starts nothing has a reason to give.
+// The next six show that a rollout which starts nothing has a reason to give.
 
 // Whether the current domain is soaking or has soaked, or else has a member that isn't finished.
 spec fn Rollout.has_work_or_soak(self) -> Bool {
   visit = @visit else return true
-  visit.soak is not :not_started
-    or any member in @domains[visit.domain].members { @stage(member) is not :done | :left_alone }
+  visit.soak is not :not_started or @has_work_in(visit.domain)
+}
+
+spec fn Rollout.has_work_in(self, domain: Size) -> Bool {
+  domain < @domains.size
+    and any member in @domains[domain].members { @stage(member) is not :done | :left_alone }
 }
 
 // Whether the rollout has ended, or there's something that stops it from going on.
