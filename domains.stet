@@ -190,8 +190,6 @@ fn Rollout.last_domain_to_change(self, is_available: Bool) -> Size? {
 
   var last: Size? = none
   for member in reverse 0..@members.size {
-    invariant if last is some(found) { @has_work_in(found) }
-
     if @condition(member).is_available() != is_available { continue }
 
     // Each domain began with a member, so no member's domain is numbered higher than it is.

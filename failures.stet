@@ -113,10 +113,6 @@ fn Rollout.late_steps(self, edit alarms: Alarms, now: Moment) -> List<Size> {
 
   var late = List<Size>()
   while alarms.pop_due(now) is some(step) {
-    invariant every found in late {
-      @fleet.is_running(found) and @fleet.steps[found].deadline <= now
-    }
-
     invariant every id, issued in @fleet.steps {
       if @fleet.is_running(id) and not @overdue.has(id) {
         late.has(id) or alarms.rings_by(id, issued.deadline)

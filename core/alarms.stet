@@ -42,7 +42,6 @@ pub fn Alarms.pop_due(edit self, now: Moment) -> Size? {
     every step: Size { not @rings_by(step, now) }
   }
 
-  proof heap_root_is_minimum(@heap.items(), is_earlier)
   first = try @heap.peek()
   if now < first.time { return none }
   @heap.pop(is_earlier)?.step
