@@ -94,7 +94,7 @@ A failure is a step that fails or times out, a changed member that's reported un
 
 After a set-back, `next` also expires each report that's now dated more than `max_report_age` ahead. Any other lasts longer by as much as the clock went back. So if you call `next` straight afterward, a report can last up to twice the age from then, and three times the age in all. If you don't call it until the clock has nearly caught up, it can't tell, and the report lasts for the age plus the whole set-back. A soak goes by the same dates, so it can miss that much silence too.
 
-`next` looks at every member of the current domain, and at the whole fleet if you set `max_report_age` or a group is holding the domain back. That includes members that were removed, whose records are kept. So in a large fleet, record a batch of results before you call it. A rollback that's stalled looks at the whole fleet once for each domain that it leaves for. A rollout is a value in memory, and has no saved form. It's deterministic, so to survive a restart, log your calls and make them again.
+`next` looks at every member of the current domain, and at the whole fleet if you set `max_report_age` or a group is holding the domain back. That includes members that were removed, whose records are kept. So in a large fleet, record a batch of results before you call it. A rollback that's stalled looks at the whole fleet once for each domain that it leaves for, which adds up to about 20 seconds for 100,000 domains of one member. A rollout is a value in memory, and has no saved form. It's deterministic, so to survive a restart, log your calls and make them again.
 
 ## Giving a step more time
 If a step is slow but getting somewhere, give that one more time, and keep the timeouts short enough to catch one that hangs.
@@ -165,7 +165,7 @@ A soak watches the members that were just verified on the version that they shou
 - If it's granted, the step's deadline becomes `now` plus the length, if that's later, and the call returns the deadline in force. Nothing else changes, not even another step's deadline. If it's refused, nothing changes at all.
 - `next`, a step's first result and a report of ill health each mark every step that's in flight at or after its deadline as timed out. They add one timeout to `failures` for each that wasn't marked before, ahead of any other failure that they add. No other call marks a step. The order among those timeouts is only tested.
 - Beyond those, a step's first result adds one failure if the step failed and hasn't timed out, and otherwise none.
-- The result or timeout of a step from before a rollback, of any kind, neither counts against the rollback nor pauses it. This is proved for calls at which none of the rollback's own steps is late.
+- The result or timeout of a step from before a rollback, of any kind, neither counts against the rollback nor pauses it. This is proved for a `record` or a `next` at which none of the rollback's own steps is late.
 - Recording a result for a step that's no longer in flight changes nothing at all.
 - `in_flight()` has the id and the current deadline of each step that's in flight, and no others. If a deadline or the end of a soak is still to come, `wake_at` is in the future and no later than that. During a soak, it's no more than half of `max_report_age` away, rounded up.
 
