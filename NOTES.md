@@ -1,8 +1,5 @@
 # Notes
 
-## Open questions about the spec
-- **Is a temporary member's report awaited after its add or retirement has failed?** Taken as yes, since the decision says so. If its groups can't spare it and it's never reported on, the rollout isn't stalled, and doesn't leave for a healthy member. Any report on it ends that.
-
 ## Rules that must always hold
 1. No step takes any of my groups below its required healthy count, going forward or rolling back.
 2. I never have more temporary members than my surge limit.
@@ -80,6 +77,7 @@
 
 **Temporary members**
 - One runs the version that a rollback would give the member that it's like.
+- One's report is awaited even after its add or retirement has failed. If its groups can't spare it, the rollout isn't stalled until there's a report on it.
 - One is retired as soon as it's safe and no drain is using its room, even if the rollout has moved to another domain. A rollout doesn't end while any remains.
 
 **Changes to the fleet**
