@@ -1,5 +1,4 @@
-// Small fleets for the tests. A member's domain is the first letter of its name, and every rollout
-// is from version 1 to version 2.
+// Small fleets for the tests. Every rollout is from version 1 to version 2.
 
 import rollout {
   Action, Decision, Group, Health, Member, Outcome, Plan, Policy, Rollout, Temporary,
@@ -9,9 +8,15 @@ pub fn at(seconds: Int) -> Moment { Moment.epoch() + seconds * 1s }
 
 pub fn names(words: Str) -> List<Text> { words.words().map(word => "{word}") }
 
-// The group is named by its members.
-pub fn group(members: Str, required: Size) -> Group<Text> {
-  Group { name: members, members: names(members), required }
+// A member's domain is the first letter of its id, unless it's given, as in "a:east".
+pub fn new_member(word: Str, version: Int = 1) -> Member<Text, Int> {
+  (id, domain) = word.cut(':')
+  Member { id, domain: domain else id.first_bytes(1), version }
+}
+
+// A group is named by its members, unless it's given a name.
+pub fn group(members: Str, required: Size, name: Str? = none) -> Group<Text> {
+  Group { name: name else members, members: names(members), required }
 }
 
 pub fn plan(
@@ -19,12 +24,7 @@ pub fn plan(
   take groups: List<Group<Text>> = [],
   policy: Policy = Policy {},
 ) -> Plan<Text, Int> {
-  Plan {
-    members: names(members).map(id => Member { id, domain: id.first_bytes(1), version: 1 }),
-    groups,
-    target: 2,
-    policy,
-  }
+  Plan { members: members.words().map(word => new_member(word)), groups, target: 2, policy }
 }
 
 // A rollout, with the time and its latest decision. Every member starts healthy.

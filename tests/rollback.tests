@@ -1,5 +1,5 @@
-import rollout { Policy, Timeouts }
-import ./helpers { Bench, group, plan }
+import rollout { Policy, Rollout, Timeouts }
+import ./helpers { Bench, at, group, plan }
 
 test "a failed verification rolls back the changed domains in reverse, each to its own version" {
   var fleet = plan("a1 b1 c1", policy: Policy { soak: 0s })
@@ -79,4 +79,26 @@ test "a failure during a pause turns the rollout around, and leaves it paused" {
   expect bench.next() == "" and bench.change.is_rolling_back()
   bench.change.resume()
   expect bench.run() == ["drain a1", "verify a1 1"]
+}
+
+test "two failed drains hold each other up, until one of the members is reported unhealthy" {
+  fleet = plan("a:east b:east c", [group("a b c", 2, name: "all")], Policy { soak: 10m })
+  var bench = Bench { change: Rollout.new(fleet) }
+  bench.probe("a b c", 0)
+  expect bench.next() == "drain a"
+  bench.now = at(10)
+  bench.change.report("b", :unhealthy, bench.now, bench.now)
+  expect bench.next() == "drain b"
+  bench.now = at(20)
+  for step in ["drain a", "drain b"] { bench.finish(step, :failed) }
+
+  bench.probe("a b c", 30)
+  expect bench.next() == "" and bench.decision.wake_at is none
+  expect bench.change.is_rolling_back() and not bench.change.is_paused
+  expect bench.decision.blockers.map(blocker => "{blocker}")
+    == ["can't drain a: all needs 2 and has 1, without a, b"]
+
+  bench.now = at(40)
+  bench.change.report("a", :unhealthy, bench.now, bench.now)
+  expect bench.next() == "drain a"
 }

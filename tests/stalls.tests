@@ -1,7 +1,7 @@
 // Where a rollout goes when it can do nothing at all in its domain.
 
 import rollout { Group, Health, Policy, Rollout, Temporary }
-import ./helpers { Bench, at, group, names, plan }
+import ./helpers { Bench, at, group, names, new_member, plan }
 import ./operator { Operator, changed }
 
 fn operator_for(
@@ -160,4 +160,30 @@ test "it stays for the temporary member that it came to add, however often I ask
   bench.change.report("b", :unhealthy, at(-2), at(-1))
   expect bench.next() == "add 2 like b 1" and bench.next() == ""
   expect drains(edit bench) == ["drain b", "drain a, retire 2"]
+}
+
+test "a temporary member's report is awaited even after its add has failed" {
+  policy = Policy { soak: 10m, surge: 1, tolerated_failures: 1 }
+  var bench = Bench { change: Rollout.new(plan("a b c", [group("b c", 2)], policy)) }
+  bench.probe("a b c", 0)
+  while bench.next() != "verify a 2" { bench.finish_all() }
+  bench.finish("verify a 2")
+  bench.probe("a", 0)
+  expect bench.next() == ""
+  bench.now = at(600)
+  expect bench.next() == "add 0 like b 1"
+
+  bench.now = at(610)
+  bench.change.report("c", :unhealthy, bench.now, bench.now)
+  bench.finish("add 0 like b 1", :failed)
+  bench.change.join(new_member("d:a"), [], bench.now)
+  bench.probe("d", 610)
+  for second in [610, 5000] {
+    bench.now = at(second)
+    expect bench.next() == "" and bench.decision.wake_at is none
+    expect bench.decision.blockers.any(it => "{it}" == "waiting for a report on temporary 0")
+  }
+
+  bench.change.report_temporary(Temporary(0), :healthy, bench.now, bench.now)
+  expect bench.next() == "drain d"
 }

@@ -1,4 +1,4 @@
-import rollout { Policy, Temporary }
+import rollout { Policy, Rollout, Temporary }
 import ./helpers { Bench, group, plan }
 
 test "one temporary member serves a whole domain of a group that has no room" {
@@ -130,4 +130,12 @@ test "a rollback adds and retires them too" {
   _ = bench.run()
   bench.change.roll_back()
   expect bench.run() == ["add 1 like a1 1", "drain a1", "update a1 1", "verify a1 1", "retire 1"]
+}
+
+test "asking before the first reports adds temporary members that healthy ones would have saved" {
+  fleet = plan("a b c d e", [group("a b c d e", 3)], Policy { soak: 10m, surge: 3 })
+  var early = Bench { change: Rollout.new(fleet) }
+  expect early.next() == "add 0 like a 1, add 1 like a 1, add 2 like a 1"
+  var informed = Bench.new(fleet)
+  expect informed.next() == "drain a"
 }

@@ -1,5 +1,5 @@
-import rollout { Outcome, Policy, Response, StepId, Timeouts }
-import ./helpers { Bench, group, plan }
+import rollout { Outcome, Policy, Response, Rollout, StepId, Timeouts }
+import ./helpers { Bench, at, group, plan }
 
 // The first step has just been issued, and has an hour.
 fn started(policy: Policy = Policy { soak: 10m }) -> Bench {
@@ -95,4 +95,38 @@ test "a retirement is still timed after the last domain has soaked" {
   bench.now = step.deadline
   expect bench.next() == "" and bench.decision.wake_at is none
   expect bench.change.failures == [:timed_out(step.action)]
+}
+
+test "a timeout from before a resume pauses again, unless I ask before I resume" {
+  policy = Policy { soak: 10m, on_failure: :pause }
+  var bench = Bench { change: Rollout.new(plan("a:east b:east", policy: policy)) }
+  bench.probe("a b", 0)
+  expect bench.next() == "drain a, drain b"
+  bench.now = at(10)
+  bench.finish("drain a", :failed)
+
+  bench.now = at(4000)
+  asks_first = each(false, true)
+  if asks_first { _ = bench.next() }
+  bench.change.resume()
+  _ = bench.next()
+  expect bench.change.failures == [:step_failed(:drain("a")), :timed_out(:drain("b"))]
+  expect bench.change.is_paused != asks_first
+}
+
+test "ill health is no failure if a timeout that was already due starts a rollback" {
+  var bench = Bench { change: Rollout.new(plan("a:east b:east", policy: Policy { soak: 10m })) }
+  bench.probe("a b", 0)
+  expect bench.next() == "drain a, drain b"
+  for step in ["drain a", "update a 2", "verify a 2"] {
+    bench.finish(step)
+    bench.probe("a", 0)
+    _ = bench.next()
+  }
+
+  bench.now = at(4000)
+  bench.change.report("a", :unhealthy, bench.now, bench.now)
+  expect bench.next() == "drain a"
+  expect bench.change.failures == [:timed_out(:drain("b"))]
+  expect bench.change.is_rolling_back() and not bench.change.is_paused
 }
