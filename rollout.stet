@@ -10,6 +10,8 @@ part steps
 part deadlines
 part members
 part domains
+part soak
+part detours
 part failures
 part rollback
 part surge
