@@ -10,7 +10,7 @@ pub fn Rollout.set_aside(edit self, member: M) fails NotFound {
 
   position = @position_of(member)
   if @members[position].is_set_aside { return }
-  @doubt_detour()
+  @commit_to_soak()
   edit tracked = @members[position]
   tracked.is_set_aside = true
 

@@ -2,25 +2,43 @@
 
 part of rollout
 
-// Whether the soak is for a stuck domain, so that the rollout can leave for another. That's
-// `in_doubt` if a member has been set aside or removed since, which may have left nothing to leave
-// for. It's `put_off` if the rollout chose this domain over a repair, and is waiting for the
-// temporary members that it came to add.
-type Detour = not_planned | planned | in_doubt | put_off
+// Why the rollout soaks and leaves a domain that isn't finished.
+type EarlyExit =
+  // The domain is stuck, and there's another to leave for.
+  | for_detour
+  // So it was, until a member was set aside or removed. That may have left nowhere to go, but it
+  // never restarts a soak, so this one runs on for as long as the domain is stuck.
+  | to_finish_soak
 
-// Setting a member aside or removing it never restarts a soak, even one that was for its repair.
-fn Rollout.review_detour(self, visit: Visit) -> Detour {
+// Decides whether to stay in a domain that isn't finished, or to leave it early.
+fn Rollout.review_unfinished(self, visit: Visit) -> Visit {
   proved require visit.domain < @domains.size
-  claim if result is :planned | :in_doubt { @is_idle(visit.domain) }
+  claim result.domain == visit.domain and result.soak == visit.soak
+  claim if result.early_exit is not none { @is_idle(visit.domain) }
 
-  if visit.detour is :put_off and not @arriving().is_empty() { return :put_off }
-  if @detour_from(visit.domain) is not none { return :planned }
-  runs_on = visit.detour is :in_doubt and visit.soak is not :not_started and @is_stuck(visit.domain)
-  if runs_on { :in_doubt } else { :not_planned }
+  stays_for_adds = visit.stays_for_adds and not @arriving().is_empty()
+  early_exit = if stays_for_adds { none } else { @reason_to_leave(visit) }
+  Visit { ..visit, early_exit, stays_for_adds }
 }
 
-fn Rollout.doubt_detour(edit self) {
-  if edit @visit is some(visit) and visit.detour is :planned { visit.detour = :in_doubt }
+fn Rollout.reason_to_leave(self, visit: Visit) -> EarlyExit? {
+  if @detour_from(visit.domain) is not none { return :for_detour }
+  has_soak_to_finish = visit.early_exit == :to_finish_soak and visit.soak is not :not_started
+  if has_soak_to_finish and @is_stuck(visit.domain) { :to_finish_soak } else { none }
+}
+
+// Lets a soak that began for a detour run on, now that a member has been set aside or removed.
+fn Rollout.commit_to_soak(edit self) {
+  if edit @visit is some(visit) and visit.early_exit is not none {
+    visit.early_exit = :to_finish_soak
+  }
+}
+
+// Returns the visit that a detour begins. A stall can choose a domain that's stuck until it has
+// temporary members, over a repair that could start now. Adding them ends the stall, so unless the
+// rollout stays for them, the next decision would send it off to that repair.
+fn Rollout.detour_to(self, domain: Size) -> Visit {
+  Visit { domain, stays_for_adds: @is_stuck(domain) and @domain_to_repair() is not none }
 }
 
 fn Rollout.is_stuck(self, domain: Size) -> Bool {

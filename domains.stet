@@ -3,7 +3,14 @@
 part of rollout
 
 // The rollout's stay in a domain. Only that domain's members are given steps.
-type Visit { domain: Size, soak: Soak = :not_started, detour: Detour = :not_planned }
+type Visit {
+  domain: Size,
+  soak: Soak = :not_started,
+  // Why the latest decision was to leave before the domain is finished, if it was.
+  early_exit: EarlyExit? = none,
+  // Whether a detour brought the rollout here to add temporary members, which it's to wait for.
+  stays_for_adds: Bool = false,
+}
 
 // Leaves the current domain if it has soaked, and enters the next that has something to change.
 fn Rollout.advance(edit self) {
@@ -27,8 +34,7 @@ fn Rollout.advance(edit self) {
     if @is_finished(domain) { continue }
     if @detour_from(domain) is some(other) {
       @visit_next(domain)
-      would_leave = @is_stuck(other) and @domain_to_repair() is not none
-      @visit = Visit { domain: other, detour: if would_leave { :put_off } else { :not_planned } }
+      @visit = @detour_to(other)
     } else {
       @visit = Visit { domain }
     }

@@ -124,7 +124,7 @@ pub fn Rollout.remove(edit self, member: M) fails NotFound | RemoveError {
   @positions.swap_remove(member)
   @members[position].is_set_aside = false
   @fleet.remove(position)
-  @doubt_detour()
+  @commit_to_soak()
 }
 
 fn Rollout.is_removed(self, member: Size) -> Bool { @condition(member).service is :retired }

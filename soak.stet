@@ -20,11 +20,16 @@ fn Rollout.update_soak(edit self, now: Moment) {
     }
   }
 
-  visit = @visit else return
-  is_finished = @is_finished(visit.domain)
-  detour = if is_finished { Detour.not_planned } else { @review_detour(visit) }
-  @visit = Visit { ..visit, detour }
-  if not is_finished and detour is :not_planned | :put_off {
+  previous = @visit else return
+  is_finished = @is_finished(previous.domain)
+  visit = if is_finished {
+    Visit { ..previous, early_exit: none, stays_for_adds: false }
+  } else {
+    @review_unfinished(previous)
+  }
+
+  @visit = visit
+  if not is_finished and visit.early_exit is none {
     @set_soak(:not_started)
   } else if visit.soak is :not_started {
     // A rollback or a detour can find that nothing in the domain has been touched.
