@@ -41,6 +41,7 @@ fn Rollout.detour_to(self, domain: Size) -> Visit {
   Visit { domain, stays_for_adds: @is_stuck(domain) and @domain_to_repair() is not none }
 }
 
+// Whether none of the domain's members is being changed or waited for, or could be drained.
 fn Rollout.is_stuck(self, domain: Size) -> Bool {
   claim if result { @is_idle(domain) }
 
@@ -71,41 +72,54 @@ fn Rollout.detour_from(self, domain: Size) -> Size? {
   claim if result is some(other) { @is_idle(domain) and @has_work_in(other) }
 
   if not @is_stuck(domain) { return none }
-  if not @is_stalled(domain) { return @domain_to_repair() }
-  @last_domain_to_change(is_available: false) else @last_domain_to_change(is_available: true)
+  if @is_stalled(domain) { @domain_after_stall() } else { @domain_to_repair() }
 }
 
-// Returns the last domain with a member that's due and could be changed, of those members that
-// count for their groups, or else of those that don't.
-fn Rollout.last_domain_to_change(self, is_available: Bool) -> Size? {
+// A domain that's only stuck may yet free itself, so it's left just for a repair that can start at
+// once. Returns the domain of the last such member in the fleet.
+fn Rollout.domain_to_repair(self) -> Size? {
+  found = try @last_member_where(member => @is_down(member) and @can_change_now(member))
+  @members[found].domain
+}
+
+// A stalled domain is left for any member that could be changed. Those that are down come first,
+// since repairing one may make room for the others.
+fn Rollout.domain_after_stall(self) -> Size? {
   claim if result is some(domain) { @has_work_in(domain) }
 
-  var last: Size? = none
-  for member in reverse 0..@members.size {
-    if @condition(member).is_available() != is_available { continue }
-
-    // Each domain began with a member, so no member's domain is numbered higher than it is.
-    if last is some(found) and member <= found { break }
-    domain = @members[member].domain
-    if last is some(found) and domain <= found { continue }
-    if @is_due(member) and (@stage(member) is not :waiting or @fits_surge(member)) { last = domain }
-  }
-
-  last
+  @last_domain_with(member => @is_down(member) and @can_change_with_surge(member))
+    else @last_domain_with(member => not @is_down(member) and @can_change_with_surge(member))
 }
 
-fn Rollout.domain_to_repair(self) -> Size? {
+fn Rollout.last_member_where(self, is_wanted: fn(Size) -> Bool) -> Size? {
   for member in reverse 0..@members.size {
-    if @can_repair(member) { return @members[member].domain }
+    if is_wanted(member) { return member }
   }
 
   none
 }
 
-fn Rollout.can_repair(self, member: Size) -> Bool {
-  not @condition(member).is_available()
-    and @is_due(member)
-    and (@stage(member) is not :waiting or @fleet.can_start(:member(member), :drain))
+// Returns the last domain in the order that has such a member, which needn't be the last member's.
+fn Rollout.last_domain_with(self, is_wanted: fn(Size) -> Bool) -> Size? {
+  found = try @last_member_where(is_wanted)
+  var last = @members[found].domain
+  for member in reverse 0..found {
+    // Each domain began with a member, so no member's domain is numbered higher than it is.
+    if member <= last { break }
+    if @members[member].domain > last and is_wanted(member) { last = @members[member].domain }
+  }
+
+  last
+}
+
+fn Rollout.is_down(self, member: Size) -> Bool { not @condition(member).is_available() }
+
+fn Rollout.can_change_now(self, member: Size) -> Bool {
+  @is_due(member) and (@stage(member) is not :waiting or @fleet.can_start(:member(member), :drain))
+}
+
+fn Rollout.can_change_with_surge(self, member: Size) -> Bool {
+  @is_due(member) and (@stage(member) is not :waiting or @fits_surge(member))
 }
 
 // A member that the rollout hasn't reached is never due, so no domain gets the target early.
