@@ -46,7 +46,7 @@ pub fn Rollout.join(
       and @domain_at(at) == member.domain
       and identical(@members[at].original, roll_back_to else member.version)
       and not @members[at].is_set_aside
-      and @fleet.members[at].condition == Condition { as_of: now, changed_at: now }
+      and @fleet.members[at].condition == Condition { changed_at: now }
       and @are_named(@fleet.members[at].groups, groups)
   }
 

@@ -86,7 +86,7 @@ spec fn Rollout.time_allowed(self, kind: Kind) -> Duration {
 spec fn Rollout.is_out_of_date(self, state: Condition, now: Moment) -> Bool {
   age = @policy.max_report_age else return false
   (state.reported_at is some(date) and not now - age <= date <= now + age)
-    or (state.as_of is some(date) and not now - age <= date <= now + age)
+    or (state.as_of() is some(date) and not now - age <= date <= now + age)
 }
 
 // Whether the nodes have lost just the reports that are out of date, though they may have new
@@ -334,7 +334,7 @@ spec fn Rollout.was_silent_in_soak(self, at: Int, time: Moment) -> Bool {
   some(:until(end)) = @visit?.soak else return false
   state = @fleet.members[at].condition
   (state.reported_at is some(date) and date + age < time and date + age < end)
-    or (state.as_of is some(date) and date + age < time and date + age < end)
+    or (state.as_of() is some(date) and date + age < time and date + age < end)
 }
 
 spec fn Rollout.goal(self, at: Int) -> V {

@@ -55,7 +55,6 @@ fn Rollout.set_soak(edit self, soak: Soak) {
 // count. Silence after the soak's end doesn't matter.
 fn Rollout.has_gap_in_soak(self, member: Size, date: Moment) -> Bool {
   age = @policy.max_report_age else return false
-  state = @condition(member)
-  latest = min(state.reported_at else date, state.as_of else date)
-  @visit?.soak is some(:until(end)) and min(date, end) - latest > age
+  some(:until(end)) = @visit?.soak else return false
+  @condition(member).lifetime(age) is some(life) and life.until < min(date, end)
 }

@@ -14,16 +14,24 @@ pub data Condition {
   step: Size? = none,
   // The latest report, if there's one that still applies.
   health: Health? = none,
-  // That report's own date. It's `as_of`, unless the clock has been set back.
+  // That report's own date, which is kept after it expires.
   reported_at: Moment? = none,
-  // Reports from before this time are out of date, unless `is_set_back`.
-  as_of: Moment? = none,
-  // Whether `as_of` is the time of a call that showed the clock to have been set back, and no
-  // report that's dated since has come. One that's dated before it may still be the latest.
-  is_set_back: Bool = false,
+  // The time of a call that showed the clock to have been set back, until a report comes that's
+  // dated at or after it.
+  set_back_at: Moment? = none,
   // When it joined, or its latest step ended. Earlier reports are about the member as it used to
   // be.
   changed_at: Moment? = none,
+}
+
+// When the member was last heard of. After a set-back the other dates may be in the future, so the
+// call that showed it stands in for them.
+fn Condition.last_heard(self) -> Moment? { @set_back_at else @reported_at else @changed_at }
+
+// The same for the claims, which mustn't share a slip with the code.
+pub spec fn Condition.as_of(self) -> Moment? {
+  if @set_back_at is not none { return @set_back_at }
+  if @reported_at is not none { @reported_at } else { @changed_at }
 }
 
 // Whether the member counts toward its groups' required healthy counts.
@@ -42,12 +50,21 @@ pub fn Condition.has_lapsed(self, health: Health, seen_at: Moment, now: Moment) 
 
 pub spec fn Condition.is_gone(self) -> Bool { @service is :retired and @step is none }
 
-// A report can only be dated after `now` if the clock has been set back, which hides its true age.
-pub fn Condition.has_expired(self, now: Moment, max_age: Duration) -> Bool {
-  not is_within(@reported_at else now, now, max_age) or not is_within(@as_of else now, now, max_age)
+// The first and the last time at which a report counts.
+pub data Lifetime { from: Moment, until: Moment }
+
+// Returns when the report on file counts, or none if the member has never been heard of. A set-back
+// hides a report's true age, so it then has to be near both its own date and the call that showed
+// it.
+pub fn Condition.lifetime(self, max_age: Duration) -> Lifetime? {
+  heard = try @last_heard()
+  dated = @reported_at else heard
+  Lifetime { from: max(heard, dated) - max_age, until: min(heard, dated) + max_age }
 }
 
-fn is_within(date: Moment, now: Moment, limit: Duration) -> Bool { (now - date).abs() <= limit }
+pub fn Condition.has_expired(self, now: Moment, max_age: Duration) -> Bool {
+  @lifetime(max_age) is some(life) and not life.from <= now <= life.until
+}
 
 pub spec fn Condition.after_expiry(self, now: Moment, max_age: Duration) -> Condition {
   if @has_expired(now, max_age) { Condition { ..self, health: none } } else { self }
@@ -71,18 +88,22 @@ pub fn Condition.after_report(
   // A report is placed by its date, or by `now` if that's earlier, so it can't outlive its age
   // limit. What's on file is only ever placed earlier.
   claim result == self
-    or (result.health == health and result.as_of == min(seen_at, now))
-    or (@as_of is some(as_of) and result.is_set_back and result.as_of == min(as_of, now))
+    or (result.health == health and result.as_of() == min(seen_at, now))
+    or (@as_of() is some(as_of)
+      and result.set_back_at is not none
+      and result.as_of() == min(as_of, now))
 
   // A set-back lasts from the call that shows it until a report that's dated at or after that call.
-  claim result.is_set_back
-    == (@as_of is some(as_of) and (now < as_of or @is_set_back) and seen_at < min(as_of, now))
+  claim (result.set_back_at is not none)
+    == (@as_of() is some(as_of)
+      and (now < as_of or @set_back_at is not none)
+      and seen_at < min(as_of, now))
 
   // Meanwhile a report that disagrees leaves no health on file, and the one that ends it is
   // believed.
-  claim if result.is_set_back {
+  claim if result.set_back_at is not none {
     result.health == if @health == health { @health } else { none }
-  } else if @is_set_back {
+  } else if @set_back_at is not none {
     result.health == health
   }
 
@@ -91,13 +112,13 @@ pub fn Condition.after_report(
     or (@changed_at is some(end) and now < end and result.changed_at == now)
 
   // The later report wins, and ill health that's seen now is never ignored.
-  claim if @as_of is some(as_of) and as_of <= now {
-    (if seen_at < as_of and not @is_set_back { result == self })
+  claim if @as_of() is some(as_of) and as_of <= now {
+    (if seen_at < as_of and @set_back_at is none { result == self })
       and (if as_of < seen_at <= now { result.health == health })
   }
 
   // Whatever the clock does, a delayed report is never believed over what's dated later.
-  claim if @as_of is some(as_of) and seen_at < as_of and seen_at < now {
+  claim if @as_of() is some(as_of) and seen_at < as_of and seen_at < now {
     result.health is none or result.health == @health
   }
 
@@ -109,26 +130,25 @@ pub fn Condition.after_report(
   // If the clock has been set back, a report from before the call that showed it may be older or
   // newer than the one on file. Either health is unsafe to assume, so if they disagree, neither
   // counts.
-  if @as_of is some(as_of) and (now < as_of or (@is_set_back and date < as_of)) {
+  if @last_heard() is some(heard) and (now < heard or (@set_back_at is not none and date < heard)) {
     // If they agree, the one on file stands, unless only the new one is recent enough to count.
-    takes_over = seen_at >= now
-      or (max_age is some(age) and @has_expired(now, age) and is_within(seen_at, now, age))
+    takes_over =
+      seen_at >= now or (max_age is some(age) and @has_expired(now, age) and now - seen_at <= age)
 
     return Condition {
       ..self,
       health: if seen_at >= now or @health == health { health } else { none },
       reported_at: if takes_over { date } else { @reported_at },
-      as_of: min(as_of, now),
-      is_set_back: seen_at < now,
+      set_back_at: if seen_at < now { min(heard, now) } else { none },
       changed_at: @changed_at.map(end => min(end, now)),
     }
   }
 
-  if @as_of is some(as_of) and not @is_set_back {
-    if date < as_of or (date == as_of and @health is some(:unhealthy)) { return self }
+  if @last_heard() is some(heard) and @set_back_at is none {
+    if date < heard or (date == heard and @health is some(:unhealthy)) { return self }
   }
 
-  Condition { ..self, health, reported_at: date, as_of: date, is_set_back: false }
+  Condition { ..self, health, reported_at: date, set_back_at: none }
 }
 
 pub spec data Report { health: Health, seen_at: Moment, now: Moment }
@@ -149,7 +169,7 @@ pub proof fn agreement_hides_nothing(
 
   // The later one is heard if it would have been by itself, and always once a set-back has shown.
   claim if before.after(later, max_age).health != before.health
-      or (before.as_of is some(as_of) and first.now < as_of) {
+      or (before.as_of() is some(as_of) and first.now < as_of) {
     before.after(first, max_age).after(later, max_age).health != before.health
   }
 }
@@ -158,7 +178,7 @@ pub proof fn agreement_hides_nothing(
 // the member as it was before, so they no longer apply.
 pub fn Condition.after_result(kind: Kind, outcome: Outcome, now: Moment) -> Condition {
   claim result.step is none and result.health is none
-  claim result.as_of == now and result.changed_at == now
+  claim result.as_of() == now and result.changed_at == now
 
   // Nothing is taken to be in service, out of it or gone on the strength of a step that failed. An
   // update is only ever given to a member that's drained already.
@@ -167,7 +187,7 @@ pub fn Condition.after_result(kind: Kind, outcome: Outcome, now: Moment) -> Cond
   claim (result.service is :drained)
     == (kind is :update or (outcome is :succeeded and kind is :drain))
 
-  Condition { service: service_after(kind, outcome), as_of: now, changed_at: now }
+  Condition { service: service_after(kind, outcome), changed_at: now }
 }
 
 table service_after(kind: Kind, outcome: Outcome) -> Service {

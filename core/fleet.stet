@@ -291,7 +291,7 @@ pub fn Fleet.add_temporary(edit self, like: Size, deadline: Moment) {
 
 // Adds a permanent member. Earlier reports may be about another that had the same id.
 pub fn Fleet.join(edit self, take groups: Set<Size>, now: Moment) {
-  @members.push(Node { groups, condition: Condition { as_of: now, changed_at: now } })
+  @members.push(Node { groups, condition: Condition { changed_at: now } })
 }
 
 // Retires a permanent member, which stops counting for its groups and can't be given a step.
