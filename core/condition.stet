@@ -80,81 +80,94 @@ pub fn Condition.after_report(
 ) -> Condition {
   claim result.service == @service and result.step == @step
 
-  // The health on file is always that of a real report, with that report's date.
-  claim result.health is none
-    or (result.health == @health and result.reported_at == @reported_at)
-    or (result.health == health and result.reported_at == min(seen_at, now))
-
-  // A report is placed by its date, or by `now` if that's earlier, so it can't outlive its age
-  // limit. What's on file is only ever placed earlier.
-  claim result == self
-    or (result.health == health and result.as_of() == min(seen_at, now))
-    or (@as_of() is some(as_of)
-      and result.set_back_at is not none
-      and result.as_of() == min(as_of, now))
-
-  // A set-back lasts from the call that shows it until a report that's dated at or after that call.
-  claim (result.set_back_at is not none)
-    == (@as_of() is some(as_of)
-      and (now < as_of or @set_back_at is not none)
-      and seen_at < min(as_of, now))
-
-  // Meanwhile a report that disagrees leaves no health on file, and the one that ends it is
-  // believed.
-  claim if result.set_back_at is not none {
-    result.health == if @health == health { @health } else { none }
-  } else if @set_back_at is not none {
-    result.health == health
-  }
-
   // Only a clock that has been set back moves the end of the latest step, and only to `now`.
   claim result.changed_at == @changed_at
     or (@changed_at is some(end) and now < end and result.changed_at == now)
 
-  // The later report wins, and ill health that's seen now is never ignored.
-  claim if @as_of() is some(as_of) and as_of <= now {
-    (if seen_at < as_of and @set_back_at is none { result == self })
-      and (if as_of < seen_at <= now { result.health == health })
+  spec dated = min(seen_at, now)
+  spec set_back_at = if @as_of() is some(as_of) and now < as_of { now } else { @set_back_at }
+  claim match set_back_at {
+    // Ordinarily the later report wins. In a tie, either may.
+    none => (result == self and @as_of() is some(as_of) and dated <= as_of)
+      or (result.believes(health, dated) and dated >= (@as_of() else dated))
+    // A set-back is ended by a report that's dated at or after the call which showed it.
+    some(time) if dated >= time => result.believes(health, dated)
+    // Until then, one that disagrees leaves no health on file, and no date is made up.
+    some(time) => result.set_back_at == time
+      and result.health == (if @health == health { @health } else { none })
+      and (result.reported_at == @reported_at or result.reported_at == dated)
   }
-
-  // Whatever the clock does, a delayed report is never believed over what's dated later.
-  claim if @as_of() is some(as_of) and seen_at < as_of and seen_at < now {
-    result.health is none or result.health == @health
-  }
-
-  claim if health is :unhealthy and seen_at >= now { not result.is_available() }
 
   // A date in the future would outrank every true report until that day came.
   date = min(seen_at, now)
-
-  // If the clock has been set back, a report from before the call that showed it may be older or
-  // newer than the one on file. Either health is unsafe to assume, so if they disagree, neither
-  // counts.
-  if @last_heard() is some(heard) and (now < heard or (@set_back_at is not none and date < heard)) {
-    // If they agree, the one on file stands, unless only the new one is recent enough to count.
-    takes_over =
-      seen_at >= now or (max_age is some(age) and @has_expired(now, age) and now - seen_at <= age)
-
-    return Condition {
-      ..self,
-      health: if seen_at >= now or @health == health { health } else { none },
-      reported_at: if takes_over { date } else { @reported_at },
-      set_back_at: if seen_at < now { min(heard, now) } else { none },
-      changed_at: @changed_at.map(end => min(end, now)),
-    }
+  match @set_back_seen_by(now) {
+    none => @after_ordinary_report(health, date)
+    some(time) => @after_report_in_set_back(time, health, date, now, max_age)
   }
+}
 
-  if @last_heard() is some(heard) and @set_back_at is none {
+// Whether this is the report on file, and no set-back casts doubt on it.
+spec fn Condition.believes(self, health: Health, date: Moment) -> Bool {
+  @health == health and @reported_at == date and @set_back_at is none
+}
+
+// Returns the time of the call that showed the clock to have been set back, which may be this one.
+fn Condition.set_back_seen_by(self, now: Moment) -> Moment? {
+  if @last_heard() is some(heard) and now < heard { now } else { @set_back_at }
+}
+
+fn Condition.after_ordinary_report(self, health: Health, date: Moment) -> Condition {
+  if @last_heard() is some(heard) {
     if date < heard or (date == heard and @health is some(:unhealthy)) { return self }
   }
 
-  Condition { ..self, health, reported_at: date, set_back_at: none }
+  Condition { ..self, health, reported_at: date }
+}
+
+fn Condition.after_report_in_set_back(
+  self,
+  set_back_at: Moment,
+  health: Health,
+  date: Moment,
+  now: Moment,
+  max_age: Duration?,
+) -> Condition {
+  changed_at = @changed_at.map(end => min(end, now))
+  if date >= set_back_at {
+    return Condition { ..self, health, reported_at: date, set_back_at: none, changed_at }
+  }
+
+  // The report may be older or newer than the one on file. Either health is unsafe to assume, so if
+  // they disagree, neither counts. If they agree, the one on file stands, unless only the new one
+  // is recent enough to count.
+  takes_over = max_age is some(age) and @has_expired(now, age) and now - date <= age
+  Condition {
+    ..self,
+    health: if @health == health { health } else { none },
+    reported_at: if takes_over { date } else { @reported_at },
+    set_back_at,
+    changed_at,
+  }
 }
 
 pub spec data Report { health: Health, seen_at: Moment, now: Moment }
 
 spec fn Condition.after(self, report: Report, max_age: Duration?) -> Condition {
   @after_report(report.health, report.seen_at, report.now, max_age)
+}
+
+// Whatever the clock does, a delayed report is never believed over what's dated later.
+pub proof fn delay_gains_nothing(before: Condition, report: Report, max_age: Duration?) {
+  require before.as_of() is some(as_of) and report.seen_at < as_of and report.seen_at < report.now
+
+  spec health = before.after(report, max_age).health
+  claim health is none or health == before.health
+}
+
+// Ill health that's seen now always stops the member from counting for its groups.
+pub proof fn fresh_ill_health_counts(before: Condition, report: Report, max_age: Duration?) {
+  require report.health is :unhealthy and report.seen_at >= report.now
+  claim not before.after(report, max_age).is_available()
 }
 
 // A report that agrees with the one on file never hides a later one that disagrees.
