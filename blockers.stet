@@ -27,7 +27,7 @@ fn Rollout.blockers(self) -> List<Blocker<M>> {
   }
 
   claim if @is_paused or (any step: Size { @fleet.is_running(step) }) { not result.is_empty() }
-  claim if @is_blocked() and (@visit is not none or not @fleet.temporaries.is_empty()) {
+  claim if @is_blocked() and (@visit is not none or not @fleet.live_temporaries.is_empty()) {
     not result.is_empty()
   }
 
@@ -99,23 +99,24 @@ fn Rollout.drain_blockers(self, domain: Size) -> List<Blocker<M>> {
 
 fn Rollout.temporary_blockers(self) -> List<Blocker<M>> {
   claim every blocker in result { blocker is not :soaking(_, _) }
-  claim every number in @fleet.temporaries {
-    if @fleet.substitutes[number].condition.step is none and @fleet.is_needed(:temporary(number)) {
+  claim every number in @fleet.live_temporaries {
+    if @fleet.all_temporaries[number].condition.step is none
+        and @fleet.is_needed(:temporary(number)) {
       not result.is_empty()
     }
   }
 
   var blockers = List<Blocker<M>>(), named = Set<Size>()
-  for number in @fleet.temporaries {
+  for number in @fleet.live_temporaries {
     invariant if blockers.is_empty() {
-      named.is_empty() and every seen in @fleet.temporaries {
+      named.is_empty() and every seen in @fleet.live_temporaries {
         _rest.has(seen)
-          or @fleet.substitutes[seen].condition.step is not none
+          or @fleet.all_temporaries[seen].condition.step is not none
           or not @fleet.is_needed(:temporary(seen))
       }
     }
 
-    state = @fleet.substitutes[number].condition
+    state = @fleet.all_temporaries[number].condition
     if state.step is not none { continue }
     if state.health is none { blockers.push(:awaiting_temporary_report(Temporary(number))) }
     for shortage in @new_shortages(:temporary(number), edit named) {

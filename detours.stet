@@ -55,8 +55,8 @@ fn Rollout.is_stuck(self, domain: Size) -> Bool {
 // Whether a stuck domain has no add or retirement to give, and no result or report to wait for. A
 // pause makes no difference.
 fn Rollout.is_stalled(self, domain: Size) -> Bool {
-  @fleet.temporaries.all(number => {
-    state = @fleet.substitutes[number].condition
+  @fleet.live_temporaries.all(number => {
+    state = @fleet.all_temporaries[number].condition
     state.step is none
       and state.health is not none
       and not @fleet.can_start(:temporary(number), :retire)

@@ -55,7 +55,7 @@ fn Rollout.note_failure_of(edit self, step: Size, take failure: Failure<M, V>) {
 
 fn Rollout.note_failed_step(edit self, step: Size) {
   match @fleet.steps[step].node {
-    :temporary(number) => @substitutes[number].has_failed = true
+    :temporary(number) => @tracked_temporaries[number].has_failed = true
     :member(at) => if not @is_superseded(step) {
       @members[at].has_failed = true
       @members[at].was_interrupted = true

@@ -39,7 +39,7 @@ fn Rollout.stage(self, member: Size) -> Stage {
     }
     :drained => if @members[member].was_interrupted { :queued } else { :changing }
     :uncertain => :waiting
-    :retired => :left_alone
+    :gone => :left_alone
   }
 }
 

@@ -55,7 +55,7 @@ pub fn Rollout.join(
   }
 
   claim (old @fleet.members).is_prefix_of(@fleet.members)
-  claim identical(@fleet.substitutes, old @fleet.substitutes)
+  claim identical(@fleet.all_temporaries, old @fleet.all_temporaries)
 
   if @positions.has(member.id) { fail :id_in_use }
   numbers = @find_groups(groups)
@@ -99,7 +99,7 @@ pub fn Rollout.remove(edit self, member: M) fails NotFound | RemoveError {
   // It counts for no group, its id is a stranger's, and no other member is affected.
   claim if succeeds {
     (old @positions).get(member) is some(at)
-      and @fleet.only_sets(old @fleet, :member(at), Condition { service: :retired })
+      and @fleet.only_sets(old @fleet, :member(at), Condition { service: :gone })
       and @only_marks(old self, member, false)
       and not @positions.has(member)
   }
@@ -127,4 +127,4 @@ pub fn Rollout.remove(edit self, member: M) fails NotFound | RemoveError {
   @commit_to_soak()
 }
 
-fn Rollout.is_removed(self, member: Size) -> Bool { @condition(member).service is :retired }
+fn Rollout.is_removed(self, member: Size) -> Bool { @condition(member).service is :gone }

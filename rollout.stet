@@ -32,12 +32,12 @@ pub type Outcome = condition.Outcome
 pub type Rollout<M: Key + Copy + Owned, V: Equal + Copy + Owned> {
   target: V,
   policy: Policy,
-  // A member has the same position here as in the fleet, and so does a substitute. One that's
-  // removed keeps its position, but loses its entry in `positions` and in the groups.
+  // A member has the same position here as in the fleet. One that's removed keeps its position,
+  // but loses its entry in `positions` and in the groups.
   members: List<Tracked<M, V>>,
   positions: Map<M, Size>,
-  // This has an entry for every temporary member so far.
-  substitutes: List<Substitute> = [],
+  // What the rollout knows of each temporary member so far, beyond what the fleet does.
+  tracked_temporaries: List<TrackedTemporary> = [],
   domains: List<Roster>,
   domain_positions: Map<Text, Size>,
   groups: List<Roster>,
@@ -71,7 +71,7 @@ pub type Rollout<M: Key + Copy + Owned, V: Equal + Copy + Owned> {
   // An id or a domain's name leads to the right one, and only a removed member has lost its id.
   claim every id, at in @positions { at < @members.size and identical(@members[at].id, id) }
   claim every at, member in @members {
-    (@positions.get(member.id) == at) == (@fleet.members[at].condition.service is not :retired)
+    (@positions.get(member.id) == at) == (@fleet.members[at].condition.service is not :gone)
   }
 
   claim every name, domain in @domain_positions { @domains.get(domain)?.name == name }
@@ -82,10 +82,10 @@ pub type Rollout<M: Key + Copy + Owned, V: Equal + Copy + Owned> {
   }
 
   // A temporary member is counted for the same groups as the member that it's like.
-  claim @substitutes.size == @fleet.substitutes.size
-  claim every number, substitute in @substitutes {
-    substitute.member < @members.size
-      and identical(@fleet.substitutes[number].groups, @fleet.members[substitute.member].groups)
+  claim @tracked_temporaries.size == @fleet.all_temporaries.size
+  claim every number, temporary in @tracked_temporaries {
+    temporary.like < @members.size
+      and identical(@fleet.all_temporaries[number].groups, @fleet.members[temporary.like].groups)
   }
 
   // Only one domain is changed at a time. A member is watched from its first step until its domain
@@ -213,7 +213,7 @@ pub fn Rollout.next(edit self, now: Moment) -> Decision<M, V> {
   // Those counts rest on no report that's dated too far from now, either way, and all else that's
   // known of a member stands.
   claim @keeps_current_reports(@fleet.members, old @fleet.members, now)
-  claim @keeps_current_reports(@fleet.substitutes, old @fleet.substitutes, now)
+  claim @keeps_current_reports(@fleet.all_temporaries, old @fleet.all_temporaries, now)
 
   claim if @is_paused { result.steps.is_empty() }
 
@@ -302,11 +302,11 @@ fn Rollout.wake_at(self, now: Moment) -> Moment? {
 }
 
 fn Rollout.progress(self) -> Progress<M> {
-  claim (result is :under_way) == (@has_domains_left() or not @fleet.temporaries.is_empty())
+  claim (result is :under_way) == (@has_domains_left() or not @fleet.live_temporaries.is_empty())
   claim if result is :updated { @first_rollback_step is none and @is_all_on_goal() }
   claim if result is :rolled_back { @first_rollback_step is not none and @is_all_on_goal() }
 
-  if @has_domains_left() or not @fleet.temporaries.is_empty() { return :under_way }
+  if @has_domains_left() or not @fleet.live_temporaries.is_empty() { return :under_way }
   left = @left_behind()
   if not left.is_empty() { return :incomplete(left) }
   if @is_rolling_back() { :rolled_back } else { :updated }

@@ -61,8 +61,8 @@ spec fn Rollout.is_faithful(self, step: Step<M, V>, issued: Issued) -> Bool {
     :add(id, like, _) => issued.kind is :add
       and issued.node is :temporary(number)
       and number == Int(id)
-      and @substitutes.get(Int(id)) is some(substitute)
-      and @is_member_at(:member(substitute.member), like)
+      and @tracked_temporaries.get(Int(id)) is some(temporary)
+      and @is_member_at(:member(temporary.like), like)
     :retire(id) =>
       issued.kind is :retire and issued.node is :temporary(number) and number == Int(id)
   }
@@ -196,7 +196,7 @@ spec fn Rollout.has_work_in(self, domain: Size) -> Bool {
 spec fn Rollout.is_blocked(self) -> Bool {
   visit = @visit
     else return @upcoming.is_empty()
-      and every number in @fleet.temporaries { not @could_retire(number) }
+      and every number in @fleet.live_temporaries { not @could_retire(number) }
 
   visit.soak is :until(_) or any member in @domains[visit.domain].members {
     @stage(member) is not :done | :left_alone
@@ -219,7 +219,7 @@ spec fn Rollout.could_drain(self, member: Size, domain: Size) -> Bool {
 
 spec fn Rollout.could_retire(self, number: Size) -> Bool {
   @visit is none
-    and @fleet.substitutes[number].condition.step is none
+    and @fleet.all_temporaries[number].condition.step is none
     and not @fleet.is_needed(:temporary(number))
 }
 
@@ -309,7 +309,7 @@ spec fn Rollout.is_all_on_goal(self) -> Bool {
 
 spec fn Rollout.is_on_goal_or_removed(self, at: Int) -> Bool {
   service = @fleet.members[at].condition.service
-  service is :retired or (service is :serving and @members[at].version == @goal(at))
+  service is :gone or (service is :serving and @members[at].version == @goal(at))
 }
 
 // Whether the member is in service on the version that it should have, and isn't left alone.

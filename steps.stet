@@ -35,8 +35,8 @@ pub fn Rollout.in_flight(self) -> List<Step<M, V>> {
 fn Rollout.steps_in_flight(self) -> List<Size> {
   claim every step: Size { result.has(step) == @fleet.is_running(step) }
 
-  var steps =
-    @fleet.temporaries.keys().filter_map(number => @fleet.substitutes[number].condition.step)
+  var steps = @fleet.live_temporaries.keys()
+    .filter_map(number => @fleet.all_temporaries[number].condition.step)
   if @visit is some(visit) {
     steps.append(@domains[visit.domain].members.filter_map(member => @condition(member).step))
   }
@@ -56,7 +56,7 @@ fn Rollout.action(self, step: Size) -> Action<M, V> {
     (:verify, :member(at)) => :verify(@members[at].id, @version_for(step, at))
     // It gets the version that's known to work, so a rollback never has to change it.
     (:add, :temporary(number)) => {
-      like = @members[@substitutes[number].member]
+      like = @members[@tracked_temporaries[number].like]
       :add(Temporary(number), like.id, like.original)
     }
     (:retire, :temporary(number)) => :retire(Temporary(number))

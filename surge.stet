@@ -5,8 +5,8 @@ part of rollout
 // A rollout numbers its temporary members from 0, and never uses a number twice.
 pub type Temporary = distinct Int
 
-// Why a temporary member was added, and whether it has let the rollout down.
-type Substitute { member: Size, has_failed: Bool = false }
+// The member that a temporary one was added for, and whether it has let the rollout down.
+type TrackedTemporary { like: Size, has_failed: Bool = false }
 
 // Does what `report` does, for a temporary member.
 pub fn Rollout.report_temporary(
@@ -16,7 +16,7 @@ pub fn Rollout.report_temporary(
   seen_at: Moment,
   now: Moment,
 ) fails NotFound {
-  claim fails == not 0 <= Int(temporary) < old @substitutes.size
+  claim fails == not 0 <= Int(temporary) < old @tracked_temporaries.size
   claim if fails { identical(self, old self) }
   claim if succeeds {
     @only_takes_report(old self, :temporary(Int(temporary)), health, seen_at, now)
@@ -29,23 +29,23 @@ pub fn Rollout.report_temporary(
   }
 
   number = Int(temporary)
-  if not 0 <= number < @substitutes.size { fail :temporary }
+  if not 0 <= number < @tracked_temporaries.size { fail :temporary }
   if health is :unhealthy { @note_timeouts(now) }
   @fleet.report(:temporary(number), health, seen_at, now, @policy.max_report_age)
 
-  state = @fleet.substitutes[number].condition
+  state = @fleet.all_temporaries[number].condition
   is_in_service = state.service is :serving and state.step is none
   if is_in_service
       and state.has_lapsed(health, seen_at, now)
-      and not @substitutes[number].has_failed {
-    @substitutes[number].has_failed = true
+      and not @tracked_temporaries[number].has_failed {
+    @tracked_temporaries[number].has_failed = true
     @note_failure(:temporary_unhealthy(temporary), :pause)
   }
 }
 
 // Returns the temporary members that may exist now, including any being added or retired.
 pub fn Rollout.temporaries(self) -> List<Temporary> {
-  @fleet.temporaries.map(number => Temporary(number)).sorted()
+  @fleet.live_temporaries.map(number => Temporary(number)).sorted()
 }
 
 // Gives each waiting member the temporaries that it needs, if the surge limit allows all of them.
@@ -65,7 +65,7 @@ fn Rollout.add_temporaries(edit self, domain: Size, now: Moment) {
       invariant @only_starts_steps(old self, now) and @fleet.surge_room() >= needed - added
 
       @fleet.add_temporary(member, now + @policy.timeouts.of(:add))
-      @substitutes.push(Substitute { member })
+      @tracked_temporaries.push(TrackedTemporary { like: member })
     }
 
     // Set this member's room aside, so that the next doesn't count on it too.
@@ -78,15 +78,15 @@ fn Rollout.add_temporaries(edit self, domain: Size, now: Moment) {
 // Counts the temporary members that are on their way into each group.
 fn Rollout.arriving(self) -> Map<Size, Int> {
   var counts = Map<Size, Int>()
-  for number in @fleet.temporaries {
-    state = @fleet.substitutes[number].condition
+  for number in @fleet.live_temporaries {
+    state = @fleet.all_temporaries[number].condition
     is_arriving = match state.step {
       some(step) => @fleet.steps[step].kind is :add
-      none => not @substitutes[number].has_failed and not state.is_available()
+      none => not @tracked_temporaries[number].has_failed and not state.is_available()
     }
 
     if is_arriving {
-      for group in @fleet.substitutes[number].groups { counts.increment(group) }
+      for group in @fleet.all_temporaries[number].groups { counts.increment(group) }
     }
   }
 
@@ -114,9 +114,9 @@ fn Rollout.retire_temporaries(edit self, now: Moment) {
   claim @only_starts_steps(old self, now) and @visit == old @visit
   claim @fleet.steps.size > old @fleet.steps.size
     or (identical(self, old self)
-      and every number in @fleet.temporaries { not @could_retire(number) })
+      and every number in @fleet.live_temporaries { not @could_retire(number) })
 
-  numbers = @fleet.temporaries.keys()
+  numbers = @fleet.live_temporaries.keys()
   for at, number in numbers {
     invariant @only_starts_steps(old self, now) and @visit == old @visit
     invariant @fleet.steps.size > old @fleet.steps.size
@@ -130,6 +130,6 @@ fn Rollout.retire_temporaries(edit self, now: Moment) {
 
 // Whether the member that this temporary one was added for has yet to use it.
 fn Rollout.is_reserved(self, number: Size) -> Bool {
-  Substitute { member, has_failed } = @substitutes[number]
-  not has_failed and @visit?.domain == @members[member].domain and @stage(member) is :waiting
+  TrackedTemporary { like, has_failed } = @tracked_temporaries[number]
+  not has_failed and @visit?.domain == @members[like].domain and @stage(like) is :waiting
 }

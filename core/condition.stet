@@ -4,9 +4,9 @@ pub type Health = healthy | unhealthy
 pub type Outcome = succeeded | failed
 pub type Kind = drain | update | verify | add | retire
 
-// A member is `uncertain` when a step has left it unclear whether it's in service. It's
-// `retired` once it's gone for good, whether it was temporary or was removed from the fleet.
-pub type Service = serving | drained | uncertain | retired
+// A member is `uncertain` when a step has left it unclear whether it's in service. It's `gone` once
+// it has been removed from the fleet, or was temporary and has been retired.
+pub type Service = serving | drained | uncertain | gone
 
 pub data Condition {
   service: Service = :serving,
@@ -48,7 +48,7 @@ pub fn Condition.has_lapsed(self, health: Health, seen_at: Moment, now: Moment) 
   health is :unhealthy and @changed_at is some(start) and min(seen_at, now) >= start
 }
 
-pub spec fn Condition.is_gone(self) -> Bool { @service is :retired and @step is none }
+pub spec fn Condition.is_gone_with_no_step(self) -> Bool { @service is :gone and @step is none }
 
 // The first and the last time at which a report counts.
 pub data Lifetime { from: Moment, until: Moment }
@@ -196,7 +196,7 @@ pub fn Condition.after_result(kind: Kind, outcome: Outcome, now: Moment) -> Cond
   // Nothing is taken to be in service, out of it or gone on the strength of a step that failed. An
   // update is only ever given to a member that's drained already.
   claim (result.service is :serving) == (outcome is :succeeded and kind is :verify | :add)
-  claim (result.service is :retired) == (outcome is :succeeded and kind is :retire)
+  claim (result.service is :gone) == (outcome is :succeeded and kind is :retire)
   claim (result.service is :drained)
     == (kind is :update or (outcome is :succeeded and kind is :drain))
 
@@ -207,6 +207,6 @@ table service_after(kind: Kind, outcome: Outcome) -> Service {
   :drain          | :succeeded => :drained
   :update         | _          => :drained
   :verify or :add | :succeeded => :serving
-  :retire         | :succeeded => :retired
+  :retire         | :succeeded => :gone
   _               | :failed    => :uncertain
 }

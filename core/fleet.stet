@@ -11,11 +11,11 @@ pub data Node { groups: Set<Size>, condition: Condition = Condition {} }
 pub data Issued { node: NodeId, kind: Kind, deadline: Moment }
 
 pub type Fleet {
-  // Every permanent and every temporary member so far. Each keeps its place after it's retired.
+  // Every permanent and every temporary member so far. Each keeps its place after it's gone.
   pub readonly members: List<Node>,
-  pub readonly substitutes: List<Node> = [],
-  // The temporary members that haven't been retired.
-  pub readonly temporaries: Set<Size> = Set(),
+  pub readonly all_temporaries: List<Node> = [],
+  // The numbers of the temporary members that haven't been retired. The surge limit counts these.
+  pub readonly live_temporaries: Set<Size> = Set(),
   pub readonly surge: Size,
   // Every step so far, in order.
   pub readonly steps: List<Issued> = [],
@@ -23,29 +23,29 @@ pub type Fleet {
   pub readonly required: List<Size>,
   pub readonly available: List<Int>,
 }
-  claim @temporaries.size <= @surge
-  claim every number in @temporaries { number < @substitutes.size }
-  claim every number, node in @substitutes {
-    if @temporaries.has(number) {
-      node.condition.service is not :retired
+  claim @live_temporaries.size <= @surge
+  claim every number in @live_temporaries { number < @all_temporaries.size }
+  claim every number, node in @all_temporaries {
+    if @live_temporaries.has(number) {
+      node.condition.service is not :gone
     } else {
-      node.condition.is_gone()
+      node.condition.is_gone_with_no_step()
     }
   }
   claim every at, node in @members {
     if node.condition.step is some(step) { @steps.get(step)?.node == :member(at) }
   }
-  claim every number, node in @substitutes {
+  claim every number, node in @all_temporaries {
     if node.condition.step is some(step) { @steps.get(step)?.node == :temporary(number) }
   }
   claim every step in @steps {
     match step.node {
       :member(at) => at < @members.size and step.kind is :drain | :update | :verify
-      :temporary(number) => number < @substitutes.size
+      :temporary(number) => number < @all_temporaries.size
     }
   }
   claim every node in @members {
-    if node.condition.service is :retired { node.condition.is_gone() }
+    if node.condition.service is :gone { node.condition.is_gone_with_no_step() }
   }
   claim @available.size == @required.size
   claim every group in 0..@available.size { @available[group] == @available_in(group) }
@@ -54,7 +54,7 @@ pub type Fleet {
 
 // The count that the required one is compared with.
 pub spec fn Fleet.available_in(self, group: Int) -> Int {
-  count_available(@members, group) + count_available(@substitutes, group)
+  count_available(@members, group) + count_available(@all_temporaries, group)
 }
 
 spec fn count_available(nodes: [Node], group: Int) -> Int {
@@ -64,7 +64,7 @@ spec fn count_available(nodes: [Node], group: Int) -> Int {
 pub spec fn Fleet.get(self, id: NodeId) -> Node? {
   match id {
     :member(at) => @members.get(at)
-    :temporary(number) => @substitutes.get(number)
+    :temporary(number) => @all_temporaries.get(number)
   }
 }
 
@@ -73,7 +73,7 @@ pub spec fn Fleet.keeps_groups(self, before: Fleet) -> Bool {
   @required == before.required
     and @surge == before.surge
     and have_same_groups(@members, before.members)
-    and have_same_groups(@substitutes, before.substitutes)
+    and have_same_groups(@all_temporaries, before.all_temporaries)
 }
 
 spec fn have_same_groups(nodes: [Node], before: [Node]) -> Bool {
@@ -84,20 +84,21 @@ spec fn have_same_groups(nodes: [Node], before: [Node]) -> Bool {
 // Whether that one node now has this condition, and every other is as it was.
 pub spec fn Fleet.only_sets(self, before: Fleet, id: NodeId, condition: Condition) -> Bool {
   @members.size == before.members.size
-    and @substitutes.size == before.substitutes.size
+    and @all_temporaries.size == before.all_temporaries.size
     and (every at, node in before.members {
       @members[at].condition == if id == :member(at) { condition } else { node.condition }
     })
-    and every at, node in before.substitutes {
-      @substitutes[at].condition == if id == :temporary(at) { condition } else { node.condition }
+    and every at, node in before.all_temporaries {
+      @all_temporaries[at].condition
+        == if id == :temporary(at) { condition } else { node.condition }
     }
 }
 
 // Whether that one step now has this deadline, and all else is as it was.
 pub spec fn Fleet.only_moves_deadline(self, before: Fleet, step: Int, deadline: Moment) -> Bool {
   identical(@members, before.members)
-    and identical(@substitutes, before.substitutes)
-    and identical(@temporaries, before.temporaries)
+    and identical(@all_temporaries, before.all_temporaries)
+    and identical(@live_temporaries, before.live_temporaries)
     and @keeps_groups(before)
     and @available == before.available
     and @steps.size == before.steps.size
@@ -114,7 +115,7 @@ pub spec fn Fleet.safely_follows(self, before: Fleet) -> Bool {
       @available[group] >= min(@required[group], before.available[group])
     })
     and only_gain_steps(@members, before.members)
-    and only_gain_steps(@substitutes, before.substitutes)
+    and only_gain_steps(@all_temporaries, before.all_temporaries)
     and before.steps.is_prefix_of(@steps)
     and (every step in 0..before.steps.size { @is_running(step) == before.is_running(step) })
     and every step in before.steps.size..@steps.size { @is_safely_in_flight(step) }
@@ -168,7 +169,7 @@ pub spec fn Fleet.is_safely_in_flight(self, step: Int) -> Bool {
 // `memberships` has each member's groups.
 pub fn Fleet.new(take required: List<Size>, memberships: [Set<Size>], surge: Size = 0) -> Fleet {
   claim result.required == old required and result.surge == surge
-  claim result.members.size == memberships.size and result.substitutes.is_empty()
+  claim result.members.size == memberships.size and result.all_temporaries.is_empty()
   claim every at, node in result.members { identical(node.groups, memberships[at]) }
   claim every node in result.members { node.condition == Condition {} }
 
@@ -180,7 +181,7 @@ pub fn Fleet.new(take required: List<Size>, memberships: [Set<Size>], surge: Siz
 pub fn Fleet.node(self, id: NodeId) -> read Node {
   match id {
     :member(at) => @members[at]
-    :temporary(number) => @substitutes[number]
+    :temporary(number) => @all_temporaries[number]
   }
 }
 
@@ -197,18 +198,18 @@ pub fn Fleet.report(
 
 pub fn Fleet.expire_reports(edit self, now: Moment, max_age: Duration) {
   claim have_expired(@members, old @members, @members.size, now, max_age)
-  claim have_expired(@substitutes, old @substitutes, @substitutes.size, now, max_age)
+  claim have_expired(@all_temporaries, old @all_temporaries, @all_temporaries.size, now, max_age)
 
   for at in 0..@members.size {
     invariant have_expired(@members, old @members, at, now, max_age)
-    invariant have_expired(@substitutes, old @substitutes, 0, now, max_age)
+    invariant have_expired(@all_temporaries, old @all_temporaries, 0, now, max_age)
 
     @expire_report(:member(at), now, max_age)
   }
 
-  for number in 0..@substitutes.size {
+  for number in 0..@all_temporaries.size {
     invariant have_expired(@members, old @members, @members.size, now, max_age)
-    invariant have_expired(@substitutes, old @substitutes, number, now, max_age)
+    invariant have_expired(@all_temporaries, old @all_temporaries, number, now, max_age)
 
     @expire_report(:temporary(number), now, max_age)
   }
@@ -246,11 +247,11 @@ pub fn Fleet.shortfall(self, id: NodeId, group: Size) -> Int {
 
 pub fn Fleet.can_start(self, id: NodeId, kind: Kind) -> Bool {
   condition = @node(id).condition
-  if condition.step is not none or condition.service is :retired { return false }
+  if condition.step is not none or condition.service is :gone { return false }
   match kind {
     :drain => id is :member(_) and @can_spare(id)
     :update | :verify => condition.service is :drained
-    :retire => id is :temporary(number) and @temporaries.has(number) and @can_spare(id)
+    :retire => id is :temporary(number) and @live_temporaries.has(number) and @can_spare(id)
     :add => false  // Only `add_temporary` starts one.
   }
 }
@@ -275,17 +276,17 @@ pub fn Fleet.start(edit self, step: Issued) -> Bool {
   true
 }
 
-pub fn Fleet.surge_room(self) -> Int { @surge - @temporaries.size }
+pub fn Fleet.surge_room(self) -> Int { @surge - @live_temporaries.size }
 
 // Starts adding a temporary member, in the same groups as the member that it's like.
 pub fn Fleet.add_temporary(edit self, like: Size, deadline: Moment) {
   proved require @surge_room() > 0
   claim @safely_follows(old self) and @surge_room() >= (old self).surge_room() - 1
 
-  number = @substitutes.size
+  number = @all_temporaries.size
   condition = Condition { service: :uncertain, step: @steps.size }
-  @substitutes.push(Node { groups: @members[like].groups, condition })
-  @temporaries.add(number)
+  @all_temporaries.push(Node { groups: @members[like].groups, condition })
+  @live_temporaries.add(number)
   @steps.push(Issued { node: :temporary(number), kind: :add, deadline })
 }
 
@@ -294,11 +295,11 @@ pub fn Fleet.join(edit self, take groups: Set<Size>, now: Moment) {
   @members.push(Node { groups, condition: Condition { changed_at: now } })
 }
 
-// Retires a permanent member, which stops counting for its groups and can't be given a step.
+// Removes a permanent member, which stops counting for its groups and can't be given a step.
 pub fn Fleet.remove(edit self, member: Size) {
   proved require @members.get(member)?.condition.step is none
 
-  @set_condition(:member(member), Condition { service: :retired })
+  @set_condition(:member(member), Condition { service: :gone })
 }
 
 pub fn Fleet.is_in_flight(self, step: Size) -> Bool {
@@ -316,7 +317,7 @@ pub fn Fleet.finish(edit self, step: Size, outcome: Outcome, now: Moment) -> Boo
   claim result or identical(self, old self)
 
   // A temporary member counts against the surge limit until it's known to be gone.
-  claim identical(@temporaries, old @temporaries)
+  claim identical(@live_temporaries, old @live_temporaries)
     or (@steps[step].kind is :retire and outcome is :succeeded)
 
   if not @is_in_flight(step) { return false }
@@ -328,16 +329,19 @@ pub fn Fleet.finish(edit self, step: Size, outcome: Outcome, now: Moment) -> Boo
 
 // Every change to a member goes through here, which keeps the groups' counts up to date.
 fn Fleet.set_condition(edit self, id: NodeId, condition: Condition) {
-  proved require if @get(id) is some(node) and node.condition.is_gone() { condition.is_gone() }
-  proved require if condition.service is :retired { condition.is_gone() }
+  proved require if @get(id) is some(node) and node.condition.is_gone_with_no_step() {
+    condition.is_gone_with_no_step()
+  }
+
+  proved require if condition.service is :gone { condition.is_gone_with_no_step() }
   proved require if condition.step is some(step) { @steps.get(step)?.node == id }
   claim @only_sets(old self, id, condition)
 
   match id {
     :member(at) => @members[at].set_condition(condition, edit @available)
     :temporary(number) => {
-      @substitutes[number].set_condition(condition, edit @available)
-      if condition.service is :retired { _ = @temporaries.swap_remove(number) }
+      @all_temporaries[number].set_condition(condition, edit @available)
+      if condition.service is :gone { _ = @live_temporaries.swap_remove(number) }
     }
   }
 }
