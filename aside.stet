@@ -16,7 +16,7 @@ pub fn Rollout.set_aside(edit self, member: M) fails NotFound {
 
   // Nobody will see it through its soak, so what was done to it can't be trusted.
   if tracked.is_watched {
-    tracked.version = none
+    tracked.change_afresh()
     tracked.was_interrupted = true
   }
 }

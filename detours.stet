@@ -126,8 +126,7 @@ fn Rollout.can_change_with_surge(self, member: Size) -> Bool {
 fn Rollout.is_due(self, member: Size) -> Bool {
   match @stage(member) {
     :queued | :changing => true
-    :waiting =>
-      @is_rolling_back() or @members[member].version is none or @members[member].missed_turn
+    :waiting => @is_rolling_back() or @members[member].is_due_going_forward
     :settling | :done | :left_alone => false
   }
 }

@@ -73,7 +73,7 @@ fn Rollout.arrange_turn(edit self, member: Size) {
   domain = @members[member].domain
   if @stage(member) is :done | :left_alone { return }
   if @visit?.domain == domain or not @reached.has(domain) { return }
-  @members[member].missed_turn = true
+  @members[member].is_due_going_forward = true
   @visit_next(domain)
 }
 

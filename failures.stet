@@ -28,7 +28,7 @@ pub fn Rollout.retry(edit self, member: M) fails NotFound {
   position = @position_of(member)
   if not @members[position].has_failed { return }
   @members[position].has_failed = false
-  @members[position].version = none
+  @members[position].change_afresh()
   if not @members[position].is_set_aside { @visit_next(@members[position].domain) }
 }
 

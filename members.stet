@@ -7,7 +7,7 @@ type Tracked<M: Owned, V: Owned> {
   domain: Size,
   // The version that a rollback gives it.
   original: V,
-  // This is none if the version is in doubt, so that the member has to be changed afresh.
+  // The version that it runs, or none if that's in doubt.
   version: V?,
   // Whether it has been given a step, and its domain hasn't soaked since.
   is_watched: Bool = false,
@@ -18,8 +18,16 @@ type Tracked<M: Owned, V: Owned> {
   // Whether its change was cut short by a failed step or by being set aside, and it has had no step
   // since. Such a member has given up its place under `max_at_once`.
   was_interrupted: Bool = false,
-  // Whether it joined or came back after its domain's turn, and needed a change.
-  missed_turn: Bool = false,
+  // Whether a rollout that's going forward may leave a stuck domain to change it. That's so once it
+  // has been retried, set aside before its soak ended, or has joined or come back too late for its
+  // domain's turn.
+  is_due_going_forward: Bool = false,
+}
+
+// Has the member changed again from the start, though its domain has had its turn.
+fn Tracked.change_afresh(edit self) {
+  @version = none
+  @is_due_going_forward = true
 }
 
 // A member is `queued` when an interruption left it drained, and it needs a place to carry on. It's
