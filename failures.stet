@@ -66,77 +66,6 @@ fn Rollout.note_failed_step(edit self, step: Size) {
   if not @overdue.has(step) { @note_failure_of(step, :step_failed(@action(step))) }
 }
 
-fn Rollout.note_timeouts(edit self, now: Moment) {
-  claim identical(@fleet, old @fleet) and @visit == old @visit and @keeps_watch(old self)
-  claim @has_noted_timeouts(old self, now) and @failures.size == @end_of_timeouts(old self)
-  claim if (old self).is_rollback_on_time(now) { @counts_nothing_since(old self) }
-  claim @only_turns_for_timeout(old self)
-
-  var alarms = @alarms.take() else @new_alarms()
-  steps = @late_steps(edit alarms, now)
-  for at, step in steps {
-    invariant every other: Size {
-      @overdue.has(other) == ((old @overdue).has(other) or steps[..at].has(other))
-    }
-
-    invariant @failures.size == @end_of_timeouts(old self) and @overdue.size >= old @overdue.size
-    invariant every n in old @failures.size..@failures.size { @failures[n] is :timed_out(_) }
-    invariant if (old self).is_rollback_on_time(now) { @counts_nothing_since(old self) }
-    invariant @only_turns_for_timeout(old self)
-
-    @note_timeout(step)
-  }
-
-  @alarms = alarms
-}
-
-fn Rollout.new_alarms(self) -> Alarms {
-  claim @is_covered_by(result)
-
-  steps = @steps_in_flight().filter(step => not @overdue.has(step))
-  Alarms.new(steps.map(step => Alarm { time: @fleet.steps[step].deadline, step }))
-}
-
-// Uses up the alarms that are due, and returns the late steps among them in the order that they
-// timed out. A step that has been given more time gets a new alarm.
-fn Rollout.late_steps(self, edit alarms: Alarms, now: Moment) -> List<Size> {
-  proved require @is_covered_by(alarms)
-  claim every step in result {
-    @fleet.is_running(step) and @fleet.steps[step].deadline <= now
-  }
-
-  claim every id, step in @fleet.steps {
-    if @fleet.is_running(id) and not @overdue.has(id) {
-      if step.deadline <= now { result.has(id) } else { alarms.rings_by(id, step.deadline) }
-    }
-  }
-
-  var late = List<Size>()
-  while alarms.pop_due(now) is some(step) {
-    invariant every id, issued in @fleet.steps {
-      if @fleet.is_running(id) and not @overdue.has(id) {
-        late.has(id) or alarms.rings_by(id, issued.deadline)
-      }
-    }
-
-    if not @fleet.is_in_flight(step) { continue }
-    deadline = @fleet.steps[step].deadline
-    if deadline <= now { late.push(step) } else { alarms.add(Alarm { time: deadline, step }) }
-  }
-
-  late.sorted_by(step => (@fleet.steps[step].deadline, step))
-}
-
-// A step that times out stays in flight. It may still be running, and would collide with another.
-fn Rollout.note_timeout(edit self, step: Size) {
-  proved require @fleet.is_running(step)
-  claim @only_turns_for_timeout(old self)
-
-  if @overdue.has(step) { return }
-  @overdue.add(step)
-  @note_failure_of(step, :timed_out(@action(step)))
-}
-
 // This runs on each report, so that a lapse counts even if it's over before the next decision.
 // Silence starts the soak again, but only ill health is a failure.
 fn Rollout.note_lapse(edit self, member: Size, has_lapsed: Bool, was_silent: Bool) {
@@ -146,20 +75,4 @@ fn Rollout.note_lapse(edit self, member: Size, has_lapsed: Bool, was_silent: Boo
     @members[member].has_failed = true
     @note_failure(:turned_unhealthy(@members[member].id), @policy.on_failure)
   }
-}
-
-// Returns the members that aren't in service on the right version, and those that failed and
-// haven't recovered.
-fn Rollout.left_behind(self) -> List<M> {
-  claim if result.is_empty() { @is_all_on_goal() }
-
-  var left = List<M>()
-  for at, member in @members {
-    if @is_removed(at) { continue }
-    state = @condition(at)
-    is_working = if member.has_failed { state.is_available() } else { state.service is :serving }
-    if not (is_working and @runs_goal(at)) { left.push(member.id) }
-  }
-
-  left
 }

@@ -7,7 +7,7 @@ pub module
 part plan
 part policy
 part steps
-part deadlines
+part timeouts
 part members
 part domains
 part soak
@@ -310,6 +310,22 @@ fn Rollout.progress(self) -> Progress<M> {
   left = @left_behind()
   if not left.is_empty() { return :incomplete(left) }
   if @is_rolling_back() { :rolled_back } else { :updated }
+}
+
+// Returns the members that aren't in service on the right version, and those that failed and
+// haven't recovered.
+fn Rollout.left_behind(self) -> List<M> {
+  claim if result.is_empty() { @is_all_on_goal() }
+
+  var left = List<M>()
+  for at, member in @members {
+    if @is_removed(at) { continue }
+    state = @condition(at)
+    is_working = if member.has_failed { state.is_available() } else { state.service is :serving }
+    if not (is_working and @runs_goal(at)) { left.push(member.id) }
+  }
+
+  left
 }
 
 // Gives the result of a step that has stopped running. Only a step's first result counts. It comes

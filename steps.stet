@@ -63,7 +63,3 @@ fn Rollout.action(self, step: Size) -> Action<M, V> {
     else => panic("each kind of step is for just one kind of member")
   }
 }
-
-fn Rollout.to_issue(self, node: NodeId, kind: Kind, now: Moment) -> Issued {
-  Issued { node, kind, deadline: now + @policy.timeouts.of(kind) }
-}
