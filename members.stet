@@ -55,7 +55,7 @@ fn Rollout.condition(self, member: Size) -> Condition { @fleet.members[member].c
 
 // Gives each drained member its next step. They're already out of service, so no group loses by it.
 fn Rollout.continue_drained(edit self, domain: Size, now: Moment) {
-  proved require @is_changing(domain) and @alarms is none
+  proved require @is_changing(domain)
   claim @only_starts_steps(old self, now) and @visit == old @visit
   claim @fleet.steps.size > old @fleet.steps.size
     or (identical(self, old self)
@@ -85,7 +85,7 @@ fn Rollout.continue_drained(edit self, domain: Size, now: Moment) {
 }
 
 fn Rollout.drain_waiting(edit self, domain: Size, now: Moment) {
-  proved require @is_changing(domain) and @alarms is none
+  proved require @is_changing(domain)
   claim @only_starts_steps(old self, now) and @visit == old @visit
   claim @fleet.steps.size > old @fleet.steps.size
     or (identical(self, old self)
@@ -107,9 +107,7 @@ fn Rollout.drain_waiting(edit self, domain: Size, now: Moment) {
 
 // Starts a permanent member's step if the fleet finds it safe, and says whether it did.
 fn Rollout.start_member(edit self, member: Size, kind: Kind, now: Moment) -> Bool {
-  proved require member < @members.size
-    and @is_changing(@members[member].domain)
-    and @alarms is none
+  proved require member < @members.size and @is_changing(@members[member].domain)
   proved require not @members[member].is_set_aside
     or @fleet.members[member].condition.step is not none
   claim @only_starts_steps(old self, now) and @visit == old @visit

@@ -55,10 +55,7 @@ pub type Rollout<M: Key + Copy + Owned, V: Equal + Copy + Owned> {
   counted_failures: Size = 0,
   // The steps that have timed out.
   overdue: Set<Size> = Set(),
-  // An alarm for each other step in flight, at or before its deadline. They're set when they're
-  // first needed after a decision, so that a batch of results takes one search for the steps in
-  // flight.
-  alarms: Alarms? = none,
+  alarm_cache: AlarmCache? = none,
   first_rollback_step: Size? = none,
 }
   claim @members.size == @fleet.members.size
@@ -66,7 +63,10 @@ pub type Rollout<M: Key + Copy + Owned, V: Equal + Copy + Owned> {
   claim if @visit is some(visit) { visit.domain < @domains.size }
   claim every domain in @upcoming { domain < @domains.size }
   claim if @first_rollback_step is some(first) { first <= @fleet.steps.size }
-  claim if @alarms is some(alarms) { @is_covered_by(alarms) }
+  claim if @alarm_cache is some(cache) {
+    cache.step_count < @fleet.steps.size
+      or (cache.step_count == @fleet.steps.size and @is_covered_by(cache.alarms))
+  }
 
   // An id or a domain's name leads to the right one, and only a removed member has lost its id.
   claim every id, at in @positions { at < @members.size and identical(@members[at].id, id) }
@@ -259,7 +259,9 @@ pub fn Rollout.next(edit self, now: Moment) -> Decision<M, V> {
   first = @fleet.steps.size
   if @policy.max_report_age is some(age) { @fleet.expire_reports(now, age) }
   @note_timeouts(now)
-  @alarms = none
+
+  // The cache is only for the calls between decisions. Asking again mustn't change even that.
+  @alarm_cache = none
   @update_soak(now)
   if not @is_paused { @start_steps(now) }
 
@@ -268,7 +270,7 @@ pub fn Rollout.next(edit self, now: Moment) -> Decision<M, V> {
 }
 
 fn Rollout.start_steps(edit self, now: Moment) {
-  proved require @has_work_or_soak() and @alarms is none
+  proved require @has_work_or_soak()
   claim @only_starts_steps(old self, now)
   claim @visit == old @visit
     or (old @visit?.soak != :not_started and @visit?.soak is none | some(:not_started))

@@ -51,7 +51,7 @@ pub fn Rollout.temporaries(self) -> List<Temporary> {
 // Gives each waiting member the temporaries that it needs, if the surge limit allows all of them.
 // Fewer would be no use to it, and might be just what another member needs.
 fn Rollout.add_temporaries(edit self, domain: Size, now: Moment) {
-  proved require domain < @domains.size and @alarms is none
+  proved require domain < @domains.size
   claim @only_starts_steps(old self, now) and @visit == old @visit
   claim @fleet.steps.size > old @fleet.steps.size or identical(self, old self)
 
@@ -110,7 +110,6 @@ fn Rollout.fits_surge(self, member: Size) -> Bool {
 
 // This runs after the drains, so a temporary member stays for as long as they can use its room.
 fn Rollout.retire_temporaries(edit self, now: Moment) {
-  proved require @alarms is none
   claim @only_starts_steps(old self, now) and @visit == old @visit
   claim @fleet.steps.size > old @fleet.steps.size
     or (identical(self, old self)

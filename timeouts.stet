@@ -47,6 +47,11 @@ pub fn Rollout.extend_deadline(edit self, id: StepId, now: Moment, length: Durat
   @fleet.steps[step].deadline
 }
 
+// An alarm for each step in flight that hasn't timed out, at or before its deadline. It's kept so
+// that a batch of results takes only one search for those steps. It holds until another step is
+// issued, which `step_count` shows, so the code that issues steps needn't know about it.
+type AlarmCache { alarms: Alarms, step_count: Size }
+
 // Marks each step that's late as timed out, and lists its failure.
 fn Rollout.note_timeouts(edit self, now: Moment) {
   claim identical(@fleet, old @fleet) and @visit == old @visit and @keeps_watch(old self)
@@ -54,7 +59,7 @@ fn Rollout.note_timeouts(edit self, now: Moment) {
   claim if (old self).is_rollback_on_time(now) { @counts_nothing_since(old self) }
   claim @only_turns_for_timeout(old self)
 
-  var alarms = @alarms.take() else @new_alarms()
+  var alarms = @take_alarms()
   steps = @late_steps(edit alarms, now)
   for at, step in steps {
     invariant every other: Size {
@@ -69,7 +74,7 @@ fn Rollout.note_timeouts(edit self, now: Moment) {
     @note_timeout(step)
   }
 
-  @alarms = alarms
+  @alarm_cache = AlarmCache { alarms, step_count: @fleet.steps.size }
 }
 
 // A step that times out stays in flight. It may still be running, and would collide with another.
@@ -82,8 +87,13 @@ fn Rollout.note_timeout(edit self, step: Size) {
   @note_failure_of(step, :timed_out(@action(step)))
 }
 
-fn Rollout.new_alarms(self) -> Alarms {
-  claim @is_covered_by(result)
+// Takes the alarms out of the cache if they still hold, and otherwise sets new ones.
+fn Rollout.take_alarms(edit self) -> Alarms {
+  claim @is_covered_by(result) and identical(self, Rollout { ..old self, alarm_cache: none })
+
+  if @alarm_cache.take() is some(cache) and cache.step_count == @fleet.steps.size {
+    return take cache.alarms
+  }
 
   steps = @steps_in_flight().filter(step => not @overdue.has(step))
   Alarms.new(steps.map(step => Alarm { time: @fleet.steps[step].deadline, step }))
