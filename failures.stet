@@ -32,28 +32,28 @@ pub fn Rollout.retry(edit self, member: M) fails NotFound {
   if not @members[position].is_set_aside { @visit_next(@members[position].domain) }
 }
 
-fn Rollout.note_failure(edit self, take failure: Failure<M, V>, response: Response) {
-  @failures.push(failure)
-  @counted_failures += 1
-  if @counted_failures <= @policy.tolerated_failures { return }
-  if response is :roll_back and not @is_rolling_back() { @roll_back() } else { @pause() }
-}
-
-fn Rollout.note_failure_of(edit self, step: Size, take failure: Failure<M, V>) {
+// Lists a failure, and responds if that makes too many. One with no response doesn't count.
+fn Rollout.add_failure(edit self, take failure: Failure<M, V>, response: Response?) {
   claim identical(@failures, old @failures + [old failure]) and identical(@overdue, old @overdue)
 
-  if @is_superseded(step) {
-    // The steps that were in flight when a rollback began may well fail too, and mustn't stop it.
-    @failures.push(failure)
-  } else if @fleet.steps[step].node is :temporary(_) {
-    // This says nothing about the target version, so a rollback wouldn't help.
-    @note_failure(failure, :pause)
-  } else {
-    @note_failure(failure, @policy.on_failure)
-  }
+  @failures.push(failure)
+  if response is none { return }
+  @counted_failures += 1
+  if @counted_failures <= @policy.tolerated_failures { return }
+  if response == :roll_back and not @is_rolling_back() { @roll_back() } else { @pause() }
 }
 
-fn Rollout.note_failed_step(edit self, step: Size) {
+// What to do if this step's failure or timeout is one too many.
+fn Rollout.response_to(self, step: Size) -> Response? {
+  // The steps that were in flight when a rollback began may well fail too, and mustn't stop it.
+  if @is_superseded(step) { return none }
+
+  // A temporary member's step says nothing about the target version, so a rollback wouldn't help.
+  if @fleet.steps[step].node is :temporary(_) { :pause } else { @policy.on_failure }
+}
+
+// Marks the step's member as failed, unless a rollback has since taken that member over.
+fn Rollout.mark_member_failed(edit self, step: Size) {
   match @fleet.steps[step].node {
     :temporary(number) => @tracked_temporaries[number].has_failed = true
     :member(at) => if not @is_superseded(step) {
@@ -61,9 +61,6 @@ fn Rollout.note_failed_step(edit self, step: Size) {
       @members[at].was_interrupted = true
     }
   }
-
-  // If it timed out first, it has been counted already.
-  if not @overdue.has(step) { @note_failure_of(step, :step_failed(@action(step))) }
 }
 
 // This runs on each report, so that a lapse counts even if it's over before the next decision.
@@ -73,6 +70,6 @@ fn Rollout.note_lapse(edit self, member: Size, has_lapsed: Bool, was_silent: Boo
   if has_lapsed or was_silent or @stage(member) is :settling { @set_soak(:not_started) }
   if has_lapsed {
     @members[member].has_failed = true
-    @note_failure(:turned_unhealthy(@members[member].id), @policy.on_failure)
+    @add_failure(:turned_unhealthy(@members[member].id), @policy.on_failure)
   }
 }

@@ -373,7 +373,13 @@ pub fn Rollout.record(edit self, id: StepId, outcome: Outcome, now: Moment) fail
   @note_timeouts(now)
   _ = @fleet.finish(step, outcome, now)
   @update_version(step, outcome)
-  if outcome is :failed { @note_failed_step(step) }
+  if outcome is :succeeded { return }
+  @mark_member_failed(step)
+
+  // If it timed out first, it has been counted already.
+  if not @overdue.has(step) {
+    @add_failure(:step_failed(@action(step)), @response_to(step))
+  }
 }
 
 // Gives a member's health as it was at `seen_at`. Reports may be repeated, or arrive out of order.

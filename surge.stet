@@ -39,7 +39,7 @@ pub fn Rollout.report_temporary(
       and state.has_lapsed(health, seen_at, now)
       and not @tracked_temporaries[number].has_failed {
     @tracked_temporaries[number].has_failed = true
-    @note_failure(:temporary_unhealthy(temporary), :pause)
+    @add_failure(:temporary_unhealthy(temporary), :pause)
   }
 }
 

@@ -84,7 +84,7 @@ fn Rollout.note_timeout(edit self, step: Size) {
 
   if @overdue.has(step) { return }
   @overdue.add(step)
-  @note_failure_of(step, :timed_out(@action(step)))
+  @add_failure(:timed_out(@action(step)), @response_to(step))
 }
 
 // Takes the alarms out of the cache if they still hold, and otherwise sets new ones.
