@@ -50,6 +50,34 @@ data Machine {
 
 data Report { health: Health, date: Moment }
 
+// `is_only_recent_one` says that this report is within the report age, and the one on file isn't.
+fn Machine.take_report(edit self, report: Report, now: Moment, is_only_recent_one: Bool) {
+  Report { health, date } = report
+  @reports.push(report)
+  is_latest = date > @seen_at or (date == @seen_at and @health != :unhealthy)
+  if now < @seen_at {
+    @set_back_at = now
+    @seen_at = now
+    @ended_at = min(@ended_at, now)
+  }
+
+  if @set_back_at is some(time) and date < time {
+    if @health != health { @health = none }
+    if is_only_recent_one { @dated = date }
+  } else if is_latest or @set_back_at is not none {
+    @set_back_at = none
+    @health = health
+    @seen_at = date
+    @dated = date
+  }
+}
+
+// Any ill health since it went into service is a failure, whatever else has been reported.
+fn Machine.has_lapsed(self, report: Report) -> Bool {
+  was_down = report.health is :unhealthy and report.date >= @ended_at
+  was_down and @is_serving and not @is_busy and not @has_failed
+}
+
 type World {
   rng: random.Rng,
   plan: Plan<Int, Int>,
@@ -57,7 +85,7 @@ type World {
   machines: List<Machine>,
   // The domains in the fleet's order, the one that's being visited, and those still to come.
   domains: List<Text>,
-  current: Text? = none,
+  visiting: Text? = none,
   turns: List<Text>,
   past: Set<Text> = Set(),
   now: Moment = Moment.epoch() + 1000h,
@@ -67,7 +95,7 @@ type World {
   finished: List<StepId> = [],
   timed_out: List<StepId> = [],
   // The domain of the latest step for a permanent member, and when the latest of those truly ended.
-  domain: Text? = none,
+  last_changed_domain: Text? = none,
   changed_at: Moment = Moment.epoch(),
   soak_ends: Moment? = none,
   // Whether the soak was for a repair when last asked, and a member has since been taken out.
@@ -227,7 +255,7 @@ fn World.check_blockers(self, blockers: [Blocker<Int>]) {
     match blocker {
       :cannot_drain(name, shortage) => {
         id = @member_named(name)
-        expect @is_waiting(id) and @machines[id].domain == @current
+        expect @is_waiting(id) and @machines[id].domain == @visiting
         @check_shortage(id, shortage)
       }
       :cannot_retire(temporary, shortage) =>
@@ -235,7 +263,7 @@ fn World.check_blockers(self, blockers: [Blocker<Int>]) {
       :surge_limit(name) =>
         expect @is_waiting(@member_named(name)) and not @can_spare(@member_named(name))
       :at_once_limit => expect not @has_free_place()
-      :soaking(domain, _) => expect @domain == domain
+      :soaking(domain, _) => expect @last_changed_domain == domain
       else => expect awaited.has(blocker)
     }
   }
@@ -259,7 +287,7 @@ fn World.members_of(self, group: Int) -> List<Int> {
 // A rollout that did nothing would be safe. So while a domain is being changed, each of its members
 // goes ahead as soon as it may.
 fn World.check_nothing_is_held_back(self) {
-  for id in @members_in(@current) {
+  for id in @members_in(@visiting) {
     machine = @machines[id]
     if machine.is_busy or @is_left_alone(id) { continue }
     if machine.is_drained { expect not @has_place(id) and not @has_free_place() }
@@ -368,14 +396,14 @@ fn soak_end(blockers: [Blocker<Int>]) -> Moment? {
 // until they're changed again.
 fn World.follow_soak(edit self) {
   // Taking out a member doesn't stop a soak, even if that leaves nothing to repair.
-  is_unfinished = not @is_finished(@current)
+  is_unfinished = not @is_finished(@visiting)
   @stays_for_adds = @stays_for_adds and is_unfinished and @machines.any(it => @is_arriving(it))
-  has_repair = is_unfinished and @detour_from(@current) is not none
+  has_repair = is_unfinished and @detour_from(@visiting) is not none
   @has_lost_member = @has_lost_member
     and is_unfinished
     and not has_repair
     and (@soak_ends is not none or not @machines.any(it => it.is_unsoaked))
-    and @is_stuck(@current)
+    and @is_stuck(@visiting)
   @soaks_for_repair = has_repair
   if not @machines.any(it => it.is_unsoaked) { return }
   if not @is_ready_to_leave() {
@@ -395,7 +423,7 @@ fn World.follow_soak(edit self) {
 fn World.check_nobody_was_silent(self, start: Moment, end: Moment) {
   age = @plan.policy.max_report_age else return
   for id, machine in @machines {
-    if not machine.is_unsoaked or @is_left_alone(id) or not @serves_goal(id) { continue }
+    if not @is_watched(id) { continue }
     dates = machine.reports.map(report => report.date).filter(date => start < date < end)
     times = (dates + [start, end]).sorted()
     for at in 1..times.size { expect times[at] - times[at - 1] <= age }
@@ -404,7 +432,7 @@ fn World.check_nobody_was_silent(self, start: Moment, end: Moment) {
 
 // Whether the domain is finished, or is stuck while there's another to leave for.
 fn World.is_ready_to_leave(self) -> Bool {
-  @is_finished(@current) or @detour_from(@current) is not none or @has_lost_member
+  @is_finished(@visiting) or @detour_from(@visiting) is not none or @has_lost_member
 }
 
 fn World.is_finished(self, domain: Text?) -> Bool { @members_in(domain).all(id => @is_settled(id)) }
@@ -436,9 +464,7 @@ fn World.detour_from(self, domain: Text?) -> Text? {
     return @machines[try members.last_where(id => @can_repair(id))].domain
   }
 
-  due = members.filter(
-    id => @is_due(id) and (@machines[id].is_drained or @can_spare(id, @surge_room()))
-  )
+  due = members.filter(id => @could_change(id, added: @surge_room()))
   ailing = due.filter(id => not @is_available(@machines[id]))
   first = if ailing.is_empty() { due } else { ailing }
   @domains[try @domains.find_last_where(name => first.any(id => @machines[id].domain == name))]
@@ -447,18 +473,18 @@ fn World.detour_from(self, domain: Text?) -> Text? {
 // Leaves a domain that has soaked, for the next that has something to change.
 fn World.move_on(edit self) {
   if @machines.any(it => it.is_unsoaked) or not @is_ready_to_leave() { return }
-  if @current is some(domain) and not @is_finished(domain) { @visit_next(domain) }
-  @current = none
+  if @visiting is some(domain) and not @is_finished(domain) { @visit_next(domain) }
+  @visiting = none
   @soaks_for_repair = false
   @has_lost_member = false
-  while @current is none and not @turns.is_empty() {
+  while @visiting is none and not @turns.is_empty() {
     domain = @turns.remove(0)
     @past.add(domain)
     if @is_finished(domain) { continue }
     detour = @detour_from(domain)
     if detour is not none { @visit_next(domain) }
-    @current = detour else domain
-    @stays_for_adds = @is_stuck(@current) and @members().any(id => @can_repair(id))
+    @visiting = detour else domain
+    @stays_for_adds = @is_stuck(@visiting) and @members().any(id => @can_repair(id))
   }
 }
 
@@ -496,11 +522,13 @@ fn World.can_spare(self, id: Int, added: Int = 0) -> Bool {
     )
 }
 
+// Whether the member is due, and could take its next step with that many more temporary members.
+fn World.could_change(self, id: Int, added: Int) -> Bool {
+  @is_due(id) and (@machines[id].is_drained or @can_spare(id, added))
+}
+
 fn World.can_repair(self, id: Int) -> Bool {
-  machine = @machines[id]
-  if @is_left_alone(id) or @is_available(machine) { return false }
-  was_reached = @is_rolling_back or machine.version is none or machine.is_late
-  machine.is_drained or (was_reached and @is_waiting(id) and @can_spare(id))
+  not @is_available(@machines[id]) and @could_change(id, added: 0)
 }
 
 // Steps time out in the order of their deadlines, and in a tie, in the order that they were issued.
@@ -534,7 +562,7 @@ fn World.turn_around(edit self) {
   @strikes = 0
   @turns = @domains.reversed()
   @past.clear()
-  if @current is some(domain) { @past.add(domain) }
+  if @visiting is some(domain) { @past.add(domain) }
   for id in @members() {
     if not @serves_goal(id) { @machines[id].has_failed = false }
   }
@@ -551,23 +579,21 @@ fn time_allowed(action: Action<Int, Int>) -> Duration {
 }
 
 fn World.begin(edit self, step: Step<Int, Int>) {
-  expect step.deadline == @now + time_allowed(step.action)
+  @check_step(step)
+  before = @healthy_counts()
+  @note_step(step)
+  @check_limits(step, before)
+}
 
-  before = List.filled_by(@plan.groups.size, group => @healthy_in(group))
+// Checks a new step, before it's in the books.
+fn World.check_step(self, step: Step<Int, Int>) {
+  expect step.deadline == @now + time_allowed(step.action)
   id = @machine_of(step.action)
   match step.action {
     :add(temporary, like, version) => {
-      model = @machines[@member_named(like)]
-      expect id == @machines.size and version == model.original
+      expect id == @machines.size and version == @machines[@member_named(like)].original
       expect Int(temporary) == @machines.count(it => it.domain is none)
-      @machines.push(Machine {
-        name: Int(temporary),
-        first_version: version,
-        original: version,
-        groups: model.groups,
-        version,
-        is_serving: false,
-      })
+      return
     }
     :update(_, version) | :verify(_, version) => {
       expect @machines[id].is_drained and version == @goal(id)
@@ -578,33 +604,72 @@ fn World.begin(edit self, step: Step<Int, Int>) {
 
   expect not @machines[id].is_busy and not @machines[id].is_gone
   if @machines[id].domain is some(domain) {
-    expect @current == domain
-    @enter(domain)
-    expect not @machines[id].has_failed and not @machines[id].is_set_aside
-    expect @machines[id].first_version != target or @goal(id) != target
-    expect step.action is not :drain(_) or @is_waiting(id)
-    if @plan.policy.max_at_once is some(limit) {
-      expect @members().count(it => @machines[it].is_busy) < limit
-    }
+    @check_domain_has_its_turn(domain)
+    @check_member_may_go_ahead(id, step.action)
+  }
+}
 
-    expect @has_place(id) or @has_free_place()
-    @machines[id].is_under_way = true
-    @machines[id].is_unsoaked = true
+fn World.check_domain_has_its_turn(self, domain: Text) {
+  expect @visiting == domain
+  if @last_changed_domain is some(previous) and previous != domain {
+    expect @members().all(id => not @machines[id].is_busy)
+    expect @now + @time_lost - @changed_at >= soak
+    expect not @machines.any(it => it.is_unsoaked)
+  }
+}
+
+fn World.check_member_may_go_ahead(self, id: Int, action: Action<Int, Int>) {
+  machine = @machines[id]
+  expect not machine.has_failed and not machine.is_set_aside
+  expect machine.first_version != target or @goal(id) != target
+  expect action is not :drain(_) or @is_waiting(id)
+  if @plan.policy.max_at_once is some(limit) {
+    expect @members().count(it => @machines[it].is_busy) < limit
   }
 
-  @machines[id].is_busy = true
-  @running.push(step)
+  expect @has_place(id) or @has_free_place()
+}
 
+// Checks the groups and the surge limit once the step is in flight. `before` has the groups' counts
+// from just before it.
+fn World.check_limits(self, step: Step<Int, Int>, before: [Int]) {
   for number, group in @plan.groups {
     expect @healthy_in(number) >= min(group.required, before[number])
   }
 
   // A member without a current report may be serving, so its groups need enough without it.
-  if step.action is :drain(_) | :retire(_) and @health_of(@machines[id]) != :unhealthy {
-    for group in @machines[id].groups { expect @healthy_in(group) >= @plan.groups[group].required }
+  machine = @machines[@machine_of(step.action)]
+  if step.action is :drain(_) | :retire(_) and @health_of(machine) != :unhealthy {
+    for group in machine.groups { expect @healthy_in(group) >= @plan.groups[group].required }
   }
 
   expect @temporaries().size <= @plan.policy.surge
+}
+
+fn World.healthy_counts(self) -> List<Int> {
+  List.filled_by(@plan.groups.size, group => @healthy_in(group))
+}
+
+fn World.note_step(edit self, step: Step<Int, Int>) {
+  if step.action is :add(temporary, like, version) {
+    @machines.push(Machine {
+      name: Int(temporary),
+      first_version: version,
+      original: version,
+      groups: @machines[@member_named(like)].groups,
+      version,
+      is_serving: false,
+    })
+  }
+
+  id = @machine_of(step.action)
+  @running.push(step)
+  @machines[id].is_busy = true
+  if @is_permanent(id) {
+    @last_changed_domain = @machines[id].domain
+    @machines[id].is_under_way = true
+    @machines[id].is_unsoaked = true
+  }
 }
 
 // Whatever the clock has done, there are reports from about now to justify taking the machine out.
@@ -640,16 +705,6 @@ fn World.has_free_place(self) -> Bool {
 
 fn World.goal(self, id: Int) -> Int {
   if @is_rolling_back { @machines[id].original } else { target }
-}
-
-fn World.enter(edit self, domain: Str) {
-  if @domain is some(previous) and previous != domain {
-    expect @members().all(id => not @machines[id].is_busy)
-    expect @now + @time_lost - @changed_at >= soak
-    expect not @machines.any(it => it.is_unsoaked)
-  }
-
-  @domain = "{domain}"
 }
 
 fn World.finish(edit self, at: Int, outcome: Outcome) {
@@ -692,54 +747,44 @@ fn World.finish(edit self, at: Int, outcome: Outcome) {
 fn World.report(edit self, id: Int, health: Health, delay: Duration = 0s) {
   if @is_permanent(id) and @machines[id].is_gone { return }
   @now += 1ms
-  if health is :unhealthy { @list_timeouts() }
   dated = @now - delay
-  seen_at = min(dated, @now)
-  is_only_recent_one = @is_recent(seen_at) and @health_of(@machines[id]) is none
-  edit machine = @machines[id]
-  machine.reports.push(Report { health, date: seen_at })
-  expires_at = @plan.policy.max_report_age.map(age => min(machine.seen_at, machine.dated) + age)
-  is_latest =
-    seen_at > machine.seen_at or (seen_at == machine.seen_at and machine.health != :unhealthy)
-
-  if @now < machine.seen_at {
-    machine.set_back_at = @now
-    machine.seen_at = @now
-    machine.ended_at = min(machine.ended_at, @now)
-  }
-
-  if machine.set_back_at is some(time) and seen_at < time {
-    if machine.health != health { machine.health = none }
-    if is_only_recent_one { machine.dated = seen_at }
-  } else if is_latest or machine.set_back_at is not none {
-    machine.set_back_at = none
-    machine.health = health
-    machine.seen_at = seen_at
-    machine.dated = seen_at
-  }
-
-  // Any ill health since it went into service is a failure, whatever else has been reported.
-  was_down = health is :unhealthy and seen_at >= machine.ended_at
-  is_news = was_down and machine.is_serving and not machine.is_busy and not machine.has_failed
-  name = machine.name
-  if machine.domain is not none {
-    if machine.is_unsoaked and not @is_left_alone(id) and @serves_goal(id) {
-      if is_news or @machines[id].health is none { @soak_ends = none }
-      if expires_at is some(time) and time < seen_at and @soak_ends is some(end) and time < end {
-        @soak_ends = none
-      }
-
-      if is_news { @fail_machine(id, :turned_unhealthy(name)) }
-    }
-
+  @note_report(id, Report { health, date: min(dated, @now) })
+  name = @machines[id].name
+  if @is_permanent(id) {
     @change.report(name, health, dated, @now)
   } else {
-    temporary = Temporary(name)
-    if is_news { @fail_machine(id, :temporary_unhealthy(temporary)) }
-    @change.report_temporary(temporary, health, dated, @now)
+    @change.report_temporary(Temporary(name), health, dated, @now)
   }
 
   @check_status()
+}
+
+fn World.note_report(edit self, id: Int, report: Report) {
+  if report.health is :unhealthy { @list_timeouts() }
+  was_silent = @was_silent_in_soak(id, report.date)
+  is_only_recent_one = @is_recent(report.date) and @health_of(@machines[id]) is none
+  @machines[id].take_report(report, @now, is_only_recent_one)
+
+  name = @machines[id].name
+  has_lapsed = @machines[id].has_lapsed(report)
+  if not @is_permanent(id) {
+    if has_lapsed { @fail_machine(id, :temporary_unhealthy(Temporary(name))) }
+  } else if @is_watched(id) {
+    if has_lapsed or was_silent or @machines[id].health is none { @soak_ends = none }
+    if has_lapsed { @fail_machine(id, :turned_unhealthy(name)) }
+  }
+}
+
+// Whether the machine's latest report expired before that date, and before the running soak's end.
+fn World.was_silent_in_soak(self, id: Int, date: Moment) -> Bool {
+  age = @plan.policy.max_report_age else return false
+  expires_at = min(@machines[id].seen_at, @machines[id].dated) + age
+  expires_at < date and @soak_ends is some(end) and expires_at < end
+}
+
+// Whether the member's health matters to a soak.
+fn World.is_watched(self, id: Int) -> Bool {
+  @machines[id].is_unsoaked and not @is_left_alone(id) and @serves_goal(id)
 }
 
 fn World.fail_machine(edit self, id: Int, failure: Failure<Int, Int>) {
@@ -835,7 +880,7 @@ fn World.bring_back(edit self, id: Int) {
 // The rollout goes back for a member that needs a change, if its domain's turn is past.
 fn World.welcome(edit self, id: Int) {
   domain = @machines[id].domain else panic("it's a permanent member")
-  if @is_settled(id) or @current == domain or not @past.has(domain) { return }
+  if @is_settled(id) or @visiting == domain or not @past.has(domain) { return }
   @machines[id].is_late = true
   @visit_next(domain)
 }
@@ -882,7 +927,7 @@ fn World.join(edit self, member: Member<Int, Int>, groups: List<Int>, roll_back_
 
   if not @domains.has(member.domain) {
     @domains.push(member.domain)
-    has_ended = @current is none and @turns.is_empty() and @is_settled(id)
+    has_ended = @visiting is none and @turns.is_empty() and @is_settled(id)
     if @is_rolling_back or has_ended {
       @past.add(member.domain)
     } else {
