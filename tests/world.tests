@@ -72,6 +72,22 @@ fn Machine.take_report(edit self, report: Report, now: Moment, is_only_recent_on
   }
 }
 
+fn Machine.take_result(edit self, action: Action<Int, Int>, outcome: Outcome, now: Moment) {
+  worked = outcome is :succeeded
+  @is_busy = false
+  @health = none
+  @seen_at = now
+  @set_back_at = none
+  @ended_at = now
+  @is_serving = worked and action is :verify(_, _) | :add(_, _, _)
+  @is_drained = action is :update(_, _) or (worked and action is :drain(_))
+  @is_gone = worked and action is :retire(_)
+  if action is :update(_, version) | :verify(_, version) {
+    // Nothing is trusted of a member that was set aside during the step.
+    @version = if worked and @is_under_way { version } else { none }
+  }
+}
+
 // Any ill health since it went into service is a failure, whatever else has been reported.
 fn Machine.has_lapsed(self, report: Report) -> Bool {
   was_down = report.health is :unhealthy and report.date >= @ended_at
@@ -210,28 +226,41 @@ fn World.healthy_in(self, group: Int) -> Int {
 fn World.decide(edit self) -> Decision<Int, Int> {
   if @is_paused { @compare_soak_with_resumed() }
   @list_timeouts()
-
-  // A report that has expired stays so, whatever the clock does next.
-  for id in 0..@machines.size { @machines[id].health = @health_of(@machines[id]) }
+  @expire_reports()
   @follow_soak()
+  if @soak_ends is some(end) and end <= @now {
+    @check_nobody_was_silent(end - soak, end)
+    @end_soak()
+  }
+
   if not @is_paused { @move_on() }
   decision = @change.next(@now)
-  expect soak_end(decision.blockers) == @soak_ends
   expect decision.steps.is_empty() or not @is_paused
   for step in decision.steps { @begin(step) }
   @check_status()
   expect @change.in_flight() == @running
+  @check_decision(decision)
+
+  // Asking again changes nothing, so it doesn't matter how often the caller asks.
+  var again = copy @change
+  expect again.next(@now) == Decision { ..decision, steps: [] } and again == @change
+  decision
+}
+
+// A report that has expired stays so, whatever the clock does next.
+fn World.expire_reports(edit self) {
+  for id in 0..@machines.size { @machines[id].health = @health_of(@machines[id]) }
+}
+
+// Checks a decision, once its steps are in the books.
+fn World.check_decision(self, decision: Decision<Int, Int>) {
+  expect soak_end(decision.blockers) == @soak_ends
   expect decision.wake_at == @next_alarm()
   @check_blockers(decision.blockers)
   if not @is_paused { @check_nothing_is_held_back() }
   if decision.blockers.all(is_limit) { @check_nobody_could_be_changed() }
   expect decision.progress is not :under_way or not decision.blockers.is_empty()
   if decision.progress is not :under_way { @check_ending(decision.progress) }
-
-  // Asking again changes nothing, so it doesn't matter how often the caller asks.
-  var again = copy @change
-  expect again.next(@now) == Decision { ..decision, steps: [] } and again == @change
-  decision
 }
 
 // Each reason that's given is true, and no step or report that's awaited is left out.
@@ -392,8 +421,7 @@ fn soak_end(blockers: [Blocker<Int>]) -> Moment? {
   none
 }
 
-// A soak runs while its domain is ready to be left. Once it's over, nothing waits for its members
-// until they're changed again.
+// A soak runs while its domain is ready to be left.
 fn World.follow_soak(edit self) {
   // Taking out a member doesn't stop a soak, even if that leaves nothing to repair.
   is_unfinished = not @is_finished(@visiting)
@@ -406,17 +434,13 @@ fn World.follow_soak(edit self) {
     and @is_stuck(@visiting)
   @soaks_for_repair = has_repair
   if not @machines.any(it => it.is_unsoaked) { return }
-  if not @is_ready_to_leave() {
-    @soak_ends = none
-    return
-  }
+  @soak_ends = if @is_ready_to_leave() { @soak_ends else (@now + soak) } else { none }
+}
 
-  end = @soak_ends else (@now + soak)
-  @soak_ends = if end > @now { end } else { none }
-  if end <= @now {
-    @check_nobody_was_silent(end - soak, end)
-    for edit machine in @machines { machine.is_unsoaked = false }
-  }
+// Nothing waits for the domain's members any more, until they're changed again.
+fn World.end_soak(edit self) {
+  @soak_ends = none
+  for edit machine in @machines { machine.is_unsoaked = false }
 }
 
 // No stretch of a soak that's longer than the report age passes without news of a changed member.
@@ -707,41 +731,30 @@ fn World.goal(self, id: Int) -> Int {
   if @is_rolling_back { @machines[id].original } else { target }
 }
 
+// Gives the result of the step that's at that place among those running.
 fn World.finish(edit self, at: Int, outcome: Outcome) {
   @now += 1ms
-  step = @running[at]
+  id = @running[at].id
+  @note_result(at, outcome)
+  @change.record(id, outcome, @now)
+  @check_status()
+}
+
+fn World.note_result(edit self, at: Int, outcome: Outcome) {
   @list_timeouts()
-  _ = @running.remove(at)
+  step = @running.remove(at)
+  @finished.push(step.id)
   id = @machine_of(step.action)
   if @is_permanent(id) { @changed_at = @now + @time_lost }
+  @machines[id].take_result(step.action, outcome, @now)
+  if outcome is :succeeded { return }
 
-  edit machine = @machines[id]
-  worked = outcome is :succeeded
-  machine.is_busy = false
-  machine.health = none
-  machine.seen_at = @now
-  machine.set_back_at = none
-  machine.ended_at = @now
-  machine.is_serving = worked and step.action is :verify(_, _) | :add(_, _, _)
-  machine.is_drained = step.action is :update(_, _) or (worked and step.action is :drain(_))
-  machine.is_gone = worked and step.action is :retire(_)
-  if step.action is :update(_, version) | :verify(_, version) {
-    // Nothing is trusted of a member that was set aside during the step.
-    machine.version = if worked and machine.is_under_way { version } else { none }
+  if not @superseded.has(step.id) or not @is_permanent(id) {
+    @machines[id].has_failed = true
+    @machines[id].is_under_way = false
   }
 
-  if not worked {
-    if not @superseded.has(step.id) or not @is_permanent(id) {
-      @machines[id].has_failed = true
-      @machines[id].is_under_way = false
-    }
-
-    if not @timed_out.has(step.id) { @fail_step(step, :step_failed(step.action)) }
-  }
-
-  @change.record(step.id, outcome, @now)
-  @check_status()
-  @finished.push(step.id)
+  if not @timed_out.has(step.id) { @fail_step(step, :step_failed(step.action)) }
 }
 
 fn World.report(edit self, id: Int, health: Health, delay: Duration = 0s) {
@@ -793,10 +806,9 @@ fn World.fail_machine(edit self, id: Int, failure: Failure<Int, Int>) {
   @strike(id)
 }
 
-fn World.repeat_result(edit self) {
-  id = @rng.choice(@finished) else return
+fn World.repeat_result(edit self, id: StepId, outcome: Outcome) {
   before = @change
-  @change.record(id, Outcome.all[@rng.below(2)], @now)
+  @change.record(id, outcome, @now)
   expect @change == before
 }
 
@@ -833,11 +845,10 @@ fn World.extend_at_random(edit self) {
 fn World.retry(edit self, id: Int) {
   before = @change
   @change.retry(@machines[id].name)
-  if not @machines[id].has_failed {
-    expect @change == before
-    return
-  }
+  if @machines[id].has_failed { @note_retry(id) } else { expect @change == before }
+}
 
+fn World.note_retry(edit self, id: Int) {
   @machines[id].has_failed = false
   @machines[id].version = none
   if @machines[id].domain is some(domain) and not @machines[id].is_set_aside { @visit_next(domain) }
@@ -860,6 +871,10 @@ fn World.set_clock_back(edit self, amount: Duration) {
 
 fn World.set_aside(edit self, id: Int) {
   @change.set_aside(@machines[id].name)
+  @note_set_aside(id)
+}
+
+fn World.note_set_aside(edit self, id: Int) {
   edit machine = @machines[id]
   if machine.is_set_aside { return }
   machine.is_set_aside = true
@@ -873,8 +888,11 @@ fn World.set_aside(edit self, id: Int) {
 
 fn World.bring_back(edit self, id: Int) {
   @change.bring_back(@machines[id].name)
-  if not replace(edit @machines[id].is_set_aside, false) { return }
-  @welcome(id)
+  @note_brought_back(id)
+}
+
+fn World.note_brought_back(edit self, id: Int) {
+  if replace(edit @machines[id].is_set_aside, false) { @welcome(id) }
 }
 
 // The rollout goes back for a member that needs a change, if its domain's turn is past.
@@ -894,12 +912,16 @@ fn World.remove(edit self, id: Int) {
     expect @change.remove(machine.name) fails RemoveError.too_few_members(_)
   } else {
     @change.remove(machine.name)
-    @machines[id] = Machine { ..machine, is_gone: true, is_serving: false, is_set_aside: false }
-    if @soaks_for_repair { @has_lost_member = true }
+    @note_removal(id)
     return
   }
 
   expect @change == before
+}
+
+fn World.note_removal(edit self, id: Int) {
+  @machines[id] = Machine { ..@machines[id], is_gone: true, is_serving: false, is_set_aside: false }
+  if @soaks_for_repair { @has_lost_member = true }
 }
 
 fn World.join(edit self, member: Member<Int, Int>, groups: List<Int>, roll_back_to: Int? = none) {
@@ -912,6 +934,10 @@ fn World.join(edit self, member: Member<Int, Int>, groups: List<Int>, roll_back_
   }
 
   @change.join(member, names, @now, roll_back_to)
+  @note_join(member, groups, roll_back_to)
+}
+
+fn World.note_join(edit self, member: Member<Int, Int>, groups: List<Int>, roll_back_to: Int?) {
   id = @machines.size
   @machines.push(Machine {
     name: member.id,
@@ -995,7 +1021,9 @@ fn World.random_event(edit self, odds: Int) {
     50..=75 => @report(id, health)
     76..=77 => @report(id, health, (@rng.below(120) - 60) * 1m)  // The prober's clock is wrong.
     78..=82 => @report(id, health, @rng.below(50) * 1ms)
-    83..=86 => @repeat_result()
+    83..=86 => if @rng.choice(@finished) is some(step) {
+      @repeat_result(step, Outcome.all[@rng.below(2)])
+    }
     87..=91 => @now += if is_bad { 2h } else { 6m }
     92 => @set_paused(true)
     93..=96 => @set_paused(false)
@@ -1079,10 +1107,14 @@ fn run_fleet(seed: u64, has_turnover: Bool = false, has_losses: Bool = false) {
   if has_losses { world.carry_on_with_losses() }
   if has_turnover { world.restore_fleet() }
   world.recover()
+  world.check_all_on_goal()
+}
 
-  for id, machine in world.machines {
-    if world.is_permanent(id) and not machine.is_gone {
-      expect machine.is_serving and machine.version == world.goal(id)
+// Every member is in service on the version that it should have, and no temporary one is left.
+fn World.check_all_on_goal(self) {
+  for id, machine in @machines {
+    if @is_permanent(id) and not machine.is_gone {
+      expect machine.is_serving and machine.version == @goal(id)
     } else {
       expect machine.is_gone
     }
