@@ -2,14 +2,11 @@
 // in NOTES.md. The world keeps its own books, from what it says and hears through the public calls.
 
 import random
-import rollout { Action, Blocker, Decision, Failure, Group, Health, Member, Outcome, Plan, Policy }
-import rollout { ExtendError, JoinError, NotFound, RemoveError }
-import rollout { Progress, Response, Rollout, Shortage, Step, StepId, Temporary, Timeouts }
-import ./world/books { Books, soak, target }
-import ./world/machine { Machine, Report }
-
-// No two kinds of step have the same timeout, so a mix-up shows.
-const timeouts = Timeouts { drain: 50m, update: 70m, verify: 40m, add: 60m, retire: 30m }
+import rollout { Decision, ExtendError, Group, Health, JoinError, Member, NotFound, Outcome, Plan }
+import rollout { Policy, RemoveError, Response, Rollout, Step, StepId, Temporary }
+import ./world/books { Books, soak, target, timeouts }
+import ./world/checks
+import ./world/machine { Report }
 
 type World { rng: random.Rng, change: Rollout<Int, Int>, books: Books }
 
@@ -46,12 +43,12 @@ fn World.new(seed: u64) -> World {
 }
 
 fn World.decide(edit self) -> Decision<Int, Int> {
-  if @books.is_paused { @compare_soak_with_resumed() }
+  if @books.is_paused { checks.compare_soak_with_resumed(@books, @change) }
   @books.list_timeouts()
   @books.expire_reports()
   @books.follow_soak()
   if @books.soak_ends is some(end) and end <= @books.now {
-    @check_nobody_was_silent(end - soak, end)
+    checks.check_nobody_was_silent(@books, end - soak, end)
     @books.end_soak()
   }
 
@@ -59,9 +56,9 @@ fn World.decide(edit self) -> Decision<Int, Int> {
   decision = @change.next(@books.now)
   expect decision.steps.is_empty() or not @books.is_paused
   for step in decision.steps { @begin(step) }
-  @check_status()
+  checks.check_status(@books, @change)
   expect @change.in_flight() == @books.running
-  @check_decision(decision)
+  checks.check_decision(@books, decision)
 
   // Asking again changes nothing, so it doesn't matter how often the caller asks.
   var again = copy @change
@@ -69,274 +66,11 @@ fn World.decide(edit self) -> Decision<Int, Int> {
   decision
 }
 
-// Checks a decision, once its steps are in the books.
-fn World.check_decision(self, decision: Decision<Int, Int>) {
-  expect soak_end(decision.blockers) == @books.soak_ends
-  expect decision.wake_at == @next_alarm()
-  @check_blockers(decision.blockers)
-  if not @books.is_paused { @check_nothing_is_held_back() }
-  if decision.blockers.all(is_limit) { @check_nobody_could_be_changed() }
-  expect decision.progress is not :under_way or not decision.blockers.is_empty()
-  if decision.progress is not :under_way { @check_ending(decision.progress) }
-}
-
-// Each reason that's given is true, and no step or report that's awaited is left out.
-fn World.check_blockers(self, blockers: [Blocker<Int>]) {
-  var awaited: List<Blocker<Int>> = if @books.is_paused { [:paused] } else { [] }
-  for step in @books.running {
-    is_overdue = @books.timed_out.has(step.id)
-    awaited.push(if is_overdue { :overdue(step.id) } else { :awaiting_result(step.id) })
-  }
-
-  for id, machine in @books.machines {
-    if @books.is_permanent(id) {
-      if @books.serves_goal(id) and not @books.is_settled(id) {
-        awaited.push(:awaiting_report(machine.name))
-      }
-    } else if not machine.is_gone and not machine.is_busy and @books.health_of(machine) is none {
-      awaited.push(:awaiting_temporary_report(Temporary(machine.name)))
-    }
-  }
-
-  expect awaited.all(blocker => blockers.has(blocker))
-  for blocker in blockers {
-    match blocker {
-      :cannot_drain(name, shortage) => {
-        id = @books.member_named(name)
-        expect @books.is_waiting(id) and @books.machines[id].domain == @books.visiting
-        @check_shortage(id, shortage)
-      }
-      :cannot_retire(temporary, shortage) =>
-        @check_shortage(@books.machine_of(:retire(temporary)), shortage)
-      :surge_limit(name) => expect @books.is_waiting(@books.member_named(name))
-        and not @books.can_spare(@books.member_named(name))
-      :at_once_limit => expect not @books.has_free_place()
-      :soaking(domain, _) => expect @books.last_changed_domain == domain
-      else => expect awaited.has(blocker)
-    }
-  }
-}
-
-fn World.check_shortage(self, id: Int, shortage: Shortage<Int>) {
-  number = shortage.group.to_int() else panic("a group is named by its number")
-  group = @books.plan.groups[number]
-  machine = @books.machines[id]
-  expect machine.groups.has(number) and not machine.is_busy and not @books.can_spare(id)
-  expect shortage.available - Int(@books.is_available(machine)) < group.required
-  expect shortage.required == group.required and shortage.available == @books.healthy_in(number)
-  missing = @books.members_of(number).filter(it => not @books.is_available(@books.machines[it]))
-  expect shortage.unavailable == missing.map(it => @books.machines[it].name)
-}
-
-// A rollout that did nothing would be safe. So while a domain is being changed, each of its members
-// goes ahead as soon as it may.
-fn World.check_nothing_is_held_back(self) {
-  for id in @books.members_in(@books.visiting) {
-    machine = @books.machines[id]
-    if machine.is_busy or @books.is_left_alone(id) { continue }
-    if machine.is_drained {
-      expect not @books.has_place(id) and not @books.has_free_place()
-    }
-
-    if @books.is_waiting(id) {
-      expect not (@books.can_spare(id) and @books.has_free_place())
-    }
-  }
-}
-
-// Whether the reason for waiting is a limit of the user's, which no result, report or time is owed
-// for.
-fn is_limit(blocker: Blocker<Int>) -> Bool {
-  blocker is :cannot_drain(_, _) | :cannot_retire(_, _) | :surge_limit(_) | :at_once_limit
-}
-
-// A rollout only comes to rest if those limits hold back every member that's due, in any domain.
-fn World.check_nobody_could_be_changed(self) {
-  for id in @books.members() {
-    if not @books.is_due(id) { continue }
-    machine = @books.machines[id]
-    expect not machine.is_drained and @books.health_of(machine) != :unhealthy
-    expect machine.groups.any(group => {
-      others =
-        @books.members_of(group).count(it => it != id and @books.is_available(@books.machines[it]))
-      helpers = @books.machines.count(
-        it => it.domain is none and it.groups.has(group) and @books.is_available(it)
-      )
-      others + helpers + @books.surge_room() < @books.plan.groups[group].required
-    })
-  }
-}
-
-// A rollout ends only when nothing is left to do, and names each member that it has left behind.
-fn World.check_ending(self, progress: Progress<Int>) {
-  expect @books.running.is_empty() and @books.temporaries().is_empty()
-  expect not @books.machines.any(it => it.is_unsoaked)
-  var left_behind = List<Int>()
-  for id in @books.members() {
-    machine = @books.machines[id]
-    expect @books.is_settled(id)
-    has_recovered = @books.serves_goal(id) and @books.is_available(machine)
-    would_need_step = machine.is_set_aside and not @books.serves_goal(id)
-    if (machine.has_failed and not has_recovered) or would_need_step {
-      left_behind.push(machine.name)
-    }
-
-    if progress is :updated | :rolled_back { expect machine.version == @books.goal(id) }
-  }
-
-  complete: Progress<Int> = if @books.is_rolling_back { :rolled_back } else { :updated }
-  expect progress == if left_behind.is_empty() { complete } else { :incomplete(left_behind) }
-}
-
-fn World.check_status(self) {
-  expect @change.failures == @books.failures and @change.temporaries() == @books.temporaries()
-  aside = @books.machines.filter_map(it => if it.is_set_aside { it.name } else { none })
-  expect @change.members_set_aside() == aside
-  expect @change.is_paused == @books.is_paused
-    and @change.is_rolling_back() == @books.is_rolling_back
-}
-
-// Returns the first deadline, end of a soak or time to probe that's still to come.
-fn World.next_alarm(self) -> Moment? {
-  var times = @books.running.map(step => step.deadline)
-  if @books.soak_ends is some(end) { times.push(end) }
-  if @books.soak_ends is not none and @books.plan.policy.max_report_age is some(age) {
-    times.push(@books.now + age / 2)
-  }
-
-  times.sorted().first_where(time => time > @books.now)
-}
-
-// A pause makes no difference to when the soak ends, or to whose ill health would be a failure.
-fn World.compare_soak_with_resumed(self) {
-  var paused = copy @change, resumed = copy @change
-  resumed.resume()
-  expect soak_end(paused.next(@books.now).blockers) == soak_end(resumed.next(@books.now).blockers)
-  for id in @books.members() { expect @would_fail(paused, id) == @would_fail(resumed, id) }
-}
-
-fn World.would_fail(self, change: Rollout<Int, Int>, id: Int) -> Bool {
-  var trial = copy change
-  trial.report(@books.machines[id].name, :unhealthy, @books.now, @books.now)
-  trial.failures.size > change.failures.size
-}
-
-fn soak_end(blockers: [Blocker<Int>]) -> Moment? {
-  for blocker in blockers {
-    if blocker is :soaking(_, until) { return until }
-  }
-
-  none
-}
-
-// No stretch of a soak that's longer than the report age passes without news of a changed member.
-fn World.check_nobody_was_silent(self, start: Moment, end: Moment) {
-  age = @books.plan.policy.max_report_age else return
-  for id, machine in @books.machines {
-    if not @books.is_watched(id) { continue }
-    dates = machine.reports.map(report => report.date).filter(date => start < date < end)
-    times = (dates + [start, end]).sorted()
-    for at in 1..times.size { expect times[at] - times[at - 1] <= age }
-  }
-}
-
-fn time_allowed(action: Action<Int, Int>) -> Duration {
-  match action {
-    :drain(_) => timeouts.drain
-    :update(_, _) => timeouts.update
-    :verify(_, _) => timeouts.verify
-    :add(_, _, _) => timeouts.add
-    :retire(_) => timeouts.retire
-  }
-}
-
 fn World.begin(edit self, step: Step<Int, Int>) {
-  @check_step(step)
+  checks.check_step(@books, step)
   before = @books.healthy_counts()
   @books.note_step(step)
-  @check_limits(step, before)
-}
-
-// Checks a new step, before it's in the books.
-fn World.check_step(self, step: Step<Int, Int>) {
-  expect step.deadline == @books.now + time_allowed(step.action)
-  id = @books.machine_of(step.action)
-  match step.action {
-    :add(temporary, like, version) => {
-      expect id == @books.machines.size
-        and version == @books.machines[@books.member_named(like)].original
-      expect Int(temporary) == @books.machines.count(it => it.domain is none)
-      return
-    }
-    :update(_, version) | :verify(_, version) => {
-      expect @books.machines[id].is_drained and version == @books.goal(id)
-      expect step.action is :update(_, _) or @books.machines[id].version == version
-    }
-    :drain(_) | :retire(_) => @check_rests_on_recent_reports(id)
-  }
-
-  expect not @books.machines[id].is_busy and not @books.machines[id].is_gone
-  if @books.machines[id].domain is some(domain) {
-    @check_domain_has_its_turn(domain)
-    @check_member_may_go_ahead(id, step.action)
-  }
-}
-
-fn World.check_domain_has_its_turn(self, domain: Text) {
-  expect @books.visiting == domain
-  if @books.last_changed_domain is some(previous) and previous != domain {
-    expect @books.members().all(id => not @books.machines[id].is_busy)
-    expect @books.now + @books.time_lost - @books.changed_at >= soak
-    expect not @books.machines.any(it => it.is_unsoaked)
-  }
-}
-
-fn World.check_member_may_go_ahead(self, id: Int, action: Action<Int, Int>) {
-  machine = @books.machines[id]
-  expect not machine.has_failed and not machine.is_set_aside
-  expect machine.first_version != target or @books.goal(id) != target
-  expect action is not :drain(_) or @books.is_waiting(id)
-  if @books.plan.policy.max_at_once is some(limit) {
-    expect @books.members().count(it => @books.machines[it].is_busy) < limit
-  }
-
-  expect @books.has_place(id) or @books.has_free_place()
-}
-
-// Checks the groups and the surge limit once the step is in flight. `before` has the groups' counts
-// from just before it.
-fn World.check_limits(self, step: Step<Int, Int>, before: [Int]) {
-  for number, group in @books.plan.groups {
-    expect @books.healthy_in(number) >= min(group.required, before[number])
-  }
-
-  // A member without a current report may be serving, so its groups need enough without it.
-  machine = @books.machines[@books.machine_of(step.action)]
-  if step.action is :drain(_) | :retire(_) and @books.health_of(machine) != :unhealthy {
-    for group in machine.groups {
-      expect @books.healthy_in(group) >= @books.plan.groups[group].required
-    }
-  }
-
-  expect @books.temporaries().size <= @books.plan.policy.surge
-}
-
-// Whatever the clock has done, there are reports from about now to justify taking the machine out.
-fn World.check_rests_on_recent_reports(self, id: Int) {
-  if @was_recently(@books.machines[id], :unhealthy) { return }
-  for group in @books.machines[id].groups {
-    var others = 0
-    for other, machine in @books.machines {
-      is_working = machine.groups.has(group) and machine.is_serving and not machine.is_busy
-      if other != id and is_working and @was_recently(machine, :healthy) { others += 1 }
-    }
-
-    expect others >= @books.plan.groups[group].required
-  }
-}
-
-fn World.was_recently(self, machine: Machine, health: Health) -> Bool {
-  machine.reports.any(report => report.health == health and @books.is_recent(report.date))
+  checks.check_limits(@books, step, before)
 }
 
 // Gives the result of the step that's at that place among those running.
@@ -345,7 +79,7 @@ fn World.finish(edit self, at: Int, outcome: Outcome) {
   id = @books.running[at].id
   @books.note_result(at, outcome)
   @change.record(id, outcome, @books.now)
-  @check_status()
+  checks.check_status(@books, @change)
 }
 
 fn World.report(edit self, id: Int, health: Health, delay: Duration = 0s) {
@@ -360,7 +94,7 @@ fn World.report(edit self, id: Int, health: Health, delay: Duration = 0s) {
     @change.report_temporary(Temporary(name), health, dated, @books.now)
   }
 
-  @check_status()
+  checks.check_status(@books, @change)
 }
 
 fn World.repeat_result(edit self, id: StepId, outcome: Outcome) {
@@ -489,7 +223,7 @@ fn World.change_fleet(edit self) {
     else => @join_at_random(name)
   }
 
-  @check_status()
+  checks.check_status(@books, @change)
 }
 
 // Brings everyone back, and gives each group a member to spare if there's no surge.
@@ -535,25 +269,8 @@ fn World.random_event(edit self, odds: Int) {
     else => if is_bad { @roll_back() }
   }
 
-  @check_no_failure_is_early(@change.failures[failure_count..], unlisted)
-  @check_status()
-}
-
-// Whatever the call was, none of the failures that it added is ahead of a timeout that was due
-// first.
-fn World.check_no_failure_is_early(self, added: [Failure<Int, Int>], unlisted: [Step<Int, Int>]) {
-  for at, failure in added {
-    own = unlisted.first_where(step => failure == :timed_out(step.action))
-    for step in unlisted {
-      was_due = if own is some(late) {
-        (step.deadline, step.id) < (late.deadline, late.id)
-      } else {
-        step.deadline <= @books.now
-      }
-
-      if was_due { expect added[..at].has(:timed_out(step.action)) }
-    }
-  }
+  checks.check_no_failure_is_early(@books, @change.failures[failure_count..], unlisted)
+  checks.check_status(@books, @change)
 }
 
 // Has the rollout get as far as it can while some members are dead, and the rest are all reported
@@ -570,7 +287,7 @@ fn World.carry_on_with_losses(edit self) {
     }
 
     @set_paused(false)
-    if @decide().blockers.all(is_limit) { return }
+    if @decide().blockers.all(checks.is_limit) { return }
   }
 }
 
@@ -606,18 +323,7 @@ fn run_fleet(seed: u64, has_turnover: Bool = false, has_losses: Bool = false) {
   if has_losses { world.carry_on_with_losses() }
   if has_turnover { world.restore_fleet() }
   world.recover()
-  world.check_all_on_goal()
-}
-
-// Every member is in service on the version that it should have, and no temporary one is left.
-fn World.check_all_on_goal(self) {
-  for id, machine in @books.machines {
-    if @books.is_permanent(id) and not machine.is_gone {
-      expect machine.is_serving and machine.version == @books.goal(id)
-    } else {
-      expect machine.is_gone
-    }
-  }
+  checks.check_all_on_goal(world.books)
 }
 
 test "the rules hold whatever fails, and the rollout ends once the failures do" (seed: u64) {

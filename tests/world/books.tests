@@ -2,11 +2,14 @@
 // and the steps that come back, and shares no code with the rollout, so that one slip can't change
 // both.
 
-import rollout { Action, Failure, Health, Member, Outcome, Plan, Step, StepId, Temporary }
+import rollout { Action, Failure, Health, Member, Outcome, Plan, Step, StepId, Temporary, Timeouts }
 import ./machine { Machine, Report }
 
 pub const target = 9
 pub const soak = 10m
+
+// No two kinds of step have the same timeout, so a mix-up shows.
+pub const timeouts = Timeouts { drain: 50m, update: 70m, verify: 40m, add: 60m, retire: 30m }
 
 pub data Books {
   plan: Plan<Int, Int>,
