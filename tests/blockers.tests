@@ -1,45 +1,47 @@
 import rollout { Policy, Shortage }
 import ./helpers { Bench, group, plan }
 
-// Decides, and returns the blockers in words.
-fn why(edit bench: Bench) -> List<Text> {
-  _ = bench.next()
-  bench.decision.blockers.map(blocker => "{blocker}")
-}
-
 test "a group with no room is named once, with the members that it's missing" {
   var bench = Bench.new(plan("a1 a2 b1", [group("a1 a2 b1", 2), group("a1 a2", 1)]))
   bench.report("b1", :unhealthy)
-  expect why(edit bench) == ["can't drain a1: a1 a2 b1 needs 2 and has 2, without b1"]
+  _ = bench.next()
+  expect bench.why() == ["can't drain a1: a1 a2 b1 needs 2 and has 2, without b1"]
   shortage = Shortage<Text> { group: "a1 a2 b1", required: 2, available: 2, unavailable: ["b1"] }
   expect bench.decision.blockers == [:cannot_drain("a1", shortage)]
 }
 
 test "each wait on the way through a domain is explained" {
   var bench = Bench.new(plan("a1", policy: Policy { tolerated_failures: 1 }))
-  expect why(edit bench) == ["waiting for the result of step 0"]
+  _ = bench.next()
+  expect bench.why() == ["waiting for the result of step 0"]
   bench.now += 1h
   bench.change.pause()
-  expect why(edit bench) == ["paused", "step 0 has timed out, and needs a result"]
+  _ = bench.next()
+  expect bench.why() == ["paused", "step 0 has timed out, and needs a result"]
   bench.change.resume()
   while bench.next() != "verify a1 2" { bench.finish_all() }
   bench.finish("verify a1 2")
-  expect why(edit bench) == ["waiting for a report on a1"]
+  _ = bench.next()
+  expect bench.why() == ["waiting for a report on a1"]
   bench.report("a1", :healthy)
-  expect why(edit bench) == ["soaking a until {bench.now + 5m}"]
+  _ = bench.next()
+  expect bench.why() == ["soaking a until {bench.now + 5m}"]
   bench.now += 5m
-  expect why(edit bench).is_empty()
+  _ = bench.next()
+  expect bench.why().is_empty()
 }
 
 test "the limit on members at once is explained" {
   var bench = Bench.new(plan("a1 a2", policy: Policy { max_at_once: 1 }))
-  expect why(edit bench)[1] == "as many members are changing as the policy allows"
+  _ = bench.next()
+  expect bench.why()[1] == "as many members are changing as the policy allows"
 }
 
 test "the surge limit is explained" {
   var bench = Bench.new(plan("a1 b1", [group("a1 b1", 2)], Policy { surge: 1 }))
   bench.report("b1", :unhealthy)
-  expect why(edit bench) == [
+  _ = bench.next()
+  expect bench.why() == [
     "can't drain a1: a1 b1 needs 2 and has 1, without b1",
     "a1 needs more temporary members than the surge limit has left",
   ]
@@ -49,11 +51,13 @@ test "a temporary member that's silent, or still needed, is explained" {
   var bench = Bench.new(plan("a1", [group("a1", 1)], Policy { surge: 1 }))
   _ = bench.next()
   bench.finish("add 0 like a1 1")
-  expect why(edit bench)
+  _ = bench.next()
+  expect bench.why()
     == ["can't drain a1: a1 needs 1 and has 1", "waiting for a report on temporary 0"]
 
   bench.report_temporary(0, :healthy)
-  expect why(edit bench)[1] == "can't retire temporary 0: a1 needs 1 and has 1, without a1"
+  _ = bench.next()
+  expect bench.why()[1] == "can't retire temporary 0: a1 needs 1 and has 1, without a1"
 }
 
 test "a group that holds back several temporary members is named once" {

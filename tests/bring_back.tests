@@ -1,79 +1,78 @@
 import rollout { Policy, StepId }
-import ./helpers { Bench, at, group, plan }
-import ./operator { Operator, changed }
+import ./helpers { Bench, at, changed, group, plan, three_sites }
 
 test "a member that comes back after the end puts the rollout under way again" {
-  var operator = Operator.new()
-  operator.health["c"] = :unhealthy
-  operator.change.set_aside("c")
-  _ = operator.run_to(2000)
-  operator.health["c"] = :healthy
-  operator.change.bring_back("c")
-  expect operator.end_at(2600) == changed("c", 2000) and operator.decision.progress == :updated
-  expect operator.change.members_set_aside().is_empty()
+  var bench = Bench.new(three_sites())
+  bench.health["c"] = :unhealthy
+  bench.change.set_aside("c")
+  _ = bench.run_to(2000)
+  bench.health["c"] = :healthy
+  bench.change.bring_back("c")
+  expect bench.end_at(2600) == changed("c", 2000) and bench.decision.progress == :updated
+  expect bench.change.members_set_aside().is_empty()
 }
 
 test "one that was set aside before its soak is changed afresh" {
-  var operator = Operator.new()
-  operator.health.swap_remove("a")
-  expect operator.run_to(100) == changed("a", 0)
-  expect operator.decision.blockers == [:awaiting_report("a")]
-  operator.change.set_aside("a")
-  expect operator.run_to(130).is_empty()
-  expect operator.decision.blockers == [:soaking("east", at(700))]
+  var bench = Bench.unreported(three_sites())
+  bench.health.swap_remove("a")
+  expect bench.run_to(100) == changed("a", 0)
+  expect bench.decision.blockers == [:awaiting_report("a")]
+  bench.change.set_aside("a")
+  expect bench.run_to(130).is_empty()
+  expect bench.decision.blockers == [:soaking("east", at(700))]
 
-  operator.health["a"] = :unhealthy
-  expect operator.end_at(1900) == changed("b", 700) + changed("c", 1300)
-  expect operator.decision.progress == :incomplete(["a"]) and operator.change.failures.is_empty()
+  bench.health["a"] = :unhealthy
+  expect bench.end_at(1900) == changed("b", 700) + changed("c", 1300)
+  expect bench.decision.progress == :incomplete(["a"]) and bench.change.failures.is_empty()
 
-  operator.change.report("a", :healthy, at(1900), at(1900))
-  operator.health["a"] = :healthy
-  operator.change.bring_back("a")
-  expect operator.end_at(2500) == changed("a", 1900) and operator.decision.progress == :updated
+  bench.change.report("a", :healthy, at(1900), at(1900))
+  bench.health["a"] = :healthy
+  bench.change.bring_back("a")
+  expect bench.end_at(2500) == changed("a", 1900) and bench.decision.progress == :updated
 }
 
 test "one that was left drained carries on once the current domain has soaked" {
-  var operator = Operator.new()
-  expect operator.ask() == ["0: drain a"]
-  operator.change.set_aside("a")
-  operator.now = at(10)
-  operator.change.record(StepId(0), :succeeded, at(10))
-  expect operator.run_to(620) == changed("b", 610)
-  operator.change.bring_back("a")
-  expect operator.end_at(2410) == ["1210: update a 2", "1210: verify a 2"] + changed("c", 1810)
+  var bench = Bench.new(three_sites())
+  expect bench.ask() == "drain a"
+  bench.change.set_aside("a")
+  bench.now = at(10)
+  bench.change.record(StepId(0), :succeeded, at(10))
+  expect bench.run_to(620) == changed("b", 610)
+  bench.change.bring_back("a")
+  expect bench.end_at(2410) == ["1210: update a 2", "1210: verify a 2"] + changed("c", 1810)
 }
 
 test "neither a rollback nor a retry brings a member back" {
-  var operator = Operator.new()
-  _ = operator.run_to(700)
-  operator.change.set_aside("a")
-  operator.change.roll_back()
-  expect operator.end_at(1300) == changed("b", 700, 1)
-  expect operator.decision.progress == :incomplete(["a"])
-  operator.change.retry("a")
-  expect operator.run_to(1400).is_empty() and operator.decision.progress == :incomplete(["a"])
-  operator.change.bring_back("a")
-  expect operator.end_at(2000) == changed("a", 1400, 1)
-  expect operator.decision.progress == :rolled_back
+  var bench = Bench.new(three_sites())
+  _ = bench.run_to(700)
+  bench.change.set_aside("a")
+  bench.change.roll_back()
+  expect bench.end_at(1300) == changed("b", 700, 1)
+  expect bench.decision.progress == :incomplete(["a"])
+  bench.change.retry("a")
+  expect bench.run_to(1400).is_empty() and bench.decision.progress == :incomplete(["a"])
+  bench.change.bring_back("a")
+  expect bench.end_at(2000) == changed("a", 1400, 1)
+  expect bench.decision.progress == :rolled_back
 }
 
 test "one that had soaked, or whose turn is still to come, disturbs nothing" {
-  var operator = Operator.new()
-  _ = operator.run_to(700)
+  var bench = Bench.new(three_sites())
+  _ = bench.run_to(700)
   member = each("a", "c")
-  operator.change.set_aside(member)
-  expect operator.run_to(800).is_empty()
-  operator.change.bring_back(member)
-  expect operator.end_at(1800) == changed("c", 1200) and operator.decision.progress == :updated
+  bench.change.set_aside(member)
+  expect bench.run_to(800).is_empty()
+  bench.change.bring_back(member)
+  expect bench.end_at(1800) == changed("c", 1200) and bench.decision.progress == :updated
 }
 
 test "one in the current domain is changed there, and the soak starts again" {
-  var operator = Operator.new()
-  _ = operator.run_to(100)
-  operator.change.set_aside("a")
-  expect operator.run_to(200).is_empty()
-  operator.change.bring_back("a")
-  expect operator.end_at(2000) == changed("a", 200) + changed("b", 800) + changed("c", 1400)
+  var bench = Bench.new(three_sites())
+  _ = bench.run_to(100)
+  bench.change.set_aside("a")
+  expect bench.run_to(200).is_empty()
+  bench.change.bring_back("a")
+  expect bench.end_at(2000) == changed("a", 200) + changed("b", 800) + changed("c", 1400)
 }
 
 test "an update that was in flight is done again, whenever its result comes" {
@@ -128,7 +127,7 @@ test "in a rollback, one waits for its domain's turn in the reverse order" {
   bench.change.roll_back()
   bench.run_until_quiet()
   bench.change.bring_back("a1")
-  expect bench.run().filter(round => round.starts_with("drain")) == ["drain b1", "drain a1"]
+  expect bench.drains() == ["drain b1", "drain a1"]
 }
 
 test "bringing back a stranger, or a member that isn't set aside, changes nothing" {

@@ -25,6 +25,7 @@ test "hour-old ill health doesn't make a member free to drain when the clock sli
 
 test "ill health from during an update doesn't start a rollback when the clock slips back" {
   var bench = Bench.new(plan("a1"))
+  bench.now = at(1)  // So the update is still on time at 3600.
   while bench.next() != "update a1 2" { bench.finish_all() }
   bench.now = at(3600)
   bench.run_until_quiet()
@@ -46,7 +47,7 @@ test "after the clock is set back, a report in doubt restarts the soak, and the 
 
 // The group can spare a only while b counts, and b has just been reported healthy at 3600.
 fn before_set_back(policy: Policy = Policy { max_report_age: 1m }) -> Bench {
-  var bench = Bench { change: Rollout.new(plan("a b", [group("a b", 1)], policy)) }
+  var bench = Bench.unreported(plan("a b", [group("a b", 1)], policy))
   bench.probe("b", 3600)
   bench
 }
@@ -56,8 +57,7 @@ test "a report that's dated too far ahead expires, and stays so until the member
   for second in [1800, 3600] {
     bench.probe("a", second)
     expect bench.next() == ""
-    expect bench.decision.blockers.map(blocker => "{blocker}")
-      == ["can't drain a: a b needs 1 and has 1, without b"]
+    expect bench.why() == ["can't drain a: a b needs 1 and has 1, without b"]
   }
 
   bench.probe("b", 3600)
@@ -87,6 +87,7 @@ test "ill health that's dated too far ahead doesn't make a member free to drain"
 
 test "a temporary member's report expires when it's dated too far ahead" {
   var bench = Bench.new(plan("a", [group("a", 1)], Policy { surge: 1, max_report_age: 1m }))
+  bench.now = at(1)  // So the add is still on time at 3600.
   expect bench.next() == "add 0 like a 1"
   bench.now = at(3600)
   bench.finish_all()
@@ -134,6 +135,7 @@ test "an old report neither cuts short nor renews the one on file when the clock
 
 test "an old report doesn't renew a temporary member's either" {
   var bench = Bench.new(plan("a", [group("a", 1)], Policy { surge: 1, max_report_age: 1m }))
+  bench.now = at(1)  // So the add is still on time at 3600.
   _ = bench.next()
   bench.now = at(3600)
   bench.finish_all()
@@ -159,7 +161,7 @@ test "after the clock is set back, a gap in a soak is measured from a delayed re
 
 // Both are reported healthy at 100. The clock then slips back, as a report on b shows at 98.
 fn after_agreeing_report(policy: Policy = Policy {}) -> Bench {
-  var bench = Bench { change: Rollout.new(plan("a b", [group("a b", 1)], policy)) }
+  var bench = Bench.unreported(plan("a b", [group("a b", 1)], policy))
   bench.probe("a b", 100)
   bench.change.report("b", :healthy, at(96), at(98))
   bench
@@ -170,8 +172,7 @@ test "after the clock slips back, a report that agrees doesn't hide ill health" 
   bench.now = at(each(98, 101))
   bench.change.report("b", :unhealthy, at(97), bench.now)
   expect bench.next() == ""
-  expect bench.decision.blockers.map(blocker => "{blocker}")
-    == ["can't drain a: a b needs 1 and has 1, without b"]
+  expect bench.why() == ["can't drain a: a b needs 1 and has 1, without b"]
 
   bench.probe("b", 102)
   expect bench.next() == "drain a"
@@ -213,6 +214,5 @@ test "a set-back goes unseen for a member if the clock catches up before its nex
 
   // The report on a is taken for an old one, so a still counts.
   expect bench.next() == ""
-  expect bench.decision.blockers.map(blocker => "{blocker}")
-    == ["can't drain a: a b needs 1 and has 1, without b"]
+  expect bench.why() == ["can't drain a: a b needs 1 and has 1, without b"]
 }

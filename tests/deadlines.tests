@@ -1,61 +1,37 @@
-import rollout { ExtendError, Group, Health, Member, NotFound, Outcome, Plan, Policy }
-import rollout { Rollout, StepId }
-import ./helpers { Bench, at, group, names, plan }
-import ./operator { Operator }
+import rollout { ExtendError, NotFound, Outcome, Policy, StepId }
+import ./helpers { Bench, at, group, plan }
 
-// A rollout of a and b, where a is in the east. Every timeout is 3600 seconds.
-fn pair(domain_of_b: Text = "west", required: Size = 1, surge: Size = 0) -> Operator {
-  plan = Plan<Text, Int> {
-    members: [
-      Member { id: "a", domain: "east", version: 1 },
-      Member { id: "b", domain: domain_of_b, version: 1 },
-    ],
-    groups: [Group { name: "all", members: names("a b"), required }],
-    target: 2,
-    policy: Policy { soak: 600s, surge },
-  }
-
-  Operator { change: Rollout.new(plan), health: Map.of(names("a b"), id => (id, Health.healthy)) }
+// Step 0 is a's drain, which has just been issued and has an hour.
+fn draining(policy: Policy = Policy { soak: 10m }) -> Bench {
+  var bench = Bench.new(plan("a b", [group("a b", 1)], policy))
+  expect bench.next() == "drain a" and deadlines(bench) == [at(3600)]
+  bench
 }
 
-// Step 0 is a's drain.
-fn draining() -> Operator {
-  var operator = pair()
-  expect operator.ask() == ["0: drain a"] and deadlines(operator) == [at(3600)]
-  operator
-}
-
-fn deadlines(operator: Operator) -> List<Moment> {
-  operator.change.in_flight().map(step => step.deadline)
-}
-
-fn ask_at(edit operator: Operator, second: Int) -> List<Text> {
-  operator.now = at(second)
-  operator.ask()
-}
+fn deadlines(bench: Bench) -> List<Moment> { bench.change.in_flight().map(step => step.deadline) }
 
 // Has the step succeed at that second, and then asks.
-fn succeed_at(edit operator: Operator, step: Int, second: Int) -> List<Text> {
-  operator.change.record(StepId(step), :succeeded, at(second))
-  ask_at(edit operator, second)
+fn succeed_at(edit bench: Bench, step: Int, second: Int) -> Text {
+  bench.change.record(StepId(step), :succeeded, at(second))
+  bench.ask_at(second)
 }
 
 test "a step that's given more time may pass its old deadline, and the next gets the usual time" {
-  var operator = draining()
-  expect operator.change.extend_deadline(StepId(0), at(3000), 1800s) == at(4800)
-  expect deadlines(operator) == [at(4800)]
-  expect ask_at(edit operator, 3600) == [] and operator.decision.wake_at == at(4800)
-  expect operator.change.failures == []
-  expect succeed_at(edit operator, 0, 4200) == ["4200: update a 2"]
-  expect deadlines(operator) == [at(7800)] and operator.change.failures == []
+  var bench = draining()
+  expect bench.change.extend_deadline(StepId(0), at(3000), 1800s) == at(4800)
+  expect deadlines(bench) == [at(4800)]
+  expect bench.ask_at(3600) == "" and bench.decision.wake_at == at(4800)
+  expect bench.change.failures == []
+  expect succeed_at(edit bench, 0, 4200) == "update a 2"
+  expect deadlines(bench) == [at(7800)] and bench.change.failures == []
 }
 
 test "it times out at its new deadline" {
-  var operator = draining()
-  _ = operator.change.extend_deadline(StepId(0), at(3000), 1800s)
-  expect ask_at(edit operator, 4799) == [] and operator.change.failures == []
-  expect ask_at(edit operator, 4800) == []
-  expect operator.change.failures == [:timed_out(:drain("a"))] and operator.change.is_rolling_back()
+  var bench = draining()
+  _ = bench.change.extend_deadline(StepId(0), at(3000), 1800s)
+  expect bench.ask_at(4799) == "" and bench.change.failures == []
+  expect bench.ask_at(4800) == ""
+  expect bench.change.failures == [:timed_out(:drain("a"))] and bench.change.is_rolling_back()
 }
 
 test "the call may be repeated, and only ever moves the deadline later" {
@@ -68,49 +44,49 @@ test "the call may be repeated, and only ever moves the deadline later" {
 }
 
 test "another step in flight keeps its deadline" {
-  var operator = pair("east", required: 0)
-  expect operator.ask() == ["0: drain a", "0: drain b"]
-  _ = operator.change.extend_deadline(StepId(0), at(3000), 1800s)
-  expect ask_at(edit operator, 3000) == [] and operator.decision.wake_at == at(3600)
-  expect ask_at(edit operator, 3600) == [] and operator.decision.wake_at == at(4800)
-  expect operator.change.failures == [:timed_out(:drain("b"))]
+  var bench = Bench.new(plan("a:east b:east", [group("a b", 0)], Policy { soak: 10m }))
+  expect bench.ask() == "drain a, drain b"
+  _ = bench.change.extend_deadline(StepId(0), at(3000), 1800s)
+  expect bench.ask_at(3000) == "" and bench.decision.wake_at == at(3600)
+  expect bench.ask_at(3600) == "" and bench.decision.wake_at == at(4800)
+  expect bench.change.failures == [:timed_out(:drain("b"))]
 }
 
 test "it works in a pause, which goes on, and for a member that's set aside" {
-  var operator = draining()
-  operator.change.pause()
-  operator.change.set_aside("a")
-  expect operator.change.extend_deadline(StepId(0), at(3000), 1800s) == at(4800)
-  expect ask_at(edit operator, 4000) == [] and operator.change.is_paused
-  expect succeed_at(edit operator, 0, 4200) == [] and operator.change.failures == []
+  var bench = draining()
+  bench.change.pause()
+  bench.change.set_aside("a")
+  expect bench.change.extend_deadline(StepId(0), at(3000), 1800s) == at(4800)
+  expect bench.ask_at(4000) == "" and bench.change.is_paused
+  expect succeed_at(edit bench, 0, 4200) == "" and bench.change.failures == []
 }
 
 test "it works for a temporary member's add" {
-  var operator = pair(required: 2, surge: 1)
-  expect operator.ask() == ["0: add 0 like a 1"]
-  expect operator.change.extend_deadline(StepId(0), at(3000), 1800s) == at(4800)
-  expect succeed_at(edit operator, 0, 4200) == ["4200: drain a"]
-  expect deadlines(operator) == [at(7800)]
-  expect operator.change.failures == [] and not operator.change.is_paused
+  var bench = Bench.new(plan("a b", [group("a b", 2)], Policy { soak: 10m, surge: 1 }))
+  expect bench.ask() == "add 0 like a 1"
+  expect bench.change.extend_deadline(StepId(0), at(3000), 1800s) == at(4800)
+  expect succeed_at(edit bench, 0, 4200) == "drain a"
+  expect deadlines(bench) == [at(7800)]
+  expect bench.change.failures == [] and not bench.change.is_paused
 }
 
 test "it's refused for a step that has its result, or was never issued" {
-  var operator = draining()
-  expect succeed_at(edit operator, 0, 60) == ["60: update a 2"]
-  before = operator.change
-  expect operator.change.extend_deadline(StepId(0), at(70), 9000s) fails ExtendError.has_result
-  expect operator.change.extend_deadline(StepId(each(99, 2, -1)), at(70), 9000s) fails NotFound.step
-  expect deadlines(operator) == [at(3660)] and operator.change == before
+  var bench = draining()
+  expect succeed_at(edit bench, 0, 60) == "update a 2"
+  before = bench.change
+  expect bench.change.extend_deadline(StepId(0), at(70), 9000s) fails ExtendError.has_result
+  expect bench.change.extend_deadline(StepId(each(99, 2, -1)), at(70), 9000s) fails NotFound.step
+  expect deadlines(bench) == [at(3660)] and bench.change == before
 }
 
 test "it works in a rollback" {
-  var operator = pair()
-  expect operator.run_to(100) == ["0: drain a", "0: update a 2", "0: verify a 2"]
-  operator.change.roll_back()
-  expect operator.ask() == ["100: drain a"] and deadlines(operator) == [at(3700)]
-  expect operator.change.extend_deadline(StepId(3), at(3500), 1000s) == at(4500)
-  expect succeed_at(edit operator, 3, 4400) == ["4400: update a 1"]
-  expect deadlines(operator) == [at(8000)] and operator.change.failures == []
+  var bench = Bench.new(plan("a b", [group("a b", 1)], Policy { soak: 10m }))
+  expect bench.run_to(100) == ["0: drain a", "0: update a 2", "0: verify a 2"]
+  bench.change.roll_back()
+  expect bench.ask() == "drain a" and deadlines(bench) == [at(3700)]
+  expect bench.change.extend_deadline(StepId(3), at(3500), 1000s) == at(4500)
+  expect succeed_at(edit bench, 3, 4400) == "update a 1"
+  expect deadlines(bench) == [at(8000)] and bench.change.failures == []
 }
 
 test "every kind of step can have more time, forward or back" {
@@ -133,27 +109,27 @@ test "every kind of step can have more time, forward or back" {
 }
 
 test "at or after the deadline it's refused, and the timeout counts once, asked about or not" {
-  var operator = draining()
+  var bench = draining()
   late = each(3600, 3601, 9000)
-  if each(false, true) { _ = ask_at(edit operator, late) }
-  before = operator.change
-  expect operator.change.extend_deadline(
+  if each(false, true) { _ = bench.ask_at(late) }
+  before = bench.change
+  expect bench.change.extend_deadline(
     StepId(0),
     at(late),
     each(0s, 1800s),
   ) fails ExtendError.timed_out(at(3600))
-  expect operator.change == before
-  operator.change.record(StepId(0), each(Outcome.all), at(late))
-  expect operator.change.failures == [:timed_out(:drain("a"))]
-  expect operator.change.extend_deadline(StepId(0), at(late), 1800s) fails ExtendError.has_result
+  expect bench.change == before
+  bench.change.record(StepId(0), each(Outcome.all), at(late))
+  expect bench.change.failures == [:timed_out(:drain("a"))]
+  expect bench.change.extend_deadline(StepId(0), at(late), 1800s) fails ExtendError.has_result
 }
 
 test "setting the clock back doesn't undo a timeout, or move a deadline earlier" {
-  var operator = draining()
-  _ = operator.change.extend_deadline(StepId(0), at(3000), 1800s)
-  expect operator.change.extend_deadline(StepId(0), at(-9000), 1800s) == at(4800)
-  _ = ask_at(edit operator, 4800)
-  expect operator.change.extend_deadline(StepId(0), at(3000), 9000s) fails ExtendError.timed_out(
+  var bench = draining()
+  _ = bench.change.extend_deadline(StepId(0), at(3000), 1800s)
+  expect bench.change.extend_deadline(StepId(0), at(-9000), 1800s) == at(4800)
+  _ = bench.ask_at(4800)
+  expect bench.change.extend_deadline(StepId(0), at(3000), 9000s) fails ExtendError.timed_out(
     at(4800)
   )
 }

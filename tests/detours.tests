@@ -98,7 +98,7 @@ test "the domain that was retried last is visited first, and each only once" {
   expect bench.run().is_empty()
 
   for member in ["a1", "b1", "a2"] { bench.change.retry(member) }
-  drains = bench.run().filter(round => round.starts_with("drain"))
+  drains = bench.drains()
   expect drains == ["drain a1, drain a2", "drain b1"] and bench.decision.progress == :updated
 }
 

@@ -1,81 +1,73 @@
 import rollout { JoinError, Member, Policy, RemoveError, Temporary }
-import ./helpers { Bench, at, group, plan }
-import ./operator { Operator, changed }
-
-fn drains(edit bench: Bench) -> List<Text> {
-  bench.run().filter(round => round.starts_with("drain"))
-}
+import ./helpers { Bench, at, changed, group, plan, three_sites }
 
 test "a dead member is replaced by one with the same id" {
-  var operator = Operator.new(required: 2)
-  operator.health["c"] = :unhealthy
-  expect operator.run_to(100).is_empty()
-  expect operator.why() == ["can't drain a: all needs 2 and has 2, without c"]
-  operator.remove("c")
-  expect operator.run_to(200).is_empty()
-    and operator.why() == ["can't drain a: all needs 2 and has 2"]
-  expect operator.change.remove("b") fails RemoveError.too_few_members("all")
-  expect operator.change.report("c", :healthy, at(200), at(200)) fails :member
+  var bench = Bench.new(three_sites(required: 2))
+  bench.health["c"] = :unhealthy
+  expect bench.run_to(100).is_empty()
+  expect bench.why() == ["can't drain a: all needs 2 and has 2, without c"]
+  bench.remove("c")
+  expect bench.run_to(200).is_empty() and bench.why() == ["can't drain a: all needs 2 and has 2"]
+  expect bench.change.remove("b") fails RemoveError.too_few_members("all")
+  expect bench.change.report("c", :healthy, at(200), at(200)) fails :member
 
   replacement = Member<Text, Int> { id: "c", domain: "north", version: 2 }
-  operator.change.join(replacement, ["all"], at(200), roll_back_to: 1)
-  operator.change.report("c", :healthy, at(199), at(200))
-  expect operator.ask().is_empty()
-  operator.health["c"] = :healthy
-  expect operator.end_at(1400) == changed("a", 200) + changed("b", 800)
-  expect operator.decision.progress == :updated
+  bench.change.join(replacement, ["all"], at(200), roll_back_to: 1)
+  bench.change.report("c", :healthy, at(199), at(200))
+  expect bench.ask().is_empty()
+  bench.health["c"] = :healthy
+  expect bench.end_at(1400) == changed("a", 200) + changed("b", 800)
+  expect bench.decision.progress == :updated
 
-  operator.change.roll_back()
-  expect operator.end_at(3200)
-    == changed("c", 1400, 1) + changed("b", 2000, 1) + changed("a", 2600, 1)
-  expect operator.decision.progress == :rolled_back
+  bench.change.roll_back()
+  expect bench.end_at(3200) == changed("c", 1400, 1) + changed("b", 2000, 1) + changed("a", 2600, 1)
+  expect bench.decision.progress == :rolled_back
 }
 
 test "members join a past, the current, a new and a later domain" {
-  var operator = Operator.new()
-  _ = operator.run_to(700)
-  var steps = List<Text>()
-  for (id, domain) in [("d", "east"), ("e", "west"), ("f", "south"), ("h", "north")] {
-    operator.join(id, domain)
-    steps.append(operator.ask())
+  var bench = Bench.new(three_sites())
+  _ = bench.run_to(700)
+  for member in ["d:east", "e:west", "f:south", "h:north"] {
+    bench.join(member, "all")
+    expect bench.ask() == if member == "e:west" { "drain e" } else { "" }
   }
 
   together = ["drain c", "drain h", "update c 2", "update h 2", "verify c 2", "verify h 2"]
-  expect steps + operator.end_at(3100)
-    == changed("e", 700)
+  expect bench.end_at(3100)
+    == ["700: update e 2", "700: verify e 2"]
       + changed("d", 1300)
       + together.map(step => "1900: {step}")
       + changed("f", 2500)
 
-  expect operator.decision.progress == :updated
+  expect bench.decision.progress == :updated
 }
 
 test "one that needs no change disturbs no soak" {
-  var operator = Operator.new()
-  _ = operator.run_to(700)
-  operator.join("d", "east")
-  operator.join("e", "west", version: 2)
-  operator.health["e"] = each(:healthy, :unhealthy)
-  expect operator.end_at(2400) == changed("d", 1200) + changed("c", 1800)
-  expect operator.decision.progress == :updated and operator.change.failures.is_empty()
+  var bench = Bench.new(three_sites())
+  _ = bench.run_to(700)
+  bench.join("d:east", "all")
+  bench.join("e:west", "all", version: 2)
+  bench.health["e"] = each(:healthy, :unhealthy)
+  expect bench.end_at(2400) == changed("d", 1200) + changed("c", 1800)
+  expect bench.decision.progress == :updated and bench.change.failures.is_empty()
 }
 
 test "a join after the end puts the rollout under way, unless it's refused, and ends no pause" {
-  var operator = Operator.new()
-  _ = operator.end_at(1800)
-  operator.change.pause()
-  _ = operator.run_to(2000)
-  before = operator.change
-  expect operator.join("b", "east") fails :id_in_use
+  var bench = Bench.new(three_sites())
+  _ = bench.end_at(1800)
+  bench.change.pause()
+  _ = bench.run_to(2000)
+  before = bench.change
+  expect bench.join("b:east", "all") fails :id_in_use
   newcomer = Member<Text, Int> { id: "d", domain: "east", version: 1 }
-  expect operator.change.join(newcomer, ["all", "none"], at(2000)) fails :unknown_group("none")
-  expect operator.change == before
+  expect bench.change.join(newcomer, ["all", "none"], at(2000)) fails :unknown_group("none")
+  expect bench.change == before
 
-  operator.join("d", "east")
-  expect operator.ask().is_empty() and operator.decision.progress == :under_way
-  expect operator.decision.blockers == [:paused]
-  operator.change.resume()
-  expect operator.end_at(2600) == changed("d", 2000) and operator.decision.progress == :updated
+  bench.join("d:east", "all")
+  expect bench.ask().is_empty() and bench.decision.progress == :under_way
+  expect bench.decision.blockers == [:paused]
+  bench.change.resume()
+  expect bench.end_at(2600) == changed("d", 2000) and bench.decision.progress == :updated
 }
 
 test "a refusal says why" {
@@ -91,7 +83,7 @@ test "one that needs no change leaves a paused rollout ended, even in a new doma
   expect bench.next() == "" and bench.decision.progress == :updated
   bench.join("b2")
   bench.change.resume()
-  expect drains(edit bench) == ["drain b2"]
+  expect bench.drains() == ["drain b2"]
 }
 
 test "new domains keep their order, even one that had nothing to change at first" {
@@ -101,14 +93,14 @@ test "new domains keep their order, even one that had nothing to change at first
   bench.join("c1", version: 2)
   bench.join("d1")
   bench.join("c2")
-  expect drains(edit bench) == ["drain b1", "drain c2", "drain d1"]
+  expect bench.drains() == ["drain b1", "drain c2", "drain d1"]
 }
 
 test "of the domains whose turn is past, the one that was joined last is visited first" {
   var bench = Bench.new(plan("a1 b1"))
   _ = bench.run()
   for id in ["a2", "b2", "a3"] { bench.join(id) }
-  expect drains(edit bench) == ["drain a2, drain a3", "drain b2"]
+  expect bench.drains() == ["drain a2, drain a3", "drain b2"]
 }
 
 test "a rollback takes a new domain next, and by default leaves a member as it came" {
@@ -163,7 +155,7 @@ test "one that's to stay on the target, and falls ill there, doesn't stop the ro
   bench.change.report("b1", :healthy, was_well, bench.now)
   bench.report("b1", :unhealthy)
   expect bench.change.failures == [:turned_unhealthy("b1")]
-  expect drains(edit bench) == ["drain a1"] and bench.decision.progress == :incomplete(["b1"])
+  expect bench.drains() == ["drain a1"] and bench.decision.progress == :incomplete(["b1"])
   bench.report("b1", :healthy)
   expect bench.next() == "" and bench.decision.progress == :rolled_back
 }

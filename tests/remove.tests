@@ -1,24 +1,23 @@
 import rollout { Outcome, Policy, RemoveError, StepId, Temporary }
-import ./helpers { Bench, at, group, plan }
-import ./operator { Operator, changed }
+import ./helpers { Bench, changed, group, plan, three_sites }
 
 test "a domain soaks in full, though the member that was changed is removed" {
-  var operator = Operator.new()
-  operator.health.swap_remove("a")
-  expect operator.run_to(100) == changed("a", 0)
-  operator.remove("a")
-  expect operator.end_at(1900) == changed("b", 700) + changed("c", 1300)
-  expect operator.decision.progress == :updated
+  var bench = Bench.unreported(three_sites())
+  bench.health.swap_remove("a")
+  expect bench.run_to(100) == changed("a", 0)
+  bench.remove("a")
+  expect bench.end_at(1900) == changed("b", 700) + changed("c", 1300)
+  expect bench.decision.progress == :updated
 }
 
 test "a running soak keeps its end, and a rollback skips the member" {
-  var operator = Operator.new()
-  _ = operator.run_to(100)
-  operator.remove("a")
-  expect operator.end_at(1800) == changed("b", 600) + changed("c", 1200)
-  operator.change.roll_back()
-  expect operator.end_at(3000) == changed("c", 1800, 1) + changed("b", 2400, 1)
-  expect operator.decision.progress == :rolled_back
+  var bench = Bench.new(three_sites())
+  _ = bench.run_to(100)
+  bench.remove("a")
+  expect bench.end_at(1800) == changed("b", 600) + changed("c", 1200)
+  bench.change.roll_back()
+  expect bench.end_at(3000) == changed("c", 1800, 1) + changed("b", 2400, 1)
+  expect bench.decision.progress == :rolled_back
 }
 
 test "a member with a step in flight can't be removed, even if it's set aside or overdue" {

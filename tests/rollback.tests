@@ -1,4 +1,4 @@
-import rollout { Policy, Rollout, Timeouts }
+import rollout { Policy, Timeouts }
 import ./helpers { Bench, at, group, plan }
 
 test "a failed verification rolls back the changed domains in reverse, each to its own version" {
@@ -83,8 +83,7 @@ test "a failure during a pause turns the rollout around, and leaves it paused" {
 
 test "two failed drains hold each other up, until one of the members is reported unhealthy" {
   fleet = plan("a:east b:east c", [group("a b c", 2, name: "all")], Policy { soak: 10m })
-  var bench = Bench { change: Rollout.new(fleet) }
-  bench.probe("a b c", 0)
+  var bench = Bench.new(fleet)
   expect bench.next() == "drain a"
   bench.now = at(10)
   bench.change.report("b", :unhealthy, bench.now, bench.now)
@@ -95,8 +94,7 @@ test "two failed drains hold each other up, until one of the members is reported
   bench.probe("a b c", 30)
   expect bench.next() == "" and bench.decision.wake_at is none
   expect bench.change.is_rolling_back() and not bench.change.is_paused
-  expect bench.decision.blockers.map(blocker => "{blocker}")
-    == ["can't drain a: all needs 2 and has 1, without a, b"]
+  expect bench.why() == ["can't drain a: all needs 2 and has 1, without a, b"]
 
   bench.now = at(40)
   bench.change.report("a", :unhealthy, bench.now, bench.now)

@@ -1,44 +1,43 @@
 import rollout { Outcome, Policy, StepId }
-import ./helpers { Bench, at, group, plan }
-import ./operator { Operator, changed }
+import ./helpers { Bench, at, changed, group, plan, three_sites }
 
 test "a member that's switched off sits out, and a rollback doesn't need it" {
-  var operator = Operator.new()
-  operator.health["c"] = :unhealthy
-  operator.change.set_aside("c")
-  expect operator.end_at(1200) == changed("a", 0) + changed("b", 600)
-  expect operator.decision.progress == :incomplete(["c"]) and operator.change.failures.is_empty()
+  var bench = Bench.new(three_sites())
+  bench.health["c"] = :unhealthy
+  bench.change.set_aside("c")
+  expect bench.end_at(1200) == changed("a", 0) + changed("b", 600)
+  expect bench.decision.progress == :incomplete(["c"]) and bench.change.failures.is_empty()
 
-  operator.change.roll_back()
-  expect operator.end_at(2400) == changed("b", 1200, 1) + changed("a", 1800, 1)
-  expect operator.decision.progress == :rolled_back and operator.change.members_set_aside() == ["c"]
+  bench.change.roll_back()
+  expect bench.end_at(2400) == changed("b", 1200, 1) + changed("a", 1800, 1)
+  expect bench.decision.progress == :rolled_back and bench.change.members_set_aside() == ["c"]
 }
 
 test "a drain that fails after its member is set aside still starts a rollback" {
-  var operator = Operator.new()
-  expect operator.ask() == ["0: drain a"]
-  operator.change.set_aside("a")
-  expect operator.ask().is_empty() and operator.decision.blockers == [:awaiting_result(StepId(0))]
-  operator.now = at(10)
-  operator.change.record(StepId(0), :failed, at(10))
-  expect operator.change.failures == [:step_failed(:drain("a"))]
-  expect operator.change.is_rolling_back()
-  expect operator.end_at(610).is_empty() and operator.decision.progress == :incomplete(["a"])
+  var bench = Bench.new(three_sites())
+  expect bench.ask() == "drain a"
+  bench.change.set_aside("a")
+  expect bench.ask().is_empty() and bench.decision.blockers == [:awaiting_result(StepId(0))]
+  bench.now = at(10)
+  bench.change.record(StepId(0), :failed, at(10))
+  expect bench.change.failures == [:step_failed(:drain("a"))]
+  expect bench.change.is_rolling_back()
+  expect bench.end_at(610).is_empty() and bench.decision.progress == :incomplete(["a"])
 }
 
 test "the temporary member that was added for it serves another, and is then retired" {
-  var operator = Operator.new(required: 3, surge: 1)
-  expect operator.ask() == ["0: add 0 like a 1"]
-  operator.change.record(StepId(0), :succeeded, at(0))
-  operator.change.set_aside("a")
-  expect operator.end_at(1200)
+  var bench = Bench.new(three_sites(required: 3, surge: 1))
+  expect bench.ask() == "add 0 like a 1"
+  bench.change.record(StepId(0), :succeeded, at(0))
+  bench.change.set_aside("a")
+  expect bench.end_at(1200)
     == changed("b", 0)
       + ["0: retire 0", "600: add 1 like c 1"]
       + changed("c", 600)
       + ["600: retire 1"]
 
-  expect operator.decision.progress == :incomplete(["a"])
-  expect operator.change.temporaries().is_empty()
+  expect bench.decision.progress == :incomplete(["a"])
+  expect bench.change.temporaries().is_empty()
 }
 
 test "its step can still time out" {

@@ -1,6 +1,6 @@
 // What a soak makes of a member that stops reporting.
 
-import rollout { Policy, Rollout, Timeouts }
+import rollout { Policy, Timeouts }
 import ./helpers { Bench, at, group, plan }
 
 const strict = Policy { soak: 10m, max_report_age: 1m }
@@ -19,8 +19,7 @@ fn change_a(edit bench: Bench, version: Int) {
 
 // It's 40, and a is soaking until 640.
 fn soaking(policy: Policy = strict) -> Bench {
-  var bench = Bench { change: Rollout.new(plan("a b", [group("a b", 1)], policy)) }
-  bench.probe("a b", 0)
+  var bench = Bench.new(plan("a b", [group("a b", 1)], policy))
   change_a(edit bench, 2)
   bench
 }

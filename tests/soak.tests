@@ -82,8 +82,7 @@ test "ill health after a soak that ended during a pause still counts for the gro
   bench.report("a", :unhealthy)
   bench.change.resume()
   expect bench.next() == "" and bench.change.failures.is_empty()
-  expect bench.decision.blockers.map(blocker => "{blocker}")
-    == ["can't drain b: a b needs 1 and has 1, without a"]
+  expect bench.why() == ["can't drain b: a b needs 1 and has 1, without a"]
 }
 
 test "ill health is a failure until a decision has found the soak over" {

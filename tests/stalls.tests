@@ -1,24 +1,7 @@
 // Where a rollout goes when it can do nothing at all in its domain.
 
-import rollout { Group, Health, Policy, Rollout, Temporary }
-import ./helpers { Bench, at, group, names, new_member, plan }
-import ./operator { Operator, changed }
-
-fn operator_for(
-  members: Str,
-  take groups: List<Group<Text>>,
-  surge: Size = 0,
-  tolerated_failures: Size = 0,
-) -> Operator {
-  Operator {
-    change: Rollout.new(plan(members, groups, Policy { soak: 600s, surge, tolerated_failures })),
-    health: Map.of(names(members), id => (id, Health.healthy)),
-  }
-}
-
-fn fail_first_step(edit operator: Operator) {
-  operator.change.record(operator.change.in_flight()[0].id, :failed, operator.now)
-}
+import rollout { Group, Policy, Temporary }
+import ./helpers { Bench, at, changed, group, plan }
 
 // The steps that change a member with the help of that temporary one.
 fn surged(member: Str, temporary: Int, second: Int, version: Int = 2) -> List<Text> {
@@ -28,92 +11,89 @@ fn surged(member: Str, temporary: Int, second: Int, version: Int = 2) -> List<Te
 }
 
 // At 600, b is soaking on the target, and can't be drained without c.
-fn held_up_rollback() -> Operator {
-  var operator = operator_for("a b c", [group("b c", 1)])
-  expect operator.run_to(600) == changed("a", 0) + changed("b", 600)
-  operator.health["c"] = :unhealthy
-  operator.change.roll_back()
-  operator
+fn held_up_rollback() -> Bench {
+  var bench = Bench.new(plan("a b c", [group("b c", 1)], Policy { soak: 10m }))
+  expect bench.run_to(600) == changed("a", 0) + changed("b", 600)
+  bench.health["c"] = :unhealthy
+  bench.change.roll_back()
+  bench
 }
 
 test "a dead member doesn't hold up the rollback of one that shares no group with it" {
-  var operator = held_up_rollback()
-  expect operator.ask() == [] and operator.decision.wake_at == at(1200)
-  expect operator.run_to(1800) == changed("a", 1200, version: 1)
-  expect operator.why() == ["can't drain b: b c needs 1 and has 1, without c"]
-  expect operator.run_to(5000) == []
-  operator.health["c"] = :healthy
-  expect operator.end_at(5600) == changed("b", 5000, version: 1)
-  expect operator.decision.progress == :rolled_back
+  var bench = held_up_rollback()
+  expect bench.ask() == "" and bench.decision.wake_at == at(1200)
+  expect bench.run_to(1800) == changed("a", 1200, version: 1)
+  expect bench.why() == ["can't drain b: b c needs 1 and has 1, without c"]
+  expect bench.run_to(5000) == []
+  bench.health["c"] = :healthy
+  expect bench.end_at(5600) == changed("b", 5000, version: 1)
+  expect bench.decision.progress == :rolled_back
 }
 
 // At 600, a's drain has failed, and b would need two temporary members.
-fn stuck_after_failed_drain() -> Operator {
-  var operator = operator_for("a b c", [group("a b c", 2)], surge: 1, tolerated_failures: 1)
-  expect operator.ask() == ["0: drain a"]
-  fail_first_step(edit operator)
-  expect operator.run_to(599) == []
-  operator.now = at(600)
-  operator.health["c"] = :unhealthy
-  expect operator.ask() == []
-  operator
+fn stuck_after_failed_drain() -> Bench {
+  policy = Policy { soak: 10m, surge: 1, tolerated_failures: 1 }
+  var bench = Bench.new(plan("a b c", [group("a b c", 2)], policy))
+  expect bench.ask() == "drain a"
+  bench.finish("drain a", :failed)
+  expect bench.run_to(599) == []
+  bench.now = at(600)
+  bench.health["c"] = :unhealthy
+  expect bench.ask() == ""
+  bench
 }
 
 test "a retried member gets the temporary member that it needs while the domain is stuck" {
-  var operator = stuck_after_failed_drain()
-  operator.change.retry("a")
-  expect operator.run_to(1799) == surged("a", 0, 600) + surged("b", 1, 1200)
-  operator.now = at(1800)
-  operator.health["c"] = :healthy
-  expect operator.end_at(2400) == changed("c", 1800) and operator.decision.progress == :updated
+  var bench = stuck_after_failed_drain()
+  bench.change.retry("a")
+  expect bench.run_to(1799) == surged("a", 0, 600) + surged("b", 1, 1200)
+  bench.now = at(1800)
+  bench.health["c"] = :healthy
+  expect bench.end_at(2400) == changed("c", 1800) and bench.decision.progress == :updated
 }
 
 test "so does one in a rollback" {
-  var operator = operator_for("a b c", [group("a b c", 2)], surge: 1)
-  expect operator.run_to(700) == changed("a", 0) + changed("b", 600)
-  operator.change.roll_back()
-  expect operator.ask() == ["700: drain b"]
-  fail_first_step(edit operator)
-  operator.change.resume()
-  expect operator.run_to(1299) == []
-  operator.now = at(1300)
-  operator.health["c"] = :unhealthy
-  expect operator.ask() == []
+  policy = Policy { soak: 10m, surge: 1 }
+  var bench = Bench.new(plan("a b c", [group("a b c", 2)], policy))
+  expect bench.run_to(700) == changed("a", 0) + changed("b", 600)
+  bench.change.roll_back()
+  expect bench.ask() == "drain b"
+  bench.finish("drain b", :failed)
+  bench.change.resume()
+  expect bench.run_to(1299) == []
+  bench.now = at(1300)
+  bench.health["c"] = :unhealthy
+  expect bench.ask() == ""
 
-  operator.change.retry("b")
-  expect operator.end_at(2500)
-    == surged("b", 0, 1300, version: 1) + surged("a", 1, 1900, version: 1)
-  expect operator.decision.progress == :rolled_back
+  bench.change.retry("b")
+  expect bench.end_at(2500) == surged("b", 0, 1300, version: 1) + surged("a", 1, 1900, version: 1)
+  expect bench.decision.progress == :rolled_back
 }
 
 test "a member isn't due while it's failed or set aside" {
-  var operator = stuck_after_failed_drain()
-  expect operator.run_to(1000) == []
-  operator.change.set_aside("a")
-  operator.change.retry("a")
-  expect operator.run_to(2000) == []
-  operator.change.bring_back("a")
-  expect operator.ask() == ["2000: add 0 like a 1"]
+  var bench = stuck_after_failed_drain()
+  expect bench.run_to(1000) == []
+  bench.change.set_aside("a")
+  bench.change.retry("a")
+  expect bench.run_to(2000) == []
+  bench.change.bring_back("a")
+  expect bench.ask() == "add 0 like a 1"
 }
 
 test "going forward, a healthy member is due if it joined after its domain's turn, but not before" {
-  var operator = operator_for("a b c", [group("b", 1)])
-  expect operator.run_to(1000) == changed("a", 0)
-  for member in plan("a2 c2").members {
-    operator.change.join(member, [], operator.now)
-    operator.health[member.id] = :healthy
-  }
-
-  expect operator.run_to(9000) == changed("a2", 1000)
+  var bench = Bench.new(plan("a b c", [group("b", 1)], Policy { soak: 10m }))
+  expect bench.run_to(1000) == changed("a", 0)
+  for id in ["a2", "c2"] { bench.join(id) }
+  expect bench.run_to(9000) == changed("a2", 1000)
 }
 
 test "a stalled domain's soak runs during a pause, and the rollout leaves at the resume" {
-  var operator = held_up_rollback()
-  operator.change.pause()
-  expect operator.ask() == [] and operator.decision.wake_at == at(1200)
-  expect operator.run_to(1500) == [] and operator.decision.wake_at is none
-  operator.change.resume()
-  expect operator.ask() == ["1500: drain a"]
+  var bench = held_up_rollback()
+  bench.change.pause()
+  expect bench.ask() == "" and bench.decision.wake_at == at(1200)
+  expect bench.run_to(1500) == [] and bench.decision.wake_at is none
+  bench.change.resume()
+  expect bench.ask() == "drain a"
 }
 
 test "it doesn't leave while there's an add to give, or a temporary member to wait for" {
@@ -142,14 +122,10 @@ fn stalled_rollback(members: Str, take groups: List<Group<Text>> = []) -> Bench 
   bench
 }
 
-fn drains(edit bench: Bench) -> List<Text> {
-  bench.run().filter(round => round.starts_with("drain"))
-}
-
 test "members that aren't healthy come first, and then the domain that's last in the order" {
   var bench = stalled_rollback("a1 b1 c1 d1 a2")
   for member in ["a2", "b1"] { bench.report(member, :unhealthy) }
-  expect drains(edit bench) == ["drain b1", "drain a2, drain a1", "drain d1", "drain c1"]
+  expect bench.drains() == ["drain b1", "drain a2, drain a1", "drain d1", "drain c1"]
 }
 
 test "it stays for the temporary member that it came to add, however often I ask" {
@@ -159,13 +135,12 @@ test "it stays for the temporary member that it came to add, however often I ask
   // b's report is lost in a set-back, so it isn't healthy, and yet may be serving.
   bench.change.report("b", :unhealthy, at(-2), at(-1))
   expect bench.next() == "add 2 like b 1" and bench.next() == ""
-  expect drains(edit bench) == ["drain b", "drain a, retire 2"]
+  expect bench.drains() == ["drain b", "drain a, retire 2"]
 }
 
 test "a temporary member's report is awaited even after its add has failed" {
   policy = Policy { soak: 10m, surge: 1, tolerated_failures: 1 }
-  var bench = Bench { change: Rollout.new(plan("a b c", [group("b c", 2)], policy)) }
-  bench.probe("a b c", 0)
+  var bench = Bench.new(plan("a b c", [group("b c", 2)], policy))
   while bench.next() != "verify a 2" { bench.finish_all() }
   bench.finish("verify a 2")
   bench.probe("a", 0)
@@ -176,12 +151,12 @@ test "a temporary member's report is awaited even after its add has failed" {
   bench.now = at(610)
   bench.change.report("c", :unhealthy, bench.now, bench.now)
   bench.finish("add 0 like b 1", :failed)
-  bench.change.join(new_member("d:a"), [], bench.now)
+  bench.join("d:a")
   bench.probe("d", 610)
   for second in [610, 5000] {
     bench.now = at(second)
     expect bench.next() == "" and bench.decision.wake_at is none
-    expect bench.decision.blockers.any(it => "{it}" == "waiting for a report on temporary 0")
+    expect bench.why().has("waiting for a report on temporary 0")
   }
 
   bench.change.report_temporary(Temporary(0), :healthy, bench.now, bench.now)

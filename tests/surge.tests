@@ -1,4 +1,4 @@
-import rollout { Policy, Rollout, Temporary }
+import rollout { Policy, Temporary }
 import ./helpers { Bench, group, plan }
 
 test "one temporary member serves a whole domain of a group that has no room" {
@@ -134,7 +134,7 @@ test "a rollback adds and retires them too" {
 
 test "asking before the first reports adds temporary members that healthy ones would have saved" {
   fleet = plan("a b c d e", [group("a b c d e", 3)], Policy { soak: 10m, surge: 3 })
-  var early = Bench { change: Rollout.new(fleet) }
+  var early = Bench.unreported(fleet)
   expect early.next() == "add 0 like a 1, add 1 like a 1, add 2 like a 1"
   var informed = Bench.new(fleet)
   expect informed.next() == "drain a"

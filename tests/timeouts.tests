@@ -1,4 +1,4 @@
-import rollout { Outcome, Policy, Response, Rollout, StepId, Timeouts }
+import rollout { Outcome, Policy, Response, StepId, Timeouts }
 import ./helpers { Bench, at, group, plan }
 
 // The first step has just been issued, and has an hour.
@@ -99,8 +99,7 @@ test "a retirement is still timed after the last domain has soaked" {
 
 test "a timeout from before a resume pauses again, unless I ask before I resume" {
   policy = Policy { soak: 10m, on_failure: :pause }
-  var bench = Bench { change: Rollout.new(plan("a:east b:east", policy: policy)) }
-  bench.probe("a b", 0)
+  var bench = Bench.new(plan("a:east b:east", policy: policy))
   expect bench.next() == "drain a, drain b"
   bench.now = at(10)
   bench.finish("drain a", :failed)
@@ -115,8 +114,7 @@ test "a timeout from before a resume pauses again, unless I ask before I resume"
 }
 
 test "ill health is no failure if a timeout that was already due starts a rollback" {
-  var bench = Bench { change: Rollout.new(plan("a:east b:east", policy: Policy { soak: 10m })) }
-  bench.probe("a b", 0)
+  var bench = Bench.new(plan("a:east b:east", policy: Policy { soak: 10m }))
   expect bench.next() == "drain a, drain b"
   for step in ["drain a", "update a 2", "verify a 2"] {
     bench.finish(step)
