@@ -8,6 +8,22 @@ test "a report counts until it's older than the limit" {
   expect bench.next() == if is_older { "" } else { "drain a1" }
 }
 
+test "an old report doesn't make room in a group" {
+  var bench = Bench.new(plan("a1 b1", [group("a1 b1", 1)], Policy { max_report_age: 1m }))
+  bench.now += 2m
+  bench.report("a1", :healthy)
+  expect bench.next() == ""
+  bench.report("b1", :healthy)
+  expect bench.next() == "drain a1"
+}
+
+test "an old report of ill health doesn't make a member free to drain" {
+  var bench = Bench.new(plan("a1", [group("a1", 1)], Policy { max_report_age: 1m }))
+  bench.report("a1", :unhealthy)
+  bench.now += 2m
+  expect bench.next() == ""
+}
+
 test "a temporary member's old report doesn't make room for a drain" {
   var bench = Bench.new(plan("a1", [group("a1", 1)], Policy { surge: 1, max_report_age: 1m }))
   expect bench.next() == "add 0 like a1 1"

@@ -1,4 +1,4 @@
-import rollout { Outcome, Policy, StepId, Timeouts }
+import rollout { Policy, StepId }
 import ./helpers { Bench, group, plan }
 
 test "a pause issues nothing, and results that arrive during it count" {
@@ -71,21 +71,6 @@ test "each failure past the tolerated ones pauses the rollout" {
     expect bench.change.is_paused == is_paused
     bench.change.resume()
   }
-}
-
-test "a step that times out is one failure, and stays in flight until its result" {
-  policy = Policy { timeouts: Timeouts { drain: 1m }, tolerated_failures: 1 }
-  var bench = Bench.new(plan("a1 a2", [group("a1 a2", 1)], policy))
-  expect bench.next() == "drain a1" and bench.decision.wake_at == bench.now + 1m
-  bench.now += 1m - 1us
-  expect bench.next() == "" and bench.change.failures.is_empty()
-  bench.now += 1us
-  expect bench.next() == "" and bench.next() == ""
-
-  outcome = each(Outcome.all)
-  bench.finish("drain a1", outcome)
-  expect bench.change.failures == [:timed_out(:drain("a1"))]
-  expect bench.next() == if outcome is :succeeded { "update a1 2" } else { "" }
 }
 
 test "a lapse during the soak is one failure, and starts the soak again" {

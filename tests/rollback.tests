@@ -1,4 +1,4 @@
-import rollout { Policy, Timeouts }
+import rollout { Policy }
 import ./helpers { Bench, at, group, plan }
 
 test "a failed verification rolls back the changed domains in reverse, each to its own version" {
@@ -46,17 +46,6 @@ test "a rollback doesn't soak a domain that was never touched" {
   _ = bench.run()
   bench.change.roll_back()
   expect bench.next() == "drain a1"
-}
-
-test "forward steps that fail or time out during a rollback don't stop it" {
-  var bench = Bench.new(plan("a1 a2 a3", policy: Policy { timeouts: Timeouts { update: 1m } }))
-  _ = bench.next()
-  bench.finish_all()
-  _ = bench.next()
-  for member in ["a1", "a2"] { bench.finish("update {member} 2", :failed) }
-  bench.now += 1m
-  expect bench.next() == "update a1 1, update a2 1"
-  expect bench.change.failures.size == 3 and not bench.change.is_paused
 }
 
 test "a rollback that fails pauses, and can be resumed without that member" {

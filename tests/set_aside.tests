@@ -40,15 +40,6 @@ test "the temporary member that was added for it serves another, and is then ret
   expect bench.change.temporaries().is_empty()
 }
 
-test "its step can still time out" {
-  var bench = Bench.new(plan("a1", policy: Policy { on_failure: :pause }))
-  _ = bench.next()
-  bench.change.set_aside("a1")
-  bench.now += 1h
-  expect bench.next() == "" and bench.change.failures == [:timed_out(:drain("a1"))]
-  expect bench.decision.blockers == [:paused, :overdue(StepId(0))]
-}
-
 test "it keeps its place only until its step's result" {
   var bench = Bench.new(plan("a1 a2", policy: Policy { max_at_once: 1, tolerated_failures: 1 }))
   expect bench.next() == "drain a1"

@@ -29,22 +29,6 @@ test "a soak starts again if a changed member falls silent" {
   expect bench.decision.wake_at == bench.now + 450s
 }
 
-test "an old report doesn't make room in a group" {
-  var bench = Bench.new(plan("a1 b1", [group("a1 b1", 1)], Policy { max_report_age: 1m }))
-  bench.now += 2m
-  bench.report("a1", :healthy)
-  expect bench.next() == ""
-  bench.report("b1", :healthy)
-  expect bench.next() == "drain a1"
-}
-
-test "an old report of ill health doesn't make a member free to drain" {
-  var bench = Bench.new(plan("a1", [group("a1", 1)], Policy { max_report_age: 1m }))
-  bench.report("a1", :unhealthy)
-  bench.now += 2m
-  expect bench.next() == ""
-}
-
 // a has been changed, and is soaking until minute 14, when the rollout is paused at minute 4.
 fn paused_while_soaking(policy: Policy = Policy { soak: 10m }) -> Bench {
   var bench = Bench.new(plan("a b", [group("a b", 1)], policy))
