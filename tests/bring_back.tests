@@ -12,7 +12,7 @@ test "a member that comes back after the end puts the rollout under way again" {
   expect bench.change.members_set_aside().is_empty()
 }
 
-test "one that was set aside before its soak is changed afresh" {
+test "a member that was set aside before its soak is changed afresh when it's back" {
   var bench = Bench.unreported(three_sites())
   bench.health.swap_remove("a")
   expect bench.run_to(100) == changed("a", 0)
@@ -31,7 +31,7 @@ test "one that was set aside before its soak is changed afresh" {
   expect bench.end_at(2500) == changed("a", 1900) and bench.decision.progress == :updated
 }
 
-test "one that was left drained carries on once the current domain has soaked" {
+test "a member that comes back drained carries on once the current domain has soaked" {
   var bench = Bench.new(three_sites())
   expect bench.ask() == "drain a"
   bench.change.set_aside("a")
@@ -56,7 +56,7 @@ test "neither a rollback nor a retry brings a member back" {
   expect bench.decision.progress == :rolled_back
 }
 
-test "one that had soaked, or whose turn is still to come, disturbs nothing" {
+test "bringing back a member that had soaked, or whose turn is still to come, disturbs nothing" {
   var bench = Bench.new(three_sites())
   _ = bench.run_to(700)
   member = each("a", "c")
@@ -66,7 +66,7 @@ test "one that had soaked, or whose turn is still to come, disturbs nothing" {
   expect bench.end_at(1800) == changed("c", 1200) and bench.decision.progress == :updated
 }
 
-test "one in the current domain is changed there, and the soak starts again" {
+test "a member that comes back to the current domain is changed there, and the soak starts again" {
   var bench = Bench.new(three_sites())
   _ = bench.run_to(100)
   bench.change.set_aside("a")
@@ -75,7 +75,7 @@ test "one in the current domain is changed there, and the soak starts again" {
   expect bench.end_at(2000) == changed("a", 200) + changed("b", 800) + changed("c", 1400)
 }
 
-test "an update that was in flight is done again, whenever its result comes" {
+test "an update in flight when its member is set aside is done again, whenever its result comes" {
   var bench = Bench.new(plan("a1"))
   while bench.next() != "update a1 2" { bench.finish_all() }
   bench.change.set_aside("a1")
@@ -84,7 +84,7 @@ test "an update that was in flight is done again, whenever its result comes" {
   expect bench.run() == ["update a1 2", "verify a1 2"] and bench.decision.progress == :updated
 }
 
-test "one that's drained waits for a place, and is the first to get one" {
+test "a member that comes back drained waits for a place, and is the first to get one" {
   var bench = Bench.new(plan("a1 a2 a3", policy: Policy { max_at_once: 1 }))
   _ = bench.next()
   bench.finish("drain a1")
@@ -96,7 +96,7 @@ test "one that's drained waits for a place, and is the first to get one" {
     == ["update a2 2", "verify a2 2", "update a1 2", "verify a1 2", "drain a3"]
 }
 
-test "one that failed still needs its retry, before or after it's back" {
+test "a failed member that's set aside still needs its retry, before or after it's back" {
   var bench = Bench.new(plan("a1", policy: Policy { tolerated_failures: 1 }))
   _ = bench.next()
   bench.finish("drain a1", :failed)
@@ -110,7 +110,7 @@ test "one that failed still needs its retry, before or after it's back" {
   expect bench.change.failures == [:step_failed(:drain("a1"))]
 }
 
-test "one that missed its turn is repaired, if it's holding up the current domain" {
+test "a member that comes back after its turn is repaired, if it's holding up the current domain" {
   var bench = Bench.new(plan("a1 b1", [group("a1 b1", 1)]))
   bench.report("a1", :unhealthy)
   bench.change.set_aside("a1")
@@ -120,7 +120,7 @@ test "one that missed its turn is repaired, if it's holding up the current domai
   expect bench.run().size == 5 and bench.decision.progress == :updated
 }
 
-test "in a rollback, one waits for its domain's turn in the reverse order" {
+test "a member that comes back in a rollback waits for its domain's turn in the reverse order" {
   var bench = Bench.new(plan("a1 b1 c1"))
   _ = bench.run()
   bench.change.set_aside("a1")

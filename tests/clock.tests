@@ -64,7 +64,7 @@ test "a report that's dated too far ahead expires, and stays so until the member
   expect bench.next() == "drain a"
 }
 
-test "a slip of no more than the report age expires nothing" {
+test "setting the clock back by no more than the report age expires nothing" {
   var bench = before_set_back()
   second = each(3540, 3539)
   bench.probe("a", second)
@@ -133,7 +133,7 @@ test "an old report neither cuts short nor renews the one on file when the clock
   expect bench.next() == steps
 }
 
-test "an old report doesn't renew a temporary member's either" {
+test "an old report after the clock is set back doesn't renew a temporary member's" {
   var bench = Bench.new(plan("a", [group("a", 1)], Policy { surge: 1, max_report_age: 1m }))
   bench.now = at(1)  // So the add is still on time at 3600.
   _ = bench.next()
@@ -178,7 +178,7 @@ test "after the clock slips back, a report that agrees doesn't hide ill health" 
   expect bench.next() == "drain a"
 }
 
-test "nor does it hide a recovery" {
+test "after the clock slips back, a report that agrees doesn't hide a recovery" {
   var change = Rollout.new(plan("a", [group("a", 1)]))
   change.report("a", :unhealthy, at(100), at(100))
   change.report("a", :unhealthy, at(96), at(98))
@@ -186,7 +186,7 @@ test "nor does it hide a recovery" {
   expect change.next(at(98)).steps.is_empty()
 }
 
-test "nor a temporary member's ill health" {
+test "after the clock slips back, an agreeing report hides no temporary member's ill health" {
   var bench = Bench.new(plan("a", [group("a", 1)], Policy { surge: 1, tolerated_failures: 1 }))
   _ = bench.next()
   bench.finish("add 0 like a 1")

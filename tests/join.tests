@@ -42,7 +42,7 @@ test "members join a past, the current, a new and a later domain" {
   expect bench.decision.progress == :updated
 }
 
-test "one that needs no change disturbs no soak" {
+test "a member that joins and needs no change disturbs no soak" {
   var bench = Bench.new(three_sites())
   _ = bench.run_to(700)
   bench.join("d:east", "all")
@@ -70,12 +70,12 @@ test "a join after the end puts the rollout under way, unless it's refused, and 
   expect bench.end_at(2600) == changed("d", 2000) and bench.decision.progress == :updated
 }
 
-test "a refusal says why" {
+test "a refused join says why" {
   expect "{JoinError.id_in_use}" == "a member of the fleet already has that id"
   expect "{JoinError.unknown_group("orders")}" == "there's no group named orders"
 }
 
-test "one that needs no change leaves a paused rollout ended, even in a new domain" {
+test "a member that joins and needs no change leaves a paused rollout ended, even in a new domain" {
   var bench = Bench.new(plan("a1"))
   _ = bench.run()
   bench.change.pause()
@@ -116,7 +116,7 @@ test "a rollback takes a new domain next, and by default leaves a member as it c
   expect bench.decision.progress == :rolled_back
 }
 
-test "one joins while a temporary member exists, and gets its own on its rollback version" {
+test "a member joins while a temporary one exists, and gets its own on its rollback version" {
   var bench = Bench.new(plan("a1", [group("a1", 1)], Policy { surge: 1 }))
   expect bench.next() == "add 0 like a1 1"
   bench.change.join(Member { id: "b1", domain: "b", version: 3 }, ["a1", "a1"], bench.now, 0)
@@ -144,7 +144,7 @@ test "an old result doesn't touch the member that has taken over the id" {
   expect bench.change == before
 }
 
-test "one that's to stay on the target, and falls ill there, doesn't stop the rollback too" {
+test "a newcomer that's to stay on the target, and falls ill there, doesn't stop the rollback too" {
   var bench = Bench.new(plan("a1"))
   _ = bench.run()
   bench.join("b1", roll_back_to: 2)

@@ -10,7 +10,7 @@ test "a domain soaks in full, though the member that was changed is removed" {
   expect bench.decision.progress == :updated
 }
 
-test "a running soak keeps its end, and a rollback skips the member" {
+test "removing a member leaves a running soak's end alone, and a rollback skips the member" {
   var bench = Bench.new(three_sites())
   _ = bench.run_to(100)
   bench.remove("a")
@@ -40,20 +40,20 @@ test "a removal is refused if any group would be too small, whatever its tempora
   expect bench.change == before
 }
 
-test "a refusal says why" {
+test "a refused removal says why" {
   expect "{RemoveError.step_in_flight(StepId(3))}" == "the member's step 3 needs a result first"
   expect "{RemoveError.too_few_members("orders")}"
     == "group orders would have fewer members than it requires"
 }
 
-test "it stops counting at once, and is named in no shortage" {
+test "a removed member stops counting at once, and is named in no shortage" {
   var bench = Bench.new(plan("a1 b1", [group("a1 b1", 1)]))
   bench.change.remove("b1")
   expect bench.next() == ""
   expect "{bench.decision.blockers[0]}" == "can't drain a1: a1 b1 needs 1 and has 1"
 }
 
-test "its failure stays on record, but it's named in no ending and its id is a stranger's" {
+test "a removed member keeps its failure, but is named in no ending and its id is a stranger's" {
   var bench = Bench.new(plan("a1 b1", policy: Policy { tolerated_failures: 1 }))
   _ = bench.next()
   bench.finish("drain a1", :failed)
@@ -81,7 +81,7 @@ test "a drained member that's removed frees its place" {
   expect bench.run() == ["drain a2", "update a2 2", "verify a2 2"]
 }
 
-test "a temporary member that was added for it stays for as long as its groups need it" {
+test "a temporary member that was added for a removed one stays while its groups need it" {
   var bench = Bench.new(plan("a1 b1 c1", [group("a1 b1 c1", 2)], Policy { surge: 1 }))
   bench.report("c1", :unhealthy)
   expect bench.next() == "add 0 like a1 1"

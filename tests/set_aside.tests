@@ -25,7 +25,7 @@ test "a drain that fails after its member is set aside still starts a rollback" 
   expect bench.end_at(610).is_empty() and bench.decision.progress == :incomplete(["a"])
 }
 
-test "the temporary member that was added for it serves another, and is then retired" {
+test "a temporary member that was added for one that's set aside serves another, and is retired" {
   var bench = Bench.new(three_sites(required: 3, surge: 1))
   expect bench.ask() == "add 0 like a 1"
   bench.change.record(StepId(0), :succeeded, at(0))
@@ -40,7 +40,7 @@ test "the temporary member that was added for it serves another, and is then ret
   expect bench.change.temporaries().is_empty()
 }
 
-test "it keeps its place only until its step's result" {
+test "a member that's set aside keeps its place only until its step's result" {
   var bench = Bench.new(plan("a1 a2", policy: Policy { max_at_once: 1, tolerated_failures: 1 }))
   expect bench.next() == "drain a1"
   bench.change.set_aside("a1")
@@ -49,7 +49,7 @@ test "it keeps its place only until its step's result" {
   expect bench.run() == ["drain a2", "update a2 2", "verify a2 2"]
 }
 
-test "it counts for its groups while it's healthy" {
+test "a member that's set aside counts for its groups while it's healthy" {
   var bench = Bench.new(plan("a1 b1", [group("a1 b1", 1)]))
   bench.change.set_aside("b1")
   bench.report("b1", :unhealthy)
@@ -59,7 +59,7 @@ test "it counts for its groups while it's healthy" {
   expect bench.next() == "drain a1"
 }
 
-test "a soak keeps its end, whether the member is then ill or silent" {
+test "a soak keeps its end, whether a member that's set aside is then ill or silent" {
   var bench = Bench.new(plan("a1 b1", policy: Policy { soak: 10m, max_report_age: 2m }))
   bench.run_until_quiet()
   soaking = bench.decision.blockers
@@ -72,7 +72,7 @@ test "a soak keeps its end, whether the member is then ill or silent" {
   expect bench.next() == "drain b1" and bench.change.failures.is_empty()
 }
 
-test "it's named once, in order with those that failed, unless it needs no step" {
+test "an ending names a set-aside member once, in order with the failed, unless it needs no step" {
   var fleet = plan("a1 a2 a3 a4 a5", policy: Policy { tolerated_failures: 2 })
   fleet.members[4].version = 2
   var bench = Bench.new(fleet)
@@ -85,7 +85,7 @@ test "it's named once, in order with those that failed, unless it needs no step"
   expect bench.change.members_set_aside() == ["a1", "a3", "a4", "a5"]
 }
 
-test "a retry of it is no new work" {
+test "retrying a member that's set aside is no new work" {
   var bench = Bench.new(plan("a1", policy: Policy { on_failure: :pause }))
   _ = bench.next()
   bench.finish("drain a1", :failed)

@@ -121,7 +121,7 @@ test "silence restarts a soak in a rollback too" {
   expect soaks_until(edit bench, 1280)
 }
 
-test "a report that fills the gap afterward doesn't undo the restart" {
+test "a report that fills a gap in a soak afterward doesn't undo the restart" {
   var bench = soaking()
   bench.probe("a", 101)
   bench.change.report("a", :healthy, at(70), at(102))

@@ -52,7 +52,7 @@ test "a retried member gets the temporary member that it needs while the domain 
   expect bench.end_at(2400) == changed("c", 1800) and bench.decision.progress == :updated
 }
 
-test "so does one in a rollback" {
+test "a member that's retried in a rollback gets its temporary member while the domain is stuck" {
   policy = Policy { soak: 10m, surge: 1 }
   var bench = Bench.new(plan("a b c", [group("a b c", 2)], policy))
   expect bench.run_to(700) == changed("a", 0) + changed("b", 600)
@@ -96,7 +96,7 @@ test "a stalled domain's soak runs during a pause, and the rollout leaves at the
   expect bench.ask() == "drain a"
 }
 
-test "it doesn't leave while there's an add to give, or a temporary member to wait for" {
+test "a rollout isn't stalled while there's an add to give, or a temporary member to wait for" {
   var bench = Bench.new(plan("a b c", [group("b c", 1)], Policy { soak: 0s, surge: 1 }))
   _ = bench.run()
   bench.change.roll_back()
@@ -122,13 +122,13 @@ fn stalled_rollback(members: Str, take groups: List<Group<Text>> = []) -> Bench 
   bench
 }
 
-test "members that aren't healthy come first, and then the domain that's last in the order" {
+test "a stalled rollout goes first to members that aren't healthy, and then to the last domain" {
   var bench = stalled_rollback("a1 b1 c1 d1 a2")
   for member in ["a2", "b1"] { bench.report(member, :unhealthy) }
   expect bench.drains() == ["drain b1", "drain a2, drain a1", "drain d1", "drain c1"]
 }
 
-test "it stays for the temporary member that it came to add, however often I ask" {
+test "a detour waits for the temporary member that it came to add, however often I ask" {
   var bench = stalled_rollback("a b", [group("b", 1)])
   bench.report("a", :unhealthy)
 

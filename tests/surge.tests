@@ -17,12 +17,12 @@ test "one temporary member serves a whole domain of a group that has no room" {
   expect bench.decision.progress == :updated and bench.change.temporaries().is_empty()
 }
 
-test "none is added for a member that can be drained without one" {
+test "no temporary member is added for a member that can be drained without one" {
   var bench = Bench.new(plan("a1 b1", [group("a1 b1", 1)], Policy { surge: 5 }))
   expect bench.run().all(round => not round.contains("add"))
 }
 
-test "no more are added than can be used at once" {
+test "no more temporary members are added than can be used at once" {
   policy = Policy { surge: 5, max_at_once: 2 }
   var bench = Bench.new(plan("a1 a2 a3", [group("a1 a2 a3", 3)], policy))
   expect bench.next() == "add 0 like a1 1, add 1 like a2 1" and bench.next() == ""
@@ -43,7 +43,7 @@ test "a temporary member counts only once it's reported healthy" {
   ) fails :temporary
 }
 
-test "one that's being retired still counts against the surge limit" {
+test "a temporary member that's being retired still counts against the surge limit" {
   var bench = Bench.new(plan("a1 a2", [group("a1", 1), group("a2", 1)], Policy { surge: 1 }))
   while bench.next() != "retire 0" { bench.finish_all() }
   expect bench.next() == ""
@@ -64,7 +64,7 @@ test "a member that needs more than the surge limit has doesn't hold up the next
   expect bench.next() == "add 0 like a2 1"
 }
 
-test "one isn't retired while a group depends on it" {
+test "a temporary member isn't retired while a group depends on it" {
   var fleet = plan("a1 b1", [group("a1 b1", 2)], Policy { surge: 1 })
   fleet.members[1].version = 2
   var bench = Bench.new(fleet)
@@ -87,7 +87,7 @@ test "a failed add pauses without rolling back, and is cleaned up before another
   expect bench.run().first_items(2) == ["retire 0", "add 1 like a1 1"]
 }
 
-test "one that turns unhealthy is a failure, and is replaced" {
+test "a temporary member that turns unhealthy is a failure, and is replaced" {
   var bench = Bench.new(plan("a1", [group("a1", 1)], Policy { surge: 1, tolerated_failures: 1 }))
   _ = bench.next()
   bench.finish_all()
@@ -96,7 +96,7 @@ test "one that turns unhealthy is a failure, and is replaced" {
   expect bench.run().first_items(2) == ["retire 0", "add 1 like a1 1"]
 }
 
-test "its ill health is a failure even if the report of its recovery overtakes it" {
+test "a temporary member's ill health is a failure even if news of its recovery overtakes it" {
   var bench = Bench.new(plan("a1", [group("a1", 1)], Policy { surge: 1 }))
   expect bench.next() == "add 0 like a1 1"
   bench.finish_all()
@@ -108,7 +108,7 @@ test "its ill health is a failure even if the report of its recovery overtakes i
   expect bench.next() == "" and bench.change.is_paused
 }
 
-test "one that has failed isn't waited for, if the surge limit has room for another" {
+test "a failed temporary member isn't waited for, if the surge limit has room for another" {
   policy = Policy { surge: 3, tolerated_failures: 1 }
   var bench = Bench.new(plan("a1 b1", [group("a1 b1", 2)], policy))
   bench.report("b1", :unhealthy)
@@ -117,7 +117,7 @@ test "one that has failed isn't waited for, if the surge limit has room for anot
   expect bench.next() == "add 2 like a1 1"
 }
 
-test "one is retired as soon as its group can do without it" {
+test "a temporary member is retired as soon as its group can do without it" {
   var bench = Bench.new(plan("a1 b1", [group("a1 b1", 1)], Policy { surge: 1 }))
   bench.report("b1", :unhealthy)
   while bench.next() != "drain a1" { bench.finish_all() }
@@ -125,7 +125,7 @@ test "one is retired as soon as its group can do without it" {
   expect bench.next() == "retire 0"
 }
 
-test "a rollback adds and retires them too" {
+test "a rollback adds and retires temporary members too" {
   var bench = Bench.new(plan("a1", [group("a1", 1)], Policy { surge: 1 }))
   _ = bench.run()
   bench.change.roll_back()

@@ -124,7 +124,7 @@ test "a retirement is still timed after the last domain has soaked" {
   expect bench.change.failures == [:timed_out(step.action)]
 }
 
-test "its step can still time out" {
+test "a step can still time out after its member is set aside" {
   var bench = Bench.new(plan("a1", policy: Policy { on_failure: :pause }))
   _ = bench.next()
   bench.change.set_aside("a1")
@@ -173,7 +173,7 @@ test "a step's failure comes after another's timeout that was already due" {
   expect bench.change.is_paused and not bench.change.is_rolling_back()
 }
 
-test "a step that was given more time is listed by its new deadline, and a tie by the steps' order" {
+test "a step with more time is listed by its new deadline, and a tie by the steps' order" {
   var bench = draining_and_adding(tolerated_failures: 1)
   is_extended = each(false, true)
   if is_extended { _ = bench.change.extend_deadline(drain, at(3000), 1800s) }
@@ -214,7 +214,7 @@ test "ill health comes after a timeout that was already due" {
   expect bench.change.is_rolling_back() and not bench.change.is_paused
 }
 
-test "so does a temporary member's" {
+test "a temporary member's ill health comes after a timeout that was already due" {
   var bench = updating()
   bench.change.record(add, :succeeded, at(0))
   bench.change.report_temporary(Temporary(0), :unhealthy, at(500), at(700))
@@ -297,7 +297,7 @@ test "a forward add that fails doesn't pause the rollback, but the rollback's re
   expect bench.change.is_paused
 }
 
-test "nor does one that times out, but its temporary member's ill health does" {
+test "a forward add's timeout doesn't pause a rollback, but the added member's ill health does" {
   var bench = draining_and_adding(tolerated_failures: 0)
   bench.change.record(drain, :failed, at(10))
   bench.change.record(add, :succeeded, at(3600))
@@ -308,7 +308,7 @@ test "nor does one that times out, but its temporary member's ill health does" {
   expect bench.change.is_paused
 }
 
-test "nor does a forward retirement" {
+test "a forward retirement that fails or times out doesn't pause the rollback" {
   var bench = draining_and_adding(tolerated_failures: 0)
   while bench.decision.steps.all(step => step.action is not :retire(_)) {
     for step in bench.change.in_flight() { bench.change.record(step.id, :succeeded, at(0)) }
@@ -340,7 +340,7 @@ test "a step that's given more time may pass its old deadline, and the next gets
   expect deadlines(bench) == [at(7800)] and bench.change.failures == []
 }
 
-test "it times out at its new deadline" {
+test "a step that's given more time times out at its new deadline" {
   var bench = draining()
   _ = bench.change.extend_deadline(StepId(0), at(3000), 1800s)
   expect bench.ask_at(4799) == "" and bench.change.failures == []
@@ -348,7 +348,7 @@ test "it times out at its new deadline" {
   expect bench.change.failures == [:timed_out(:drain("a"))] and bench.change.is_rolling_back()
 }
 
-test "the call may be repeated, and only ever moves the deadline later" {
+test "a request for more time may be repeated, and only ever moves the deadline later" {
   var change = draining().change
   expect change.extend_deadline(StepId(0), at(100), 600s) == at(3600)
   expect change.extend_deadline(StepId(0), at(3000), 1800s) == at(4800)
@@ -357,7 +357,7 @@ test "the call may be repeated, and only ever moves the deadline later" {
   expect change.extend_deadline(StepId(0), at(4700), 1800s) == at(6500)
 }
 
-test "another step in flight keeps its deadline" {
+test "giving one step more time moves no other step's deadline" {
   var bench = Bench.new(plan("a:east b:east", [group("a b", 0)], Policy { soak: 10m }))
   expect bench.ask() == "drain a, drain b"
   _ = bench.change.extend_deadline(StepId(0), at(3000), 1800s)
@@ -366,7 +366,7 @@ test "another step in flight keeps its deadline" {
   expect bench.change.failures == [:timed_out(:drain("b"))]
 }
 
-test "it works in a pause, which goes on, and for a member that's set aside" {
+test "more time is given in a pause, which goes on, and to a member that's set aside" {
   var bench = draining()
   bench.change.pause()
   bench.change.set_aside("a")
@@ -375,7 +375,7 @@ test "it works in a pause, which goes on, and for a member that's set aside" {
   expect succeed_at(edit bench, 0, 4200) == "" and bench.change.failures == []
 }
 
-test "it works for a temporary member's add" {
+test "a temporary member's add can be given more time" {
   var bench = Bench.new(plan("a b", [group("a b", 2)], Policy { soak: 10m, surge: 1 }))
   expect bench.ask() == "add 0 like a 1"
   expect bench.change.extend_deadline(StepId(0), at(3000), 1800s) == at(4800)
@@ -384,7 +384,7 @@ test "it works for a temporary member's add" {
   expect bench.change.failures == [] and not bench.change.is_paused
 }
 
-test "it's refused for a step that has its result, or was never issued" {
+test "more time is refused for a step that has its result, or was never issued" {
   var bench = draining()
   expect succeed_at(edit bench, 0, 60) == "update a 2"
   before = bench.change
@@ -393,7 +393,7 @@ test "it's refused for a step that has its result, or was never issued" {
   expect deadlines(bench) == [at(3660)] and bench.change == before
 }
 
-test "it works in a rollback" {
+test "a rollback's step can be given more time" {
   var bench = Bench.new(plan("a b", [group("a b", 1)], Policy { soak: 10m }))
   expect bench.run_to(100) == ["0: drain a", "0: update a 2", "0: verify a 2"]
   bench.change.roll_back()
@@ -422,7 +422,7 @@ test "every kind of step can have more time, forward or back" {
   }
 }
 
-test "at or after the deadline it's refused, and the timeout counts once, asked about or not" {
+test "more time is refused from the deadline on, and the timeout counts once, asked about or not" {
   var bench = draining()
   late = each(3600, 3601, 9000)
   if each(false, true) { _ = bench.ask_at(late) }
@@ -448,7 +448,7 @@ test "setting the clock back doesn't undo a timeout, or move a deadline earlier"
   )
 }
 
-test "a length that's too short to matter changes nothing, and none is too long" {
+test "extra time that's too short to matter changes nothing, and none is too long" {
   var change = draining().change
   before = change
   length = each(600s, 0s, -1s, Duration.from_ms(Int.min_value()))
@@ -457,7 +457,7 @@ test "a length that's too short to matter changes nothing, and none is too long"
   expect change.next(at(0) + 10_000 * 365 * 24h).wake_at == deadline and change.failures == []
 }
 
-test "a refusal says why" {
+test "a refusal of more time says why" {
   expect "{ExtendError.has_result}" == "the step already has its result"
   expect "{ExtendError.timed_out(at(3600))}" == "the step timed out at 1970-01-01T01:00:00.000Z"
 }
