@@ -1,7 +1,8 @@
 // Has 100,000 steps fail or time out, each with a deadline of its own, and checks that they're
 // listed in order and that the calls take seconds at most.
 
-import rollout { Failure, Member, Plan, Policy, Rollout }
+import rollout { Failure, Policy, Rollout }
+import ./fleets { plain_plan }
 
 const size = 100_000
 
@@ -9,9 +10,8 @@ const size = 100_000
 type Event = nothing | own_failure | late_result | ill_health
 
 fn time_steps(event: Event) -> Duration {
-  members = List.filled_by(size, id => Member { id: Int(id), domain: "east", version: 1 })
   policy = Policy { tolerated_failures: size / 2 }
-  var change = Rollout.new(Plan { members, groups: [], target: 2, policy })
+  var change = Rollout.new(plain_plan(size, domains: 1, policy: policy))
   start = Moment.epoch()
 
   // The step that was issued last is the first to be late.

@@ -1,14 +1,14 @@
 // Has every drain in a large fleet ask for more time, again and again, and checks that the calls
 // take seconds at most and that only the one which stops asking times out.
 
-import rollout { Member, Plan, Rollout }
+import rollout { Rollout }
+import ./fleets { plain_plan }
 
 const size = 100_000
 const rounds = 20
 
 fn main() {
-  members = List.filled_by(size, id => Member { id: Int(id), domain: "east", version: 1 })
-  var change = Rollout.new(Plan { members, groups: [], target: 2 }), now = Moment.epoch()
+  var change = Rollout.new(plain_plan(size, domains: 1)), now = Moment.epoch()
   steps = change.next(now).steps
   if steps.size != size { panic("they weren't all drained at once") }
 

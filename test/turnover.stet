@@ -1,39 +1,10 @@
 // Makes a thousand changes to a large fleet in the middle of its rollout, and checks that they take
 // seconds at most, even with a decision after each.
 
-import rollout { Group, Member, Plan, Progress, Rollout }
+import rollout { Member, Rollout }
+import ./fleets { Worker, sharded_plan }
 
 const size = 100_000
-
-// The members are in shards of five, and all are in one more group.
-fn plan_for(domains: Size) -> Plan<Int, Int> {
-  ids = List.filled_by(size, id => Int(id))
-  var groups = List<Group<Int>>()
-  groups.push(Group { name: "all", members: ids, required: size * 9 / 10 })
-  for shard in ids.chunks(5) {
-    groups.push(Group { name: "{shard[0]}", members: copy shard, required: 4 })
-  }
-
-  members = ids.map(id => Member { id, domain: "{id % domains}", version: 1 })
-  Plan { members, groups, target: 2 }
-}
-
-// Has every step succeed until there are none, and returns when to ask again.
-fn work(edit change: Rollout<Int, Int>, now: Moment) -> Moment? {
-  loop {
-    decision = change.next(now)
-    if decision.steps.is_empty() { return decision.wake_at }
-    for step in decision.steps {
-      change.record(step.id, :succeeded, now)
-      if step.action is :verify(member, _) { change.report(member, :healthy, now, now) }
-    }
-  }
-}
-
-fn finish(edit change: Rollout<Int, Int>, edit now: Moment) -> Progress<Int> {
-  while work(edit change, now) is some(time) { now = time }
-  change.next(now).progress
-}
 
 // Each member in turn is set aside, brought back, removed and replaced. Half of the replacements
 // are in a new domain.
@@ -53,18 +24,18 @@ fn make_call(edit change: Rollout<Int, Int>, number: Size, domains: Size, now: M
 
 fn main() {
   for domains in [1, 5, size] {
-    var change = Rollout.new(plan_for(domains)), now = Moment.epoch()
-    for id in 0..size { change.report(id, :healthy, now, now) }
-    _ = work(edit change, now)
+    var worker = Worker.new(sharded_plan(size, domains))
+    worker.probe()
+    _ = worker.work()
 
     // It's paused, so that no member has a step in flight when it's removed.
-    change.pause()
+    worker.change.pause()
     var calls = 0s, decisions = 0s
     for number in 0..1000 {
       started = Clock.monotonic()
-      make_call(edit change, number, domains, now)
+      make_call(edit worker.change, number, domains, worker.now)
       called = Clock.monotonic()
-      _ = change.next(now)
+      _ = worker.change.next(worker.now)
       calls += called - started
       decisions += Clock.monotonic() - called
     }
@@ -72,9 +43,9 @@ fn main() {
     Console.print("{size} members in {domains} domains: {calls}, and {decisions} to decide")
     if calls > 5s { panic("the calls took too long") }
 
-    change.resume()
-    if finish(edit change, edit now) is not :updated { panic("it wasn't updated") }
-    change.roll_back()
-    if finish(edit change, edit now) is not :rolled_back { panic("it wasn't rolled back") }
+    worker.change.resume()
+    if worker.run_to_rest() is not :updated { panic("it wasn't updated") }
+    worker.change.roll_back()
+    if worker.run_to_rest() is not :rolled_back { panic("it wasn't rolled back") }
   }
 }
