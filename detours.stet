@@ -115,18 +115,19 @@ fn Rollout.last_domain_with(self, is_wanted: fn(Size) -> Bool) -> Size? {
 fn Rollout.is_down(self, member: Size) -> Bool { not @condition(member).is_available() }
 
 fn Rollout.can_change_now(self, member: Size) -> Bool {
-  @is_due(member) and (@stage(member) is not :waiting or @fleet.can_start(:member(member), :drain))
+  @can_change(member, () => @fleet.can_start(:member(member), :drain))
 }
 
 fn Rollout.can_change_with_surge(self, member: Size) -> Bool {
-  @is_due(member) and (@stage(member) is not :waiting or @fits_surge(member))
+  @can_change(member, () => @fits_surge(member))
 }
 
-// A member that the rollout hasn't reached is never due, so no domain gets the target early.
-fn Rollout.is_due(self, member: Size) -> Bool {
+// Whether the member is due, and either is drained already or has room to be. One that the rollout
+// hasn't reached is never due, so no domain gets the target early.
+fn Rollout.can_change(self, member: Size, has_room: fn() -> Bool) -> Bool {
   match @stage(member) {
     :queued | :changing => true
-    :waiting => @is_rolling_back() or @members[member].is_due_going_forward
+    :waiting => (@is_rolling_back() or @members[member].is_due_going_forward) and has_room()
     :settling | :done | :left_alone => false
   }
 }

@@ -53,11 +53,14 @@ pub spec fn Condition.is_gone_with_no_step(self) -> Bool { @service is :gone and
 // The first and the last time at which a report counts.
 pub data Lifetime { from: Moment, until: Moment }
 
-// Returns when the report on file counts, or none if the member has never been heard of. A set-back
-// hides a report's true age, so it then has to be near both its own date and the call that showed
-// it.
+// Returns when the report on file counts, or none if the member has never been heard of.
 pub fn Condition.lifetime(self, max_age: Duration) -> Lifetime? {
   heard = try @last_heard()
+  if @set_back_at is none {
+    return Lifetime { from: heard - max_age, until: heard + max_age }
+  }
+
+  // A set-back hides a report's true age, so it has to be near both its own date and that call.
   dated = @reported_at else heard
   Lifetime { from: max(heard, dated) - max_age, until: min(heard, dated) + max_age }
 }
