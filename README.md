@@ -1,10 +1,12 @@
 # rollout
-Decides which members of a fleet to drain, update and verify next, and when to add or retire temporary ones, while every group keeps its required healthy count. It changes one failure domain at a time, soaks it, and can pause and roll back. Members can sit out, leave and join along the way.
+This package works out how to change a fleet while it stays in service, as when you upgrade a database's replicas or reflash a factory's robots. It tells you which members to drain, update and verify next, and never picks a step that would leave too few of them healthy.
 
-It does none of the work itself, and never reads a clock. You give it the time, health reports and results, and carry out the steps that it returns.
+You describe the fleet in a plan. Each *member* is in one failure *domain*, such as a rack or a site. It can also be in any number of *groups*, and each group requires some number of its members to be healthy. The rollout changes one domain at a time, and then lets it *soak*, which means waiting to see that its members stay healthy. If a group has no member to spare, the rollout can ask you to add a *temporary* one. If too much fails, it pauses or rolls back.
 
-## Using it
-Add it with `stet add DIR fleet/rollout`, where DIR is this folder. Members and versions can be any types of your own, as long as a member can be a Map's key and versions have `==`.
+It does none of the work itself, and never reads a clock. You give it the time, health reports and results, and you carry out the steps that it returns.
+
+## Running a rollout
+In your project, run `stet add DIR fleet/rollout`, where DIR is this folder. Then put this program in src/main.stet, and run it with `stet run`. It upgrades two replicas from version 15 to 16, and keeps one of them serving throughout.
 
 ```stet
 import fleet/rollout { Group, Member, Plan, Policy, Rollout }
@@ -43,8 +45,50 @@ fn main() {
   }
 }
 ```
-demo/main.stet adds overlapping groups, temporary members and a rollback. Run it with `stet run demo/main.stet`.
+It prints this:
+```text
+drain db1
+update db1 to 16
+verify db1 on 16
+soaking east until 1970-01-01T00:10:00.000Z
+drain db2
+update db2 to 16
+verify db2 on 16
+soaking west until 1970-01-01T00:20:00.000Z
+updated
+```
+A real program has the same loop:
+1. **Report each member's health,** and keep the reports coming. A member counts toward its groups only while it's in service, has no step in flight, and its latest report since its last step is healthy.
+2. **Call `next`** to get a decision, and start all of its steps. If there are none, its `blockers` say why, and `wake_at` says when to ask again if no report or result comes first.
+3. **Record each step's result** once the step has stopped running.
 
+The rollout ends as `:updated` or `:rolled_back`. If it leaves behind members that failed, or that you set aside while they needed a step, it ends as `:incomplete` and names them.
+
+Members and versions can be types of your own, as long as a member can be a Map's key and versions have `==`. To see overlapping groups, temporary members and a rollback, run `stet run demo/main.stet` in this folder.
+
+### The steps
+| Step | What you do |
+|-|-|
+| `drain(member)` | Take it out of service. |
+| `update(member, version)` | Install the version. |
+| `verify(member, version)` | Check that it works on the version, and if so, put it back in service. |
+| `add(temporary, like, version)` | Create a member in the same groups as `like`, and put it in service. |
+| `retire(temporary)` | Take it out of service and destroy it, or whatever a failed `add` left. |
+
+### The policy
+| Policy | Default | Meaning |
+|-|-|-|
+| `surge` | 0 | The most temporary members at once. One is only added when a group has no room for a drain. |
+| `soak` | 5m | How long a domain's changed members have to stay healthy. |
+| `max_at_once` | none | The most members to change at the same time. With none, a whole domain goes at once if its groups allow. |
+| `max_report_age` | none | A report that's dated further than this from `now`, either way, counts as no report. It has to be more than zero. |
+| `timeouts` | 1h each | How long each kind of step may take, unless you give it more time. |
+| `tolerated_failures` | 0 | How many failures to carry on past. |
+| `on_failure` | `:roll_back` | What to do about any more: `:roll_back` or `:pause`. |
+
+A *failure* is a step that fails or times out, a changed member that's reported unhealthy before its domain has soaked, or a temporary member that's reported unhealthy.
+
+### The calls
 | Call | What it does |
 |-|-|
 | `Rollout.new(plan)` | Checks the plan. Domains are changed in the order that they first appear in it. |
@@ -60,54 +104,120 @@ demo/main.stet adds overlapping groups, temporary members and a rollback. Run it
 | `join(member, groups, now, roll_back_to)` | Adds a member that's in service. The version that a rollback gives it is optional, and by default is the one that it came with. |
 | `in_flight()`, `members_set_aside()`, `failures`, `is_paused`, `is_rolling_back()` | Say where things stand. |
 
-| Step | What you do |
+## What's proved, and what's only tested
+The compiler proves that the rollout keeps to your limits, whatever calls you make and in a rollback too:
+- No step takes a group below its required count, going by the reports on file and counting no member whose step is in flight.
+- There are never more temporary members than the surge limit.
+- Only one domain is changed at a time. As long as your clock never goes back, a whole soak passes before another is touched.
+- A paused rollout issues no step and still takes results, and only `resume` ends the pause.
+- A step's second result changes nothing.
+- A member that's set aside or removed gets no new step.
+- The rollout says `:updated` or `:rolled_back` only if its records have every member in service on the target, or in a rollback on its rollback version.
+- Until it ends, every decision has at least one blocker.
+
+[The proofs in detail](#the-proofs-in-detail) has the exact terms, and more on reports, soaks and timeouts. The proofs are for members and versions that are Ints, and your own types run the same code. They're about calls that return, so they don't rule out a panic.
+
+The rest is only tested:
+- **Progress.** The tests check that a member goes ahead as soon as it may, that a stalled rollout leaves for a member that's due, that a rollout ends once the failures do, and that an `:incomplete` one names the right members.
+- **The records that the proofs go by.** These say which version each member is on, and whether it has failed.
+- **The choice of steps.** That covers `max_at_once`, the order of members and domains, when temporary members are added and retired, and when and how a member that joins or comes back is changed.
+- **The response to failures.** That covers what starts a rollback or a pause, which step or member a failure names, the order of timeouts, and that no healthy report adds a failure ahead of one. It also covers that ill health is a failure for a temporary member, and isn't after a soak or for a member that's set aside.
+- **A soak as a whole.** The tests check that it starts as soon as it can, that a pause doesn't lengthen it, and that setting aside or removing a member doesn't restart it. They also check that none ends after a longer silence than `max_report_age`, and that none starts again if you report everyone healthy whenever you're woken.
+- **Close calls between reports.** These are which of two with the same date wins, and which of two that agree stands after the clock is set back.
+- **Reasons and refusals.** The tests check that each blocker is true, that `wake_at` isn't needlessly early, which plans, removals and joins are refused, and which reason a step is given when it's refused more time.
+
+Besides the named cases in tests/, tests/world.tests runs 30,000 random fleets through failures, late and repeated messages, pauses, rollbacks, changes of membership and a clock that's set back. It checks each step, failure, soak, blocker and ending against books of its own. Before it expects an ending, it reports unhealthy each member whose failed step left it out of service.
+
+## Limits
+### It can wait for good
+| What happens | What you can do |
 |-|-|
-| `drain(member)` | Take it out of service. |
-| `update(member, version)` | Install the version. |
-| `verify(member, version)` | Check that it works on the version, and if so, put it back in service. |
-| `add(temporary, like, version)` | Create a member in the same groups as `like`, and put it in service. |
-| `retire(temporary)` | Take it out of service and destroy it, or whatever a failed `add` left. |
+| A member that never reports after its verification is waited for without end, and so is a temporary member after its add. Silence is no failure, so a version that leaves members silent is never rolled back. | Report a member unhealthy when your probe gets no answer. |
+| A temporary member whose add or retirement failed may be serving. While its group is short, it isn't retired and keeps its place under the surge limit. Until it has a report, it also keeps the rollout from leaving a stuck domain for a healthy member. | Report it unhealthy if it isn't serving, even if it never existed. |
+| A member whose drain or verification failed doesn't count for its groups, even if it's reported healthy, and no call says that it's in service after all. So two such members can hold each other up, and a retry doesn't help. | Allow a surge in the plan, or have another member join. If one of them is really down, report it unhealthy, which frees it to be drained. |
+| Going forward, the members of a domain that a stalled rollout left aren't due. If the domain that it went to gets stuck too, they wait, even once they could be drained. | Set aside the members that are stuck in the second domain, and bring them back later. |
 
-A member counts toward its groups when it's in service, has no step in flight, and its latest report since its last step is healthy. So keep the reports coming, for temporary members too. **Take `seen_at` and `now` from the same clock.** A date in the future is taken as `now`, so reports from a clock that runs ahead count in the order that they arrive, and a repeated one counts as new.
+### It can miss a bad version
+| What happens | What you can do |
+|-|-|
+| Ill health after a soak is no failure. A version that fails just after each soak can take down the fleet and end as `:updated`. | Choose a longer soak, and put the members in groups, which stop the drains. Call `roll_back` if you see it happen. |
+| A soak passes even if all of its changed members were set aside or removed, so that it watches nobody. | Pause until you've checked the version another way, or bring a member back. |
+| A member that failed its soak, when that failure was tolerated, counts as updated whenever it has a current healthy report. It has no soak of its own, and the ending changes between `:updated` and `:incomplete` with its reports. | Look at `failures` when the rollout ends, and retry such a member. |
 
-| Policy | Default | Meaning |
-|-|-|-|
-| `surge` | 0 | The most temporary members at once. One is only added when a group has no room for a drain. |
-| `soak` | 5m | How long a domain's changed members have to stay healthy. |
-| `max_at_once` | none | The most members to change at the same time. With none, a whole domain goes at once if its groups allow. |
-| `max_report_age` | none | A report that's dated further than this from `now`, either way, counts as no report. It has to be more than zero. |
-| `timeouts` | 1h each | How long each kind of step may take, unless you give it more time. |
-| `tolerated_failures` | 0 | How many failures to carry on past. |
-| `on_failure` | `:roll_back` | What to do about any more: `:roll_back` or `:pause`. |
+### It believes your reports and your clock
+| What happens | What you can do |
+|-|-|
+| By default a report never expires, so a drain can rest on one that's days old. | Set `max_report_age`. |
+| A date in the future is taken as `now`. So if the prober's clock is ahead, or the clock has been set back, an old healthy report that's repeated or late can beat a newer unhealthy one and allow a drain. | Take `seen_at` and `now` from one clock that never goes back. |
+| A set-back goes unseen for a member if the clock catches up before its next report. Its reports from in between are taken for old ones, and ignored. | If the clock goes back, report on every member at once. |
+| A set-back makes reports last longer, and a soak can miss that much silence. If you call `next` straight afterward, a report can last for three times `max_report_age` in all. If you wait until the clock has nearly caught up, it lasts for the age plus the whole set-back. | If the clock goes back, call `next` at once. |
+| A report that's dated at the very time of a result counts as after it. With a clock in whole seconds, ill health from just before a verification can arrive afterward and roll back a good version. | Use a finer clock, or drop reports that were taken before the result. |
+| A member with no report doesn't count, so asking before the first reports can add temporary members that weren't needed. | Report on every member before you first call `next`. |
 
-A failure is a step that fails or times out, a changed member that's reported unhealthy before its domain has soaked, or a temporary member that's reported unhealthy. **A step that times out stays in flight** until you stop it and record its result. A rollout ends as `:incomplete` if it leaves behind members that failed, or that are set aside and would need a step, and it names them. NOTES.md has the finer rules.
+### It has no saved form
+A rollout is a value in memory. It's deterministic, so to survive a restart, log your calls and make them again. That takes as long as the calls first did.
 
-**A timeout counts as happening at its deadline,** however seldom you ask. `next`, a step's first result and any report of ill health each begin by listing every timeout that's due at their `now`. Those go by deadline, and in a tie, in the order that the steps were issued. **`pause`, `resume` and `roll_back` carry no time, so they come before any timeout that isn't yet listed.** So a timeout from before a `resume` can pause the rollout again, and one from before a `roll_back` doesn't count. If that matters, call `next` first.
+### Some large fleets are slow
+`next` looks at every member of the current domain. It looks at the whole fleet if you set `max_report_age` or a group is holding the domain back, and that includes members that were removed. So in a large fleet, record a batch of results before you call it.
 
-**A stalled rollout goes where it can do some good.** It's stalled when its domain is stuck, no step is in flight, no temporary member's report is awaited, and there's no step to give, not even an add or a retirement. It then soaks what it touched, leaves for a domain in which a member that's due could be drained, now or with the temporary members that the surge limit has room for, and comes back later. Members that are out of service or not healthy come first, and then the domain that's last in the order. In a rollback, every member that still needs a change is due. Going forward, it's only one that was retried, is to be changed afresh, or joined or came back after its domain's turn. None is due while it's failed or set aside.
+| What happens | What you can do |
+|-|-|
+| Changing one member at a time, or a few, takes time in proportion to the square of a domain's size. | Use smaller domains, or let more members change at once. |
+| A rollback that's stuck searches the fleet once for each domain that it leaves for. | Use fewer domains, or set aside the member that's stuck. |
+| A member's groups are checked whenever it's considered for a drain, which adds up if it's in hundreds. | Leave out groups that others imply. |
 
-**A soak is over** as soon as you call `next` at or after its end, paused or not, unless it has had to start again. Ill health that you report before that call is still a failure. After it, the domain's reports count only for their groups, and can't start that soak again. A paused rollout whose last soak is over stays `:under_way` until you resume it.
+In these timings every step ends at once. They were taken on 2027-01-07, on a virtual machine with four Intel Xeon cores. Each script in test/ prints its own, and the table has the middle one of three runs. `stet run` doesn't optimize, so the last column is for the same script after `stet build`. Machines differ, and by `stet run` another took 15 s for the fleet with a surge, and 3 s for the dead member in 1,000 domains.
 
-**With `max_report_age`, a soak never ends unless its members' reports come at least that often.** A longer gap between their dates starts it again, and so does calling `next` while one has expired. Silence isn't a failure, and you may hand reports in late if they're in order. While such a soak is running, `wake_at` is at most half that age away, so it's enough to probe your members whenever you're woken. Otherwise it's the next deadline or end of a soak.
+| Script | Work, for 100,000 members unless it says otherwise | `stet run` | `stet build` |
+|-|-|-|-|
+| large_fleets | Update and roll back, in 5 domains or in a domain each | 0.5 s | 0.2 s |
+| | The same in 5 domains, with everyone probed every 30 s | 1.3 s | 0.8 s |
+| | The same in 5 domains, with none to spare and a surge of 1,000 | 7 s | 4 s |
+| | The same for 5,000 members in 5 domains, one at a time | 2 s | 0.7 s |
+| dead_member | Roll back past a dead member, in 5 domains | 0.1 s | 0.07 s |
+| | The same in 1,000 domains | 2 s | 0.9 s |
+| mass_retry | Fail every update, and retry it | 0.2 s | 0.1 s |
+| mass_timeouts | Have every step fail or time out at its own deadline | 0.07 s | 0.03 s |
+| slow_steps | Give every step more time, 20 times | 0.04 s | 0.02 s |
+| turnover | Make 1,000 changes of membership in one domain | 0.04 s | 0.02 s |
+| | Call `next` after each of those | 7 s | 4 s |
 
-**If the clock is set back,** a member's next report shows it, by a `now` that's earlier than the date on file. From then on, any report on it that's dated before that call and disagrees leaves it with no report, until one comes that's dated at or after that call. **A set-back goes unseen for a member if the clock catches up before its next report.** Its reports from in between are then taken for old ones, and ignored.
+The slowest shapes have no script, and were each run once after `stet build`. Updating 20,000 members in 5 domains, one at a time, took 6 s. Rolling back 100,000 domains of one member took 58 s past a dead member, and 10 s with half of them unhealthy in a group that requires 90%. Updating 1,000 members that are each in 1,000 groups, with one to spare, took 7 s in 5 domains and 17 s in one.
 
-After a set-back, `next` also expires each report that's now dated more than `max_report_age` ahead. Any other lasts longer by as much as the clock went back. So if you call `next` straight afterward, a report can last up to twice the age from then, and three times the age in all. If you don't call it until the clock has nearly caught up, it can't tell, and the report lasts for the age plus the whole set-back. A soak goes by the same dates, so it can miss that much silence too.
+## Fine points
+NOTES.md has the rules that are finer still.
 
-`next` looks at every member of the current domain, and at the whole fleet if you set `max_report_age` or a group is holding the domain back. That includes members that were removed, whose records are kept. So in a large fleet, record a batch of results before you call it. A rollback that's stalled looks at the whole fleet once for each domain that it leaves for, which adds up to about 20 seconds for 100,000 domains of one member. A rollout is a value in memory, and has no saved form. It's deterministic, so to survive a restart, log your calls and make them again.
+### Timeouts
+A step that times out stays in flight until you stop it and record its result.
 
-## Giving a step more time
+A timeout counts as happening at its deadline, however seldom you ask. `next`, a step's first result and any report of ill health each begin by listing every timeout that's due at their `now`. Those go by deadline, and in a tie, in the order that the steps were issued.
+
+`pause`, `resume` and `roll_back` carry no time, so they come before any timeout that isn't yet listed. So a timeout from before a `resume` can pause the rollout again, and one from before a `roll_back` doesn't count. If that matters, call `next` first.
+
 If a step is slow but getting somewhere, give that one more time, and keep the timeouts short enough to catch one that hangs.
 
 ```stet
 // The worker sends this every few minutes, for as long as it makes progress.
 deadline = change.extend_deadline(step.id, now, 30m)
 ```
-The deadline becomes `now` plus the length, unless it's that late already, so repeat the call as often as you like. `in_flight()` shows the new deadline, and the next decision's `wake_at` goes by it. The call works for any step, even in a pause or a rollback, and the member's next step gets the usual time.
+The deadline becomes `now` plus the length, unless it's that late already, so repeat the call as often as you like. It works for any step, even in a pause or a rollback, and the member's next step gets the usual time. Call it before the deadline, since from then on the step has timed out. It fails with a `NotFound` if the step was never issued, or with an `ExtendError` if it has its result or has timed out.
 
-**Call it before the deadline.** From then on the step has timed out, whether or not you've called `next` since. A refused call changes nothing. It fails with a `NotFound` if the step was never issued, or with an `ExtendError` if it has its result or has timed out.
+### Soaks
+A soak is over as soon as you call `next` at or after its end, paused or not, unless it has had to start again. Ill health that you report before that call is still a failure. After it, the domain's reports count only for their groups, and can't start that soak again. A paused rollout whose last soak is over stays `:under_way` until you resume it.
 
-## Changing the fleet
+With `max_report_age`, a soak never ends unless its members' reports come at least that often. A longer gap between their dates starts it again, and so does calling `next` while one has expired. You may hand reports in late if they're in order. While such a soak is running, `wake_at` is at most half that age away, so it's enough to probe your members whenever you're woken. Otherwise it's the next deadline or end of a soak.
+
+### When a domain is stuck
+A domain is *stuck* if none of its members is being changed or waited for, and its groups can spare none of those that are left. The rollout is *stalled* if, as well as that, no step is in flight, no temporary member's report is awaited, and there's no add or retirement to give.
+
+A stalled rollout soaks what it touched, leaves for another domain, and comes back later. It goes where a member that's *due* could be drained, now or with the temporary members that the surge limit has room for. Members that are out of service or not healthy come first, and then the domain that's last in the order.
+
+In a rollback, every member that still needs a change is due. Going forward, it's only one that was retried, is to be changed afresh, or joined or came back after its domain's turn. None is due while it's failed or set aside.
+
+### When the clock is set back
+A member's next report shows it, by a `now` that's earlier than the date on file. From then on, any report on it that's dated before that call and disagrees leaves it with no report, until one comes that's dated at or after that call. `next` also expires each report that's now dated more than `max_report_age` ahead.
+
+### Changing the fleet
 Say that db2 has died, and its group can't spare db1 without it. Have the replacement join first, since a group may never have fewer permanent members than it requires.
 
 ```stet
@@ -120,73 +230,40 @@ change.report("db3", :healthy, seen_at: now, now: now)
 ```
 If the group is large enough to remove the dead member first, its replacement may reuse the id. A member can't be removed while it has a step in flight, so stop that step and record its result. A refused call fails with a `NotFound`, a `RemoveError` or a `JoinError` that says why, and changes nothing.
 
-**If a member is only out for a while, set it aside.** It gets no new step, its ill health is no failure, and it still counts for its groups whenever it's healthy. A step that's already in flight can still fail or time out. If you set it aside in the middle of its change or its soak, it's changed afresh when you bring it back.
+If a member is only out for a while, set it aside. It gets no new step, its ill health is no failure, and it still counts for its groups whenever it's healthy. A step that's already in flight can still fail or time out. If you set it aside in the middle of its change or its soak, it's changed afresh when you bring it back.
 
 A member that joins or comes back, and needs a change, waits for its domain's turn. If that's past, the rollout goes back there next, even if it had ended.
 
-## What's proved
-These hold whatever calls you make, in a rollback as well. They're proved for members and versions that are Ints, and your own types run the same code. They're about calls that return, so none of them rules out a panic. They go by the times that you give: a report's date is its `seen_at`, or `now` if that's earlier, and a clock that jumps makes ages, soaks and timeouts longer or shorter.
-
-They also go by the rollout's own record of which version each member is on, and whether it has failed. Keeping that record right is only tested.
+### The proofs in detail
+These go by the times that you give. A report's date is its `seen_at`, or `now` if that's earlier, and a clock that jumps makes ages, soaks and timeouts longer or shorter.
 
 **Groups**
-- The groups that are counted are the ones in your plan, with its required counts, and no call changes those. They have the plan's members and any that joined them, less any that were removed. A temporary member is counted for the groups of the member that its `add` says it's like.
-- A drain or a retirement is issued only if each of the member's groups has its required count without it and without any member whose step is in flight, or else the member is reported unhealthy and wasn't being counted. An update or a verification is issued only for a drained member.
-- Those counts use no report that's dated more than `max_report_age` before or after `now`, even a temporary member's. A report that counts has the date that it came with, whatever the clock has done since.
-- A report or a result never changes another member's health, or whether that one is in service. A result discards the member's report, and the only result that puts a member in service is that of a verification or an add that succeeded.
-- A report doesn't replace one with a later date. The exception is after the clock is set back, when one that's dated `now` or agrees with it may. Any other that's dated before the call which showed the set-back, and disagrees, leaves the member with no report, until one that's dated at or after that call.
-- Of two reports in a row, one that agrees with what's on file never hides a later one that disagrees. The later one is heard if it would have been by itself, or if the first one's call showed a set-back.
-- The temporary members never number more than the surge limit. Each counts from when its `add` is issued until its `retire` succeeds.
+- The groups are those in your plan, with its required counts. They have its members and any that joined, less any that were removed. A temporary member counts for the groups of the member that it's like, and against the surge limit from its `add` until its `retire` succeeds.
+- A member is drained or retired only if each of its groups has enough without it, or it's reported unhealthy and wasn't being counted. Only a drained member is updated or verified.
+- Those counts use no report whose own date is more than `max_report_age` before or after `now`.
 
-**Domains**
-- The members that have steps in flight are all in one domain. Temporary members are in none.
-- A member gets a step only once every earlier step in another domain has had its result for a whole `soak`, even if that step's member has since been set aside or removed. This is proved for a clock that never goes back.
+**Reports**
+- A report or a result never changes another member's health, or whether that one is in service. A result discards the member's report, and only a verification or an add that succeeded puts a member in service.
+- A report doesn't replace one with a later date, except after a set-back, when one that's dated `now` or agrees with it may. One that's dated before the call which showed the set-back, and disagrees, leaves the member with no report.
+- Of two reports in a row, one that agrees with what's on file never hides a later one that disagrees.
 
 **Soaks**
 
 A soak watches the members that were just verified on the version that they should have, apart from any that have failed, been set aside or been removed.
-- `next` doesn't start, continue or end a soak while a watched member lacks a current healthy report.
-- If you report before the soak is over that a watched member has been unhealthy since its verification, that's a failure, and the soak starts again. That's so even if a later, healthy report arrived first. The exception is when a timeout that the same call lists has just started a rollback.
-- A running soak starts again if a watched member's report is dated more than `max_report_age` after its last, and that one expired before the soak's end.
-- If a member's current report is healthy, another healthy one is never a failure, and restarts a soak only for such a gap. Setting the clock back can make a gap count as longer than the two dates show.
-- A soak whose end has come is never given as a reason for waiting, paused or not.
+- A member gets a step only once every earlier step in another domain has had its result for a whole `soak`, if the clock never goes back. Temporary members are in no domain.
+- `next` doesn't start, continue or end a soak while a watched member lacks a current healthy report, and never says that it's waiting for a soak whose end has come.
+- Ill health since a watched member's verification is a failure and restarts the soak, even if a later, healthy report arrived first. The exception is when a timeout that the same call lists has just started a rollback.
+- A running soak starts again if a watched member's report is dated more than `max_report_age` after its last, and that one expired before the soak's end. A healthy member's next healthy report restarts it only for such a gap, which a set-back can lengthen, and is never a failure.
 
 **Changes to the fleet**
-- A member that's set aside or removed gets no new step. Only `bring_back` or `remove` ends being set aside.
-- A decision is `:updated` or `:rolled_back` only if every member now in the fleet is on record as in service on the target, or in a rollback on its rollback version.
-- `set_aside`, `bring_back`, `remove` and `join` never add or erase a failure, start or end a pause or a rollback, issue or end a step, or move the end of a soak. What the next decision makes of the soak is only tested.
+- `set_aside`, `bring_back`, `remove` and `join` never add or erase a failure, start or end a pause or a rollback, issue or end a step, or move the end of a soak. Only `bring_back` or `remove` ends being set aside.
 - A refused call changes nothing, and nor does setting aside twice, or bringing back a member that isn't set aside.
 - A removed member counts for no group, and its id is a stranger's until another joins with it. A member that joins is in the domain and the groups that you named, and starts with no report.
 
 **Steps and timeouts**
-- An update or a verification names the target, or in a rollback the member's rollback version, which comes from your plan or its `join`. An add names the rollback version of the member that it's like.
-- A step's first deadline is the time that it was issued, plus the timeout for its kind. Only `extend_deadline` moves a deadline, and never earlier.
-- `extend_deadline` is granted exactly when the step is in flight, `now` is before its deadline, and it isn't marked as timed out. For a step that's in flight, it makes no difference whether you called `next` first, unless the clock has been set back since.
-- If it's granted, the step's deadline becomes `now` plus the length, if that's later, and the call returns the deadline in force. Nothing else changes, not even another step's deadline. If it's refused, nothing changes at all.
-- `next`, a step's first result and a report of ill health each mark every step that's in flight at or after its deadline as timed out. They add one timeout to `failures` for each that wasn't marked before, ahead of any other failure that they add. No other call marks a step. The order among those timeouts is only tested.
-- Beyond those, a step's first result adds one failure if the step failed and hasn't timed out, and otherwise none.
-- The result or timeout of a step from before a rollback, of any kind, neither counts against the rollback nor pauses it. This is proved for a `record` or a `next` at which none of the rollback's own steps is late.
-- Recording a result for a step that's no longer in flight changes nothing at all.
-- `in_flight()` has the id and the current deadline of each step that's in flight, and no others. If a deadline or the end of a soak is still to come, `wake_at` is in the future and no later than that. During a soak, it's no more than half of `max_report_age` away, rounded up.
-
-**Pauses and waits**
-- While it's paused, no step is issued, and `record` still takes a step out of flight. Only `resume` ends a pause.
-- A decision that's `:under_way` always has a blocker.
-
-## What's only tested
-- That it gets anywhere: a member goes ahead as soon as it may, a rollout ends once the failures do, and an `:incomplete` one names the right members. To end, the random fleets rely on a member being reported unhealthy after its drain or verification has failed. If it's reported healthy, its groups may never be able to spare it, as REVIEWS.md shows.
-- That a stalled rollout leaves whenever a member that's due could be changed, and where it goes.
-- `max_at_once`, the order of members and domains, and when temporary members are added and retired.
-- Which version a member is on at the start, when it joins and after each result, and so whether it still has to be changed.
-- Which members count as failed, and so are left out of a soak.
-- What starts a rollback or a pause, which step or member a failure names, and that a temporary member's ill health is a failure.
-- That timeouts are listed by deadline, and that no healthy report adds a failure ahead of one.
-- That a soak starts as soon as it can, that a pause doesn't lengthen it, and that ill health after it isn't a failure.
-- That those rules on silence add up over a whole soak: none ends after a longer silence than `max_report_age`, and none starts again if you report everyone healthy whenever you're woken.
-- When a member that joins or comes back is changed, which are changed afresh, and which removals and joins are refused.
-- That setting aside or removing a member never restarts a soak, and that the ill health of one that's set aside is no failure.
-- Which reason is given when a step is refused more time.
-- That each blocker is true, and that `wake_at` isn't needlessly early.
-- Which of two reports with the same date wins, which of two that agree stands after the clock is set back, and which plans are refused.
-
-tests/world.tests runs over 10,000 random fleets through failures, late, stale and repeated messages, requests for more time, pauses, rollbacks and a clock that's set back, as many again whose members also sit out, leave and join, and as many in which some die. It keeps its own books, and checks each step, failure, soak, blocker and ending against them. It also checks each drain, retirement and soak against every report that was given. test/large_fleets.stet updates and rolls back fleets of up to 100,000 members, in a few seconds or less each, and test/mass_retry.stet retries as many. test/turnover.stet makes a thousand changes to such a fleet, which take well under a second, or a few seconds with a decision after each. test/slow_steps.stet gives 100,000 steps more time, twenty times each, in well under a second. test/mass_timeouts.stet has as many fail or time out, each at its own deadline, and test/dead_member.stet rolls back as many members past one that's dead, both in about a second or less.
+- An update or a verification names the target, or in a rollback the member's rollback version. An add names the rollback version of the member that it's like.
+- A step's first deadline is the time that it was issued, plus the timeout for its kind. Only `extend_deadline` moves it, and never earlier.
+- That call is granted exactly when the step is in flight, `now` is before its deadline, and it isn't marked as timed out. It returns the deadline in force, and changes nothing else. Calling `next` first makes no difference to it, unless the clock has been set back since.
+- `next`, a step's first result and a report of ill health each mark every step that's in flight at or after its deadline as timed out, and no other call does. Each step that's newly marked adds one failure, ahead of any other from that call. Beyond those, a first result adds one failure if its step failed and hasn't timed out, and otherwise none.
+- The result or timeout of a step from before a rollback neither counts against the rollback nor pauses it. This is proved for a `record` or a `next` at which none of the rollback's own steps is late.
+- `in_flight()` has the id and the current deadline of just the steps in flight. `wake_at` is in the future, and no later than any deadline or end of a soak that's still to come. During a soak, it's no more than half of `max_report_age` away, rounded up.
